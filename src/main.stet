@@ -1,0 +1,65 @@
+// A service that turns sample tree counts into a yearly cutting allowance.
+//
+// What must never happen, and what stops it. NOTES.md has these rules in an owner's words.
+// - Someone reads another owner's woodlot. access.stet's claims refuse that, whichever route tries.
+// - Someone changes what isn't theirs to change. `State.rules` refuses that, whichever route tries.
+// - An owner's rows are kept after they leave. `State.remove_member` won't compile until it lists
+//   every table.
+
+import cores
+import settings
+import system
+import server/auth
+import server/config
+import server/http
+import server/members
+import server/private_rows
+import server/saved_state
+import ./access
+import ./accounts
+import ./woodlots
+import ./state { database }
+
+// A saved row is only opened by `Viewer.read`, whose claim says for whom. This trusts sign-in, and
+// doesn't hide keys or counts.
+claim never uses private_rows.read_as except [access.Viewer.read]
+
+fn add_routes(edit router: http.Router<Text>) {
+  accounts.add_routes(edit router)
+  woodlots.add_routes(edit router)
+  router.health("/healthz", () => true)
+}
+
+fn sign_in(request: http.SignInRequest) -> auth.SignIn<Text> {
+  members.identify_caller(request, database.members())
+}
+
+// HOSTS lists the names that the server answers to, and DATA is the folder for its data.
+fn main() {
+  system.private_file_modes()  // so that this machine's other users can't read what it saves
+  host = settings.host("HOST") else "127.0.0.1"
+  port = settings.port("PORT") else 8080
+
+  http_config = http.Config {
+    max_body: 65_536,
+    logged_params: ["id"],  // The log shows each write's :id, so it mustn't be a secret.
+  }
+
+  // Check the settings first, since opening the data may upgrade it, and that can't be undone.
+  http_config.validate(host)
+  with saved_state.Store = database.open() {
+    // Up to four cores serve requests. They share what's provided above, and each has its own
+    // copy of anything that's created inside this call (`stet doc SERVICE.cores`).
+    cores.each(config.core_count(port), _ => {
+      http.serve(
+        host,
+        port,
+        http_config,
+        sign_in,
+        http.coded_errors,
+        add_routes,
+        store: database.upkeep(),
+      )
+    })
+  }
+}

@@ -1,0 +1,71 @@
+// These tests run the real server on a simulated network, disk and clock.
+import json
+import server/access_test { Customer }
+import server/request_search
+import server/scenarios { Reply, TestClient, anonymous, as_user, day, kill, start, wait }
+import server/two_worlds
+
+fn with_server(scenario: fn()) { scenarios.run(main, scenario) }
+
+fn sign_up(name: Str) -> TestClient {
+  as_user(name).with_login(anonymous().post("/join", "name={name}&password={name}+password", :form))
+}
+
+fn log_in(name: Str) -> TestClient {
+  as_user(name)
+    .with_login(anonymous().post("/login", "name={name}&password={name}+password", :form))
+}
+
+test "a woodlot is saved once for each idempotency key, and survives a crash" with scenarios {
+  with_server(() => {
+    ann = sign_up("ann")
+    for _ in 0..2 {
+      expect register(ann.with_header("idempotency-key", "k"), "Hill").status() == 201
+    }
+
+    kill()
+    start([])
+    expect ann.get("/woodlots").int_at("items.size") == 1
+  })
+}
+
+fn register(owner: TestClient, name: Str) -> Reply {
+  owner.post("/woodlots", json.object().put("name", name).finish())
+}
+
+// The next three tests start from this, and find each route by themselves.
+fn set_up_customer(name: Str) -> Customer {
+  (owner, spare) = (sign_up(name), log_in(name))
+  Customer { people: [owner], leavers: [(spare, spare.new_request("POST", "/logout", ""))] }
+}
+
+// This fails if one customer can see or change another's data (`stet doc ACCESS-TEST`).
+test "each route keeps customers apart" with scenarios {
+  set_time_limit(5m)
+  access_test.run(with_server, set_up_customer)
+}
+
+// This sends thousands of generated requests, and fails if one breaks a rule in state.stet, causes
+// a panic or gets a 500 (`stet doc ACCESS-TEST.searching`).
+test "no sequence of requests breaks a rule" (seed: request_search.Seed) with scenarios {
+  request_search.run(with_server, seed, set_up_customer)
+}
+
+// This runs in two worlds, and Ann registers her woodlot in only one. Then Bo and a guest try every
+// route, and the test fails if they're sent anything different (`stet doc HIDDEN-DATA.testing`).
+test "nobody else can tell that Ann has a woodlot" with scenarios {
+  two_worlds.run(with_server, worlds => {
+    (ann, bo) = (set_up_customer("ann").people[0], set_up_customer("bo").people[0])
+    _ = worlds.secretly(owner: ann, outsiders: [bo, anonymous()], () => register(ann, "Hill"))
+  })
+}
+
+// Time is simulated, so a day passes at once. That suits any expiry, deadline or reminder.
+test "an old session needs the password to delete the account" with scenarios {
+  with_server(() => {
+    ann = sign_up("ann")
+    wait(day)
+    expect ann.delete("/me").status() == 403
+    expect ann.call("DELETE", "/me", `{"password":"ann password"}`).status() == 204
+  })
+}

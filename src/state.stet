@@ -1,0 +1,48 @@
+// The stored data, and the rules that it follows. Rows are kept in memory, and each change is
+// synced to a log on disk before its response is sent.
+import server/private_rows { Private }
+import server/saved_state { Tx }
+import server/store
+
+pub type Name = Text
+  where not it.is_blank() and it.size <= 200, "must be 1 to 200 bytes, and not blank"
+
+pub data Woodlot { name: Name }
+
+// Every key begins with the woodlot's owner and its id.
+pub type State { pub woodlots: store.Table<(Text, Text), Private<Woodlot>> = store.Table() }
+pub State is store.Tables
+
+pub const database = saved_state.Database<State>.new()
+
+// Deletes a removed member's woodlots. The library calls it as that member.
+pub fn State.remove_member(edit self, edit tx: Tx, _member_id: Str) {
+  State { woodlots: _ } = self  // A new table won't compile until it's listed here.
+  _ = @woodlots.remove_range(:under(tx.user_id))
+}
+
+pub State is saved_state.Stored {
+  keeps_members = true
+
+  // This runs after every change. If a rule is broken, nothing is saved.
+  fn rules(before: State, after: State, edit tx: Tx) {
+    State { woodlots } = after  // A new table won't compile until it's listed here.
+
+    own_woodlots = woodlots.all_changes(before.woodlots, ((owner, _), _, row) => {
+      owner == tx.user_id and belongs_to(row, owner)
+    })
+
+    tx.guard_rule("only its owner changes a woodlot", own_woodlots)
+
+    tx.guard_rule(
+      "an owner has at most 100 woodlots",
+      woodlots.count_under(tx.user_id) <= 100,
+      message: "You have too many woodlots.",
+    )
+  }
+}
+
+// The owner in a row decides who may read it, so it has to be the one in the row's key.
+fn belongs_to<T>(row: Private<T>?, owner: Str) -> Bool {
+  if row is some(saved) { saved.owner == owner } else { true }
+}
