@@ -1,0 +1,8 @@
+// Short ways for tests to write their values. Lists go from saplings to large sawlogs.
+import ./sizes { Count, Millionths, Stand, Trees, by_class, one_tree }
+
+pub fn trees(counts: [Int; 5]) -> Trees { by_class<Count>(class => counts[Int(class)]) }
+
+pub fn stand_of(counts: [Int; 5]) -> Stand {
+  by_class<Millionths>(class => counts[Int(class)] * one_tree)
+}
