@@ -60,3 +60,13 @@ pub const one_tree = 1_000_000
 pub type Stand = ByClass<Millionths>
 
 pub fn whole_trees(stand: Stand) -> Trees { by_class<Count>(class => stand.at(class) / one_tree) }
+
+pub const no_trees: Trees = by_class<Count>(_ => 0)
+
+// A stand is only an estimate, so more can be felled than it has. That empties the class.
+pub fn without(stand: Stand, felled: Trees) -> Stand {
+  by_class<Millionths>(class => {
+    (standing, count) = (stand.at(class), felled.at(class))
+    if count > standing / one_tree { 0 } else { standing - count * one_tree }
+  })
+}

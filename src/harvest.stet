@@ -1,0 +1,52 @@
+// Decides what may be cut: whether a sale is refused, when it would be possible, and the allowance.
+import json { Json }
+import ./growth { Growth }
+import ./sizes { Count, SizeClass, Stand, Trees, whole_trees, without }
+
+pub type PlanYears = Int where 1 <= it <= 50
+
+// The trees that an owner wants standing in each class, this year and for `years` more.
+pub data Reserve { trees: Trees, years: PlanYears = 10 }
+pub Reserve is Json
+
+// How many years ahead a refused sale is tried.
+pub const longest_wait = 50
+
+// A woodlot in one year.
+pub data Outlook { stand: Stand, growth: Growth, reserve: Reserve }
+
+pub data Shortfall { class: SizeClass, years_ahead: Int, trees: Count }
+pub type Refusal = too_few_trees(Shortfall) | below_reserve(Shortfall)
+
+fn short_of(needed: Trees, stand: Stand, years_ahead: Int) -> Shortfall? {
+  trees = whole_trees(stand)
+  class = try SizeClass.all.first_where(each => trees.at(each) < needed.at(each))
+  Shortfall { class, years_ahead, trees: trees.at(class) }
+}
+
+// The same woodlot a year later, if nothing is cut.
+pub fn Outlook.next_year(self) -> Outlook { Outlook { ..self, stand: @growth.next_year(@stand) } }
+
+// Returns the earliest reason against cutting these trees this year, or none if they may be sold.
+pub fn Outlook.refusal(self, cut: Trees) -> Refusal? {
+  if short_of(cut, @stand, 0) is some(shortfall) { return :too_few_trees(shortfall) }
+
+  var stand = without(@stand, cut)
+  for year in 0..@reserve.years + 1 {
+    if short_of(@reserve.trees, stand, year) is some(shortfall) { return :below_reserve(shortfall) }
+    stand = @growth.next_year(stand)
+  }
+
+  none
+}
+
+// Supposes that nothing else is cut meanwhile. The reserve's years count from the year of the sale.
+pub fn Outlook.years_until_possible(self, cut: Trees) -> Int? {
+  var later = self
+  for wait in 0..longest_wait + 1 {
+    if later.refusal(cut) is none { return wait }
+    later = later.next_year()
+  }
+
+  none
+}
