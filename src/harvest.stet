@@ -1,7 +1,7 @@
 // Decides what may be cut: whether a sale is refused, when it would be possible, and the allowance.
 import json { Json }
 import ./growth { Growth }
-import ./sizes { Count, SizeClass, Stand, Trees, whole_trees, without }
+import ./sizes { Count, SizeClass, Stand, Trees, no_trees, whole_trees, with_count, without }
 
 pub type PlanYears = Int where 1 <= it <= 50
 
@@ -49,4 +49,33 @@ pub fn Outlook.years_until_possible(self, cut: Trees) -> Int? {
   }
 
   none
+}
+
+// The most of one class that can be cut along with `others`, or 0 if even those can't be.
+fn Outlook.most_with(self, others: Trees, class: SizeClass) -> Count {
+  var allowed = 0, refused = whole_trees(@stand).at(class) + 1
+  while refused - allowed > 1 {
+    middle = allowed + (refused - allowed) / 2
+    if @refusal(with_count(others, class, middle)) is none {
+      allowed = middle
+    } else {
+      refused = middle
+    }
+  }
+
+  allowed
+}
+
+// The most of one class that can be cut this year, if nothing else is.
+pub fn Outlook.most_alone(self, class: SizeClass) -> Count { @most_with(no_trees, class) }
+
+// What can all be cut together this year. A pole that's cut never becomes a sawlog, so the classes
+// compete. The largest trees go first, which leaves the young ones to grow. Saplings aren't sold.
+pub fn Outlook.allowance(self) -> Trees {
+  var cut = no_trees
+  cut.large_sawlog = @most_with(cut, :large_sawlog)
+  cut.small_sawlog = @most_with(cut, :small_sawlog)
+  cut.large_pole = @most_with(cut, :large_pole)
+  cut.small_pole = @most_with(cut, :small_pole)
+  cut
 }

@@ -1,4 +1,6 @@
 import ./examples { growing, stand_of, trees }
+import ./growth { Fraction, Increment, Rate }
+import ./sizes { ByClass, Millionths, by_class }
 
 fn outlook(standing: [Int; 5], growth: Growth, reserved: [Int; 5], years: PlanYears) -> Outlook {
   Outlook { stand: stand_of(standing), growth, reserve: Reserve { trees: trees(reserved), years } }
@@ -41,4 +43,76 @@ test "a sale that is possible in just one year is found" {
   passing = outlook([0, 100, 0, 0, 0], growing(5, 1, 0), [0; 5], 10)
   expect passing.years_until_possible(trees([0, 0, 100, 0, 0])) == 1
   expect passing.years_until_possible(trees([0, 100, 0, 0, 0])) == 0
+}
+
+test "the allowance is rounded down, and has no saplings" {
+  // 63 trees leave 50.4 next year, and 62 would leave 49.6.
+  dying = outlook([100, 100, 0, 0, 7], growing(0, 0.8, 0), [0, 50, 0, 0, 0], 1)
+  expect dying.allowance() == trees([0, 37, 0, 0, 7])
+}
+
+test "where classes compete, the larger trees are allowed first" {
+  // Next year's large poles are half of each class of poles.
+  mixed = outlook([0, 100, 100, 0, 0], growing(2.5, 1, 0), [0, 0, 60, 0, 0], 1)
+  expect mixed.allowance() == trees([0, 40, 40, 0, 0])
+  expect mixed.most_alone(:small_pole) == 80
+}
+
+test "nothing is allowed while any class is below its reserve" {
+  expect outlook([9, 50, 50, 50, 50], growing(0, 1, 0), [10, 0, 0, 0, 0], 1).allowance() == no_trees
+}
+
+// A textbook stand table projection in floats. Returns the least by which any class clears its
+// reserve.
+fn model_margin(woodlot: Outlook, cut: Trees) -> F64 {
+  widths = [10.0, 5.0, 5.0, 10.0]
+  var counts = SizeClass.all.map(class => F64(woodlot.stand.at(class)) / 1e6 - F64(cut.at(class)))
+  var margin = F64.infinity()
+  for _ in 0..=woodlot.reserve.years {
+    var next: List<F64> = [F64(woodlot.growth.new_saplings) / 1e6, 0.0, 0.0, 0.0, 0.0]
+    for i, class in SizeClass.all {
+      reserved = woodlot.reserve.trees.at(class)
+      if reserved > 0 or counts[i] < 0.0 { margin = min(margin, counts[i] - F64(reserved)) }
+      rate = woodlot.growth.rates.at(class)
+      alive = counts[i] * F64(rate.survival)
+      next[i] += alive
+      if i < 4 {
+        moving = alive * F64(rate.growth_cm) / widths[i]
+        next[i] -= moving
+        next[i + 1] += moving
+      }
+    }
+
+    counts = next
+  }
+
+  margin
+}
+
+type Few = Int where 0 <= it <= 20
+data DrawnClass { standing: u8, reserved: Few, growth_cm: Increment, deaths_per_thousand: u8 }
+
+test "the allowance is safe and can't be raised, by a plain model" (
+  classes: ByClass<DrawnClass>,
+  new_saplings: u8,
+  years: PlanYears,
+) {
+  rates = by_class(class => Rate {
+    growth_cm: classes.at(class).growth_cm,
+    survival: Fraction.units(1000 - Int(classes.at(class).deaths_per_thousand)),
+  })
+
+  woodlot = Outlook {
+    stand: by_class<Millionths>(class => (Int(classes.at(class).standing) + 2) * 7_654_321),
+    growth: Growth(rates, Int(new_saplings), 1),
+    reserve: Reserve { trees: by_class<Count>(class => classes.at(class).reserved), years },
+  }
+
+  allowance = woodlot.allowance()
+  expect allowance == no_trees or model_margin(woodlot, allowance) > -1e-9
+
+  // Fifty years of rounding down lose less than a thousandth of a tree.
+  for class in SizeClass.all[1..] {
+    expect model_margin(woodlot, with_count(allowance, class, allowance.at(class) + 1)) < 0.001
+  }
 }

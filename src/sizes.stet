@@ -63,6 +63,10 @@ pub fn whole_trees(stand: Stand) -> Trees { by_class<Count>(class => stand.at(cl
 
 pub const no_trees: Trees = by_class<Count>(_ => 0)
 
+pub fn with_count(trees: Trees, class: SizeClass, count: Count) -> Trees {
+  by_class<Count>(other => if other == class { count } else { trees.at(other) })
+}
+
 // A stand is only an estimate, so more can be felled than it has. That empties the class.
 pub fn without(stand: Stand, felled: Trees) -> Stand {
   by_class<Millionths>(class => {
