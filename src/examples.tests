@@ -1,4 +1,5 @@
 // Short ways for tests to write their values. Lists go from saplings to large sawlogs.
+import time
 import ./growth { Growth, Increment, Rate, Survival }
 import ./sizes { Count, Millionths, Stand, Trees, by_class, one_tree }
 
@@ -12,3 +13,5 @@ pub fn stand_of(counts: [Int; 5]) -> Stand {
 pub fn growing(growth_cm: Increment, survival: Survival, new_saplings: Count) -> Growth {
   Growth { rates: by_class(_ => Rate { growth_cm, survival }), new_saplings: new_saplings * one_tree }
 }
+
+pub fn moment(text: Str) -> Moment { time.parse(text) else panic("that isn't a time") }

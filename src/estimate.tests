@@ -1,0 +1,40 @@
+import ./examples { growing, moment, stand_of, trees }
+
+// Half of the poles in each class move up every year.
+fn surveyed() -> Baseline {
+  Baseline {
+    measured_at: moment("2025-06-01T09:00:00Z"),
+    stand: stand_of([0, 100, 0, 0, 0]),
+    growth: growing(2.5, 1, 0),
+  }
+}
+
+fn poles(count: Int, at: Str) -> Felled {
+  Felled { at: moment(at), trees: trees([0, count, 0, 0, 0]) }
+}
+
+test "only trees felled since the survey are subtracted" {
+  fellings = [
+    poles(4, "2025-06-01T09:00:01Z"),
+    poles(1, "2025-06-01T08:59:59Z"),
+    poles(2, "2025-06-01T09:00:00Z"),
+  ]
+  expect surveyed().stand_at(fellings, moment("2026-05-31T09:00:00Z")) == stand_of([0, 94, 0, 0, 0])
+}
+
+test "a felling is subtracted once, in its own year" {
+  // 80 poles become 40 and 40. Ten small ones are felled, and 30 and 40 become 15, 35 and 20.
+  fellings = [poles(10, "2026-07-01T09:00:00Z"), poles(20, "2025-07-01T09:00:00Z")]
+  expect surveyed().stand_at(fellings, moment("2027-06-01T09:00:00Z"))
+    == stand_of([0, 15, 35, 20, 0])
+}
+
+test "felling more than was estimated empties the class" {
+  fellings = [poles(101, "2025-07-01T09:00:00Z")]
+  expect surveyed().stand_at(fellings, moment("2027-06-01T09:00:00Z")) == stand_of([0; 5])
+}
+
+test "setting the clock back doesn't bring trees back" {
+  fellings = [poles(10, "2026-06-01T09:00:00Z")]
+  expect surveyed().stand_at(fellings, moment("2026-05-31T09:00:00Z")) == stand_of([0, 90, 0, 0, 0])
+}
