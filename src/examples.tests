@@ -11,7 +11,10 @@ pub fn stand_of(counts: [Int; 5]) -> Stand {
 
 // The same rates in every class.
 pub fn growing(growth_cm: Increment, survival: Survival, new_saplings: Count) -> Growth {
-  Growth { rates: by_class(_ => Rate { growth_cm, survival }), new_saplings: new_saplings * one_tree }
+  Growth {
+    rates: by_class(_ => Rate { growth_cm, survival }),
+    new_saplings: new_saplings * one_tree,
+  }
 }
 
 pub fn moment(text: Str) -> Moment { time.parse(text) else panic("that isn't a time") }

@@ -1,20 +1,9 @@
 // These tests run the real server on a simulated network, disk and clock.
-import json
 import server/access_test { Customer }
 import server/request_search
 import server/scenarios { Reply, TestClient, anonymous, as_user, day, kill, start, wait }
 import server/two_worlds
-
-fn with_server(scenario: fn()) { scenarios.run(main, scenario) }
-
-fn sign_up(name: Str) -> TestClient {
-  as_user(name).with_login(anonymous().post("/join", "name={name}&password={name}+password", :form))
-}
-
-fn log_in(name: Str) -> TestClient {
-  as_user(name)
-    .with_login(anonymous().post("/login", "name={name}&password={name}+password", :form))
-}
+import ./scenes { log_in, register, sign_up, with_server }
 
 test "a woodlot is saved once for each idempotency key, and survives a crash" with scenarios {
   with_server(() => {
@@ -27,10 +16,6 @@ test "a woodlot is saved once for each idempotency key, and survives a crash" wi
     start([])
     expect ann.get("/woodlots").int_at("items.size") == 1
   })
-}
-
-fn register(owner: TestClient, name: Str) -> Reply {
-  owner.post("/woodlots", json.object().put("name", name).finish())
 }
 
 // The next three tests start from this, and find each route by themselves.

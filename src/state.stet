@@ -3,14 +3,27 @@
 import server/private_rows { Private }
 import server/saved_state { Tx }
 import server/store
+import ./harvest { Reserve }
 
 pub type Name = Text
   where not it.is_blank() and it.size <= 200, "must be 1 to 200 bytes, and not blank"
 
-pub data Woodlot { name: Name }
+pub data Woodlot { name: Name, reserve: Reserve }
 
-// Every key begins with the woodlot's owner and its id.
-pub type State { pub woodlots: store.Table<(Text, Text), Private<Woodlot>> = store.Table() }
+// The owner's id, and the woodlot's.
+pub type WoodlotKey = (Text, Text)
+
+pub data WoodlotIndexes { id: store.Index<Text> }
+
+pub WoodlotIndexes is store.Indexes<WoodlotKey, Private<Woodlot>> {
+  fn add_keys(edit self, key: WoodlotKey, _woodlot: Private<Woodlot>) { @id.add_unique(key.1) }
+}
+
+pub type State {
+  pub woodlots: store.Table<WoodlotKey, Private<Woodlot>, store.InMemory, WoodlotIndexes> =
+    store.Table(),
+}
+
 pub State is store.Tables
 
 pub const database = saved_state.Database<State>.new()
@@ -19,6 +32,11 @@ pub const database = saved_state.Database<State>.new()
 pub fn State.remove_member(edit self, edit tx: Tx, _member_id: Str) {
   State { woodlots: _ } = self  // A new table won't compile until it's listed here.
   _ = @woodlots.remove_range(:under(tx.user_id))
+}
+
+pub fn State.remove_woodlot(edit self, key: WoodlotKey) {
+  State { woodlots: _ } = self
+  @woodlots.remove(key)
 }
 
 pub State is saved_state.Stored {

@@ -1,5 +1,6 @@
 // These tests break each rule in `State.rules` on purpose. The routes never do, so nothing else
 // would notice if a rule were weakened or removed.
+import ./sizes { no_trees }
 
 // Returns whether the rules let `user_id` make this edit, when Ann has one woodlot.
 fn is_allowed(user_id: Str, make_edit: fn(edit State)) -> Bool {
@@ -11,7 +12,9 @@ fn is_allowed(user_id: Str, make_edit: fn(edit State)) -> Bool {
   tx.broken_rule is none
 }
 
-fn woodlot_of(owner: Str) -> Private<Woodlot> { Private(owner, Woodlot { name: "Hill" }) }
+fn woodlot_of(owner: Str) -> Private<Woodlot> {
+  Private(owner, Woodlot { name: "Hill", reserve: Reserve { trees: no_trees } })
+}
 
 fn add_woodlot(edit state: State, owner: Str, number: Int) {
   state.woodlots.put((owner, "{owner}{number}"), woodlot_of(owner))

@@ -1,38 +1,66 @@
-// The routes for registering woodlots.
+// The routes for registering woodlots and choosing their reserves.
 import json { Json }
 import server/http { Created, Reply, Request, Response, SignedIn }
 import server/private_rows { Private }
 import server/verbs { Verbs }
 import ./access
+import ./harvest { Reserve }
 import ./paging { Page, Wanted }
 import ./state { database, Name, Woodlot }
 
 pub fn add_routes(edit router: http.Router<Text>) {
   router.read("GET /woodlots", list)
   router.write("POST /woodlots", create)
+  router.read("GET /woodlots/:id", show)
+  router.write("PUT /woodlots/:id", update)
+  router.write("DELETE /woodlots/:id", delete)
 }
 
-data WoodlotReply is Json { id: Text, name: Text }
+data WoodlotReply is Json { id: Text, name: Text, reserve: Reserve }
+
+fn reply(id: Str, woodlot: Woodlot) -> WoodlotReply {
+  WoodlotReply { id, name: woodlot.name, reserve: woodlot.reserve }
+}
 
 fn list(caller: SignedIn<Text>, request: Request, wanted: Wanted) -> Page<WoodlotReply> {
   database.read(request, state => {
     viewer = access.viewer_for(caller)
     rows = state.woodlots.all().under(caller.id)
-    page = rows.page(wanted.from, wanted.limit, ((_, id), stored) => {
-      woodlot = try viewer.read(stored)
-      WoodlotReply { id, name: woodlot.name }
-    })
+    page =
+      rows.page(wanted.from, wanted.limit, ((_, id), stored) => reply(id, try viewer.read(stored)))
 
     Page { items: page.items, next: page.next }
   })
 }
 
-data NewWoodlot is Json { name: Name }
+fn show(caller: SignedIn<Text>, request: Request, id: Str) -> WoodlotReply {
+  database.read(request, state => reply(id, access.viewer_for(caller).find(state, id).woodlot))
+}
 
-fn create(caller: SignedIn<Text>, request: Request, new: NewWoodlot) -> Response {
+data WoodlotForm is Json { name: Name, reserve: Reserve }
+
+fn create(caller: SignedIn<Text>, request: Request, form: WoodlotForm) -> Response {
+  woodlot = Woodlot { name: form.name, reserve: form.reserve }
   database.write(request, caller, (state, tx) => {
     id = tx.new_id()
-    state.woodlots.insert((tx.user_id, id), Private(tx.user_id, Woodlot { name: new.name }))
-    Created(WoodlotReply { id, name: new.name }).respond()
+    state.woodlots.insert((tx.user_id, id), Private(tx.user_id, woodlot))
+    Created(reply(id, woodlot)).respond()
+  })
+}
+
+fn update(caller: SignedIn<Text>, request: Request, id: Str, form: WoodlotForm) -> Response {
+  woodlot = Woodlot { name: form.name, reserve: form.reserve }
+  database.write(request, caller, (state, tx) => {
+    found = access.writer_for(tx).find(state, id)
+    state.woodlots.put(found.key(), Private(found.owner, woodlot))
+    http.json_of(200, reply(id, woodlot))
+  })
+}
+
+fn delete(caller: SignedIn<Text>, request: Request, id: Str) -> Response {
+  database.write(request, caller, (state, tx) => {
+    found = access.writer_for(tx).find(state, id)
+    state.remove_woodlot(found.key())
+    http.empty(204)
   })
 }

@@ -10,6 +10,9 @@ data Joined is Json { token: Text }
 data Saved is Json { id: Text }
 data Listed is Json { items: List<Saved> }
 
+const woodlot_form = `{"name":"Hill","reserve":{"years":50,"trees":`
+  + `{"sapling":1,"small_pole":1,"large_pole":1,"small_sawlog":1,"large_sawlog":1}}}`
+
 // Starts the server, and waits until it says that it's ready.
 fn start() -> exec.Child {
   program = settings.program("PROGRAM") else panic("PROGRAM isn't set")
@@ -25,7 +28,7 @@ fn main() {
   login = Login { name: "ann", password: "a long password" }
   token = api.post_json<Joined>("/join", json.encode(login)).token
   api.auth = web.bearer_from_secret(copy token, url)
-  woodlot = api.post_json<Saved>("/woodlots", `{"name":"Hill"}`)
+  woodlot = api.post_json<Saved>("/woodlots", woodlot_form)
 
   // It's really on the disk.
   _ = exec.stop(server, :kill, 0s)

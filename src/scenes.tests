@@ -1,0 +1,32 @@
+// Steps shared by the tests that run the real server on a simulated network, disk and clock. A
+// scene begins on 2027-03-01, just after 09:00 UTC.
+import json
+import server/scenarios { Reply, TestClient, anonymous, as_user }
+import ./examples { trees }
+import ./harvest { Reserve }
+import ./main
+
+pub fn with_server(scene: fn()) { scenarios.run(main.main, scene) }
+
+pub fn sign_up(name: Str) -> TestClient {
+  as_user(name).with_login(anonymous().post("/join", "name={name}&password={name}+password", :form))
+}
+
+pub fn log_in(name: Str) -> TestClient {
+  as_user(name)
+    .with_login(anonymous().post("/login", "name={name}&password={name}+password", :form))
+}
+
+pub fn woodlot_form(name: Str, reserved: [Int; 5]) -> Text {
+  json.object().put("name", name).put("reserve", Reserve { trees: trees(reserved) }).finish()
+}
+
+// The reserve is 60 small poles.
+pub fn register(owner: TestClient, name: Str) -> Reply {
+  owner.post("/woodlots", woodlot_form(name, [0, 60, 0, 0, 0]))
+}
+
+// Returns the woodlot's path.
+pub fn new_woodlot(owner: TestClient, name: Str = "Hill") -> Text {
+  "/woodlots/{register(owner, name).text_at("id")}"
+}
