@@ -4,29 +4,33 @@ import error
 import server/http
 import server/private_rows { Private }
 import server/saved_state { Tx }
-import ./state { State, Woodlot, WoodlotKey }
+import server/verbs { HasRole }
+import ./state { State, Woodlot, WoodlotKey, admin_role, officer_role }
 
-// Who is asking. The field is private, so that handlers can't read a row themselves.
-pub check Viewer { id: Text }
+pub type Officer = HasRole<Text, officer_role>
+pub type Admin = HasRole<Text, admin_role>
+
+// Who is asking. The fields are private, so that handlers can't read a row themselves.
+pub check Viewer { id: Text, role: Int }
 
 pub fn viewer_for(caller: http.SignedIn<Text>) -> Viewer {
-  claim result.id == caller.id
+  claim result.id == caller.id and result.role == caller.role
 
-  Viewer { id: caller.id }
+  Viewer { id: caller.id, role: caller.role }
 }
 
 // Who a change is for, which a handler can't set.
 pub fn writer_for(tx: Tx) -> Viewer {
-  claim result.id == tx.user_id
+  claim result.id == tx.user_id and result.role == tx.role
 
-  Viewer { id: tx.user_id }
+  Viewer { id: tx.user_id, role: tx.role }
 }
 
-// Returns none if the viewer may not see this row.
+// Returns none if the viewer may not see this row. Officers serve the whole association.
 pub fn Viewer.read<T>(self, stored: Private<T>) -> read T? {
-  claim if result is not none { stored.owner == @id }
+  claim if result is not none { stored.owner == @id or @role >= officer_role }
 
-  stored.read(private_rows.read_as(@id))
+  stored.read(private_rows.read_as(if @role >= officer_role { stored.owner } else { @id }))
 }
 
 pub data Found { owner: Text, id: Text, woodlot: Woodlot }
@@ -37,4 +41,16 @@ pub fn Found.key(self) -> WoodlotKey { (@owner, @id) }
 pub fn Viewer.find(self, state: State, id: Str) -> Found {
   ((owner, _), stored) = error.found(state.woodlots.find(it => it.id, id))
   Found { owner, id, woodlot: @read(stored) else fail error.not_found() }
+}
+
+// For what only the owner decides. An officer gets 403.
+pub fn Viewer.find_own(self, state: State, id: Str) -> Found {
+  claim if succeeds { result.owner == @id }
+
+  found = @find(state, id)
+  if found.owner != @id {
+    fail error.forbidden("only the woodlot's owner may do that", code: "not_owner")
+  }
+
+  found
 }

@@ -17,8 +17,9 @@ import server/private_rows
 import server/saved_state
 import ./access
 import ./accounts
+import ./officers
 import ./woodlots
-import ./state { database }
+import ./state { admin_role, database }
 
 // A saved row is only opened by `Viewer.read`, whose claim says for whom. This trusts sign-in, and
 // doesn't hide keys or counts.
@@ -26,6 +27,7 @@ claim never uses private_rows.read_as except [access.Viewer.read]
 
 fn add_routes(edit router: http.Router<Text>) {
   accounts.add_routes(edit router)
+  officers.add_routes(edit router)
   woodlots.add_routes(edit router)
   router.health("/healthz", () => true)
 }
@@ -48,6 +50,8 @@ pub fn main() {
   // Check the settings first, since opening the data may upgrade it, and that can't be undone.
   http_config.validate(host)
   with saved_state.Store = database.open() {
+    members.add_admin_from_env("ADMIN_NAME", "ADMIN_PASSWORD", database, role: admin_role)
+
     // Up to four cores serve requests. They share what's provided above, and each has its own
     // copy of anything that's created inside this call (`stet doc SERVICE.cores`).
     cores.each(config.core_count(port), _ => {

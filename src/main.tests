@@ -3,7 +3,7 @@ import server/access_test { Customer }
 import server/request_search
 import server/scenarios { Reply, TestClient, anonymous, as_user, day, kill, start, wait }
 import server/two_worlds
-import ./scenes { log_in, register, sign_up, with_server }
+import ./scenes { log_in, new_officer, new_woodlot, register, sign_up, with_server }
 
 test "a woodlot is saved once for each idempotency key, and survives a crash" with scenarios {
   with_server(() => {
@@ -20,8 +20,14 @@ test "a woodlot is saved once for each idempotency key, and survives a crash" wi
 
 // The next three tests start from this, and find each route by themselves.
 fn set_up_customer(name: Str) -> Customer {
-  (owner, spare) = (sign_up(name), log_in(name))
-  Customer { people: [owner], leavers: [(spare, spare.new_request("POST", "/logout", ""))] }
+  (owner, spare, officer) = (sign_up(name), log_in(name), new_officer("{name}_officer"))
+  _ = new_woodlot(owner, name)
+  Customer {
+    people: [owner],
+    staff: [log_in("admin"), officer],
+    staff_only: ["/officers/*", "/owners/*"],
+    leavers: [(spare, spare.new_request("POST", "/logout", ""))],
+  }
 }
 
 // This fails if one customer can see or change another's data (`stet doc ACCESS-TEST`).

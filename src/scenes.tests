@@ -6,7 +6,9 @@ import ./examples { trees }
 import ./harvest { Reserve }
 import ./main
 
-pub fn with_server(scene: fn()) { scenarios.run(main.main, scene) }
+pub fn with_server(scene: fn()) {
+  scenarios.run(main.main, settings: ["ADMIN_NAME=admin", "ADMIN_PASSWORD=admin password"], scene)
+}
 
 pub fn sign_up(name: Str) -> TestClient {
   as_user(name).with_login(anonymous().post("/join", "name={name}&password={name}+password", :form))
@@ -15,6 +17,12 @@ pub fn sign_up(name: Str) -> TestClient {
 pub fn log_in(name: Str) -> TestClient {
   as_user(name)
     .with_login(anonymous().post("/login", "name={name}&password={name}+password", :form))
+}
+
+pub fn new_officer(name: Str) -> TestClient {
+  officer = sign_up(name)
+  expect log_in("admin").put("/officers/{name}", "").status() == 204
+  officer
 }
 
 pub fn woodlot_form(name: Str, reserved: [Int; 5]) -> Text {

@@ -5,6 +5,11 @@ import server/saved_state { Tx }
 import server/store
 import ./harvest { Reserve }
 
+// A higher role includes the lower ones. Everyone who signs up is an owner.
+pub const owner_role = 0
+pub const officer_role = 1
+pub const admin_role = 2
+
 pub type Name = Text
   where not it.is_blank() and it.size <= 200, "must be 1 to 200 bytes, and not blank"
 

@@ -1,15 +1,17 @@
 // The routes for registering woodlots and choosing their reserves.
+import error
 import json { Json }
 import server/http { Created, Reply, Request, Response, SignedIn }
 import server/private_rows { Private }
 import server/verbs { Verbs }
-import ./access
+import ./access { Officer }
 import ./harvest { Reserve }
 import ./paging { Page, Wanted }
 import ./state { database, Name, Woodlot }
 
 pub fn add_routes(edit router: http.Router<Text>) {
-  router.read("GET /woodlots", list)
+  router.read("GET /owners/:name/woodlots", list_for_owner)
+  router.read("GET /woodlots", list_own)
   router.write("POST /woodlots", create)
   router.read("GET /woodlots/:id", show)
   router.write("PUT /woodlots/:id", update)
@@ -22,10 +24,29 @@ fn reply(id: Str, woodlot: Woodlot) -> WoodlotReply {
   WoodlotReply { id, name: woodlot.name, reserve: woodlot.reserve }
 }
 
-fn list(caller: SignedIn<Text>, request: Request, wanted: Wanted) -> Page<WoodlotReply> {
+fn list_own(caller: SignedIn<Text>, request: Request, wanted: Wanted) -> Page<WoodlotReply> {
+  list(caller, request, caller.id, wanted)
+}
+
+fn list_for_owner(
+  officer: Officer,
+  request: Request,
+  name: Str,
+  wanted: Wanted,
+) -> Page<WoodlotReply> {
+  owner = error.found(database.members().by_name(name))
+  list(officer.caller, request, owner.id, wanted)
+}
+
+fn list(
+  caller: SignedIn<Text>,
+  request: Request,
+  owner: Str,
+  wanted: Wanted,
+) -> Page<WoodlotReply> {
   database.read(request, state => {
     viewer = access.viewer_for(caller)
-    rows = state.woodlots.all().under(caller.id)
+    rows = state.woodlots.all().under(owner)
     page =
       rows.page(wanted.from, wanted.limit, ((_, id), stored) => reply(id, try viewer.read(stored)))
 
@@ -51,7 +72,7 @@ fn create(caller: SignedIn<Text>, request: Request, form: WoodlotForm) -> Respon
 fn update(caller: SignedIn<Text>, request: Request, id: Str, form: WoodlotForm) -> Response {
   woodlot = Woodlot { name: form.name, reserve: form.reserve }
   database.write(request, caller, (state, tx) => {
-    found = access.writer_for(tx).find(state, id)
+    found = access.writer_for(tx).find_own(state, id)
     state.woodlots.put(found.key(), Private(found.owner, woodlot))
     http.json_of(200, reply(id, woodlot))
   })
@@ -59,7 +80,7 @@ fn update(caller: SignedIn<Text>, request: Request, id: Str, form: WoodlotForm) 
 
 fn delete(caller: SignedIn<Text>, request: Request, id: Str) -> Response {
   database.write(request, caller, (state, tx) => {
-    found = access.writer_for(tx).find(state, id)
+    found = access.writer_for(tx).find_own(state, id)
     state.remove_woodlot(found.key())
     http.empty(204)
   })

@@ -1,0 +1,26 @@
+import server/scenarios
+import ./scenes { log_in, new_officer, new_woodlot, sign_up, with_server, woodlot_form }
+
+test "only the admin appoints officers" with scenarios {
+  with_server(() => {
+    (ann, juma, admin) = (sign_up("ann"), new_officer("juma"), log_in("admin"))
+    expect ann.put("/officers/ann", "").status() == 403
+    expect juma.put("/officers/ann", "").status() == 403
+    expect admin.put("/officers/nobody", "").status() == 404
+    expect admin.delete("/officers/admin").status() == 403
+  })
+}
+
+test "an officer sees a woodlot until dismissed, and never changes it" with scenarios {
+  with_server(() => {
+    (ann, juma) = (sign_up("ann"), new_officer("juma"))
+    lot = new_woodlot(ann)
+    expect juma.get("/owners/ann/woodlots").json_at("items.0") == juma.get(lot).body
+    expect juma.put(lot, woodlot_form("Hill", [0; 5])).status() == 403
+    expect juma.delete(lot).status() == 403
+
+    expect log_in("admin").delete("/officers/juma").status() == 204
+    expect juma.get(lot).status() == 404
+    expect juma.get("/owners/ann/woodlots").status() == 403
+  })
+}
