@@ -18,6 +18,7 @@ import server/saved_state
 import ./access
 import ./accounts
 import ./officers
+import ./surveys
 import ./woodlots
 import ./state { admin_role, database }
 
@@ -29,6 +30,7 @@ fn add_routes(edit router: http.Router<Text>) {
   accounts.add_routes(edit router)
   officers.add_routes(edit router)
   woodlots.add_routes(edit router)
+  surveys.add_routes(edit router)
   router.health("/healthz", () => true)
 }
 

@@ -3,7 +3,7 @@ import server/access_test { Customer }
 import server/request_search
 import server/scenarios { Reply, TestClient, anonymous, as_user, day, kill, start, wait }
 import server/two_worlds
-import ./scenes { log_in, new_officer, new_woodlot, register, sign_up, with_server }
+import ./scenes { log_in, new_officer, new_woodlot, register, sign_up, survey_form, with_server }
 
 test "a woodlot is saved once for each idempotency key, and survives a crash" with scenarios {
   with_server(() => {
@@ -21,7 +21,8 @@ test "a woodlot is saved once for each idempotency key, and survives a crash" wi
 // The next three tests start from this, and find each route by themselves.
 fn set_up_customer(name: Str) -> Customer {
   (owner, spare, officer) = (sign_up(name), log_in(name), new_officer("{name}_officer"))
-  _ = new_woodlot(owner, name)
+  lot = new_woodlot(owner, name)
+  expect officer.post("{lot}/surveys", survey_form(10)).status() == 201
   Customer {
     people: [owner],
     staff: [log_in("admin"), officer],

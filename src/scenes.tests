@@ -2,7 +2,7 @@
 // scene begins on 2027-03-01, just after 09:00 UTC.
 import json
 import server/scenarios { Reply, TestClient, anonymous, as_user }
-import ./examples { trees }
+import ./examples { growing, trees }
 import ./harvest { Reserve }
 import ./main
 
@@ -37,4 +37,14 @@ pub fn register(owner: TestClient, name: Str) -> Reply {
 // Returns the woodlot's path.
 pub fn new_woodlot(owner: TestClient, name: Str = "Hill") -> Text {
   "/woodlots/{register(owner, name).text_at("id")}"
+}
+
+// A survey of a tenth of the woodlot that finds only small poles. No tree grows or dies.
+pub fn survey_form(poles: Size, measured_at: Str? = none) -> Text {
+  diameters = List.filled(poles, "12.5").join(",")
+  rates = json.encode(growing(0, 1, 0).rates)
+  """
+    \{"measured_at":{if measured_at is some(text) { json.quote(text) } else { "null" }},"area_ha":1,
+    "plots":[\{"area_m2":1000,"diameters_cm":[{diameters}]}],"rates":{rates}}
+    """
 }

@@ -3,7 +3,10 @@
 import server/private_rows { Private }
 import server/saved_state { Tx }
 import server/store
+import ./growth { Rate, SaplingsPerHectare }
 import ./harvest { Reserve }
+import ./sample { Sample }
+import ./sizes { ByClass, Stand }
 
 // A higher role includes the lower ones. Everyone who signs up is an owner.
 pub const owner_role = 0
@@ -15,8 +18,20 @@ pub type Name = Text
 
 pub data Woodlot { name: Name, reserve: Reserve }
 
+pub data Survey {
+  officer: Text,
+  sample: Sample,
+  stand: Stand,  // What the sample gives, so that each request needn't count the trunks again.
+  rates: ByClass<Rate>,
+  new_saplings_per_ha: SaplingsPerHectare,
+}
+
 // The owner's id, and the woodlot's.
 pub type WoodlotKey = (Text, Text)
+
+// The woodlot's key, when the survey or felling took place, and its id.
+pub type RecordKey = (Text, Text, Moment, Text)
+pub type Records<T: Copy + Owned> = store.Table<RecordKey, Private<T>>
 
 pub data WoodlotIndexes { id: store.Index<Text> }
 
@@ -27,6 +42,7 @@ pub WoodlotIndexes is store.Indexes<WoodlotKey, Private<Woodlot>> {
 pub type State {
   pub woodlots: store.Table<WoodlotKey, Private<Woodlot>, store.InMemory, WoodlotIndexes> =
     store.Table(),
+  pub surveys: Records<Survey> = store.Table(),
 }
 
 pub State is store.Tables
@@ -35,13 +51,15 @@ pub const database = saved_state.Database<State>.new()
 
 // Deletes a removed member's woodlots. The library calls it as that member.
 pub fn State.remove_member(edit self, edit tx: Tx, _member_id: Str) {
-  State { woodlots: _ } = self  // A new table won't compile until it's listed here.
+  State { woodlots: _, surveys: _ } = self  // A new table won't compile until it's listed here.
   _ = @woodlots.remove_range(:under(tx.user_id))
+  _ = @surveys.remove_range(:under(tx.user_id))
 }
 
 pub fn State.remove_woodlot(edit self, key: WoodlotKey) {
-  State { woodlots: _ } = self
+  State { woodlots: _, surveys: _ } = self
   @woodlots.remove(key)
+  _ = @surveys.remove_range(:under(key))
 }
 
 pub State is saved_state.Stored {
@@ -49,7 +67,7 @@ pub State is saved_state.Stored {
 
   // This runs after every change. If a rule is broken, nothing is saved.
   fn rules(before: State, after: State, edit tx: Tx) {
-    State { woodlots } = after  // A new table won't compile until it's listed here.
+    State { woodlots, surveys } = after  // A new table won't compile until it's listed here.
 
     own_woodlots = woodlots.all_changes(before.woodlots, ((owner, _), _, row) => {
       owner == tx.user_id and belongs_to(row, owner)
@@ -57,10 +75,26 @@ pub State is saved_state.Stored {
 
     tx.guard_rule("only its owner changes a woodlot", own_woodlots)
 
+    by_officers = surveys.all_changes(before.surveys, ((owner, id, _, _), _, row) => {
+      if woodlots.has((owner, id)) {
+        tx.role >= officer_role and belongs_to(row, owner)
+      } else {
+        row is none
+      }
+    })
+
+    tx.guard_rule("only an officer changes a woodlot's surveys", by_officers)
+
     tx.guard_rule(
       "an owner has at most 100 woodlots",
       woodlots.count_under(tx.user_id) <= 100,
       message: "You have too many woodlots.",
+    )
+
+    tx.guard_rule(
+      "an owner has at most 1,000 surveys",
+      surveys.all_changes(before.surveys, (key, _, _) => surveys.count_under(key.0) <= 1_000),
+      message: "This owner has too many surveys.",
     )
   }
 }

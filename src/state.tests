@@ -1,12 +1,15 @@
 // These tests break each rule in `State.rules` on purpose. The routes never do, so nothing else
 // would notice if a rule were weakened or removed.
+import ./examples { growing }
+import ./sample { Plot }
 import ./sizes { no_trees }
 
-// Returns whether the rules let `user_id` make this edit, when Ann has one woodlot.
+// Returns whether the rules let `user_id` make this edit, when Ann has one woodlot and its records.
 fn is_allowed(user_id: Str, make_edit: fn(edit State)) -> Bool {
+  role = if user_id == "juma" { officer_role } else { owner_role }
   var before = State {}
-  add_woodlot(edit before, "ann", 0)
-  var after = copy before, tx = saved_state.fake_tx(user_id, Moment.epoch())
+  add_owner(edit before, "ann")
+  var after = copy before, tx = saved_state.fake_tx(user_id, Moment.epoch(), role)
   make_edit(edit after)
   saved_state.run_rules(before, after, edit tx)
   tx.broken_rule is none
@@ -18,6 +21,28 @@ fn woodlot_of(owner: Str) -> Private<Woodlot> {
 
 fn add_woodlot(edit state: State, owner: Str, number: Int) {
   state.woodlots.put((owner, "{owner}{number}"), woodlot_of(owner))
+}
+
+fn add_survey(edit state: State, owner: Str, number: Int) {
+  sample = Sample { area_ha: 1, plots: [Plot { area_m2: 100, diameters_cm: [] }] }
+  survey = Survey {
+    officer: "juma",
+    sample,
+    stand: sample.stand(),
+    rates: growing(1, 1, 0).rates,
+    new_saplings_per_ha: 0,
+  }
+
+  state.surveys.put(record_key(owner, number), Private(owner, survey))
+}
+
+fn record_key(owner: Str, number: Int) -> RecordKey {
+  (owner, "{owner}0", Moment.epoch(), "{number}")
+}
+
+fn add_owner(edit state: State, owner: Str) {
+  add_woodlot(edit state, owner, 0)
+  add_survey(edit state, owner, 0)
 }
 
 test "only its owner changes a woodlot" {
@@ -34,7 +59,28 @@ test "an owner has at most 100 woodlots" {
 
 test "a removed member's rows are deleted, and nobody else's are" {
   var state = State {}, tx = saved_state.fake_tx("ann", Moment.epoch())
-  for owner in ["ann", "bo"] { add_woodlot(edit state, owner, 0) }
+  for owner in ["ann", "bo"] { add_owner(edit state, owner) }
   state.remove_member(edit tx, "ann")
   expect state.woodlots.size() == 1 and state.woodlots.count_under("bo") == 1
+  expect state.surveys.all().keys() == [record_key("bo", 0)]
+}
+
+test "a deleted woodlot's records go with it" {
+  var state = State {}
+  for owner in ["ann", "bo"] { add_owner(edit state, owner) }
+  state.remove_woodlot(("ann", "ann0"))
+  expect state.surveys.all().keys() == [record_key("bo", 0)]
+}
+
+test "only an officer changes a woodlot's surveys" {
+  expect is_allowed("juma", state => add_survey(edit state, "ann", 1))
+  expect not is_allowed("juma", state => add_survey(edit state, "nobody", 1))
+  expect not is_allowed("ann", state => add_survey(edit state, "ann", 1))
+  expect not is_allowed("ann", state => state.surveys.remove(record_key("ann", 0)))
+  expect is_allowed("ann", state => state.remove_woodlot(("ann", "ann0")))
+}
+
+test "an owner has at most 1,000 surveys" {
+  expect is_allowed("juma", state => for i in 1..1_000 { add_survey(edit state, "ann", i) })
+  expect not is_allowed("juma", state => for i in 1..1_001 { add_survey(edit state, "ann", i) })
 }

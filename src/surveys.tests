@@ -1,0 +1,54 @@
+import server/scenarios
+import ./examples { trees }
+import ./scenes { new_officer, new_woodlot, sign_up, survey_form, with_server }
+
+test "an officer enters a survey, which the owner can read but not change" with scenarios {
+  with_server(() => {
+    (ann, juma) = (sign_up("ann"), new_officer("juma"))
+    path = "{new_woodlot(ann)}/surveys"
+    expect ann.post(path, survey_form(10)).status() == 403
+    id = juma.post(path, survey_form(10)).text_at("id")
+
+    saved = ann.get("{path}/{id}")
+    expect saved.json_at("estimated") == json.encode(trees([0, 100, 0, 0, 0]))
+    expect saved.text_at("officer") == "juma" and saved.int_at("plots.0.diameters_cm.size") == 10
+    expect ann.delete("{path}/{id}").status() == 403
+    expect juma.delete("{path}/{id}").status() == 204
+    expect ann.get(path).int_at("items.size") == 0
+  })
+}
+
+test "the newest survey is the last measured, and of those the last entered" with scenarios {
+  with_server(() => {
+    (ann, juma) = (sign_up("ann"), new_officer("juma"))
+    path = "{new_woodlot(ann)}/surveys"
+    for poles in 1..=8 {
+      _ = juma.post(path, survey_form(poles, "2027-02-01T10:00:00+03:00"))
+    }
+
+    _ = juma.post(path, survey_form(9, "2026-02-01T10:00:00+03:00"))
+    expect ann.get(path).int_at("items.0.estimated.small_pole") == 80
+  })
+}
+
+test "an impossible survey is refused" with scenarios {
+  with_server(() => {
+    (ann, juma) = (sign_up("ann"), new_officer("juma"))
+    path = "{new_woodlot(ann)}/surveys"
+    form = survey_form(11, "2027-02-01T10:00:00Z")
+    for (right, wrong) in [
+      ("2027", "2028"),
+      ("2027", "1027"),
+      (`"area_m2":1000`, `"area_m2":10001`),
+      (`"area_m2":1000`, `"area_m2":1`),
+      (`"area_ha":1`, `"area_ha":0`),
+      ("12.5", "0"),
+      (`"survival":1.000`, `"survival":1.001`),
+      (`"growth_cm":0.00`, `"growth_cm":5.01`),
+    ] {
+      expect juma.post(path, form.replace(right, wrong)).status() == 400
+    }
+
+    expect juma.post(path, form).status() == 201
+  })
+}
