@@ -17,6 +17,7 @@ import server/private_rows
 import server/saved_state
 import ./access
 import ./accounts
+import ./fellings
 import ./officers
 import ./surveys
 import ./woodlots
@@ -31,6 +32,7 @@ fn add_routes(edit router: http.Router<Text>) {
   officers.add_routes(edit router)
   woodlots.add_routes(edit router)
   surveys.add_routes(edit router)
+  fellings.add_routes(edit router)
   router.health("/healthz", () => true)
 }
 

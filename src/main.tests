@@ -3,7 +3,9 @@ import server/access_test { Customer }
 import server/request_search
 import server/scenarios { Reply, TestClient, anonymous, as_user, day, kill, start, wait }
 import server/two_worlds
-import ./scenes { log_in, new_officer, new_woodlot, register, sign_up, survey_form, with_server }
+import ./scenes {
+  log_in, new_officer, new_woodlot, poles_form, register, sign_up, survey_form, with_server,
+}
 
 test "a woodlot is saved once for each idempotency key, and survives a crash" with scenarios {
   with_server(() => {
@@ -23,10 +25,16 @@ fn set_up_customer(name: Str) -> Customer {
   (owner, spare, officer) = (sign_up(name), log_in(name), new_officer("{name}_officer"))
   lot = new_woodlot(owner, name)
   expect officer.post("{lot}/surveys", survey_form(10)).status() == 201
+  expect owner.post("{lot}/fellings", poles_form(1)).status() == 201
   Customer {
     people: [owner],
     staff: [log_in("admin"), officer],
-    staff_only: ["/officers/*", "/owners/*"],
+    staff_only: [
+      "/officers/*",
+      "/owners/*",
+      "POST /woodlots/:id/surveys",
+      "DELETE /woodlots/:id/surveys/:survey_id",
+    ],
     leavers: [(spare, spare.new_request("POST", "/logout", ""))],
   }
 }

@@ -48,3 +48,9 @@ pub fn survey_form(poles: Size, measured_at: Str? = none) -> Text {
     "plots":[\{"area_m2":1000,"diameters_cm":[{diameters}]}],"rates":{rates}}
     """
 }
+
+// A sale or a felling of small poles.
+pub fn poles_form(count: Int, felled_at: Str? = none) -> Text {
+  form = json.object().object("trees", json.object().put("small_pole", count))
+  if felled_at is some(text) { form.put("felled_at", text).finish() } else { form.finish() }
+}

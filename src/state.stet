@@ -6,7 +6,7 @@ import server/store
 import ./growth { Rate, SaplingsPerHectare }
 import ./harvest { Reserve }
 import ./sample { Sample }
-import ./sizes { ByClass, Stand }
+import ./sizes { ByClass, Stand, Trees }
 
 // A higher role includes the lower ones. Everyone who signs up is an owner.
 pub const owner_role = 0
@@ -26,6 +26,11 @@ pub data Survey {
   new_saplings_per_ha: SaplingsPerHectare,
 }
 
+pub type Note = Text where it.size <= 500
+
+// A sale is a felling that was checked against the reserve.
+pub data Felling { trees: Trees, is_sale: Bool, note: Note }
+
 // The owner's id, and the woodlot's.
 pub type WoodlotKey = (Text, Text)
 
@@ -43,6 +48,7 @@ pub type State {
   pub woodlots: store.Table<WoodlotKey, Private<Woodlot>, store.InMemory, WoodlotIndexes> =
     store.Table(),
   pub surveys: Records<Survey> = store.Table(),
+  pub fellings: Records<Felling> = store.Table(),
 }
 
 pub State is store.Tables
@@ -51,15 +57,18 @@ pub const database = saved_state.Database<State>.new()
 
 // Deletes a removed member's woodlots. The library calls it as that member.
 pub fn State.remove_member(edit self, edit tx: Tx, _member_id: Str) {
-  State { woodlots: _, surveys: _ } = self  // A new table won't compile until it's listed here.
+  // A new table won't compile until it's listed here.
+  State { woodlots: _, surveys: _, fellings: _ } = self
   _ = @woodlots.remove_range(:under(tx.user_id))
   _ = @surveys.remove_range(:under(tx.user_id))
+  _ = @fellings.remove_range(:under(tx.user_id))
 }
 
 pub fn State.remove_woodlot(edit self, key: WoodlotKey) {
-  State { woodlots: _, surveys: _ } = self
+  State { woodlots: _, surveys: _, fellings: _ } = self
   @woodlots.remove(key)
   _ = @surveys.remove_range(:under(key))
+  _ = @fellings.remove_range(:under(key))
 }
 
 pub State is saved_state.Stored {
@@ -67,7 +76,8 @@ pub State is saved_state.Stored {
 
   // This runs after every change. If a rule is broken, nothing is saved.
   fn rules(before: State, after: State, edit tx: Tx) {
-    State { woodlots, surveys } = after  // A new table won't compile until it's listed here.
+    // A new table won't compile until it's listed here.
+    State { woodlots, surveys, fellings } = after
 
     own_woodlots = woodlots.all_changes(before.woodlots, ((owner, _), _, row) => {
       owner == tx.user_id and belongs_to(row, owner)
@@ -85,6 +95,12 @@ pub State is saved_state.Stored {
 
     tx.guard_rule("only an officer changes a woodlot's surveys", by_officers)
 
+    own_fellings = fellings.all_changes(before.fellings, ((owner, id, _, _), _, row) => {
+      owner == tx.user_id and belongs_to(row, owner) and (row is none or woodlots.has((owner, id)))
+    })
+
+    tx.guard_rule("only its owner changes a woodlot's fellings", own_fellings)
+
     tx.guard_rule(
       "an owner has at most 100 woodlots",
       woodlots.count_under(tx.user_id) <= 100,
@@ -95,6 +111,12 @@ pub State is saved_state.Stored {
       "an owner has at most 1,000 surveys",
       surveys.all_changes(before.surveys, (key, _, _) => surveys.count_under(key.0) <= 1_000),
       message: "This owner has too many surveys.",
+    )
+
+    tx.guard_rule(
+      "an owner has at most 10,000 fellings",
+      fellings.count_under(tx.user_id) <= 10_000,
+      message: "You have too many fellings. Delete some from before your newest survey.",
     )
   }
 }

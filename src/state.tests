@@ -36,6 +36,11 @@ fn add_survey(edit state: State, owner: Str, number: Int) {
   state.surveys.put(record_key(owner, number), Private(owner, survey))
 }
 
+fn add_felling(edit state: State, owner: Str, number: Int) {
+  felling = Felling { trees: no_trees, is_sale: false, note: "" }
+  state.fellings.put(record_key(owner, number), Private(owner, felling))
+}
+
 fn record_key(owner: Str, number: Int) -> RecordKey {
   (owner, "{owner}0", Moment.epoch(), "{number}")
 }
@@ -43,6 +48,7 @@ fn record_key(owner: Str, number: Int) -> RecordKey {
 fn add_owner(edit state: State, owner: Str) {
   add_woodlot(edit state, owner, 0)
   add_survey(edit state, owner, 0)
+  add_felling(edit state, owner, 0)
 }
 
 test "only its owner changes a woodlot" {
@@ -63,6 +69,7 @@ test "a removed member's rows are deleted, and nobody else's are" {
   state.remove_member(edit tx, "ann")
   expect state.woodlots.size() == 1 and state.woodlots.count_under("bo") == 1
   expect state.surveys.all().keys() == [record_key("bo", 0)]
+  expect state.fellings.all().keys() == [record_key("bo", 0)]
 }
 
 test "a deleted woodlot's records go with it" {
@@ -70,6 +77,7 @@ test "a deleted woodlot's records go with it" {
   for owner in ["ann", "bo"] { add_owner(edit state, owner) }
   state.remove_woodlot(("ann", "ann0"))
   expect state.surveys.all().keys() == [record_key("bo", 0)]
+  expect state.fellings.all().keys() == [record_key("bo", 0)]
 }
 
 test "only an officer changes a woodlot's surveys" {
@@ -83,4 +91,16 @@ test "only an officer changes a woodlot's surveys" {
 test "an owner has at most 1,000 surveys" {
   expect is_allowed("juma", state => for i in 1..1_000 { add_survey(edit state, "ann", i) })
   expect not is_allowed("juma", state => for i in 1..1_001 { add_survey(edit state, "ann", i) })
+}
+
+test "only its owner changes a woodlot's fellings" {
+  expect is_allowed("ann", state => add_felling(edit state, "ann", 1))
+  expect not is_allowed(each("bo", "juma"), state => add_felling(edit state, "ann", 1))
+  expect not is_allowed("juma", state => state.fellings.remove(record_key("ann", 0)))
+  expect not is_allowed("bo", state => add_felling(edit state, "bo", 0))  // Bo has no woodlot.
+}
+
+test "an owner has at most 10,000 fellings" {
+  expect is_allowed("ann", state => for i in 1..10_000 { add_felling(edit state, "ann", i) })
+  expect not is_allowed("ann", state => for i in 1..10_001 { add_felling(edit state, "ann", i) })
 }

@@ -1,0 +1,89 @@
+// The routes for recording trees that are already down, whether they were cut, stolen or burnt.
+import json { Json }
+import server/http { Created, Reply, Request, Response, SignedIn }
+import server/private_rows { Private }
+import server/saved_state { Tx }
+import server/verbs { Verbs }
+import ./access { Found }
+import ./paging { Page, Wanted }
+import ./records
+import ./sizes { Trees }
+import ./state { database, Felling, Note, RecordKey, State }
+
+pub fn add_routes(edit router: http.Router<Text>) {
+  router.write("POST /woodlots/:id/fellings", create)
+  router.read("GET /woodlots/:id/fellings", list)
+  router.write("DELETE /woodlots/:id/fellings/:felling_id", delete)
+}
+
+// The limit is the most trees that a survey can find.
+pub type Tally = Int where 0 <= it <= 100_000_000
+
+data FelledTrees {
+  sapling: Tally = 0,
+  small_pole: Tally = 0,
+  large_pole: Tally = 0,
+  small_sawlog: Tally = 0,
+  large_sawlog: Tally = 0,
+}
+  where sapling + small_pole + large_pole + small_sawlog + large_sawlog > 0,
+    "needs at least one tree"
+
+data FellingForm is Json { trees: FelledTrees, felled_at: Moment?, note: Note = "" }
+
+pub data FellingReply is Json {
+  id: Text,
+  felled_at: Moment,
+  trees: Trees,
+  is_sale: Bool,
+  note: Text,
+}
+
+fn reply(key: RecordKey, felling: Felling) -> FellingReply {
+  (_, _, felled_at, id) = key
+  FellingReply { id, felled_at, trees: felling.trees, is_sale: felling.is_sale, note: felling.note }
+}
+
+pub fn save(
+  edit state: State,
+  edit tx: Tx,
+  found: Found,
+  felled_at: Moment,
+  felling: Felling,
+) -> FellingReply {
+  key: RecordKey = (found.owner, found.id, felled_at, tx.new_id())
+  state.fellings.insert(key, Private(found.owner, felling))
+  reply(key, felling)
+}
+
+// The reserve isn't consulted. Refusing the record would leave felled trees in the estimate.
+fn create(caller: SignedIn<Text>, request: Request, id: Str, form: FellingForm) -> Response {
+  FelledTrees { sapling, small_pole, large_pole, small_sawlog, large_sawlog } = form.trees
+  trees = Trees { sapling, small_pole, large_pole, small_sawlog, large_sawlog }
+  felling = Felling { trees, is_sale: false, note: form.note }
+  database.write(request, caller, (state, tx) => {
+    found = access.writer_for(tx).find_own(state, id)
+    felled_at = records.past_time(form.felled_at, tx.now)
+    Created(save(edit state, edit tx, found, felled_at, felling)).respond()
+  })
+}
+
+fn list(caller: SignedIn<Text>, request: Request, id: Str, wanted: Wanted) -> Page<FellingReply> {
+  database.read(request, state => {
+    viewer = access.viewer_for(caller)
+    rows = state.fellings.all().under(viewer.find(state, id).key()).reversed()
+    page =
+      rows.page(wanted.from, wanted.limit, (key, stored) => reply(key, try viewer.read(stored)))
+    Page { items: page.items, next: page.next }
+  })
+}
+
+// Withdraws a mistaken record, or a sale that fell through, which puts its trees back.
+fn delete(caller: SignedIn<Text>, request: Request, id: Str, felling_id: Str) -> Response {
+  database.write(request, caller, (state, tx) => {
+    found = access.writer_for(tx).find_own(state, id)
+    key = records.key_of(state.fellings, found, felling_id)
+    state.fellings.remove(key)
+    http.empty(204)
+  })
+}
