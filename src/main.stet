@@ -17,6 +17,7 @@ import server/private_rows
 import server/saved_state
 import ./access
 import ./accounts
+import ./allowances
 import ./fellings
 import ./officers
 import ./surveys
@@ -33,6 +34,7 @@ fn add_routes(edit router: http.Router<Text>) {
   woodlots.add_routes(edit router)
   surveys.add_routes(edit router)
   fellings.add_routes(edit router)
+  allowances.add_routes(edit router)
   router.health("/healthz", () => true)
 }
 

@@ -24,8 +24,12 @@ test "a woodlot is saved once for each idempotency key, and survives a crash" wi
 fn set_up_customer(name: Str) -> Customer {
   (owner, spare, officer) = (sign_up(name), log_in(name), new_officer("{name}_officer"))
   lot = new_woodlot(owner, name)
-  expect officer.post("{lot}/surveys", survey_form(10)).status() == 201
-  expect owner.post("{lot}/fellings", poles_form(1)).status() == 201
+  expect officer.post("{lot}/surveys", survey_form(10, "2027-02-01T08:00:00Z", new_saplings: 5))
+      .status()
+    == 201
+  felling =
+    poles_form(1, "2027-02-02T08:00:00Z").replace(`"trees"`, "\"note\":\"{name}\",\"trees\"")
+  expect owner.post("{lot}/fellings", felling).status() == 201
   Customer {
     people: [owner],
     staff: [log_in("admin"), officer],
@@ -48,6 +52,7 @@ test "each route keeps customers apart" with scenarios {
 // This sends thousands of generated requests, and fails if one breaks a rule in state.stet, causes
 // a panic or gets a 500 (`stet doc ACCESS-TEST.searching`).
 test "no sequence of requests breaks a rule" (seed: request_search.Seed) with scenarios {
+  set_time_limit(5m)
   request_search.run(with_server, seed, set_up_customer)
 }
 

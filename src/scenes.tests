@@ -40,12 +40,13 @@ pub fn new_woodlot(owner: TestClient, name: Str = "Hill") -> Text {
 }
 
 // A survey of a tenth of the woodlot that finds only small poles. No tree grows or dies.
-pub fn survey_form(poles: Size, measured_at: Str? = none) -> Text {
+pub fn survey_form(poles: Size, measured_at: Str? = none, new_saplings: Int = 0) -> Text {
   diameters = List.filled(poles, "12.5").join(",")
   rates = json.encode(growing(0, 1, 0).rates)
   """
     \{"measured_at":{if measured_at is some(text) { json.quote(text) } else { "null" }},"area_ha":1,
-    "plots":[\{"area_m2":1000,"diameters_cm":[{diameters}]}],"rates":{rates}}
+    "plots":[\{"area_m2":1000,"diameters_cm":[{diameters}]}],"rates":{rates},
+    "new_saplings_per_ha":{new_saplings}}
     """
 }
 

@@ -1,0 +1,77 @@
+// The routes for this year's allowance, and for the projection of later years.
+import json { Json }
+import time { Date }
+import server/http { Request, SignedIn }
+import server/verbs { Verbs }
+import ./current { Current, Reason }
+import ./harvest { PlanYears }
+import ./sizes { Count, Trees, by_class, no_trees, whole_trees }
+
+pub fn add_routes(edit router: http.Router<Text>) {
+  router.read("GET /woodlots/:id/allowance", show_allowance)
+  router.read("GET /woodlots/:id/projection", show_projection)
+}
+
+data AllowanceReply {
+  survey_id: Text,
+  year_from: Date,
+  next_year_from: Date,
+  standing: Trees,
+  allowance: Trees,
+  poles: Int,
+  sawlogs: Int,
+  if_cut_alone: Trees,
+  shortfall: Reason?,  // Where the reserve is missed even if nothing is cut.
+}
+
+AllowanceReply is Json { writes_null = true }
+
+fn show_allowance(caller: SignedIn<Text>, request: Request, id: Str) -> AllowanceReply {
+  current = Current.read(caller, request, id)
+  outlook = current.outlook
+  allowance = outlook.allowance()
+  AllowanceReply {
+    survey_id: current.survey_id,
+    year_from: current.year_start(0),
+    next_year_from: current.year_start(1),
+    standing: whole_trees(outlook.stand),
+    allowance,
+    poles: allowance.small_pole + allowance.large_pole,
+    sawlogs: allowance.small_sawlog + allowance.large_sawlog,
+    if_cut_alone: by_class<Count>(class => if class is :sapling {
+      0
+    } else {
+      outlook.most_alone(class)
+    }),
+    shortfall: outlook.refusal(no_trees).map(refusal => current.reason(refusal)),
+  }
+}
+
+data Span is http.Query { years: PlanYears? }
+
+// Each year supposes that nothing more is cut before it, so the allowances don't add up.
+data ProjectedYear { year_from: Date, standing: Trees, allowance: Trees }
+data ProjectionReply is Json { years: List<ProjectedYear> }
+
+fn show_projection(
+  caller: SignedIn<Text>,
+  request: Request,
+  id: Str,
+  span: Span,
+) -> ProjectionReply {
+  current = Current.read(caller, request, id)
+  request.compute(() => {
+    var outlook = current.outlook, years = List<ProjectedYear>()
+    for ahead in 0..=(span.years else current.outlook.reserve.years) {
+      years.push(ProjectedYear {
+        year_from: current.year_start(ahead),
+        standing: whole_trees(outlook.stand),
+        allowance: outlook.allowance(),
+      })
+
+      outlook = outlook.next_year()
+    }
+
+    ProjectionReply { years }
+  })
+}

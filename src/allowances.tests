@@ -1,0 +1,64 @@
+import server/scenarios
+import ./examples { trees }
+import ./scenes {
+  new_officer, new_woodlot, poles_form, sign_up, survey_form, with_server, woodlot_form,
+}
+
+test "a new survey replaces the estimate, and no felling is subtracted twice" with scenarios {
+  with_server(() => {
+    (ann, juma) = (sign_up("ann"), new_officer("juma"))
+    (lot, other) = (new_woodlot(ann), new_woodlot(ann))
+    expect ann.get("{lot}/allowance").text_at("error") == "no_survey"
+
+    _ = juma.post("{lot}/surveys", survey_form(10, "2026-06-01T10:00:00+03:00"))
+    _ = ann.post("{lot}/fellings", poles_form(10, "2027-02-01T08:00:00+03:00"))
+    _ = ann.post("{lot}/fellings", poles_form(3, "2027-02-01T16:00:00+03:00"))
+    _ = ann.post("{other}/fellings", poles_form(1))
+    expect ann.get("{lot}/allowance").int_at("poles") == 100 - 13 - 60
+
+    // This survey was made between the two fellings, and is entered a month late.
+    id = juma.post("{lot}/surveys", survey_form(8, "2027-02-01T12:00:00+03:00")).text_at("id")
+    expect ann.get("{lot}/allowance").int_at("poles") == 80 - 3 - 60
+
+    // It has already counted the loss of trees whose felling is recorded later still.
+    _ = ann.post("{lot}/fellings", poles_form(5, "2027-01-01T08:00:00+03:00"))
+    expect ann.get("{lot}/allowance").int_at("poles") == 80 - 3 - 60
+
+    _ = juma.delete("{lot}/surveys/{id}")
+    expect ann.get("{lot}/allowance").int_at("poles") == 100 - 18 - 60
+  })
+}
+
+test "a felling past the reserve is recorded, and the allowance says why it is nothing"
+    with scenarios {
+  with_server(() => {
+    ann = sign_up("ann")
+    lot = new_woodlot(ann)
+    _ = new_officer("juma").post("{lot}/surveys", survey_form(10))
+    expect ann.post("{lot}/fellings", poles_form(70)).status() == 201
+    reply = ann.get("{lot}/allowance")
+    expect reply.int_at("poles") == 0 and reply.int_at("shortfall.trees") == 30
+  })
+}
+
+test "poles grow into sawlogs, from the day of the survey" with scenarios {
+  with_server(() => {
+    ann = sign_up("ann")
+    lot = new_woodlot(ann)
+    _ = ann.put(lot, woodlot_form("Hill", [0; 5]))
+    form = survey_form(10, "2024-06-01T10:00:00Z").replace(`"growth_cm":0.00`, `"growth_cm":2.5`)
+    _ = new_officer("juma").post("{lot}/surveys", form)
+
+    now = ann.get("{lot}/allowance")
+    expect now.json_at("standing") == json.encode(trees([0, 25, 50, 25, 0]))
+    expect now.json_at("if_cut_alone") == now.json_at("standing")
+    expect now.int_at("poles") == 75 and now.int_at("sawlogs") == 25
+    expect now.text_at("year_from") == "2026-06-01"
+      and now.text_at("next_year_from") == "2027-06-01"
+
+    ahead = ann.get("{lot}/projection")
+    expect ahead.int_at("years.size") == 11 and ahead.text_at("years.1.year_from") == "2027-06-01"
+    expect ahead.json_at("years.1.allowance") == json.encode(trees([0, 12, 37, 43, 6]))
+    expect ann.get("{lot}/projection?years=2").int_at("years.size") == 3
+  })
+}
