@@ -20,6 +20,7 @@ import ./accounts
 import ./allowances
 import ./fellings
 import ./officers
+import ./sales
 import ./surveys
 import ./woodlots
 import ./state { admin_role, database }
@@ -35,6 +36,7 @@ fn add_routes(edit router: http.Router<Text>) {
   surveys.add_routes(edit router)
   fellings.add_routes(edit router)
   allowances.add_routes(edit router)
+  sales.add_routes(edit router)
   router.health("/healthz", () => true)
 }
 

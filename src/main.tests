@@ -24,12 +24,15 @@ test "a woodlot is saved once for each idempotency key, and survives a crash" wi
 fn set_up_customer(name: Str) -> Customer {
   (owner, spare, officer) = (sign_up(name), log_in(name), new_officer("{name}_officer"))
   lot = new_woodlot(owner, name)
-  expect officer.post("{lot}/surveys", survey_form(10, "2027-02-01T08:00:00Z", new_saplings: 5))
-      .status()
-    == 201
-  felling =
-    poles_form(1, "2027-02-02T08:00:00Z").replace(`"trees"`, "\"note\":\"{name}\",\"trees\"")
+  survey = survey_form(10, "2027-02-01T08:00:00Z", new_saplings: 5).replace("[12.5", "[16,21,31")
+  expect officer.post("{lot}/surveys", survey).status() == 201
+
+  trees = `"trees":{"small_pole":1,"large_pole":1,"small_sawlog":1,"large_sawlog":1}`
+  offer = "\{{trees},\"note\":\"{name}\"}"
+  felling = offer.replace(`"note"`, `"felled_at":"2027-02-02T08:00:00Z","note"`)
   expect owner.post("{lot}/fellings", felling).status() == 201
+  expect owner.post("{lot}/test-offer", offer).status() == 200
+  expect owner.post("{lot}/sales", offer).status() == 201
   Customer {
     people: [owner],
     staff: [log_in("admin"), officer],
@@ -59,6 +62,7 @@ test "no sequence of requests breaks a rule" (seed: request_search.Seed) with sc
 // This runs in two worlds, and Ann registers her woodlot in only one. Then Bo and a guest try every
 // route, and the test fails if they're sent anything different (`stet doc HIDDEN-DATA.testing`).
 test "nobody else can tell that Ann has a woodlot" with scenarios {
+  set_time_limit(5m)
   two_worlds.run(with_server, worlds => {
     (ann, bo) = (set_up_customer("ann").people[0], set_up_customer("bo").people[0])
     _ = worlds.secretly(owner: ann, outsiders: [bo, anonymous()], () => register(ann, "Hill"))

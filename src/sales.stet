@@ -1,0 +1,84 @@
+// The routes for testing a buyer's offer, and for selling.
+import json { Json }
+import time { Date }
+import server/http { Created, Reply, Request, Response, SignedIn }
+import server/saved_state { Tx }
+import server/verbs { Verbs }
+import ./access
+import ./current { Current, Reason }
+import ./fellings { Tally }
+import ./sizes { Trees, no_trees }
+import ./state { database, Felling, Note, State }
+
+pub fn add_routes(edit router: http.Router<Text>) {
+  router.read("POST /woodlots/:id/test-offer", test_offer)
+  router.write("POST /woodlots/:id/sales", create)
+}
+
+// Saplings aren't for sale.
+data OfferedTrees {
+  small_pole: Tally = 0,
+  large_pole: Tally = 0,
+  small_sawlog: Tally = 0,
+  large_sawlog: Tally = 0,
+} where small_pole + large_pole + small_sawlog + large_sawlog > 0, "needs at least one tree"
+
+data Offer is Json { trees: OfferedTrees, note: Note = "" }
+
+fn Offer.cut(self) -> Trees {
+  OfferedTrees { small_pole, large_pole, small_sawlog, large_sawlog } = @trees
+  Trees { sapling: 0, small_pole, large_pole, small_sawlog, large_sawlog }
+}
+
+data Verdict {
+  is_allowed: Bool,
+  reason: Reason? = none,
+  shortfall_without_sale: Reason? = none,
+  possible_in_year: Int? = none,
+  possible_from: Date? = none,
+}
+
+Verdict is Json { writes_null = true }
+
+fn verdict(current: Current, cut: Trees) -> Verdict {
+  refusal = current.outlook.refusal(cut) else return Verdict { is_allowed: true }
+  possible_from = current.outlook.years_until_possible(cut).map(wait => current.year_start(wait))
+  Verdict {
+    is_allowed: false,
+    reason: current.reason(refusal),
+    shortfall_without_sale: current.outlook.refusal(no_trees).map(other => current.reason(other)),
+    possible_in_year: possible_from?.year,
+    possible_from,
+  }
+}
+
+fn test_offer(caller: SignedIn<Text>, request: Request, id: Str, offer: Offer) -> Verdict {
+  verdict(Current.read(caller, request, id), offer.cut())
+}
+
+fn create(caller: SignedIn<Text>, request: Request, id: Str, offer: Offer) -> Response {
+  sale = Felling { trees: offer.cut(), is_sale: true, note: offer.note }
+  database.write(request, caller, (state, tx) => sell(edit state, edit tx, id, sale))
+}
+
+data Refused is Json { error: Text, message: Text, verdict: Verdict }
+
+// The check and the record are in one change, so two sales can't both take the same spare trees.
+fn sell(edit state: State, edit tx: Tx, id: Str, sale: Felling) -> Response {
+  viewer = access.writer_for(tx)
+  found = viewer.find_own(state, id)
+  current = Current.load(state, viewer, found, tx.now)
+  if current.outlook.refusal(sale.trees) is not none {
+    refused = Refused {
+      error: "sale_refused",
+      message: "the woodlot can't spare these trees",
+      verdict: verdict(current, sale.trees),
+    }
+
+    return http.json(409, json.encode(refused))
+  }
+
+  // Even if the clock has been set back, the sale has to count against the survey that allowed it.
+  felled_at = max(tx.now, current.measured_at)
+  Created(fellings.save(edit state, edit tx, found, felled_at, sale)).respond()
+}

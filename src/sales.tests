@@ -1,0 +1,84 @@
+import tasks
+import server/scenarios { TestClient, day, move_clock }
+import ./scenes { log_in, new_officer, new_woodlot, poles_form, sign_up, survey_form, with_server }
+
+// Ann's woodlot has 100 small poles, and she keeps 60.
+fn surveyed(form: Str) -> (TestClient, Text) {
+  ann = sign_up("ann")
+  lot = new_woodlot(ann)
+  expect new_officer("juma").post("{lot}/surveys", form).status() == 201
+  (ann, lot)
+}
+
+test "testing an offer saves nothing, and a sale uses up the allowance" with scenarios {
+  with_server(() => {
+    (ann, lot) = surveyed(survey_form(10))
+    expect ann.post("{lot}/test-offer", poles_form(40)).json_at("is_allowed") == "true"
+    expect ann.post("{lot}/sales", poles_form(30)).status() == 201
+
+    refused = ann.post("{lot}/sales", poles_form(11))
+    expect refused.status() == 409
+    expect refused.json_at("verdict") == ann.post("{lot}/test-offer", poles_form(11)).body
+    expect refused.json_at("verdict.reason")
+      == `{"code":"below_reserve","class":"small_pole","year_from":"2027-03-01","trees":59}`
+    expect refused.json_at("verdict.possible_in_year") == "null"
+    expect ann.post("{lot}/sales", `{"trees":{"sapling":1,"small_pole":1}}`).status() == 400
+    expect log_in("juma").post("{lot}/sales", poles_form(1)).status() == 403
+    expect ann.get("{lot}/allowance").int_at("poles") == 10
+  })
+}
+
+test "a refused sale is accepted on the promised day, and not the day before" with scenarios {
+  with_server(() => {
+    // Half of the saplings become poles each year, which makes 100, 100, 110 and then 125 poles.
+    form = survey_form(10, new_saplings: 20)
+    (ann, lot) = surveyed(form.replace(`"sapling":{"growth_cm":0.00`, `"sapling":{"growth_cm":5`))
+    refused = ann.post("{lot}/test-offer", poles_form(65))
+    expect refused.int_at("possible_in_year") == 2030
+    expect refused.text_at("possible_from") == "2030-03-01"
+
+    move_clock(day * (366 + 365 + 364))
+    expect log_in("ann").post("{lot}/sales", poles_form(65)).status() == 409
+    move_clock(day)
+    expect log_in("ann").post("{lot}/sales", poles_form(65)).status() == 201
+  })
+}
+
+test "a sale is subtracted even if the clock was set back past the survey" with scenarios {
+  with_server(() => {
+    (ann, lot) = surveyed(survey_form(10))
+    move_clock(-1h)
+    expect ann.post("{lot}/sales", poles_form(40)).status() == 201
+    expect ann.post("{lot}/sales", poles_form(1)).status() == 409
+  })
+}
+
+test "of three buyers at once, only one gets the spare trees" with scenarios {
+  with_server(() => {
+    (ann, lot) = surveyed(survey_form(10))
+    statuses = simulate(only: [], () => {
+      tasks.map_index(3, _ => ann.post("{lot}/sales", poles_form(25)).status())
+    })
+
+    expect statuses.sorted() == [201, 409, 409]
+  })
+}
+
+fn sell_ten(owner: TestClient, lot: Str, number: Int) -> scenarios.Reply {
+  owner.with_header("idempotency-key", "sale-{number}").post("{lot}/sales", poles_form(10))
+}
+
+test "whatever fails, a confirmed sale is kept and a retry doesn't sell twice" with scenarios {
+  set_time_limit(5m)
+  with_server(() => {
+    (ann, lot) = surveyed(survey_form(10))
+    replies = simulate(() => tasks.map_index(3, i => sell_ten(ann, lot, i)))
+    saved = ann.get("{lot}/fellings")
+    for reply in replies {
+      if reply.end is :status(201) { expect saved.contains(reply.text_at("id")) }
+    }
+
+    for i in 0..3 { expect sell_ten(ann, lot, i).status() == 201 }
+    expect ann.get("{lot}/allowance").int_at("poles") == 10
+  })
+}
