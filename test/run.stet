@@ -1,22 +1,44 @@
-// Checks the built server, with real sockets and files.
+// Checks the built server, with real sockets and files, on the largest woodlot that it accepts.
 import exec
 import json { Json }
 import settings
+import tasks
 import unix
 import web
 
 data Login is Json { name: Text, password: Text }
 data Joined is Json { token: Text }
 data Saved is Json { id: Text }
-data Listed is Json { items: List<Saved> }
+data Verdict is Json { is_allowed: Bool }
 
 const woodlot_form = `{"name":"Hill","reserve":{"years":50,"trees":`
   + `{"sapling":1,"small_pole":1,"large_pole":1,"small_sawlog":1,"large_sawlog":1}}}`
 
+const password = "a long password"
+
+// The oldest and largest survey, with the fastest growth. Its body is nearly 1 MiB.
+fn survey_form(plots: Size, trunks_in_each: Size) -> Text {
+  diameters = List.filled(trunks_in_each, "9").join(",")
+  plot = "\{\"area_m2\":{trunks_in_each / 10},\"diameters_cm\":[{diameters}]}"
+  rates = `{"sapling":R,"small_pole":R,"large_pole":R,"small_sawlog":R,"large_sawlog":R}`
+  `{"measured_at":"2000-01-01T00:00:00Z","area_ha":1000,"new_saplings_per_ha":10000,"rates":`
+    + rates.replace("R", `{"growth_cm":5,"survival":1}`)
+    + ",\"plots\":[{List.filled(plots, plot).join(",")}]}"
+}
+
 // Starts the server, and waits until it says that it's ready.
 fn start() -> exec.Child {
   program = settings.program("PROGRAM") else panic("PROGRAM isn't set")
-  options = exec.Start { output: :pipe, error: :inherit, overrides: exec.any_environment() }
+  options = exec.Start {
+    output: :pipe,
+    error: :inherit,
+    settings: [
+      exec.EnvVar { name: "ADMIN_NAME", value: "admin" },
+      exec.EnvVar { name: "ADMIN_PASSWORD", value: password },
+    ],
+    overrides: exec.any_environment(),
+  }
+
   :started(server) = exec.start(program, options) else panic("the server didn't start")
   if Exec.stream(server, :output)?.next() is none { panic("the server didn't start") }
   server
@@ -25,15 +47,35 @@ fn start() -> exec.Child {
 fn main() {
   url = settings.url("URL") else panic("URL isn't set")
   var api = web.Client { site: web.site(url) }, server = start()
-  login = Login { name: "ann", password: "a long password" }
-  token = api.post_json<Joined>("/join", json.encode(login)).token
+  token = api.post_json<Joined>("/login", json.encode(Login { name: "admin", password })).token
   api.auth = web.bearer_from_secret(copy token, url)
-  woodlot = api.post_json<Saved>("/woodlots", woodlot_form)
+  id = api.post_json<Saved>("/woodlots", woodlot_form).id
+  for form in [survey_form(1, 520_000), survey_form(20_000, 10)] {
+    survey = json.decode<Saved>(
+      api.post("/woodlots/{id}/surveys", :bytes("application/json", copy form.bytes)).body
+    )
+    _ = api.get("/woodlots/{id}/surveys/{survey.id}")
+  }
 
-  // It's really on the disk.
+  // With the sale, these fill the owner's quota.
+  _ = tasks.map_index(
+    33,
+    _ => for _ in 0..303 {
+      _ = api.post_json<Saved>("/woodlots/{id}/fellings", `{"trees":{"large_sawlog":1}}`)
+    },
+  )
+
+  _ = api.post_json<Saved>("/woodlots/{id}/sales", `{"trees":{"large_sawlog":100000000}}`)
+  verdict =
+    api.post_json<Verdict>("/woodlots/{id}/test-offer", `{"trees":{"small_pole":100000000}}`)
+  if verdict.is_allowed { panic("poles that aren't there were allowed") }
+  _ = api.get("/woodlots/{id}/allowance")
+  projection = api.get("/woodlots/{id}/projection").body
+
+  // It's all really on the disk.
   _ = exec.stop(server, :kill, 0s)
   server = start()
-  if api.get_json<Listed>("/woodlots").items != [woodlot] { panic("the woodlot is lost") }
+  if api.get("/woodlots/{id}/projection").body != projection { panic("something was lost") }
 
   // On Windows, :term is a kill.
   stopped = exec.stop(server, :term, 10s)
