@@ -1,6 +1,7 @@
 // Projects a stand year by year. Trunks are taken to be spread evenly through their class, so the
 // share of survivors that moves up is a year's growth divided by the class's width.
 import json { Json }
+import ./model { exact, grown }
 import ./sample { WoodlotArea }
 import ./sizes { ByClass, Millionths, SizeClass, Stand }
 
@@ -52,6 +53,11 @@ fn Growth.movement(self, stand: Stand, class: SizeClass, next: SizeClass) -> Mov
 }
 
 pub fn Growth.next_year(self, stand: Stand) -> Stand {
+  claim exact(result) == grown(exact(stand), self)
+
+  // No tree is invented.
+  claim exact(result).total() <= exact(stand).total() + @new_saplings
+
   saplings = @movement(stand, :sapling, :small_pole)
   small_poles = @movement(stand, :small_pole, :large_pole)
   large_poles = @movement(stand, :large_pole, :small_sawlog)

@@ -20,6 +20,11 @@ pub fn SizeClass.from_cm(self) -> Int {
 }
 
 pub fn class_of(diameter: Diameter) -> SizeClass {
+  claim (result is :sapling) == (diameter < 10)
+  claim (result is :small_pole) == (10 <= diameter < 15)
+  claim (result is :large_pole) == (15 <= diameter < 20)
+  claim (result is :small_sawlog) == (20 <= diameter < 30)
+
   SizeClass.all.last_where(class => class.from_cm() * 10 <= diameter.units)
     else panic("saplings begin at 0 cm")
 }
@@ -59,7 +64,13 @@ pub const one_tree = 1_000_000
 // The trees that are estimated to be standing in a whole woodlot.
 pub type Stand = ByClass<Millionths>
 
-pub fn whole_trees(stand: Stand) -> Trees { by_class<Count>(class => stand.at(class) / one_tree) }
+pub fn whole_trees(stand: Stand) -> Trees {
+  claim every class: SizeClass {
+    result.at(class) * one_tree <= stand.at(class) < (result.at(class) + 1) * one_tree
+  }
+
+  by_class<Count>(class => stand.at(class) / one_tree)
+}
 
 pub const no_trees: Trees = by_class<Count>(_ => 0)
 
@@ -69,6 +80,10 @@ pub fn with_count(trees: Trees, class: SizeClass, count: Count) -> Trees {
 
 // A stand is only an estimate, so more can be felled than it has. That empties the class.
 pub fn without(stand: Stand, felled: Trees) -> Stand {
+  claim every class: SizeClass {
+    result.at(class) == max(stand.at(class) - felled.at(class) * one_tree, 0)
+  }
+
   by_class<Millionths>(class => {
     (standing, count) = (stand.at(class), felled.at(class))
     if count > standing / one_tree { 0 } else { standing - count * one_tree }
