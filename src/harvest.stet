@@ -1,6 +1,7 @@
 // Decides what may be cut: whether a sale is refused, when it would be possible, and the allowance.
 import json { Json }
 import ./growth { Growth }
+import ./model { after, exact, may_sell, part_may_be_sold, whole }
 import ./sizes { Count, SizeClass, Stand, Trees, no_trees, whole_trees, with_count, without }
 
 pub type PlanYears = Int where 1 <= it <= 50
@@ -18,6 +19,14 @@ pub data Outlook { stand: Stand, growth: Growth, reserve: Reserve }
 pub data Shortfall { class: SizeClass, years_ahead: Int, trees: Count }
 pub type Refusal = too_few_trees(Shortfall) | below_reserve(Shortfall)
 
+pub spec fn Outlook.allows(self, cut: Trees) -> Bool {
+  may_sell(exact(@stand), @growth, @reserve, cut)
+}
+
+spec fn Outlook.allows_after(self, wait: Int, cut: Trees) -> Bool {
+  may_sell(after(exact(@stand), @growth, wait), @growth, @reserve, cut)
+}
+
 fn short_of(needed: Trees, stand: Stand, years_ahead: Int) -> Shortfall? {
   trees = whole_trees(stand)
   class = try SizeClass.all.first_where(each => trees.at(each) < needed.at(each))
@@ -29,10 +38,18 @@ pub fn Outlook.next_year(self) -> Outlook { Outlook { ..self, stand: @growth.nex
 
 // Returns the earliest reason against cutting these trees this year, or none if they may be sold.
 pub fn Outlook.refusal(self, cut: Trees) -> Refusal? {
+  claim (result is none) == @allows(cut)
+
   if short_of(cut, @stand, 0) is some(shortfall) { return :too_few_trees(shortfall) }
 
+  spec left = exact(@stand).minus(whole(cut))
   var stand = without(@stand, cut)
   for year in 0..@reserve.years + 1 {
+    invariant exact(stand) == after(left, @growth, year)
+    invariant every earlier in 0..year {
+      after(left, @growth, earlier).covers(whole(@reserve.trees))
+    }
+
     if short_of(@reserve.trees, stand, year) is some(shortfall) { return :below_reserve(shortfall) }
     stand = @growth.next_year(stand)
   }
@@ -42,8 +59,15 @@ pub fn Outlook.refusal(self, cut: Trees) -> Refusal? {
 
 // Supposes that nothing else is cut meanwhile. The reserve's years count from the year of the sale.
 pub fn Outlook.years_until_possible(self, cut: Trees) -> Int? {
+  claim if result is some(wait) { 0 <= wait <= 50 and @allows_after(wait, cut) }
+  claim every sooner in 0..(result else 51) { not @allows_after(sooner, cut) }
+
   var later = self
   for wait in 0..longest_wait + 1 {
+    invariant later.growth == @growth and later.reserve == @reserve
+    invariant exact(later.stand) == after(exact(@stand), @growth, wait)
+    invariant every sooner in 0..wait { not @allows_after(sooner, cut) }
+
     if later.refusal(cut) is none { return wait }
     later = later.next_year()
   }
@@ -53,14 +77,29 @@ pub fn Outlook.years_until_possible(self, cut: Trees) -> Int? {
 
 // The most of one class that can be cut along with `others`, or 0 if even those can't be.
 fn Outlook.most_with(self, others: Trees, class: SizeClass) -> Count {
+  claim result == 0 or @allows(with_count(others, class, result))
+  claim every larger: Trees {
+    if whole(larger).covers(whole(others)) and larger.at(class) > result { not @allows(larger) }
+  }
+
   var allowed = 0, refused = whole_trees(@stand).at(class) + 1
   while refused - allowed > 1 {
+    invariant 0 <= allowed < refused
+    invariant allowed == 0 or @allows(with_count(others, class, allowed))
+    invariant not @allows(with_count(others, class, refused))
+
     middle = allowed + (refused - allowed) / 2
     if @refusal(with_count(others, class, middle)) is none {
       allowed = middle
     } else {
       refused = middle
     }
+  }
+
+  prove every larger: Trees {
+    if whole(larger).covers(whole(others)) and larger.at(class) >= refused { not @allows(larger) }
+  } by {
+    part_may_be_sold(exact(@stand), @growth, @reserve, larger, with_count(others, class, refused))
   }
 
   allowed
@@ -72,6 +111,16 @@ pub fn Outlook.most_alone(self, class: SizeClass) -> Count { @most_with(no_trees
 // What can all be cut together this year. A pole that's cut never becomes a sawlog, so the classes
 // compete. The largest trees go first, which leaves the young ones to grow. Saplings aren't sold.
 pub fn Outlook.allowance(self) -> Trees {
+  claim result.sapling == 0
+  claim result == no_trees or @allows(result)
+
+  // No allowed sale has all of this and another pole or sawlog besides.
+  claim every larger: Trees {
+    if larger.sapling == 0 and whole(larger).covers(whole(result)) and @allows(larger) {
+      larger == result
+    }
+  }
+
   var cut = no_trees
   cut.large_sawlog = @most_with(cut, :large_sawlog)
   cut.small_sawlog = @most_with(cut, :small_sawlog)

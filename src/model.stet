@@ -1,6 +1,7 @@
 // The projection as claims speak of it, in numbers that can't overflow. None of this runs.
 import ./growth { Growth, Rate }
-import ./sizes { Stand }
+import ./harvest { Reserve }
+import ./sizes { SizeClass, Stand, Trees }
 
 // Millionths of a tree in each class.
 pub spec data Exact {
@@ -48,5 +49,85 @@ pub spec fn grown(now: Exact, growth: Growth) -> Exact {
       + leaving(now.large_pole, rates.large_pole, 500),
     large_sawlog: alive(now.large_sawlog, rates.large_sawlog)
       + leaving(now.small_sawlog, rates.small_sawlog, 1000),
+  }
+}
+
+pub spec fn after(now: Exact, growth: Growth, years: Int) -> Exact {
+  if years <= 0 { now } else { grown(after(now, growth, years - 1), growth) }
+}
+
+pub spec fn whole(trees: Trees) -> Exact {
+  Exact {
+    sapling: trees.sapling * 1_000_000,
+    small_pole: trees.small_pole * 1_000_000,
+    large_pole: trees.large_pole * 1_000_000,
+    small_sawlog: trees.small_sawlog * 1_000_000,
+    large_sawlog: trees.large_sawlog * 1_000_000,
+  }
+}
+
+// Whether this has at least as many trees in every class.
+pub spec fn Exact.covers(self, other: Exact) -> Bool {
+  @sapling >= other.sapling
+    and @small_pole >= other.small_pole
+    and @large_pole >= other.large_pole
+    and @small_sawlog >= other.small_sawlog
+    and @large_sawlog >= other.large_sawlog
+}
+
+// A class that has too few is emptied.
+pub spec fn Exact.minus(self, other: Exact) -> Exact {
+  Exact {
+    sapling: max(@sapling - other.sapling, 0),
+    small_pole: max(@small_pole - other.small_pole, 0),
+    large_pole: max(@large_pole - other.large_pole, 0),
+    small_sawlog: max(@small_sawlog - other.small_sawlog, 0),
+    large_sawlog: max(@large_sawlog - other.large_sawlog, 0),
+  }
+}
+
+// The rule for a sale: the trees are there, and what's left keeps the reserve in every planned
+// year.
+pub spec fn may_sell(now: Exact, growth: Growth, reserve: Reserve, cut: Trees) -> Bool {
+  now.covers(whole(cut)) and every year in 0..reserve.years + 1 {
+    after(now.minus(whole(cut)), growth, year).covers(whole(reserve.trees))
+  }
+}
+
+proof fn more_grows_into_more(more: Exact, fewer: Exact, growth: Growth) {
+  require more.covers(fewer)
+
+  claim grown(more, growth).covers(grown(fewer, growth))
+}
+
+proof fn more_stays_more(more: Exact, fewer: Exact, growth: Growth, years: Int) {
+  require more.covers(fewer)
+
+  claim after(more, growth, years).covers(after(fewer, growth, years))
+
+  if years > 0 {
+    more_stays_more(more, fewer, growth, years - 1)
+    more_grows_into_more(after(more, growth, years - 1), after(fewer, growth, years - 1), growth)
+  }
+}
+
+// Rounding never makes part of an allowed sale unsafe. This is also why the allowance can be found
+// by bisection.
+pub proof fn part_may_be_sold(
+  now: Exact,
+  growth: Growth,
+  reserve: Reserve,
+  cut: Trees,
+  part: Trees,
+) {
+  require whole(cut).covers(whole(part))
+
+  claim if may_sell(now, growth, reserve, cut) { may_sell(now, growth, reserve, part) }
+
+  (more, fewer) = (now.minus(whole(part)), now.minus(whole(cut)))
+  prove every year in 0..reserve.years + 1 {
+    after(more, growth, year).covers(after(fewer, growth, year))
+  } by {
+    more_stays_more(more, fewer, growth, year)
   }
 }
