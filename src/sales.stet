@@ -7,6 +7,7 @@ import server/verbs { Verbs }
 import ./access
 import ./current { Current, Reason }
 import ./fellings { Tally }
+import ./harvest
 import ./sizes { Trees, no_trees }
 import ./state { database, Felling, Note, State }
 
@@ -65,6 +66,10 @@ data Refused is Json { error: Text, message: Text, verdict: Verdict }
 
 // The check and the record are in one change, so two sales can't both take the same spare trees.
 fn sell(edit state: State, edit tx: Tx, id: Str, sale: Felling) -> Response {
+  claim before fellings.save(felling: saved) {
+    harvest.Outlook.refusal(_, saved.trees) returned none
+  }
+
   viewer = access.writer_for(tx)
   found = viewer.find_own(state, id)
   current = Current.load(state, viewer, found, tx.now)
