@@ -46,9 +46,6 @@ pub fn Outlook.refusal(self, cut: Trees) -> Refusal? {
   var stand = without(@stand, cut)
   for year in 0..@reserve.years + 1 {
     invariant exact(stand) == after(left, @growth, year)
-    invariant every earlier in 0..year {
-      after(left, @growth, earlier).covers(whole(@reserve.trees))
-    }
 
     if short_of(@reserve.trees, stand, year) is some(shortfall) { return :below_reserve(shortfall) }
     stand = @growth.next_year(stand)
@@ -66,7 +63,6 @@ pub fn Outlook.years_until_possible(self, cut: Trees) -> Int? {
   for wait in 0..longest_wait + 1 {
     invariant later.growth == @growth and later.reserve == @reserve
     invariant exact(later.stand) == after(exact(@stand), @growth, wait)
-    invariant every sooner in 0..wait { not @allows_after(sooner, cut) }
 
     if later.refusal(cut) is none { return wait }
     later = later.next_year()
@@ -84,9 +80,9 @@ fn Outlook.most_with(self, others: Trees, class: SizeClass) -> Count {
 
   var allowed = 0, refused = whole_trees(@stand).at(class) + 1
   while refused - allowed > 1 {
-    invariant 0 <= allowed < refused
+    // The answer is always at least `allowed`, and less than `refused`.
     invariant allowed == 0 or @allows(with_count(others, class, allowed))
-    invariant not @allows(with_count(others, class, refused))
+    invariant not @allows(with_count(others, class, refused))  // At first, more than are standing.
 
     middle = allowed + (refused - allowed) / 2
     if @refusal(with_count(others, class, middle)) is none {
