@@ -2,8 +2,8 @@
 
 ## Open questions
 - **Does a class that is short anyway stop a sale of other sizes?** SPEC.md says "any size class",
-  so it does: too few saplings stop a sale of sawlogs too. The refusal says when the class would be
-  short even without the sale. The looser reading would refuse only a sale that makes it worse.
+  so it does: too few saplings stop a sale of sawlogs too. The refusal says if the reserve would be
+  missed even without the sale. The looser reading would refuse only a sale that makes it worse.
 - **How far ahead must the reserve hold?** SPEC.md doesn't say. The owner chooses 1 to 50 years with
   the reserve, and the default is 10.
 - **Where do the size classes begin?** At 10, 15, 20 and 30 cm. The association should confirm these.
@@ -11,6 +11,8 @@
   reserve kept, so cutting all of it may leave little for the next years.
 - **What if trees were felled against the reserve?** A sale is refused, but a record of trees that
   are already down never is, since leaving them in the estimate would allow yet more cutting.
+- **How does someone recover a forgotten password?** They can't yet. The service sends no mail or SMS,
+  and letting the admin set passwords would let the admin sell an owner's trees.
 
 ## Rules that must always hold
 1. No sale is accepted that leaves any size class below my reserve, now or in a year that I plan for.
@@ -21,3 +23,19 @@
 6. Only I set my reserve and record my sales and fellings, only field officers enter surveys, and no
    other owner sees my woodlot.
 7. A sale that was confirmed is never lost, and two buyers are never sold the same spare trees.
+
+## Other rules
+- Saplings can't be sold, but their loss can be recorded as a felling.
+- The projection decides a sale, and not the allowance, so a different mix of sizes may also pass.
+- The newest survey is the last measured, or on a tie the last entered. Withdrawing it restores the one before.
+- A felling at the very instant of a survey is subtracted from it.
+- Recording more felled trees than a class was estimated to have empties that class, and no other.
+- Deleting a felling or a sale puts its trees back.
+- Dates are in East Africa Time. A survey on 29 February has its anniversary on the 28th in common years.
+- A survey or a felling is dated between the year 2000 and now.
+- A woodlot with no survey takes fellings, but has no allowance, offers or sales (409 `no_survey`).
+- A survey has at most 1,000 ha, 1 MiB of JSON, 10 trunks to a square metre, diameters of 500 cm to
+  one decimal place, growth of 5 cm a year and 10,000 new saplings a hectare (none if left out). Its
+  plots can't cover more than the woodlot. The growth of large sawlogs has no effect.
+- An owner has at most 100 woodlots, 1,000 surveys and 10,000 fellings and sales.
+- A survey stays, with its officer's name, after that officer is dismissed or leaves.

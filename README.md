@@ -1,3 +1,112 @@
 # Woodlot Cutting Allowance
 
-An HTTP service that turns sample tree counts into a yearly cutting allowance by trunk size.
+An HTTP service that turns sample tree counts into a yearly cutting allowance by trunk size. Field
+officers enter surveys. Owners choose a reserve, test a buyer's offer, record what was felled, and
+learn in which year a refused sale would become possible.
+
+## Running it
+
+    stet build
+    ADMIN_NAME=admin ADMIN_PASSWORD='choose a long one' tmp/main
+
+It listens on `HOST`:`PORT` (127.0.0.1:8080), and keeps its data in the folder `DATA` (data). To
+serve it under a domain name, list that in `HOSTS`, and put a TLS proxy in front.
+
+## A first sale
+
+```sh
+call() { curl -s -X "$2" "127.0.0.1:8080$3" -H "Authorization: Bearer $1" ${4:+--json "$4"}; echo; }
+field() { sed -E 's/.*"'$1'":"([^"]*)".*/\1/'; }
+sign_in() { curl -s 127.0.0.1:8080$1 --json "{\"name\":\"$2\",\"password\":\"$3\"}" | field token; }
+
+# Asha and Juma sign up, and the admin makes Juma a field officer.
+admin=$(sign_in /login admin 'choose a long one')
+asha=$(sign_in /join asha 'miti yangu mingi')
+juma=$(sign_in /join juma 'kipimo cha miti')
+call $admin PUT /officers/juma
+
+# Asha chooses how many trees to keep in each class, this year and for five more.
+lot=/woodlots/$(call $asha POST /woodlots '{"name": "Hillside pines", "reserve": {"years": 5, "trees":
+  {"sapling": 200, "small_pole": 100, "large_pole": 80, "small_sawlog": 60, "large_sawlog": 10}}}' | field id)
+
+call $juma POST $lot/surveys '{"area_ha": 2, "new_saplings_per_ha": 60,
+  "plots": [{"area_m2": 200, "diameters_cm": [3, 4.5, 6, 7, 8, 9, 11, 12.5, 14, 16, 18, 22, 31]},
+            {"area_m2": 200, "diameters_cm": [2, 5, 5.5, 7, 8, 9.5, 10, 12, 13, 17, 19, 24, 27]}],
+  "rates": {"sapling":      {"growth_cm": 2,   "survival": 0.9},
+            "small_pole":   {"growth_cm": 1.8, "survival": 0.95},
+            "large_pole":   {"growth_cm": 1.5, "survival": 0.97},
+            "small_sawlog": {"growth_cm": 1.2, "survival": 0.98},
+            "large_sawlog": {"growth_cm": 0.8, "survival": 0.98}}}'
+
+call $asha GET $lot/allowance
+call $asha POST $lot/test-offer '{"trees": {"large_sawlog": 100}}'  # Refused for three more years.
+call $asha POST $lot/sales '{"trees": {"large_sawlog": 30}, "note": "Sawmill"}'
+call $asha POST $lot/fellings '{"trees": {"small_pole": 12}, "note": "Our own roof"}'
+```
+
+## Routes
+
+| Route | Who | What |
+|-|-|-|
+| `POST /join`, `POST /login` | anyone | Takes `name` and `password`, and returns a bearer `token` |
+| `POST /logout`, `DELETE /me` | member | Ends the session, or deletes the account and its woodlots (send `password`) |
+| `PUT`, `DELETE /officers/:name` | admin | Appoints or dismisses an officer. The admin is an officer too |
+| `GET /owners/:name/woodlots` | officer | Lists an owner's woodlots |
+| `GET`, `POST /woodlots` | member | Lists your woodlots, or registers one |
+
+These are under `/woodlots/:id`. The owner and all officers may use each `GET`.
+
+| Route | Who | What |
+|-|-|-|
+| `GET`, `PUT`, `DELETE` | owner | The woodlot's `name` and `reserve` |
+| `GET`, `POST /surveys`; `GET`, `DELETE /surveys/:id` | officer | Surveys, newest first |
+| `GET /allowance` | | What is standing, and what may still be cut this year |
+| `GET /projection?years=N` | | Each year's trees and allowance, if nothing is cut before it |
+| `POST /test-offer` | owner, officer | Returns a verdict, and saves nothing |
+| `POST /sales` | owner | Records the trees as felled now, or returns 409 with a `verdict` |
+| `GET`, `POST /fellings`; `DELETE /fellings/:id` | owner | Trees that are down, whatever the reserve says. Sales are listed here too, so don't enter them again |
+
+**When you enter a survey or a felling late, say when it happened,** in `measured_at` or `felled_at`,
+as in `"2026-11-20T10:00:00+03:00"`. Both default to now, and they decide which fellings are subtracted.
+
+All of an `allowance` can be cut together, and `poles` and `sawlogs` are its totals. It takes the
+largest trees first, so `if_cut_alone` gives the most of each class if no other is cut. `shortfall`
+says where the reserve is missed even with no cutting.
+
+A verdict has `is_allowed`. If that's false, `reason` names the class, its trees and the year, with
+the code `below_reserve` or `too_few_trees`. `possible_in_year` and `possible_from` say when the sale
+would first be accepted if nothing else is cut, and are null if that isn't within 50 years.
+
+Lists take `limit` and `from`, and return `items` and `next`. Errors have `error` and `message`. A
+write that repeats an `Idempotency-Key` header is saved once.
+
+## How it estimates
+
+| Class | `sapling` | `small_pole` | `large_pole` | `small_sawlog` | `large_sawlog` |
+|-|-|-|-|-|-|
+| Diameter at breast height | under 10 cm | from 10 | from 15 | from 20 | from 30 |
+
+The plots' counts are pooled and scaled to the woodlot's area. On each anniversary of the survey,
+each class keeps its `survival` share. Of those, `growth_cm` divided by the class's width move up a
+class, and then the new saplings arrive. Every step rounds down, to a millionth of a tree. There's no
+margin for sampling error, so the estimate is only as good as the plots and rates.
+
+## What's proved, and what's tested
+
+Proved, for every estimate of the standing trees, all rates and every reserve:
+- A sale is allowed exactly when its trees are there and the projection keeps every class at its
+  reserve, this year and in each planned year. A sale is saved only after it has passed that check.
+- The allowance is whole trees. Unless it's nothing, all of it or any part may be sold. One more pole
+  or sawlog on top of it may not.
+- The wait given for a refused sale is the shortest after which it's allowed. If none is given, no
+  wait of up to 50 years would do.
+- A year's growth adds no trees but the new saplings. Each trunk is put in the class shown above.
+- A felling from before the survey has no effect on the estimate. Of the fellings since, each year's
+  total is subtracted once.
+- A stored woodlot, survey or felling is opened only for its owner or an officer.
+
+Only tested: scaling plots up to the woodlot, finding the newest survey and the fellings, putting
+later fellings in their years, turning a wait into a date, the HTTP replies, simultaneous sales, and
+surviving crashes and disk faults. The allowance is also compared with a separate, plain projection.
+
+Checked at run time: who may change each row and the quotas, on every write, and arithmetic overflow.
