@@ -25,6 +25,9 @@ pub fn Growth.new(
   per_hectare: SaplingsPerHectare,
   area: WoodlotArea,
 ) -> Growth {
+  claim result.rates == rates
+  claim result.new_saplings * 10_000 == per_hectare * area.units * 1_000_000
+
   // A unit of area is a ten-thousandth of a hectare, so 100 makes up the million.
   Growth { rates, new_saplings: per_hectare * area.units * 100 }
 }
