@@ -1,8 +1,8 @@
 // What is standing now. It's worked out afresh from the newest survey and the fellings, and never
 // stored, so there's no running total from which a felling could be subtracted twice.
-import ./calendar { growth_year }
+import ./calendar { anniversaries, growth_year }
 import ./growth { Growth }
-import ./model { Exact, exact, grown }
+import ./model { Exact, exact, grown, whole }
 import ./sizes { Count, SizeClass, Stand, Trees, by_class, without }
 
 // What a survey found.
@@ -17,6 +17,8 @@ pub fn is_subtracted(felled_at: Moment, measured_at: Moment) -> Bool { felled_at
 data Removal { year: Int, trees: Trees }
 
 fn removed_in(removals: [Removal], year: Int) -> Trees {
+  claim every class: SizeClass { result.at(class) == total(removals, year, class) }
+
   by_class<Count>(class => removals.sum(each => if each.year == year {
     each.trees.at(class)
   } else {
@@ -25,47 +27,79 @@ fn removed_in(removals: [Removal], year: Int) -> Trees {
 }
 
 spec fn total(removals: [Removal], year: Int, class: SizeClass) -> Int {
-  removals.sum(each => if each.year == year { each.trees.at(class) } else { 0 }) * 1_000_000
+  removals.sum(each => if each.year == year { each.trees.at(class) } else { 0 })
+}
+
+// Millionths of a tree of one class that were felled since the survey, and count in this year.
+spec fn Baseline.taken(self, fellings: [Felled], now: Moment, year: Int, class: SizeClass) -> Int {
+  fellings.sum(felled => {
+    its_year = min(anniversaries(@measured_at, felled.at), anniversaries(@measured_at, now))
+    if felled.at >= @measured_at and its_year == year { felled.trees.at(class) } else { 0 }
+  }) * 1_000_000
 }
 
 // Each year's fellings are taken once, from the trees that have grown into that year.
-spec fn Baseline.left_in(self, removals: [Removal], year: Int) -> Exact {
-  at_start = if year <= 0 { exact(@stand) } else { grown(@left_in(removals, year - 1), @growth) }
+spec fn Baseline.left_in(self, fellings: [Felled], now: Moment, year: Int) -> Exact {
+  at_start = if year <= 0 {
+    exact(@stand)
+  } else {
+    grown(@left_in(fellings, now, year - 1), @growth)
+  }
+
   at_start.minus(Exact {
-    sapling: total(removals, year, :sapling),
-    small_pole: total(removals, year, :small_pole),
-    large_pole: total(removals, year, :large_pole),
-    small_sawlog: total(removals, year, :small_sawlog),
-    large_sawlog: total(removals, year, :large_sawlog),
+    sapling: @taken(fellings, now, year, :sapling),
+    small_pole: @taken(fellings, now, year, :small_pole),
+    large_pole: @taken(fellings, now, year, :large_pole),
+    small_sawlog: @taken(fellings, now, year, :small_sawlog),
+    large_sawlog: @taken(fellings, now, year, :large_sawlog),
   })
 }
 
-fn Baseline.replay(self, removals: [Removal], this_year: Size) -> Stand {
-  claim exact(result) == @left_in(removals, this_year)
+pub spec fn Baseline.standing(self, fellings: [Felled], now: Moment) -> Exact {
+  @left_in(fellings, now, anniversaries(@measured_at, now))
+}
 
+// Picks the fellings since the survey, and puts each in its year.
+fn Baseline.removals(self, fellings: [Felled], now: Moment) -> List<Removal> {
+  claim every year: Int {
+    every class: SizeClass {
+      total(result, year, class) * 1_000_000 == @taken(fellings, now, year, class)
+    }
+  }
+
+  this_year = growth_year(@measured_at, now)
+  var removals = List<Removal>()
+  for done, felled in fellings {
+    invariant every year: Int {
+      every class: SizeClass {
+        total(removals, year, class) * 1_000_000 == @taken(fellings[..done], now, year, class)
+      }
+    }
+
+    if not is_subtracted(felled.at, @measured_at) { continue }
+
+    // If the clock is set back, a felling may seem to be in a later year, but its trees are still
+    // down.
+    year = min(growth_year(@measured_at, felled.at), this_year)
+    removals.push(Removal { year, trees: felled.trees })
+  }
+
+  removals
+}
+
+// The fellings may be in any order.
+pub fn Baseline.stand_at(self, fellings: [Felled], now: Moment) -> Stand {
+  claim exact(result) == @standing(fellings, now)
+
+  removals = @removals(fellings, now)
   var stand = without(@stand, removed_in(removals, 0))
-  for year in 0..this_year {
-    invariant exact(stand) == @left_in(removals, year)
+  for year in 0..growth_year(@measured_at, now) {
+    invariant exact(stand) == @left_in(fellings, now, year)
 
     stand = without(@growth.next_year(stand), removed_in(removals, year + 1))
   }
 
   stand
-}
-
-// The fellings may be in any order.
-pub fn Baseline.stand_at(self, fellings: [Felled], now: Moment) -> Stand {
-  this_year = growth_year(@measured_at, now)
-  since = fellings.filter(felled => is_subtracted(felled.at, @measured_at))
-
-  // If the clock is set back, a felling may seem to be in a later year, but its trees are still
-  // down.
-  removals = since.map(felled => Removal {
-    year: min(growth_year(@measured_at, felled.at), this_year),
-    trees: felled.trees,
-  })
-
-  @replay(removals, this_year)
 }
 
 // A felling from before the survey changes nothing, wherever it comes among the records.
@@ -80,4 +114,79 @@ pub proof fn earlier_felling_is_ignored(
   require first.size + rest.size < 1 << 48  // No list can be longer.
 
   claim baseline.stand_at(first + [earlier] + rest, now) == baseline.stand_at(first + rest, now)
+}
+
+// A felling in this year takes just its own trees, wherever it comes among the records.
+pub proof fn felling_this_year_is_taken_once(
+  baseline: Baseline,
+  first: [Felled],
+  felled: Felled,
+  rest: [Felled],
+  now: Moment,
+) {
+  require felled.at >= baseline.measured_at
+  require anniversaries(baseline.measured_at, felled.at) >= anniversaries(baseline.measured_at, now)
+
+  claim baseline.standing(first + [felled] + rest, now)
+    == baseline.standing(first + rest, now).minus(whole(felled.trees))
+
+  prove every year in 0..anniversaries(baseline.measured_at, now) {
+    baseline.left_in(first + [felled] + rest, now, year)
+      == baseline.left_in(first + rest, now, year)
+  }
+}
+
+// Where nothing grows or dies, what stands is the survey's trees less all that were felled since,
+// whatever their dates. So no felling is missed, or falls in two years.
+pub proof fn every_felling_is_taken_once(
+  baseline: Baseline,
+  fellings: [Felled],
+  now: Moment,
+  class: SizeClass,
+) {
+  require is_still(baseline.growth)
+
+  claim baseline.standing(fellings, now).at(class) == max(
+    baseline.stand.at(class)
+      - 1_000_000 * fellings.sum(felled => {
+        if felled.at >= baseline.measured_at { felled.trees.at(class) } else { 0 }
+      }),
+    0,
+  )
+
+  taken_so_far(baseline, fellings, now, anniversaries(baseline.measured_at, now), class)
+}
+
+proof fn taken_so_far(
+  baseline: Baseline,
+  fellings: [Felled],
+  now: Moment,
+  year: Int,
+  class: SizeClass,
+) {
+  require is_still(baseline.growth) and year >= 0
+
+  claim baseline.left_in(fellings, now, year).at(class) == max(
+    baseline.stand.at(class)
+      - 1_000_000 * fellings.sum(felled => {
+        its_year = min(
+          anniversaries(baseline.measured_at, felled.at),
+          anniversaries(baseline.measured_at, now),
+        )
+        if felled.at >= baseline.measured_at and its_year <= year {
+          felled.trees.at(class)
+        } else {
+          0
+        }
+      }),
+    0,
+  )
+
+  if year > 0 { taken_so_far(baseline, fellings, now, year - 1, class) }
+}
+
+spec fn is_still(growth: Growth) -> Bool {
+  growth.new_saplings == 0 and every class: SizeClass {
+    growth.rates.at(class).growth_cm == 0 and growth.rates.at(class).survival == 1
+  }
 }

@@ -22,6 +22,16 @@ pub spec fn exact(stand: Stand) -> Exact {
   }
 }
 
+pub spec fn Exact.at(self, class: SizeClass) -> Int {
+  match class {
+    :sapling => @sapling
+    :small_pole => @small_pole
+    :large_pole => @large_pole
+    :small_sawlog => @small_sawlog
+    :large_sawlog => @large_sawlog
+  }
+}
+
 pub spec fn Exact.total(self) -> Int {
   @sapling + @small_pole + @large_pole + @small_sawlog + @large_sawlog
 }
