@@ -5,6 +5,7 @@ import server/http
 import server/private_rows { Private }
 import server/saved_state { Tx }
 import server/verbs { HasRole }
+import ./ledger { opened }
 import ./state { State, Woodlot, WoodlotKey, admin_role, officer_role }
 
 pub type Officer = HasRole<Text, officer_role>
@@ -28,7 +29,8 @@ pub fn writer_for(tx: Tx) -> Viewer {
 
 // Returns none if the viewer may not see this row. Officers serve the whole association.
 pub fn Viewer.read<T>(self, stored: Private<T>) -> read T? {
-  claim if result is not none { stored.owner == @id or @role >= officer_role }
+  claim (result is not none) == (stored.owner == @id or @role >= officer_role)
+  claim if result is some(row) { identical(row, opened(stored)) }
 
   stored.read(private_rows.read_as(if @role >= officer_role { stored.owner } else { @id }))
 }
@@ -37,15 +39,24 @@ pub data Found { owner: Text, id: Text, woodlot: Woodlot }
 
 pub fn Found.key(self) -> WoodlotKey { (@owner, @id) }
 
+// Whether this is the woodlot as it's stored, with its owner's present reserve.
+pub spec fn Found.is_in(self, state: State) -> Bool {
+  state.woodlots.row((@owner, @id)) is some(stored) and opened(stored) == @woodlot
+}
+
 // Another owner's woodlot gets 404, as if it didn't exist.
 pub fn Viewer.find(self, state: State, id: Str) -> Found {
+  claim if succeeds { result.id == id and result.is_in(state) }
+
   ((owner, _), stored) = error.found(state.woodlots.find(it => it.id, id))
   Found { owner, id, woodlot: @read(stored) else fail error.not_found() }
 }
 
 // For what only the owner decides. An officer gets 403.
 pub fn Viewer.find_own(self, state: State, id: Str) -> Found {
-  claim if succeeds { result.owner == @id }
+  claim if succeeds {
+    result.owner == @id and result.id == id and result.is_in(state)
+  }
 
   found = @find(state, id)
   if found.owner != @id {

@@ -3,28 +3,81 @@ import error
 import json { Json }
 import time { Date }
 import server/http { Request, SignedIn }
+import server/private_rows { Private }
 import ./access { Found, Viewer }
 import ./calendar
 import ./estimate { Baseline, Felled }
 import ./growth { Growth }
 import ./harvest { Outlook, Refusal }
+import ./ledger { fellings_of, is_newest_survey, is_of, Position, position_of }
+import ./model { exact }
 import ./sizes { SizeClass }
-import ./state { database, State }
+import ./state { database, RecordKey, State, Survey, WoodlotKey }
 
 pub data Current { survey_id: Text, measured_at: Moment, growth_year: Int, outlook: Outlook }
 
+pub spec fn Current.position(self) -> Position {
+  Position {
+    survey_id: @survey_id,
+    measured_at: @measured_at,
+    growth_year: @growth_year,
+    standing: exact(@outlook.stand),
+    growth: @outlook.growth,
+    reserve: @outlook.reserve,
+  }
+}
+
+fn newest_survey(state: State, lot: WoodlotKey) -> (RecordKey, Private<Survey>)? {
+  claim if result is some((key, stored)) {
+    is_newest_survey(state, lot, key) and identical(state.surveys.row(key), some(stored))
+  }
+
+  claim if result is none {
+    every key: RecordKey { not is_of(key, lot) or state.surveys.row(key) is none }
+  }
+
+  state.surveys.all().under(lot).reversed().limit(1).to_list().pop()
+}
+
+fn all_fellings(state: State, viewer: Viewer, lot: WoodlotKey) -> List<Felled> {
+  claim result == fellings_of(state, lot)
+
+  rows = state.fellings.all().under(lot).to_list()
+  spec own = state.fellings.entries().filter(((key, _)) => is_of(key, lot))
+  prove rows.strictly_sorted((a, b) => a.0 < b.0)
+  prove own.strictly_sorted((a, b) => a.0 < b.0)
+  prove every row in rows {
+    any other in own { identical(row, other) }
+  }
+
+  prove every row in own {
+    any other in rows { identical(row, other) }
+  }
+
+  prove identical(rows, own) by { same_members_sorted(rows, own, (a, b) => a.0 < b.0) }
+  rows.map(((key, stored)) => {
+    felling = viewer.read(stored) else panic("whoever sees a woodlot sees its fellings")
+    Felled { at: key.2, trees: felling.trees }
+  })
+}
+
 // Fails with 409 if the woodlot hasn't been surveyed.
 pub fn Current.load(state: State, viewer: Viewer, found: Found, now: Moment) -> Current {
-  newest = state.surveys.all().under(found.key()).reversed().limit(1).to_list()
-  [((_, _, measured_at, survey_id), stored)] = newest
+  proved require found.is_in(state)
+
+  claim if succeeds {
+    position_of(state, found.key(), now) == some(result.position())
+  }
+
+  claim fails == every key: RecordKey {
+    not is_of(key, found.key()) or state.surveys.row(key) is none
+  }
+
+  ((_, _, measured_at, survey_id), stored) = newest_survey(state, found.key())
     else fail error.conflict("a field officer has to survey this woodlot first", code: "no_survey")
 
   survey = viewer.read(stored) else panic("whoever sees a woodlot sees its surveys")
-  fellings = state.fellings.all().under(found.key()).map(row => {
-    felling = viewer.read(row.value()) else panic("whoever sees a woodlot sees its fellings")
-    Felled { at: row.key().2, trees: felling.trees }
-  })
-
+  fellings = all_fellings(state, viewer, found.key())
   growth = Growth(survey.rates, survey.new_saplings_per_ha, survey.sample.area_ha)
   stand = Baseline { measured_at, stand: survey.stand, growth }.stand_at(fellings, now)
   Current {
