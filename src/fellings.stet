@@ -5,6 +5,8 @@ import server/private_rows { Private }
 import server/saved_state { Tx }
 import server/verbs { Verbs }
 import ./access { Found }
+import ./calendar { anniversaries }
+import ./ledger { position_of }
 import ./paging { Page, Wanted }
 import ./records
 import ./sizes { Trees }
@@ -51,8 +53,16 @@ pub fn save(
   felled_at: Moment,
   felling: Felling,
 ) -> FellingReply {
+  // A felling in this growth year takes just its own trees from the woodlot.
+  claim if position_of(old state, found.key(), tx.now) is some(position)
+      and felled_at >= position.measured_at
+      and anniversaries(position.measured_at, felled_at) >= position.growth_year {
+    position_of(state, found.key(), tx.now) == some(position.less(felling.trees))
+  }
+
   key: RecordKey = (found.owner, found.id, felled_at, tx.new_id())
   state.fellings.insert(key, Private(found.owner, felling))
+  proof ledger.felling_this_year_is_counted(old state, state, key, tx.now)
   reply(key, felling)
 }
 
@@ -60,10 +70,10 @@ pub fn save(
 fn create(caller: SignedIn<Text>, request: Request, id: Str, form: FellingForm) -> Response {
   FelledTrees { sapling, small_pole, large_pole, small_sawlog, large_sawlog } = form.trees
   trees = Trees { sapling, small_pole, large_pole, small_sawlog, large_sawlog }
-  felling = Felling { trees, is_sale: false, note: form.note }
   database.write(request, caller, (state, tx) => {
     found = access.writer_for(tx).find_own(state, id)
     felled_at = records.past_time(form.felled_at, tx.now)
+    felling = Felling { trees, is_sale: false, note: form.note }
     Created(save(edit state, edit tx, found, felled_at, felling)).respond()
   })
 }

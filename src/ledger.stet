@@ -4,8 +4,9 @@ import ./calendar { anniversaries }
 import ./estimate { Baseline, Felled }
 import ./growth { Growth }
 import ./harvest { Reserve }
-import ./model { Exact }
-import ./state { RecordKey, State, Survey, WoodlotKey }
+import ./model { Exact, may_sell, whole }
+import ./sizes { Trees }
+import ./state { Felling, RecordKey, State, Survey, WoodlotKey }
 
 pub spec fn opened<T>(stored: Private<T>) -> T {
   stored.read(private_rows.read_as(stored.owner)) else never
@@ -37,8 +38,12 @@ pub spec fn newest_survey_of(state: State, lot: WoodlotKey) -> RecordKey? {
 
 // All of the woodlot's fellings and sales, each once, and no other woodlot's.
 pub spec fn fellings_of(state: State, lot: WoodlotKey) -> [Felled] {
-  rows = state.fellings.entries().filter(((key, _)) => is_of(key, lot))
-  rows.map(((key, stored)) => Felled { at: key.2, trees: opened(stored).trees })
+  felled_in(state.fellings.entries(), lot)
+}
+
+spec fn felled_in(rows: [(RecordKey, Private<Felling>)], lot: WoodlotKey) -> [Felled] {
+  own = rows.filter(((key, _)) => is_of(key, lot))
+  own.map(((key, stored)) => Felled { at: key.2, trees: opened(stored).trees })
 }
 
 pub spec fn baseline_of(survey: Survey, measured_at: Moment) -> Baseline {
@@ -74,5 +79,79 @@ pub spec fn position_of(state: State, lot: WoodlotKey, now: Moment) -> Position?
     standing: baseline.standing(fellings_of(state, lot), now),
     growth: baseline.growth,
     reserve: woodlot.reserve,
+  }
+}
+
+pub spec fn Position.allows(self, cut: Trees) -> Bool {
+  may_sell(@standing, @growth, @reserve, cut)
+}
+
+pub spec fn Position.less(self, cut: Trees) -> Position {
+  Position { ..self, standing: @standing.minus(whole(cut)) }
+}
+
+// Whether the woodlot could spare these trees before a change, and has just those fewer after it.
+pub spec fn is_sound_sale(
+  before: State,
+  after: State,
+  lot: WoodlotKey,
+  now: Moment,
+  cut: Trees,
+) -> Bool {
+  position_of(before, lot, now) is some(position)
+    and position.allows(cut)
+    and position_of(after, lot, now) == some(position.less(cut))
+}
+
+// Whether that's so of each sale that a change adds or alters.
+pub spec fn sales_are_sound(before: State, after: State, now: Moment) -> Bool {
+  every key: RecordKey {
+    if after.fellings.row(key) is some(stored)
+        and not identical(before.fellings.row(key), some(stored))
+        and opened(stored).is_sale {
+      is_sound_sale(before, after, (key.0, key.1), now, opened(stored).trees)
+    }
+  }
+}
+
+pub proof fn felling_this_year_is_counted(
+  before: State,
+  after: State,
+  key: RecordKey,
+  now: Moment,
+) {
+  require identical(after.woodlots, before.woodlots) and identical(after.surveys, before.surveys)
+  require after.fellings.differs_only_at(before.fellings, key) and before.fellings.row(key) is none
+
+  claim if position_of(before, (key.0, key.1), now) is some(position)
+      and after.fellings.row(key) is some(stored)
+      and key.2 >= position.measured_at
+      and anniversaries(position.measured_at, key.2) >= position.growth_year {
+    position_of(after, (key.0, key.1), now) == some(position.less(opened(stored).trees))
+  }
+
+  lot = (key.0, key.1)
+  stored = after.fellings.row(key) else return
+  felled = Felled { at: key.2, trees: opened(stored).trees }
+  at = after.fellings.entries().find_where(row => row.0 == key) else return
+  first = after.fellings.entries()[..at]
+  rest = after.fellings.entries()[at + 1..]
+  prove identical(after.fellings.entries(), first + [(key, stored)] + rest)
+  prove identical(before.fellings.entries(), first + rest)
+  prove fellings_of(after, lot) == felled_in(first, lot) + [felled] + felled_in(rest, lot)
+  prove fellings_of(before, lot) == felled_in(first, lot) + felled_in(rest, lot)
+  survey_key = newest_survey_of(before, lot) else return
+  prove newest_survey_of(after, lot) == some(survey_key)
+  survey = before.surveys.row(survey_key) else return
+  baseline = baseline_of(opened(survey), survey_key.2)
+  if key.2 >= survey_key.2
+      and anniversaries(survey_key.2, key.2) >= anniversaries(survey_key.2, now) {
+    estimate.felling_this_year_is_taken_once(
+      baseline,
+      felled_in(first, lot),
+      felled,
+      felled_in(rest, lot),
+      now,
+    )
   }
 }

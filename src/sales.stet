@@ -5,9 +5,10 @@ import server/http { Created, Reply, Request, Response, SignedIn }
 import server/saved_state { Tx }
 import server/verbs { Verbs }
 import ./access
+import ./calendar
 import ./current { Current, Reason }
 import ./fellings { Tally }
-import ./harvest
+import ./ledger { is_sound_sale, position_of }
 import ./sizes { Trees, no_trees }
 import ./state { database, Felling, Note, State }
 
@@ -66,9 +67,21 @@ data Refused is Json { error: Text, message: Text, verdict: Verdict }
 
 // The check and the record are in one change, so two sales can't both take the same spare trees.
 fn sell(edit state: State, edit tx: Tx, id: Str, sale: Felling) -> Response {
-  claim before fellings.save(felling: saved) {
-    harvest.Outlook.refusal(_, saved.trees) returned none
+  // An owner's sale is accepted exactly when this woodlot's stored rows allow it. It then has just
+  // those trees fewer, so the next buyer can't be sold them.
+  claim if succeeds {
+    lot = (tx.user_id, id)
+    position_of(old state, lot, tx.now) is some(position)
+      and result.status == (if position.allows(sale.trees) { 201 } else { 409 })
+      and if result.status == 201 { is_sound_sale(old state, state, lot, tx.now, sale.trees) }
   }
+
+  // It fails only for want of a survey, and a refusal changes nothing.
+  claim if (old state).woodlots.row((tx.user_id, id))?.owner == tx.user_id {
+    succeeds == (position_of(old state, (tx.user_id, id), tx.now) is not none)
+  }
+
+  claim if fails or result.status != 201 { identical(state, old state) }
 
   viewer = access.writer_for(tx)
   found = viewer.find_own(state, id)
@@ -85,5 +98,6 @@ fn sell(edit state: State, edit tx: Tx, id: Str, sale: Felling) -> Response {
 
   // Even if the clock has been set back, the sale has to count against the survey that allowed it.
   felled_at = max(tx.now, current.measured_at)
+  proof calendar.years_go_forward(current.measured_at, tx.now, felled_at)
   Created(fellings.save(edit state, edit tx, found, felled_at, sale)).respond()
 }

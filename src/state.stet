@@ -5,6 +5,7 @@ import server/saved_state { Tx }
 import server/store
 import ./growth { Rate, SaplingsPerHectare }
 import ./harvest { Reserve }
+import ./ledger
 import ./sample { Sample }
 import ./sizes { ByClass, Stand, Trees }
 
@@ -118,6 +119,11 @@ pub State is saved_state.Stored {
       fellings.count_under(tx.user_id) <= 10_000,
       message: "You have too many fellings. Delete some from before your newest survey.",
     )
+
+    // This never runs, and is proved of every route. Only tests skip proofs.
+    if not tx.skips_proof {
+      proved require ledger.sales_are_sound(before, after, tx.now)
+    }
   }
 }
 
