@@ -55,3 +55,9 @@ pub fn Sample.stand(self) -> Stand {
     Int(i128(trunks) * one_tree * @woodlot_area() / @sampled_area())
   })
 }
+
+// A sample with its stand, which can be counted before the change that saves them both.
+pub type Scaled { pub readonly sample: Sample, pub readonly stand: Stand }
+  claim @sample.scales_to(@stand)
+
+pub fn Scaled.new(take sample: Sample) -> Scaled { Scaled { stand: sample.stand(), sample } }

@@ -120,9 +120,10 @@ pub State is saved_state.Stored {
       message: "You have too many fellings. Delete some from before your newest survey.",
     )
 
-    // This never runs, and is proved of every route. Only tests skip proofs.
+    // These never run, and are proved of every route. Only tests skip proofs.
     if not tx.skips_proof {
       proved require ledger.sales_are_sound(before, after, tx.now)
+      proved require ledger.surveys_are_scaled(before, after)
     }
   }
 }

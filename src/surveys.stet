@@ -9,7 +9,7 @@ import ./access { Officer }
 import ./growth { Rate, SaplingsPerHectare }
 import ./paging { Page, Wanted }
 import ./records
-import ./sample { Plot, Plots, Sample, WoodlotArea }
+import ./sample { Plot, Plots, Sample, Scaled, WoodlotArea }
 import ./sizes { ByClass, Trees, whole_trees }
 import ./state { database, RecordKey, Survey }
 
@@ -50,25 +50,30 @@ fn summary(key: RecordKey, survey: Survey) -> Summary {
   }
 }
 
+fn new_survey(officer: Str, scaled: Scaled, form: SurveyForm) -> Survey {
+  claim result.sample.scales_to(result.stand)
+
+  Survey {
+    officer,
+    sample: scaled.sample,
+    stand: scaled.stand,
+    rates: form.rates,
+    new_saplings_per_ha: form.new_saplings_per_ha,
+  }
+}
+
 fn create(officer: Officer, request: Request, id: Str, form: SurveyForm) -> Response {
   sample = Sample { area_ha: form.area_ha, plots: form.plots }
   if not sample.fits_woodlot() {
     fail error.bad_request("the plots cover more than the woodlot", code: "plots_too_large")
   }
 
-  stand = sample.stand()
+  scaled = Scaled(sample)
   database.write(request, officer.caller, (state, tx) => {
     found = access.writer_for(tx).find(state, id)
     key: RecordKey =
       (found.owner, found.id, records.past_time(form.measured_at, tx.now), tx.new_id())
-    survey = Survey {
-      officer: error.found(tx.members.get(tx.user_id)).name,
-      sample,
-      stand,
-      rates: form.rates,
-      new_saplings_per_ha: form.new_saplings_per_ha,
-    }
-
+    survey = new_survey(error.found(tx.members.get(tx.user_id)).name, scaled, form)
     reply = summary(key, survey)
     state.surveys.insert(key, Private(found.owner, survey))
     Created(reply).respond()
