@@ -5,7 +5,7 @@ import server/http { Request, SignedIn }
 import server/verbs { Verbs }
 import ./current { Current, Reason }
 import ./harvest { PlanYears }
-import ./sizes { Count, Trees, by_class, no_trees, whole_trees }
+import ./sizes { Count, SizeClass, Trees, by_class, no_trees, whole_trees }
 
 pub fn add_routes(edit router: http.Router<Text>) {
   router.read("GET /woodlots/:id/allowance", show_allowance)
@@ -27,7 +27,20 @@ data AllowanceReply {
 AllowanceReply is Json { writes_null = true }
 
 fn show_allowance(caller: SignedIn<Text>, request: Request, id: Str) -> AllowanceReply {
-  current = Current.read(caller, request, id)
+  allowance_reply(Current.read(caller, request, id))
+}
+
+fn allowance_reply(current: Current) -> AllowanceReply {
+  claim result.allowance == current.outlook.allowance()
+  claim result.poles == result.allowance.small_pole + result.allowance.large_pole
+  claim result.sawlogs == result.allowance.small_sawlog + result.allowance.large_sawlog
+  claim result.if_cut_alone.sapling == 0
+  claim every class: SizeClass {
+    class is :sapling or current.outlook.is_most_alone(class, result.if_cut_alone.at(class))
+  }
+
+  claim current.explains(result.shortfall, no_trees)
+
   outlook = current.outlook
   allowance = outlook.allowance()
   AllowanceReply {
@@ -43,7 +56,7 @@ fn show_allowance(caller: SignedIn<Text>, request: Request, id: Str) -> Allowanc
     } else {
       outlook.most_alone(class)
     }),
-    shortfall: outlook.refusal(no_trees).map(refusal => current.reason(refusal)),
+    shortfall: current.reason_against(no_trees),
   }
 }
 

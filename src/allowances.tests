@@ -62,3 +62,23 @@ test "poles grow into sawlogs, from the day of the survey" with scenarios {
     expect ann.get("{lot}/projection?years=2").int_at("years.size") == 3
   })
 }
+
+test "where classes compete, more of one can be cut alone than its allowance" with scenarios {
+  with_server(() => {
+    (ann, juma) = (sign_up("ann"), new_officer("juma"))
+    lot = new_woodlot(ann)
+
+    // Next year's large poles are half of each class of poles, and there are 100 of each now.
+    _ = ann.put(lot, woodlot_form("Hill", [0, 0, 60, 0, 0], years: 1))
+    form = survey_form(10).replace("[12.5", "[4,{"16,".repeat(10)}12.5")
+    _ = juma.post("{lot}/surveys", form.replace(`"growth_cm":0.00`, `"growth_cm":2.5`))
+
+    reply = ann.get("{lot}/allowance")
+    expect reply.json_at("standing") == json.encode(trees([10, 100, 100, 0, 0]))
+    expect reply.json_at("allowance") == json.encode(trees([0, 40, 40, 0, 0]))
+    expect reply.json_at("if_cut_alone") == json.encode(trees([0, 80, 40, 0, 0]))
+    expect reply.json_at("shortfall") == "null"
+    expect ann.post("{lot}/sales", poles_form(81)).status() == 409
+    expect ann.post("{lot}/sales", poles_form(80)).status() == 201
+  })
+}

@@ -5,13 +5,13 @@ import time { Date }
 import server/http { Request, SignedIn }
 import server/private_rows { Private }
 import ./access { Found, Viewer }
-import ./calendar
+import ./calendar { is_anniversary }
 import ./estimate { Baseline, Felled }
 import ./growth { Growth }
-import ./harvest { Outlook, Refusal }
+import ./harvest { Outlook, Refusal, Shortfall }
 import ./ledger { fellings_of, is_newest_survey, is_of, Position, position_of }
 import ./model { exact }
-import ./sizes { SizeClass }
+import ./sizes { SizeClass, Trees }
 import ./state { database, RecordKey, State, Survey, WoodlotKey }
 
 pub data Current { survey_id: Text, measured_at: Moment, growth_year: Int, outlook: Outlook }
@@ -104,8 +104,28 @@ pub fn Current.year_start(self, years_ahead: Int) -> Date {
 pub data Reason { code: Text, class: SizeClass, year_from: Date, trees: Int }
 pub Reason is Json
 
-pub fn Current.reason(self, refusal: Refusal) -> Reason {
-  (code, shortfall) = match refusal {
+// Whether there's a reason just when these trees may not be sold, and all that it says is true.
+pub spec fn Current.explains(self, reason: Reason?, cut: Trees) -> Bool {
+  given = reason else return @outlook.allows(cut)
+  not @outlook.allows(cut) and any refusal: Refusal {
+    @outlook.is_reason(refusal, cut) and match refusal {
+      :too_few_trees(short) => given.code == "too_few_trees" and @reports(given, short)
+      :below_reserve(short) => given.code == "below_reserve" and @reports(given, short)
+    }
+  }
+}
+
+spec fn Current.reports(self, reason: Reason, shortfall: Shortfall) -> Bool {
+  reason.class == shortfall.class
+    and reason.trees == shortfall.trees
+    and is_anniversary(reason.year_from, @measured_at, @growth_year + shortfall.years_ahead)
+}
+
+// Returns none if these trees may be sold.
+pub fn Current.reason_against(self, cut: Trees) -> Reason? {
+  claim @explains(result, cut)
+
+  (code, shortfall) = match try @outlook.refusal(cut) {
     :too_few_trees(short) => ("too_few_trees", short)
     :below_reserve(short) => ("below_reserve", short)
   }

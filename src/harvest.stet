@@ -23,8 +23,24 @@ pub spec fn Outlook.allows(self, cut: Trees) -> Bool {
   may_sell(exact(@stand), @growth, @reserve, cut)
 }
 
-spec fn Outlook.allows_after(self, wait: Int, cut: Trees) -> Bool {
+pub spec fn Outlook.allows_after(self, wait: Int, cut: Trees) -> Bool {
   may_sell(after(exact(@stand), @growth, wait), @growth, @reserve, cut)
+}
+
+// Whether a refusal is true: its class has that many trees in that year, which is too few, and the
+// reserve is kept in every year before.
+pub spec fn Outlook.is_reason(self, refusal: Refusal, cut: Trees) -> Bool {
+  now = exact(@stand)
+  left = now.minus(whole(cut))
+  match refusal {
+    :too_few_trees(Shortfall { class, years_ahead, trees }) =>
+      years_ahead == 0 and trees == now.at(class) / 1_000_000 and trees < cut.at(class)
+    :below_reserve(Shortfall { class, years_ahead, trees }) => now.covers(whole(cut))
+      and 0 <= years_ahead <= @reserve.years
+      and trees == after(left, @growth, years_ahead).at(class) / 1_000_000
+      and trees < @reserve.trees.at(class)
+      and every year in 0..years_ahead { after(left, @growth, year).covers(whole(@reserve.trees)) }
+  }
 }
 
 fn short_of(needed: Trees, stand: Stand, years_ahead: Int) -> Shortfall? {
@@ -39,6 +55,7 @@ pub fn Outlook.next_year(self) -> Outlook { Outlook { ..self, stand: @growth.nex
 // Returns the earliest reason against cutting these trees this year, or none if they may be sold.
 pub fn Outlook.refusal(self, cut: Trees) -> Refusal? {
   claim (result is none) == @allows(cut)
+  claim if result is some(refusal) { @is_reason(refusal, cut) }
 
   if short_of(cut, @stand, 0) is some(shortfall) { return :too_few_trees(shortfall) }
 
@@ -102,7 +119,25 @@ fn Outlook.most_with(self, others: Trees, class: SizeClass) -> Count {
 }
 
 // The most of one class that can be cut this year, if nothing else is.
-pub fn Outlook.most_alone(self, class: SizeClass) -> Count { @most_with(no_trees, class) }
+pub fn Outlook.most_alone(self, class: SizeClass) -> Count {
+  claim @is_most_alone(class, result)
+
+  @most_with(no_trees, class)
+}
+
+// Whether this many may be sold by themselves, unless it's none, and no allowed sale has more.
+pub spec fn Outlook.is_most_alone(self, class: SizeClass, count: Count) -> Bool {
+  every cut: Trees {
+    if count > 0 and every each: SizeClass {
+      cut.at(each) == (if each == class { count } else { 0 })
+    } {
+      @allows(cut)
+    }
+  }
+    and every cut: Trees {
+      if @allows(cut) { cut.at(class) <= count }
+    }
+}
 
 // What can all be cut together this year. A pole that's cut never becomes a sawlog, so the classes
 // compete. The largest trees go first, which leaves the young ones to grow. Saplings aren't sold.
@@ -117,10 +152,19 @@ pub fn Outlook.allowance(self) -> Trees {
     }
   }
 
+  // No allowed sale has more of one class, unless it has fewer of a larger one.
+  claim every other: Trees {
+    if @allows(other) { largest_first(other) <= largest_first(result) }
+  }
+
   var cut = no_trees
   cut.large_sawlog = @most_with(cut, :large_sawlog)
   cut.small_sawlog = @most_with(cut, :small_sawlog)
   cut.large_pole = @most_with(cut, :large_pole)
   cut.small_pole = @most_with(cut, :small_pole)
   cut
+}
+
+spec fn largest_first(trees: Trees) -> (Count, Count, Count, Count) {
+  (trees.large_sawlog, trees.small_sawlog, trees.large_pole, trees.small_pole)
 }

@@ -117,7 +117,8 @@ pub spec fn sales_are_sound(before: State, after: State, now: Moment) -> Bool {
 // Whether each survey that a change adds or alters is stored with the stand that its plots give.
 pub spec fn surveys_are_scaled(before: State, after: State) -> Bool {
   every key: RecordKey {
-    if after.surveys.row(key) is some(stored) and not identical(before.surveys.row(key), some(stored)) {
+    if after.surveys.row(key) is some(stored)
+        and not identical(before.surveys.row(key), some(stored)) {
       opened(stored).sample.scales_to(opened(stored).stand)
     }
   }

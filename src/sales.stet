@@ -9,6 +9,7 @@ import ./calendar
 import ./current { Current, Reason }
 import ./fellings { Tally }
 import ./ledger { is_sound_sale, position_of }
+import ./model { exact, part_may_be_sold }
 import ./sizes { Trees, no_trees }
 import ./state { database, Felling, Note, State }
 
@@ -43,12 +44,18 @@ data Verdict {
 Verdict is Json { writes_null = true }
 
 fn verdict(current: Current, cut: Trees) -> Verdict {
-  refusal = current.outlook.refusal(cut) else return Verdict { is_allowed: true }
+  claim result.is_allowed == current.outlook.allows(cut)
+  claim current.explains(result.reason, cut)
+  claim current.explains(result.shortfall_without_sale, no_trees)
+
+  spec outlook = current.outlook
+  proof part_may_be_sold(exact(outlook.stand), outlook.growth, outlook.reserve, cut, no_trees)
+  reason = current.reason_against(cut) else return Verdict { is_allowed: true }
   possible_from = current.outlook.years_until_possible(cut).map(wait => current.year_start(wait))
   Verdict {
     is_allowed: false,
-    reason: current.reason(refusal),
-    shortfall_without_sale: current.outlook.refusal(no_trees).map(other => current.reason(other)),
+    reason,
+    shortfall_without_sale: current.reason_against(no_trees),
     possible_in_year: possible_from?.year,
     possible_from,
   }

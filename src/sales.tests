@@ -1,6 +1,8 @@
 import tasks
 import server/scenarios { TestClient, day, move_clock }
-import ./scenes { log_in, new_officer, new_woodlot, poles_form, sign_up, survey_form, with_server }
+import ./scenes {
+  log_in, new_officer, new_woodlot, poles_form, sign_up, survey_form, with_server, woodlot_form,
+}
 
 // Ann's woodlot has 100 small poles, and she keeps 60.
 fn surveyed(form: Str) -> (TestClient, Text) {
@@ -25,6 +27,35 @@ test "testing an offer saves nothing, and a sale uses up the allowance" with sce
     expect ann.post("{lot}/sales", `{"trees":{"sapling":1,"small_pole":1}}`).status() == 400
     expect log_in("juma").post("{lot}/sales", poles_form(1)).status() == 403
     expect ann.get("{lot}/allowance").int_at("poles") == 10
+  })
+}
+
+test "a refusal says whether the reserve would be missed even without the sale" with scenarios {
+  with_server(() => {
+    // A tenth of the large sawlogs die each year, so 20 become 18, 16.2 and then 14.58.
+    form = survey_form(10)
+      .replace("[12.5", "[31,31,12.5")
+      .replace(
+        `"large_sawlog":{"growth_cm":0.00,"survival":1.000`,
+        `"large_sawlog":{"growth_cm":0.00,"survival":0.9`,
+      )
+    (ann, lot) = surveyed(form)
+    too_many = `{"code":"below_reserve","class":"small_pole","year_from":"2027-03-01","trees":59}`
+    dying = `{"code":"below_reserve","class":"large_sawlog","year_from":"2030-03-01","trees":14}`
+
+    only_the_sale = ann.post("{lot}/test-offer", poles_form(41))
+    expect only_the_sale.json_at("reason") == too_many
+    expect only_the_sale.json_at("shortfall_without_sale") == "null"
+
+    _ = ann.put(lot, woodlot_form("Hill", [0, 60, 0, 0, 15]))
+    both = ann.post("{lot}/sales", poles_form(41))
+    expect both.json_at("verdict.reason") == too_many
+    expect both.json_at("verdict.shortfall_without_sale") == dying
+
+    short_anyway = ann.post("{lot}/test-offer", poles_form(1))
+    expect short_anyway.json_at("reason") == dying
+    expect short_anyway.json_at("shortfall_without_sale") == dying
+    expect ann.get("{lot}/allowance").json_at("shortfall") == dying
   })
 }
 

@@ -3,7 +3,7 @@
 import json
 import server/scenarios { Reply, TestClient, anonymous, as_user }
 import ./examples { growing, trees }
-import ./harvest { Reserve }
+import ./harvest { PlanYears, Reserve }
 import ./main
 
 pub fn with_server(scene: fn()) {
@@ -25,8 +25,8 @@ pub fn new_officer(name: Str) -> TestClient {
   officer
 }
 
-pub fn woodlot_form(name: Str, reserved: [Int; 5]) -> Text {
-  json.object().put("name", name).put("reserve", Reserve { trees: trees(reserved) }).finish()
+pub fn woodlot_form(name: Str, reserved: [Int; 5], years: PlanYears = 10) -> Text {
+  json.object().put("name", name).put("reserve", Reserve { trees: trees(reserved), years }).finish()
 }
 
 // The reserve is 60 small poles.
