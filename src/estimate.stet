@@ -1,8 +1,8 @@
 // What is standing now. It's worked out afresh from the newest survey and the fellings, and never
 // stored, so there's no running total from which a felling could be subtracted twice.
-import ./calendar { anniversaries, growth_year }
+import ./calendar { anniversaries, growth_year, years_go_forward }
 import ./growth { Growth }
-import ./model { Exact, exact, grown, whole }
+import ./model { Exact, after, exact, grown, whole }
 import ./sizes { Count, SizeClass, Stand, Trees, by_class, without }
 
 // What a survey found.
@@ -188,5 +188,38 @@ proof fn taken_so_far(
 spec fn is_still(growth: Growth) -> Bool {
   growth.new_saplings == 0 and every class: SizeClass {
     growth.rates.at(class).growth_cm == 0 and growth.rates.at(class).survival == 1
+  }
+}
+
+// If nothing more is felled, the estimate in a later year is what the projection said it would be.
+pub proof fn waiting_follows_the_projection(
+  baseline: Baseline,
+  fellings: [Felled],
+  now: Moment,
+  later: Moment,
+) {
+  require now <= later and every felled in fellings { felled.at <= now }
+
+  spec this_year = anniversaries(baseline.measured_at, now)
+  spec wait = anniversaries(baseline.measured_at, later) - this_year
+  claim baseline.standing(fellings, later) == after(baseline.standing(fellings, now), baseline.growth, wait)
+
+  years_go_forward(baseline.measured_at, now, later)
+  prove every felled in fellings { anniversaries(baseline.measured_at, felled.at) <= this_year } by {
+    years_go_forward(baseline.measured_at, felled.at, now)
+  }
+  left_after_waiting(baseline, fellings, now, later, this_year + wait)
+}
+
+proof fn left_after_waiting(baseline: Baseline, fellings: [Felled], now: Moment, later: Moment, year: Int) {
+  spec this_year = anniversaries(baseline.measured_at, now)
+  require year >= 0 and this_year <= anniversaries(baseline.measured_at, later)
+  require every felled in fellings { anniversaries(baseline.measured_at, felled.at) <= this_year }
+
+  claim baseline.left_in(fellings, later, year) == after(baseline.left_in(fellings, now, min(year, this_year)), baseline.growth, year - this_year)
+
+  if year > 0 { left_after_waiting(baseline, fellings, now, later, year - 1) }
+  prove every class: SizeClass {
+    baseline.taken(fellings, later, year, class) == if year <= this_year { baseline.taken(fellings, now, year, class) } else { 0 }
   }
 }

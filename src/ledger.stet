@@ -165,3 +165,18 @@ pub proof fn felling_this_year_is_counted(
     )
   }
 }
+
+pub proof fn only_growth_follows(state: State, lot: WoodlotKey, now: Moment, later: Moment) {
+  require now <= later and every felled in fellings_of(state, lot) { felled.at <= now }
+
+  claim if position_of(state, lot, now) is some(position) {
+    growth_year = anniversaries(position.measured_at, later)
+    standing = model.after(position.standing, position.growth, growth_year - position.growth_year)
+    position_of(state, lot, later) == some(Position { ..position, growth_year, standing })
+  }
+
+  key = newest_survey_of(state, lot) else return
+  survey = state.surveys.row(key) else return
+  baseline = baseline_of(opened(survey), key.2)
+  estimate.waiting_follows_the_projection(baseline, fellings_of(state, lot), now, later)
+}

@@ -5,13 +5,13 @@ import server/http { Created, Reply, Request, Response, SignedIn }
 import server/saved_state { Tx }
 import server/verbs { Verbs }
 import ./access
-import ./calendar
+import ./calendar { date_in_tanzania }
 import ./current { Current, Reason }
 import ./fellings { Tally }
-import ./ledger { is_sound_sale, position_of }
+import ./ledger { fellings_of, is_sound_sale, position_of }
 import ./model { exact, part_may_be_sold }
 import ./sizes { Trees, no_trees }
-import ./state { database, Felling, Note, State }
+import ./state { database, Felling, Note, State, WoodlotKey }
 
 pub fn add_routes(edit router: http.Router<Text>) {
   router.read("POST /woodlots/:id/test-offer", test_offer)
@@ -47,6 +47,7 @@ fn verdict(current: Current, cut: Trees) -> Verdict {
   claim result.is_allowed == current.outlook.allows(cut)
   claim current.explains(result.reason, cut)
   claim current.explains(result.shortfall_without_sale, no_trees)
+  claim result.possible_in_year == result.possible_from?.year
 
   spec outlook = current.outlook
   proof part_may_be_sold(exact(outlook.stand), outlook.growth, outlook.reserve, cut, no_trees)
@@ -58,6 +59,32 @@ fn verdict(current: Current, cut: Trees) -> Verdict {
     shortfall_without_sale: current.reason_against(no_trees),
     possible_in_year: possible_from?.year,
     possible_from,
+  }
+}
+
+// While the woodlot's rows stay as they are, a refused sale is allowed on the promised day, and at
+// no time before. If no day is promised, it isn't allowed in the next 50 growth years. A felling is
+// only dated after `now` if the clock has been set back.
+pub proof fn promise_is_kept(
+  state: State,
+  lot: WoodlotKey,
+  current: Current,
+  cut: Trees,
+  now: Moment,
+  later: Moment,
+) {
+  require position_of(state, lot, now) == some(current.position())
+  require now <= later and every felled in fellings_of(state, lot) { felled.at <= now }
+
+  claim if verdict(current, cut) returns told and not told.is_allowed {
+    position_of(state, lot, later) is some(then) and match told.possible_from {
+      some(day) =>
+        date_in_tanzania(later) > day or then.allows(cut) == (date_in_tanzania(later) == day)
+      none => then.growth_year > current.growth_year + 50 or not then.allows(cut)
+    }
+  } by {
+    ledger.only_growth_follows(state, lot, now, later)
+    calendar.years_go_forward(current.measured_at, now, later)
   }
 }
 
