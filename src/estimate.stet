@@ -202,24 +202,40 @@ pub proof fn waiting_follows_the_projection(
 
   spec this_year = anniversaries(baseline.measured_at, now)
   spec wait = anniversaries(baseline.measured_at, later) - this_year
-  claim baseline.standing(fellings, later) == after(baseline.standing(fellings, now), baseline.growth, wait)
+  claim baseline.standing(fellings, later)
+    == after(baseline.standing(fellings, now), baseline.growth, wait)
 
   years_go_forward(baseline.measured_at, now, later)
-  prove every felled in fellings { anniversaries(baseline.measured_at, felled.at) <= this_year } by {
+  prove every felled in fellings {
+    anniversaries(baseline.measured_at, felled.at) <= this_year
+  } by {
     years_go_forward(baseline.measured_at, felled.at, now)
   }
+
   left_after_waiting(baseline, fellings, now, later, this_year + wait)
 }
 
-proof fn left_after_waiting(baseline: Baseline, fellings: [Felled], now: Moment, later: Moment, year: Int) {
+proof fn left_after_waiting(
+  baseline: Baseline,
+  fellings: [Felled],
+  now: Moment,
+  later: Moment,
+  year: Int,
+) {
   spec this_year = anniversaries(baseline.measured_at, now)
+
   require year >= 0 and this_year <= anniversaries(baseline.measured_at, later)
   require every felled in fellings { anniversaries(baseline.measured_at, felled.at) <= this_year }
 
-  claim baseline.left_in(fellings, later, year) == after(baseline.left_in(fellings, now, min(year, this_year)), baseline.growth, year - this_year)
+  claim baseline.left_in(fellings, later, year) == after(
+    baseline.left_in(fellings, now, min(year, this_year)),
+    baseline.growth,
+    year - this_year,
+  )
 
   if year > 0 { left_after_waiting(baseline, fellings, now, later, year - 1) }
   prove every class: SizeClass {
-    baseline.taken(fellings, later, year, class) == if year <= this_year { baseline.taken(fellings, now, year, class) } else { 0 }
+    baseline.taken(fellings, later, year, class)
+      == if year <= this_year { baseline.taken(fellings, now, year, class) } else { 0 }
   }
 }

@@ -1,5 +1,5 @@
-import server/scenarios
-import ./scenes { new_officer, new_woodlot, poles_form, sign_up, with_server }
+import server/scenarios { move_clock }
+import ./scenes { new_officer, new_woodlot, poles_form, sign_up, survey_form, with_server }
 
 test "an owner records fellings, lists them newest first and withdraws one" with scenarios {
   with_server(() => {
@@ -29,5 +29,16 @@ test "an impossible felling is refused" with scenarios {
 
     expect ann.post(path, `{"trees":{"small_pole":1.5}}`).status() == 400
     expect ann.post(path, poles_form(1, "2027-03-02T08:00:00Z")).status() == 400
+  })
+}
+
+test "a felling is subtracted even if the clock was set back past the survey" with scenarios {
+  with_server(() => {
+    (ann, juma) = (sign_up("ann"), new_officer("juma"))
+    lot = new_woodlot(ann)
+    expect juma.post("{lot}/surveys", survey_form(10)).status() == 201
+    move_clock(-1h)
+    expect ann.post("{lot}/fellings", poles_form(40)).status() == 201
+    expect ann.post("{lot}/sales", poles_form(1)).status() == 409
   })
 }

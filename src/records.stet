@@ -2,12 +2,29 @@
 import error
 import time
 import ./access { Found }
-import ./state { RecordKey, Records }
+import ./ledger { is_newest_survey, newest_survey_of }
+import ./state { RecordKey, Records, State, WoodlotKey }
 
 // When something happened, which is now unless the caller says. A mistyped year would be costly: a
 // survey in the future would hide every felling until then, and an ancient one would grow for ages.
-pub fn past_time(given: Moment?, now: Moment) -> Moment {
-  moment = given else return now
+pub fn past_time(state: State, lot: WoodlotKey, given: Moment?, now: Moment) -> Moment {
+  claim if given is some(moment) {
+    if succeeds { result == moment and moment <= now }
+  }
+
+  // Even if the clock has been set back, what happens now comes after the surveys already entered.
+  // Otherwise a felling wouldn't be subtracted, and a survey wouldn't replace the estimate.
+  claim if given is none {
+    succeeds and result == max(now, newest_survey_of(state, lot)?.2 else now)
+  }
+
+  moment = given else {
+    newest = state.surveys.all().under(lot).reversed().limit(1).keys()
+    [key] = newest else return now
+    prove is_newest_survey(state, lot, key)
+    return max(now, key.2)
+  }
+
   if moment > now or time.date(moment).year < 2000 {
     fail error.bad_request("the time must be between the year 2000 and now", code: "bad_time")
   }
