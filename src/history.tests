@@ -1,0 +1,295 @@
+// Runs drawn histories on the server and on the woodlots of plain.tests, and compares the replies.
+import arrays
+import json { Json }
+import time
+import server/scenarios { Reply, TestClient, day, move_clock, power_loss, start }
+import ./plain { Counts, class_names }
+import ./scenes { log_in, new_officer, sign_up, with_server, woodlot_form }
+
+type Few = Int where 0 <= it <= 8
+type Millimetres = Int where 0 <= it <= 50
+type Saleable = Int where 1 <= it <= 4
+type Years = Int where 1 <= it <= 3
+type Days = Int where 0 <= it <= 1_500
+
+data DrawnSurvey {
+  trunks: [Few; 5],
+  growth_mm: [Millimetres; 5],
+  deaths_percent: [Few; 5],
+  saplings: Few,
+  unsampled_m2: u8,
+}
+
+data DrawnReserve { trees: [Few; 5], years: Years }
+
+// Records often fall on the same instant as a survey, or on either side of a new growth year.
+type When = now | days_ago(Days) | at_survey | just_before_survey | new_year | just_before_new_year
+
+type Offer = whole_allowance | one_too_many(Saleable) | any([Few; 4], one_more: Saleable)
+
+type Action =
+  | survey(DrawnSurvey, When)
+  | fell([Few; 5], When)
+  | sell(Offer)
+  | sell_when_promised(Offer)
+  | withdraw_survey(Few)
+  | withdraw_felling(Few)
+  | set_reserve(DrawnReserve)
+  | wait(Days)
+  | turn_to_other_woodlot
+  | lose_power
+
+// Ann has two woodlots, so that one's records could get into the other's estimate.
+data Woodlot { path: Text, plain: plain.Woodlot }
+data Scene { ann: TestClient, juma: TestClient, lot: Woodlot, other: Woodlot }
+
+fn trees_json(counts: Counts, from: Int = 0) -> Text {
+  "\{{[0, 1, 2, 3, 4][from..].map(i => "\"{class_names[i]}\":{counts[i]}").join(",")}}"
+}
+
+fn reason_json(reason: plain.Reason?) -> Text {
+  plain.Reason { code, class, year_from, trees } = reason else return "null"
+  json.object()
+    .put("code", code)
+    .put("class", class)
+    .put("year_from", year_from)
+    .put("trees", trees)
+    .finish()
+}
+
+fn time_json(moment: Moment?) -> Text {
+  if moment is some(at) { json.encode(at) } else { "null" }
+}
+
+fn Scene.new(reserve: DrawnReserve) -> Scene {
+  (ann, trees) = (sign_up("ann"), arrays.map(reserve.trees, count => Int(count)))
+  lots = [0, 1].map(_ => Woodlot {
+    path: "/woodlots/{ann.post("/woodlots", woodlot_form("Hill", trees, reserve.years)).text_at("id")}",
+    plain: plain.Woodlot { reserve: trees, years: reserve.years },
+  })
+
+  Scene { ann, juma: new_officer("juma"), lot: lots[0], other: lots[1] }
+}
+
+// Sessions end, so both sign in again.
+fn Scene.wait_until(edit self, moment: Moment) {
+  move_clock(moment - Clock.now())
+  (@ann, @juma) = (log_in("ann"), log_in("juma"))
+}
+
+// None leaves the time to the server.
+fn Scene.moment(self, when: When) -> Moment? {
+  if when is :days_ago(days) { return Moment.from_ms((Clock.now() - day * days).ms()) }
+  year = try @lot.plain.year_at(Clock.now())
+  match when {
+    :now | :days_ago(_) => none
+    :at_survey => year.survey.at
+    :just_before_survey => year.survey.at - 1ms
+    :new_year => plain.midnight(year.first_day())
+    :just_before_new_year => plain.midnight(year.first_day()) - 1ms
+  }
+}
+
+// The time that a new record was given, which has to be the one that was sent, or else now.
+fn saved_time(reply: Reply, field: Str, sent: Moment?) -> Moment {
+  expect reply.status() == 201
+  saved = time.parse(reply.text_at(field)) else panic("that isn't a time")
+  expect if sent is some(at) { saved == at } else { Clock.now() - 5s < saved <= Clock.now() }
+  saved
+}
+
+fn Scene.survey(edit self, drawn: DrawnSurvey, when: When) {
+  // One plot has a trunk of each class, and the other has the drawn ones.
+  sizes = [9, 10, 19, 20, 30]
+  diameters_cm = [0, 1, 2, 3, 4].flat_map(i => List.filled(drawn.trunks[i], sizes[i]))
+  plots: List<plain.Plot> = [
+    plain.Plot { square_metres: 70, diameters_cm: [1, 14, 15, 29, 45] },
+    plain.Plot { square_metres: 110, diameters_cm },
+  ]
+
+  square_metres = 700 + Int(drawn.unsampled_m2)
+  saplings_per_ha = (drawn.saplings + 1) * 50
+  growth_mm = arrays.map(drawn.growth_mm, mm => Int(mm))
+  survival_percent = arrays.map(drawn.deaths_percent, deaths => 100 - deaths)
+  rates = [0, 1, 2, 3, 4].map(i => {
+    "\"{class_names[i]}\":\{\"growth_cm\":{F64(growth_mm[i]) / 10.0},\"survival\":{F64(survival_percent[i]) / 100.0}}"
+  })
+
+  plots_json = plots.map(plot => {
+    json.object().put("area_m2", plot.square_metres).put("diameters_cm", plot.diameters_cm).finish()
+  })
+
+  sent = @moment(when)
+  form = """
+    \{"measured_at":{time_json(sent)},"area_ha":0.{square_metres.zero_pad(4)},
+    "plots":[{plots_json.join(",")}],"rates":\{{rates.join(",")}},
+    "new_saplings_per_ha":{saplings_per_ha}}
+    """
+
+  reply = @juma.post("{@lot.path}/surveys", form)
+  (at, id) = (saved_time(reply, "measured_at", sent), reply.text_at("id"))
+  @lot.plain.surveys.push(plain.Survey {
+    id,
+    at,
+    square_metres,
+    plots,
+    growth_mm,
+    survival_percent,
+    saplings_per_ha,
+  })
+}
+
+fn Scene.add_felling(edit self, reply: Reply, sent: Moment?, trees: Counts) {
+  at = saved_time(reply, "felled_at", sent)
+  @lot.plain.fellings.push(plain.Felling { id: reply.text_at("id"), at, trees })
+}
+
+fn Scene.fell(edit self, drawn: [Few; 5], when: When) {
+  var trees = arrays.map(drawn, count => Int(count))
+  if trees.sum() == 0 { trees[1] = 1 }
+  sent = @moment(when)
+  form = "\{\"trees\":{trees_json(trees)},\"felled_at\":{time_json(sent)}}"
+  @add_felling(@ann.post("{@lot.path}/fellings", form), sent, trees)
+}
+
+fn Scene.trees_in(self, offer: Offer) -> Counts {
+  var cut = @lot.plain.year_at(Clock.now())?.allowance() else [0; 5]
+  match offer {
+    :whole_allowance => if cut.sum() == 0 { cut[4] = 1 }
+    :one_too_many(class) => cut[class] += 1
+    :any(drawn, class) => {
+      cut = [0, drawn[0], drawn[1], drawn[2], drawn[3]]
+      cut[class] += 1
+    }
+  }
+
+  cut
+}
+
+// Tests the offer, and then tries to sell. Returns whether the trees were sold.
+fn Scene.sell(edit self, cut: Counts) -> Bool {
+  form = "\{\"trees\":{trees_json(cut, from: 1)}}"
+  tested = @ann.post("{@lot.path}/test-offer", form)
+  sale = @ann.post("{@lot.path}/sales", form)
+  year = @lot.plain.year_at(Clock.now()) else {
+    expect tested.text_at("error") == "no_survey" and sale.text_at("error") == "no_survey"
+    return false
+  }
+
+  reason = year.reason_against(cut)
+  expect tested.json_at("is_allowed") == "{reason is none}"
+  expect tested.json_at("reason") == reason_json(reason)
+  expect tested.json_at("shortfall_without_sale") == reason_json(year.reason_against([0; 5]))
+  if reason is none {
+    @add_felling(sale, none, cut)
+    return true
+  }
+
+  possible_from = year.first_possible_day(cut)
+  expect tested.json_at("possible_from") == json.encode(possible_from)
+  expect tested.json_at("possible_in_year")
+    == json.encode(possible_from.map(date => Int(date.year)))
+  expect sale.status() == 409 and sale.json_at("verdict") == tested.body
+  false
+}
+
+fn Scene.sell_when_promised(edit self, cut: Counts) {
+  if @sell(cut) { return }
+  promised = @lot.plain.year_at(Clock.now())?.first_possible_day(cut) else return
+  @wait_until(plain.midnight(promised) - 1m)
+  expect not @sell(cut)
+  @wait_until(plain.midnight(promised))
+  expect @sell(cut)
+}
+
+fn Scene.act(edit self, action: Action) {
+  match action {
+    :survey(drawn, when) => @survey(drawn, when)
+    :fell(trees, when) => @fell(trees, when)
+    :sell(offer) => _ = @sell(@trees_in(offer))
+    :sell_when_promised(offer) => @sell_when_promised(@trees_in(offer))
+    :withdraw_survey(which) => if not @lot.plain.surveys.is_empty() {
+      survey = @lot.plain.surveys.remove(which % @lot.plain.surveys.size)
+      expect @juma.delete("{@lot.path}/surveys/{survey.id}").status() == 204
+    }
+    :withdraw_felling(which) => if not @lot.plain.fellings.is_empty() {
+      felling = @lot.plain.fellings.remove(which % @lot.plain.fellings.size)
+      expect @ann.delete("{@lot.path}/fellings/{felling.id}").status() == 204
+    }
+    :set_reserve(DrawnReserve { trees, years }) => {
+      (@lot.plain.reserve, @lot.plain.years) = (arrays.map(trees, count => Int(count)), years)
+      expect @ann.put(@lot.path, woodlot_form("Hill", @lot.plain.reserve, years)).status() == 200
+    }
+    :wait(days) => @wait_until(Clock.now() + day * days)
+    :turn_to_other_woodlot => swap(edit @lot, edit @other)
+    :lose_power => {
+      power_loss()
+      start([])
+    }
+  }
+}
+
+fn Scene.compare(self, lot: Woodlot) {
+  reply = @ann.get("{lot.path}/allowance")
+  year = lot.plain.year_at(Clock.now()) else {
+    expect reply.text_at("error") == "no_survey"
+    return
+  }
+
+  allowance = year.allowance()
+  alone = arrays.map([0, 1, 2, 3, 4], i => if i == 0 { 0 } else { year.topped_up([0; 5], i)[i] })
+  expect reply.text_at("survey_id") == year.survey.id
+  expect reply.text_at("year_from") == "{year.first_day()}"
+  expect reply.text_at("next_year_from") == "{year.next().first_day()}"
+  expect reply.json_at("standing") == trees_json(year.standing())
+  expect reply.json_at("allowance") == trees_json(allowance)
+  expect reply.int_at("poles") == allowance[1] + allowance[2]
+  expect reply.int_at("sawlogs") == allowance[3] + allowance[4]
+  expect reply.json_at("if_cut_alone") == trees_json(alone)
+  expect reply.json_at("shortfall") == reason_json(year.reason_against([0; 5]))
+
+  (projection, later) = (@juma.get("{lot.path}/projection?years=2"), year.next().next())
+  expect projection.text_at("years.2.year_from") == "{later.first_day()}"
+  expect projection.json_at("years.2.standing") == trees_json(later.standing())
+  expect projection.json_at("years.2.allowance") == trees_json(later.allowance())
+}
+
+// Drawn lists are often short, and an array isn't.
+test "the server agrees with a plain woodlot through any history" (
+  reserve: DrawnReserve,
+  first: DrawnSurvey,
+  age: Days,
+  actions: [Action; 14],
+) with scenarios {
+  set_time_limit(5m)
+  with_server(() => {
+    var scene = Scene(reserve)
+    for action in [Action.survey(first, :days_ago(age))] + actions[..] {
+      scene.act(action)
+      scene.compare(scene.lot)
+      scene.compare(scene.other)
+    }
+  })
+}
+
+test "a promise is kept on an old leap day's survey, with fellings in three years" with scenarios {
+  with_server(() => {
+    var scene = Scene(DrawnReserve { trees: [8; 5], years: 3 })
+    drawn = DrawnSurvey {
+      trunks: [8, 6, 5, 4, 2],
+      growth_mm: [20, 18, 15, 12, 8],
+      deaths_percent: [8, 5, 3, 2, 2],
+      saplings: 4,
+      unsampled_m2: 200,
+    }
+
+    scene.survey(drawn, :days_ago(1_096))
+    for days in [1_097, 900, 500, 0] { scene.fell([1, 2, 1, 2, 3], :days_ago(days)) }
+    scene.compare(scene.lot)
+
+    offer = scene.ann.post("{scene.lot.path}/test-offer", `{"trees":{"large_sawlog":9}}`)
+    expect offer.text_at("possible_from") == "2028-02-29"
+    scene.sell_when_promised([0, 0, 0, 0, 9])
+    scene.compare(scene.lot)
+  })
+}

@@ -1,0 +1,146 @@
+// A slow, plain woodlot for history.tests, written from SPEC.md, NOTES.md and README.md. It uses
+// none of the server's code, so that one slip can't change both.
+import arrays
+import time { Date }
+
+// From saplings to large sawlogs.
+pub type Counts = [Int; 5]
+
+pub const class_names: List<Text> = [
+  "sapling", "small_pole", "large_pole", "small_sawlog", "large_sawlog",
+]
+
+const million = 1_000_000
+
+pub data Plot { square_metres: Int, diameters_cm: List<Int> }
+
+pub data Survey {
+  id: Text,
+  at: Moment,
+  square_metres: Int,
+  plots: List<Plot>,
+  growth_mm: Counts,
+  survival_percent: Counts,
+  saplings_per_ha: Int,
+}
+
+pub data Felling { id: Text, at: Moment, trees: Counts }
+
+// The records are in the order that they were entered.
+pub data Woodlot {
+  reserve: Counts,
+  years: Int,
+  surveys: List<Survey> = [],
+  fellings: List<Felling> = [],
+}
+
+// A woodlot in one growth year. The stand is in millionths of a tree.
+pub data Year { survey: Survey, number: Int, stand: Counts, reserve: Counts, planned_years: Int }
+
+pub data Reason { code: Text, class: Text, year_from: Date, trees: Int }
+
+pub fn midnight(day: Date) -> Moment { day.start_of_day() - 3h }
+
+pub fn Woodlot.newest_survey(self) -> Survey? { @surveys.sorted_by(survey => survey.at).pop() }
+
+// Lives through all that has happened since the newest survey, in order.
+pub fn Woodlot.year_at(self, now: Moment) -> Year? {
+  survey = try @newest_survey()
+  var year = Year {
+    survey,
+    number: 0,
+    stand: survey.found(),
+    reserve: @reserve,
+    planned_years: @years,
+  }
+
+  for felling in @fellings.sorted_by(felling => felling.at) {
+    if felling.at < survey.at { continue }
+    while midnight(year.next().first_day()) <= felling.at { year = year.next() }
+    year = year.without(felling.trees)
+  }
+
+  while midnight(year.next().first_day()) <= now { year = year.next() }
+  year
+}
+
+fn Survey.found(self) -> Counts {
+  var trunks = [0; 5]
+  for plot in @plots {
+    for cm in plot.diameters_cm { trunks[[10, 15, 20, 30].count(from => cm >= from)] += 1 }
+  }
+
+  sampled = @plots.sum(plot => plot.square_metres)
+  arrays.map(trunks, count => count * million * @square_metres / sampled)
+}
+
+pub fn Year.first_day(self) -> Date {
+  Date { year, month, day } = time.date(@survey.at + 3h)
+  Date.of(year + @number, month, day) else Date.of(year + @number, 2, 28) else panic("no such year")
+}
+
+pub fn Year.standing(self) -> Counts { arrays.map(@stand, millionths => millionths / million) }
+
+pub fn Year.next(self) -> Year {
+  var stand = [@survey.saplings_per_ha * million * @survey.square_metres / 10_000, 0, 0, 0, 0]
+  for i, width_mm in [100, 50, 50, 100] {
+    alive = @stand[i] * @survey.survival_percent[i] / 100
+    stand[i] += alive * (width_mm - @survey.growth_mm[i]) / width_mm
+    stand[i + 1] += alive * @survey.growth_mm[i] / width_mm
+  }
+
+  stand[4] += @stand[4] * @survey.survival_percent[4] / 100
+  Year { ..self, number: @number + 1, stand }
+}
+
+fn Year.without(self, trees: Counts) -> Year {
+  var stand = @stand
+  for i in 0..5 { stand[i] = max(stand[i] - trees[i] * million, 0) }
+  Year { ..self, stand }
+}
+
+fn Year.short_of(self, needed: Counts, code: Str) -> Reason? {
+  for i, trees in @standing() {
+    if trees < needed[i] {
+      return Reason { code, class: class_names[i], year_from: @first_day(), trees }
+    }
+  }
+
+  none
+}
+
+pub fn Year.reason_against(self, cut: Counts) -> Reason? {
+  if @short_of(cut, "too_few_trees") is some(reason) { return reason }
+  var year = @without(cut)
+  for _ in 0..=@planned_years {
+    if year.short_of(@reserve, "below_reserve") is some(reason) { return reason }
+    year = year.next()
+  }
+
+  none
+}
+
+pub fn Year.first_possible_day(self, cut: Counts) -> Date? {
+  var year = copy self
+  for _ in 0..=50 {
+    if year.reason_against(cut) is none { return year.first_day() }
+    year = year.next()
+  }
+
+  none
+}
+
+// Adds trees of one class to a sale, one at a time, for as long as it's allowed.
+pub fn Year.topped_up(self, cut: Counts, class: Int) -> Counts {
+  var more = cut
+  more[class] += 1
+  while @reason_against(more) is none { more[class] += 1 }
+  more[class] -= 1
+  more
+}
+
+pub fn Year.allowance(self) -> Counts {
+  var cut = [0; 5]
+  for class in reverse 1..5 { cut = @topped_up(cut, class) }
+  cut
+}
