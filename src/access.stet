@@ -65,3 +65,9 @@ pub fn Viewer.find_own(self, state: State, id: Str) -> Found {
 
   found
 }
+
+// For what only an officer enters. The route tests the role too, but a proof sees only the change.
+pub fn Viewer.find_to_survey(self, state: State, id: Str) -> Found {
+  if @role < officer_role { fail error.forbidden() }
+  @find(state, id)
+}

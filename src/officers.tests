@@ -1,5 +1,8 @@
+import tasks
 import server/scenarios
-import ./scenes { log_in, new_officer, new_woodlot, sign_up, with_server, woodlot_form }
+import ./scenes {
+  log_in, new_officer, new_woodlot, sign_up, survey_form, with_server, woodlot_form,
+}
 
 test "only the admin appoints officers" with scenarios {
   with_server(() => {
@@ -22,5 +25,19 @@ test "an officer sees a woodlot until dismissed, and never changes it" with scen
     expect log_in("admin").delete("/officers/juma").status() == 204
     expect juma.get(lot).status() == 404
     expect juma.get("/owners/ann/woodlots").status() == 403
+  })
+}
+
+test "a survey that races its officer's dismissal is either saved or refused" with scenarios {
+  with_server(() => {
+    (ann, juma, admin) = (sign_up("ann"), new_officer("juma"), log_in("admin"))
+    path = "{new_woodlot(ann)}/surveys"
+    statuses = simulate(only: [], () => tasks.map_index(3, i => {
+      reply = if i == 0 { admin.delete("/officers/juma") } else { juma.post(path, survey_form(10)) }
+      reply.status()
+    }))
+
+    expect statuses[0] == 204 and statuses[1..].all(status => status is 201 | 403)
+    expect ann.get(path).int_at("items.size") == statuses.count(status => status == 201)
   })
 }

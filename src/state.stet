@@ -84,7 +84,8 @@ pub State is saved_state.Stored {
       owner == tx.user_id and belongs_to(row, owner)
     })
 
-    tx.guard_rule("only its owner changes a woodlot", own_woodlots)
+    kept_own_woodlots = tx.keeps_rule("only its owner changes a woodlot", own_woodlots)
+    proved require kept_own_woodlots
 
     by_officers = surveys.all_changes(before.surveys, ((owner, id, _, _), _, row) => {
       if woodlots.has((owner, id)) {
@@ -94,13 +95,15 @@ pub State is saved_state.Stored {
       }
     })
 
-    tx.guard_rule("only an officer changes a woodlot's surveys", by_officers)
+    kept_by_officers = tx.keeps_rule("only an officer changes a woodlot's surveys", by_officers)
+    proved require kept_by_officers
 
     own_fellings = fellings.all_changes(before.fellings, ((owner, id, _, _), _, row) => {
       owner == tx.user_id and belongs_to(row, owner) and (row is none or woodlots.has((owner, id)))
     })
 
-    tx.guard_rule("only its owner changes a woodlot's fellings", own_fellings)
+    kept_own_fellings = tx.keeps_rule("only its owner changes a woodlot's fellings", own_fellings)
+    proved require kept_own_fellings
 
     tx.guard_rule(
       "an owner has at most 100 woodlots",

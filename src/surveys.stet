@@ -70,7 +70,7 @@ fn create(officer: Officer, request: Request, id: Str, form: SurveyForm) -> Resp
 
   scaled = Scaled(sample)
   database.write(request, officer.caller, (state, tx) => {
-    found = access.writer_for(tx).find(state, id)
+    found = access.writer_for(tx).find_to_survey(state, id)
     measured_at = records.past_time(state, found.key(), form.measured_at, tx.now)
     key: RecordKey = (found.owner, found.id, measured_at, tx.new_id())
     survey = new_survey(error.found(tx.members.get(tx.user_id)).name, scaled, form)
@@ -116,7 +116,7 @@ fn show(caller: SignedIn<Text>, request: Request, id: Str, survey_id: Str) -> De
 // Withdraws a survey that was entered by mistake. The one before it then applies again.
 fn delete(officer: Officer, request: Request, id: Str, survey_id: Str) -> Response {
   database.write(request, officer.caller, (state, tx) => {
-    found = access.writer_for(tx).find(state, id)
+    found = access.writer_for(tx).find_to_survey(state, id)
     key = records.key_of(state.surveys, found, survey_id)
     state.surveys.remove(key)
     http.empty(204)
