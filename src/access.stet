@@ -71,3 +71,25 @@ pub fn Viewer.find_to_survey(self, state: State, id: Str) -> Found {
   if @role < officer_role { fail error.forbidden() }
   @find(state, id)
 }
+
+// To anyone but an officer, another owner's woodlot is refused in just the same way as an id that
+// was never used. Nothing calls this.
+pub fn stranger_learns_nothing(viewer: Viewer, state: State, id: Str) -> ProofOnly<Bool>
+    fails nothing {
+  claim result
+
+  if viewer.role >= officer_role { return proof_only(true) }
+  if state.woodlots.find(it => it.id, id) is some((_, stored)) and stored.owner == viewer.id {
+    return proof_only(true)
+  }
+
+  missing = some(error.not_found())
+  to_read = refusal(() => viewer.find(state, id))
+  to_change = refusal(() => viewer.find_own(state, id))
+  proof_only(identical(to_read, missing) and identical(to_change, missing))
+}
+
+fn refusal(find: fn() -> Found fails error.Error) -> error.Error? {
+  _ = find() catch failure { return failure }
+  none
+}

@@ -59,13 +59,22 @@ test "no sequence of requests breaks a rule" (seed: request_search.Seed) with sc
   request_search.run(with_server, seed, set_up_customer)
 }
 
-// This runs in two worlds, and Ann registers her woodlot in only one. Then Bo and a guest try every
-// route, and the test fails if they're sent anything different (`stet doc HIDDEN-DATA.testing`).
+// This runs in two worlds, and in only one does Ann register a woodlot, have it surveyed and cut
+// its trees. Then Bo and a guest try every route, and the test fails if they're sent anything
+// different (`stet doc HIDDEN-DATA.testing`).
 test "nobody else can tell that Ann has a woodlot" with scenarios {
   set_time_limit(5m)
   two_worlds.run(with_server, worlds => {
     (ann, bo) = (set_up_customer("ann").people[0], set_up_customer("bo").people[0])
-    _ = worlds.secretly(owner: ann, outsiders: [bo, anonymous()], () => register(ann, "Hill"))
+    officer = log_in("ann_officer")
+    _ = worlds.secretly(owner: ann, outsiders: [bo, anonymous()], () => {
+      registered = register(ann, "Hill")
+      lot = "/woodlots/{registered.text_at("id")}"
+      expect officer.post("{lot}/surveys", survey_form(10)).status() == 201
+      expect ann.post("{lot}/fellings", poles_form(3)).status() == 201
+      expect ann.post("{lot}/sales", poles_form(4)).status() == 201
+      registered
+    })
   })
 }
 
