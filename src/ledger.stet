@@ -98,6 +98,8 @@ pub spec fn is_sound_sale(
   now: Moment,
   cut: Trees,
 ) -> Bool {
+  opaque
+
   position_of(before, lot, now) is some(position)
     and position.allows(cut)
     and position_of(after, lot, now) == some(position.less(cut))

@@ -8,7 +8,7 @@ import ./access
 import ./calendar { date_in_tanzania }
 import ./current { Current, Reason }
 import ./fellings { Tally }
-import ./ledger { fellings_of, is_sound_sale, position_of }
+import ./ledger { fellings_of, is_sound_sale, position_of, sales_are_sound }
 import ./model { exact, part_may_be_sold }
 import ./sizes { Trees, no_trees }
 import ./state { database, Felling, Note, State, WoodlotKey }
@@ -116,6 +116,7 @@ fn sell(edit state: State, edit tx: Tx, id: Str, sale: Felling) -> Response {
   }
 
   claim if fails or result.status != 201 { identical(state, old state) }
+  claim sales_are_sound(old state, state, tx.now)
 
   viewer = access.writer_for(tx)
   found = viewer.find_own(state, id)
