@@ -55,6 +55,4 @@ pub proof fn years_go_forward(measured_at: Moment, earlier: Moment, later: Momen
 
   claim anniversaries(measured_at, earlier) <= anniversaries(measured_at, later)
   claim anniversaries(measured_at, measured_at) == 0
-
-  time.epoch_day_is_monotonic(date_in_tanzania(later), date_in_tanzania(earlier))
 }

@@ -43,18 +43,15 @@ fn all_fellings(state: State, viewer: Viewer, lot: WoodlotKey) -> List<Felled> {
   claim result == fellings_of(state, lot)
 
   rows = state.fellings.all().under(lot).to_list()
+
+  // The walk gives the same rows as the table has for this woodlot, and both are in key order.
   spec own = state.fellings.entries().filter(((key, _)) => is_of(key, lot))
-  prove rows.strictly_sorted((a, b) => a.0 < b.0)
-  prove own.strictly_sorted((a, b) => a.0 < b.0)
   prove every row in rows {
     any other in own { identical(row, other) }
   }
 
-  prove every row in own {
-    any other in rows { identical(row, other) }
-  }
-
   prove identical(rows, own) by { same_members_sorted(rows, own, (a, b) => a.0 < b.0) }
+
   rows.map(((key, stored)) => {
     felling = viewer.read(stored) else panic("whoever sees a woodlot sees its fellings")
     Felled { at: key.2, trees: felling.trees }

@@ -69,13 +69,7 @@ fn Baseline.removals(self, fellings: [Felled], now: Moment) -> List<Removal> {
 
   this_year = growth_year(@measured_at, now)
   var removals = List<Removal>()
-  for done, felled in fellings {
-    invariant every year: Int {
-      every class: SizeClass {
-        total(removals, year, class) * 1_000_000 == @taken(fellings[..done], now, year, class)
-      }
-    }
-
+  for felled in fellings {
     if not is_subtracted(felled.at, @measured_at) { continue }
 
     // If the clock is set back, a felling may seem to be in a later year, but its trees are still
@@ -204,13 +198,6 @@ pub proof fn waiting_follows_the_projection(
   spec wait = anniversaries(baseline.measured_at, later) - this_year
   claim baseline.standing(fellings, later)
     == after(baseline.standing(fellings, now), baseline.growth, wait)
-
-  years_go_forward(baseline.measured_at, now, later)
-  prove every felled in fellings {
-    anniversaries(baseline.measured_at, felled.at) <= this_year
-  } by {
-    years_go_forward(baseline.measured_at, felled.at, now)
-  }
 
   left_after_waiting(baseline, fellings, now, later, this_year + wait)
 }

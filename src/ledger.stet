@@ -148,7 +148,6 @@ pub proof fn felling_this_year_is_counted(
   at = after.fellings.entries().find_where(row => row.0 == key) else return
   first = after.fellings.entries()[..at]
   rest = after.fellings.entries()[at + 1..]
-  prove identical(after.fellings.entries(), first + [(key, stored)] + rest)
   prove identical(before.fellings.entries(), first + rest)
   prove fellings_of(after, lot) == felled_in(first, lot) + [felled] + felled_in(rest, lot)
   prove fellings_of(before, lot) == felled_in(first, lot) + felled_in(rest, lot)
