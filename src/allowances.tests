@@ -82,3 +82,20 @@ test "where classes compete, more of one can be cut alone than its allowance" wi
     expect ann.post("{lot}/sales", poles_form(80)).status() == 201
   })
 }
+
+test "the whole allowance can be sold, even if it has outgrown the largest survey" with scenarios {
+  with_server(() => {
+    ann = sign_up("ann")
+    lot = new_woodlot(ann)
+    form = survey_form(10, "2000-01-01T00:00:00Z", new_saplings: 10_000)
+      .replace(`"area_ha":1`, `"area_ha":1000`)
+      .replace(`"growth_cm":0.00`, `"growth_cm":5`)
+    expect new_officer("juma").post("{lot}/surveys", form).status() == 201
+
+    reply = ann.get("{lot}/allowance")
+    expect reply.int_at("allowance.large_sawlog") > 100_000_000
+    all_of_it = reply.json_at("allowance").replace(`"sapling":0,`, "")
+    expect ann.post("{lot}/sales", "\{\"trees\":{all_of_it}}").status() == 201
+    expect ann.get("{lot}/allowance").json_at("allowance") == json.encode(trees([0; 5]))
+  })
+}

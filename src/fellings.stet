@@ -18,8 +18,9 @@ pub fn add_routes(edit router: http.Router<Text>) {
   router.write("DELETE /woodlots/:id/fellings/:felling_id", delete)
 }
 
-// The limit is the most trees that a survey can find.
-pub type Tally = Int where 0 <= it <= 100_000_000
+// A survey finds at most 100 million trees, but an allowance can grow past that. The limit is more
+// than the projection's arithmetic can hold.
+pub type Tally = Int where 0 <= it <= 10_000_000_000
 
 data FelledTrees {
   sapling: Tally = 0,
