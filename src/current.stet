@@ -9,10 +9,10 @@ import ./calendar { is_anniversary }
 import ./estimate { Baseline, Felled }
 import ./growth { Growth }
 import ./harvest { Outlook, Refusal, Shortfall }
-import ./ledger { fellings_of, is_newest_survey, is_of, Position, position_of }
+import ./ledger { fellings_of, is_newest_survey, is_of, opened, Position, position_of }
 import ./model { exact }
 import ./sizes { SizeClass, Trees }
-import ./state { database, RecordKey, State, Survey, WoodlotKey }
+import ./state { database, Felling, RecordKey, State, Survey, WoodlotKey }
 
 pub data Current { survey_id: Text, measured_at: Moment, growth_year: Int, outlook: Outlook }
 
@@ -42,20 +42,47 @@ fn newest_survey(state: State, lot: WoodlotKey) -> (RecordKey, Private<Survey>)?
 fn all_fellings(state: State, viewer: Viewer, lot: WoodlotKey) -> List<Felled> {
   claim result == fellings_of(state, lot)
 
-  rows = state.fellings.all().under(lot).to_list()
+  var fellings = List<Felled>()
+  spec var seen: [(RecordKey, Private<Felling>)] = []
+  for row in state.fellings.all().under(lot) {
+    invariant fellings
+      == seen.map(((key, stored)) => Felled { at: key.2, trees: opened(stored).trees })
+    invariant seen.strictly_sorted((a, b) => a.0 < b.0)
+    invariant every (key, stored) in seen {
+      is_of(key, lot) and identical(state.fellings.row(key), some(stored))
+    }
+
+    invariant every (key, _) in seen {
+      every left: RecordKey {
+        if _rest.rows_left().has(left) { key < left }
+      }
+    }
+
+    invariant every key: RecordKey {
+      if is_of(key, lot) and state.fellings.row(key) is not none {
+        _rest.rows_left().has(key) or seen.any(each => each.0 == key)
+      }
+    }
+
+    (key, stored) = (row.key(), row.value())
+    felling = viewer.read(stored) else panic("whoever sees a woodlot sees its fellings")
+    fellings.push(Felled { at: key.2, trees: felling.trees })
+    spec seen = seen + [(key, stored)]
+  }
 
   // The walk gives the same rows as the table has for this woodlot, and both are in key order.
   spec own = state.fellings.entries().filter(((key, _)) => is_of(key, lot))
-  prove every row in rows {
+  prove every row in seen {
     any other in own { identical(row, other) }
   }
 
-  prove identical(rows, own) by { same_members_sorted(rows, own, (a, b) => a.0 < b.0) }
+  prove every row in own {
+    any other in seen { identical(row, other) }
+  }
 
-  rows.map(((key, stored)) => {
-    felling = viewer.read(stored) else panic("whoever sees a woodlot sees its fellings")
-    Felled { at: key.2, trees: felling.trees }
-  })
+  prove identical(seen, own) by { same_members_sorted(seen, own, (a, b) => a.0 < b.0) }
+
+  fellings
 }
 
 // Fails with 409 if the woodlot hasn't been surveyed.
