@@ -11,6 +11,9 @@
   reserve kept, so cutting all of it may leave little for the next years.
 - **What if trees were felled against the reserve?** A sale is refused, but a record of trees that
   are already down never is, since leaving them in the estimate would allow yet more cutting.
+- **What if the server's clock is set back?** A new survey that gives no time may then be dated before
+  fellings that were already entered, which are subtracted from it against rule 3. That errs toward
+  fewer trees. Dating it after them could put it in the future, where it would hide later fellings.
 - **How does someone recover a forgotten password?** They can't yet. The service sends no mail or SMS,
   and letting the admin set passwords would let the admin sell an owner's trees.
 
@@ -38,5 +41,6 @@
 - A survey has at most 1,000 ha, 1 MiB of JSON, 10 trunks to a square metre, diameters of 500 cm to
   one decimal place, growth of 5 cm a year and 10,000 new saplings a hectare (none if left out). Its
   plots can't cover more than the woodlot. The growth of large sawlogs has no effect.
+- One sale or felling has at most 10 billion trees of a class.
 - An owner has at most 100 woodlots, 1,000 surveys and 10,000 fellings and sales.
 - A survey stays, with its officer's name, after that officer is dismissed or leaves.

@@ -93,20 +93,44 @@ margin for sampling error, so the estimate is only as good as the plots and rate
 
 ## What's proved, and what's tested
 
-Proved, for every estimate of the standing trees, all rates and every reserve:
-- A sale is allowed exactly when its trees are there and the projection keeps every class at its
-  reserve, this year and in each planned year. A sale is saved only after it has passed that check.
-- The allowance is whole trees. Unless it's nothing, all of it or any part may be sold. One more pole
-  or sawlog on top of it may not.
-- The wait given for a refused sale is the shortest after which it's allowed. If none is given, no
-  wait of up to 50 years would do.
-- A year's growth adds no trees but the new saplings. Each trunk is put in the class shown above.
-- A felling from before the survey has no effect on the estimate. Of the fellings since, each year's
-  total is subtracted once.
-- A stored woodlot, survey or felling is opened only for its owner or an officer.
+Proved, for all surveys, fellings, rates and reserves:
+- **The survey.** Each trunk is put in the class shown above. A survey is saved with as many trees to
+  the square metre as its plots have together, rounded down, and with none in a class that no plot had.
+- **The estimate.** It's made from that woodlot's newest survey and all of its fellings, and from no
+  other woodlot's. A felling from before the survey has no effect. One since is subtracted once, in
+  its own growth year. A year's growth adds no trees but the new saplings.
+- **A sale.** An owner's sale on a surveyed woodlot is accepted exactly when its trees are in that
+  estimate, and the projection keeps every class at the owner's present reserve, this year and in
+  each planned year. The estimate then has just those trees fewer. A refusal changes nothing. No
+  route can save a sale in any other way.
+- **The allowance.** It's whole trees. Unless it's nothing, all of it or any part may be sold. No
+  allowed sale has more of a class without having fewer of a larger one. `if_cut_alone` is the most
+  of each class of pole or sawlog that may be sold.
+- **A refusal.** Its `reason` names a class that is short, its trees, and the first year with a
+  shortage. `shortfall` and `shortfall_without_sale` do the same for no cutting, and are null just
+  when the reserve then holds.
+- **The promised day.** While the woodlot's records and reserve stay as they are, a refused sale is
+  allowed on `possible_from` and on no day before. If that's null, it isn't allowed in the next 50
+  growth years. This supposes that the clock isn't set back.
+- **Who may do what.** No route lets anyone but its owner change a woodlot or its fellings, or anyone
+  but an officer change its surveys, which do go when it's deleted. A stored row is opened only for
+  its owner or an officer. For anyone else, looking up a woodlot fails just as an unused id does.
 
-Only tested: scaling plots up to the woodlot, finding the newest survey and the fellings, putting
-later fellings in their years, turning a wait into a date, the HTTP replies, simultaneous sales, and
-surviving crashes and disk faults. The allowance is also compared with a separate, plain projection.
+The proofs stop at the edges of a request. They trust the library's sign-in, store and calendar, and
+say nothing of a request that panics or runs out of time.
 
-Checked at run time: who may change each row and the quotas, on every write, and arithmetic overflow.
+Only tested:
+- That the trees, plots, rates, reserve and times in a request are the ones that are used and saved,
+  that a sale is marked as one, and that the answers reach the JSON reply.
+- The allowance reply's `survey_id`, `standing` and dates, all of `/projection`, and the lists.
+- That withdrawing a record removes just that one, and that of two surveys made at the same instant
+  the last entered is the newest.
+- That no reply, count or refusal on any route tells another owner about your woodlot.
+- Simultaneous sales, and surviving crashes and disk faults.
+
+src/history.tests runs drawn histories of surveys, fellings, sales, withdrawals, changes of reserve
+and passing years through the server. After each step it compares the replies with a plain model
+that shares none of the server's code. The allowance is also compared with a projection in floats.
+
+Checked at run time: the quotas, on every write; the limits on what's sent; and arithmetic overflow.
+Who may change each row is checked again on every write, as well as being proved.

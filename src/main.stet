@@ -1,13 +1,17 @@
 // A service that turns sample tree counts into a yearly cutting allowance.
 //
 // What must never happen, and what stops it. NOTES.md has these rules in an owner's words.
-// - A sale leaves a class below its reserve, an allowance is too large, or the year given for a
-//   refused sale is wrong. harvest.stet's claims rule those out, against model.stet.
-// - Two sales take the same spare trees. `sales.sell` checks and saves in one change.
+// - A sale leaves a class below its reserve, or an allowance is too large. harvest.stet's claims
+//   rule those out, against model.stet.
+// - A sale is judged by the wrong survey, fellings or reserve, or two take the same spare trees.
+//   `State.rules` has every route prove that neither happens, against ledger.stet.
+// - The day given for a refused sale is wrong. `sales.promise_is_kept` rules that out.
+// - A survey's trees aren't what its plots give. `State.rules` has every route prove that they are.
 // - A felling is subtracted twice. The estimate is never stored, and estimate.stet has the claims.
 // - The projection invents trees. `Growth.next_year` claims that it doesn't.
 // - Someone reads another owner's woodlot. access.stet's claims refuse that, whichever route tries.
-// - Someone changes what isn't theirs to change. `State.rules` refuses that, whichever route tries.
+// - Someone changes what isn't theirs to change. `State.rules` refuses that, and it's proved that
+//   no route tries.
 // - An owner's rows are kept after they leave. `State.remove_member` won't compile until it lists
 //   every table.
 
