@@ -1,9 +1,8 @@
 // Runs drawn histories on the server and on the woodlots of plain.tests, and compares the replies.
-import arrays
 import json { Json }
 import time
 import server/scenarios { Reply, TestClient, day, move_clock, power_loss, start }
-import ./plain { Counts, class_names }
+import ./plain { Counts, class_names, counts }
 import ./scenes { log_in, new_officer, sign_up, with_server, woodlot_form }
 
 type Few = Int where 0 <= it <= 8
@@ -43,8 +42,8 @@ type Action =
 data Woodlot { path: Text, plain: plain.Woodlot }
 data Scene { ann: TestClient, juma: TestClient, lot: Woodlot, other: Woodlot }
 
-fn trees_json(counts: Counts, from: Int = 0) -> Text {
-  "\{{[0, 1, 2, 3, 4][from..].map(i => "\"{class_names[i]}\":{counts[i]}").join(",")}}"
+fn trees_json(trees: Counts, from: Int = 0) -> Text {
+  "\{{[0, 1, 2, 3, 4][from..].map(i => "\"{class_names[i]}\":{trees[i]}").join(",")}}"
 }
 
 fn reason_json(reason: plain.Reason?) -> Text {
@@ -62,7 +61,7 @@ fn time_json(moment: Moment?) -> Text {
 }
 
 fn Scene.new(reserve: DrawnReserve) -> Scene {
-  (ann, trees) = (sign_up("ann"), arrays.map(reserve.trees, count => Int(count)))
+  (ann, trees) = (sign_up("ann"), counts(i => reserve.trees[i]))
   lots = [0, 1].map(_ => Woodlot {
     path: "/woodlots/{ann.post("/woodlots", woodlot_form("Hill", trees, reserve.years)).text_at("id")}",
     plain: plain.Woodlot { reserve: trees, years: reserve.years },
@@ -109,8 +108,8 @@ fn Scene.survey(edit self, drawn: DrawnSurvey, when: When) {
 
   square_metres = 700 + Int(drawn.unsampled_m2)
   saplings_per_ha = (drawn.saplings + 1) * 50
-  growth_mm = arrays.map(drawn.growth_mm, mm => Int(mm))
-  survival_percent = arrays.map(drawn.deaths_percent, deaths => 100 - deaths)
+  growth_mm = counts(i => drawn.growth_mm[i])
+  survival_percent = counts(i => 100 - drawn.deaths_percent[i])
   rates = [0, 1, 2, 3, 4].map(i => {
     "\"{class_names[i]}\":\{\"growth_cm\":{F64(growth_mm[i]) / 10.0},\"survival\":{F64(survival_percent[i]) / 100.0}}"
   })
@@ -145,7 +144,7 @@ fn Scene.add_felling(edit self, reply: Reply, sent: Moment?, trees: Counts) {
 }
 
 fn Scene.fell(edit self, drawn: [Few; 5], when: When) {
-  var trees = arrays.map(drawn, count => Int(count))
+  var trees = counts(i => drawn[i])
   if trees.sum() == 0 { trees[1] = 1 }
   sent = @moment(when)
   form = "\{\"trees\":{trees_json(trees)},\"felled_at\":{time_json(sent)}}"
@@ -217,7 +216,7 @@ fn Scene.act(edit self, action: Action) {
       expect @ann.delete("{@lot.path}/fellings/{felling.id}").status() == 204
     }
     :set_reserve(DrawnReserve { trees, years }) => {
-      (@lot.plain.reserve, @lot.plain.years) = (arrays.map(trees, count => Int(count)), years)
+      (@lot.plain.reserve, @lot.plain.years) = (counts(i => trees[i]), years)
       expect @ann.put(@lot.path, woodlot_form("Hill", @lot.plain.reserve, years)).status() == 200
     }
     :wait(days) => @wait_until(Clock.now() + day * days)
@@ -237,7 +236,7 @@ fn Scene.compare(self, lot: Woodlot) {
   }
 
   allowance = year.allowance()
-  alone = arrays.map([0, 1, 2, 3, 4], i => if i == 0 { 0 } else { year.topped_up([0; 5], i)[i] })
+  alone = counts(i => if i == 0 { 0 } else { year.topped_up([0; 5], i)[i] })
   expect reply.text_at("survey_id") == year.survey.id
   expect reply.text_at("year_from") == "{year.first_day()}"
   expect reply.text_at("next_year_from") == "{year.next().first_day()}"

@@ -1,6 +1,5 @@
 // A slow, plain woodlot for history.tests, written from SPEC.md, NOTES.md and README.md. It uses
 // none of the server's code, so that one slip can't change both.
-import arrays
 import time { Date }
 
 // From saplings to large sawlogs.
@@ -39,6 +38,8 @@ pub data Year { survey: Survey, number: Int, stand: Counts, reserve: Counts, pla
 
 pub data Reason { code: Text, class: Text, year_from: Date, trees: Int }
 
+pub fn counts(of: fn(Int) -> Int) -> Counts { [of(0), of(1), of(2), of(3), of(4)] }
+
 pub fn midnight(day: Date) -> Moment { day.start_of_day() - 3h }
 
 pub fn Woodlot.newest_survey(self) -> Survey? { @surveys.sorted_by(survey => survey.at).pop() }
@@ -71,7 +72,7 @@ fn Survey.found(self) -> Counts {
   }
 
   sampled = @plots.sum(plot => plot.square_metres)
-  arrays.map(trunks, count => count * million * @square_metres / sampled)
+  counts(i => trunks[i] * million * @square_metres / sampled)
 }
 
 pub fn Year.first_day(self) -> Date {
@@ -79,7 +80,7 @@ pub fn Year.first_day(self) -> Date {
   Date.of(year + @number, month, day) else Date.of(year + @number, 2, 28) else panic("no such year")
 }
 
-pub fn Year.standing(self) -> Counts { arrays.map(@stand, millionths => millionths / million) }
+pub fn Year.standing(self) -> Counts { counts(i => @stand[i] / million) }
 
 pub fn Year.next(self) -> Year {
   var stand = [@survey.saplings_per_ha * million * @survey.square_metres / 10_000, 0, 0, 0, 0]
