@@ -76,6 +76,7 @@ says where the reserve is missed even with no cutting.
 A verdict has `is_allowed`. If that's false, `reason` names the class, its trees and the year, with
 the code `below_reserve` or `too_few_trees`. `possible_in_year` and `possible_from` say when the sale
 would first be accepted if nothing else is cut, and are null if that isn't within 50 years.
+`shortfall_without_sale` says where the reserve would be missed even without the sale, or is null.
 
 Lists take `limit` and `from`, and return `items` and `next`. Errors have `error` and `message`. A
 write that repeats an `Idempotency-Key` header is saved once.
