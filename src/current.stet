@@ -93,6 +93,9 @@ pub fn Current.load(state: State, viewer: Viewer, found: Found, now: Moment) -> 
     position_of(state, found.key(), now) == some(result.position())
   }
 
+  // A survey that's dated in the future hides the fellings until then.
+  claim if succeeds { result.measured_at <= now + 24h }
+
   claim fails == every key: RecordKey {
     not is_of(key, found.key()) or state.surveys.row(key) is none
   }

@@ -167,8 +167,10 @@ pub proof fn felling_this_year_is_counted(
   }
 }
 
+// While the rows stay as they are, a woodlot only grows as it was projected to, whatever their
+// dates. So no felling that's already recorded takes its trees later on.
 pub proof fn only_growth_follows(state: State, lot: WoodlotKey, now: Moment, later: Moment) {
-  require now <= later and every felled in fellings_of(state, lot) { felled.at <= now }
+  require now <= later
 
   claim if position_of(state, lot, now) is some(position) {
     growth_year = anniversaries(position.measured_at, later)
@@ -180,4 +182,32 @@ pub proof fn only_growth_follows(state: State, lot: WoodlotKey, now: Moment, lat
   survey = state.surveys.row(key) else return
   baseline = baseline_of(opened(survey), key.2)
   estimate.waiting_follows_the_projection(baseline, fellings_of(state, lot), now, later)
+}
+
+// If nothing is recorded after a sale, the owner has the whole reserve on every day that she
+// planned for.
+pub proof fn sale_keeps_the_reserve(
+  before: State,
+  after: State,
+  lot: WoodlotKey,
+  now: Moment,
+  cut: Trees,
+  later: Moment,
+) {
+  require is_sound_sale(before, after, lot, now, cut) and now <= later
+
+  claim position_of(before, lot, now) is some(sold)
+    and position_of(after, lot, later) is some(then)
+    and if then.growth_year <= sold.growth_year + sold.reserve.years {
+      then.standing.covers(whole(sold.reserve.trees))
+    }
+
+  prove position_of(before, lot, now) is some(sold)
+      and sold.allows(cut)
+      and position_of(after, lot, now) == some(sold.less(cut)) by {
+    unfold is_sound_sale(before, after, lot, now, cut)
+  }
+
+  only_growth_follows(after, lot, now, later)
+  calendar.years_go_forward(position_of(before, lot, now)?.measured_at else now, now, later)
 }

@@ -8,7 +8,7 @@ import ./access
 import ./calendar { date_in_tanzania }
 import ./current { Current, Reason }
 import ./fellings { Tally }
-import ./ledger { fellings_of, is_sound_sale, position_of, sales_are_sound }
+import ./ledger { is_sound_sale, position_of, sales_are_sound }
 import ./model { exact, part_may_be_sold }
 import ./sizes { Trees, no_trees }
 import ./state { database, Felling, Note, State, WoodlotKey }
@@ -63,8 +63,7 @@ fn verdict(current: Current, cut: Trees) -> Verdict {
 }
 
 // While the woodlot's rows stay as they are, a refused sale is allowed on the promised day, and at
-// no time before. If no day is promised, it isn't allowed in the next 50 growth years. A felling is
-// only dated after `now` if the clock has been set back.
+// no time before. If no day is promised, it isn't allowed in the next 50 growth years.
 pub proof fn promise_is_kept(
   state: State,
   lot: WoodlotKey,
@@ -74,7 +73,7 @@ pub proof fn promise_is_kept(
   later: Moment,
 ) {
   require position_of(state, lot, now) == some(current.position())
-  require now <= later and every felled in fellings_of(state, lot) { felled.at <= now }
+  require now <= later
 
   claim if verdict(current, cut) returns told and not told.is_allowed {
     position_of(state, lot, later) is some(then) and match told.possible_from {
