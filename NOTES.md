@@ -37,6 +37,9 @@
 - Dates are in East Africa Time. A survey on 29 February has its anniversary on the 28th in common years.
 - A survey or a felling is dated between the year 2000 and now. If the server's clock is set back, one
   that gives no time is dated no earlier than the woodlot's newest survey, and so is a sale.
+- A woodlot has no allowance, offers or sales (409 `clock_behind`) while the server's clock is over a day
+  behind its newest survey, or in an earlier growth year than one of its fellings. That ends when the
+  clock catches up or is put right, or the record is withdrawn.
 - A woodlot with no survey takes fellings, but has no allowance, offers or sales (409 `no_survey`).
 - A survey has at most 1,000 ha, 1 MiB of JSON, 10 trunks to a square metre, diameters of 500 cm to
   one decimal place, growth of 5 cm a year and 10,000 new saplings a hectare (none if left out). Its

@@ -11,6 +11,7 @@ import ./growth { Growth }
 import ./harvest { Outlook, Refusal, Shortfall }
 import ./ledger { fellings_of, is_newest_survey, is_of, opened, Position, position_of }
 import ./model { exact }
+import ./records
 import ./sizes { SizeClass, Trees }
 import ./state { database, Felling, RecordKey, State, Survey, WoodlotKey }
 
@@ -85,7 +86,7 @@ fn all_fellings(state: State, viewer: Viewer, lot: WoodlotKey) -> List<Felled> {
   fellings
 }
 
-// Fails with 409 if the woodlot hasn't been surveyed.
+// Fails with 409 if the woodlot hasn't been surveyed, or the clock is too far behind its records.
 pub fn Current.load(state: State, viewer: Viewer, found: Found, now: Moment) -> Current {
   proved require found.is_in(state)
 
@@ -96,17 +97,19 @@ pub fn Current.load(state: State, viewer: Viewer, found: Found, now: Moment) -> 
   // A survey that's dated in the future hides the fellings until then.
   claim if succeeds { result.measured_at <= now + 24h }
 
-  claim fails == every key: RecordKey {
-    not is_of(key, found.key()) or state.surveys.row(key) is none
-  }
+  claim fails == (position_of(state, found.key(), now) is none)
 
   ((_, _, measured_at, survey_id), stored) = newest_survey(state, found.key())
     else fail error.conflict("a field officer has to survey this woodlot first", code: "no_survey")
+
+  if measured_at > now + records.longest_setback { fail records.clock_behind() }
 
   survey = viewer.read(stored) else panic("whoever sees a woodlot sees its surveys")
   fellings = all_fellings(state, viewer, found.key())
   growth = Growth(survey.rates, survey.new_saplings_per_ha, survey.sample.area_ha)
   stand = Baseline { measured_at, stand: survey.stand, growth }.stand_at(fellings, now)
+    else fail records.clock_behind()
+
   Current {
     survey_id,
     measured_at,

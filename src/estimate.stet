@@ -31,64 +31,68 @@ spec fn total(removals: [Removal], year: Int, class: SizeClass) -> Int {
 }
 
 // Millionths of a tree of one class that were felled since the survey, and count in this year.
-spec fn Baseline.taken(self, fellings: [Felled], now: Moment, year: Int, class: SizeClass) -> Int {
+spec fn Baseline.taken(self, fellings: [Felled], year: Int, class: SizeClass) -> Int {
   fellings.sum(felled => {
-    its_year = min(anniversaries(@measured_at, felled.at), anniversaries(@measured_at, now))
+    its_year = anniversaries(@measured_at, felled.at)
     if felled.at >= @measured_at and its_year == year { felled.trees.at(class) } else { 0 }
   }) * 1_000_000
 }
 
 // Each year's fellings are taken once, from the trees that have grown into that year.
-spec fn Baseline.left_in(self, fellings: [Felled], now: Moment, year: Int) -> Exact {
-  at_start = if year <= 0 {
-    exact(@stand)
-  } else {
-    grown(@left_in(fellings, now, year - 1), @growth)
-  }
+spec fn Baseline.left_in(self, fellings: [Felled], year: Int) -> Exact {
+  at_start = if year <= 0 { exact(@stand) } else { grown(@left_in(fellings, year - 1), @growth) }
 
   at_start.minus(Exact {
-    sapling: @taken(fellings, now, year, :sapling),
-    small_pole: @taken(fellings, now, year, :small_pole),
-    large_pole: @taken(fellings, now, year, :large_pole),
-    small_sawlog: @taken(fellings, now, year, :small_sawlog),
-    large_sawlog: @taken(fellings, now, year, :large_sawlog),
+    sapling: @taken(fellings, year, :sapling),
+    small_pole: @taken(fellings, year, :small_pole),
+    large_pole: @taken(fellings, year, :large_pole),
+    small_sawlog: @taken(fellings, year, :small_sawlog),
+    large_sawlog: @taken(fellings, year, :large_sawlog),
   })
 }
 
 pub spec fn Baseline.standing(self, fellings: [Felled], now: Moment) -> Exact {
-  @left_in(fellings, now, anniversaries(@measured_at, now))
+  @left_in(fellings, anniversaries(@measured_at, now))
+}
+
+// Whether every felling is in this growth year or an earlier one.
+pub spec fn Baseline.has_reached(self, fellings: [Felled], now: Moment) -> Bool {
+  every felled in fellings {
+    anniversaries(@measured_at, felled.at) <= anniversaries(@measured_at, now)
+  }
 }
 
 // Picks the fellings since the survey, and puts each in its year.
-fn Baseline.removals(self, fellings: [Felled], now: Moment) -> List<Removal> {
+fn Baseline.removals(self, fellings: [Felled]) -> List<Removal> {
   claim every year: Int {
     every class: SizeClass {
-      total(result, year, class) * 1_000_000 == @taken(fellings, now, year, class)
+      total(result, year, class) * 1_000_000 == @taken(fellings, year, class)
     }
   }
 
-  this_year = growth_year(@measured_at, now)
   var removals = List<Removal>()
   for felled in fellings {
     if not is_subtracted(felled.at, @measured_at) { continue }
-
-    // If the clock is set back, a felling may seem to be in a later year, but its trees are still
-    // down.
-    year = min(growth_year(@measured_at, felled.at), this_year)
-    removals.push(Removal { year, trees: felled.trees })
+    removals.push(Removal { year: growth_year(@measured_at, felled.at), trees: felled.trees })
   }
 
   removals
 }
 
-// The fellings may be in any order.
-pub fn Baseline.stand_at(self, fellings: [Felled], now: Moment) -> Stand {
-  claim exact(result) == @standing(fellings, now)
+// The fellings may be in any order. Returns none if one is in a later growth year, which takes a
+// clock that is or was wrong. Its trees are down, but there's no telling which class they're in
+// now.
+pub fn Baseline.stand_at(self, fellings: [Felled], now: Moment) -> Stand? {
+  claim (result is not none) == @has_reached(fellings, now)
+  claim if result is some(stand) { exact(stand) == @standing(fellings, now) }
 
-  removals = @removals(fellings, now)
+  this_year = growth_year(@measured_at, now)
+  if fellings.any(felled => growth_year(@measured_at, felled.at) > this_year) { return none }
+
+  removals = @removals(fellings)
   var stand = without(@stand, removed_in(removals, 0))
-  for year in 0..growth_year(@measured_at, now) {
-    invariant exact(stand) == @left_in(fellings, now, year)
+  for year in 0..this_year {
+    invariant exact(stand) == @left_in(fellings, year)
 
     stand = without(@growth.next_year(stand), removed_in(removals, year + 1))
   }
@@ -108,6 +112,11 @@ pub proof fn earlier_felling_is_ignored(
   require first.size + rest.size < 1 << 48  // No list can be longer.
 
   claim baseline.stand_at(first + [earlier] + rest, now) == baseline.stand_at(first + rest, now)
+
+  years_go_forward(baseline.measured_at, earlier.at, baseline.measured_at)
+  prove baseline.has_reached(first + [earlier] + rest, now)
+    == baseline.has_reached(first + rest, now)
+  prove baseline.standing(first + [earlier] + rest, now) == baseline.standing(first + rest, now)
 }
 
 // A felling in this year takes just its own trees, wherever it comes among the records.
@@ -119,14 +128,13 @@ pub proof fn felling_this_year_is_taken_once(
   now: Moment,
 ) {
   require felled.at >= baseline.measured_at
-  require anniversaries(baseline.measured_at, felled.at) >= anniversaries(baseline.measured_at, now)
+  require anniversaries(baseline.measured_at, felled.at) == anniversaries(baseline.measured_at, now)
 
   claim baseline.standing(first + [felled] + rest, now)
     == baseline.standing(first + rest, now).minus(whole(felled.trees))
 
   prove every year in 0..anniversaries(baseline.measured_at, now) {
-    baseline.left_in(first + [felled] + rest, now, year)
-      == baseline.left_in(first + rest, now, year)
+    baseline.left_in(first + [felled] + rest, year) == baseline.left_in(first + rest, year)
   }
 }
 
@@ -138,7 +146,7 @@ pub proof fn every_felling_is_taken_once(
   now: Moment,
   class: SizeClass,
 ) {
-  require is_still(baseline.growth)
+  require is_still(baseline.growth) and baseline.has_reached(fellings, now)
 
   claim baseline.standing(fellings, now).at(class) == max(
     baseline.stand.at(class)
@@ -148,35 +156,31 @@ pub proof fn every_felling_is_taken_once(
     0,
   )
 
-  taken_so_far(baseline, fellings, now, anniversaries(baseline.measured_at, now), class)
+  taken_so_far(baseline, fellings, anniversaries(baseline.measured_at, now), class)
 }
 
-proof fn taken_so_far(
-  baseline: Baseline,
-  fellings: [Felled],
-  now: Moment,
-  year: Int,
-  class: SizeClass,
-) {
+// Whole trees of one class that were felled from the survey to the end of this year.
+spec fn Baseline.felled_by(self, fellings: [Felled], year: Int, class: SizeClass) -> Int {
+  fellings.sum(felled => {
+    its_year = anniversaries(@measured_at, felled.at)
+    if felled.at >= @measured_at and its_year <= year { felled.trees.at(class) } else { 0 }
+  })
+}
+
+proof fn taken_so_far(baseline: Baseline, fellings: [Felled], year: Int, class: SizeClass) {
   require is_still(baseline.growth) and year >= 0
 
-  claim baseline.left_in(fellings, now, year).at(class) == max(
-    baseline.stand.at(class)
-      - 1_000_000 * fellings.sum(felled => {
-        its_year = min(
-          anniversaries(baseline.measured_at, felled.at),
-          anniversaries(baseline.measured_at, now),
-        )
-        if felled.at >= baseline.measured_at and its_year <= year {
-          felled.trees.at(class)
-        } else {
-          0
-        }
-      }),
-    0,
-  )
+  claim baseline.left_in(fellings, year).at(class)
+    == max(baseline.stand.at(class) - 1_000_000 * baseline.felled_by(fellings, year, class), 0)
 
-  if year > 0 { taken_so_far(baseline, fellings, now, year - 1, class) }
+  if year == 0 { return }
+  taken_so_far(baseline, fellings, year - 1, class)
+  last_year = baseline.left_in(fellings, year - 1)
+  prove grown(last_year, baseline.growth) == last_year
+  prove baseline.taken(fellings, year, class) >= 0
+  prove 1_000_000 * baseline.felled_by(fellings, year, class)
+    == 1_000_000 * baseline.felled_by(fellings, year - 1, class)
+      + baseline.taken(fellings, year, class)
 }
 
 spec fn is_still(growth: Growth) -> Bool {
@@ -192,37 +196,27 @@ pub proof fn waiting_follows_the_projection(
   now: Moment,
   later: Moment,
 ) {
-  require now <= later and every felled in fellings { felled.at <= now }
+  require now <= later and baseline.has_reached(fellings, now)
 
   spec this_year = anniversaries(baseline.measured_at, now)
   spec wait = anniversaries(baseline.measured_at, later) - this_year
+  claim baseline.has_reached(fellings, later)
   claim baseline.standing(fellings, later)
     == after(baseline.standing(fellings, now), baseline.growth, wait)
 
-  left_after_waiting(baseline, fellings, now, later, this_year + wait)
+  years_go_forward(baseline.measured_at, now, later)
+  left_after_waiting(baseline, fellings, now, wait)
 }
 
-proof fn left_after_waiting(
-  baseline: Baseline,
-  fellings: [Felled],
-  now: Moment,
-  later: Moment,
-  year: Int,
-) {
-  spec this_year = anniversaries(baseline.measured_at, now)
+proof fn left_after_waiting(baseline: Baseline, fellings: [Felled], now: Moment, wait: Int) {
+  require wait >= 0 and baseline.has_reached(fellings, now)
 
-  require year >= 0 and this_year <= anniversaries(baseline.measured_at, later)
-  require every felled in fellings { anniversaries(baseline.measured_at, felled.at) <= this_year }
+  spec year = anniversaries(baseline.measured_at, now) + wait
+  claim baseline.left_in(fellings, year)
+    == after(baseline.standing(fellings, now), baseline.growth, wait)
 
-  claim baseline.left_in(fellings, later, year) == after(
-    baseline.left_in(fellings, now, min(year, this_year)),
-    baseline.growth,
-    year - this_year,
-  )
-
-  if year > 0 { left_after_waiting(baseline, fellings, now, later, year - 1) }
-  prove every class: SizeClass {
-    baseline.taken(fellings, later, year, class)
-      == if year <= this_year { baseline.taken(fellings, now, year, class) } else { 0 }
+  if wait > 0 {
+    left_after_waiting(baseline, fellings, now, wait - 1)
+    prove every class: SizeClass { baseline.taken(fellings, year, class) == 0 }
   }
 }

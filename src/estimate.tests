@@ -35,6 +35,8 @@ test "felling more than was estimated empties the class" {
 }
 
 test "setting the clock back doesn't bring trees back" {
-  fellings = [poles(10, "2026-06-01T09:00:00Z")]
-  expect surveyed().stand_at(fellings, moment("2026-05-31T09:00:00Z")) == stand_of([0, 90, 0, 0, 0])
+  fellings = [poles(10, "2026-06-02T09:00:00Z")]
+  expect surveyed().stand_at(fellings, moment("2026-06-01T09:00:00Z"))
+    == stand_of([0, 40, 50, 0, 0])
+  expect surveyed().stand_at(fellings, moment("2026-05-31T09:00:00Z")) is none
 }

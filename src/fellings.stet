@@ -57,7 +57,7 @@ pub fn save(
   // A felling in this growth year takes just its own trees from the woodlot.
   claim if position_of(old state, found.key(), tx.now) is some(position)
       and felled_at >= position.measured_at
-      and anniversaries(position.measured_at, felled_at) >= position.growth_year {
+      and anniversaries(position.measured_at, felled_at) == position.growth_year {
     position_of(state, found.key(), tx.now) == some(position.less(felling.trees))
   }
 

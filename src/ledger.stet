@@ -66,12 +66,16 @@ pub spec data Position {
 }
 
 // From the woodlot's newest survey, all of its fellings and its owner's present reserve. It's none
-// if there's no such woodlot, or it has no survey.
+// if there's no such woodlot, it has no survey, or the clock is too far behind its records.
 pub spec fn position_of(state: State, lot: WoodlotKey, now: Moment) -> Position? {
   woodlot = opened(try state.woodlots.row(lot))
   key = try newest_survey_of(state, lot)
   (_, _, measured_at, survey_id) = key
   baseline = baseline_of(opened(try state.surveys.row(key)), measured_at)
+  if measured_at > now + 24h or not baseline.has_reached(fellings_of(state, lot), now) {
+    return none
+  }
+
   Position {
     survey_id,
     measured_at,
@@ -138,7 +142,7 @@ pub proof fn felling_this_year_is_counted(
   claim if position_of(before, (key.0, key.1), now) is some(position)
       and after.fellings.row(key) is some(stored)
       and key.2 >= position.measured_at
-      and anniversaries(position.measured_at, key.2) >= position.growth_year {
+      and anniversaries(position.measured_at, key.2) == position.growth_year {
     position_of(after, (key.0, key.1), now) == some(position.less(opened(stored).trees))
   }
 
@@ -156,7 +160,7 @@ pub proof fn felling_this_year_is_counted(
   survey = before.surveys.row(survey_key) else return
   baseline = baseline_of(opened(survey), survey_key.2)
   if key.2 >= survey_key.2
-      and anniversaries(survey_key.2, key.2) >= anniversaries(survey_key.2, now) {
+      and anniversaries(survey_key.2, key.2) == anniversaries(survey_key.2, now) {
     estimate.felling_this_year_is_taken_once(
       baseline,
       felled_in(first, lot),
@@ -181,6 +185,7 @@ pub proof fn only_growth_follows(state: State, lot: WoodlotKey, now: Moment, lat
   key = newest_survey_of(state, lot) else return
   survey = state.surveys.row(key) else return
   baseline = baseline_of(opened(survey), key.2)
+  if not baseline.has_reached(fellings_of(state, lot), now) { return }
   estimate.waiting_follows_the_projection(baseline, fellings_of(state, lot), now, later)
 }
 

@@ -5,6 +5,17 @@ import ./access { Found }
 import ./ledger { is_newest_survey, newest_survey_of }
 import ./state { RecordKey, Records, State, WoodlotKey }
 
+// How far the clock may be behind a woodlot's newest survey. This covers a wrong time zone.
+pub const longest_setback = 24h
+
+// There's no telling whether the clock is wrong now, or was when the record was entered.
+pub fn clock_behind() -> error.Error {
+  error.conflict(
+    "a survey or felling is dated after the server's clock: put the clock right, or withdraw the record",
+    code: "clock_behind",
+  )
+}
+
 // When something happened, which is now unless the caller says. A mistyped year would be costly: a
 // survey in the future would hide every felling until then, and an ancient one would grow for ages.
 pub fn past_time(state: State, lot: WoodlotKey, given: Moment?, now: Moment) -> Moment {

@@ -109,7 +109,7 @@ fn sell(edit state: State, edit tx: Tx, id: Str, sale: Felling) -> Response {
       and if result.status == 201 { is_sound_sale(old state, state, lot, tx.now, sale.trees) }
   }
 
-  // It fails only for want of a survey, and a refusal changes nothing.
+  // It fails only for want of a survey or a sound clock, and a refusal changes nothing.
   claim if (old state).woodlots.row((tx.user_id, id))?.owner == tx.user_id {
     succeeds == (position_of(old state, (tx.user_id, id), tx.now) is not none)
   }
