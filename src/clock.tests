@@ -1,18 +1,22 @@
 // What happens when the server's clock has been wrong. A scene begins at noon in Tanzania.
-import server/scenarios { day, move_clock }
+import server/scenarios { TestClient, day, move_clock }
 import ./scenes {
-  new_officer, new_woodlot, poles_form, sign_up, survey_form, with_server, woodlot_form,
+  log_in, new_officer, new_woodlot, poles_form, sign_up, survey_form, with_server, woodlot_form,
+}
+
+// Ann keeps no reserve, and all of her 100 small poles become large ones tonight.
+fn poles_that_grow_at_midnight() -> (TestClient, Text) {
+  ann = sign_up("ann")
+  lot = new_woodlot(ann)
+  _ = ann.put(lot, woodlot_form("Hill", [0; 5]))
+  form = survey_form(10, "2026-03-02T10:00:00+03:00").replace(`"growth_cm":0.00`, `"growth_cm":5`)
+  _ = new_officer("juma").post("{lot}/surveys", form)
+  (ann, lot)
 }
 
 test "trees aren't sold again if the clock is set back into the last growth year" with scenarios {
   with_server(() => {
-    ann = sign_up("ann")
-    lot = new_woodlot(ann)
-    _ = ann.put(lot, woodlot_form("Hill", [0; 5]))
-
-    // All 100 small poles become large ones at midnight.
-    form = survey_form(10, "2026-03-02T10:00:00+03:00").replace(`"growth_cm":0.00`, `"growth_cm":5`)
-    _ = new_officer("juma").post("{lot}/surveys", form)
+    (ann, lot) = poles_that_grow_at_midnight()
     move_clock(12h + 10m)
     expect ann.post("{lot}/sales", `{"trees":{"large_pole":100}}`).status() == 201
 
@@ -41,5 +45,52 @@ test "no sale rests on a survey that a fast clock dated far in the future" with 
     _ = juma.delete("{lot}/surveys/{id}")
     _ = juma.post("{lot}/surveys", survey_form(10, "2027-03-01T09:00:00Z"))
     expect ann.get("{lot}/allowance").int_at("standing.small_pole") == 60
+  })
+}
+
+test "a new survey doesn't lose trees to a felling that was entered before it" with scenarios {
+  with_server(() => {
+    (ann, juma) = (sign_up("ann"), new_officer("juma"))
+    lot = new_woodlot(ann)
+    _ = ann.post("{lot}/fellings", poles_form(20))
+
+    // The store's time stands still through a step this small.
+    move_clock(-30s)
+    expect juma.post("{lot}/surveys", survey_form(8)).status() == 201
+    expect ann.get("{lot}/allowance").int_at("standing.small_pole") == 80
+
+    move_clock(10m)
+    _ = ann.post("{lot}/fellings", poles_form(10))
+    move_clock(-1h)
+    expect juma.post("{lot}/surveys", survey_form(7)).status() == 409
+
+    move_clock(1h + 1s)
+    expect juma.post("{lot}/surveys", survey_form(7)).status() == 201
+    expect ann.get("{lot}/allowance").int_at("standing.small_pole") == 70
+  })
+}
+
+test "a new survey isn't given years of growth by a clock that was reset" with scenarios {
+  with_server(() => {
+    (ann, juma) = (sign_up("ann"), new_officer("juma"))
+    (surveyed, new) = (new_woodlot(ann), new_woodlot(ann))
+    _ = juma.post("{surveyed}/surveys", survey_form(8, "2024-01-01T00:00:00Z"))
+    move_clock(day * -2_000)
+    expect log_in("juma").post("{surveyed}/surveys", survey_form(8)).status() == 409
+
+    move_clock(day * -18_000)  // to 1972
+    expect log_in("juma").post("{new}/surveys", survey_form(8)).status() == 409
+  })
+}
+
+test "a felling isn't dated in the growth year before the last one entered" with scenarios {
+  with_server(() => {
+    (ann, lot) = poles_that_grow_at_midnight()
+    move_clock(12h + 10m)
+    _ = ann.post("{lot}/fellings", `{"trees":{"large_pole":10}}`)
+    move_clock(-1h)
+    _ = ann.post("{lot}/fellings", `{"trees":{"large_pole":30}}`)
+    move_clock(1h)
+    expect ann.get("{lot}/allowance").int_at("standing.large_pole") == 60
   })
 }
