@@ -1,5 +1,5 @@
 // What happens when the server's clock has been wrong. A scene begins at noon in Tanzania.
-import server/scenarios { TestClient, day, move_clock }
+import server/scenarios { Reply, TestClient, day, move_clock, power_loss, start }
 import ./scenes {
   log_in, new_officer, new_woodlot, poles_form, sign_up, survey_form, with_server, woodlot_form,
 }
@@ -92,5 +92,67 @@ test "a felling isn't dated in the growth year before the last one entered" with
     _ = ann.post("{lot}/fellings", `{"trees":{"large_pole":30}}`)
     move_clock(1h)
     expect ann.get("{lot}/allowance").int_at("standing.large_pole") == 60
+  })
+}
+
+type Poles = Int where 1 <= it <= 5
+type Entry = fell(Poles) | sell(Poles) | survey(Poles)
+
+table Jump       | length: Duration {
+  back_seconds   | -20s
+  back_hours     | -3h
+  back_months    | day * -400
+  forward_hours  | 4h
+  forward_months | day * 500
+}
+
+data Round { entry: Entry, jump: Jump, loses_power: Bool }
+
+// Only a clock that's behind where it has been excuses a refusal.
+fn is_done(reply: Reply, furthest: Moment) -> Bool {
+  if reply.status() is 200 | 201 { return true }
+  expect Clock.now() < furthest and reply.text_at("error") == "clock_behind"
+  false
+}
+
+// No tree grows or dies, and no record gives a time.
+test "whatever the clock does, what stands is the last survey less what was entered since" (
+  rounds: [Round; 20],
+) with scenarios {
+  set_time_limit(5m)
+  with_server(() => {
+    var ann = sign_up("ann"), juma = new_officer("juma")
+    lot = new_woodlot(ann)
+    _ = juma.post("{lot}/surveys", survey_form(20))
+    var standing = 200, furthest = Clock.now()
+    for round in rounds {
+      match round.entry {
+        :fell(poles) => {
+          expect ann.post("{lot}/fellings", poles_form(poles)).status() == 201
+          standing -= poles
+        }
+        :sell(poles) => if is_done(ann.post("{lot}/sales", poles_form(poles)), furthest) {
+          standing -= poles
+        }
+        :survey(more) => if is_done(juma.post("{lot}/surveys", survey_form(20 + more)), furthest) {
+          standing = 200 + 10 * more
+        }
+      }
+
+      reply = ann.get("{lot}/allowance")
+      if is_done(reply, furthest) { expect reply.int_at("standing.small_pole") == standing }
+
+      furthest = max(furthest, Clock.now())
+      move_clock(round.jump.length)
+      if round.loses_power {
+        power_loss()
+        start([])
+      }
+
+      (ann, juma) = (log_in("ann"), log_in("juma"))
+    }
+
+    move_clock(furthest - Clock.now())
+    expect log_in("ann").get("{lot}/allowance").int_at("standing.small_pole") == standing
   })
 }

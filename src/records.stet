@@ -2,7 +2,7 @@
 import error
 import time
 import ./access { Found }
-import ./ledger { is_newest_survey, newest_survey_of }
+import ./ledger { is_newest_survey, is_of, newest_survey_of }
 import ./state { RecordKey, Records, State, WoodlotKey }
 
 // How far the clock may be behind a woodlot's newest survey. This covers a wrong time zone.
@@ -27,6 +27,11 @@ pub fn past_time(state: State, lot: WoodlotKey, given: Moment?, now: Moment) -> 
   // Otherwise a felling wouldn't be subtracted, and a survey wouldn't replace the estimate.
   claim if given is none {
     succeeds and result == max(now, newest_survey_of(state, lot)?.2 else now)
+  }
+
+  // And it's never dated before a felling that's already entered.
+  claim every key: RecordKey {
+    if given is none and is_of(key, lot) and state.fellings.row(key) is not none { succeeds and key.2 <= result }
   }
 
   moment = given else {
