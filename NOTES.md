@@ -11,9 +11,9 @@
   reserve kept, so cutting all of it may leave little for the next years.
 - **What if trees were felled against the reserve?** A sale is refused, but a record of trees that
   are already down never is, since leaving them in the estimate would allow yet more cutting.
-- **What if the server's clock is set back?** A new survey that gives no time may then be dated before
-  fellings that were already entered, which are subtracted from it against rule 3. That errs toward
-  fewer trees. Dating it after them could put it in the future, where it would hide later fellings.
+- **What if the server's clock is wrong?** The service refuses what it can see is out of order (below),
+  so that it errs toward selling nothing. It can't see every case. A record keeps the time that a wrong
+  clock gave it, and a clock that's ahead counts growth early. So the server needs a reliable clock.
 - **How does someone recover a forgotten password?** They can't yet. The service sends no mail or SMS,
   and letting the admin set passwords would let the admin sell an owner's trees.
 
@@ -35,8 +35,12 @@
 - Recording more felled trees than a class was estimated to have empties that class, and no other.
 - Deleting a felling or a sale puts its trees back.
 - Dates are in East Africa Time. A survey on 29 February has its anniversary on the 28th in common years.
-- A survey or a felling is dated between the year 2000 and now. If the server's clock is set back, one
-  that gives no time is dated no earlier than the woodlot's newest survey, and so is a sale.
+- A time that's given for a survey or a felling must be between the year 2000 and now.
+- Even if the server's clock is set back, a felling with no time is dated no earlier than the woodlot's
+  other records, and a sale no earlier than its newest survey.
+- A survey with no time comes after the woodlot's other records. It's refused (409 `clock_behind`) if a
+  felling is dated after both the clock and the newest survey, or the clock is over a day behind that
+  survey, or before the year 2000.
 - A woodlot has no allowance, offers or sales (409 `clock_behind`) while the server's clock is over a day
   behind its newest survey, or in an earlier growth year than one of its fellings. That ends when the
   clock catches up or is put right, or the record is withdrawn.

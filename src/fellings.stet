@@ -73,7 +73,7 @@ fn create(caller: SignedIn<Text>, request: Request, id: Str, form: FellingForm) 
   trees = Trees { sapling, small_pole, large_pole, small_sawlog, large_sawlog }
   database.write(request, caller, (state, tx) => {
     found = access.writer_for(tx).find_own(state, id)
-    felled_at = records.past_time(state, found.key(), form.felled_at, tx.now)
+    felled_at = records.felling_time(state, found.key(), form.felled_at, tx.now)
     felling = Felling { trees, is_sale: false, note: form.note }
     Created(save(edit state, edit tx, found, felled_at, felling)).respond()
   })

@@ -8,6 +8,8 @@
 // - The day given for a refused sale is wrong. `sales.promise_is_kept` rules that out.
 // - A survey's trees aren't what its plots give. `State.rules` has every route prove that they are.
 // - A felling is subtracted twice. The estimate is never stored, and estimate.stet has the claims.
+// - A clock that was set back brings trees back. `Current.load` and `records.survey_time` refuse
+//   what's out of order, and `ledger.sale_keeps_the_reserve` holds whatever the records' dates are.
 // - The projection invents trees. `Growth.next_year` claims that it doesn't.
 // - Someone reads another owner's woodlot. access.stet's claims refuse that, whichever route tries.
 // - Someone changes what isn't theirs to change. `State.rules` refuses that, and it's proved that

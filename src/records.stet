@@ -2,7 +2,7 @@
 import error
 import time
 import ./access { Found }
-import ./ledger { is_newest_survey, is_of, newest_survey_of }
+import ./ledger { is_of }
 import ./state { RecordKey, Records, State, WoodlotKey }
 
 // How far the clock may be behind a woodlot's newest survey. This covers a wrong time zone.
@@ -11,40 +11,82 @@ pub const longest_setback = 24h
 // There's no telling whether the clock is wrong now, or was when the record was entered.
 pub fn clock_behind() -> error.Error {
   error.conflict(
-    "a survey or felling is dated after the server's clock: put the clock right, or withdraw the record",
+    "the server's clock is behind, or a record is dated in the future and must be withdrawn",
     code: "clock_behind",
   )
 }
 
-// When something happened, which is now unless the caller says. A mistyped year would be costly: a
-// survey in the future would hide every felling until then, and an ancient one would grow for ages.
-pub fn past_time(state: State, lot: WoodlotKey, given: Moment?, now: Moment) -> Moment {
-  claim if given is some(moment) {
-    if succeeds { result == moment and moment <= now }
-  }
+fn is_too_early(moment: Moment) -> Bool { time.date(moment).year < 2000 }
 
-  // Even if the clock has been set back, what happens now comes after the surveys already entered.
-  // Otherwise a felling wouldn't be subtracted, and a survey wouldn't replace the estimate.
-  claim if given is none {
-    succeeds and result == max(now, newest_survey_of(state, lot)?.2 else now)
-  }
-
-  // And it's never dated before a felling that's already entered.
-  claim every key: RecordKey {
-    if given is none and is_of(key, lot) and state.fellings.row(key) is not none { succeeds and key.2 <= result }
-  }
-
-  moment = given else {
-    newest = state.surveys.all().under(lot).reversed().limit(1).keys()
-    [key] = newest else return now
-    prove is_newest_survey(state, lot, key)
-    return max(now, key.2)
-  }
-
-  if moment > now or time.date(moment).year < 2000 {
+// A mistyped year would be costly: a survey in the future would hide every felling until then, and
+// an ancient one would grow for ages.
+fn past_time(given: Moment, now: Moment) -> Moment {
+  if given > now or is_too_early(given) {
     fail error.bad_request("the time must be between the year 2000 and now", code: "bad_time")
   }
 
+  given
+}
+
+// When the last of a woodlot's surveys, or of its fellings, took place.
+fn latest<T: Copy + Owned>(records: Records<T>, lot: WoodlotKey) -> Moment? {
+  claim every key: RecordKey {
+    if is_of(key, lot) and records.row(key) is not none { result is some(last) and key.2 <= last }
+  }
+
+  claim if result is some(last) {
+    any key: RecordKey {
+      is_of(key, lot) and records.row(key) is not none and key.2 == last
+    }
+  }
+
+  [key] = records.all().under(lot).reversed().limit(1).keys() else return none
+  key.2
+}
+
+// When trees were felled, which is now unless the caller says.
+pub fn felling_time(state: State, lot: WoodlotKey, given: Moment?, now: Moment) -> Moment {
+  claim if given is some(moment) and succeeds { result == moment and moment <= now }
+
+  // Even if the clock has been set back, it comes no earlier than the records already entered.
+  // Otherwise it wouldn't be subtracted, or would be in a year when its trees were smaller.
+  claim if given is none {
+    succeeds and result >= now and every key: RecordKey {
+      if is_of(key, lot)
+          and (state.surveys.row(key) is not none or state.fellings.row(key) is not none) {
+        key.2 <= result
+      }
+    }
+  }
+
+  if given is some(moment) { return past_time(moment, now) }
+  max(now, max(latest(state.surveys, lot) else now, latest(state.fellings, lot) else now))
+}
+
+// When a survey was made, which is now unless the caller says.
+pub fn survey_time(state: State, lot: WoodlotKey, given: Moment?, now: Moment) -> Moment {
+  claim if given is some(moment) and succeeds { result == moment and moment <= now }
+
+  // Whatever the clock says, it replaces the surveys already entered, and none of the fellings
+  // already entered is subtracted from it.
+  claim if given is none and succeeds {
+    now <= result <= now + 24h and every key: RecordKey {
+      not is_of(key, lot)
+        or ((state.surveys.row(key) is none or key.2 <= result)
+          and (state.fellings.row(key) is none or key.2 < result))
+    }
+  }
+
+  if given is some(moment) { return past_time(moment, now) }
+  var moment = max(now, latest(state.surveys, lot) else now)
+  if latest(state.fellings, lot) is some(felled_at) {
+    if felled_at == moment { moment += 1ms }  // A tie would be subtracted.
+
+    // To follow a felling that's dated ahead would hide the trees that are felled until then.
+    if felled_at >= moment { fail clock_behind() }
+  }
+
+  if moment > now + longest_setback or is_too_early(moment) { fail clock_behind() }
   moment
 }
 
