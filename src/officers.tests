@@ -41,3 +41,17 @@ test "a survey that races its officer's dismissal is either saved or refused" wi
     expect ann.get(path).int_at("items.size") == statuses.count(status => status == 201)
   })
 }
+
+test "a member whose name is an email address can be found and appointed" with scenarios {
+  with_server(() => {
+    (ann, admin) = (sign_up("ann@example.com"), log_in("admin"))
+    _ = (new_woodlot(ann), sign_up("juma@example.com"))
+    expect admin.get("/owners/ann@example.com/woodlots").status() == 200
+    expect admin.put("/officers/juma@example.com", "").status() == 204
+
+    juma = log_in("juma@example.com")
+    expect juma.get("/owners/ann@example.com/woodlots").int_at("items.size") == 1
+    expect admin.delete("/officers/juma@example.com").status() == 204
+    expect juma.get("/owners/ann@example.com/woodlots").status() == 403
+  })
+}
