@@ -54,6 +54,9 @@ call $asha POST $lot/fellings '{"trees": {"small_pole": 12}, "note": "Our own ro
 | `GET /owners/:name/woodlots` | officer | Lists an owner's woodlots |
 | `GET`, `POST /woodlots` | member | Lists your woodlots, or registers one |
 
+Nobody checks a name, even one that's an email address. So ask a person which name they signed up
+with before you appoint them or survey their woodlot.
+
 These are under `/woodlots/:id`. The owner and all officers may use each `GET`.
 
 | Route | Who | What |

@@ -21,7 +21,8 @@ fn dismiss(admin: Admin, request: Request, name: Str) -> Response {
 
 fn set_role(admin: Admin, request: Request, name: Str, role: Int) -> Response {
   database.write(request, admin.caller, (_, tx) => {
-    member = error.found(tx.members.by_name(name))
+    // No email address is ever confirmed here, so `by_name` would miss a member named by one.
+    member = error.found(tx.members.any_by_name(name))
     if member.role >= admin_role {
       fail error.forbidden("an admin's role can't be changed", code: "is_admin")
     }

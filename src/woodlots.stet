@@ -34,7 +34,7 @@ fn list_for_owner(
   name: Str,
   wanted: Wanted,
 ) -> Page<WoodlotReply> {
-  owner = error.found(database.members().by_name(name))
+  owner = error.found(database.members().any_by_name(name))
   list(officer.caller, request, owner.id, wanted)
 }
 
