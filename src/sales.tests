@@ -113,3 +113,12 @@ test "whatever fails, a confirmed sale is kept and a retry doesn't sell twice" w
     expect ann.get("{lot}/allowance").int_at("poles") == 10
   })
 }
+
+test "an allowance can be offered and sold just as it was sent" with scenarios {
+  with_server(() => {
+    (ann, lot) = surveyed(survey_form(10))
+    offer = "\{\"trees\":{ann.get("{lot}/allowance").json_at("allowance")}}"
+    expect ann.post("{lot}/test-offer", offer).status() == 200
+    expect ann.post("{lot}/sales", offer).int_at("trees.small_pole") == 40
+  })
+}
