@@ -94,7 +94,7 @@ test "the whole allowance can be sold, even if it has outgrown the largest surve
 
     reply = ann.get("{lot}/allowance")
     expect reply.int_at("allowance.large_sawlog") > 100_000_000
-    all_of_it = reply.json_at("allowance").replace(`"sapling":0,`, "")
+    all_of_it = reply.json_at("allowance")
     expect ann.post("{lot}/sales", "\{\"trees\":{all_of_it}}").status() == 201
     expect ann.get("{lot}/allowance").json_at("allowance") == json.encode(trees([0; 5]))
   })

@@ -42,8 +42,8 @@ type Action =
 data Woodlot { path: Text, plain: plain.Woodlot }
 data Scene { ann: TestClient, juma: TestClient, lot: Woodlot, other: Woodlot }
 
-fn trees_json(trees: Counts, from: Int = 0) -> Text {
-  "\{{[0, 1, 2, 3, 4][from..].map(i => "\"{class_names[i]}\":{trees[i]}").join(",")}}"
+fn trees_json(trees: Counts) -> Text {
+  "\{{[0, 1, 2, 3, 4].map(i => "\"{class_names[i]}\":{trees[i]}").join(",")}}"
 }
 
 fn reason_json(reason: plain.Reason?) -> Text {
@@ -167,7 +167,7 @@ fn Scene.trees_in(self, offer: Offer) -> Counts {
 
 // Tests the offer, and then tries to sell. Returns whether the trees were sold.
 fn Scene.sell(edit self, cut: Counts) -> Bool {
-  form = "\{\"trees\":{trees_json(cut, from: 1)}}"
+  form = "\{\"trees\":{trees_json(cut)}}"
   tested = @ann.post("{@lot.path}/test-offer", form)
   sale = @ann.post("{@lot.path}/sales", form)
   year = @lot.plain.year_at(Clock.now()) else {
