@@ -27,7 +27,7 @@ fn set_up_customer(name: Str) -> Customer {
   survey = survey_form(10, "2027-02-01T08:00:00Z", new_saplings: 5).replace("[12.5", "[16,21,31")
   expect officer.post("{lot}/surveys", survey).status() == 201
 
-  trees = `"trees":{"small_pole":1,"large_pole":1,"small_sawlog":1,"large_sawlog":1}`
+  trees = `"trees":{"sapling":0,"small_pole":1,"large_pole":1,"small_sawlog":1,"large_sawlog":1}`
   offer = "\{{trees},\"note\":\"{name}\"}"
   felling = offer.replace(`"note"`, `"felled_at":"2027-02-02T08:00:00Z","note"`)
   expect owner.post("{lot}/fellings", felling).status() == 201

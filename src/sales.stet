@@ -18,8 +18,11 @@ pub fn add_routes(edit router: http.Router<Text>) {
   router.write("POST /woodlots/:id/sales", create)
 }
 
-// Saplings aren't for sale.
+// An allowance lists its saplings as 0, and may be sent back as an offer.
+type NoSaplings = Int where it == 0, "saplings aren't for sale"
+
 data OfferedTrees {
+  sapling: NoSaplings = 0,
   small_pole: Tally = 0,
   large_pole: Tally = 0,
   small_sawlog: Tally = 0,
@@ -29,8 +32,8 @@ data OfferedTrees {
 data Offer is Json { trees: OfferedTrees, note: Note = "" }
 
 fn Offer.cut(self) -> Trees {
-  OfferedTrees { small_pole, large_pole, small_sawlog, large_sawlog } = @trees
-  Trees { sapling: 0, small_pole, large_pole, small_sawlog, large_sawlog }
+  OfferedTrees { sapling, small_pole, large_pole, small_sawlog, large_sawlog } = @trees
+  Trees { sapling, small_pole, large_pole, small_sawlog, large_sawlog }
 }
 
 data Verdict {
