@@ -42,3 +42,13 @@ test "a felling is subtracted even if the clock was set back past the survey" wi
     expect ann.post("{lot}/sales", poles_form(1)).status() == 409
   })
 }
+
+test "the year 2000 begins at midnight in Tanzania" with scenarios {
+  with_server(() => {
+    ann = sign_up("ann")
+    path = "{new_woodlot(ann)}/fellings"
+    expect ann.post(path, poles_form(1, "2000-01-01T00:00:00+03:00")).status() == 201
+    expect ann.post(path, poles_form(1, "1999-12-31T23:59:59+03:00")).status() == 400
+    expect ann.post(path, poles_form(1, "0000-01-01T00:00:00+23:00")).status() == 400
+  })
+}
