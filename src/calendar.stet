@@ -3,7 +3,7 @@
 import time { Date }
 
 // Tanzania is three hours ahead of UTC all year.
-fn local_date(moment: Moment) -> Date { time.date(moment + 3h) }
+pub fn local_date(moment: Moment) -> Date { time.date(moment + 3h) }
 
 pub spec fn date_in_tanzania(moment: Moment) -> Date { time.date_of(moment + 3h) }
 

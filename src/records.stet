@@ -1,7 +1,7 @@
 // A woodlot's dated records, which are its surveys and fellings.
 import error
-import time
 import ./access { Found }
+import ./calendar { local_date }
 import ./ledger { is_of }
 import ./state { RecordKey, Records, State, WoodlotKey }
 
@@ -16,7 +16,7 @@ pub fn clock_behind() -> error.Error {
   )
 }
 
-fn is_too_early(moment: Moment) -> Bool { time.date(moment).year < 2000 }
+fn is_too_early(moment: Moment) -> Bool { local_date(moment).year < 2000 }
 
 // A mistyped year would be costly: a survey in the future would hide every felling until then, and
 // an ancient one would grow for ages.
