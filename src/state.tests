@@ -1,8 +1,9 @@
 // These tests break each rule in `State.rules` on purpose. The routes never do, so nothing else
 // would notice if a rule were weakened or removed.
+import tasks
 import ./examples { growing }
 import ./sample { Plot }
-import ./sizes { no_trees }
+import ./sizes { Diameter, no_trees }
 
 // Returns whether the rules let `user_id` make this edit, when Ann has one woodlot and its records.
 fn is_allowed(user_id: Str, make_edit: fn(edit State)) -> Bool {
@@ -23,8 +24,9 @@ fn add_woodlot(edit state: State, owner: Str, number: Int) {
   state.woodlots.put((owner, "{owner}{number}"), woodlot_of(owner))
 }
 
-fn add_survey(edit state: State, owner: Str, number: Int) {
-  sample = Sample { area_ha: 1, plots: [Plot { area_m2: 100, diameters_cm: [] }] }
+fn add_survey(edit state: State, owner: Str, number: Int, trunks: Size = 0) {
+  plot = Plot { area_m2: 100_000, diameters_cm: List<Diameter>.filled(trunks, 9) }
+  sample = Sample { area_ha: 10, plots: [plot] }
   survey = Survey {
     officer: "juma",
     sample,
@@ -103,4 +105,20 @@ test "only its owner changes a woodlot's fellings" {
 test "an owner has at most 10,000 fellings" {
   expect is_allowed("ann", state => for i in 1..10_000 { add_felling(edit state, "ann", i) })
   expect not is_allowed("ann", state => for i in 1..10_001 { add_felling(edit state, "ann", i) })
+}
+
+// The largest survey's trunks take 4 MB.
+const too_little_for_trunks = tasks.Limits { memory: 500_000 }
+
+// Other writers wait for the rules, and a woodlot may have 1,000 such surveys.
+test "a woodlot is deleted without copying its surveys' trunks" {
+  var before = State {}
+  add_owner(edit before, "ann")
+  add_survey(edit before, "ann", 1, trunks: 520_000)
+  tasks.isolated(limits: too_little_for_trunks, () => {
+    var after = copy before, tx = saved_state.fake_tx("ann", Moment.epoch())
+    after.remove_woodlot(("ann", "ann0"))
+    saved_state.run_rules(before, after, edit tx)
+    expect tx.broken_rule is none
+  })
 }
