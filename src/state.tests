@@ -122,3 +122,12 @@ test "a woodlot is deleted without copying its surveys' trunks" {
     expect tx.broken_rule is none
   })
 }
+
+// The store copies a row for each rule and each lookup, so this covers every route.
+test "a stored survey is copied without its trunks" {
+  var state = State {}
+  add_survey(edit state, "ann", 0, trunks: 520_000)
+  tasks.isolated(limits: too_little_for_trunks, () => {
+    expect state.surveys.all().values().size == 1
+  })
+}
