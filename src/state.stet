@@ -21,7 +21,7 @@ pub data Woodlot { name: Name, reserve: Reserve }
 
 pub data Survey {
   officer: Text,
-  sample: Sample,
+  sample: Frozen<Sample>,  // Shared, since the store copies rows and this may take megabytes.
   stand: Stand,  // What the sample gives, so that each request needn't count the trunks again.
   rates: ByClass<Rate>,
   new_saplings_per_ha: SaplingsPerHectare,

@@ -29,7 +29,7 @@ fn add_survey(edit state: State, owner: Str, number: Int, trunks: Size = 0) {
   sample = Sample { area_ha: 10, plots: [plot] }
   survey = Survey {
     officer: "juma",
-    sample,
+    sample: Frozen.of(sample),
     stand: sample.stand(),
     rates: growing(1, 1, 0).rates,
     new_saplings_per_ha: 0,

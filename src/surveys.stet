@@ -55,7 +55,7 @@ fn new_survey(officer: Str, scaled: Scaled, form: SurveyForm) -> Survey {
 
   Survey {
     officer,
-    sample: scaled.sample,
+    sample: Frozen.of(scaled.sample),
     stand: scaled.stand,
     rates: form.rates,
     new_saplings_per_ha: form.new_saplings_per_ha,
