@@ -1,19 +1,34 @@
 # Notes
 
 ## Open questions
+- **What if sold trees are still standing at the next survey?** A sale counts as felled at once. If an
+  officer surveys before the buyer cuts, those trees are counted again and can be sold to a second
+  buyer, against rule 7. For now, officers must leave sold trees out. The alternative is to keep
+  subtracting a sale until its owner says that it's been cut.
+- **Should a survey or a felling have to say when it happened?** Both default to now. So a survey that's
+  entered late hides the fellings since the real visit, and those trees can be sold. A felling that's
+  entered late is subtracted from a survey that had already missed its trees.
+- **What if more trees are felled than a class was estimated to have?** That empties the class, and no
+  other. But trees grow between anniversaries: 60 that were surveyed at 29.5 cm and are felled as large
+  sawlogs can still be sold as small ones. The alternative is to take the excess from the class below.
+- **Does a survey get too old to use?** No. One from 20 years ago still allows sales, of trees that
+  only the projection has seen.
+- **May officers survey their own woodlots?** They may, and may withdraw each other's surveys.
 - **Does a class that is short anyway stop a sale of other sizes?** SPEC.md says "any size class",
   so it does: too few saplings stop a sale of sawlogs too. The refusal says if the reserve would be
   missed even without the sale. The looser reading would refuse only a sale that makes it worse.
 - **How far ahead must the reserve hold?** SPEC.md doesn't say. The owner chooses 1 to 50 years with
-  the reserve, and the default is 10.
+  the reserve. The default is 10, even when a `PUT` that leaves it out replaces a longer plan.
 - **Where do the size classes begin?** At 10, 15, 20 and 30 cm. The association should confirm these.
 - **Is the yearly allowance an even yield?** No. It's the most that can be cut this year with the
   reserve kept, so cutting all of it may leave little for the next years.
 - **What if trees were felled against the reserve?** A sale is refused, but a record of trees that
-  are already down never is, since leaving them in the estimate would allow yet more cutting.
+  are already down isn't, since leaving them in the estimate would allow yet more cutting. Only an
+  owner's quota of 10,000 records stops one.
 - **What if the server's clock is wrong?** The service refuses what it can see is out of order (below),
   so that it errs toward selling nothing. It can't see every case. A record keeps the time that a wrong
-  clock gave it, and a clock that's ahead counts growth early. So the server needs a reliable clock.
+  clock gave it, so it may fall on the wrong side of one that gives its true time, and a clock that's
+  ahead counts growth early. So the server needs a reliable clock.
 - **How does someone recover a forgotten password?** They can't yet. The service sends no mail or SMS,
   and letting the admin set passwords would let the admin sell an owner's trees.
 
@@ -28,11 +43,10 @@
 7. A sale that was confirmed is never lost, and two buyers are never sold the same spare trees.
 
 ## Other rules
-- Saplings can't be sold, but their loss can be recorded as a felling.
+- Saplings can't be sold, so an offer may only list 0 of them. Their loss can be recorded as a felling.
 - The projection decides a sale, and not the allowance, so a different mix of sizes may also pass.
 - The newest survey is the last measured, or on a tie the last entered. Withdrawing it restores the one before.
 - A felling at the very instant of a survey is subtracted from it.
-- Recording more felled trees than a class was estimated to have empties that class, and no other.
 - Deleting a felling or a sale puts its trees back.
 - Dates are in East Africa Time. A survey on 29 February has its anniversary on the 28th in common years.
 - A time that's given for a survey or a felling must be between the year 2000 and now.

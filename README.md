@@ -10,7 +10,8 @@ learn in which year a refused sale would become possible.
     ADMIN_NAME=admin ADMIN_PASSWORD='choose a long one' tmp/main
 
 It listens on `HOST`:`PORT` (127.0.0.1:8080), and keeps its data in the folder `DATA` (data). To
-serve it under a domain name, list that in `HOSTS`, and put a TLS proxy in front.
+serve it under a domain name, list that in `HOSTS`, and put a TLS proxy in front. If the admin's
+account is deleted or its password is lost, start the server with a new `ADMIN_NAME`.
 
 ## A first sale
 
@@ -72,6 +73,9 @@ These are under `/woodlots/:id`. The owner and all officers may use each `GET`.
 **When you enter a survey or a felling late, say when it happened,** in `measured_at` or `felled_at`,
 as in `"2026-11-20T10:00:00+03:00"`. Both default to now, and they decide which fellings are subtracted.
 
+A 409 `clock_behind` means that the server's clock is wrong, or was wrong when one of the woodlot's
+records was entered. Put the clock right, or withdraw the record that's dated in the future.
+
 All of an `allowance` can be cut together, and `poles` and `sawlogs` are its totals. It takes the
 largest trees first, so `if_cut_alone` gives the most of each class if no other is cut. `shortfall`
 says where the reserve is missed even with no cutting.
@@ -102,11 +106,13 @@ Proved, for all surveys, fellings, rates and reserves:
   the square metre as its plots have together, rounded down, and with none in a class that no plot had.
 - **The estimate.** It's made from that woodlot's newest survey and all of its fellings, and from no
   other woodlot's. A felling from before the survey has no effect. One since is subtracted once, in
-  its own growth year. A year's growth adds no trees but the new saplings.
-- **A sale.** An owner's sale on a surveyed woodlot is accepted exactly when its trees are in that
+  its own growth year. A year's growth adds no trees but the new saplings. There's no estimate while
+  the clock is over a day behind the survey, or in an earlier growth year than a felling.
+- **A sale.** If there's an estimate, an owner's sale is accepted exactly when its trees are in that
   estimate, and the projection keeps every class at the owner's present reserve, this year and in
   each planned year. The estimate then has just those trees fewer. A refusal changes nothing. No
-  route can save a sale in any other way.
+  route can save a sale in any other way. Until the records or the reserve change, the estimate keeps
+  that reserve on every day of those years.
 - **The allowance.** It's whole trees. Unless it's nothing, all of it or any part may be sold. No
   allowed sale has more of a class without having fewer of a larger one. `if_cut_alone` is the most
   of each class of pole or sawlog that may be sold.
@@ -114,14 +120,14 @@ Proved, for all surveys, fellings, rates and reserves:
   shortage. `shortfall` and `shortfall_without_sale` do the same for no cutting, and are null just
   when the reserve then holds.
 - **The promised day.** While the woodlot's records and reserve stay as they are, a refused sale is
-  allowed on `possible_from` and on no day before. If that's null, it isn't allowed in the next 50
-  growth years. This supposes that the clock isn't set back.
+  allowed on `possible_from` and on no day until then. If that's null, it isn't allowed in the next
+  50 growth years.
 - **Who may do what.** No route lets anyone but its owner change a woodlot or its fellings, or anyone
-  but an officer change its surveys, which do go when it's deleted. A stored row is opened only for
-  its owner or an officer. For anyone else, looking up a woodlot fails just as an unused id does.
+  but an officer change its surveys while it exists. A stored row is opened only for its owner or an
+  officer. For anyone else, looking up a woodlot fails just as an unused id does.
 
 The proofs stop at the edges of a request. They trust the library's sign-in, store and calendar, and
-say nothing of a request that panics or runs out of time.
+the server's clock. They say nothing of a request that panics or runs out of time.
 
 Only tested:
 - That the trees, plots, rates, reserve and times in a request are the ones that are used and saved,
@@ -129,6 +135,9 @@ Only tested:
 - The allowance reply's `survey_id`, `standing` and dates, all of `/projection`, and the lists.
 - That withdrawing a record removes just that one, and that of two surveys made at the same instant
   the last entered is the newest.
+- That a survey or felling with no time comes after those already entered, even if the clock was set
+  back. The choice of its time is proved, but not that the routes use it.
+- That only the admin appoints officers, and that records go when their woodlot or owner does.
 - That no reply, count or refusal on any route tells another owner about your woodlot.
 - Simultaneous sales, and surviving crashes and disk faults.
 
