@@ -177,7 +177,6 @@ proof fn taken_so_far(baseline: Baseline, fellings: [Felled], year: Int, class: 
   taken_so_far(baseline, fellings, year - 1, class)
   last_year = baseline.left_in(fellings, year - 1)
   prove grown(last_year, baseline.growth) == last_year
-  prove baseline.taken(fellings, year, class) >= 0
   prove 1_000_000 * baseline.felled_by(fellings, year, class)
     == 1_000_000 * baseline.felled_by(fellings, year - 1, class)
       + baseline.taken(fellings, year, class)
@@ -204,7 +203,6 @@ pub proof fn waiting_follows_the_projection(
   claim baseline.standing(fellings, later)
     == after(baseline.standing(fellings, now), baseline.growth, wait)
 
-  years_go_forward(baseline.measured_at, now, later)
   left_after_waiting(baseline, fellings, now, wait)
 }
 

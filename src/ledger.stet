@@ -208,10 +208,8 @@ pub proof fn sale_keeps_the_reserve(
     }
 
   prove position_of(before, lot, now) is some(sold)
-      and sold.allows(cut)
-      and position_of(after, lot, now) == some(sold.less(cut)) by {
-    unfold is_sound_sale(before, after, lot, now, cut)
-  }
+    and sold.allows(cut)
+    and position_of(after, lot, now) == some(sold.less(cut))
 
   only_growth_follows(after, lot, now, later)
   calendar.years_go_forward(position_of(before, lot, now)?.measured_at else now, now, later)
