@@ -1,7 +1,7 @@
 // A woodlot's dated records, which are its surveys and fellings.
 import error
 import ./access { Found }
-import ./calendar { local_date }
+import ./calendar { date_in_tanzania, local_date }
 import ./ledger { is_of }
 import ./state { RecordKey, Records, State, WoodlotKey }
 
@@ -44,6 +44,10 @@ fn latest<T: Copy + Owned>(records: Records<T>, lot: WoodlotKey) -> Moment? {
   key.2
 }
 
+spec fn has_record(state: State, lot: WoodlotKey, key: RecordKey) -> Bool {
+  is_of(key, lot) and (state.surveys.row(key) is not none or state.fellings.row(key) is not none)
+}
+
 // When trees were felled, which is now unless the caller says.
 pub fn felling_time(state: State, lot: WoodlotKey, given: Moment?, now: Moment) -> Moment {
   claim if given is some(moment) and succeeds { result == moment and moment <= now }
@@ -52,11 +56,12 @@ pub fn felling_time(state: State, lot: WoodlotKey, given: Moment?, now: Moment) 
   // Otherwise it wouldn't be subtracted, or would be in a year when its trees were smaller.
   claim if given is none {
     succeeds and result >= now and every key: RecordKey {
-      if is_of(key, lot)
-          and (state.surveys.row(key) is not none or state.fellings.row(key) is not none) {
-        key.2 <= result
-      }
+      if has_record(state, lot, key) { key.2 <= result }
     }
+  }
+
+  claim if succeeds and result > now {
+    any key: RecordKey { has_record(state, lot, key) and key.2 == result }
   }
 
   if given is some(moment) { return past_time(moment, now) }
@@ -75,6 +80,13 @@ pub fn survey_time(state: State, lot: WoodlotKey, given: Moment?, now: Moment) -
         or ((state.surveys.row(key) is none or key.2 <= result)
           and (state.fellings.row(key) is none or key.2 < result))
     }
+  }
+
+  // With a sound clock, it's never refused.
+  claim if given is none and date_in_tanzania(now).year >= 2000 and every key: RecordKey {
+    if has_record(state, lot, key) { key.2 < now }
+  } {
+    succeeds and result == now
   }
 
   if given is some(moment) { return past_time(moment, now) }
