@@ -21,3 +21,17 @@ test "a woodlot needs a name, and a reserve for every class" with scenarios {
     expect ann.post("/woodlots", woodlot_form("Hill", [7; 5]).replace("7", "-7")).status() == 400
   })
 }
+
+test "a new woodlot plans for 10 years, and a change with no years keeps the plan" with scenarios {
+  with_server(() => {
+    ann = sign_up("ann")
+    no_years = woodlot_form("Ridge", [0; 5], years: 7).replace(`,"years":7`, "")
+    expect ann.post("/woodlots", no_years).int_at("reserve.years") == 10
+
+    lot = "/woodlots/{ann.post("/woodlots", woodlot_form("Hill", [0; 5], years: 30)).text_at("id")}"
+    expect ann.put(lot, no_years).int_at("reserve.years") == 30
+    expect ann.get(lot).text_at("name") == "Ridge" and ann.get(lot).int_at("reserve.years") == 30
+    expect ann.put(lot, woodlot_form("Ridge", [0; 5], years: 3)).int_at("reserve.years") == 3
+    expect ann.put(lot, no_years.replace("}}}", `},"years":null}}`)).status() == 400
+  })
+}
