@@ -33,7 +33,7 @@ type Action =
   | sell_when_promised(Offer)
   | withdraw_survey(Few)
   | withdraw_felling(Few)
-  | set_reserve(DrawnReserve)
+  | set_reserve([Few; 5], Years?)
   | wait(Days)
   | turn_to_other_woodlot
   | lose_power
@@ -215,8 +215,8 @@ fn Scene.act(edit self, action: Action) {
       felling = @lot.plain.fellings.remove(which % @lot.plain.fellings.size)
       expect @ann.delete("{@lot.path}/fellings/{felling.id}").status() == 204
     }
-    :set_reserve(DrawnReserve { trees, years }) => {
-      (@lot.plain.reserve, @lot.plain.years) = (counts(i => trees[i]), years)
+    :set_reserve(trees, years) => {
+      (@lot.plain.reserve, @lot.plain.years) = (counts(i => trees[i]), years else @lot.plain.years)
       expect @ann.put(@lot.path, woodlot_form("Hill", @lot.plain.reserve, years)).status() == 200
     }
     :wait(days) => @wait_until(Clock.now() + day * days)
@@ -229,6 +229,10 @@ fn Scene.act(edit self, action: Action) {
 }
 
 fn Scene.compare(self, lot: Woodlot) {
+  saved = @ann.get(lot.path)
+  expect saved.json_at("reserve.trees") == trees_json(lot.plain.reserve)
+  expect saved.int_at("reserve.years") == lot.plain.years
+
   reply = @ann.get("{lot.path}/allowance")
   year = lot.plain.year_at(Clock.now()) else {
     expect reply.text_at("error") == "no_survey"

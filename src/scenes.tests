@@ -3,7 +3,6 @@
 import json
 import server/scenarios { Reply, TestClient, anonymous, as_user }
 import ./examples { growing, trees }
-import ./harvest { PlanYears, Reserve }
 import ./main
 
 pub fn with_server(scene: fn()) {
@@ -25,8 +24,10 @@ pub fn new_officer(name: Str) -> TestClient {
   officer
 }
 
-pub fn woodlot_form(name: Str, reserved: [Int; 5], years: PlanYears = 10) -> Text {
-  json.object().put("name", name).put("reserve", Reserve { trees: trees(reserved), years }).finish()
+pub fn woodlot_form(name: Str, reserved: [Int; 5], years: Int? = none) -> Text {
+  var reserve = json.object().put("trees", trees(reserved))
+  if years is some(planned) { reserve = reserve.put("years", planned) }
+  json.object().put("name", name).object("reserve", reserve).finish()
 }
 
 // The reserve is 60 small poles.

@@ -25,7 +25,7 @@ test "a woodlot needs a name, and a reserve for every class" with scenarios {
 test "a new woodlot plans for 10 years, and a change with no years keeps the plan" with scenarios {
   with_server(() => {
     ann = sign_up("ann")
-    no_years = woodlot_form("Ridge", [0; 5], years: 7).replace(`,"years":7`, "")
+    no_years = woodlot_form("Ridge", [0; 5])
     expect ann.post("/woodlots", no_years).int_at("reserve.years") == 10
 
     lot = "/woodlots/{ann.post("/woodlots", woodlot_form("Hill", [0; 5], years: 30)).text_at("id")}"
