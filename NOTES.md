@@ -11,26 +11,6 @@
 - **What if more trees are felled than a class was estimated to have?** That empties the class, and no
   other. But trees grow between anniversaries: 60 that were surveyed at 29.5 cm and are felled as large
   sawlogs can still be sold as small ones. The alternative is to take the excess from the class below.
-- **Does a survey get too old to use?** No. One from 20 years ago still allows sales, of trees that
-  only the projection has seen.
-- **May officers survey their own woodlots?** They may, and may withdraw each other's surveys.
-- **Does a class that is short anyway stop a sale of other sizes?** SPEC.md says "any size class",
-  so it does: too few saplings stop a sale of sawlogs too. The refusal says if the reserve would be
-  missed even without the sale. The looser reading would refuse only a sale that makes it worse.
-- **How far ahead must the reserve hold?** SPEC.md doesn't say. The owner chooses 1 to 50 years with
-  the reserve. The default is 10, even when a `PUT` that leaves it out replaces a longer plan.
-- **Where do the size classes begin?** At 10, 15, 20 and 30 cm. The association should confirm these.
-- **Is the yearly allowance an even yield?** No. It's the most that can be cut this year with the
-  reserve kept, so cutting all of it may leave little for the next years.
-- **What if trees were felled against the reserve?** A sale is refused, but a record of trees that
-  are already down isn't, since leaving them in the estimate would allow yet more cutting. Only an
-  owner's quota of 10,000 records stops one.
-- **What if the server's clock is wrong?** The service refuses what it can see is out of order (below),
-  so that it errs toward selling nothing. It can't see every case. A record keeps the time that a wrong
-  clock gave it, so it may fall on the wrong side of one that gives its true time, and a clock that's
-  ahead counts growth early. So the server needs a reliable clock.
-- **How does someone recover a forgotten password?** They can't yet. The service sends no mail or SMS,
-  and letting the admin set passwords would let the admin sell an owner's trees.
 
 ## Rules that must always hold
 1. No sale is accepted that leaves any size class below my reserve, now or in a year that I plan for.
@@ -43,6 +23,16 @@
 7. A sale that was confirmed is never lost, and two buyers are never sold the same spare trees.
 
 ## Other rules
+- The owner chooses 1 to 50 years with the reserve. A new woodlot defaults to 10, and a `PUT` that
+  leaves them out keeps the present years.
+- A class that would be short even with no cutting stops all sales, of any size.
+- The allowance is the most that can be cut this year, and not an even yield.
+- A felling is recorded even if it breaks the reserve.
+- A survey never gets too old to use. Officers may survey their own woodlots, and may withdraw each
+  other's surveys.
+- The admin never sets passwords, so a forgotten one can't be recovered.
+- The server needs a reliable clock. It refuses what it can see is out of order (below), but a record
+  keeps the time that a wrong clock gave it, and a clock that's ahead counts growth early.
 - Saplings can't be sold, so an offer may only list 0 of them. Their loss can be recorded as a felling.
 - The projection decides a sale, and not the allowance, so a different mix of sizes may also pass.
 - The newest survey is the last measured, or on a tie the last entered. Withdrawing it restores the one before.

@@ -62,7 +62,7 @@ These are under `/woodlots/:id`. The owner and all officers may use each `GET`.
 
 | Route | Who | What |
 |-|-|-|
-| `GET`, `PUT`, `DELETE` | owner | The woodlot's `name` and `reserve` |
+| `GET`, `PUT`, `DELETE` | owner | The woodlot's `name` and `reserve`. A `PUT` with no `years` keeps the present ones |
 | `GET`, `POST /surveys`; `GET`, `DELETE /surveys/:id` | officer | Surveys, newest first |
 | `GET /allowance` | | What is standing, and what may still be cut this year |
 | `GET /projection?years=N` | | Each year's trees and allowance, if nothing is cut before it |

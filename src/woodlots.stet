@@ -5,8 +5,9 @@ import server/http { Created, Reply, Request, Response, SignedIn }
 import server/private_rows { Private }
 import server/verbs { Verbs }
 import ./access { Officer }
-import ./harvest { Reserve }
+import ./harvest { PlanYears, Reserve }
 import ./paging { Page, Wanted }
+import ./sizes { Trees }
 import ./state { database, Name, Woodlot }
 
 pub fn add_routes(edit router: http.Router<Text>) {
@@ -69,10 +70,17 @@ fn create(caller: SignedIn<Text>, request: Request, form: WoodlotForm) -> Respon
   })
 }
 
-fn update(caller: SignedIn<Text>, request: Request, id: Str, form: WoodlotForm) -> Response {
-  woodlot = Woodlot { name: form.name, reserve: form.reserve }
+// Unlike a new reserve, this has no default for its years. If they're left out, they don't change.
+data ReserveChange { trees: Trees, years: PlanYears? }
+ReserveChange is Json { null_is_none = false }
+
+data ChangeForm is Json { name: Name, reserve: ReserveChange }
+
+fn update(caller: SignedIn<Text>, request: Request, id: Str, form: ChangeForm) -> Response {
   database.write(request, caller, (state, tx) => {
     found = access.writer_for(tx).find_own(state, id)
+    years = form.reserve.years else found.woodlot.reserve.years
+    woodlot = Woodlot { name: form.name, reserve: Reserve { trees: form.reserve.trees, years } }
     state.woodlots.put(found.key(), Private(found.owner, woodlot))
     http.json_of(200, reply(id, woodlot))
   })
