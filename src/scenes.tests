@@ -4,6 +4,7 @@ import json
 import server/scenarios { Reply, TestClient, anonymous, as_user }
 import ./examples { growing, trees }
 import ./main
+import ./plain { class_names, counts }
 
 pub fn with_server(scene: fn()) {
   scenarios.run(main.main, settings: ["ADMIN_NAME=admin", "ADMIN_PASSWORD=admin password"], scene)
@@ -35,20 +36,42 @@ pub fn register(owner: TestClient, name: Str) -> Reply {
   owner.post("/woodlots", woodlot_form(name, [0, 60, 0, 0, 0]))
 }
 
+// Returns the path of a woodlot that keeps this reserve for five years.
+pub fn woodlot_keeping(owner: TestClient, reserved: [Int; 5]) -> Text {
+  "/woodlots/{owner.post("/woodlots", woodlot_form("Hill", reserved, years: 5)).text_at("id")}"
+}
+
 // Returns the woodlot's path.
 pub fn new_woodlot(owner: TestClient, name: Str = "Hill") -> Text {
   "/woodlots/{register(owner, name).text_at("id")}"
 }
 
-// A survey of a tenth of the woodlot that finds only small poles. No tree grows or dies.
-pub fn survey_form(poles: Size, measured_at: Str? = none, new_saplings: Int = 0) -> Text {
-  diameters = List.filled(poles, "12.5").join(",")
+// A survey of a tenth of the woodlot, with so many trunks of each diameter. No tree grows or dies.
+pub fn trunks_form(trunks: [(Size, Str)], measured_at: Str? = none, new_saplings: Int = 0) -> Text {
+  diameters = trunks.flat_map(((count, cm)) => List<Text>.filled(count, cm)).join(",")
   rates = json.encode(growing(0, 1, 0).rates)
   """
     \{"measured_at":{if measured_at is some(text) { json.quote(text) } else { "null" }},"area_ha":1,
     "plots":[\{"area_m2":1000,"diameters_cm":[{diameters}]}],"rates":{rates},
     "new_saplings_per_ha":{new_saplings}}
     """
+}
+
+// The same, with only small poles.
+pub fn survey_form(poles: Size, measured_at: Str? = none, new_saplings: Int = 0) -> Text {
+  trunks_form([(poles, "12.5")], measured_at, new_saplings)
+}
+
+// A sale or a felling, from saplings to large sawlogs.
+pub fn trees_form(counts: [Int; 5], felled_at: Str? = none) -> Text {
+  form = json.object().put("trees", trees(counts))
+  if felled_at is some(text) { form.put("felled_at", text).finish() } else { form.finish() }
+}
+
+// One of the allowance reply's counts, such as "standing".
+pub fn counted(client: TestClient, lot: Str, field: Str) -> [Int; 5] {
+  reply = client.get("{lot}/allowance")
+  counts(i => reply.int_at("{field}.{class_names[i]}"))
 }
 
 // A sale or a felling of small poles.

@@ -1,6 +1,9 @@
 import server/scenarios { move_clock }
 import ./examples { trees }
-import ./scenes { new_officer, new_woodlot, sign_up, survey_form, with_server }
+import ./scenes {
+  counted, new_officer, new_woodlot, sign_up, survey_form, trees_form, trunks_form, with_server,
+  woodlot_keeping,
+}
 
 test "an officer enters a survey, which the owner can read but not change" with scenarios {
   with_server(() => {
@@ -62,5 +65,27 @@ test "an impossible survey is refused" with scenarios {
     }
 
     expect juma.post(path, form).status() == 201
+  })
+}
+
+test "a survey or a felling that doesn't say when it happened is refused" with scenarios {
+  with_server(() => {
+    (ann, juma) = (sign_up("ann"), new_officer("juma"))
+    lot = woodlot_keeping(ann, [0; 5])
+    felling = trees_form([0, 0, 0, 0, 30], "2027-02-27T09:00:00Z")
+    survey = trunks_form([(10, "35")], "2027-02-24T09:00:00Z")
+
+    undated_survey =
+      juma.post("{lot}/surveys", survey.replace(`"measured_at":"2027-02-24T09:00:00Z",`, ""))
+    expect undated_survey.status() == 400 and undated_survey.contains("measured_at")
+    undated_felling = ann.post("{lot}/fellings", trees_form([0, 0, 0, 0, 30]))
+    expect undated_felling.status() == 400 and undated_felling.contains("felled_at")
+    expect ann.get("{lot}/surveys").int_at("items.size") == 0
+    expect ann.get("{lot}/fellings").int_at("items.size") == 0
+
+    // The survey is entered after the felling, but was made before it.
+    expect ann.post("{lot}/fellings", felling).status() == 201
+    expect juma.post("{lot}/surveys", survey).status() == 201
+    expect counted(ann, lot, "allowance") == [0, 0, 0, 0, 70]
   })
 }
