@@ -22,7 +22,13 @@ data DrawnSurvey {
 data DrawnReserve { trees: [Few; 5], years: Years }
 
 // Records often fall on the same instant as a survey, or on either side of a new growth year.
-type When = now | days_ago(Days) | at_survey | just_before_survey | new_year | just_before_new_year
+type When =
+  | unsaid
+  | days_ago(Days)
+  | at_survey
+  | just_before_survey
+  | new_year
+  | just_before_new_year
 
 type Offer = whole_allowance | one_too_many(Saleable) | any([Few; 4], one_more: Saleable)
 
@@ -76,12 +82,11 @@ fn Scene.wait_until(edit self, moment: Moment) {
   (@ann, @juma) = (log_in("ann"), log_in("juma"))
 }
 
-// None leaves the time to the server.
 fn Scene.moment(self, when: When) -> Moment? {
   if when is :days_ago(days) { return Moment.from_ms((Clock.now() - day * days).ms()) }
   year = try @lot.plain.year_at(Clock.now())
   match when {
-    :now | :days_ago(_) => none
+    :unsaid | :days_ago(_) => none
     :at_survey => year.survey.at
     :just_before_survey => year.survey.at - 1ms
     :new_year => plain.midnight(year.first_day())
@@ -89,12 +94,25 @@ fn Scene.moment(self, when: When) -> Moment? {
   }
 }
 
-// The time that a new record was given, which has to be the one that was sent, or else now.
-fn saved_time(reply: Reply, field: Str, sent: Moment?) -> Moment {
-  expect reply.status() == 201
-  saved = time.parse(reply.text_at(field)) else panic("that isn't a time")
-  expect if sent is some(at) { saved == at } else { Clock.now() - 5s < saved <= Clock.now() }
+fn time_in(reply: Reply, field: Str) -> Moment {
+  time.parse(reply.text_at(field)) else panic("that isn't a time")
+}
+
+fn present_time_in(reply: Reply, field: Str) -> Moment {
+  saved = time_in(reply, field)
+  expect Clock.now() - 5s < saved <= Clock.now()
   saved
+}
+
+// A record has the time that its sender gave. With none it's refused, since the server can't know.
+fn saved_time(reply: Reply, field: Str, sent: Moment?) -> Moment? {
+  at = sent else {
+    expect reply.status() == 400 and reply.contains(field)
+    return none
+  }
+
+  expect reply.status() == 201 and time_in(reply, field) == at
+  at
 }
 
 fn Scene.survey(edit self, drawn: DrawnSurvey, when: When) {
@@ -126,9 +144,9 @@ fn Scene.survey(edit self, drawn: DrawnSurvey, when: When) {
     """
 
   reply = @juma.post("{@lot.path}/surveys", form)
-  (at, id) = (saved_time(reply, "measured_at", sent), reply.text_at("id"))
+  at = saved_time(reply, "measured_at", sent) else return
   @lot.plain.surveys.push(plain.Survey {
-    id,
+    id: reply.text_at("id"),
     at,
     square_metres,
     plots,
@@ -138,17 +156,14 @@ fn Scene.survey(edit self, drawn: DrawnSurvey, when: When) {
   })
 }
 
-fn Scene.add_felling(edit self, reply: Reply, sent: Moment?, trees: Counts) {
-  at = saved_time(reply, "felled_at", sent)
-  @lot.plain.fellings.push(plain.Felling { id: reply.text_at("id"), at, trees })
-}
-
 fn Scene.fell(edit self, drawn: [Few; 5], when: When) {
   var trees = counts(i => drawn[i])
   if trees.sum() == 0 { trees[1] = 1 }
   sent = @moment(when)
   form = "\{\"trees\":{trees_json(trees)},\"felled_at\":{time_json(sent)}}"
-  @add_felling(@ann.post("{@lot.path}/fellings", form), sent, trees)
+  reply = @ann.post("{@lot.path}/fellings", form)
+  at = saved_time(reply, "felled_at", sent) else return
+  @lot.plain.fellings.push(plain.Felling { id: reply.text_at("id"), at, trees })
 }
 
 fn Scene.trees_in(self, offer: Offer) -> Counts {
@@ -180,7 +195,9 @@ fn Scene.sell(edit self, cut: Counts) -> Bool {
   expect tested.json_at("reason") == reason_json(reason)
   expect tested.json_at("shortfall_without_sale") == reason_json(year.reason_against([0; 5]))
   if reason is none {
-    @add_felling(sale, none, cut)
+    expect sale.status() == 201
+    at = present_time_in(sale, "felled_at")
+    @lot.plain.fellings.push(plain.Felling { id: sale.text_at("id"), at, trees: cut })
     return true
   }
 
