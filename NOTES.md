@@ -5,9 +5,6 @@
   officer surveys before the buyer cuts, those trees are counted again and can be sold to a second
   buyer, against rule 7. For now, officers must leave sold trees out. The alternative is to keep
   subtracting a sale until its owner says that it's been cut.
-- **Should a survey or a felling have to say when it happened?** Both default to now. So a survey that's
-  entered late hides the fellings since the real visit, and those trees can be sold. A felling that's
-  entered late is subtracted from a survey that had already missed its trees.
 - **What if more trees are felled than a class was estimated to have?** That empties the class, and no
   other. But trees grow between anniversaries: 60 that were surveyed at 29.5 cm and are felled as large
   sawlogs can still be sold as small ones. The alternative is to take the excess from the class below.
@@ -40,9 +37,9 @@
 - Deleting a felling or a sale puts its trees back.
 - Dates are in East Africa Time. A survey on 29 February has its anniversary on the 28th in common years.
 - A time that's given for a survey or a felling must be between the year 2000 and now.
-- Even if the server's clock is set back, a felling with no time is dated no earlier than the woodlot's
+- Even if the server's clock is set back, a felling dated `"now"` is no earlier than the woodlot's
   other records, and a sale no earlier than its newest survey.
-- A survey with no time comes after the woodlot's other records. It's refused (409 `clock_behind`) if a
+- A survey dated `"now"` comes after the woodlot's other records. It's refused (409 `clock_behind`) if a
   felling is dated after both the clock and the newest survey, or the clock is over a day behind that
   survey, or before the year 2000.
 - A woodlot has no allowance, offers or sales (409 `clock_behind`) while the server's clock is over a day

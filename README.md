@@ -30,7 +30,7 @@ call $admin PUT /officers/juma
 lot=/woodlots/$(call $asha POST /woodlots '{"name": "Hillside pines", "reserve": {"years": 5, "trees":
   {"sapling": 200, "small_pole": 100, "large_pole": 80, "small_sawlog": 60, "large_sawlog": 10}}}' | field id)
 
-call $juma POST $lot/surveys '{"area_ha": 2, "new_saplings_per_ha": 60,
+call $juma POST $lot/surveys '{"measured_at": "now", "area_ha": 2, "new_saplings_per_ha": 60,
   "plots": [{"area_m2": 200, "diameters_cm": [3, 4.5, 6, 7, 8, 9, 11, 12.5, 14, 16, 18, 22, 31]},
             {"area_m2": 200, "diameters_cm": [2, 5, 5.5, 7, 8, 9.5, 10, 12, 13, 17, 19, 24, 27]}],
   "rates": {"sapling":      {"growth_cm": 2,   "survival": 0.9},
@@ -42,7 +42,7 @@ call $juma POST $lot/surveys '{"area_ha": 2, "new_saplings_per_ha": 60,
 call $asha GET $lot/allowance
 call $asha POST $lot/test-offer '{"trees": {"large_sawlog": 100}}'  # Refused for three more years.
 call $asha POST $lot/sales '{"trees": {"large_sawlog": 30}, "note": "Sawmill"}'
-call $asha POST $lot/fellings '{"trees": {"small_pole": 12}, "note": "Our own roof"}'
+call $asha POST $lot/fellings '{"trees": {"small_pole": 12}, "felled_at": "now", "note": "Our own roof"}'
 ```
 
 ## Routes
@@ -70,8 +70,9 @@ These are under `/woodlots/:id`. The owner and all officers may use each `GET`.
 | `POST /sales` | owner | Records the trees as felled now, or returns 409 with a `verdict` |
 | `GET`, `POST /fellings`; `DELETE /fellings/:id` | owner | Trees that are down, whatever the reserve says. Sales are listed here too, so don't enter them again |
 
-**When you enter a survey or a felling late, say when it happened,** in `measured_at` or `felled_at`,
-as in `"2026-11-20T10:00:00+03:00"`. Both default to now, and they decide which fellings are subtracted.
+**A survey or a felling must say when it happened,** in `measured_at` or `felled_at`, as in
+`"2026-11-20T10:00:00+03:00"`. Those times decide which trees are subtracted, so send `"now"` only for
+what has just happened, and never for a record that's copied from paper. With no time, it gets 400.
 
 A 409 `clock_behind` means that the server's clock is wrong, or was wrong when one of the woodlot's
 records was entered. Put the clock right, or withdraw the record that's dated in the future.
@@ -135,7 +136,7 @@ Only tested:
 - The allowance reply's `survey_id`, `standing` and dates, all of `/projection`, and the lists.
 - That withdrawing a record removes just that one, and that of two surveys made at the same instant
   the last entered is the newest.
-- That a survey or felling with no time comes after those already entered, even if the clock was set
+- That a survey or felling dated `"now"` comes after those already entered, even if the clock was set
   back. The choice of its time is proved, but not that the routes use it.
 - That only the admin appoints officers, and that records go when their woodlot or owner does.
 - That no reply, count or refusal on any route tells another owner about your woodlot.

@@ -13,7 +13,7 @@ test "a new survey replaces the estimate, and no felling is subtracted twice" wi
     _ = juma.post("{lot}/surveys", survey_form(10, "2026-06-01T10:00:00+03:00"))
     _ = ann.post("{lot}/fellings", poles_form(10, "2027-02-01T08:00:00+03:00"))
     _ = ann.post("{lot}/fellings", poles_form(3, "2027-02-01T16:00:00+03:00"))
-    _ = ann.post("{other}/fellings", poles_form(1))
+    _ = ann.post("{other}/fellings", poles_form(1, "now"))
     expect ann.get("{lot}/allowance").int_at("poles") == 100 - 13 - 60
 
     // This survey was made between the two fellings, and is entered a month late.
@@ -35,7 +35,7 @@ test "a felling past the reserve is recorded, and the allowance says why it is n
     ann = sign_up("ann")
     lot = new_woodlot(ann)
     _ = new_officer("juma").post("{lot}/surveys", survey_form(10))
-    expect ann.post("{lot}/fellings", poles_form(70)).status() == 201
+    expect ann.post("{lot}/fellings", poles_form(70, "now")).status() == 201
     reply = ann.get("{lot}/allowance")
     expect reply.int_at("poles") == 0 and reply.int_at("shortfall.trees") == 30
   })

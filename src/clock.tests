@@ -52,7 +52,7 @@ test "a new survey doesn't lose trees to a felling that was entered before it" w
   with_server(() => {
     (ann, juma) = (sign_up("ann"), new_officer("juma"))
     lot = new_woodlot(ann)
-    _ = ann.post("{lot}/fellings", poles_form(20))
+    _ = ann.post("{lot}/fellings", poles_form(20, "now"))
 
     // The store's time stands still through a step this small.
     move_clock(-30s)
@@ -60,7 +60,7 @@ test "a new survey doesn't lose trees to a felling that was entered before it" w
     expect ann.get("{lot}/allowance").int_at("standing.small_pole") == 80
 
     move_clock(10m)
-    _ = ann.post("{lot}/fellings", poles_form(10))
+    _ = ann.post("{lot}/fellings", poles_form(10, "now"))
     move_clock(-1h)
     expect juma.post("{lot}/surveys", survey_form(7)).status() == 409
 
@@ -87,9 +87,9 @@ test "a felling isn't dated in the growth year before the last one entered" with
   with_server(() => {
     (ann, lot) = poles_that_grow_at_midnight()
     move_clock(12h + 10m)
-    _ = ann.post("{lot}/fellings", `{"trees":{"large_pole":10}}`)
+    _ = ann.post("{lot}/fellings", `{"trees":{"large_pole":10},"felled_at":"now"}`)
     move_clock(-1h)
-    _ = ann.post("{lot}/fellings", `{"trees":{"large_pole":30}}`)
+    _ = ann.post("{lot}/fellings", `{"trees":{"large_pole":30},"felled_at":"now"}`)
     move_clock(1h)
     expect ann.get("{lot}/allowance").int_at("standing.large_pole") == 60
   })
@@ -115,7 +115,7 @@ fn is_done(reply: Reply, furthest: Moment) -> Bool {
   false
 }
 
-// No tree grows or dies, and no record gives a time.
+// No tree grows or dies, and every record is dated "now".
 test "whatever the clock does, what stands is the last survey less what was entered since" (
   rounds: [Round; 20],
 ) with scenarios {
@@ -128,7 +128,7 @@ test "whatever the clock does, what stands is the last survey less what was ente
     for round in rounds {
       match round.entry {
         :fell(poles) => {
-          expect ann.post("{lot}/fellings", poles_form(poles)).status() == 201
+          expect ann.post("{lot}/fellings", poles_form(poles, "now")).status() == 201
           standing -= poles
         }
         :sell(poles) => if is_done(ann.post("{lot}/sales", poles_form(poles)), furthest) {

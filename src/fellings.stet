@@ -8,7 +8,7 @@ import ./access { Found }
 import ./calendar { anniversaries }
 import ./ledger { position_of }
 import ./paging { Page, Wanted }
-import ./records
+import ./records { When }
 import ./sizes { Trees }
 import ./state { database, Felling, Note, RecordKey, State }
 
@@ -32,7 +32,7 @@ data FelledTrees {
   where sapling + small_pole + large_pole + small_sawlog + large_sawlog > 0,
     "needs at least one tree"
 
-data FellingForm is Json { trees: FelledTrees, felled_at: Moment?, note: Note = "" }
+data FellingForm is Json { trees: FelledTrees, felled_at: When, note: Note = "" }
 
 pub data FellingReply is Json {
   id: Text,

@@ -5,14 +5,14 @@ test "an owner records fellings, lists them newest first and withdraws one" with
   with_server(() => {
     (ann, juma) = (sign_up("ann"), new_officer("juma"))
     path = "{new_woodlot(ann)}/fellings"
-    id = ann.post(path, poles_form(5)).text_at("id")
+    id = ann.post(path, poles_form(5, "now")).text_at("id")
     expect ann.post(path, poles_form(7, "2026-01-01T08:00:00+03:00")).status() == 201
 
     first = juma.get("{path}?limit=1")
     expect first.text_at("items.0.id") == id
     expect juma.get("{path}?from={first.text_at("next")}").int_at("items.0.trees.small_pole") == 7
 
-    expect juma.post(path, poles_form(5)).status() == 403
+    expect juma.post(path, poles_form(5, "now")).status() == 403
     expect juma.delete("{path}/{id}").status() == 403
     expect ann.delete("{path}/{id}").status() == 204
     expect ann.delete("{path}/{id}").status() == 404
@@ -24,11 +24,14 @@ test "an impossible felling is refused" with scenarios {
     ann = sign_up("ann")
     path = "{new_woodlot(ann)}/fellings"
     for count in [0, -1, Int.max_value()] {
-      expect ann.post(path, poles_form(count)).status() == 400
+      expect ann.post(path, poles_form(count, "now")).status() == 400
     }
 
-    expect ann.post(path, `{"trees":{"small_pole":1.5}}`).status() == 400
+    expect ann.post(path, `{"trees":{"small_pole":1.5},"felled_at":"now"}`).status() == 400
     expect ann.post(path, poles_form(1, "2027-03-02T08:00:00Z")).status() == 400
+    for word in ["", "Now", "today"] {
+      expect ann.post(path, poles_form(1, word)).text_at("message").contains("felled_at")
+    }
   })
 }
 
@@ -38,7 +41,7 @@ test "a felling is subtracted even if the clock was set back past the survey" wi
     lot = new_woodlot(ann)
     expect juma.post("{lot}/surveys", survey_form(10)).status() == 201
     move_clock(-1h)
-    expect ann.post("{lot}/fellings", poles_form(40)).status() == 201
+    expect ann.post("{lot}/fellings", poles_form(40, "now")).status() == 201
     expect ann.post("{lot}/sales", poles_form(1)).status() == 409
   })
 }

@@ -24,6 +24,7 @@ data DrawnReserve { trees: [Few; 5], years: Years }
 // Records often fall on the same instant as a survey, or on either side of a new growth year.
 type When =
   | unsaid
+  | now
   | days_ago(Days)
   | at_survey
   | just_before_survey
@@ -62,8 +63,15 @@ fn reason_json(reason: plain.Reason?) -> Text {
     .finish()
 }
 
-fn time_json(moment: Moment?) -> Text {
-  if moment is some(at) { json.encode(at) } else { "null" }
+// What a request gives as its time.
+type Sent = null | now | at(Moment)
+
+fn time_json(sent: Sent) -> Text {
+  match sent {
+    :null => "null"
+    :now => `"now"`
+    :at(moment) => json.encode(moment)
+  }
 }
 
 fn Scene.new(reserve: DrawnReserve) -> Scene {
@@ -82,15 +90,15 @@ fn Scene.wait_until(edit self, moment: Moment) {
   (@ann, @juma) = (log_in("ann"), log_in("juma"))
 }
 
-fn Scene.moment(self, when: When) -> Moment? {
-  if when is :days_ago(days) { return Moment.from_ms((Clock.now() - day * days).ms()) }
-  year = try @lot.plain.year_at(Clock.now())
-  match when {
-    :unsaid | :days_ago(_) => none
-    :at_survey => year.survey.at
-    :just_before_survey => year.survey.at - 1ms
-    :new_year => plain.midnight(year.first_day())
-    :just_before_new_year => plain.midnight(year.first_day()) - 1ms
+fn Scene.moment(self, when: When) -> Sent {
+  match (when, @lot.plain.year_at(Clock.now())) {
+    (:unsaid, _) => :null
+    (:days_ago(days), _) => :at(Moment.from_ms((Clock.now() - day * days).ms()))
+    (:now, _) | (_, none) => :now
+    (:at_survey, some(year)) => :at(year.survey.at)
+    (:just_before_survey, some(year)) => :at(year.survey.at - 1ms)
+    (:new_year, some(year)) => :at(plain.midnight(year.first_day()))
+    (:just_before_new_year, some(year)) => :at(plain.midnight(year.first_day()) - 1ms)
   }
 }
 
@@ -105,14 +113,16 @@ fn present_time_in(reply: Reply, field: Str) -> Moment {
 }
 
 // A record has the time that its sender gave. With none it's refused, since the server can't know.
-fn saved_time(reply: Reply, field: Str, sent: Moment?) -> Moment? {
-  at = sent else {
+fn saved_time(reply: Reply, field: Str, sent: Sent) -> Moment? {
+  if sent is :null {
     expect reply.status() == 400 and reply.contains(field)
     return none
   }
 
-  expect reply.status() == 201 and time_in(reply, field) == at
-  at
+  expect reply.status() == 201
+  :at(moment) = sent else return present_time_in(reply, field)
+  expect time_in(reply, field) == moment
+  moment
 }
 
 fn Scene.survey(edit self, drawn: DrawnSurvey, when: When) {

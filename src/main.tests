@@ -71,7 +71,7 @@ test "nobody else can tell that Ann has a woodlot" with scenarios {
       registered = register(ann, "Hill")
       lot = "/woodlots/{registered.text_at("id")}"
       expect officer.post("{lot}/surveys", survey_form(10)).status() == 201
-      expect ann.post("{lot}/fellings", poles_form(3)).status() == 201
+      expect ann.post("{lot}/fellings", poles_form(3, "now")).status() == 201
       expect ann.post("{lot}/sales", poles_form(4)).status() == 201
       registered
     })

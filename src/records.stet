@@ -1,9 +1,26 @@
 // A woodlot's dated records, which are its surveys and fellings.
 import error
+import time
 import ./access { Found }
 import ./calendar { date_in_tanzania, local_date }
 import ./ledger { is_of }
 import ./state { RecordKey, Records, State, WoodlotKey }
+
+// When a record's sender says that it happened. There's no default, since most are entered late.
+pub type When = now | at(Moment)
+
+pub When is Shown {
+  fn text(self) -> Text {
+    if self is :at(moment) { "{moment}" } else { "now" }
+  }
+}
+
+pub When is FromText {
+  misfit = `must be "now", or a date and time such as 2026-11-20T10:00:00+03:00`
+  fn read(text: Str) -> When? {
+    if text == "now" { :now } else { :at(try time.parse(text)) }
+  }
+}
 
 // How far the clock may be behind a woodlot's newest survey. This covers a wrong time zone.
 pub const longest_setback = 24h
@@ -48,13 +65,13 @@ spec fn has_record(state: State, lot: WoodlotKey, key: RecordKey) -> Bool {
   is_of(key, lot) and (state.surveys.row(key) is not none or state.fellings.row(key) is not none)
 }
 
-// When trees were felled, which is now unless the caller says.
-pub fn felling_time(state: State, lot: WoodlotKey, given: Moment?, now: Moment) -> Moment {
-  claim if given is some(moment) and succeeds { result == moment and moment <= now }
+// The time to save for a felling.
+pub fn felling_time(state: State, lot: WoodlotKey, given: When, now: Moment) -> Moment {
+  claim if given is :at(moment) and succeeds { result == moment and moment <= now }
 
   // Even if the clock has been set back, it comes no earlier than the records already entered.
   // Otherwise it wouldn't be subtracted, or would be in a year when its trees were smaller.
-  claim if given is none {
+  claim if given is :now {
     succeeds and result >= now and every key: RecordKey {
       if has_record(state, lot, key) { key.2 <= result }
     }
@@ -64,17 +81,17 @@ pub fn felling_time(state: State, lot: WoodlotKey, given: Moment?, now: Moment) 
     any key: RecordKey { has_record(state, lot, key) and key.2 == result }
   }
 
-  if given is some(moment) { return past_time(moment, now) }
+  if given is :at(moment) { return past_time(moment, now) }
   max(now, max(latest(state.surveys, lot) else now, latest(state.fellings, lot) else now))
 }
 
-// When a survey was made, which is now unless the caller says.
-pub fn survey_time(state: State, lot: WoodlotKey, given: Moment?, now: Moment) -> Moment {
-  claim if given is some(moment) and succeeds { result == moment and moment <= now }
+// The time to save for a survey.
+pub fn survey_time(state: State, lot: WoodlotKey, given: When, now: Moment) -> Moment {
+  claim if given is :at(moment) and succeeds { result == moment and moment <= now }
 
   // Whatever the clock says, it replaces the surveys already entered, and none of the fellings
   // already entered is subtracted from it.
-  claim if given is none and succeeds {
+  claim if given is :now and succeeds {
     now <= result <= now + 24h and every key: RecordKey {
       not is_of(key, lot)
         or ((state.surveys.row(key) is none or key.2 <= result)
@@ -83,13 +100,13 @@ pub fn survey_time(state: State, lot: WoodlotKey, given: Moment?, now: Moment) -
   }
 
   // With a sound clock, it's never refused.
-  claim if given is none and date_in_tanzania(now).year >= 2000 and every key: RecordKey {
+  claim if given is :now and date_in_tanzania(now).year >= 2000 and every key: RecordKey {
     if has_record(state, lot, key) { key.2 < now }
   } {
     succeeds and result == now
   }
 
-  if given is some(moment) { return past_time(moment, now) }
+  if given is :at(moment) { return past_time(moment, now) }
   var moment = max(now, latest(state.surveys, lot) else now)
   if latest(state.fellings, lot) is some(felled_at) {
     if felled_at == moment { moment += 1ms }  // A tie would be subtracted.

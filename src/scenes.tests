@@ -47,22 +47,22 @@ pub fn new_woodlot(owner: TestClient, name: Str = "Hill") -> Text {
 }
 
 // A survey of a tenth of the woodlot, with so many trunks of each diameter. No tree grows or dies.
-pub fn trunks_form(trunks: [(Size, Str)], measured_at: Str? = none, new_saplings: Int = 0) -> Text {
+pub fn trunks_form(trunks: [(Size, Str)], measured_at: Str = "now", new_saplings: Int = 0) -> Text {
   diameters = trunks.flat_map(((count, cm)) => List<Text>.filled(count, cm)).join(",")
   rates = json.encode(growing(0, 1, 0).rates)
   """
-    \{"measured_at":{if measured_at is some(text) { json.quote(text) } else { "null" }},"area_ha":1,
+    \{"measured_at":{json.quote(measured_at)},"area_ha":1,
     "plots":[\{"area_m2":1000,"diameters_cm":[{diameters}]}],"rates":{rates},
     "new_saplings_per_ha":{new_saplings}}
     """
 }
 
 // The same, with only small poles.
-pub fn survey_form(poles: Size, measured_at: Str? = none, new_saplings: Int = 0) -> Text {
+pub fn survey_form(poles: Size, measured_at: Str = "now", new_saplings: Int = 0) -> Text {
   trunks_form([(poles, "12.5")], measured_at, new_saplings)
 }
 
-// A sale or a felling, from saplings to large sawlogs.
+// A sale, or with a time, a felling. The counts go from saplings to large sawlogs.
 pub fn trees_form(counts: [Int; 5], felled_at: Str? = none) -> Text {
   form = json.object().put("trees", trees(counts))
   if felled_at is some(text) { form.put("felled_at", text).finish() } else { form.finish() }
@@ -74,7 +74,7 @@ pub fn counted(client: TestClient, lot: Str, field: Str) -> [Int; 5] {
   counts(i => reply.int_at("{field}.{class_names[i]}"))
 }
 
-// A sale or a felling of small poles.
+// A sale of small poles, or with a time, a felling.
 pub fn poles_form(count: Int, felled_at: Str? = none) -> Text {
   form = json.object().object("trees", json.object().put("small_pole", count))
   if felled_at is some(text) { form.put("felled_at", text).finish() } else { form.finish() }

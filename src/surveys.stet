@@ -8,7 +8,7 @@ import server/verbs { Verbs }
 import ./access { Officer }
 import ./growth { Rate, SaplingsPerHectare }
 import ./paging { Page, Wanted }
-import ./records
+import ./records { When }
 import ./sample { Plot, Plots, Sample, Scaled, WoodlotArea }
 import ./sizes { ByClass, Trees, whole_trees }
 import ./state { database, RecordKey, Survey }
@@ -24,7 +24,7 @@ pub fn add_routes(edit router: http.Router<Text>) {
 }
 
 data SurveyForm is Json {
-  measured_at: Moment?,
+  measured_at: When,
   area_ha: WoodlotArea,
   plots: Plots,
   rates: ByClass<Rate>,

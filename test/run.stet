@@ -61,7 +61,10 @@ fn main() {
   _ = tasks.map_index(
     33,
     _ => for _ in 0..303 {
-      _ = api.post_json<Saved>("/woodlots/{id}/fellings", `{"trees":{"large_sawlog":1}}`)
+      _ = api.post_json<Saved>(
+        "/woodlots/{id}/fellings",
+        `{"trees":{"large_sawlog":1},"felled_at":"now"}`,
+      )
     },
   )
 
