@@ -1,5 +1,8 @@
 import server/scenarios { move_clock }
-import ./scenes { new_officer, new_woodlot, poles_form, sign_up, survey_form, with_server }
+import ./scenes {
+  counted, new_officer, new_woodlot, poles_form, sign_up, survey_form, trees_form, trunks_form,
+  with_server, woodlot_keeping,
+}
 
 test "an owner records fellings, lists them newest first and withdraws one" with scenarios {
   with_server(() => {
@@ -53,5 +56,23 @@ test "the year 2000 begins at midnight in Tanzania" with scenarios {
     expect ann.post(path, poles_form(1, "2000-01-01T00:00:00+03:00")).status() == 201
     expect ann.post(path, poles_form(1, "1999-12-31T23:59:59+03:00")).status() == 400
     expect ann.post(path, poles_form(1, "0000-01-01T00:00:00+23:00")).status() == 400
+  })
+}
+
+test "trees that had outgrown their class when they were felled can't be sold" with scenarios {
+  with_server(() => {
+    ann = sign_up("ann")
+    lot = woodlot_keeping(ann, [0; 5])
+    survey = trunks_form([(5, "16"), (6, "29.5"), (1, "35")], "2026-05-05T09:00:00Z")
+    expect new_officer("juma").post("{lot}/surveys", survey).status() == 201
+    expect counted(ann, lot, "standing") == [0, 0, 50, 60, 10]
+
+    // An offer can't draw on the class below, as a felling does.
+    offer = trees_form([0, 0, 0, 0, 11])
+    expect ann.post("{lot}/test-offer", offer).text_at("reason.code") == "too_few_trees"
+    expect ann.post("{lot}/sales", offer).text_at("verdict.reason.code") == "too_few_trees"
+
+    expect ann.post("{lot}/fellings", trees_form([0, 0, 0, 0, 80], "now")).status() == 201
+    expect counted(ann, lot, "standing") == [0, 0, 40, 0, 0]
   })
 }
