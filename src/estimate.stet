@@ -138,6 +138,26 @@ pub proof fn felling_this_year_is_taken_once(
   }
 }
 
+// In its growth year, a felling since the survey takes its full number off the estimate, so long as
+// trees of its sizes or smaller are left. It never takes more.
+pub proof fn felling_takes_its_full_number(
+  baseline: Baseline,
+  first: [Felled],
+  felled: Felled,
+  rest: [Felled],
+) {
+  require felled.at >= baseline.measured_at
+
+  spec before = baseline.standing(first + rest, felled.at)
+  spec left = baseline.standing(first + [felled] + rest, felled.at)
+  claim before.covers(left) and left.total() >= before.total() - whole(felled.trees).total()
+  claim if every class: SizeClass { felled.trees.at(class) == 0 or left.up_to(class) > 0 } {
+    left.total() == before.total() - whole(felled.trees).total()
+  }
+
+  felling_this_year_is_taken_once(baseline, first, felled, rest, felled.at)
+}
+
 // Where nothing grows or dies, what stands is the survey's trees less all that were felled since,
 // whatever their dates. So no felling is missed, or falls in two years.
 pub proof fn every_felling_is_taken_once(

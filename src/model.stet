@@ -36,6 +36,17 @@ pub spec fn Exact.total(self) -> Int {
   @sapling + @small_pole + @large_pole + @small_sawlog + @large_sawlog
 }
 
+// The trees in this class and all smaller ones.
+pub spec fn Exact.up_to(self, class: SizeClass) -> Int {
+  match class {
+    :sapling => @sapling
+    :small_pole => @sapling + @small_pole
+    :large_pole => @sapling + @small_pole + @large_pole
+    :small_sawlog => @sapling + @small_pole + @large_pole + @small_sawlog
+    :large_sawlog => @total()
+  }
+}
+
 spec fn alive(trees: Int, rate: Rate) -> Int { trees * rate.survival.units / 1000 }
 
 // A class's width is in hundredths of a centimetre.
