@@ -5,14 +5,12 @@
   officer surveys before the buyer cuts, those trees are counted again and can be sold to a second
   buyer, against rule 7. For now, officers must leave sold trees out. The alternative is to keep
   subtracting a sale until its owner says that it's been cut.
-- **What if more trees are felled than a class was estimated to have?** That empties the class, and no
-  other. But trees grow between anniversaries: 60 that were surveyed at 29.5 cm and are felled as large
-  sawlogs can still be sold as small ones. The alternative is to take the excess from the class below.
 
 ## Rules that must always hold
 1. No sale is accepted that leaves any size class below my reserve, now or in a year that I plan for.
 2. My allowance is whole trees, rounded down, and I can sell all of it, or any part, with my reserve kept.
-3. A tree felled before the newest survey is never subtracted from it. One felled since is subtracted once.
+3. A tree felled before the newest survey is never subtracted from it. One felled since is subtracted once:
+   a felling takes its full number off the estimate, while trees of its size or smaller are left.
 4. The year that I'm given for a refused sale is the first in which it would be accepted.
 5. The projection never invents trees: it adds only the new saplings that the officer entered.
 6. Only I set my reserve and record my sales and fellings, only field officers enter surveys, and no

@@ -100,6 +100,10 @@ each class keeps its `survival` share. Of those, `growth_cm` divided by the clas
 class, and then the new saplings arrive. Every step rounds down, to a millionth of a tree. There's no
 margin for sampling error, so the estimate is only as good as the plots and rates.
 
+Trees also grow between anniversaries. So where a growth year's fellings and sales exceed a class's
+estimate, the excess comes off the next smaller class, and so on down to saplings. Any left then is
+dropped. An offer still needs its trees in the classes that it names.
+
 ## What's proved, and what's tested
 
 Proved, for all surveys, fellings, rates and reserves:

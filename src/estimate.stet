@@ -2,8 +2,8 @@
 // stored, so there's no running total from which a felling could be subtracted twice.
 import ./calendar { anniversaries, growth_year, years_go_forward }
 import ./growth { Growth }
-import ./model { Exact, after, exact, grown, whole }
-import ./sizes { Count, SizeClass, Stand, Trees, by_class, without }
+import ./model { Exact, after, exact, fellings_add_up, grown, nothing, whole }
+import ./sizes { Count, Millionths, SizeClass, Stand, Trees, by_class, one_tree }
 
 // What a survey found.
 pub data Baseline { measured_at: Moment, stand: Stand, growth: Growth }
@@ -13,6 +13,27 @@ pub data Felled { at: Moment, trees: Trees }
 // Trees felled before a survey were gone when it counted. A tie is subtracted, which errs toward
 // fewer trees.
 pub fn is_subtracted(felled_at: Moment, measured_at: Moment) -> Bool { felled_at >= measured_at }
+
+// Takes `count` trees from a class, and the `excess` that other classes lacked. What this one lacks
+// is the new excess. It's in millionths, of which a woodlot's records can have more than an Int.
+fn take_from(edit standing: Millionths, count: Count, edit excess: i128) {
+  wanted = excess + i128(count) * one_tree
+  excess = max(wanted - standing, 0)
+  standing = Int(max(standing - wanted, 0))
+}
+
+// Trees grow between anniversaries, so those that a class lacks were counted in a smaller one.
+fn without_felled(stand: Stand, felled: Trees) -> Stand {
+  claim exact(result) == exact(stand).less_felled(whole(felled))
+
+  var left = stand, excess = i128(0)
+  take_from(edit left.large_sawlog, felled.large_sawlog, edit excess)
+  take_from(edit left.small_sawlog, felled.small_sawlog, edit excess)
+  take_from(edit left.large_pole, felled.large_pole, edit excess)
+  take_from(edit left.small_pole, felled.small_pole, edit excess)
+  take_from(edit left.sapling, felled.sapling, edit excess)
+  left
+}
 
 data Removal { year: Int, trees: Trees }
 
@@ -30,25 +51,35 @@ spec fn total(removals: [Removal], year: Int, class: SizeClass) -> Int {
   removals.sum(each => if each.year == year { each.trees.at(class) } else { 0 })
 }
 
-// Millionths of a tree of one class that were felled since the survey, and count in this year.
-spec fn Baseline.taken(self, fellings: [Felled], year: Int, class: SizeClass) -> Int {
-  fellings.sum(felled => {
-    its_year = anniversaries(@measured_at, felled.at)
-    if felled.at >= @measured_at and its_year == year { felled.trees.at(class) } else { 0 }
-  }) * 1_000_000
+// The trees in the records that `counts` picks.
+spec fn trees_in(fellings: [Felled], counts: fn(Felled) -> Bool) -> Exact {
+  Exact {
+    sapling: fellings.sum(each => if counts(each) { each.trees.sapling } else { 0 }) * 1_000_000,
+    small_pole: fellings.sum(each => if counts(each) { each.trees.small_pole } else { 0 })
+      * 1_000_000,
+    large_pole: fellings.sum(each => if counts(each) { each.trees.large_pole } else { 0 })
+      * 1_000_000,
+    small_sawlog: fellings.sum(each => if counts(each) { each.trees.small_sawlog } else { 0 })
+      * 1_000_000,
+    large_sawlog: fellings.sum(each => if counts(each) { each.trees.large_sawlog } else { 0 })
+      * 1_000_000,
+  }
+}
+
+// The trees that were felled since the survey, and count in this year.
+spec fn Baseline.taken(self, fellings: [Felled], year: Int) -> Exact {
+  trees_in(
+    fellings,
+    felled => felled.at >= @measured_at and anniversaries(@measured_at, felled.at) == year,
+  )
 }
 
 // Each year's fellings are taken once, from the trees that have grown into that year.
 spec fn Baseline.left_in(self, fellings: [Felled], year: Int) -> Exact {
-  at_start = if year <= 0 { exact(@stand) } else { grown(@left_in(fellings, year - 1), @growth) }
+  claim result.covers(nothing())
 
-  at_start.minus(Exact {
-    sapling: @taken(fellings, year, :sapling),
-    small_pole: @taken(fellings, year, :small_pole),
-    large_pole: @taken(fellings, year, :large_pole),
-    small_sawlog: @taken(fellings, year, :small_sawlog),
-    large_sawlog: @taken(fellings, year, :large_sawlog),
-  })
+  at_start = if year <= 0 { exact(@stand) } else { grown(@left_in(fellings, year - 1), @growth) }
+  at_start.less_felled(@taken(fellings, year))
 }
 
 pub spec fn Baseline.standing(self, fellings: [Felled], now: Moment) -> Exact {
@@ -66,7 +97,7 @@ pub spec fn Baseline.has_reached(self, fellings: [Felled], now: Moment) -> Bool 
 fn Baseline.removals(self, fellings: [Felled]) -> List<Removal> {
   claim every year: Int {
     every class: SizeClass {
-      total(result, year, class) * 1_000_000 == @taken(fellings, year, class)
+      total(result, year, class) * 1_000_000 == @taken(fellings, year).at(class)
     }
   }
 
@@ -90,11 +121,11 @@ pub fn Baseline.stand_at(self, fellings: [Felled], now: Moment) -> Stand? {
   if fellings.any(felled => growth_year(@measured_at, felled.at) > this_year) { return none }
 
   removals = @removals(fellings)
-  var stand = without(@stand, removed_in(removals, 0))
+  var stand = without_felled(@stand, removed_in(removals, 0))
   for year in 0..this_year {
     invariant exact(stand) == @left_in(fellings, year)
 
-    stand = without(@growth.next_year(stand), removed_in(removals, year + 1))
+    stand = without_felled(@growth.next_year(stand), removed_in(removals, year + 1))
   }
 
   stand
@@ -119,7 +150,7 @@ pub proof fn earlier_felling_is_ignored(
   prove baseline.standing(first + [earlier] + rest, now) == baseline.standing(first + rest, now)
 }
 
-// A felling in this year takes just its own trees, wherever it comes among the records.
+// A felling in this year is subtracted once, wherever it comes among the records.
 pub proof fn felling_this_year_is_taken_once(
   baseline: Baseline,
   first: [Felled],
@@ -131,7 +162,7 @@ pub proof fn felling_this_year_is_taken_once(
   require anniversaries(baseline.measured_at, felled.at) == anniversaries(baseline.measured_at, now)
 
   claim baseline.standing(first + [felled] + rest, now)
-    == baseline.standing(first + rest, now).minus(whole(felled.trees))
+    == baseline.standing(first + rest, now).less_felled(whole(felled.trees))
 
   prove every year in 0..anniversaries(baseline.measured_at, now) {
     baseline.left_in(first + [felled] + rest, year) == baseline.left_in(first + rest, year)
@@ -160,46 +191,41 @@ pub proof fn felling_takes_its_full_number(
 
 // Where nothing grows or dies, what stands is the survey's trees less all that were felled since,
 // whatever their dates. So no felling is missed, or falls in two years.
-pub proof fn every_felling_is_taken_once(
-  baseline: Baseline,
-  fellings: [Felled],
-  now: Moment,
-  class: SizeClass,
-) {
+pub proof fn every_felling_is_taken_once(baseline: Baseline, fellings: [Felled], now: Moment) {
   require is_still(baseline.growth) and baseline.has_reached(fellings, now)
 
-  claim baseline.standing(fellings, now).at(class) == max(
-    baseline.stand.at(class)
-      - 1_000_000 * fellings.sum(felled => {
-        if felled.at >= baseline.measured_at { felled.trees.at(class) } else { 0 }
-      }),
-    0,
+  spec since = trees_in(fellings, felled => felled.at >= baseline.measured_at)
+  claim baseline.standing(fellings, now) == exact(baseline.stand).less_felled(since)
+
+  taken_so_far(baseline, fellings, anniversaries(baseline.measured_at, now))
+  prove baseline.felled_by(fellings, anniversaries(baseline.measured_at, now)) == since
+}
+
+// The trees that were felled from the survey to the end of this year.
+spec fn Baseline.felled_by(self, fellings: [Felled], year: Int) -> Exact {
+  trees_in(
+    fellings,
+    felled => felled.at >= @measured_at and anniversaries(@measured_at, felled.at) <= year,
   )
-
-  taken_so_far(baseline, fellings, anniversaries(baseline.measured_at, now), class)
 }
 
-// Whole trees of one class that were felled from the survey to the end of this year.
-spec fn Baseline.felled_by(self, fellings: [Felled], year: Int, class: SizeClass) -> Int {
-  fellings.sum(felled => {
-    its_year = anniversaries(@measured_at, felled.at)
-    if felled.at >= @measured_at and its_year <= year { felled.trees.at(class) } else { 0 }
-  })
-}
-
-proof fn taken_so_far(baseline: Baseline, fellings: [Felled], year: Int, class: SizeClass) {
+proof fn taken_so_far(baseline: Baseline, fellings: [Felled], year: Int) {
   require is_still(baseline.growth) and year >= 0
 
-  claim baseline.left_in(fellings, year).at(class)
-    == max(baseline.stand.at(class) - 1_000_000 * baseline.felled_by(fellings, year, class), 0)
+  spec start = exact(baseline.stand)
+  claim baseline.left_in(fellings, year) == start.less_felled(baseline.felled_by(fellings, year))
 
-  if year == 0 { return }
-  taken_so_far(baseline, fellings, year - 1, class)
+  if year == 0 {
+    prove baseline.felled_by(fellings, 0) == baseline.taken(fellings, 0)
+    return
+  }
+
+  taken_so_far(baseline, fellings, year - 1)
   last_year = baseline.left_in(fellings, year - 1)
   prove grown(last_year, baseline.growth) == last_year
-  prove 1_000_000 * baseline.felled_by(fellings, year, class)
-    == 1_000_000 * baseline.felled_by(fellings, year - 1, class)
-      + baseline.taken(fellings, year, class)
+  (earlier, taken) = (baseline.felled_by(fellings, year - 1), baseline.taken(fellings, year))
+  prove baseline.felled_by(fellings, year) == earlier.plus(taken)
+  fellings_add_up(start, earlier, taken)
 }
 
 spec fn is_still(growth: Growth) -> Bool {
@@ -235,6 +261,6 @@ proof fn left_after_waiting(baseline: Baseline, fellings: [Felled], now: Moment,
 
   if wait > 0 {
     left_after_waiting(baseline, fellings, now, wait - 1)
-    prove every class: SizeClass { baseline.taken(fellings, year, class) == 0 }
+    prove baseline.taken(fellings, year) == nothing()
   }
 }

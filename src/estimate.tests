@@ -34,6 +34,22 @@ test "felling more than was estimated empties the class" {
   expect surveyed().stand_at(fellings, moment("2027-06-01T09:00:00Z")) == stand_of([0; 5])
 }
 
+test "a year's excess comes off each smaller class in turn, to the fraction of a tree" {
+  // A year on, there are 7.5 saplings, 7 small poles and 4.5 large ones.
+  baseline = Baseline { ..surveyed(), stand: stand_of([10, 9, 0, 0, 0]) }
+  now = moment("2026-07-01T09:00:00Z")
+  felled = Felled { at: now, trees: trees([0, 0, 0, 0, 6]) }
+  expect baseline.stand_at([felled], now)
+    == Stand { ..stand_of([0; 5]), sapling: 7_500_000, small_pole: 5_500_000 }
+  expect baseline.stand_at([felled, felled], now) == stand_of([7, 0, 0, 0, 0])
+}
+
+test "the most that an owner can record leaves nothing of its size or smaller" {
+  baseline = Baseline { ..surveyed(), stand: stand_of([100; 5]) }
+  most = Felled { at: baseline.measured_at, trees: trees([0, 0, 0, 10_000_000_000, 0]) }
+  expect baseline.stand_at(List.filled(10_000, most), most.at) == stand_of([0, 0, 0, 0, 100])
+}
+
 test "setting the clock back doesn't bring trees back" {
   fellings = [poles(10, "2026-06-02T09:00:00Z")]
   expect surveyed().stand_at(fellings, moment("2026-06-01T09:00:00Z"))

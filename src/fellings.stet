@@ -54,11 +54,11 @@ pub fn save(
   felled_at: Moment,
   felling: Felling,
 ) -> FellingReply {
-  // A felling in this growth year takes just its own trees from the woodlot.
+  // A felling in this growth year is subtracted from the woodlot once.
   claim if position_of(old state, found.key(), tx.now) is some(position)
       and felled_at >= position.measured_at
       and anniversaries(position.measured_at, felled_at) == position.growth_year {
-    position_of(state, found.key(), tx.now) == some(position.less(felling.trees))
+    position_of(state, found.key(), tx.now) == some(position.less_felled(felling.trees))
   }
 
   key: RecordKey = (found.owner, found.id, felled_at, tx.new_id())

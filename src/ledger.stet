@@ -94,6 +94,10 @@ pub spec fn Position.less(self, cut: Trees) -> Position {
   Position { ..self, standing: @standing.minus(whole(cut)) }
 }
 
+pub spec fn Position.less_felled(self, felled: Trees) -> Position {
+  Position { ..self, standing: @standing.less_felled(whole(felled)) }
+}
+
 // Whether the woodlot could spare these trees before a change, and has just those fewer after it.
 pub spec fn is_sound_sale(
   before: State,
@@ -143,7 +147,7 @@ pub proof fn felling_this_year_is_counted(
       and after.fellings.row(key) is some(stored)
       and key.2 >= position.measured_at
       and anniversaries(position.measured_at, key.2) == position.growth_year {
-    position_of(after, (key.0, key.1), now) == some(position.less(opened(stored).trees))
+    position_of(after, (key.0, key.1), now) == some(position.less_felled(opened(stored).trees))
   }
 
   lot = (key.0, key.1)

@@ -1,7 +1,7 @@
 // The projection as claims speak of it, in numbers that can't overflow. None of this runs.
 import ./growth { Growth, Rate }
 import ./harvest { Reserve }
-import ./sizes { SizeClass, Stand, Trees }
+import ./sizes { SizeClass, Stand, Trees, no_trees }
 
 // Millionths of a tree in each class.
 pub spec data Exact {
@@ -96,6 +96,18 @@ pub spec fn Exact.covers(self, other: Exact) -> Bool {
     and @large_sawlog >= other.large_sawlog
 }
 
+pub spec fn nothing() -> Exact { whole(no_trees) }
+
+pub spec fn Exact.plus(self, other: Exact) -> Exact {
+  Exact {
+    sapling: @sapling + other.sapling,
+    small_pole: @small_pole + other.small_pole,
+    large_pole: @large_pole + other.large_pole,
+    small_sawlog: @small_sawlog + other.small_sawlog,
+    large_sawlog: @large_sawlog + other.large_sawlog,
+  }
+}
+
 // A class that has too few is emptied.
 pub spec fn Exact.minus(self, other: Exact) -> Exact {
   Exact {
@@ -105,6 +117,23 @@ pub spec fn Exact.minus(self, other: Exact) -> Exact {
     small_sawlog: max(@small_sawlog - other.small_sawlog, 0),
     large_sawlog: max(@large_sawlog - other.large_sawlog, 0),
   }
+}
+
+// Where a class has too few, the excess comes off the next smaller one.
+pub spec fn Exact.less_felled(self, felled: Exact) -> Exact {
+  large_sawlog = felled.large_sawlog
+  small_sawlog = felled.small_sawlog + max(large_sawlog - @large_sawlog, 0)
+  large_pole = felled.large_pole + max(small_sawlog - @small_sawlog, 0)
+  small_pole = felled.small_pole + max(large_pole - @large_pole, 0)
+  sapling = felled.sapling + max(small_pole - @small_pole, 0)
+  @minus(Exact { sapling, small_pole, large_pole, small_sawlog, large_sawlog })
+}
+
+// It makes no difference whether trees are recorded together or in turn.
+pub proof fn fellings_add_up(stand: Exact, first: Exact, second: Exact) {
+  require stand.covers(nothing()) and first.covers(nothing()) and second.covers(nothing())
+
+  claim stand.less_felled(first).less_felled(second) == stand.less_felled(first.plus(second))
 }
 
 // The rule for a sale: the trees are there, and what's left keeps the reserve in every planned

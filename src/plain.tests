@@ -94,9 +94,18 @@ pub fn Year.next(self) -> Year {
   Year { ..self, number: @number + 1, stand }
 }
 
+// Each tree comes from its own class, or else from the nearest smaller one that has any.
 fn Year.without(self, trees: Counts) -> Year {
   var stand = @stand
-  for i in 0..5 { stand[i] = max(stand[i] - trees[i] * million, 0) }
+  for class in 0..5 {
+    var wanted = trees[class] * million
+    for source in reverse 0..class + 1 {
+      found = min(wanted, stand[source])
+      stand[source] -= found
+      wanted -= found
+    }
+  }
+
   Year { ..self, stand }
 }
 

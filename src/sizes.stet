@@ -78,14 +78,14 @@ pub fn with_count(trees: Trees, class: SizeClass, count: Count) -> Trees {
   by_class<Count>(other => if other == class { count } else { trees.at(other) })
 }
 
-// A stand is only an estimate, so more can be felled than it has. That empties the class.
-pub fn without(stand: Stand, felled: Trees) -> Stand {
+// What an offer would leave. Its trees come only from the classes that it names.
+pub fn without(stand: Stand, cut: Trees) -> Stand {
   claim every class: SizeClass {
-    result.at(class) == max(stand.at(class) - felled.at(class) * one_tree, 0)
+    result.at(class) == max(stand.at(class) - cut.at(class) * one_tree, 0)
   }
 
   by_class<Millionths>(class => {
-    (standing, count) = (stand.at(class), felled.at(class))
+    (standing, count) = (stand.at(class), cut.at(class))
     if count > standing / one_tree { 0 } else { standing - count * one_tree }
   })
 }
