@@ -1,7 +1,8 @@
 import tasks
 import server/scenarios { TestClient, day, move_clock }
 import ./scenes {
-  log_in, new_officer, new_woodlot, poles_form, sign_up, survey_form, with_server, woodlot_form,
+  log_in, new_officer, new_woodlot, poles_form, sign_up, survey_form, trunks_form, with_server,
+  woodlot_form, woodlot_keeping,
 }
 
 // Ann's woodlot has 100 small poles, and she keeps 60.
@@ -120,5 +121,19 @@ test "an allowance can be offered and sold just as it was sent" with scenarios {
     offer = "\{\"trees\":{ann.get("{lot}/allowance").json_at("allowance")}}"
     expect ann.post("{lot}/test-offer", offer).status() == 200
     expect ann.post("{lot}/sales", offer).int_at("trees.small_pole") == 40
+  })
+}
+
+const sixty_sawlogs = `{"trees":{"large_sawlog":60}}`
+
+test "sold trees aren't sold again because a survey found them standing" with scenarios {
+  with_server(() => {
+    (ann, juma) = (sign_up("ann"), new_officer("juma"))
+    lot = woodlot_keeping(ann, [0, 0, 0, 0, 40])
+    survey = trunks_form([(10, "35")])
+    _ = juma.post("{lot}/surveys", survey)
+    expect ann.post("{lot}/sales", sixty_sawlogs).status() == 201
+    expect juma.post("{lot}/surveys", survey).int_at("estimated.large_sawlog") == 100
+    expect ann.post("{lot}/sales", sixty_sawlogs).status() == 409
   })
 }
