@@ -116,7 +116,7 @@ fn is_done(reply: Reply, furthest: Moment) -> Bool {
 }
 
 // No tree grows or dies, and every record is dated "now".
-test "whatever the clock does, what stands is the last survey less what was entered since" (
+test "whatever the clock does, the last survey loses what's sold and what was felled since" (
   rounds: [Round; 20],
 ) with scenarios {
   set_time_limit(5m)
@@ -124,7 +124,7 @@ test "whatever the clock does, what stands is the last survey less what was ente
     var ann = sign_up("ann"), juma = new_officer("juma")
     lot = new_woodlot(ann)
     _ = juma.post("{lot}/surveys", survey_form(20))
-    var standing = 200, furthest = Clock.now()
+    var standing = 200, sold = 0, furthest = Clock.now()
     for round in rounds {
       match round.entry {
         :fell(poles) => {
@@ -133,9 +133,10 @@ test "whatever the clock does, what stands is the last survey less what was ente
         }
         :sell(poles) => if is_done(ann.post("{lot}/sales", poles_form(poles)), furthest) {
           standing -= poles
+          sold += poles
         }
         :survey(more) => if is_done(juma.post("{lot}/surveys", survey_form(20 + more)), furthest) {
-          standing = 200 + 10 * more
+          standing = 200 + 10 * more - sold
         }
       }
 

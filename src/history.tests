@@ -173,7 +173,7 @@ fn Scene.fell(edit self, drawn: [Few; 5], when: When) {
   form = "\{\"trees\":{trees_json(trees)},\"felled_at\":{time_json(sent)}}"
   reply = @ann.post("{@lot.path}/fellings", form)
   at = saved_time(reply, "felled_at", sent) else return
-  @lot.plain.fellings.push(plain.Felling { id: reply.text_at("id"), at, trees })
+  @lot.plain.fellings.push(plain.Felling { id: reply.text_at("id"), at, trees, felled_at: at })
 }
 
 fn Scene.trees_in(self, offer: Offer) -> Counts {
@@ -207,7 +207,13 @@ fn Scene.sell(edit self, cut: Counts) -> Bool {
   if reason is none {
     expect sale.status() == 201
     at = present_time_in(sale, "felled_at")
-    @lot.plain.fellings.push(plain.Felling { id: sale.text_at("id"), at, trees: cut })
+    @lot.plain.fellings.push(plain.Felling {
+      id: sale.text_at("id"),
+      at,
+      trees: cut,
+      felled_at: none,
+    })
+
     return true
   }
 

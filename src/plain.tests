@@ -23,7 +23,8 @@ pub data Survey {
   saplings_per_ha: Int,
 }
 
-pub data Felling { id: Text, at: Moment, trees: Counts }
+// `at` is when the trees were sold, if they were. They stand until `felled_at`.
+pub data Felling { id: Text, at: Moment, trees: Counts, felled_at: Moment? }
 
 // The records are in the order that they were entered.
 pub data Woodlot {
@@ -55,10 +56,15 @@ pub fn Woodlot.year_at(self, now: Moment) -> Year? {
     planned_years: @years,
   }
 
+  for sale in @fellings {
+    was_counted = if sale.felled_at is some(cut_at) { cut_at >= survey.at } else { true }
+    if sale.at < survey.at and was_counted { year = year.without(sale.trees, step: 1) }
+  }
+
   for felling in @fellings.sorted_by(felling => felling.at) {
     if felling.at < survey.at { continue }
     while midnight(year.next().first_day()) <= felling.at { year = year.next() }
-    year = year.without(felling.trees)
+    year = year.without(felling.trees, step: -1)
   }
 
   while midnight(year.next().first_day()) <= now { year = year.next() }
@@ -94,15 +100,17 @@ pub fn Year.next(self) -> Year {
   Year { ..self, number: @number + 1, stand }
 }
 
-// Each tree comes from its own class, or else from the nearest smaller one that has any.
-fn Year.without(self, trees: Counts) -> Year {
+// Each tree comes from its own class, or else from the nearest one that has any. That's a larger
+// class if `step` is 1, and a smaller one if it's -1.
+fn Year.without(self, trees: Counts, step: Int) -> Year {
   var stand = @stand
   for class in 0..5 {
-    var wanted = trees[class] * million
-    for source in reverse 0..class + 1 {
+    var wanted = trees[class] * million, source = class
+    while 0 <= source < 5 {
       found = min(wanted, stand[source])
       stand[source] -= found
       wanted -= found
+      source += step
     }
   }
 
@@ -121,7 +129,7 @@ fn Year.short_of(self, needed: Counts, code: Str) -> Reason? {
 
 pub fn Year.reason_against(self, cut: Counts) -> Reason? {
   if @short_of(cut, "too_few_trees") is some(reason) { return reason }
-  var year = @without(cut)
+  var year = @without(cut, step: -1)
   for _ in 0..=@planned_years {
     if year.short_of(@reserve, "below_reserve") is some(reason) { return reason }
     year = year.next()
