@@ -1,21 +1,24 @@
 # Notes
 
 ## Open questions
-- **What if sold trees are still standing at the next survey?** A sale counts as felled at once. If an
-  officer surveys before the buyer cuts, those trees are counted again and can be sold to a second
-  buyer, against rule 7. For now, officers must leave sold trees out. The alternative is to keep
-  subtracting a sale until its owner says that it's been cut.
+- **Should an earlier sale's leftover come off the smaller classes?** The ticket drops it, so the program
+  does. But the projection can run ahead of the trees. If 60 are sold as large sawlogs, and the next
+  survey measures them at 29.5 cm and finds no large ones, they can be sold again as small sawlogs,
+  against rules 7 and 8. Taking the leftover from the classes below would stop that, but would take too
+  many when a buyer has come and the sale isn't marked cut.
 
 ## Rules that must always hold
 1. No sale is accepted that leaves any size class below my reserve, now or in a year that I plan for.
 2. My allowance is whole trees, rounded down, and I can sell all of it, or any part, with my reserve kept.
-3. A tree felled before the newest survey is never subtracted from it. One felled since is subtracted once:
-   a felling takes its full number off the estimate, while trees of its size or smaller are left.
+3. Trees cut before the newest survey are never subtracted from it, and no sale or felling is subtracted
+   twice. A felling since the survey takes its full number off the estimate, while trees of its size or
+   smaller are left.
 4. The year that I'm given for a refused sale is the first in which it would be accepted.
 5. The projection never invents trees: it adds only the new saplings that the officer entered.
 6. Only I set my reserve and record my sales and fellings, only field officers enter surveys, and no
    other owner sees my woodlot.
 7. A sale that was confirmed is never lost, and two buyers are never sold the same spare trees.
+8. A new survey never frees trees that I've sold and that are still standing.
 
 ## Other rules
 - The owner chooses 1 to 50 years with the reserve. A new woodlot defaults to 10, and a `PUT` that
@@ -31,7 +34,8 @@
 - Saplings can't be sold, so an offer may only list 0 of them. Their loss can be recorded as a felling.
 - The projection decides a sale, and not the allowance, so a different mix of sizes may also pass.
 - The newest survey is the last measured, or on a tie the last entered. Withdrawing it restores the one before.
-- A felling at the very instant of a survey is subtracted from it.
+- A felling or a sale at the very instant of a survey is subtracted from it.
+- Sales that were stored before sales could stand count as cut when they were sold.
 - Deleting a felling or a sale puts its trees back.
 - Dates are in East Africa Time. A survey on 29 February has its anniversary on the 28th in common years.
 - A time that's given for a survey or a felling must be between the year 2000 and now.

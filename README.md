@@ -64,15 +64,18 @@ These are under `/woodlots/:id`. The owner and all officers may use each `GET`.
 |-|-|-|
 | `GET`, `PUT`, `DELETE` | owner | The woodlot's `name` and `reserve`. A `PUT` with no `years` keeps the present ones |
 | `GET`, `POST /surveys`; `GET`, `DELETE /surveys/:id` | officer | Surveys, newest first |
-| `GET /allowance` | | What is standing, and what may still be cut this year |
+| `GET /allowance` | | What is `standing` and unsold, what is sold and not yet cut (`sold_standing`), and what may still be cut this year |
 | `GET /projection?years=N` | | Each year's trees and allowance, if nothing is cut before it |
 | `POST /test-offer` | owner, officer | Returns a verdict, and saves nothing |
-| `POST /sales` | owner | Records the trees as felled now, or returns 409 with a `verdict` |
-| `GET`, `POST /fellings`; `DELETE /fellings/:id` | owner | Trees that are down, whatever the reserve says. Sales are listed here too, so don't enter them again |
+| `POST /sales` | owner | Records the trees as sold now and still standing, or returns 409 with a `verdict` |
+| `GET`, `POST /fellings`; `DELETE /fellings/:id` | owner | Trees that are down, whatever the reserve says. Sales are listed here too, by `sold_at`, so don't enter them again. Deleting one cancels it |
 
 **A survey or a felling must say when it happened,** in `measured_at` or `felled_at`, as in
 `"2026-11-20T10:00:00+03:00"`. Those times decide which trees are subtracted, so send `"now"` only for
 what has just happened, and never for a record that's copied from paper. With no time, it gets 400.
+
+**Officers: count every standing tree, sold or not.** A survey's `estimated` includes the sold trees,
+and the service takes them off.
 
 A 409 `clock_behind` means that the server's clock is wrong, or was wrong when one of the woodlot's
 records was entered. Put the clock right, or withdraw the record that's dated in the future.
@@ -99,6 +102,15 @@ The plots' counts are pooled and scaled to the woodlot's area. On each anniversa
 each class keeps its `survival` share. Of those, `growth_cm` divided by the class's width move up a
 class, and then the new saplings arrive. Every step rounds down, to a millionth of a tree. There's no
 margin for sampling error, so the estimate is only as good as the plots and rates.
+
+A sale made since the newest survey is subtracted in the growth year of `sold_at`, cut or not. An earlier
+one comes off the survey's count before anything else, unless it was cut before the survey. Those trees
+may have grown, so where a class has too few, the excess comes off the next larger class, and so on up.
+Any left then is dropped. This has two limits:
+- **The class of a sold tree that has grown is a guess.** It's taken from the class it was sold in while
+  that has any, even if those are other trees. If a survey finds it smaller than it was sold as, and
+  too few larger ones, it isn't taken off at all.
+- **A partly cut sale is subtracted whole,** even from a survey that found only the rest.
 
 Trees also grow between anniversaries. So where a growth year's fellings and sales exceed a class's
 estimate, the excess comes off the next smaller class, and so on down to saplings. Any left then is

@@ -17,6 +17,7 @@ data AllowanceReply {
   year_from: Date,
   next_year_from: Date,
   standing: Trees,
+  sold_standing: Trees,  // Sold and not yet cut, so they're left out of `standing`.
   allowance: Trees,
   poles: Int,
   sawlogs: Int,
@@ -48,6 +49,7 @@ fn allowance_reply(current: Current) -> AllowanceReply {
     year_from: current.year_start(0),
     next_year_from: current.year_start(1),
     standing: whole_trees(outlook.stand),
+    sold_standing: current.sold_standing,
     allowance,
     poles: allowance.small_pole + allowance.large_pole,
     sawlogs: allowance.small_sawlog + allowance.large_sawlog,

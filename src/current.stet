@@ -6,16 +6,22 @@ import server/http { Request, SignedIn }
 import server/private_rows { Private }
 import ./access { Found, Viewer }
 import ./calendar { is_anniversary }
-import ./estimate { Baseline, Felled }
+import ./estimate { Baseline, Felled, still_standing }
 import ./growth { Growth }
 import ./harvest { Outlook, Refusal, Shortfall }
-import ./ledger { fellings_of, is_newest_survey, is_of, opened, Position, position_of }
-import ./model { exact }
+import ./ledger { felled_of, fellings_of, is_newest_survey, is_of, opened, Position, position_of }
+import ./model { exact, whole }
 import ./records
 import ./sizes { SizeClass, Trees }
 import ./state { database, Felling, RecordKey, State, Survey, WoodlotKey }
 
-pub data Current { survey_id: Text, measured_at: Moment, growth_year: Int, outlook: Outlook }
+pub data Current {
+  survey_id: Text,
+  measured_at: Moment,
+  growth_year: Int,
+  outlook: Outlook,
+  sold_standing: Trees,
+}
 
 pub spec fn Current.position(self) -> Position {
   Position {
@@ -46,8 +52,7 @@ fn all_fellings(state: State, viewer: Viewer, lot: WoodlotKey) -> List<Felled> {
   var fellings = List<Felled>()
   spec var seen: [(RecordKey, Private<Felling>)] = []
   for row in state.fellings.all().under(lot) {
-    invariant fellings
-      == seen.map(((key, stored)) => Felled { at: key.2, trees: opened(stored).trees })
+    invariant fellings == seen.map(((key, stored)) => felled_of(key, stored))
     invariant seen.strictly_sorted((a, b) => a.0 < b.0)
     invariant every (key, stored) in seen {
       is_of(key, lot) and identical(state.fellings.row(key), some(stored))
@@ -67,7 +72,7 @@ fn all_fellings(state: State, viewer: Viewer, lot: WoodlotKey) -> List<Felled> {
 
     (key, stored) = (row.key(), row.value())
     felling = viewer.read(stored) else panic("whoever sees a woodlot sees its fellings")
-    fellings.push(Felled { at: key.2, trees: felling.trees })
+    fellings.push(Felled { at: key.2, trees: felling.trees, cut_at: felling.felled_at(key.2) })
     spec seen = seen + [(key, stored)]
   }
 
@@ -94,6 +99,10 @@ pub fn Current.load(state: State, viewer: Viewer, found: Found, now: Moment) -> 
     position_of(state, found.key(), now) == some(result.position())
   }
 
+  claim if succeeds {
+    whole(result.sold_standing) == still_standing(fellings_of(state, found.key()))
+  }
+
   // A survey that's dated in the future hides the fellings until then.
   claim if succeeds { result.measured_at <= now + 24h }
 
@@ -115,6 +124,7 @@ pub fn Current.load(state: State, viewer: Viewer, found: Found, now: Moment) -> 
     measured_at,
     growth_year: calendar.growth_year(measured_at, now),
     outlook: Outlook { stand, growth, reserve: found.woodlot.reserve },
+    sold_standing: estimate.sold_standing(fellings),
   }
 }
 

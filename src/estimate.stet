@@ -1,5 +1,6 @@
-// What is standing now. It's worked out afresh from the newest survey and the fellings, and never
-// stored, so there's no running total from which a felling could be subtracted twice.
+// What is standing and unsold now. It's worked out afresh from the newest survey, the fellings and
+// the sales, and never stored, so there's no running total from which one could be subtracted
+// twice.
 import ./calendar { anniversaries, growth_year, years_go_forward }
 import ./growth { Growth }
 import ./model { Exact, after, exact, fellings_add_up, grown, nothing, whole }
@@ -8,11 +9,41 @@ import ./sizes { Count, Millionths, SizeClass, Stand, Trees, by_class, one_tree 
 // What a survey found.
 pub data Baseline { measured_at: Moment, stand: Stand, growth: Growth }
 
-pub data Felled { at: Moment, trees: Trees }
+// A felling, or a sale, which is dated `at` when it was sold and has no `cut_at` while it stands.
+pub data Felled { at: Moment, trees: Trees, cut_at: Moment? }
 
 // Trees felled before a survey were gone when it counted. A tie is subtracted, which errs toward
 // fewer trees.
 pub fn is_subtracted(felled_at: Moment, measured_at: Moment) -> Bool { felled_at >= measured_at }
+
+fn trees_where(fellings: [Felled], counts: pure fn(Felled) -> Bool) -> Trees {
+  by_class<Count>(class => fellings.sum(each => if counts(each) {
+    each.trees.at(class)
+  } else {
+    0
+  }))
+}
+
+pub fn sold_standing(fellings: [Felled]) -> Trees {
+  claim whole(result) == still_standing(fellings)
+
+  trees_where(fellings, sale => sale.cut_at is none)
+}
+
+// The trees that were sold before the survey, and were still there for it to count.
+fn Baseline.sold_but_counted(self, fellings: [Felled]) -> Trees {
+  claim whole(result) == @already_sold(fellings)
+
+  trees_where(fellings, sale => {
+    was_standing = if sale.cut_at is some(cut_at) {
+      is_subtracted(cut_at, @measured_at)
+    } else {
+      true
+    }
+
+    was_standing and not is_subtracted(sale.at, @measured_at)
+  })
+}
 
 // Takes `count` trees from a class, and the `excess` that other classes lacked. What this one lacks
 // is the new excess. It's in millionths, of which a woodlot's records can have more than an Int.
@@ -32,6 +63,19 @@ fn without_felled(stand: Stand, felled: Trees) -> Stand {
   take_from(edit left.large_pole, felled.large_pole, edit excess)
   take_from(edit left.small_pole, felled.small_pole, edit excess)
   take_from(edit left.sapling, felled.sapling, edit excess)
+  left
+}
+
+// Trees grow after they're sold, so those that a class lacks were counted in a larger one.
+fn without_sold(stand: Stand, sold: Trees) -> Stand {
+  claim exact(result) == exact(stand).less_sold(whole(sold))
+
+  var left = stand, excess = i128(0)
+  take_from(edit left.sapling, sold.sapling, edit excess)
+  take_from(edit left.small_pole, sold.small_pole, edit excess)
+  take_from(edit left.large_pole, sold.large_pole, edit excess)
+  take_from(edit left.small_sawlog, sold.small_sawlog, edit excess)
+  take_from(edit left.large_sawlog, sold.large_sawlog, edit excess)
   left
 }
 
@@ -66,7 +110,24 @@ spec fn trees_in(fellings: [Felled], counts: fn(Felled) -> Bool) -> Exact {
   }
 }
 
-// The trees that were felled since the survey, and count in this year.
+pub spec fn still_standing(fellings: [Felled]) -> Exact {
+  trees_in(fellings, sale => sale.cut_at is none)
+}
+
+spec fn Baseline.was_gone(self, felled: Felled) -> Bool {
+  felled.at < @measured_at and felled.cut_at is some(cut_at) and cut_at < @measured_at
+}
+
+spec fn Baseline.already_sold(self, fellings: [Felled]) -> Exact {
+  trees_in(fellings, sale => sale.at < @measured_at and not @was_gone(sale))
+}
+
+// The earlier sales come off the survey's count before anything else.
+spec fn Baseline.unsold(self, fellings: [Felled]) -> Exact {
+  exact(@stand).less_sold(@already_sold(fellings))
+}
+
+// The trees that were felled or sold since the survey, and count in this year.
 spec fn Baseline.taken(self, fellings: [Felled], year: Int) -> Exact {
   trees_in(
     fellings,
@@ -78,7 +139,12 @@ spec fn Baseline.taken(self, fellings: [Felled], year: Int) -> Exact {
 spec fn Baseline.left_in(self, fellings: [Felled], year: Int) -> Exact {
   claim result.covers(nothing())
 
-  at_start = if year <= 0 { exact(@stand) } else { grown(@left_in(fellings, year - 1), @growth) }
+  at_start = if year <= 0 {
+    @unsold(fellings)
+  } else {
+    grown(@left_in(fellings, year - 1), @growth)
+  }
+
   at_start.less_felled(@taken(fellings, year))
 }
 
@@ -121,7 +187,8 @@ pub fn Baseline.stand_at(self, fellings: [Felled], now: Moment) -> Stand? {
   if fellings.any(felled => growth_year(@measured_at, felled.at) > this_year) { return none }
 
   removals = @removals(fellings)
-  var stand = without_felled(@stand, removed_in(removals, 0))
+  unsold = without_sold(@stand, @sold_but_counted(fellings))
+  var stand = without_felled(unsold, removed_in(removals, 0))
   for year in 0..this_year {
     invariant exact(stand) == @left_in(fellings, year)
 
@@ -131,7 +198,7 @@ pub fn Baseline.stand_at(self, fellings: [Felled], now: Moment) -> Stand? {
   stand
 }
 
-// A felling from before the survey changes nothing, wherever it comes among the records.
+// Trees that were cut before the survey change nothing, wherever they come among the records.
 pub proof fn earlier_felling_is_ignored(
   baseline: Baseline,
   first: [Felled],
@@ -139,7 +206,7 @@ pub proof fn earlier_felling_is_ignored(
   rest: [Felled],
   now: Moment,
 ) {
-  require earlier.at < baseline.measured_at
+  require earlier.cut_at is some(cut_at) and earlier.at <= cut_at < baseline.measured_at
   require first.size + rest.size < 1 << 48  // No list can be longer.
 
   claim baseline.stand_at(first + [earlier] + rest, now) == baseline.stand_at(first + rest, now)
@@ -189,13 +256,33 @@ pub proof fn felling_takes_its_full_number(
   felling_this_year_is_taken_once(baseline, first, felled, rest, felled.at)
 }
 
-// Where nothing grows or dies, what stands is the survey's trees less all that were felled since,
-// whatever their dates. So no felling is missed, or falls in two years.
+// A new survey frees no trees that are sold and still standing. No class has more than its count
+// less those sold from it. If the survey found them all, at their size or larger, all are left out.
+pub proof fn survey_frees_no_sold_trees(baseline: Baseline, fellings: [Felled]) {
+  require every sale in fellings { sale.cut_at is not none or sale.at < baseline.measured_at }
+
+  spec counted = exact(baseline.stand)
+  spec sold = still_standing(fellings)
+  spec left = baseline.standing(fellings, baseline.measured_at)
+  claim counted.minus(sold).covers(left)
+  claim if every class: SizeClass { counted.at_least(class) >= sold.at_least(class) } {
+    left.total() <= counted.total() - sold.total()
+  }
+
+  years_go_forward(baseline.measured_at, baseline.measured_at, baseline.measured_at)
+  prove baseline.already_sold(fellings).covers(sold)
+}
+
+// Where nothing grows or dies, what stands is the survey's unsold trees less all that were felled
+// or sold since, whatever their dates. So no record is missed, or is subtracted twice.
 pub proof fn every_felling_is_taken_once(baseline: Baseline, fellings: [Felled], now: Moment) {
   require is_still(baseline.growth) and baseline.has_reached(fellings, now)
 
   spec since = trees_in(fellings, felled => felled.at >= baseline.measured_at)
-  claim baseline.standing(fellings, now) == exact(baseline.stand).less_felled(since)
+  claim baseline.standing(fellings, now) == baseline.unsold(fellings).less_felled(since)
+  claim baseline.standing(fellings, now).total()
+    >= exact(baseline.stand).total()
+      - trees_in(fellings, felled => not baseline.was_gone(felled)).total()
 
   taken_so_far(baseline, fellings, anniversaries(baseline.measured_at, now))
   prove baseline.felled_by(fellings, anniversaries(baseline.measured_at, now)) == since
@@ -212,7 +299,7 @@ spec fn Baseline.felled_by(self, fellings: [Felled], year: Int) -> Exact {
 proof fn taken_so_far(baseline: Baseline, fellings: [Felled], year: Int) {
   require is_still(baseline.growth) and year >= 0
 
-  spec start = exact(baseline.stand)
+  spec start = baseline.unsold(fellings)
   claim baseline.left_in(fellings, year) == start.less_felled(baseline.felled_by(fellings, year))
 
   if year == 0 {

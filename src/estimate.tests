@@ -10,7 +10,7 @@ fn surveyed() -> Baseline {
 }
 
 fn poles(count: Int, at: Str) -> Felled {
-  Felled { at: moment(at), trees: trees([0, count, 0, 0, 0]) }
+  Felled { at: moment(at), trees: trees([0, count, 0, 0, 0]), cut_at: moment(at) }
 }
 
 test "only trees felled since the survey are subtracted" {
@@ -38,7 +38,7 @@ test "a year's excess comes off each smaller class in turn, to the fraction of a
   // A year on, there are 7.5 saplings, 7 small poles and 4.5 large ones.
   baseline = Baseline { ..surveyed(), stand: stand_of([10, 9, 0, 0, 0]) }
   now = moment("2026-07-01T09:00:00Z")
-  felled = Felled { at: now, trees: trees([0, 0, 0, 0, 6]) }
+  felled = Felled { at: now, trees: trees([0, 0, 0, 0, 6]), cut_at: now }
   expect baseline.stand_at([felled], now)
     == Stand { ..stand_of([0; 5]), sapling: 7_500_000, small_pole: 5_500_000 }
   expect baseline.stand_at([felled, felled], now) == stand_of([7, 0, 0, 0, 0])
@@ -46,8 +46,38 @@ test "a year's excess comes off each smaller class in turn, to the fraction of a
 
 test "the most that an owner can record leaves nothing of its size or smaller" {
   baseline = Baseline { ..surveyed(), stand: stand_of([100; 5]) }
-  most = Felled { at: baseline.measured_at, trees: trees([0, 0, 0, 10_000_000_000, 0]) }
+  most = Felled {
+    at: baseline.measured_at,
+    trees: trees([0, 0, 0, 10_000_000_000, 0]),
+    cut_at: none,
+  }
+
   expect baseline.stand_at(List.filled(10_000, most), most.at) == stand_of([0, 0, 0, 0, 100])
+}
+
+test "an earlier sale comes off the count before it grows, unless it was cut before the survey" {
+  sale = poles(20, "2023-01-01T09:00:00Z")
+  (measured_at, now) = (surveyed().measured_at, moment("2026-07-01T09:00:00Z"))
+  cut_at = each(none, some(measured_at), some(now))
+  expect surveyed().stand_at([Felled { ..sale, cut_at }], now) == stand_of([0, 40, 40, 0, 0])
+  expect surveyed().stand_at([Felled { ..sale, cut_at: measured_at - 1ms }], now)
+    == stand_of([0, 50, 50, 0, 0])
+}
+
+test "a sale since the survey is subtracted in the year that it was sold, cut or not" {
+  now = moment("2026-07-01T09:00:00Z")
+  sale = Felled { ..poles(20, "2025-06-01T09:00:00Z"), cut_at: each(none, some(now)) }
+  expect surveyed().stand_at([sale], now) == stand_of([0, 40, 40, 0, 0])
+}
+
+test "an earlier sale's excess goes up before a felling's goes down, and what's left is dropped" {
+  baseline = Baseline { ..surveyed(), stand: stand_of([10; 5]) }
+  sale = Felled { at: baseline.measured_at - 1ms, trees: trees([0, 0, 45, 0, 0]), cut_at: none }
+  now = baseline.measured_at
+  expect baseline.stand_at([sale], now) == stand_of([10, 10, 0, 0, 0])
+
+  felled = Felled { at: now, trees: trees([0, 0, 0, 0, 3]), cut_at: now }
+  expect baseline.stand_at([felled, sale], now) == stand_of([10, 7, 0, 0, 0])
 }
 
 test "setting the clock back doesn't bring trees back" {

@@ -34,34 +34,44 @@ data FelledTrees {
 
 data FellingForm is Json { trees: FelledTrees, felled_at: When, note: Note = "" }
 
-pub data FellingReply is Json {
+pub data FellingReply {
   id: Text,
-  felled_at: Moment,
+  sold_at: Moment?,
+  felled_at: Moment?,
   trees: Trees,
   is_sale: Bool,
   note: Text,
 }
 
+pub FellingReply is Json { writes_null = true }
+
 fn reply(key: RecordKey, felling: Felling) -> FellingReply {
-  (_, _, felled_at, id) = key
-  FellingReply { id, felled_at, trees: felling.trees, is_sale: felling.is_sale, note: felling.note }
+  (_, _, dated, id) = key
+  FellingReply {
+    id,
+    sold_at: if felling.is_sale { dated } else { none },
+    felled_at: felling.felled_at(dated),
+    trees: felling.trees,
+    is_sale: felling.is_sale,
+    note: felling.note,
+  }
 }
 
 pub fn save(
   edit state: State,
   edit tx: Tx,
   found: Found,
-  felled_at: Moment,
+  dated: Moment,
   felling: Felling,
 ) -> FellingReply {
   // A felling in this growth year is subtracted from the woodlot once.
   claim if position_of(old state, found.key(), tx.now) is some(position)
-      and felled_at >= position.measured_at
-      and anniversaries(position.measured_at, felled_at) == position.growth_year {
+      and dated >= position.measured_at
+      and anniversaries(position.measured_at, dated) == position.growth_year {
     position_of(state, found.key(), tx.now) == some(position.less_felled(felling.trees))
   }
 
-  key: RecordKey = (found.owner, found.id, felled_at, tx.new_id())
+  key: RecordKey = (found.owner, found.id, dated, tx.new_id())
   state.fellings.insert(key, Private(found.owner, felling))
   proof ledger.felling_this_year_is_counted(old state, state, key, tx.now)
   reply(key, felling)

@@ -12,7 +12,7 @@ test "an owner records fellings, lists them newest first and withdraws one" with
     expect ann.post(path, poles_form(7, "2026-01-01T08:00:00+03:00")).status() == 201
 
     first = juma.get("{path}?limit=1")
-    expect first.text_at("items.0.id") == id
+    expect first.text_at("items.0.id") == id and first.json_at("items.0.sold_at") == "null"
     expect juma.get("{path}?from={first.text_at("next")}").int_at("items.0.trees.small_pole") == 7
 
     expect juma.post(path, poles_form(5, "now")).status() == 403

@@ -206,7 +206,7 @@ fn Scene.sell(edit self, cut: Counts) -> Bool {
   expect tested.json_at("shortfall_without_sale") == reason_json(year.reason_against([0; 5]))
   if reason is none {
     expect sale.status() == 201
-    at = present_time_in(sale, "felled_at")
+    at = present_time_in(sale, "sold_at")
     @lot.plain.fellings.push(plain.Felling {
       id: sale.text_at("id"),
       at,
@@ -278,6 +278,7 @@ fn Scene.compare(self, lot: Woodlot) {
   expect reply.text_at("year_from") == "{year.first_day()}"
   expect reply.text_at("next_year_from") == "{year.next().first_day()}"
   expect reply.json_at("standing") == trees_json(year.standing())
+  expect reply.json_at("sold_standing") == trees_json(lot.plain.sold_standing())
   expect reply.json_at("allowance") == trees_json(allowance)
   expect reply.int_at("poles") == allowance[1] + allowance[2]
   expect reply.int_at("sawlogs") == allowance[3] + allowance[4]

@@ -41,9 +41,13 @@ pub spec fn fellings_of(state: State, lot: WoodlotKey) -> [Felled] {
   felled_in(state.fellings.entries(), lot)
 }
 
+pub spec fn felled_of(key: RecordKey, stored: Private<Felling>) -> Felled {
+  Felled { at: key.2, trees: opened(stored).trees, cut_at: opened(stored).felled_at(key.2) }
+}
+
 spec fn felled_in(rows: [(RecordKey, Private<Felling>)], lot: WoodlotKey) -> [Felled] {
   own = rows.filter(((key, _)) => is_of(key, lot))
-  own.map(((key, stored)) => Felled { at: key.2, trees: opened(stored).trees })
+  own.map(((key, stored)) => felled_of(key, stored))
 }
 
 pub spec fn baseline_of(survey: Survey, measured_at: Moment) -> Baseline {
@@ -113,13 +117,14 @@ pub spec fn is_sound_sale(
     and position_of(after, lot, now) == some(position.less(cut))
 }
 
-// Whether that's so of each sale that a change adds or alters.
+// Whether that's so of each sale that a change adds or alters, and its trees are left standing.
 pub spec fn sales_are_sound(before: State, after: State, now: Moment) -> Bool {
   every key: RecordKey {
     if after.fellings.row(key) is some(stored)
         and not identical(before.fellings.row(key), some(stored))
         and opened(stored).is_sale {
-      is_sound_sale(before, after, (key.0, key.1), now, opened(stored).trees)
+      opened(stored).cut is :not_yet
+        and is_sound_sale(before, after, (key.0, key.1), now, opened(stored).trees)
     }
   }
 }
@@ -152,7 +157,7 @@ pub proof fn felling_this_year_is_counted(
 
   lot = (key.0, key.1)
   stored = after.fellings.row(key) else return
-  felled = Felled { at: key.2, trees: opened(stored).trees }
+  felled = felled_of(key, stored)
   at = after.fellings.entries().find_where(row => row.0 == key) else return
   first = after.fellings.entries()[..at]
   rest = after.fellings.entries()[at + 1..]

@@ -7,7 +7,11 @@
 //   `State.rules` has every route prove that neither happens, against ledger.stet.
 // - The day given for a refused sale is wrong. `sales.promise_is_kept` rules that out.
 // - A survey's trees aren't what its plots give. `State.rules` has every route prove that they are.
-// - A felling is subtracted twice. The estimate is never stored, and estimate.stet has the claims.
+// - A felling or a sale is subtracted twice. The estimate is never stored, and estimate.stet has
+//   the claims.
+// - Felled trees can still be sold. `estimate.felling_takes_its_full_number` rules that out.
+// - A new survey frees sold trees. `State.rules` has every route prove that a new sale stands, and
+//   `estimate.survey_frees_no_sold_trees` covers the estimate.
 // - A clock that was set back brings trees back. `Current.load` and `records.survey_time` refuse
 //   what's out of order, and `ledger.sale_keeps_the_reserve` holds whatever the records' dates are.
 // - The projection invents trees. `Growth.next_year` claims that it doesn't.

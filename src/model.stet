@@ -47,6 +47,9 @@ pub spec fn Exact.up_to(self, class: SizeClass) -> Int {
   }
 }
 
+// The trees in this class and all larger ones.
+pub spec fn Exact.at_least(self, class: SizeClass) -> Int { @total() - @up_to(class) + @at(class) }
+
 spec fn alive(trees: Int, rate: Rate) -> Int { trees * rate.survival.units / 1000 }
 
 // A class's width is in hundredths of a centimetre.
@@ -126,6 +129,16 @@ pub spec fn Exact.less_felled(self, felled: Exact) -> Exact {
   large_pole = felled.large_pole + max(small_sawlog - @small_sawlog, 0)
   small_pole = felled.small_pole + max(large_pole - @large_pole, 0)
   sapling = felled.sapling + max(small_pole - @small_pole, 0)
+  @minus(Exact { sapling, small_pole, large_pole, small_sawlog, large_sawlog })
+}
+
+// Where a class has too few, the excess comes off the next larger one.
+pub spec fn Exact.less_sold(self, sold: Exact) -> Exact {
+  sapling = sold.sapling
+  small_pole = sold.small_pole + max(sapling - @sapling, 0)
+  large_pole = sold.large_pole + max(small_pole - @small_pole, 0)
+  small_sawlog = sold.small_sawlog + max(large_pole - @large_pole, 0)
+  large_sawlog = sold.large_sawlog + max(small_sawlog - @small_sawlog, 0)
   @minus(Exact { sapling, small_pole, large_pole, small_sawlog, large_sawlog })
 }
 

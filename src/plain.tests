@@ -45,6 +45,10 @@ pub fn midnight(day: Date) -> Moment { day.start_of_day() - 3h }
 
 pub fn Woodlot.newest_survey(self) -> Survey? { @surveys.sorted_by(survey => survey.at).pop() }
 
+pub fn Woodlot.sold_standing(self) -> Counts {
+  counts(i => @fellings.filter(sale => sale.felled_at is none).sum(sale => sale.trees[i]))
+}
+
 // Lives through all that has happened since the newest survey, in order.
 pub fn Woodlot.year_at(self, now: Moment) -> Year? {
   survey = try @newest_survey()

@@ -95,7 +95,7 @@ fn test_offer(caller: SignedIn<Text>, request: Request, id: Str, offer: Offer) -
 }
 
 fn create(caller: SignedIn<Text>, request: Request, id: Str, offer: Offer) -> Response {
-  sale = Felling { trees: offer.cut(), is_sale: true, note: offer.note }
+  sale = Felling { trees: offer.cut(), is_sale: true, note: offer.note, cut: :not_yet }
   database.write(request, caller, (state, tx) => sell(edit state, edit tx, id, sale))
 }
 
@@ -103,6 +103,8 @@ data Refused is Json { error: Text, message: Text, verdict: Verdict }
 
 // The check and the record are in one change, so two sales can't both take the same spare trees.
 fn sell(edit state: State, edit tx: Tx, id: Str, sale: Felling) -> Response {
+  proved require sale.cut is :not_yet
+
   // An owner's sale is accepted exactly when this woodlot's stored rows allow it. It then has just
   // those trees fewer, so the next buyer can't be sold them.
   claim if succeeds {
@@ -134,7 +136,7 @@ fn sell(edit state: State, edit tx: Tx, id: Str, sale: Felling) -> Response {
   }
 
   // Even if the clock has been set back, the sale has to count against the survey that allowed it.
-  felled_at = max(tx.now, current.measured_at)
-  proof calendar.years_go_forward(current.measured_at, tx.now, felled_at)
-  Created(fellings.save(edit state, edit tx, found, felled_at, sale)).respond()
+  sold_at = max(tx.now, current.measured_at)
+  proof calendar.years_go_forward(current.measured_at, tx.now, sold_at)
+  Created(fellings.save(edit state, edit tx, found, sold_at, sale)).respond()
 }

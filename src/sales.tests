@@ -1,8 +1,8 @@
 import tasks
-import server/scenarios { TestClient, day, move_clock }
+import server/scenarios { TestClient, day, kill, move_clock, start }
 import ./scenes {
-  log_in, new_officer, new_woodlot, poles_form, sign_up, survey_form, trunks_form, with_server,
-  woodlot_form, woodlot_keeping,
+  counted, log_in, new_officer, new_woodlot, poles_form, sign_up, survey_form, trees_form,
+  trunks_form, with_server, woodlot_form, woodlot_keeping,
 }
 
 // Ann's woodlot has 100 small poles, and she keeps 60.
@@ -126,14 +126,72 @@ test "an allowance can be offered and sold just as it was sent" with scenarios {
 
 const sixty_sawlogs = `{"trees":{"large_sawlog":60}}`
 
+// Ann keeps 40 of her 100 large sawlogs, and sells the rest. Returns the woodlot and the sale.
+fn sell_sixty(ann: TestClient, juma: TestClient) -> (Text, scenarios.Reply) {
+  lot = woodlot_keeping(ann, [0, 0, 0, 0, 40])
+  expect juma.post("{lot}/surveys", trunks_form([(10, "35")])).status() == 201
+  sale = ann.post("{lot}/sales", sixty_sawlogs)
+  expect sale.status() == 201 and sale.json_at("felled_at") == "null"
+  (lot, sale)
+}
+
 test "sold trees aren't sold again because a survey found them standing" with scenarios {
   with_server(() => {
     (ann, juma) = (sign_up("ann"), new_officer("juma"))
-    lot = woodlot_keeping(ann, [0, 0, 0, 0, 40])
-    survey = trunks_form([(10, "35")])
+    (lot, _) = sell_sixty(ann, juma)
+    survey = juma.post("{lot}/surveys", trunks_form([(10, "35")]))
+    expect survey.int_at("estimated.large_sawlog") == 100
+    for _ in 0..2 {
+      expect ann.post("{lot}/sales", sixty_sawlogs).status() == 409
+      expect counted(ann, lot, "standing") == [0, 0, 0, 0, 40]
+      expect counted(ann, lot, "sold_standing") == [0, 0, 0, 0, 60]
+      expect counted(ann, lot, "allowance") == [0; 5]
+      one_more = ann.post("{lot}/sales", trees_form([0, 0, 0, 0, 1]))
+      expect one_more.status() == 409 and one_more.text_at("verdict.reason.code") == "below_reserve"
+      kill()
+      start([])
+    }
+  })
+}
+
+test "sold trees that have grown come off a larger class, until the sale is deleted"
+    with scenarios {
+  with_server(() => {
+    (ann, juma) = (sign_up("ann"), new_officer("juma"))
+    lot = woodlot_keeping(ann, [0; 5])
+    _ = juma.post("{lot}/surveys", trunks_form([(5, "16"), (10, "29.5")]))
+    id = ann.post("{lot}/sales", trees_form([0, 0, 0, 60, 0])).text_at("id")
+    _ = juma.post("{lot}/surveys", trunks_form([(5, "16"), (2, "29.9"), (8, "30")]))
+    expect counted(ann, lot, "standing") == [0, 0, 50, 0, 40]
+
+    expect ann.delete("{lot}/fellings/{id}").status() == 204
+    expect counted(ann, lot, "standing") == [0, 0, 50, 20, 80]
+    expect counted(ann, lot, "sold_standing") == [0; 5]
+  })
+}
+
+test "on README.md's woodlot, the same survey again changes nothing after a sale" with scenarios {
+  with_server(() => {
+    (asha, juma) = (sign_up("asha"), new_officer("juma"))
+    lot = woodlot_keeping(asha, [200, 100, 80, 60, 10])
+    survey = """
+      \{"measured_at": "now", "area_ha": 2, "new_saplings_per_ha": 60, "plots": [
+        \{"area_m2": 200, "diameters_cm": [3, 4.5, 6, 7, 8, 9, 11, 12.5, 14, 16, 18, 22, 31]},
+        \{"area_m2": 200, "diameters_cm": [2, 5, 5.5, 7, 8, 9.5, 10, 12, 13, 17, 19, 24, 27]}],
+      "rates": \{
+        "sapling": \{"growth_cm": 2, "survival": 0.9},
+        "small_pole": \{"growth_cm": 1.8, "survival": 0.95},
+        "large_pole": \{"growth_cm": 1.5, "survival": 0.97},
+        "small_sawlog": \{"growth_cm": 1.2, "survival": 0.98},
+        "large_sawlog": \{"growth_cm": 0.8, "survival": 0.98}}}
+      """
+
     _ = juma.post("{lot}/surveys", survey)
-    expect ann.post("{lot}/sales", sixty_sawlogs).status() == 201
-    expect juma.post("{lot}/surveys", survey).int_at("estimated.large_sawlog") == 100
-    expect ann.post("{lot}/sales", sixty_sawlogs).status() == 409
+    expect asha.post("{lot}/sales", trees_form([0, 0, 0, 0, 30])).status() == 201
+    for _ in 0..2 {
+      expect counted(asha, lot, "standing") == [600, 300, 200, 150, 20]
+      expect counted(asha, lot, "allowance") == [0, 200, 120, 90, 10]
+      expect juma.post("{lot}/surveys", survey).status() == 201
+    }
   })
 }

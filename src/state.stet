@@ -29,13 +29,27 @@ pub data Survey {
 
 pub type Note = Text where it.size <= 500
 
-// A sale is a felling that was checked against the reserve.
-pub data Felling { trees: Trees, is_sale: Bool, note: Note }
+// When a record's trees came down. `as_dated` is the time in its key.
+pub type CutTime = as_dated | not_yet | at(Moment)
+
+// A sale is a felling that was checked against the reserve, and is dated when it was sold. Sales
+// that were stored without a `cut` count as cut at that time.
+pub data Felling { trees: Trees, is_sale: Bool, note: Note, cut: CutTime = :as_dated }
+  where is_sale or cut is :as_dated
+
+// Returns none while the trees are still standing.
+pub fn Felling.felled_at(self, dated: Moment) -> Moment? {
+  match @cut {
+    :as_dated => dated
+    :not_yet => none
+    :at(moment) => moment
+  }
+}
 
 // The owner's id, and the woodlot's.
 pub type WoodlotKey = (Text, Text)
 
-// The woodlot's key, when the survey or felling took place, and its id.
+// The woodlot's key, when the survey, felling or sale took place, and its id.
 pub type RecordKey = (Text, Text, Moment, Text)
 pub type Records<T: Copy + Owned> = store.Table<RecordKey, Private<T>>
 
@@ -120,7 +134,7 @@ pub State is saved_state.Stored {
     tx.guard_rule(
       "an owner has at most 10,000 fellings",
       fellings.count_under(tx.user_id) <= 10_000,
-      message: "You have too many fellings. Delete some from before your newest survey.",
+      message: "You have too many fellings. Delete some that were cut before your newest survey.",
     )
 
     // These never run, and are proved of every route. Only tests skip proofs.

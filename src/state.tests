@@ -102,6 +102,11 @@ test "only its owner changes a woodlot's fellings" {
   expect not is_allowed("bo", state => add_felling(edit state, "bo", 0))  // Bo has no woodlot.
 }
 
+test "a sale that was stored without a cut counts as cut when it was sold" {
+  sale = Felling { trees: no_trees, is_sale: true, note: "" }
+  expect sale.felled_at(Moment.epoch()) == Moment.epoch()
+}
+
 test "an owner has at most 10,000 fellings" {
   expect is_allowed("ann", state => for i in 1..10_000 { add_felling(edit state, "ann", i) })
   expect not is_allowed("ann", state => for i in 1..10_001 { add_felling(edit state, "ann", i) })
