@@ -34,18 +34,19 @@
 - Saplings can't be sold, so an offer may only list 0 of them. Their loss can be recorded as a felling.
 - The projection decides a sale, and not the allowance, so a different mix of sizes may also pass.
 - The newest survey is the last measured, or on a tie the last entered. Withdrawing it restores the one before.
-- A felling or a sale at the very instant of a survey is subtracted from it.
-- Sales that were stored before sales could stand count as cut when they were sold.
+- A felling, a sale or a cut at the very instant of a survey is subtracted from it.
+- Sales that were stored before sales could stand count as cut when they were sold. That time can be
+  corrected like any other cut's. No cut can be undone.
 - Deleting a felling or a sale puts its trees back.
 - Dates are in East Africa Time. A survey on 29 February has its anniversary on the 28th in common years.
-- A time that's given for a survey or a felling must be between the year 2000 and now.
-- Even if the server's clock is set back, a felling dated `"now"` is no earlier than the woodlot's
+- A time that's given for a survey, a felling or a cut must be between the year 2000 and now.
+- Even if the server's clock is set back, a felling or a cut dated `"now"` is no earlier than the woodlot's
   other records, and a sale no earlier than its newest survey.
 - A survey dated `"now"` comes after the woodlot's other records. It's refused (409 `clock_behind`) if a
-  felling is dated after both the clock and the newest survey, or the clock is over a day behind that
+  felling, a sale or a cut is dated after both the clock and the newest survey, or the clock is over a day behind that
   survey, or before the year 2000.
 - A woodlot has no allowance, offers or sales (409 `clock_behind`) while the server's clock is over a day
-  behind its newest survey, or in an earlier growth year than one of its fellings. That ends when the
+  behind its newest survey, or in an earlier growth year than one of its fellings or sales. That ends when the
   clock catches up or is put right, or the record is withdrawn.
 - A woodlot with no survey takes fellings, but has no allowance, offers or sales (409 `no_survey`).
 - A survey has at most 1,000 ha, 1 MiB of JSON, 10 trunks to a square metre, diameters of 500 cm to

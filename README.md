@@ -41,7 +41,8 @@ call $juma POST $lot/surveys '{"measured_at": "now", "area_ha": 2, "new_saplings
 
 call $asha GET $lot/allowance
 call $asha POST $lot/test-offer '{"trees": {"large_sawlog": 100}}'  # Refused for three more years.
-call $asha POST $lot/sales '{"trees": {"large_sawlog": 30}, "note": "Sawmill"}'
+sale=$(call $asha POST $lot/sales '{"trees": {"large_sawlog": 30}, "note": "Sawmill"}' | field id)
+call $asha POST $lot/sales/$sale/cut '{"felled_at": "now"}'  # Once the buyer has come.
 call $asha POST $lot/fellings '{"trees": {"small_pole": 12}, "felled_at": "now", "note": "Our own roof"}'
 ```
 
@@ -68,17 +69,20 @@ These are under `/woodlots/:id`. The owner and all officers may use each `GET`.
 | `GET /projection?years=N` | | Each year's trees and allowance, if nothing is cut before it |
 | `POST /test-offer` | owner, officer | Returns a verdict, and saves nothing |
 | `POST /sales` | owner | Records the trees as sold now and still standing, or returns 409 with a `verdict` |
+| `POST /sales/:id/cut` | owner | Takes `felled_at`, which can't be before `sold_at`, and returns the sale. Send it again to correct the time |
 | `GET`, `POST /fellings`; `DELETE /fellings/:id` | owner | Trees that are down, whatever the reserve says. Sales are listed here too, by `sold_at`, so don't enter them again. Deleting one cancels it |
 
-**A survey or a felling must say when it happened,** in `measured_at` or `felled_at`, as in
+**A survey, a felling or a cut must say when it happened,** in `measured_at` or `felled_at`, as in
 `"2026-11-20T10:00:00+03:00"`. Those times decide which trees are subtracted, so send `"now"` only for
 what has just happened, and never for a record that's copied from paper. With no time, it gets 400.
 
 **Officers: count every standing tree, sold or not.** A survey's `estimated` includes the sold trees,
-and the service takes them off.
+and the service takes them off. **Owners: mark a sale cut when the buyer has come,** or it comes off
+every later survey too.
 
 A 409 `clock_behind` means that the server's clock is wrong, or was wrong when one of the woodlot's
-records was entered. Put the clock right, or withdraw the record that's dated in the future.
+records was entered. Put the clock right, or withdraw the record that's dated in the future. If that's
+a cut, send it again instead.
 
 All of an `allowance` can be cut together, and `poles` and `sawlogs` are its totals. It takes the
 largest trees first, so `if_cut_alone` gives the most of each class if no other is cut. `shortfall`

@@ -1,7 +1,8 @@
 // What happens when the server's clock has been wrong. A scene begins at noon in Tanzania.
 import server/scenarios { Reply, TestClient, day, move_clock, power_loss, start }
 import ./scenes {
-  log_in, new_officer, new_woodlot, poles_form, sign_up, survey_form, with_server, woodlot_form,
+  log_in, new_officer, new_woodlot, poles_form, send_cut, sign_up, survey_form, with_server,
+  woodlot_form,
 }
 
 // Ann keeps no reserve, and all of her 100 small poles become large ones tonight.
@@ -92,6 +93,23 @@ test "a felling isn't dated in the growth year before the last one entered" with
     _ = ann.post("{lot}/fellings", `{"trees":{"large_pole":30},"felled_at":"now"}`)
     move_clock(1h)
     expect ann.get("{lot}/allowance").int_at("standing.large_pole") == 60
+  })
+}
+
+test "a cut that a fast clock dated ahead stops new surveys, until it's corrected" with scenarios {
+  with_server(() => {
+    (ann, juma) = (sign_up("ann"), new_officer("juma"))
+    lot = new_woodlot(ann)
+    _ = juma.post("{lot}/surveys", survey_form(10))
+    id = ann.post("{lot}/sales", poles_form(20)).text_at("id")
+    move_clock(day * 20)
+    expect send_cut(ann, lot, id).status() == 200
+    move_clock(day * -19)
+    expect juma.post("{lot}/surveys", survey_form(8)).text_at("error") == "clock_behind"
+
+    expect send_cut(ann, lot, id).text_at("felled_at").starts_with("2027-03-02")
+    expect juma.post("{lot}/surveys", survey_form(8)).status() == 201
+    expect ann.get("{lot}/allowance").int_at("standing.small_pole") == 80
   })
 }
 

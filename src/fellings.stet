@@ -45,7 +45,7 @@ pub data FellingReply {
 
 pub FellingReply is Json { writes_null = true }
 
-fn reply(key: RecordKey, felling: Felling) -> FellingReply {
+pub fn reply(key: RecordKey, felling: Felling) -> FellingReply {
   (_, _, dated, id) = key
   FellingReply {
     id,
@@ -82,8 +82,9 @@ fn create(caller: SignedIn<Text>, request: Request, id: Str, form: FellingForm) 
   FelledTrees { sapling, small_pole, large_pole, small_sawlog, large_sawlog } = form.trees
   trees = Trees { sapling, small_pole, large_pole, small_sawlog, large_sawlog }
   database.write(request, caller, (state, tx) => {
-    found = access.writer_for(tx).find_own(state, id)
-    felled_at = records.felling_time(state, found.key(), form.felled_at, tx.now)
+    viewer = access.writer_for(tx)
+    found = viewer.find_own(state, id)
+    felled_at = records.felling_time(state, viewer, found.key(), form.felled_at, tx.now)
     felling = Felling { trees, is_sale: false, note: form.note }
     Created(save(edit state, edit tx, found, felled_at, felling)).respond()
   })

@@ -1,7 +1,7 @@
 import server/scenarios { move_clock }
 import ./scenes {
-  counted, new_officer, new_woodlot, poles_form, sign_up, survey_form, trees_form, trunks_form,
-  with_server, woodlot_keeping,
+  counted, new_officer, new_woodlot, poles_form, send_cut, sign_up, survey_form, trees_form,
+  trunks_form, with_server, woodlot_keeping,
 }
 
 test "an owner records fellings, lists them newest first and withdraws one" with scenarios {
@@ -72,7 +72,8 @@ test "trees that had outgrown their class when they were felled can't be sold" w
     expect ann.post("{lot}/test-offer", offer).text_at("reason.code") == "too_few_trees"
     expect ann.post("{lot}/sales", offer).text_at("verdict.reason.code") == "too_few_trees"
 
-    expect ann.post("{lot}/fellings", trees_form([0, 0, 0, 0, 80], "now")).status() == 201
-    expect counted(ann, lot, "standing") == [0, 0, 40, 0, 0]
+    felling = ann.post("{lot}/fellings", trees_form([0, 0, 0, 0, 80], "now"))
+    expect felling.status() == 201 and counted(ann, lot, "standing") == [0, 0, 40, 0, 0]
+    expect send_cut(ann, lot, felling.text_at("id")).status() == 404
   })
 }

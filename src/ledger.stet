@@ -117,16 +117,31 @@ pub spec fn is_sound_sale(
     and position_of(after, lot, now) == some(position.less(cut))
 }
 
-// Whether that's so of each sale that a change adds or alters, and its trees are left standing.
+// Whether that's so of each sale that a change adds, and its trees are left standing. A record
+// that's already stored may only be marked cut.
 pub spec fn sales_are_sound(before: State, after: State, now: Moment) -> Bool {
   every key: RecordKey {
     if after.fellings.row(key) is some(stored)
-        and not identical(before.fellings.row(key), some(stored))
-        and opened(stored).is_sale {
-      opened(stored).cut is :not_yet
-        and is_sound_sale(before, after, (key.0, key.1), now, opened(stored).trees)
+        and not identical(before.fellings.row(key), some(stored)) {
+      record = opened(stored)
+      if before.fellings.row(key) is some(was) {
+        is_marked_cut(opened(was), record, key.2)
+      } else if record.is_sale {
+        record.cut is :not_yet and is_sound_sale(before, after, (key.0, key.1), now, record.trees)
+      } else {
+        true
+      }
     }
   }
+}
+
+spec fn is_marked_cut(was: Felling, sale: Felling, sold_at: Moment) -> Bool {
+  was.is_sale
+    and sale.is_sale
+    and sale.trees == was.trees
+    and sale.note == was.note
+    and sale.cut is :at(felled_at)
+    and felled_at >= sold_at
 }
 
 // Whether each survey that a change adds or alters is stored with the stand that its plots give.

@@ -1,10 +1,11 @@
-// A woodlot's dated records, which are its surveys and fellings.
+// A woodlot's dated records, which are its surveys, fellings and sales.
 import error
 import time
-import ./access { Found }
+import server/store
+import ./access { Found, Viewer }
 import ./calendar { date_in_tanzania, local_date }
-import ./ledger { is_of }
-import ./state { RecordKey, Records, State, WoodlotKey }
+import ./ledger { is_of, opened }
+import ./state { RecordKey, State, WoodlotKey }
 
 // When a record's sender says that it happened. There's no default, since most are entered late.
 pub type When = now | at(Moment)
@@ -45,70 +46,100 @@ fn past_time(given: Moment, now: Moment) -> Moment {
   given
 }
 
-// When the last of a woodlot's surveys, or of its fellings, took place.
-fn latest<T: Copy + Owned>(records: Records<T>, lot: WoodlotKey) -> Moment? {
-  claim every key: RecordKey {
-    if is_of(key, lot) and records.row(key) is not none { result is some(last) and key.2 <= last }
+spec fn is_survey_time(state: State, lot: WoodlotKey, moment: Moment) -> Bool {
+  any key: RecordKey {
+    is_of(key, lot) and state.surveys.row(key) is not none and key.2 == moment
+  }
+}
+
+// Whether any of the woodlot's trees were sold or felled at this moment.
+spec fn is_felling_time(state: State, lot: WoodlotKey, moment: Moment) -> Bool {
+  any key: RecordKey {
+    is_of(key, lot)
+      and state.fellings.row(key) is some(stored)
+      and (key.2 == moment or opened(stored).cut == :at(moment))
+  }
+}
+
+spec fn is_record_time(state: State, lot: WoodlotKey, moment: Moment) -> Bool {
+  is_survey_time(state, lot, moment) or is_felling_time(state, lot, moment)
+}
+
+fn latest_survey(state: State, lot: WoodlotKey) -> Moment? {
+  claim if result is some(last) { is_survey_time(state, lot, last) }
+  claim every moment: Moment {
+    if is_survey_time(state, lot, moment) { result is some(last) and moment <= last }
   }
 
-  claim if result is some(last) {
-    any key: RecordKey {
-      is_of(key, lot) and records.row(key) is not none and key.2 == last
-    }
-  }
-
-  [key] = records.all().under(lot).reversed().limit(1).keys() else return none
+  [key] = state.surveys.all().under(lot).reversed().limit(1).keys() else return none
   key.2
 }
 
-spec fn has_record(state: State, lot: WoodlotKey, key: RecordKey) -> Bool {
-  is_of(key, lot) and (state.surveys.row(key) is not none or state.fellings.row(key) is not none)
+fn latest_felling(state: State, viewer: Viewer, lot: WoodlotKey) -> Moment? {
+  claim if result is some(last) { is_felling_time(state, lot, last) }
+  claim every moment: Moment {
+    if is_felling_time(state, lot, moment) { result is some(last) and moment <= last }
+  }
+
+  (key, stored) =
+    try state.fellings.all_by(it => it.last_time).under(lot).reversed().limit(1).to_list().pop()
+  felling = viewer.read(stored) else panic("whoever sees a woodlot sees its fellings")
+  felling.last_time(key.2)
 }
 
-// The time to save for a felling.
-pub fn felling_time(state: State, lot: WoodlotKey, given: When, now: Moment) -> Moment {
+// The time to save for a felling, or for the cutting of a sale.
+pub fn felling_time(
+  state: State,
+  viewer: Viewer,
+  lot: WoodlotKey,
+  given: When,
+  now: Moment,
+) -> Moment {
   claim if given is :at(moment) and succeeds { result == moment and moment <= now }
 
   // Even if the clock has been set back, it comes no earlier than the records already entered.
   // Otherwise it wouldn't be subtracted, or would be in a year when its trees were smaller.
   claim if given is :now {
-    succeeds and result >= now and every key: RecordKey {
-      if has_record(state, lot, key) { key.2 <= result }
+    succeeds and result >= now and every moment: Moment {
+      if is_record_time(state, lot, moment) { moment <= result }
     }
   }
 
-  claim if succeeds and result > now {
-    any key: RecordKey { has_record(state, lot, key) and key.2 == result }
-  }
+  claim if succeeds and result > now { is_record_time(state, lot, result) }
 
   if given is :at(moment) { return past_time(moment, now) }
-  max(now, max(latest(state.surveys, lot) else now, latest(state.fellings, lot) else now))
+  max(now, max(latest_survey(state, lot) else now, latest_felling(state, viewer, lot) else now))
 }
 
 // The time to save for a survey.
-pub fn survey_time(state: State, lot: WoodlotKey, given: When, now: Moment) -> Moment {
+pub fn survey_time(
+  state: State,
+  viewer: Viewer,
+  lot: WoodlotKey,
+  given: When,
+  now: Moment,
+) -> Moment {
   claim if given is :at(moment) and succeeds { result == moment and moment <= now }
 
-  // Whatever the clock says, it replaces the surveys already entered, and none of the fellings
-  // already entered is subtracted from it.
+  // Whatever the clock says, it replaces the surveys already entered, and none of the trees that
+  // are already recorded as down is subtracted from it.
   claim if given is :now and succeeds {
-    now <= result <= now + 24h and every key: RecordKey {
-      not is_of(key, lot)
-        or ((state.surveys.row(key) is none or key.2 <= result)
-          and (state.fellings.row(key) is none or key.2 < result))
+    now <= result <= now + 24h and every moment: Moment {
+      (not is_survey_time(state, lot, moment) or moment <= result)
+        and (not is_felling_time(state, lot, moment) or moment < result)
     }
   }
 
   // With a sound clock, it's never refused.
-  claim if given is :now and date_in_tanzania(now).year >= 2000 and every key: RecordKey {
-    if has_record(state, lot, key) { key.2 < now }
+  claim if given is :now and date_in_tanzania(now).year >= 2000 and every moment: Moment {
+    if is_record_time(state, lot, moment) { moment < now }
   } {
     succeeds and result == now
   }
 
   if given is :at(moment) { return past_time(moment, now) }
-  var moment = max(now, latest(state.surveys, lot) else now)
-  if latest(state.fellings, lot) is some(felled_at) {
+  var moment = max(now, latest_survey(state, lot) else now)
+  if latest_felling(state, viewer, lot) is some(felled_at) {
     if felled_at == moment { moment += 1ms }  // A tie would be subtracted.
 
     // To follow a felling that's dated ahead would hide the trees that are felled until then.
@@ -120,7 +151,11 @@ pub fn survey_time(state: State, lot: WoodlotKey, given: When, now: Moment) -> M
 }
 
 // Fails with 404 if the woodlot has no record with this id.
-pub fn key_of<T: Copy + Owned>(records: Records<T>, found: Found, id: Str) -> RecordKey {
+pub fn key_of<T: Copy + Owned, By: store.Indexes<RecordKey, T>>(
+  records: store.Table<RecordKey, T, store.InMemory, By>,
+  found: Found,
+  id: Str,
+) -> RecordKey {
   keys = records.all().under(found.key()).keys()
   keys.first_where(key => key.3 == id) else fail error.not_found()
 }

@@ -1,7 +1,9 @@
-// The routes for testing a buyer's offer, and for selling.
+// The routes for testing a buyer's offer, for selling, and for marking a sale cut.
+import error
 import json { Json }
 import time { Date }
 import server/http { Created, Reply, Request, Response, SignedIn }
+import server/private_rows { Private }
 import server/saved_state { Tx }
 import server/verbs { Verbs }
 import ./access
@@ -10,12 +12,14 @@ import ./current { Current, Reason }
 import ./fellings { Tally }
 import ./ledger { is_sound_sale, position_of, sales_are_sound }
 import ./model { exact, part_may_be_sold }
+import ./records { When }
 import ./sizes { Trees, no_trees }
 import ./state { database, Felling, Note, State, WoodlotKey }
 
 pub fn add_routes(edit router: http.Router<Text>) {
   router.read("POST /woodlots/:id/test-offer", test_offer)
   router.write("POST /woodlots/:id/sales", create)
+  router.write("POST /woodlots/:id/sales/:sale_id/cut", mark_cut)
 }
 
 // An allowance lists its saplings as 0, and may be sent back as an offer.
@@ -139,4 +143,36 @@ fn sell(edit state: State, edit tx: Tx, id: Str, sale: Felling) -> Response {
   sold_at = max(tx.now, current.measured_at)
   proof calendar.years_go_forward(current.measured_at, tx.now, sold_at)
   Created(fellings.save(edit state, edit tx, found, sold_at, sale)).respond()
+}
+
+data CutForm is Json { felled_at: When }
+
+// Sending it again corrects the time.
+fn mark_cut(
+  caller: SignedIn<Text>,
+  request: Request,
+  id: Str,
+  sale_id: Str,
+  form: CutForm,
+) -> Response {
+  database.write(request, caller, (state, tx) => {
+    viewer = access.writer_for(tx)
+    found = viewer.find_own(state, id)
+    key = records.key_of(state.fellings, found, sale_id)
+    stored = error.found(state.fellings.get(key))
+    var sale = copy viewer.read(stored) else fail error.not_found()
+    if not sale.is_sale { fail error.not_found() }
+
+    // "now" follows the woodlot's records, so the time that's being corrected has to go first.
+    sale.cut = :not_yet
+    state.fellings.put(key, Private(found.owner, sale))
+    felled_at = records.felling_time(state, viewer, found.key(), form.felled_at, tx.now)
+    if felled_at < key.2 {
+      fail error.bad_request("the time can't be before the sale", code: "bad_time")
+    }
+
+    sale.cut = :at(felled_at)
+    state.fellings.put(key, Private(found.owner, sale))
+    http.json_of(200, fellings.reply(key, sale))
+  })
 }

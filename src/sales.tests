@@ -1,7 +1,8 @@
 import tasks
+import time
 import server/scenarios { TestClient, day, kill, move_clock, start }
 import ./scenes {
-  counted, log_in, new_officer, new_woodlot, poles_form, sign_up, survey_form, trees_form,
+  counted, log_in, new_officer, new_woodlot, poles_form, send_cut, sign_up, survey_form, trees_form,
   trunks_form, with_server, woodlot_form, woodlot_keeping,
 }
 
@@ -151,6 +152,74 @@ test "sold trees aren't sold again because a survey found them standing" with sc
       kill()
       start([])
     }
+  })
+}
+
+test "a sale that's cut stays subtracted until a survey has missed its trees" with scenarios {
+  with_server(() => {
+    (ann, juma) = (sign_up("ann"), new_officer("juma"))
+    (lot, sale) = sell_sixty(ann, juma)
+    _ = juma.post("{lot}/surveys", trunks_form([(10, "35")]))
+    cut = send_cut(ann, lot, sale.text_at("id"))
+    expect cut.status() == 200 and cut.text_at("sold_at") == sale.text_at("sold_at")
+    expect ann.get("{lot}/fellings").json_at("items") == "[{cut.body}]"
+    expect counted(ann, lot, "standing") == [0, 0, 0, 0, 40]
+    expect counted(ann, lot, "sold_standing") == [0; 5]
+
+    _ = juma.post("{lot}/surveys", trunks_form([(4, "35")]))
+    expect counted(ann, lot, "standing") == [0, 0, 0, 0, 40]
+  })
+}
+
+test "an owner who forgot to mark a sale cut can date it before the survey" with scenarios {
+  with_server(() => {
+    (ann, juma) = (sign_up("ann"), new_officer("juma"))
+    (lot, sale) = sell_sixty(ann, juma)
+    (id, sold_at) = (sale.text_at("id"), sale.text_at("sold_at"))
+    _ = juma.post("{lot}/surveys", trunks_form([(4, "35")]))
+
+    too_early = (time.parse(sold_at) else panic("that isn't a time")) - 1s
+    for wrong in [too_early, Clock.now() + 1m] {
+      refused = send_cut(ann, lot, id, "{wrong}")
+      expect refused.status() == 400 and refused.text_at("error") == "bad_time"
+    }
+
+    for undated in ["\{}", `{"felled_at":null}`] {
+      refused = ann.post("{lot}/sales/{id}/cut", undated)
+      expect refused.status() == 400 and refused.text_at("message").contains("felled_at")
+    }
+
+    by_officer = send_cut(juma, lot, id)
+    expect by_officer.status() == 403 and by_officer.text_at("error") == "not_owner"
+    expect send_cut(sign_up("bo"), lot, id).status() == 404
+    expect send_cut(ann, new_woodlot(ann), id).status() == 404
+    expect counted(ann, lot, "standing") == [0; 5]
+    expect counted(ann, lot, "sold_standing") == [0, 0, 0, 0, 60]
+
+    expect send_cut(ann, lot, id, sold_at).status() == 200
+    expect counted(ann, lot, "standing") == [0, 0, 0, 0, 40]
+
+    // A correction that's refused leaves the time as it was.
+    expect send_cut(ann, lot, id, "{too_early}").status() == 400
+    expect ann.get("{lot}/fellings").text_at("items.0.felled_at") == sold_at
+  })
+}
+
+test "a cut, a survey and a second buyer at once don't free the sold trees" with scenarios {
+  with_server(() => {
+    (ann, juma) = (sign_up("ann"), new_officer("juma"))
+    (lot, sale) = sell_sixty(ann, juma)
+    move_clock(1m)
+    survey = trunks_form([(10, "35")], "{Clock.now()}")
+    move_clock(1m)
+    statuses = simulate(only: [], () => tasks.map_index(3, i => match i {
+      0 => send_cut(ann, lot, sale.text_at("id")).status()
+      1 => juma.post("{lot}/surveys", survey).status()
+      else => ann.post("{lot}/sales", sixty_sawlogs).status()
+    }))
+
+    expect statuses == [200, 201, 409]
+    expect counted(ann, lot, "standing") == [0, 0, 0, 0, 40]
   })
 }
 

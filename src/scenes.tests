@@ -68,6 +68,10 @@ pub fn trees_form(counts: [Int; 5], felled_at: Str? = none) -> Text {
   if felled_at is some(text) { form.put("felled_at", text).finish() } else { form.finish() }
 }
 
+pub fn send_cut(client: TestClient, lot: Str, sale_id: Str, felled_at: Str = "now") -> Reply {
+  client.post("{lot}/sales/{sale_id}/cut", json.object().put("felled_at", felled_at).finish())
+}
+
 // One of the allowance reply's counts, such as "standing".
 pub fn counted(client: TestClient, lot: Str, field: Str) -> [Int; 5] {
   reply = client.get("{lot}/allowance")

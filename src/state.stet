@@ -46,12 +46,14 @@ pub fn Felling.felled_at(self, dated: Moment) -> Moment? {
   }
 }
 
+// The later of its two times, if it's a sale that has been cut.
+pub fn Felling.last_time(self, dated: Moment) -> Moment { max(dated, @felled_at(dated) else dated) }
+
 // The owner's id, and the woodlot's.
 pub type WoodlotKey = (Text, Text)
 
 // The woodlot's key, when the survey, felling or sale took place, and its id.
 pub type RecordKey = (Text, Text, Moment, Text)
-pub type Records<T: Copy + Owned> = store.Table<RecordKey, Private<T>>
 
 pub data WoodlotIndexes { id: store.Index<Text> }
 
@@ -59,11 +61,21 @@ pub WoodlotIndexes is store.Indexes<WoodlotKey, Private<Woodlot>> {
   fn add_keys(edit self, key: WoodlotKey, _woodlot: Private<Woodlot>) { @id.add_unique(key.1) }
 }
 
+// The woodlot's key, and the record's `last_time`.
+pub data FellingIndexes { last_time: store.Index<(Text, Text, Moment)> }
+
+pub FellingIndexes is store.Indexes<RecordKey, Private<Felling>> {
+  fn add_keys(edit self, key: RecordKey, stored: Private<Felling>) {
+    @last_time.add((key.0, key.1, stored.read_for_index(@last_time).last_time(key.2)))
+  }
+}
+
 pub type State {
   pub woodlots: store.Table<WoodlotKey, Private<Woodlot>, store.InMemory, WoodlotIndexes> =
     store.Table(),
-  pub surveys: Records<Survey> = store.Table(),
-  pub fellings: Records<Felling> = store.Table(),
+  pub surveys: store.Table<RecordKey, Private<Survey>> = store.Table(),
+  pub fellings: store.Table<RecordKey, Private<Felling>, store.InMemory, FellingIndexes> =
+    store.Table(),
 }
 
 pub State is store.Tables

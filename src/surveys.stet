@@ -70,8 +70,9 @@ fn create(officer: Officer, request: Request, id: Str, form: SurveyForm) -> Resp
 
   scaled = Scaled(sample)
   database.write(request, officer.caller, (state, tx) => {
-    found = access.writer_for(tx).find_to_survey(state, id)
-    measured_at = records.survey_time(state, found.key(), form.measured_at, tx.now)
+    viewer = access.writer_for(tx)
+    found = viewer.find_to_survey(state, id)
+    measured_at = records.survey_time(state, viewer, found.key(), form.measured_at, tx.now)
     key: RecordKey = (found.owner, found.id, measured_at, tx.new_id())
     survey = new_survey(error.found(tx.members.get(tx.user_id)).name, scaled, form)
     reply = summary(key, survey)
