@@ -114,7 +114,7 @@ test "a cut that a fast clock dated ahead stops new surveys, until it's correcte
 }
 
 type Poles = Int where 1 <= it <= 5
-type Entry = fell(Poles) | sell(Poles) | survey(Poles)
+type Entry = fell(Poles) | sell(Poles) | cut | survey(Poles)
 
 table Jump       | length: Duration {
   back_seconds   | -20s
@@ -142,19 +142,23 @@ test "whatever the clock does, the last survey loses what's sold and what was fe
     var ann = sign_up("ann"), juma = new_officer("juma")
     lot = new_woodlot(ann)
     _ = juma.post("{lot}/surveys", survey_form(20))
-    var standing = 200, sold = 0, furthest = Clock.now()
+    var standing = 200, uncut = List<(Text, Poles)>(), furthest = Clock.now()
     for round in rounds {
       match round.entry {
         :fell(poles) => {
           expect ann.post("{lot}/fellings", poles_form(poles, "now")).status() == 201
           standing -= poles
         }
-        :sell(poles) => if is_done(ann.post("{lot}/sales", poles_form(poles)), furthest) {
-          standing -= poles
-          sold += poles
+        :sell(poles) => {
+          sale = ann.post("{lot}/sales", poles_form(poles))
+          if is_done(sale, furthest) {
+            standing -= poles
+            uncut.push((sale.text_at("id"), poles))
+          }
         }
+        :cut => if uncut.pop() is some((id, _)) { expect send_cut(ann, lot, id).status() == 200 }
         :survey(more) => if is_done(juma.post("{lot}/surveys", survey_form(20 + more)), furthest) {
-          standing = 200 + 10 * more - sold
+          standing = 200 + 10 * more - uncut.sum(((_, poles)) => poles)
         }
       }
 

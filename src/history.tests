@@ -38,6 +38,7 @@ type Action =
   | fell([Few; 5], When)
   | sell(Offer)
   | sell_when_promised(Offer)
+  | mark_cut(Few, When)
   | withdraw_survey(Few)
   | withdraw_felling(Few)
   | set_reserve([Few; 5], Years?)
@@ -113,13 +114,13 @@ fn present_time_in(reply: Reply, field: Str) -> Moment {
 }
 
 // A record has the time that its sender gave. With none it's refused, since the server can't know.
-fn saved_time(reply: Reply, field: Str, sent: Sent) -> Moment? {
+fn saved_time(reply: Reply, field: Str, sent: Sent, status: Int = 201) -> Moment? {
   if sent is :null {
     expect reply.status() == 400 and reply.contains(field)
     return none
   }
 
-  expect reply.status() == 201
+  expect reply.status() == status
   :at(moment) = sent else return present_time_in(reply, field)
   expect time_in(reply, field) == moment
   moment
@@ -173,7 +174,13 @@ fn Scene.fell(edit self, drawn: [Few; 5], when: When) {
   form = "\{\"trees\":{trees_json(trees)},\"felled_at\":{time_json(sent)}}"
   reply = @ann.post("{@lot.path}/fellings", form)
   at = saved_time(reply, "felled_at", sent) else return
-  @lot.plain.fellings.push(plain.Felling { id: reply.text_at("id"), at, trees, felled_at: at })
+  @lot.plain.fellings.push(plain.Felling {
+    id: reply.text_at("id"),
+    at,
+    trees,
+    is_sale: false,
+    felled_at: at,
+  })
 }
 
 fn Scene.trees_in(self, offer: Offer) -> Counts {
@@ -211,6 +218,7 @@ fn Scene.sell(edit self, cut: Counts) -> Bool {
       id: sale.text_at("id"),
       at,
       trees: cut,
+      is_sale: true,
       felled_at: none,
     })
 
@@ -234,12 +242,28 @@ fn Scene.sell_when_promised(edit self, cut: Counts) {
   expect @sell(cut)
 }
 
+// The record that's picked may be a felling, or a sale that's already cut.
+fn Scene.mark_cut(edit self, which: Few, when: When) {
+  if @lot.plain.fellings.is_empty() { return }
+  sent = @moment(when)
+  edit record = @lot.plain.fellings[which % @lot.plain.fellings.size]
+  reply = @ann.post("{@lot.path}/sales/{record.id}/cut", "\{\"felled_at\":{time_json(sent)}}")
+  if sent is not :null and not record.is_sale {
+    expect reply.status() == 404
+  } else if sent is :at(moment) and moment < record.at {
+    expect reply.status() == 400 and reply.text_at("error") == "bad_time"
+  } else {
+    record.felled_at = saved_time(reply, "felled_at", sent, status: 200) else return
+  }
+}
+
 fn Scene.act(edit self, action: Action) {
   match action {
     :survey(drawn, when) => @survey(drawn, when)
     :fell(trees, when) => @fell(trees, when)
     :sell(offer) => _ = @sell(@trees_in(offer))
     :sell_when_promised(offer) => @sell_when_promised(@trees_in(offer))
+    :mark_cut(which, when) => @mark_cut(which, when)
     :withdraw_survey(which) => if not @lot.plain.surveys.is_empty() {
       survey = @lot.plain.surveys.remove(which % @lot.plain.surveys.size)
       expect @juma.delete("{@lot.path}/surveys/{survey.id}").status() == 204
@@ -265,6 +289,15 @@ fn Scene.compare(self, lot: Woodlot) {
   saved = @ann.get(lot.path)
   expect saved.json_at("reserve.trees") == trees_json(lot.plain.reserve)
   expect saved.int_at("reserve.years") == lot.plain.years
+
+  listed = @ann.get("{lot.path}/fellings")
+  expect listed.int_at("items.size") == lot.plain.fellings.size
+  for i, record in lot.plain.fellings.sorted_by(each => each.at).reversed() {
+    sold_at = if record.is_sale { some(record.at) } else { none }
+    expect listed.text_at("items.{i}.id") == record.id
+    expect listed.json_at("items.{i}.sold_at") == json.encode(sold_at)
+    expect listed.json_at("items.{i}.felled_at") == json.encode(record.felled_at)
+  }
 
   reply = @ann.get("{lot.path}/allowance")
   year = lot.plain.year_at(Clock.now()) else {
@@ -305,6 +338,35 @@ test "the server agrees with a plain woodlot through any history" (
       scene.act(action)
       scene.compare(scene.lot)
       scene.compare(scene.other)
+    }
+  })
+}
+
+// A short history seldom has a sale, a later survey and a cut in turn, so these always do.
+test "the server agrees with a plain woodlot about sales that stand through a survey" (
+  surveys: [DrawnSurvey; 2],
+  offer: Offer,
+  wait: Days,
+  felled: [Few; 5],
+  times: [When; 4],
+) with scenarios {
+  set_time_limit(5m)
+  with_server(() => {
+    var scene = Scene(DrawnReserve { trees: [0; 5], years: 1 })
+    for action in [
+      Action.survey(surveys[0], :now),
+      :sell(offer),
+      :sell(:whole_allowance),
+      :wait(wait),
+      :survey(surveys[1], :now),
+      :fell(felled, times[0]),
+      :mark_cut(0, times[1]),
+      :survey(surveys[0], times[2]),
+      :mark_cut(0, times[3]),
+      :withdraw_survey(1),
+    ] {
+      scene.act(action)
+      scene.compare(scene.lot)
     }
   })
 }

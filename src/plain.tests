@@ -24,7 +24,7 @@ pub data Survey {
 }
 
 // `at` is when the trees were sold, if they were. They stand until `felled_at`.
-pub data Felling { id: Text, at: Moment, trees: Counts, felled_at: Moment? }
+pub data Felling { id: Text, at: Moment, trees: Counts, is_sale: Bool, felled_at: Moment? }
 
 // The records are in the order that they were entered.
 pub data Woodlot {

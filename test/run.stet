@@ -68,7 +68,8 @@ fn main() {
     },
   )
 
-  _ = api.post_json<Saved>("/woodlots/{id}/sales", `{"trees":{"large_sawlog":100000000}}`)
+  sale = api.post_json<Saved>("/woodlots/{id}/sales", `{"trees":{"large_sawlog":100000000}}`)
+  _ = api.post_json<Saved>("/woodlots/{id}/sales/{sale.id}/cut", `{"felled_at":"now"}`)
   verdict =
     api.post_json<Verdict>("/woodlots/{id}/test-offer", `{"trees":{"small_pole":100000000}}`)
   if verdict.is_allowed { panic("poles that aren't there were allowed") }
@@ -79,6 +80,12 @@ fn main() {
   _ = exec.stop(server, :kill, 0s)
   server = start()
   if api.get("/woodlots/{id}/projection").body != projection { panic("something was lost") }
+
+  // A new survey has every record before it, and then the sale is found to have been cut later.
+  new_survey = survey_form(1, 520_000).replace("2000-01-01T00:00:00Z", "now")
+  _ = api.post("/woodlots/{id}/surveys", :bytes("application/json", copy new_survey.bytes))
+  _ = api.post_json<Saved>("/woodlots/{id}/sales/{sale.id}/cut", `{"felled_at":"now"}`)
+  _ = api.get("/woodlots/{id}/allowance")
 
   // On Windows, :term is a kill.
   stopped = exec.stop(server, :term, 10s)
