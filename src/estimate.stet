@@ -214,6 +214,11 @@ pub proof fn earlier_felling_is_ignored(
   years_go_forward(baseline.measured_at, earlier.at, baseline.measured_at)
   prove baseline.has_reached(first + [earlier] + rest, now)
     == baseline.has_reached(first + rest, now)
+  prove baseline.already_sold(first + [earlier] + rest) == baseline.already_sold(first + rest)
+  prove every year: Int {
+    baseline.taken(first + [earlier] + rest, year) == baseline.taken(first + rest, year)
+  }
+
   prove baseline.standing(first + [earlier] + rest, now) == baseline.standing(first + rest, now)
 }
 
@@ -231,9 +236,25 @@ pub proof fn felling_this_year_is_taken_once(
   claim baseline.standing(first + [felled] + rest, now)
     == baseline.standing(first + rest, now).less_felled(whole(felled.trees))
 
-  prove every year in 0..anniversaries(baseline.measured_at, now) {
-    baseline.left_in(first + [felled] + rest, year) == baseline.left_in(first + rest, year)
+  (with_it, others, year) =
+    (first + [felled] + rest, first + rest, anniversaries(baseline.measured_at, now))
+  prove baseline.already_sold(with_it) == baseline.already_sold(others)
+  prove every earlier in 0..year {
+    baseline.taken(with_it, earlier) == baseline.taken(others, earlier)
   }
+
+  prove every earlier in 0..year {
+    baseline.left_in(with_it, earlier) == baseline.left_in(others, earlier)
+  }
+
+  prove baseline.taken(with_it, year) == baseline.taken(others, year).plus(whole(felled.trees))
+  at_start = if year == 0 {
+    baseline.unsold(others)
+  } else {
+    grown(baseline.left_in(others, year - 1), baseline.growth)
+  }
+
+  fellings_add_up(at_start, baseline.taken(others, year), whole(felled.trees))
 }
 
 // In its growth year, a felling since the survey takes its full number off the estimate, so long as
@@ -286,9 +307,20 @@ pub proof fn every_felling_is_taken_once(baseline: Baseline, fellings: [Felled],
 
   taken_so_far(baseline, fellings, anniversaries(baseline.measured_at, now))
   prove baseline.felled_by(fellings, anniversaries(baseline.measured_at, now)) == since
+  each_record_is_earlier_or_since(baseline, fellings)
 }
 
-// The trees that were felled from the survey to the end of this year.
+proof fn each_record_is_earlier_or_since(baseline: Baseline, fellings: [Felled]) {
+  spec since = trees_in(fellings, felled => felled.at >= baseline.measured_at)
+  claim trees_in(fellings, felled => not baseline.was_gone(felled))
+    == baseline.already_sold(fellings).plus(since)
+
+  if not fellings.is_empty() {
+    each_record_is_earlier_or_since(baseline, fellings[..fellings.size - 1])
+  }
+}
+
+// The trees that were felled or sold from the survey to the end of this year.
 spec fn Baseline.felled_by(self, fellings: [Felled], year: Int) -> Exact {
   trees_in(
     fellings,

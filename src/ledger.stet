@@ -135,7 +135,7 @@ pub spec fn sales_are_sound(before: State, after: State, now: Moment) -> Bool {
   }
 }
 
-spec fn is_marked_cut(was: Felling, sale: Felling, sold_at: Moment) -> Bool {
+pub spec fn is_marked_cut(was: Felling, sale: Felling, sold_at: Moment) -> Bool {
   was.is_sale
     and sale.is_sale
     and sale.trees == was.trees

@@ -81,9 +81,26 @@ fn latest_felling(state: State, viewer: Viewer, lot: WoodlotKey) -> Moment? {
     if is_felling_time(state, lot, moment) { result is some(last) and moment <= last }
   }
 
-  (key, stored) =
-    try state.fellings.all_by(it => it.last_time).under(lot).reversed().limit(1).to_list().pop()
+  keys = state.fellings.all_by(it => it.last_time).under(lot).reversed().limit(1).keys()
+  [key] = keys else return none
+  stored = state.fellings.get(key) else panic("an index has only the table's rows")
   felling = viewer.read(stored) else panic("whoever sees a woodlot sees its fellings")
+  prove is_of(key, lot)
+  prove every other: RecordKey {
+    if is_of(other, lot) and state.fellings.row(other) is some(row) {
+      state.fellings
+          .rows_with(it => it.last_time, (lot.0, lot.1, opened(row).last_time(other.2)))
+          .get(other)
+        is not none
+    }
+  }
+
+  prove every other: RecordKey {
+    if is_of(other, lot) and state.fellings.row(other) is some(row) {
+      opened(row).last_time(other.2) <= felling.last_time(key.2)
+    }
+  }
+
   felling.last_time(key.2)
 }
 

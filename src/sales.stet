@@ -6,15 +6,15 @@ import server/http { Created, Reply, Request, Response, SignedIn }
 import server/private_rows { Private }
 import server/saved_state { Tx }
 import server/verbs { Verbs }
-import ./access
+import ./access { Viewer }
 import ./calendar { date_in_tanzania }
 import ./current { Current, Reason }
 import ./fellings { Tally }
-import ./ledger { is_sound_sale, position_of, sales_are_sound }
+import ./ledger { is_marked_cut, is_sound_sale, opened, position_of, sales_are_sound }
 import ./model { exact, part_may_be_sold }
 import ./records { When }
 import ./sizes { Trees, no_trees }
-import ./state { database, Felling, Note, State, WoodlotKey }
+import ./state { database, Felling, Note, RecordKey, State, WoodlotKey }
 
 pub fn add_routes(edit router: http.Router<Text>) {
   router.read("POST /woodlots/:id/test-offer", test_offer)
@@ -147,7 +147,6 @@ fn sell(edit state: State, edit tx: Tx, id: Str, sale: Felling) -> Response {
 
 data CutForm is Json { felled_at: When }
 
-// Sending it again corrects the time.
 fn mark_cut(
   caller: SignedIn<Text>,
   request: Request,
@@ -159,20 +158,39 @@ fn mark_cut(
     viewer = access.writer_for(tx)
     found = viewer.find_own(state, id)
     key = records.key_of(state.fellings, found, sale_id)
-    stored = error.found(state.fellings.get(key))
-    var sale = copy viewer.read(stored) else fail error.not_found()
-    if not sale.is_sale { fail error.not_found() }
-
-    // "now" follows the woodlot's records, so the time that's being corrected has to go first.
-    sale.cut = :not_yet
-    state.fellings.put(key, Private(found.owner, sale))
-    felled_at = records.felling_time(state, viewer, found.key(), form.felled_at, tx.now)
-    if felled_at < key.2 {
-      fail error.bad_request("the time can't be before the sale", code: "bad_time")
-    }
-
-    sale.cut = :at(felled_at)
-    state.fellings.put(key, Private(found.owner, sale))
+    sale = save_cut(edit state, viewer, key, form.felled_at, tx.now)
     http.json_of(200, fellings.reply(key, sale))
   })
+}
+
+// Fails with 404 unless the record is a sale. If it's already cut, this corrects the time.
+fn save_cut(
+  edit state: State,
+  viewer: Viewer,
+  key: RecordKey,
+  given: When,
+  now: Moment,
+) -> Felling {
+  claim if succeeds {
+    (old state).fellings.row(key) is some(was)
+      and state.fellings.row(key) is some(stored)
+      and opened(stored) == result
+      and is_marked_cut(opened(was), result, key.2)
+  }
+
+  stored = error.found(state.fellings.get(key))
+  var sale = copy viewer.read(stored) else fail error.not_found()
+  if not sale.is_sale { fail error.not_found() }
+
+  // "now" follows the woodlot's records, so the time that's being corrected has to go first.
+  sale.cut = :not_yet
+  state.fellings.put(key, Private(key.0, sale))
+  felled_at = records.felling_time(state, viewer, (key.0, key.1), given, now)
+  if felled_at < key.2 {
+    fail error.bad_request("the time can't be before the sale", code: "bad_time")
+  }
+
+  sale.cut = :at(felled_at)
+  state.fellings.put(key, Private(key.0, sale))
+  sale
 }
