@@ -1,11 +1,17 @@
 # Notes
 
 ## Open questions
-- **Should an earlier sale's leftover come off the smaller classes?** The ticket drops it, so the program
-  does. But the projection can run ahead of the trees. If 60 are sold as large sawlogs, and the next
-  survey measures them at 29.5 cm and finds no large ones, they can be sold again as small sawlogs,
-  against rules 7 and 8. Taking the leftover from the classes below would stop that, but would take too
-  many when a buyer has come and the sale isn't marked cut.
+- **Should a standing sale's leftover come off the classes on its other side?** The ticket takes the
+  excess one way and drops what's left, so the program does. In two cases, that lets a new survey free
+  sold trees, against rules 7 and 8:
+  - *The survey is entered late.* An officer measures 100 trees at 30 cm. Before that's entered, the
+    owner sells 60 as small sawlogs, by the old estimate. The sale is since the survey, so its excess
+    only goes down, and all 100 can be sold as large sawlogs.
+  - *The projection ran ahead.* 60 are sold as large sawlogs, and the next survey finds them at 29.5 cm.
+    The sale is earlier, so its excess only goes up, and they can be sold again as small sawlogs.
+
+  Taking the leftover from the other side would keep the total right, but would take too many when a
+  buyer has come and the sale isn't marked cut.
 
 ## Rules that must always hold
 1. No sale is accepted that leaves any size class below my reserve, now or in a year that I plan for.

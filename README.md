@@ -112,8 +112,9 @@ one comes off the survey's count before anything else, unless it was cut before 
 may have grown, so where a class has too few, the excess comes off the next larger class, and so on up.
 Any left then is dropped. This has two limits:
 - **The class of a sold tree that has grown is a guess.** It's taken from the class it was sold in while
-  that has any, even if those are other trees. If a survey finds it smaller than it was sold as, and
-  too few larger ones, it isn't taken off at all.
+  that has any, even if those are other trees. The excess goes only one way, so a new survey can still
+  free sold trees: if it finds them smaller than they were sold as, or if it's dated before their sale
+  and finds them larger.
 - **A partly cut sale is subtracted whole,** even from a survey that found only the rest.
 
 Trees also grow between anniversaries. So where a growth year's fellings and sales exceed a class's
@@ -122,13 +123,19 @@ dropped. An offer still needs its trees in the classes that it names.
 
 ## What's proved, and what's tested
 
-Proved, for all surveys, fellings, rates and reserves:
+Proved, for all surveys, fellings, sales, rates and reserves:
 - **The survey.** Each trunk is put in the class shown above. A survey is saved with as many trees to
   the square metre as its plots have together, rounded down, and with none in a class that no plot had.
-- **The estimate.** It's made from that woodlot's newest survey and all of its fellings, and from no
-  other woodlot's. A felling from before the survey has no effect. One since is subtracted once, in
-  its own growth year. A year's growth adds no trees but the new saplings. There's no estimate while
-  the clock is over a day behind the survey, or in an earlier growth year than a felling.
+- **The estimate.** It's made from that woodlot's newest survey and all of its fellings and sales, by
+  the rules above, and from no other woodlot's. Trees that were cut before the survey have no effect,
+  and no record is subtracted twice. In its growth year, a felling or sale since the survey takes its
+  full number, while trees of its size or smaller are left. A year's growth adds no trees but the new
+  saplings. There's no estimate while the clock is over a day behind the survey, or in an earlier
+  growth year than a felling or a sale.
+- **Sold trees.** Every new sale is saved as standing. No route alters a stored felling or sale, except
+  to give a sale a cut that's no earlier than `sold_at`. A survey that's dated after the standing sales
+  starts each class with no more than its count less those sold from it. If it found all of the sold
+  trees, at their size or larger, they're all left out.
 - **A sale.** If there's an estimate, an owner's sale is accepted exactly when its trees are in that
   estimate, and the projection keeps every class at the owner's present reserve, this year and in
   each planned year. The estimate then has just those trees fewer. A refusal changes nothing. No
@@ -153,18 +160,20 @@ the server's clock. They say nothing of a request that panics or runs out of tim
 Only tested:
 - That the trees, plots, rates, reserve and times in a request are the ones that are used and saved,
   that a sale is marked as one, and that the answers reach the JSON reply.
-- The allowance reply's `survey_id`, `standing` and dates, all of `/projection`, and the lists.
+- The allowance reply's `survey_id`, `standing`, `sold_standing` and dates, all of `/projection`, and the lists.
+- That a record with no time is refused, that a `PUT` with no `years` keeps them, and that a sale which
+  was stored before sales could stand counts as cut when sold.
 - That withdrawing a record removes just that one, and that of two surveys made at the same instant
   the last entered is the newest.
-- That a survey or felling dated `"now"` comes after those already entered, even if the clock was set
+- That a survey, felling or cut dated `"now"` comes after those already entered, even if the clock was set
   back. The choice of its time is proved, but not that the routes use it.
 - That only the admin appoints officers, and that records go when their woodlot or owner does.
 - That no reply, count or refusal on any route tells another owner about your woodlot.
 - Simultaneous sales, and surviving crashes and disk faults.
 
-src/history.tests runs drawn histories of surveys, fellings, sales, withdrawals, changes of reserve
-and passing years through the server. After each step it compares the replies with a plain model
-that shares none of the server's code. The allowance is also compared with a projection in floats.
+src/history.tests runs drawn histories of surveys, fellings, sales, cuts, withdrawals, changes of
+reserve and passing years through the server. After each step it compares the replies with a plain
+model that shares none of the server's code. The allowance is also compared with a projection in floats.
 
 Checked at run time: the quotas, on every write; the limits on what's sent; and arithmetic overflow.
 Who may change each row is checked again on every write, as well as being proved.

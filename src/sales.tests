@@ -239,6 +239,24 @@ test "sold trees that have grown come off a larger class, until the sale is dele
   })
 }
 
+// README.md gives these as limits, and NOTES.md asks about them.
+test "a sale's excess goes only one way, even if a new survey finds its trees on the other"
+    with scenarios {
+  with_server(() => {
+    (ann, juma) = (sign_up("ann"), new_officer("juma"))
+    (grown, smaller) = (woodlot_keeping(ann, [0; 5]), woodlot_keeping(ann, [0; 5]))
+    _ = juma.post("{grown}/surveys", trunks_form([(10, "29.5")], "2026-06-01T09:00:00Z"))
+    expect ann.post("{grown}/sales", trees_form([0, 0, 0, 60, 0])).status() == 201
+    _ = juma.post("{grown}/surveys", trunks_form([(10, "30")], "2027-02-24T09:00:00Z"))
+    expect counted(ann, grown, "standing") == [0, 0, 0, 0, 100]
+
+    _ = juma.post("{smaller}/surveys", trunks_form([(10, "30")]))
+    expect ann.post("{smaller}/sales", sixty_sawlogs).status() == 201
+    _ = juma.post("{smaller}/surveys", trunks_form([(10, "29.5")]))
+    expect counted(ann, smaller, "standing") == [0, 0, 0, 100, 0]
+  })
+}
+
 test "on README.md's woodlot, the same survey again changes nothing after a sale" with scenarios {
   with_server(() => {
     (asha, juma) = (sign_up("asha"), new_officer("juma"))
