@@ -46,14 +46,14 @@
 - Deleting a felling or a sale puts its trees back.
 - Dates are in East Africa Time. A survey on 29 February has its anniversary on the 28th in common years.
 - A time that's given for a survey, a felling or a cut must be between the year 2000 and now.
-- Even if the server's clock is set back, a felling or a cut dated `"now"` is no earlier than the woodlot's
-  other records, and a sale no earlier than its newest survey.
+- Even if the server's clock is set back, a felling or a cut dated `"now"` is no earlier than the
+  woodlot's other records, and a sale no earlier than its newest survey.
 - A survey dated `"now"` comes after the woodlot's other records. It's refused (409 `clock_behind`) if a
-  felling, a sale or a cut is dated after both the clock and the newest survey, or the clock is over a day behind that
-  survey, or before the year 2000.
+  felling, a sale or a cut is dated after both the clock and the newest survey, or the clock is over a
+  day behind that survey, or before the year 2000.
 - A woodlot has no allowance, offers or sales (409 `clock_behind`) while the server's clock is over a day
-  behind its newest survey, or in an earlier growth year than one of its fellings or sales. That ends when the
-  clock catches up or is put right, or the record is withdrawn.
+  behind its newest survey, or in an earlier growth year than one of its fellings or sales. That ends
+  when the clock catches up or is put right, or the record is withdrawn.
 - A woodlot with no survey takes fellings, but has no allowance, offers or sales (409 `no_survey`).
 - A survey has at most 1,000 ha, 1 MiB of JSON, 10 trunks to a square metre, diameters of 500 cm to
   one decimal place, growth of 5 cm a year and 10,000 new saplings a hectare (none if left out). Its

@@ -6,7 +6,7 @@ import server/saved_state { Tx }
 import server/verbs { Verbs }
 import ./access { Found }
 import ./calendar { anniversaries }
-import ./ledger { position_of }
+import ./ledger { is_sound_sale, position_of, sales_are_sound }
 import ./paging { Page, Wanted }
 import ./records { When }
 import ./sizes { Trees }
@@ -69,6 +69,13 @@ pub fn save(
       and dated >= position.measured_at
       and anniversaries(position.measured_at, dated) == position.growth_year {
     position_of(state, found.key(), tx.now) == some(position.less_felled(felling.trees))
+  }
+
+  // It changes no other record, so a change that saves a sound sale passes the rule for all of
+  // them.
+  claim if felling.cut is :not_yet
+      and is_sound_sale(old state, state, found.key(), tx.now, felling.trees) {
+    sales_are_sound(old state, state, tx.now)
   }
 
   key: RecordKey = (found.owner, found.id, dated, tx.new_id())

@@ -13,6 +13,7 @@
 // - A new survey frees sold trees. `State.rules` has every route prove that a new sale stands, and
 //   `estimate.survey_frees_no_sold_trees` covers the estimate. NOTES.md has two cases that it
 //   doesn't.
+// - A record that's entered late is dated now by default. Every form needs a `records.When`.
 // - A clock that was set back brings trees back. `Current.load` and `records.survey_time` refuse
 //   what's out of order, and `ledger.sale_keeps_the_reserve` holds whatever the records' dates are.
 // - The projection invents trees. `Growth.next_year` claims that it doesn't.

@@ -142,7 +142,9 @@ fn sell(edit state: State, edit tx: Tx, id: Str, sale: Felling) -> Response {
   // Even if the clock has been set back, the sale has to count against the survey that allowed it.
   sold_at = max(tx.now, current.measured_at)
   proof calendar.years_go_forward(current.measured_at, tx.now, sold_at)
-  Created(fellings.save(edit state, edit tx, found, sold_at, sale)).respond()
+  saved = fellings.save(edit state, edit tx, found, sold_at, sale)
+  prove is_sound_sale(old state, state, found.key(), tx.now, sale.trees)
+  Created(saved).respond()
 }
 
 data CutForm is Json { felled_at: When }
