@@ -1,30 +1,28 @@
 # Notes
 
 ## Open questions
-- **Should a standing sale's leftover come off the classes on its other side?** The ticket takes the
-  excess one way and drops what's left, so the program does. In two cases, that lets a new survey free
-  sold trees, against rules 7 and 8:
-  - *The survey is entered late.* An officer measures 100 trees at 30 cm. Before that's entered, the
-    owner sells 60 as small sawlogs, by the old estimate. The sale is since the survey, so its excess
-    only goes down, and all 100 can be sold as large sawlogs.
-  - *The projection ran ahead.* 60 are sold as large sawlogs, and the next survey finds them at 29.5 cm.
-    The sale is earlier, so its excess only goes up, and they can be sold again as small sawlogs.
-
-  Taking the leftover from the other side would keep the total right, but would take too many when a
-  buyer has come and the sale isn't marked cut.
+- **May a sale's excess take saplings that were planted?** The ticket makes seedlings ordinary saplings on
+  their Nth anniversary, so the program lets it. That can spare larger trees which the excess would
+  otherwise have taken. For a planting late in its growth year, this may be up to a year before it
+  could really be 10 cm thick. It takes a sale in that year of more than the estimate has in its class
+  and all smaller ones, as after a newer survey is withdrawn.
 
 ## Rules that must always hold
 1. No sale is accepted that leaves any size class below my reserve, now or in a year that I plan for.
 2. My allowance is whole trees, rounded down, and I can sell all of it, or any part, with my reserve kept.
 3. Trees cut before the newest survey are never subtracted from it, and no sale or felling is subtracted
    twice. A felling since the survey takes its full number off the estimate, while trees of its size or
-   smaller are left.
+   smaller are left. A sale that's subtracted takes its full number, while any class has trees left.
 4. The year that I'm given for a refused sale is the first in which it would be accepted.
-5. The projection never invents trees: it adds only the new saplings that the officer entered.
-6. Only I set my reserve and record my sales and fellings, only field officers enter surveys, and no
-   other owner sees my woodlot.
+5. The projection never invents trees: it adds only the new saplings that the officer entered, and the
+   plantings that I recorded.
+6. Only I set my reserve and record my sales, fellings and plantings, only field officers enter surveys,
+   and no other owner sees my woodlot.
 7. A sale that was confirmed is never lost, and two buyers are never sold the same spare trees.
 8. A new survey never frees trees that I've sold and that are still standing.
+9. If I plant the `seedlings_needed` and nothing else changes, that sale is accepted. With one fewer,
+   it's refused.
+10. No seedling is counted twice, and a planting adds no pole or sawlog before it could have grown to 10 cm.
 
 ## Other rules
 - The owner chooses 1 to 50 years with the reserve. A new woodlot defaults to 10, and a `PUT` that
@@ -40,24 +38,30 @@
 - Saplings can't be sold, so an offer may only list 0 of them. Their loss can be recorded as a felling.
 - The projection decides a sale, and not the allowance, so a different mix of sizes may also pass.
 - The newest survey is the last measured, or on a tie the last entered. Withdrawing it restores the one before.
-- A felling, a sale or a cut at the very instant of a survey is subtracted from it.
+- A felling, a sale or a cut at the very instant of a survey is subtracted from it, and a planting is
+  added to it.
+- A growth year's plantings are pooled before they're rounded, so it makes no difference how they're split.
+  Saplings and seedlings are added up before they're rounded to whole trees for the reserve.
 - Sales that were stored before sales could stand count as cut when they were sold. That time can be
   corrected like any other cut's. No cut can be undone.
 - Deleting a felling or a sale puts its trees back.
 - Dates are in East Africa Time. A survey on 29 February has its anniversary on the 28th in common years.
-- A time that's given for a survey, a felling or a cut must be between the year 2000 and now.
-- Even if the server's clock is set back, a felling or a cut dated `"now"` is no earlier than the
-  woodlot's other records, and a sale no earlier than its newest survey.
+- A time that's given for a survey, a felling, a cut or a planting must be between the year 2000 and now.
+- Even if the server's clock is set back, a felling, a cut or a planting dated `"now"` is no earlier than
+  the woodlot's other records, and a sale no earlier than its newest survey. But a planting doesn't
+  follow a cut that's dated in a later growth year, which would break rule 9.
 - A survey dated `"now"` comes after the woodlot's other records. It's refused (409 `clock_behind`) if a
-  felling, a sale or a cut is dated after both the clock and the newest survey, or the clock is over a
-  day behind that survey, or before the year 2000.
+  felling, a sale, a cut or a planting is dated after both the clock and the newest survey, or the clock
+  is over a day behind that survey, or before the year 2000.
 - A woodlot has no allowance, offers or sales (409 `clock_behind`) while the server's clock is over a day
-  behind its newest survey, or in an earlier growth year than one of its fellings or sales. That ends
-  when the clock catches up or is put right, or the record is withdrawn.
-- A woodlot with no survey takes fellings, but has no allowance, offers or sales (409 `no_survey`).
+  behind its newest survey, or in an earlier growth year than one of its fellings, sales or plantings.
+  That ends when the clock catches up or is put right, or the record is withdrawn.
+- A woodlot with no survey takes fellings and plantings, but has no allowance, offers or sales (409
+  `no_survey`).
 - A survey has at most 1,000 ha, 1 MiB of JSON, 10 trunks to a square metre, diameters of 500 cm to
   one decimal place, growth of 5 cm a year and 10,000 new saplings a hectare (none if left out). Its
   plots can't cover more than the woodlot. The growth of large sawlogs has no effect.
-- One sale or felling has at most 10 billion trees of a class.
-- An owner has at most 100 woodlots, 1,000 surveys and 10,000 fellings and sales.
+- One sale or felling has at most 10 billion trees of a class. A larger allowance, which takes nearly
+  all the plantings that an owner can have, is sold in two parts.
+- An owner has at most 100 woodlots, 1,000 surveys, 10,000 fellings and sales, and 10,000 plantings.
 - A survey stays, with its officer's name, after that officer is dismissed or leaves.
