@@ -110,16 +110,17 @@ margin for sampling error, so the estimate is only as good as the plots and rate
 A sale made since the newest survey is subtracted in the growth year of `sold_at`, cut or not. An earlier
 one comes off the survey's count before anything else, unless it was cut before the survey. Those trees
 may have grown, so where a class has too few, the excess comes off the next larger class, and so on up.
-Any left then is dropped. This has two limits:
-- **The class of a sold tree that has grown is a guess.** It's taken from the class it was sold in while
-  that has any, even if those are other trees. The excess goes only one way, so a new survey can still
-  free sold trees: if it finds them smaller than they were sold as, or if it's dated before their sale
-  and finds them larger.
-- **A partly cut sale is subtracted whole,** even from a survey that found only the rest.
 
-Trees also grow between anniversaries. So where a growth year's fellings and sales exceed a class's
-estimate, the excess comes off the next smaller class, and so on down to saplings. Any left then is
-dropped. An offer still needs its trees in the classes that it names.
+Trees also grow between anniversaries. So where a growth year's sales or fellings exceed a class's
+estimate, the excess comes off the next smaller class, and so on down to saplings. The year's sales come
+off first, and then its plain fellings. An offer still needs its trees in the classes that it names.
+
+What's then left of a sale's excess comes off the classes on the other side, nearest first, and only
+what no class has is dropped. What's left of a plain felling's is dropped at once. This has three limits:
+- **The class of a sold tree is a guess.** It's taken from the class it was sold in while that has any,
+  even if those are other trees.
+- **A cut that isn't marked may take trees of any size** from each later survey.
+- **A partly cut sale is subtracted whole,** even from a survey that found only the rest.
 
 ## What's proved, and what's tested
 

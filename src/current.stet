@@ -72,7 +72,13 @@ fn all_fellings(state: State, viewer: Viewer, lot: WoodlotKey) -> List<Felled> {
 
     (key, stored) = (row.key(), row.value())
     felling = viewer.read(stored) else panic("whoever sees a woodlot sees its fellings")
-    fellings.push(Felled { at: key.2, trees: felling.trees, cut_at: felling.felled_at(key.2) })
+    fellings.push(Felled {
+      at: key.2,
+      trees: felling.trees,
+      is_sale: felling.is_sale,
+      cut_at: felling.felled_at(key.2),
+    })
+
     spec seen = seen + [(key, stored)]
   }
 

@@ -3,14 +3,14 @@
 // twice.
 import ./calendar { anniversaries, growth_year, years_go_forward }
 import ./growth { Growth }
-import ./model { Exact, after, exact, fellings_add_up, grown, nothing, whole }
-import ./sizes { Count, Millionths, SizeClass, Stand, Trees, by_class, one_tree }
+import ./model { Exact, after, exact, fellings_add_up, grown, nothing, sales_add_up, whole }
+import ./sizes { Count, Millionths, SizeClass, Stand, Trees, by_class, no_trees, one_tree }
 
 // What a survey found.
 pub data Baseline { measured_at: Moment, stand: Stand, growth: Growth }
 
 // A felling, or a sale, which is dated `at` when it was sold and has no `cut_at` while it stands.
-pub data Felled { at: Moment, trees: Trees, cut_at: Moment? }
+pub data Felled { at: Moment, trees: Trees, is_sale: Bool, cut_at: Moment? }
 
 // Trees felled before a survey were gone when it counted. A tie is subtracted, which errs toward
 // fewer trees.
@@ -53,29 +53,51 @@ fn take_from(edit standing: Millionths, count: Count, edit excess: i128) {
   standing = Int(max(standing - wanted, 0))
 }
 
+// These two take trees from each class in turn, and carry the excess on to the next.
+fn take_going_down(edit stand: Stand, trees: Trees, edit excess: i128) {
+  take_from(edit stand.large_sawlog, trees.large_sawlog, edit excess)
+  take_from(edit stand.small_sawlog, trees.small_sawlog, edit excess)
+  take_from(edit stand.large_pole, trees.large_pole, edit excess)
+  take_from(edit stand.small_pole, trees.small_pole, edit excess)
+  take_from(edit stand.sapling, trees.sapling, edit excess)
+}
+
+fn take_going_up(edit stand: Stand, trees: Trees, edit excess: i128) {
+  take_from(edit stand.sapling, trees.sapling, edit excess)
+  take_from(edit stand.small_pole, trees.small_pole, edit excess)
+  take_from(edit stand.large_pole, trees.large_pole, edit excess)
+  take_from(edit stand.small_sawlog, trees.small_sawlog, edit excess)
+  take_from(edit stand.large_sawlog, trees.large_sawlog, edit excess)
+}
+
 // Trees grow between anniversaries, so those that a class lacks were counted in a smaller one.
 fn without_felled(stand: Stand, felled: Trees) -> Stand {
   claim exact(result) == exact(stand).less_felled(whole(felled))
 
   var left = stand, excess = i128(0)
-  take_from(edit left.large_sawlog, felled.large_sawlog, edit excess)
-  take_from(edit left.small_sawlog, felled.small_sawlog, edit excess)
-  take_from(edit left.large_pole, felled.large_pole, edit excess)
-  take_from(edit left.small_pole, felled.small_pole, edit excess)
-  take_from(edit left.sapling, felled.sapling, edit excess)
+  take_going_down(edit left, felled, edit excess)
   left
 }
 
-// Trees grow after they're sold, so those that a class lacks were counted in a larger one.
-fn without_sold(stand: Stand, sold: Trees) -> Stand {
-  claim exact(result) == exact(stand).less_sold(whole(sold))
+// The same goes for a sale since the survey. But it may have been judged by an older survey, so any
+// trees that are still lacking were counted in a larger class.
+fn without_sold_since(stand: Stand, sold: Trees) -> Stand {
+  claim exact(result) == exact(stand).less_sold_since(whole(sold))
 
   var left = stand, excess = i128(0)
-  take_from(edit left.sapling, sold.sapling, edit excess)
-  take_from(edit left.small_pole, sold.small_pole, edit excess)
-  take_from(edit left.large_pole, sold.large_pole, edit excess)
-  take_from(edit left.small_sawlog, sold.small_sawlog, edit excess)
-  take_from(edit left.large_sawlog, sold.large_sawlog, edit excess)
+  take_going_down(edit left, sold, edit excess)
+  take_going_up(edit left, no_trees, edit excess)
+  left
+}
+
+// Trees grow after they're sold, so those that a class lacks were counted in a larger one. Any that
+// are still lacking were smaller than they were sold as.
+fn without_sold_earlier(stand: Stand, sold: Trees) -> Stand {
+  claim exact(result) == exact(stand).less_sold_earlier(whole(sold))
+
+  var left = stand, excess = i128(0)
+  take_going_up(edit left, sold, edit excess)
+  take_going_down(edit left, no_trees, edit excess)
   left
 }
 
@@ -124,18 +146,19 @@ spec fn Baseline.already_sold(self, fellings: [Felled]) -> Exact {
 
 // The earlier sales come off the survey's count before anything else.
 spec fn Baseline.unsold(self, fellings: [Felled]) -> Exact {
-  exact(@stand).less_sold(@already_sold(fellings))
+  exact(@stand).less_sold_earlier(@already_sold(fellings))
 }
 
-// The trees that were felled or sold since the survey, and count in this year.
-spec fn Baseline.taken(self, fellings: [Felled], year: Int) -> Exact {
-  trees_in(
-    fellings,
-    felled => felled.at >= @measured_at and anniversaries(@measured_at, felled.at) == year,
-  )
+// The trees in the sales, or else the plain fellings, that are since the survey and in this year.
+spec fn Baseline.taken(self, fellings: [Felled], year: Int, are_sales: Bool) -> Exact {
+  trees_in(fellings, felled => felled.is_sale == are_sales and @is_in_year(felled.at, year))
 }
 
-// Each year's fellings are taken once, from the trees that have grown into that year.
+spec fn Baseline.is_in_year(self, moment: Moment, year: Int) -> Bool {
+  moment >= @measured_at and anniversaries(@measured_at, moment) == year
+}
+
+// Each year's sales and then its fellings are taken once, from the trees that have grown into it.
 spec fn Baseline.left_in(self, fellings: [Felled], year: Int) -> Exact {
   claim result.covers(nothing())
 
@@ -145,7 +168,13 @@ spec fn Baseline.left_in(self, fellings: [Felled], year: Int) -> Exact {
     grown(@left_in(fellings, year - 1), @growth)
   }
 
-  at_start.less_felled(@taken(fellings, year))
+  at_start.less_sold_since(@taken(fellings, year, are_sales: true))
+    .less_felled(@taken(fellings, year, are_sales: false))
+}
+
+// What a year's sales come off.
+spec fn Baseline.start_of(self, fellings: [Felled], year: Int) -> Exact {
+  if year <= 0 { @unsold(fellings) } else { grown(@left_in(fellings, year - 1), @growth) }
 }
 
 pub spec fn Baseline.standing(self, fellings: [Felled], now: Moment) -> Exact {
@@ -159,17 +188,17 @@ pub spec fn Baseline.has_reached(self, fellings: [Felled], now: Moment) -> Bool 
   }
 }
 
-// Picks the fellings since the survey, and puts each in its year.
-fn Baseline.removals(self, fellings: [Felled]) -> List<Removal> {
+// Picks the sales since the survey, or else the plain fellings, and puts each in its year.
+fn Baseline.removals(self, fellings: [Felled], are_sales: Bool) -> List<Removal> {
   claim every year: Int {
     every class: SizeClass {
-      total(result, year, class) * 1_000_000 == @taken(fellings, year).at(class)
+      total(result, year, class) * 1_000_000 == @taken(fellings, year, are_sales).at(class)
     }
   }
 
   var removals = List<Removal>()
   for felled in fellings {
-    if not is_subtracted(felled.at, @measured_at) { continue }
+    if felled.is_sale != are_sales or not is_subtracted(felled.at, @measured_at) { continue }
     removals.push(Removal { year: growth_year(@measured_at, felled.at), trees: felled.trees })
   }
 
@@ -186,13 +215,15 @@ pub fn Baseline.stand_at(self, fellings: [Felled], now: Moment) -> Stand? {
   this_year = growth_year(@measured_at, now)
   if fellings.any(felled => growth_year(@measured_at, felled.at) > this_year) { return none }
 
-  removals = @removals(fellings)
-  unsold = without_sold(@stand, @sold_but_counted(fellings))
-  var stand = without_felled(unsold, removed_in(removals, 0))
-  for year in 0..this_year {
-    invariant exact(stand) == @left_in(fellings, year)
+  (sold, felled) = (@removals(fellings, are_sales: true), @removals(fellings, are_sales: false))
+  var stand = without_sold_earlier(@stand, @sold_but_counted(fellings))
+  for year in 0..this_year + 1 {
+    invariant exact(stand)
+      == if year == 0 { @unsold(fellings) } else { @left_in(fellings, year - 1) }
 
-    stand = without_felled(@growth.next_year(stand), removed_in(removals, year + 1))
+    if year > 0 { stand = @growth.next_year(stand) }
+    stand = without_sold_since(stand, removed_in(sold, year))
+    stand = without_felled(stand, removed_in(felled, year))
   }
 
   stand
@@ -215,14 +246,46 @@ pub proof fn earlier_felling_is_ignored(
   prove baseline.has_reached(first + [earlier] + rest, now)
     == baseline.has_reached(first + rest, now)
   prove baseline.already_sold(first + [earlier] + rest) == baseline.already_sold(first + rest)
-  prove every year: Int {
-    baseline.taken(first + [earlier] + rest, year) == baseline.taken(first + rest, year)
+  prove every year: Int, are_sales: Bool {
+    baseline.taken(first + [earlier] + rest, year, are_sales)
+      == baseline.taken(first + rest, year, are_sales)
   }
 
   prove baseline.standing(first + [earlier] + rest, now) == baseline.standing(first + rest, now)
 }
 
-// A felling in this year is subtracted once, wherever it comes among the records.
+// A record changes nothing before its own year, and there it's only added to the others of its
+// kind.
+proof fn record_joins_its_year(
+  baseline: Baseline,
+  first: [Felled],
+  felled: Felled,
+  rest: [Felled],
+  year: Int,
+) {
+  require baseline.is_in_year(felled.at, year)
+
+  spec with_it = first + [felled] + rest
+  spec others = first + rest
+  claim baseline.start_of(with_it, year) == baseline.start_of(others, year)
+  claim baseline.taken(with_it, year, felled.is_sale)
+    == baseline.taken(others, year, felled.is_sale).plus(whole(felled.trees))
+  claim baseline.taken(with_it, year, not felled.is_sale)
+    == baseline.taken(others, year, not felled.is_sale)
+
+  prove baseline.already_sold(with_it) == baseline.already_sold(others)
+  prove every earlier in 0..year {
+    baseline.taken(with_it, earlier, true) == baseline.taken(others, earlier, true)
+      and baseline.taken(with_it, earlier, false) == baseline.taken(others, earlier, false)
+  }
+
+  prove every earlier in 0..year {
+    baseline.left_in(with_it, earlier) == baseline.left_in(others, earlier)
+  }
+}
+
+// A felling in this year is subtracted once, wherever it comes among the records. So is a sale of
+// trees that are in the estimate.
 pub proof fn felling_this_year_is_taken_once(
   baseline: Baseline,
   first: [Felled],
@@ -232,29 +295,13 @@ pub proof fn felling_this_year_is_taken_once(
 ) {
   require felled.at >= baseline.measured_at
   require anniversaries(baseline.measured_at, felled.at) == anniversaries(baseline.measured_at, now)
+  require not felled.is_sale or baseline.standing(first + rest, now).covers(whole(felled.trees))
 
   claim baseline.standing(first + [felled] + rest, now)
     == baseline.standing(first + rest, now).less_felled(whole(felled.trees))
 
-  (with_it, others, year) =
-    (first + [felled] + rest, first + rest, anniversaries(baseline.measured_at, now))
-  prove baseline.already_sold(with_it) == baseline.already_sold(others)
-  prove every earlier in 0..year {
-    baseline.taken(with_it, earlier) == baseline.taken(others, earlier)
-  }
-
-  prove every earlier in 0..year {
-    baseline.left_in(with_it, earlier) == baseline.left_in(others, earlier)
-  }
-
-  prove baseline.taken(with_it, year) == baseline.taken(others, year).plus(whole(felled.trees))
-  at_start = if year == 0 {
-    baseline.unsold(others)
-  } else {
-    grown(baseline.left_in(others, year - 1), baseline.growth)
-  }
-
-  fellings_add_up(at_start, baseline.taken(others, year), whole(felled.trees))
+  year = anniversaries(baseline.measured_at, now)
+  record_joins_its_year(baseline, first, felled, rest, year)
 }
 
 // In its growth year, a felling since the survey takes its full number off the estimate, so long as
@@ -274,40 +321,73 @@ pub proof fn felling_takes_its_full_number(
     left.total() == before.total() - whole(felled.trees).total()
   }
 
-  felling_this_year_is_taken_once(baseline, first, felled, rest, felled.at)
+  record_joins_its_year(
+    baseline,
+    first,
+    felled,
+    rest,
+    anniversaries(baseline.measured_at, felled.at),
+  )
 }
 
-// A new survey frees no trees that are sold and still standing. No class has more than its count
-// less those sold from it. If the survey found them all, at their size or larger, all are left out.
+// A year's sales take their full number of the trees that it began with, whatever their sizes. No
+// felling in that year makes them take fewer.
+pub proof fn sales_take_their_full_number(baseline: Baseline, fellings: [Felled], now: Moment) {
+  spec year = anniversaries(baseline.measured_at, now)
+  spec sold = baseline.taken(fellings, year, are_sales: true)
+  spec felled = baseline.taken(fellings, year, are_sales: false)
+  spec unsold = max(baseline.start_of(fellings, year).total() - sold.total(), 0)
+  claim unsold - felled.total() <= baseline.standing(fellings, now).total() <= unsold
+
+  // So do the sales before the survey, from its count.
+  claim baseline.start_of(fellings, 0).total()
+    == max(exact(baseline.stand).total() - baseline.already_sold(fellings).total(), 0)
+}
+
+// A new survey frees no trees that are sold and still standing, even if it's entered late. No class
+// has more than its count less those sold from it, and all are left out, whatever size it found
+// them.
 pub proof fn survey_frees_no_sold_trees(baseline: Baseline, fellings: [Felled]) {
-  require every sale in fellings { sale.cut_at is not none or sale.at < baseline.measured_at }
+  require every sale in fellings {
+    sale.cut_at is not none
+      or sale.at < baseline.measured_at
+      or (sale.is_sale and baseline.is_in_year(sale.at, 0))
+  }
 
   spec counted = exact(baseline.stand)
   spec sold = still_standing(fellings)
   spec left = baseline.standing(fellings, baseline.measured_at)
   claim counted.minus(sold).covers(left)
-  claim if every class: SizeClass { counted.at_least(class) >= sold.at_least(class) } {
-    left.total() <= counted.total() - sold.total()
-  }
+  claim left.total() <= max(counted.total() - sold.total(), 0)
 
   years_go_forward(baseline.measured_at, baseline.measured_at, baseline.measured_at)
-  prove baseline.already_sold(fellings).covers(sold)
+  prove baseline.already_sold(fellings).plus(baseline.taken(fellings, 0, true)).covers(sold)
 }
 
 // Where nothing grows or dies, what stands is the survey's unsold trees less all that were felled
-// or sold since, whatever their dates. So no record is missed, or is subtracted twice.
+// or sold since, whatever their dates. Only a sale's excess takes more from a larger class. So no
+// record is missed, or is subtracted twice.
 pub proof fn every_felling_is_taken_once(baseline: Baseline, fellings: [Felled], now: Moment) {
   require is_still(baseline.growth) and baseline.has_reached(fellings, now)
 
   spec since = trees_in(fellings, felled => felled.at >= baseline.measured_at)
-  claim baseline.standing(fellings, now) == baseline.unsold(fellings).less_felled(since)
-  claim baseline.standing(fellings, now).total()
+  spec left = baseline.standing(fellings, now)
+  claim baseline.unsold(fellings).less_felled(since).covers(left)
+  claim if baseline.has_no_sale_since(fellings) {
+    left == baseline.unsold(fellings).less_felled(since)
+  }
+
+  claim left.total()
     >= exact(baseline.stand).total()
       - trees_in(fellings, felled => not baseline.was_gone(felled)).total()
 
   taken_so_far(baseline, fellings, anniversaries(baseline.measured_at, now))
   prove baseline.felled_by(fellings, anniversaries(baseline.measured_at, now)) == since
   each_record_is_earlier_or_since(baseline, fellings)
+}
+
+spec fn Baseline.has_no_sale_since(self, fellings: [Felled]) -> Bool {
+  every felled in fellings { not felled.is_sale or felled.at < @measured_at }
 }
 
 proof fn each_record_is_earlier_or_since(baseline: Baseline, fellings: [Felled]) {
@@ -332,19 +412,12 @@ proof fn taken_so_far(baseline: Baseline, fellings: [Felled], year: Int) {
   require is_still(baseline.growth) and year >= 0
 
   spec start = baseline.unsold(fellings)
-  claim baseline.left_in(fellings, year) == start.less_felled(baseline.felled_by(fellings, year))
+  spec so_far = baseline.felled_by(fellings, year)
+  spec left = baseline.left_in(fellings, year)
+  claim start.less_felled(so_far).covers(left) and left.total() >= start.total() - so_far.total()
+  claim if baseline.has_no_sale_since(fellings) { left == start.less_felled(so_far) }
 
-  if year == 0 {
-    prove baseline.felled_by(fellings, 0) == baseline.taken(fellings, 0)
-    return
-  }
-
-  taken_so_far(baseline, fellings, year - 1)
-  last_year = baseline.left_in(fellings, year - 1)
-  prove grown(last_year, baseline.growth) == last_year
-  (earlier, taken) = (baseline.felled_by(fellings, year - 1), baseline.taken(fellings, year))
-  prove baseline.felled_by(fellings, year) == earlier.plus(taken)
-  fellings_add_up(start, earlier, taken)
+  if year > 0 { taken_so_far(baseline, fellings, year - 1) }
 }
 
 spec fn is_still(growth: Growth) -> Bool {
@@ -380,6 +453,7 @@ proof fn left_after_waiting(baseline: Baseline, fellings: [Felled], now: Moment,
 
   if wait > 0 {
     left_after_waiting(baseline, fellings, now, wait - 1)
-    prove baseline.taken(fellings, year) == nothing()
+    prove baseline.taken(fellings, year, true) == nothing()
+    prove baseline.taken(fellings, year, false) == nothing()
   }
 }

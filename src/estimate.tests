@@ -10,7 +10,7 @@ fn surveyed() -> Baseline {
 }
 
 fn poles(count: Int, at: Str) -> Felled {
-  Felled { at: moment(at), trees: trees([0, count, 0, 0, 0]), cut_at: moment(at) }
+  Felled { at: moment(at), trees: trees([0, count, 0, 0, 0]), is_sale: false, cut_at: moment(at) }
 }
 
 test "only trees felled since the survey are subtracted" {
@@ -38,25 +38,24 @@ test "a year's excess comes off each smaller class in turn, to the fraction of a
   // A year on, there are 7.5 saplings, 7 small poles and 4.5 large ones.
   baseline = Baseline { ..surveyed(), stand: stand_of([10, 9, 0, 0, 0]) }
   now = moment("2026-07-01T09:00:00Z")
-  felled = Felled { at: now, trees: trees([0, 0, 0, 0, 6]), cut_at: now }
+  felled = Felled { at: now, trees: trees([0, 0, 0, 0, 6]), is_sale: false, cut_at: now }
   expect baseline.stand_at([felled], now)
     == Stand { ..stand_of([0; 5]), sapling: 7_500_000, small_pole: 5_500_000 }
   expect baseline.stand_at([felled, felled], now) == stand_of([7, 0, 0, 0, 0])
 }
 
-test "the most that an owner can record leaves nothing of its size or smaller" {
+test "the most that an owner can fell leaves only larger trees, and the most she can sell leaves none" {
   baseline = Baseline { ..surveyed(), stand: stand_of([100; 5]) }
-  most = Felled {
-    at: baseline.measured_at,
-    trees: trees([0, 0, 0, 10_000_000_000, 0]),
-    cut_at: none,
-  }
+  at = baseline.measured_at
+  most = Felled { at, trees: trees([0, 0, 0, 10_000_000_000, 0]), is_sale: false, cut_at: at }
+  expect baseline.stand_at(List.filled(10_000, most), at) == stand_of([0, 0, 0, 0, 100])
 
-  expect baseline.stand_at(List.filled(10_000, most), most.at) == stand_of([0, 0, 0, 0, 100])
+  sale = Felled { ..most, at: each(at, at - 1ms), is_sale: true }
+  expect baseline.stand_at(List.filled(10_000, sale), at) == stand_of([0; 5])
 }
 
 test "an earlier sale comes off the count before it grows, unless it was cut before the survey" {
-  sale = poles(20, "2023-01-01T09:00:00Z")
+  sale = Felled { ..poles(20, "2023-01-01T09:00:00Z"), is_sale: true }
   (measured_at, now) = (surveyed().measured_at, moment("2026-07-01T09:00:00Z"))
   cut_at = each(none, some(measured_at), some(now))
   expect surveyed().stand_at([Felled { ..sale, cut_at }], now) == stand_of([0, 40, 40, 0, 0])
@@ -66,18 +65,44 @@ test "an earlier sale comes off the count before it grows, unless it was cut bef
 
 test "a sale since the survey is subtracted in the year that it was sold, cut or not" {
   now = moment("2026-07-01T09:00:00Z")
-  sale = Felled { ..poles(20, "2025-06-01T09:00:00Z"), cut_at: each(none, some(now)) }
+  sale = Felled {
+    ..poles(20, "2025-06-01T09:00:00Z"),
+    is_sale: true,
+    cut_at: each(none, some(now)),
+  }
+
   expect surveyed().stand_at([sale], now) == stand_of([0, 40, 40, 0, 0])
 }
 
-test "an earlier sale's excess goes up before a felling's goes down, and what's left is dropped" {
-  baseline = Baseline { ..surveyed(), stand: stand_of([10; 5]) }
-  sale = Felled { at: baseline.measured_at - 1ms, trees: trees([0, 0, 45, 0, 0]), cut_at: none }
-  now = baseline.measured_at
-  expect baseline.stand_at([sale], now) == stand_of([10, 10, 0, 0, 0])
+fn sold(counts: [Int; 5], at: Moment) -> Felled {
+  Felled { at, trees: trees(counts), is_sale: true, cut_at: none }
+}
 
-  felled = Felled { at: now, trees: trees([0, 0, 0, 0, 3]), cut_at: now }
-  expect baseline.stand_at([felled, sale], now) == stand_of([10, 7, 0, 0, 0])
+test "an earlier sale's excess goes up and then down, before a felling's goes down" {
+  baseline = Baseline { ..surveyed(), stand: stand_of([10; 5]) }
+  now = baseline.measured_at
+  expect baseline.stand_at([sold([0, 0, 25, 0, 0], now - 1ms)], now) == stand_of([10, 10, 0, 0, 5])
+
+  sale = sold([0, 0, 45, 0, 0], now - 1ms)
+  expect baseline.stand_at([sale], now) == stand_of([5, 0, 0, 0, 0])
+
+  felled = Felled { at: now, trees: trees([0, 0, 0, 0, 3]), is_sale: false, cut_at: now }
+  expect baseline.stand_at([felled, sale], now) == stand_of([2, 0, 0, 0, 0])
+}
+
+test "a later sale's excess goes down and then up, and only what no class has is dropped" {
+  baseline = Baseline { ..surveyed(), stand: stand_of([10; 5]) }
+  now = baseline.measured_at
+  expect baseline.stand_at([sold([0, 0, 25, 0, 0], now)], now) == stand_of([5, 0, 0, 10, 10])
+  expect baseline.stand_at([sold([0, 0, 35, 0, 0], now)], now) == stand_of([0, 0, 0, 5, 10])
+  expect baseline.stand_at([sold([0, 0, 55, 0, 0], now)], now) == stand_of([0; 5])
+}
+
+test "in a growth year, a sale comes off before a felling that's dated earlier" {
+  baseline = Baseline { ..surveyed(), stand: stand_of([0, 10, 10, 0, 0]) }
+  now = moment("2025-08-01T09:00:00Z")
+  records = [poles(10, "2025-07-01T09:00:00Z"), sold([0, 10, 0, 0, 0], now)]
+  expect baseline.stand_at(records, now) == stand_of([0, 0, 10, 0, 0])
 }
 
 test "setting the clock back doesn't bring trees back" {

@@ -7,6 +7,7 @@ import server/verbs { Verbs }
 import ./access { Found }
 import ./calendar { anniversaries }
 import ./ledger { is_sound_sale, position_of, sales_are_sound }
+import ./model { whole }
 import ./paging { Page, Wanted }
 import ./records { When }
 import ./sizes { Trees }
@@ -64,10 +65,12 @@ pub fn save(
   dated: Moment,
   felling: Felling,
 ) -> FellingReply {
-  // A felling in this growth year is subtracted from the woodlot once.
+  // A felling in this growth year is subtracted from the woodlot once, and so is a sale of trees
+  // that it has.
   claim if position_of(old state, found.key(), tx.now) is some(position)
       and dated >= position.measured_at
-      and anniversaries(position.measured_at, dated) == position.growth_year {
+      and anniversaries(position.measured_at, dated) == position.growth_year
+      and (not felling.is_sale or position.standing.covers(whole(felling.trees))) {
     position_of(state, found.key(), tx.now) == some(position.less_felled(felling.trees))
   }
 

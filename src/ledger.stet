@@ -42,7 +42,13 @@ pub spec fn fellings_of(state: State, lot: WoodlotKey) -> [Felled] {
 }
 
 pub spec fn felled_of(key: RecordKey, stored: Private<Felling>) -> Felled {
-  Felled { at: key.2, trees: opened(stored).trees, cut_at: opened(stored).felled_at(key.2) }
+  felling = opened(stored)
+  Felled {
+    at: key.2,
+    trees: felling.trees,
+    is_sale: felling.is_sale,
+    cut_at: felling.felled_at(key.2),
+  }
 }
 
 spec fn felled_in(rows: [(RecordKey, Private<Felling>)], lot: WoodlotKey) -> [Felled] {
@@ -166,7 +172,8 @@ pub proof fn felling_this_year_is_counted(
   claim if position_of(before, (key.0, key.1), now) is some(position)
       and after.fellings.row(key) is some(stored)
       and key.2 >= position.measured_at
-      and anniversaries(position.measured_at, key.2) == position.growth_year {
+      and anniversaries(position.measured_at, key.2) == position.growth_year
+      and (not opened(stored).is_sale or position.standing.covers(whole(opened(stored).trees))) {
     position_of(after, (key.0, key.1), now) == some(position.less_felled(opened(stored).trees))
   }
 
@@ -184,7 +191,9 @@ pub proof fn felling_this_year_is_counted(
   survey = before.surveys.row(survey_key) else return
   baseline = baseline_of(opened(survey), survey_key.2)
   if key.2 >= survey_key.2
-      and anniversaries(survey_key.2, key.2) == anniversaries(survey_key.2, now) {
+      and anniversaries(survey_key.2, key.2) == anniversaries(survey_key.2, now)
+      and (not felled.is_sale
+        or baseline.standing(fellings_of(before, lot), now).covers(whole(felled.trees))) {
     estimate.felling_this_year_is_taken_once(
       baseline,
       felled_in(first, lot),

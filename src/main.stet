@@ -11,8 +11,9 @@
 //   the claims.
 // - Felled trees can still be sold. `estimate.felling_takes_its_full_number` rules that out.
 // - A new survey frees sold trees. `State.rules` has every route prove that a new sale stands, and
-//   `estimate.survey_frees_no_sold_trees` covers the estimate. NOTES.md has two cases that it
-//   doesn't.
+//   `estimate.survey_frees_no_sold_trees` covers the estimate.
+// - Part of a sale is dropped while trees are left. `estimate.sales_take_their_full_number` rules
+//   that out.
 // - A record that's entered late is dated now by default. Every form needs a `records.When`.
 // - A clock that was set back brings trees back. `Current.load` and `records.survey_time` refuse
 //   what's out of order, and `ledger.sale_keeps_the_reserve` holds whatever the records' dates are.

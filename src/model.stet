@@ -47,9 +47,6 @@ pub spec fn Exact.up_to(self, class: SizeClass) -> Int {
   }
 }
 
-// The trees in this class and all larger ones.
-pub spec fn Exact.at_least(self, class: SizeClass) -> Int { @total() - @up_to(class) + @at(class) }
-
 spec fn alive(trees: Int, rate: Rate) -> Int { trees * rate.survival.units / 1000 }
 
 // A class's width is in hundredths of a centimetre.
@@ -133,7 +130,7 @@ pub spec fn Exact.less_felled(self, felled: Exact) -> Exact {
 }
 
 // Where a class has too few, the excess comes off the next larger one.
-pub spec fn Exact.less_sold(self, sold: Exact) -> Exact {
+spec fn Exact.less_grown(self, sold: Exact) -> Exact {
   sapling = sold.sapling
   small_pole = sold.small_pole + max(sapling - @sapling, 0)
   large_pole = sold.large_pole + max(small_pole - @small_pole, 0)
@@ -142,11 +139,30 @@ pub spec fn Exact.less_sold(self, sold: Exact) -> Exact {
   @minus(Exact { sapling, small_pole, large_pole, small_sawlog, large_sawlog })
 }
 
+// For sales before the survey. The excess goes up, and what's left of it comes back down.
+pub spec fn Exact.less_sold_earlier(self, sold: Exact) -> Exact {
+  left = @less_grown(sold)
+  left.less_felled(Exact { ..nothing(), large_sawlog: sold.total() - (@total() - left.total()) })
+}
+
+// For sales since the survey. The excess goes down, and what's left of it comes back up.
+pub spec fn Exact.less_sold_since(self, sold: Exact) -> Exact {
+  left = @less_felled(sold)
+  left.less_grown(Exact { ..nothing(), sapling: sold.total() - (@total() - left.total()) })
+}
+
 // It makes no difference whether trees are recorded together or in turn.
 pub proof fn fellings_add_up(stand: Exact, first: Exact, second: Exact) {
   require stand.covers(nothing()) and first.covers(nothing()) and second.covers(nothing())
 
   claim stand.less_felled(first).less_felled(second) == stand.less_felled(first.plus(second))
+}
+
+pub proof fn sales_add_up(stand: Exact, first: Exact, second: Exact) {
+  require stand.covers(nothing()) and first.covers(nothing()) and second.covers(nothing())
+
+  claim stand.less_sold_since(first).less_sold_since(second)
+    == stand.less_sold_since(first.plus(second))
 }
 
 // The rule for a sale: the trees are there, and what's left keeps the reserve in every planned

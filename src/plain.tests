@@ -62,17 +62,27 @@ pub fn Woodlot.year_at(self, now: Moment) -> Year? {
 
   for sale in @fellings {
     was_counted = if sale.felled_at is some(cut_at) { cut_at >= survey.at } else { true }
-    if sale.at < survey.at and was_counted { year = year.without(sale.trees, step: 1) }
+    if sale.at < survey.at and was_counted { year = year.without(sale.trees, steps: [1, -1]) }
   }
 
-  for felling in @fellings.sorted_by(felling => felling.at) {
-    if felling.at < survey.at { continue }
-    while midnight(year.next().first_day()) <= felling.at { year = year.next() }
-    year = year.without(felling.trees, step: -1)
-  }
+  loop {
+    records = @fellings.filter(felling => year.includes(felling.at))
+    for sale in records.filter(each => each.is_sale) {
+      year = year.without(sale.trees, steps: [-1, 1])
+    }
 
-  while midnight(year.next().first_day()) <= now { year = year.next() }
-  year
+    for felling in records.filter(each => not each.is_sale) {
+      year = year.without(felling.trees, steps: [-1])
+    }
+
+    if now < midnight(year.next().first_day()) { return year }
+    year = year.next()
+  }
+}
+
+// The first year begins at the instant of the survey.
+fn Year.includes(self, moment: Moment) -> Bool {
+  max(@survey.at, midnight(@first_day())) <= moment < midnight(@next().first_day())
 }
 
 fn Survey.found(self) -> Counts {
@@ -104,17 +114,20 @@ pub fn Year.next(self) -> Year {
   Year { ..self, number: @number + 1, stand }
 }
 
-// Each tree comes from its own class, or else from the nearest one that has any. That's a larger
-// class if `step` is 1, and a smaller one if it's -1.
-fn Year.without(self, trees: Counts, step: Int) -> Year {
+// Each tree comes from its own class, or else from the nearest one that has any. Each of `steps` is
+// a side to look on, in turn: 1 for the larger classes, and -1 for the smaller.
+fn Year.without(self, trees: Counts, steps: [Int]) -> Year {
   var stand = @stand
   for class in 0..5 {
-    var wanted = trees[class] * million, source = class
-    while 0 <= source < 5 {
-      found = min(wanted, stand[source])
-      stand[source] -= found
-      wanted -= found
-      source += step
+    var wanted = trees[class] * million
+    for step in steps {
+      var source = class
+      while 0 <= source < 5 {
+        found = min(wanted, stand[source])
+        stand[source] -= found
+        wanted -= found
+        source += step
+      }
     }
   }
 
@@ -133,7 +146,7 @@ fn Year.short_of(self, needed: Counts, code: Str) -> Reason? {
 
 pub fn Year.reason_against(self, cut: Counts) -> Reason? {
   if @short_of(cut, "too_few_trees") is some(reason) { return reason }
-  var year = @without(cut, step: -1)
+  var year = @without(cut, steps: [-1])
   for _ in 0..=@planned_years {
     if year.short_of(@reserve, "below_reserve") is some(reason) { return reason }
     year = year.next()

@@ -2,8 +2,8 @@ import tasks
 import time
 import server/scenarios { TestClient, day, kill, move_clock, start }
 import ./scenes {
-  counted, log_in, new_officer, new_woodlot, poles_form, send_cut, sign_up, survey_form, trees_form,
-  trunks_form, with_server, woodlot_form, woodlot_keeping,
+  counted, days_ago, log_in, new_officer, new_woodlot, poles_form, send_cut, sign_up, survey_form,
+  trees_form, trunks_form, with_server, woodlot_form, woodlot_keeping,
 }
 
 // Ann's woodlot has 100 small poles, and she keeps 60.
@@ -239,21 +239,33 @@ test "sold trees that have grown come off a larger class, until the sale is dele
   })
 }
 
-// README.md gives these as limits, and NOTES.md asks about them.
-test "a sale's excess goes only one way, even if a new survey finds its trees on the other"
+test "a sale's excess comes off the larger trees of a survey that's entered late" with scenarios {
+  with_server(() => {
+    (ann, juma) = (sign_up("ann"), new_officer("juma"))
+    lot = woodlot_keeping(ann, [0; 5])
+    _ = juma.post("{lot}/surveys", trunks_form([(10, "29.5")], days_ago(300)))
+    id = ann.post("{lot}/sales", trees_form([0, 0, 0, 60, 0])).text_at("id")
+    _ = juma.post("{lot}/surveys", trunks_form([(10, "30")], days_ago(7)))
+    expect counted(ann, lot, "standing") == [0, 0, 0, 0, 40]
+
+    expect send_cut(ann, lot, id).status() == 200
+    expect counted(ann, lot, "standing") == [0, 0, 0, 0, 40]
+
+    // A plain felling's excess still goes only down.
+    expect ann.post("{lot}/fellings", trees_form([0, 0, 0, 10, 0], "now")).status() == 201
+    expect counted(ann, lot, "standing") == [0, 0, 0, 0, 40]
+  })
+}
+
+test "a sale's excess comes off the nearest class, if a new survey finds its trees smaller"
     with scenarios {
   with_server(() => {
     (ann, juma) = (sign_up("ann"), new_officer("juma"))
-    (grown, smaller) = (woodlot_keeping(ann, [0; 5]), woodlot_keeping(ann, [0; 5]))
-    _ = juma.post("{grown}/surveys", trunks_form([(10, "29.5")], "2026-06-01T09:00:00Z"))
-    expect ann.post("{grown}/sales", trees_form([0, 0, 0, 60, 0])).status() == 201
-    _ = juma.post("{grown}/surveys", trunks_form([(10, "30")], "2027-02-24T09:00:00Z"))
-    expect counted(ann, grown, "standing") == [0, 0, 0, 0, 100]
-
-    _ = juma.post("{smaller}/surveys", trunks_form([(10, "30")]))
-    expect ann.post("{smaller}/sales", sixty_sawlogs).status() == 201
-    _ = juma.post("{smaller}/surveys", trunks_form([(10, "29.5")]))
-    expect counted(ann, smaller, "standing") == [0, 0, 0, 100, 0]
+    lot = woodlot_keeping(ann, [0; 5])
+    _ = juma.post("{lot}/surveys", trunks_form([(10, "30")], days_ago(300)))
+    expect ann.post("{lot}/sales", sixty_sawlogs).status() == 201
+    _ = juma.post("{lot}/surveys", trunks_form([(5, "16"), (10, "29.5")]))
+    expect counted(ann, lot, "standing") == [0, 0, 50, 40, 0]
   })
 }
 

@@ -1,7 +1,7 @@
 // Steps shared by the tests that run the real server on a simulated network, disk and clock. A
 // scene begins on 2027-03-01, just after 09:00 UTC.
 import json
-import server/scenarios { Reply, TestClient, anonymous, as_user }
+import server/scenarios { Reply, TestClient, anonymous, as_user, day }
 import ./examples { growing, trees }
 import ./main
 import ./plain { class_names, counts }
@@ -45,6 +45,8 @@ pub fn woodlot_keeping(owner: TestClient, reserved: [Int; 5]) -> Text {
 pub fn new_woodlot(owner: TestClient, name: Str = "Hill") -> Text {
   "/woodlots/{register(owner, name).text_at("id")}"
 }
+
+pub fn days_ago(days: Int) -> Text { "{Clock.now() - day * days}" }
 
 // A survey of a tenth of the woodlot, with so many trunks of each diameter. No tree grows or dies.
 pub fn trunks_form(trunks: [(Size, Str)], measured_at: Str = "now", new_saplings: Int = 0) -> Text {
