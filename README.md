@@ -71,10 +71,12 @@ These are under `/woodlots/:id`. The owner and all officers may use each `GET`.
 | `POST /sales` | owner | Records the trees as sold now and still standing, or returns 409 with a `verdict` |
 | `POST /sales/:id/cut` | owner | Takes `felled_at`, which can't be before `sold_at`, and returns the sale. Send it again to correct the time |
 | `GET`, `POST /fellings`; `DELETE /fellings/:id` | owner | Trees that are down, whatever the reserve says. Sales are listed here too, by `sold_at`, so don't enter them again. Deleting one cancels it |
+| `GET`, `POST /plantings`; `DELETE /plantings/:id` | owner | Takes `seedlings` (1 to 1,000,000), `planted_at` and an optional `note`. The latest is listed first |
 
-**A survey, a felling or a cut must say when it happened,** in `measured_at` or `felled_at`, as in
-`"2026-11-20T10:00:00+03:00"`. Those times decide which trees are subtracted, so send `"now"` only for
-what has just happened, and never for a record that's copied from paper. With no time, it gets 400.
+**A survey, a felling, a cut or a planting must say when it happened,** in `measured_at`, `felled_at` or
+`planted_at`, as in `"2026-11-20T10:00:00+03:00"`. Those times decide which trees are subtracted or added,
+so send `"now"` only for what has just happened, and never for a record that's copied from paper. With no
+time, it gets 400.
 
 **Officers: count every standing tree, sold or not.** A survey's `estimated` includes the sold trees,
 and the service takes them off. **Owners: mark a sale cut when the buyer has come,** or it comes off

@@ -38,6 +38,7 @@ import ./accounts
 import ./allowances
 import ./fellings
 import ./officers
+import ./plantings
 import ./sales
 import ./surveys
 import ./woodlots
@@ -53,6 +54,7 @@ fn add_routes(edit router: http.Router<Text>) {
   woodlots.add_routes(edit router)
   surveys.add_routes(edit router)
   fellings.add_routes(edit router)
+  plantings.add_routes(edit router)
   allowances.add_routes(edit router)
   sales.add_routes(edit router)
   router.health("/healthz", () => true)

@@ -4,7 +4,7 @@ import server/request_search
 import server/scenarios { Reply, TestClient, anonymous, as_user, day, kill, start, wait }
 import server/two_worlds
 import ./scenes {
-  log_in, new_officer, new_woodlot, poles_form, register, send_cut, sign_up, survey_form,
+  log_in, new_officer, new_woodlot, plant, poles_form, register, send_cut, sign_up, survey_form,
   with_server,
 }
 
@@ -32,6 +32,8 @@ fn set_up_customer(name: Str) -> Customer {
   offer = "\{{trees},\"note\":\"{name}\"}"
   felling = offer.replace(`"note"`, `"felled_at":"2027-02-02T08:00:00Z","note"`)
   expect owner.post("{lot}/fellings", felling).status() == 201
+  planting = "\{\"seedlings\":5,\"planted_at\":\"2027-02-03T08:00:00Z\",\"note\":\"{name}\"}"
+  expect owner.post("{lot}/plantings", planting).status() == 201
   expect owner.post("{lot}/test-offer", offer).status() == 200
   sales = [0, 1].map(_ => owner.post("{lot}/sales", offer))
   expect sales.all(sale => sale.status() == 201)
@@ -75,6 +77,7 @@ test "nobody else can tell that Ann has a woodlot" with scenarios {
       lot = "/woodlots/{registered.text_at("id")}"
       expect officer.post("{lot}/surveys", survey_form(10)).status() == 201
       expect ann.post("{lot}/fellings", poles_form(3, "now")).status() == 201
+      expect plant(ann, lot, 5).status() == 201
       sale = ann.post("{lot}/sales", poles_form(4))
       expect sale.status() == 201 and send_cut(ann, lot, sale.text_at("id")).status() == 200
       registered

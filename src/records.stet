@@ -1,4 +1,4 @@
-// A woodlot's dated records, which are its surveys, fellings and sales.
+// A woodlot's dated records, which are its surveys, fellings, sales and plantings.
 import error
 import time
 import server/store

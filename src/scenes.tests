@@ -74,6 +74,11 @@ pub fn send_cut(client: TestClient, lot: Str, sale_id: Str, felled_at: Str = "no
   client.post("{lot}/sales/{sale_id}/cut", json.object().put("felled_at", felled_at).finish())
 }
 
+pub fn plant(client: TestClient, lot: Str, seedlings: Int, planted_at: Str = "now") -> Reply {
+  form = json.object().put("seedlings", seedlings).put("planted_at", planted_at)
+  client.post("{lot}/plantings", form.finish())
+}
+
 // One of the allowance reply's counts, such as "standing".
 pub fn counted(client: TestClient, lot: Str, field: Str) -> [Int; 5] {
   reply = client.get("{lot}/allowance")

@@ -49,10 +49,15 @@ pub fn Felling.felled_at(self, dated: Moment) -> Moment? {
 // The later of its two times, if it's a sale that has been cut.
 pub fn Felling.last_time(self, dated: Moment) -> Moment { max(dated, @felled_at(dated) else dated) }
 
+pub const largest_planting = 1_000_000
+pub type PlantingSize = Int where 1 <= it <= largest_planting
+
+pub data Planting { seedlings: PlantingSize, note: Note }
+
 // The owner's id, and the woodlot's.
 pub type WoodlotKey = (Text, Text)
 
-// The woodlot's key, when the survey, felling or sale took place, and its id.
+// The woodlot's key, when the survey, felling, sale or planting took place, and its id.
 pub type RecordKey = (Text, Text, Moment, Text)
 
 pub data WoodlotIndexes { id: store.Index<Text> }
@@ -76,6 +81,7 @@ pub type State {
   pub surveys: store.Table<RecordKey, Private<Survey>> = store.Table(),
   pub fellings: store.Table<RecordKey, Private<Felling>, store.InMemory, FellingIndexes> =
     store.Table(),
+  pub plantings: store.Table<RecordKey, Private<Planting>> = store.Table(),
 }
 
 pub State is store.Tables
@@ -85,17 +91,19 @@ pub const database = saved_state.Database<State>.new()
 // Deletes a removed member's woodlots. The library calls it as that member.
 pub fn State.remove_member(edit self, edit tx: Tx, _member_id: Str) {
   // A new table won't compile until it's listed here.
-  State { woodlots: _, surveys: _, fellings: _ } = self
+  State { woodlots: _, surveys: _, fellings: _, plantings: _ } = self
   _ = @woodlots.remove_range(:under(tx.user_id))
   _ = @surveys.remove_range(:under(tx.user_id))
   _ = @fellings.remove_range(:under(tx.user_id))
+  _ = @plantings.remove_range(:under(tx.user_id))
 }
 
 pub fn State.remove_woodlot(edit self, key: WoodlotKey) {
-  State { woodlots: _, surveys: _, fellings: _ } = self
+  State { woodlots: _, surveys: _, fellings: _, plantings: _ } = self
   @woodlots.remove(key)
   _ = @surveys.remove_range(:under(key))
   _ = @fellings.remove_range(:under(key))
+  _ = @plantings.remove_range(:under(key))
 }
 
 pub State is saved_state.Stored {
@@ -104,7 +112,7 @@ pub State is saved_state.Stored {
   // This runs after every change. If a rule is broken, nothing is saved.
   fn rules(before: State, after: State, edit tx: Tx) {
     // A new table won't compile until it's listed here.
-    State { woodlots, surveys, fellings } = after
+    State { woodlots, surveys, fellings, plantings } = after
 
     own_woodlots = woodlots.all_changes(before.woodlots, ((owner, _), _, row) => {
       owner == tx.user_id and belongs_to(row, owner)
@@ -131,6 +139,14 @@ pub State is saved_state.Stored {
     kept_own_fellings = tx.keeps_rule("only its owner changes a woodlot's fellings", own_fellings)
     proved require kept_own_fellings
 
+    own_plantings = plantings.all_changes(before.plantings, ((owner, id, _, _), _, row) => {
+      owner == tx.user_id and belongs_to(row, owner) and (row is none or woodlots.has((owner, id)))
+    })
+
+    kept_own_plantings =
+      tx.keeps_rule("only its owner changes a woodlot's plantings", own_plantings)
+    proved require kept_own_plantings
+
     tx.guard_rule(
       "an owner has at most 100 woodlots",
       woodlots.count_under(tx.user_id) <= 100,
@@ -147,6 +163,12 @@ pub State is saved_state.Stored {
       "an owner has at most 10,000 fellings",
       fellings.count_under(tx.user_id) <= 10_000,
       message: "You have too many fellings. Delete some that were cut before your newest survey.",
+    )
+
+    tx.guard_rule(
+      "an owner has at most 10,000 plantings",
+      plantings.count_under(tx.user_id) <= 10_000,
+      message: "You have too many plantings. Delete some that are older than your newest survey.",
     )
 
     // These never run, and are proved of every route. Only tests skip proofs.

@@ -43,6 +43,13 @@ fn add_felling(edit state: State, owner: Str, number: Int) {
   state.fellings.put(record_key(owner, number), Private(owner, felling))
 }
 
+fn add_planting(edit state: State, owner: Str, number: Int) {
+  state.plantings.put(
+    record_key(owner, number),
+    Private(owner, Planting { seedlings: 1, note: "" }),
+  )
+}
+
 fn record_key(owner: Str, number: Int) -> RecordKey {
   (owner, "{owner}0", Moment.epoch(), "{number}")
 }
@@ -51,6 +58,7 @@ fn add_owner(edit state: State, owner: Str) {
   add_woodlot(edit state, owner, 0)
   add_survey(edit state, owner, 0)
   add_felling(edit state, owner, 0)
+  add_planting(edit state, owner, 0)
 }
 
 test "only its owner changes a woodlot" {
@@ -72,6 +80,7 @@ test "a removed member's rows are deleted, and nobody else's are" {
   expect state.woodlots.size() == 1 and state.woodlots.count_under("bo") == 1
   expect state.surveys.all().keys() == [record_key("bo", 0)]
   expect state.fellings.all().keys() == [record_key("bo", 0)]
+  expect state.plantings.all().keys() == [record_key("bo", 0)]
 }
 
 test "a deleted woodlot's records go with it" {
@@ -80,6 +89,7 @@ test "a deleted woodlot's records go with it" {
   state.remove_woodlot(("ann", "ann0"))
   expect state.surveys.all().keys() == [record_key("bo", 0)]
   expect state.fellings.all().keys() == [record_key("bo", 0)]
+  expect state.plantings.all().keys() == [record_key("bo", 0)]
 }
 
 test "only an officer changes a woodlot's surveys" {
@@ -110,6 +120,18 @@ test "a sale that was stored without a cut counts as cut when it was sold" {
 test "an owner has at most 10,000 fellings" {
   expect is_allowed("ann", state => for i in 1..10_000 { add_felling(edit state, "ann", i) })
   expect not is_allowed("ann", state => for i in 1..10_001 { add_felling(edit state, "ann", i) })
+}
+
+test "only its owner changes a woodlot's plantings" {
+  expect is_allowed("ann", state => add_planting(edit state, "ann", 1))
+  expect not is_allowed(each("bo", "juma"), state => add_planting(edit state, "ann", 1))
+  expect not is_allowed("juma", state => state.plantings.remove(record_key("ann", 0)))
+  expect not is_allowed("bo", state => add_planting(edit state, "bo", 0))  // Bo has no woodlot.
+}
+
+test "an owner has at most 10,000 plantings, besides her fellings" {
+  expect is_allowed("ann", state => for i in 1..10_000 { add_planting(edit state, "ann", i) })
+  expect not is_allowed("ann", state => for i in 1..10_001 { add_planting(edit state, "ann", i) })
 }
 
 // The largest survey's trunks take 4 MB.
