@@ -1,7 +1,7 @@
 // What happens when the server's clock has been wrong. A scene begins at noon in Tanzania.
 import server/scenarios { Reply, TestClient, day, move_clock, power_loss, start }
 import ./scenes {
-  log_in, new_officer, new_woodlot, poles_form, send_cut, sign_up, survey_form, with_server,
+  log_in, new_officer, new_woodlot, plant, poles_form, send_cut, sign_up, survey_form, with_server,
   woodlot_form,
 }
 
@@ -110,6 +110,44 @@ test "a cut that a fast clock dated ahead stops new surveys, until it's correcte
     expect send_cut(ann, lot, id).text_at("felled_at").starts_with("2027-03-02")
     expect juma.post("{lot}/surveys", survey_form(8)).status() == 201
     expect ann.get("{lot}/allowance").int_at("standing.small_pole") == 80
+  })
+}
+
+test "a planting and the other records follow each other, when the clock is set back"
+    with scenarios {
+  with_server(() => {
+    (ann, juma) = (sign_up("ann"), new_officer("juma"))
+    lot = new_woodlot(ann)
+    measured_at = juma.post("{lot}/surveys", survey_form(10)).text_at("measured_at")
+    move_clock(-1h)
+    expect plant(ann, lot, 5).text_at("planted_at") == measured_at
+    expect juma.post("{lot}/surveys", survey_form(10)).text_at("measured_at") > measured_at
+
+    move_clock(2h)
+    id = ann.post("{lot}/sales", poles_form(1)).text_at("id")
+    move_clock(1h)
+    cut_at = send_cut(ann, lot, id).text_at("felled_at")
+    move_clock(-1h)
+    expect plant(ann, lot, 5).text_at("planted_at") == cut_at
+
+    move_clock(2h)
+    planted_at = plant(ann, lot, 5).text_at("planted_at")
+    move_clock(-30m)
+    expect juma.post("{lot}/surveys", survey_form(10)).text_at("error") == "clock_behind"
+    expect plant(ann, lot, 5).text_at("planted_at") == planted_at
+    expect ann.post("{lot}/fellings", poles_form(1, "now")).text_at("felled_at") == planted_at
+  })
+}
+
+test "a planting doesn't follow a cut into the next growth year" with scenarios {
+  with_server(() => {
+    (ann, lot) = poles_that_grow_at_midnight()
+    id = ann.post("{lot}/sales", poles_form(20)).text_at("id")
+    move_clock(day * 20)
+    expect send_cut(ann, lot, id).status() == 200
+    move_clock(day * -20)
+    expect plant(ann, lot, 5).text_at("planted_at").starts_with("2027-03-01")
+    expect ann.post("{lot}/sales", poles_form(1)).status() == 201
   })
 }
 

@@ -27,7 +27,7 @@ fn create(caller: SignedIn<Text>, request: Request, id: Str, form: PlantingForm)
   database.write(request, caller, (state, tx) => {
     viewer = access.writer_for(tx)
     found = viewer.find_own(state, id)
-    planted_at = records.felling_time(state, viewer, found.key(), form.planted_at, tx.now)
+    planted_at = records.planting_time(state, viewer, found.key(), form.planted_at, tx.now)
     key: RecordKey = (found.owner, found.id, planted_at, tx.new_id())
     state.plantings.insert(key, Private(found.owner, planting))
     Created(reply(key, planting)).respond()

@@ -3,7 +3,7 @@ import error
 import time
 import server/store
 import ./access { Found, Viewer }
-import ./calendar { date_in_tanzania, local_date }
+import ./calendar { date_in_tanzania, growth_year, local_date }
 import ./ledger { is_of, opened }
 import ./state { RecordKey, State, WoodlotKey }
 
@@ -46,10 +46,23 @@ fn past_time(given: Moment, now: Moment) -> Moment {
   given
 }
 
-spec fn is_survey_time(state: State, lot: WoodlotKey, moment: Moment) -> Bool {
+// Whether one of the woodlot's records in this table is dated at this moment.
+spec fn is_date_in<T: Copy + Owned, By: store.Indexes<RecordKey, T>>(
+  records: store.Table<RecordKey, T, store.InMemory, By>,
+  lot: WoodlotKey,
+  moment: Moment,
+) -> Bool {
   any key: RecordKey {
-    is_of(key, lot) and state.surveys.row(key) is not none and key.2 == moment
+    is_of(key, lot) and records.row(key) is not none and key.2 == moment
   }
+}
+
+spec fn is_survey_time(state: State, lot: WoodlotKey, moment: Moment) -> Bool {
+  is_date_in(state.surveys, lot, moment)
+}
+
+spec fn is_planting_time(state: State, lot: WoodlotKey, moment: Moment) -> Bool {
+  is_date_in(state.plantings, lot, moment)
 }
 
 // Whether any of the woodlot's trees were sold or felled at this moment.
@@ -62,7 +75,22 @@ spec fn is_felling_time(state: State, lot: WoodlotKey, moment: Moment) -> Bool {
 }
 
 spec fn is_record_time(state: State, lot: WoodlotKey, moment: Moment) -> Bool {
-  is_survey_time(state, lot, moment) or is_felling_time(state, lot, moment)
+  is_survey_time(state, lot, moment)
+    or is_felling_time(state, lot, moment)
+    or is_planting_time(state, lot, moment)
+}
+
+fn latest_in<T: Copy + Owned, By: store.Indexes<RecordKey, T>>(
+  records: store.Table<RecordKey, T, store.InMemory, By>,
+  lot: WoodlotKey,
+) -> Moment? {
+  claim if result is some(last) { is_date_in(records, lot, last) }
+  claim every moment: Moment {
+    if is_date_in(records, lot, moment) { result is some(last) and moment <= last }
+  }
+
+  [key] = records.all().under(lot).reversed().limit(1).keys() else return none
+  key.2
 }
 
 fn latest_survey(state: State, lot: WoodlotKey) -> Moment? {
@@ -71,8 +99,7 @@ fn latest_survey(state: State, lot: WoodlotKey) -> Moment? {
     if is_survey_time(state, lot, moment) { result is some(last) and moment <= last }
   }
 
-  [key] = state.surveys.all().under(lot).reversed().limit(1).keys() else return none
-  key.2
+  latest_in(state.surveys, lot)
 }
 
 fn latest_felling(state: State, viewer: Viewer, lot: WoodlotKey) -> Moment? {
@@ -125,7 +152,42 @@ pub fn felling_time(
   claim if succeeds and result > now { is_record_time(state, lot, result) }
 
   if given is :at(moment) { return past_time(moment, now) }
-  max(now, max(latest_survey(state, lot) else now, latest_felling(state, viewer, lot) else now))
+  last_felled = latest_felling(state, viewer, lot) else now
+  max(after_surveys_and_plantings(state, lot, now), last_felled)
+}
+
+fn after_surveys_and_plantings(state: State, lot: WoodlotKey, now: Moment) -> Moment {
+  max(now, max(latest_survey(state, lot) else now, latest_in(state.plantings, lot) else now))
+}
+
+// The time to save for a planting, which is nearly always the same as for a felling.
+pub fn planting_time(
+  state: State,
+  viewer: Viewer,
+  lot: WoodlotKey,
+  given: When,
+  now: Moment,
+) -> Moment {
+  claim if given is :at(moment) and succeeds { result == moment and moment <= now }
+  claim if given is :now {
+    succeeds and result >= now and every moment: Moment {
+      if is_survey_time(state, lot, moment)
+          or is_planting_time(state, lot, moment)
+          or is_date_in(state.fellings, lot, moment) {
+        moment <= result
+      }
+    }
+  }
+
+  claim if succeeds and result > now { is_record_time(state, lot, result) }
+
+  moment = felling_time(state, viewer, lot, given, now)
+  measured_at = latest_survey(state, lot) else return moment
+  if growth_year(measured_at, moment) <= growth_year(measured_at, now) { return moment }
+
+  // A cut may be dated in a later growth year while the woodlot has an estimate. A planting that
+  // followed it there would stop the sale that it was made for.
+  max(after_surveys_and_plantings(state, lot, now), latest_in(state.fellings, lot) else now)
 }
 
 // The time to save for a survey.
@@ -139,11 +201,12 @@ pub fn survey_time(
   claim if given is :at(moment) and succeeds { result == moment and moment <= now }
 
   // Whatever the clock says, it replaces the surveys already entered, and none of the trees that
-  // are already recorded as down is subtracted from it.
+  // are already recorded as down is subtracted from it. Nor are those already planted added to it.
   claim if given is :now and succeeds {
     now <= result <= now + 24h and every moment: Moment {
       (not is_survey_time(state, lot, moment) or moment <= result)
         and (not is_felling_time(state, lot, moment) or moment < result)
+        and (not is_planting_time(state, lot, moment) or moment < result)
     }
   }
 
@@ -156,15 +219,19 @@ pub fn survey_time(
 
   if given is :at(moment) { return past_time(moment, now) }
   var moment = max(now, latest_survey(state, lot) else now)
-  if latest_felling(state, viewer, lot) is some(felled_at) {
-    if felled_at == moment { moment += 1ms }  // A tie would be subtracted.
+  if later_of(latest_felling(state, viewer, lot), latest_in(state.plantings, lot)) is some(last) {
+    if last == moment { moment += 1ms }  // A tie would be subtracted, or added.
 
-    // To follow a felling that's dated ahead would hide the trees that are felled until then.
-    if felled_at >= moment { fail clock_behind() }
+    // To follow a record that's dated ahead would hide the trees that are felled until then.
+    if last >= moment { fail clock_behind() }
   }
 
   if moment > now + longest_setback or is_too_early(moment) { fail clock_behind() }
   moment
+}
+
+fn later_of(first: Moment?, second: Moment?) -> Moment? {
+  if (first, second) is (some(one), some(other)) { max(one, other) } else { first else second }
 }
 
 // Fails with 404 if the woodlot has no record with this id.
