@@ -129,7 +129,7 @@ pub fn Current.load(state: State, viewer: Viewer, found: Found, now: Moment) -> 
     survey_id,
     measured_at,
     growth_year: calendar.growth_year(measured_at, now),
-    outlook: Outlook { stand, growth, reserve: found.woodlot.reserve },
+    outlook: Outlook { stand, seedlings: [], growth, reserve: found.woodlot.reserve },
     sold_standing: estimate.sold_standing(fellings),
   }
 }

@@ -165,7 +165,7 @@ spec fn Baseline.left_in(self, fellings: [Felled], year: Int) -> Exact {
   at_start = if year <= 0 {
     @unsold(fellings)
   } else {
-    grown(@left_in(fellings, year - 1), @growth)
+    grown(@left_in(fellings, year - 1), [], @growth)
   }
 
   at_start.less_sold_since(@taken(fellings, year, are_sales: true))
@@ -174,7 +174,7 @@ spec fn Baseline.left_in(self, fellings: [Felled], year: Int) -> Exact {
 
 // What a year's sales come off.
 spec fn Baseline.start_of(self, fellings: [Felled], year: Int) -> Exact {
-  if year <= 0 { @unsold(fellings) } else { grown(@left_in(fellings, year - 1), @growth) }
+  if year <= 0 { @unsold(fellings) } else { grown(@left_in(fellings, year - 1), [], @growth) }
 }
 
 pub spec fn Baseline.standing(self, fellings: [Felled], now: Moment) -> Exact {
@@ -221,7 +221,7 @@ pub fn Baseline.stand_at(self, fellings: [Felled], now: Moment) -> Stand? {
     invariant exact(stand)
       == if year == 0 { @unsold(fellings) } else { @left_in(fellings, year - 1) }
 
-    if year > 0 { stand = @growth.next_year(stand) }
+    if year > 0 { stand = @growth.next_year(stand, []) }
     stand = without_sold_since(stand, removed_in(sold, year))
     stand = without_felled(stand, removed_in(felled, year))
   }
@@ -439,7 +439,7 @@ pub proof fn waiting_follows_the_projection(
   spec wait = anniversaries(baseline.measured_at, later) - this_year
   claim baseline.has_reached(fellings, later)
   claim baseline.standing(fellings, later)
-    == after(baseline.standing(fellings, now), baseline.growth, wait)
+    == after(baseline.standing(fellings, now), [], baseline.growth, wait)
 
   left_after_waiting(baseline, fellings, now, wait)
 }
@@ -449,7 +449,7 @@ proof fn left_after_waiting(baseline: Baseline, fellings: [Felled], now: Moment,
 
   spec year = anniversaries(baseline.measured_at, now) + wait
   claim baseline.left_in(fellings, year)
-    == after(baseline.standing(fellings, now), baseline.growth, wait)
+    == after(baseline.standing(fellings, now), [], baseline.growth, wait)
 
   if wait > 0 {
     left_after_waiting(baseline, fellings, now, wait - 1)

@@ -1,7 +1,7 @@
 // Decides what may be cut: whether a sale is refused, when it would be possible, and the allowance.
 import json { Json }
-import ./growth { Growth }
-import ./model { after, exact, may_sell, part_may_be_sold, whole }
+import ./growth { Growth, Seedlings }
+import ./model { after, aged_by, exact, kept_after, may_sell, part_may_be_sold, whole }
 import ./sizes { Count, SizeClass, Stand, Trees, no_trees, whole_trees, with_count, without }
 
 pub type PlanYears = Int where 1 <= it <= 50
@@ -14,17 +14,18 @@ pub Reserve is Json
 pub const longest_wait = 50
 
 // A woodlot in one year.
-pub data Outlook { stand: Stand, growth: Growth, reserve: Reserve }
+pub data Outlook { stand: Stand, seedlings: Seedlings, growth: Growth, reserve: Reserve }
 
 pub data Shortfall { class: SizeClass, years_ahead: Int, trees: Count }
 pub type Refusal = too_few_trees(Shortfall) | below_reserve(Shortfall)
 
 pub spec fn Outlook.allows(self, cut: Trees) -> Bool {
-  may_sell(exact(@stand), @growth, @reserve, cut)
+  may_sell(exact(@stand), @seedlings, @growth, @reserve, cut)
 }
 
 pub spec fn Outlook.allows_after(self, wait: Int, cut: Trees) -> Bool {
-  may_sell(after(exact(@stand), @growth, wait), @growth, @reserve, cut)
+  stand = after(exact(@stand), @seedlings, @growth, wait)
+  may_sell(stand, aged_by(@seedlings, @growth, wait), @growth, @reserve, cut)
 }
 
 // Whether a refusal is true: its class has that many trees in that year, which is too few, and the
@@ -37,9 +38,11 @@ pub spec fn Outlook.is_reason(self, refusal: Refusal, cut: Trees) -> Bool {
       years_ahead == 0 and trees == now.at(class) / 1_000_000 and trees < cut.at(class)
     :below_reserve(Shortfall { class, years_ahead, trees }) => now.covers(whole(cut))
       and 0 <= years_ahead <= @reserve.years
-      and trees == after(left, @growth, years_ahead).at(class) / 1_000_000
+      and trees == kept_after(left, @seedlings, @growth, years_ahead).at(class) / 1_000_000
       and trees < @reserve.trees.at(class)
-      and every year in 0..years_ahead { after(left, @growth, year).covers(whole(@reserve.trees)) }
+      and every year in 0..years_ahead {
+        kept_after(left, @seedlings, @growth, year).covers(whole(@reserve.trees))
+      }
   }
 }
 
@@ -50,7 +53,13 @@ fn short_of(needed: Trees, stand: Stand, years_ahead: Int) -> Shortfall? {
 }
 
 // The same woodlot a year later, if nothing is cut.
-pub fn Outlook.next_year(self) -> Outlook { Outlook { ..self, stand: @growth.next_year(@stand) } }
+pub fn Outlook.next_year(self) -> Outlook {
+  Outlook {
+    ..self,
+    stand: @growth.next_year(@stand, @seedlings),
+    seedlings: @growth.older(@seedlings),
+  }
+}
 
 // Returns the earliest reason against cutting these trees this year, or none if they may be sold.
 pub fn Outlook.refusal(self, cut: Trees) -> Refusal? {
@@ -60,12 +69,15 @@ pub fn Outlook.refusal(self, cut: Trees) -> Refusal? {
   if short_of(cut, @stand, 0) is some(shortfall) { return :too_few_trees(shortfall) }
 
   spec left = exact(@stand).minus(whole(cut))
-  var stand = without(@stand, cut)
+  var stand = without(@stand, cut), seedlings = @seedlings
   for year in 0..@reserve.years + 1 {
-    invariant exact(stand) == after(left, @growth, year)
+    invariant exact(stand) == after(left, @seedlings, @growth, year)
+    invariant seedlings == aged_by(@seedlings, @growth, year)
 
-    if short_of(@reserve.trees, stand, year) is some(shortfall) { return :below_reserve(shortfall) }
-    stand = @growth.next_year(stand)
+    kept = Stand { ..stand, sapling: stand.sapling + seedlings.sum() }
+    if short_of(@reserve.trees, kept, year) is some(shortfall) { return :below_reserve(shortfall) }
+    stand = @growth.next_year(stand, seedlings)
+    seedlings = @growth.older(seedlings)
   }
 
   none
@@ -79,7 +91,8 @@ pub fn Outlook.years_until_possible(self, cut: Trees) -> Int? {
   var later = self
   for wait in 0..longest_wait + 1 {
     invariant later.growth == @growth and later.reserve == @reserve
-    invariant exact(later.stand) == after(exact(@stand), @growth, wait)
+    invariant exact(later.stand) == after(exact(@stand), @seedlings, @growth, wait)
+    invariant later.seedlings == aged_by(@seedlings, @growth, wait)
 
     if later.refusal(cut) is none { return wait }
     later = later.next_year()
@@ -112,7 +125,14 @@ fn Outlook.most_with(self, others: Trees, class: SizeClass) -> Count {
   prove every larger: Trees {
     if whole(larger).covers(whole(others)) and larger.at(class) >= refused { not @allows(larger) }
   } by {
-    part_may_be_sold(exact(@stand), @growth, @reserve, larger, with_count(others, class, refused))
+    part_may_be_sold(
+      exact(@stand),
+      @seedlings,
+      @growth,
+      @reserve,
+      larger,
+      with_count(others, class, refused),
+    )
   }
 
   allowed

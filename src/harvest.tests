@@ -1,9 +1,14 @@
 import ./examples { growing, stand_of, trees }
-import ./growth { Fraction, Increment, Rate }
+import ./growth { Fraction, Increment, Rate, with_planted }
 import ./sizes { ByClass, Millionths, by_class }
 
 fn outlook(standing: [Int; 5], growth: Growth, reserved: [Int; 5], years: PlanYears) -> Outlook {
-  Outlook { stand: stand_of(standing), growth, reserve: Reserve { trees: trees(reserved), years } }
+  Outlook {
+    stand: stand_of(standing),
+    seedlings: [],
+    growth,
+    reserve: Reserve { trees: trees(reserved), years },
+  }
 }
 
 test "a sale may reach the reserve, but not pass it" {
@@ -62,6 +67,15 @@ test "nothing is allowed while any class is below its reserve" {
   expect outlook([9, 50, 50, 50, 50], growing(0, 1, 0), [10, 0, 0, 0, 0], 1).allowance() == no_trees
 }
 
+test "seedlings count toward the sapling reserve, with any part of a sapling" {
+  // A year on, there are 2.5 saplings and 7.5 seedlings.
+  bare = outlook([5, 0, 0, 0, 100], growing(0, 0.5, 0), [10, 0, 0, 0, 0], 1)
+  cut = trees([0, 0, 0, 0, 100])
+  expect Outlook { ..bare, seedlings: with_planted([], 15) }.allowance() == cut
+  expect Outlook { ..bare, seedlings: with_planted([], 14) }.refusal(cut)
+    == :below_reserve(Shortfall { class: :sapling, years_ahead: 1, trees: 9 })
+}
+
 // A textbook stand table projection in floats. Returns the least by which any class clears its
 // reserve.
 fn model_margin(woodlot: Outlook, cut: Trees) -> F64 {
@@ -104,6 +118,7 @@ test "the allowance is safe and can't be raised, by a plain model" (
 
   woodlot = Outlook {
     stand: by_class<Millionths>(class => (Int(classes.at(class).standing) + 2) * 7_654_321),
+    seedlings: [],
     growth: Growth(rates, Int(new_saplings), 1),
     reserve: Reserve { trees: by_class<Count>(class => classes.at(class).reserved), years },
   }

@@ -97,7 +97,7 @@ pub spec fn position_of(state: State, lot: WoodlotKey, now: Moment) -> Position?
 }
 
 pub spec fn Position.allows(self, cut: Trees) -> Bool {
-  may_sell(@standing, @growth, @reserve, cut)
+  may_sell(@standing, [], @growth, @reserve, cut)
 }
 
 pub spec fn Position.less(self, cut: Trees) -> Position {
@@ -211,7 +211,8 @@ pub proof fn only_growth_follows(state: State, lot: WoodlotKey, now: Moment, lat
 
   claim if position_of(state, lot, now) is some(position) {
     growth_year = anniversaries(position.measured_at, later)
-    standing = model.after(position.standing, position.growth, growth_year - position.growth_year)
+    standing =
+      model.after(position.standing, [], position.growth, growth_year - position.growth_year)
     position_of(state, lot, later) == some(Position { ..position, growth_year, standing })
   }
 

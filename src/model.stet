@@ -47,7 +47,7 @@ pub spec fn Exact.up_to(self, class: SizeClass) -> Int {
   }
 }
 
-spec fn alive(trees: Int, rate: Rate) -> Int { trees * rate.survival.units / 1000 }
+pub spec fn alive(trees: Int, rate: Rate) -> Int { trees * rate.survival.units / 1000 }
 
 // A class's width is in hundredths of a centimetre.
 spec fn staying(trees: Int, rate: Rate, width: Int) -> Int {
@@ -58,10 +58,50 @@ spec fn leaving(trees: Int, rate: Rate, width: Int) -> Int {
   alive(trees, rate) * rate.growth_cm.units / width
 }
 
-pub spec fn grown(now: Exact, growth: Growth) -> Exact {
+// The anniversaries until a seedling is a sapling, if saplings grow at all.
+pub spec fn years_to_10_cm(growth: Growth) -> Int? {
+  hundredths = growth.rates.sapling.growth_cm.units
+  if hundredths == 0 { none } else { (1000 + hundredths - 1) / hundredths }
+}
+
+// Seedlings are listed by their age, in anniversaries.
+pub spec fn of_age(seedlings: [Int], age: Int) -> Int { seedlings.get(age) else 0 }
+
+// The seedlings that become saplings on the next anniversary.
+pub spec fn coming_of_age(seedlings: [Int], growth: Growth) -> Int {
+  years = years_to_10_cm(growth) else return 0
+  alive(of_age(seedlings, years - 1), growth.rates.sapling)
+}
+
+// Those that are still seedlings after it.
+pub spec fn aged(seedlings: [Int], growth: Growth) -> [Int] {
+  if seedlings.is_empty() { return [] }
+  young = if years_to_10_cm(growth) is some(years) {
+    min(years - 1, seedlings.size)
+  } else {
+    seedlings.size
+  }
+
+  [0] + seedlings[..young].map(trees => alive(trees, growth.rates.sapling))
+}
+
+pub spec fn aged_by(seedlings: [Int], growth: Growth, years: Int) -> [Int] {
+  if years <= 0 { seedlings } else { aged(aged_by(seedlings, growth, years - 1), growth) }
+}
+
+// With this many whole seedlings more, planted this year.
+pub spec fn planted(seedlings: [Int], count: Int) -> [Int] {
+  if count == 0 { return seedlings }
+  if seedlings.is_empty() { return [count * 1_000_000] }
+  seedlings.with_item_at(0, seedlings[0] + count * 1_000_000)
+}
+
+pub spec fn grown(now: Exact, seedlings: [Int], growth: Growth) -> Exact {
   rates = growth.rates
   Exact {
-    sapling: staying(now.sapling, rates.sapling, 1000) + growth.new_saplings,
+    sapling: staying(now.sapling, rates.sapling, 1000)
+      + growth.new_saplings
+      + coming_of_age(seedlings, growth),
     small_pole: staying(now.small_pole, rates.small_pole, 500)
       + leaving(now.sapling, rates.sapling, 1000),
     large_pole: staying(now.large_pole, rates.large_pole, 500)
@@ -73,8 +113,18 @@ pub spec fn grown(now: Exact, growth: Growth) -> Exact {
   }
 }
 
-pub spec fn after(now: Exact, growth: Growth, years: Int) -> Exact {
-  if years <= 0 { now } else { grown(after(now, growth, years - 1), growth) }
+pub spec fn after(now: Exact, seedlings: [Int], growth: Growth, years: Int) -> Exact {
+  if years <= 0 { return now }
+  grown(after(now, seedlings, growth, years - 1), aged_by(seedlings, growth, years - 1), growth)
+}
+
+// What counts toward the reserve.
+pub spec fn Exact.with_seedlings(self, seedlings: [Int]) -> Exact {
+  Exact { ..self, sapling: @sapling + seedlings.sum() }
+}
+
+pub spec fn kept_after(now: Exact, seedlings: [Int], growth: Growth, years: Int) -> Exact {
+  after(now, seedlings, growth, years).with_seedlings(aged_by(seedlings, growth, years))
 }
 
 pub spec fn whole(trees: Trees) -> Exact {
@@ -167,26 +217,37 @@ pub proof fn sales_add_up(stand: Exact, first: Exact, second: Exact) {
 
 // The rule for a sale: the trees are there, and what's left keeps the reserve in every planned
 // year.
-pub spec fn may_sell(now: Exact, growth: Growth, reserve: Reserve, cut: Trees) -> Bool {
+pub spec fn may_sell(
+  now: Exact,
+  seedlings: [Int],
+  growth: Growth,
+  reserve: Reserve,
+  cut: Trees,
+) -> Bool {
   now.covers(whole(cut)) and every year in 0..reserve.years + 1 {
-    after(now.minus(whole(cut)), growth, year).covers(whole(reserve.trees))
+    kept_after(now.minus(whole(cut)), seedlings, growth, year).covers(whole(reserve.trees))
   }
 }
 
-proof fn more_grows_into_more(more: Exact, fewer: Exact, growth: Growth) {
+proof fn more_grows_into_more(more: Exact, fewer: Exact, seedlings: [Int], growth: Growth) {
   require more.covers(fewer)
 
-  claim grown(more, growth).covers(grown(fewer, growth))
+  claim grown(more, seedlings, growth).covers(grown(fewer, seedlings, growth))
 }
 
-proof fn more_stays_more(more: Exact, fewer: Exact, growth: Growth, years: Int) {
+proof fn more_stays_more(more: Exact, fewer: Exact, seedlings: [Int], growth: Growth, years: Int) {
   require more.covers(fewer)
 
-  claim after(more, growth, years).covers(after(fewer, growth, years))
+  claim after(more, seedlings, growth, years).covers(after(fewer, seedlings, growth, years))
 
   if years > 0 {
-    more_stays_more(more, fewer, growth, years - 1)
-    more_grows_into_more(after(more, growth, years - 1), after(fewer, growth, years - 1), growth)
+    more_stays_more(more, fewer, seedlings, growth, years - 1)
+    more_grows_into_more(
+      after(more, seedlings, growth, years - 1),
+      after(fewer, seedlings, growth, years - 1),
+      aged_by(seedlings, growth, years - 1),
+      growth,
+    )
   }
 }
 
@@ -194,6 +255,7 @@ proof fn more_stays_more(more: Exact, fewer: Exact, growth: Growth, years: Int) 
 // by bisection.
 pub proof fn part_may_be_sold(
   now: Exact,
+  seedlings: [Int],
   growth: Growth,
   reserve: Reserve,
   cut: Trees,
@@ -201,12 +263,14 @@ pub proof fn part_may_be_sold(
 ) {
   require whole(cut).covers(whole(part))
 
-  claim if may_sell(now, growth, reserve, cut) { may_sell(now, growth, reserve, part) }
+  claim if may_sell(now, seedlings, growth, reserve, cut) {
+    may_sell(now, seedlings, growth, reserve, part)
+  }
 
   (more, fewer) = (now.minus(whole(part)), now.minus(whole(cut)))
   prove every year in 0..reserve.years + 1 {
-    after(more, growth, year).covers(after(fewer, growth, year))
+    kept_after(more, seedlings, growth, year).covers(kept_after(fewer, seedlings, growth, year))
   } by {
-    more_stays_more(more, fewer, growth, year)
+    more_stays_more(more, fewer, seedlings, growth, year)
   }
 }

@@ -57,7 +57,14 @@ fn verdict(current: Current, cut: Trees) -> Verdict {
   claim result.possible_in_year == result.possible_from?.year
 
   spec outlook = current.outlook
-  proof part_may_be_sold(exact(outlook.stand), outlook.growth, outlook.reserve, cut, no_trees)
+  proof part_may_be_sold(
+    exact(outlook.stand),
+    outlook.seedlings,
+    outlook.growth,
+    outlook.reserve,
+    cut,
+    no_trees,
+  )
   reason = current.reason_against(cut) else return Verdict { is_allowed: true }
   possible_from = current.outlook.years_until_possible(cut).map(wait => current.year_start(wait))
   Verdict {
