@@ -4,6 +4,7 @@ import time { Date }
 import server/http { Request, SignedIn }
 import server/verbs { Verbs }
 import ./current { Current, Reason }
+import ./growth { whole_seedlings }
 import ./harvest { PlanYears }
 import ./sizes { Count, SizeClass, Trees, by_class, no_trees, whole_trees }
 
@@ -17,6 +18,7 @@ data AllowanceReply {
   year_from: Date,
   next_year_from: Date,
   standing: Trees,
+  seedlings: Count,      // Not yet saplings, so they're left out of `standing`.
   sold_standing: Trees,  // Sold and not yet cut, so they're left out of `standing`.
   allowance: Trees,
   poles: Int,
@@ -49,6 +51,7 @@ fn allowance_reply(current: Current) -> AllowanceReply {
     year_from: current.year_start(0),
     next_year_from: current.year_start(1),
     standing: whole_trees(outlook.stand),
+    seedlings: whole_seedlings(outlook.seedlings),
     sold_standing: current.sold_standing,
     allowance,
     poles: allowance.small_pole + allowance.large_pole,
@@ -64,8 +67,8 @@ fn allowance_reply(current: Current) -> AllowanceReply {
 
 data Span is http.Query { years: PlanYears? }
 
-// Each year supposes that nothing more is cut before it, so the allowances don't add up.
-data ProjectedYear { year_from: Date, standing: Trees, allowance: Trees }
+// Each year supposes that nothing more is cut or planted before it, so the allowances don't add up.
+data ProjectedYear { year_from: Date, standing: Trees, seedlings: Count, allowance: Trees }
 data ProjectionReply is Json { years: List<ProjectedYear> }
 
 fn show_projection(
@@ -81,6 +84,7 @@ fn show_projection(
       years.push(ProjectedYear {
         year_from: current.year_start(ahead),
         standing: whole_trees(outlook.stand),
+        seedlings: whole_seedlings(outlook.seedlings),
         allowance: outlook.allowance(),
       })
 

@@ -139,6 +139,19 @@ test "a planting and the other records follow each other, when the clock is set 
   })
 }
 
+test "there's no estimate while a planting is dated in a later growth year" with scenarios {
+  with_server(() => {
+    (ann, lot) = poles_that_grow_at_midnight()
+    move_clock(12h + 10m)
+    id = plant(ann, lot, 5).text_at("id")
+    move_clock(-1h)
+    expect ann.get("{lot}/allowance").text_at("error") == "clock_behind"
+    expect ann.post("{lot}/sales", poles_form(1)).text_at("error") == "clock_behind"
+    expect ann.delete("{lot}/plantings/{id}").status() == 204
+    expect ann.get("{lot}/allowance").int_at("seedlings") == 0
+  })
+}
+
 test "a planting doesn't follow a cut into the next growth year" with scenarios {
   with_server(() => {
     (ann, lot) = poles_that_grow_at_midnight()

@@ -4,16 +4,19 @@ import json { Json }
 import time { Date }
 import server/http { Request, SignedIn }
 import server/private_rows { Private }
+import server/store
 import ./access { Found, Viewer }
 import ./calendar { is_anniversary }
-import ./estimate { Baseline, Felled, still_standing }
+import ./estimate { Baseline, Felled, Planted, still_standing }
 import ./growth { Growth }
 import ./harvest { Outlook, Refusal, Shortfall }
-import ./ledger { felled_of, fellings_of, is_newest_survey, is_of, opened, Position, position_of }
+import ./ledger {
+  fellings_of, is_newest_survey, is_of, opened, plantings_of, Position, position_of,
+}
 import ./model { exact, whole }
 import ./records
 import ./sizes { SizeClass, Trees }
-import ./state { database, Felling, RecordKey, State, Survey, WoodlotKey }
+import ./state { database, RecordKey, State, Survey, WoodlotKey }
 
 pub data Current {
   survey_id: Text,
@@ -29,6 +32,7 @@ pub spec fn Current.position(self) -> Position {
     measured_at: @measured_at,
     growth_year: @growth_year,
     standing: exact(@outlook.stand),
+    seedlings: @outlook.seedlings,
     growth: @outlook.growth,
     reserve: @outlook.reserve,
   }
@@ -46,16 +50,24 @@ fn newest_survey(state: State, lot: WoodlotKey) -> (RecordKey, Private<Survey>)?
   state.surveys.all().under(lot).reversed().limit(1).to_list().pop()
 }
 
-fn all_fellings(state: State, viewer: Viewer, lot: WoodlotKey) -> List<Felled> {
-  claim result == fellings_of(state, lot)
+// All of the woodlot's records in one table, in order.
+fn read_all<T: Copy + Owned, By: store.Indexes<RecordKey, Private<T>>, R: Copy + Owned>(
+  rows: store.Table<RecordKey, Private<T>, store.InMemory, By>,
+  viewer: Viewer,
+  lot: WoodlotKey,
+  convert: pure fn(RecordKey, T) -> R,
+) -> List<R> {
+  claim result == rows.entries()
+    .filter(((key, _)) => is_of(key, lot))
+    .map(((key, stored)) => convert(key, opened(stored)))
 
-  var fellings = List<Felled>()
-  spec var seen: [(RecordKey, Private<Felling>)] = []
-  for row in state.fellings.all().under(lot) {
-    invariant fellings == seen.map(((key, stored)) => felled_of(key, stored))
+  var found = List<R>()
+  spec var seen: [(RecordKey, Private<T>)] = []
+  for row in rows.all().under(lot) {
+    invariant found == seen.map(((key, stored)) => convert(key, opened(stored)))
     invariant seen.strictly_sorted((a, b) => a.0 < b.0)
     invariant every (key, stored) in seen {
-      is_of(key, lot) and identical(state.fellings.row(key), some(stored))
+      is_of(key, lot) and identical(rows.row(key), some(stored))
     }
 
     invariant every (key, _) in seen {
@@ -65,25 +77,19 @@ fn all_fellings(state: State, viewer: Viewer, lot: WoodlotKey) -> List<Felled> {
     }
 
     invariant every key: RecordKey {
-      if is_of(key, lot) and state.fellings.row(key) is not none {
+      if is_of(key, lot) and rows.row(key) is not none {
         _rest.rows_left().has(key) or seen.any(each => each.0 == key)
       }
     }
 
     (key, stored) = (row.key(), row.value())
-    felling = viewer.read(stored) else panic("whoever sees a woodlot sees its fellings")
-    fellings.push(Felled {
-      at: key.2,
-      trees: felling.trees,
-      is_sale: felling.is_sale,
-      cut_at: felling.felled_at(key.2),
-    })
-
+    record = viewer.read(stored) else panic("whoever sees a woodlot sees its records")
+    found.push(convert(key, record))
     spec seen = seen + [(key, stored)]
   }
 
   // The walk gives the same rows as the table has for this woodlot, and both are in key order.
-  spec own = state.fellings.entries().filter(((key, _)) => is_of(key, lot))
+  spec own = rows.entries().filter(((key, _)) => is_of(key, lot))
   prove every row in seen {
     any other in own { identical(row, other) }
   }
@@ -94,7 +100,27 @@ fn all_fellings(state: State, viewer: Viewer, lot: WoodlotKey) -> List<Felled> {
 
   prove identical(seen, own) by { same_members_sorted(seen, own, (a, b) => a.0 < b.0) }
 
-  fellings
+  found
+}
+
+fn all_fellings(state: State, viewer: Viewer, lot: WoodlotKey) -> List<Felled> {
+  claim result == fellings_of(state, lot)
+
+  read_all(state.fellings, viewer, lot, (key, felling) => Felled {
+    at: key.2,
+    trees: felling.trees,
+    is_sale: felling.is_sale,
+    cut_at: felling.felled_at(key.2),
+  })
+}
+
+fn all_plantings(state: State, viewer: Viewer, lot: WoodlotKey) -> List<Planted> {
+  claim result == plantings_of(state, lot)
+
+  read_all(state.plantings, viewer, lot, (key, planting) => Planted {
+    at: key.2,
+    seedlings: planting.seedlings,
+  })
 }
 
 // Fails with 409 if the woodlot hasn't been surveyed, or the clock is too far behind its records.
@@ -122,14 +148,15 @@ pub fn Current.load(state: State, viewer: Viewer, found: Found, now: Moment) -> 
   survey = viewer.read(stored) else panic("whoever sees a woodlot sees its surveys")
   fellings = all_fellings(state, viewer, found.key())
   growth = Growth(survey.rates, survey.new_saplings_per_ha, survey.sample.area_ha)
-  stand = Baseline { measured_at, stand: survey.stand, growth }.stand_at(fellings, now)
+  baseline = Baseline { measured_at, stand: survey.stand, growth }
+  (stand, seedlings) = baseline.stand_at(fellings, all_plantings(state, viewer, found.key()), now)
     else fail records.clock_behind()
 
   Current {
     survey_id,
     measured_at,
     growth_year: calendar.growth_year(measured_at, now),
-    outlook: Outlook { stand, seedlings: [], growth, reserve: found.woodlot.reserve },
+    outlook: Outlook { stand, seedlings, growth, reserve: found.woodlot.reserve },
     sold_standing: estimate.sold_standing(fellings),
   }
 }
@@ -147,6 +174,7 @@ pub fn Current.year_start(self, years_ahead: Int) -> Date {
 }
 
 // A refusal as it's sent: `class` has only `trees` in the growth year that begins on `year_from`.
+// Saplings include seedlings here.
 pub data Reason { code: Text, class: SizeClass, year_from: Date, trees: Int }
 pub Reason is Json
 

@@ -1,9 +1,11 @@
-// What is standing and unsold now. It's worked out afresh from the newest survey, the fellings and
-// the sales, and never stored, so there's no running total from which one could be subtracted
-// twice.
+// What is standing and unsold now. It's worked out afresh from the newest survey, the fellings, the
+// sales and the plantings, and never stored, so there's no running total in which one could be
+// counted twice.
 import ./calendar { anniversaries, growth_year, years_go_forward }
-import ./growth { Growth }
-import ./model { Exact, after, exact, fellings_add_up, grown, nothing, sales_add_up, whole }
+import ./growth { Growth, Seedlings, with_planted }
+import ./model {
+  Exact, after, aged, aged_by, exact, fellings_add_up, grown, nothing, planted, sales_add_up, whole,
+}
 import ./sizes { Count, Millionths, SizeClass, Stand, Trees, by_class, no_trees, one_tree }
 
 // What a survey found.
@@ -11,6 +13,8 @@ pub data Baseline { measured_at: Moment, stand: Stand, growth: Growth }
 
 // A felling, or a sale, which is dated `at` when it was sold and has no `cut_at` while it stands.
 pub data Felled { at: Moment, trees: Trees, is_sale: Bool, cut_at: Moment? }
+
+pub data Planted { at: Moment, seedlings: Count }
 
 // Trees felled before a survey were gone when it counted. A tie is subtracted, which errs toward
 // fewer trees.
@@ -158,14 +162,31 @@ spec fn Baseline.is_in_year(self, moment: Moment, year: Int) -> Bool {
   moment >= @measured_at and anniversaries(@measured_at, moment) == year
 }
 
+// A planting before the survey is in no year, since the survey counted it.
+spec fn Baseline.planted_in(self, plantings: [Planted], year: Int) -> Int {
+  plantings.sum(each => if @is_in_year(each.at, year) { each.seedlings } else { 0 })
+}
+
+// These depend on no felling or sale.
+spec fn Baseline.seedlings_in(self, plantings: [Planted], year: Int) -> [Int] {
+  claim every trees in result { trees >= 0 }
+
+  older = if year <= 0 { [] } else { aged(@seedlings_in(plantings, year - 1), @growth) }
+  planted(older, @planted_in(plantings, year))
+}
+
+pub spec fn Baseline.seedlings(self, plantings: [Planted], now: Moment) -> [Int] {
+  @seedlings_in(plantings, anniversaries(@measured_at, now))
+}
+
 // Each year's sales and then its fellings are taken once, from the trees that have grown into it.
-spec fn Baseline.left_in(self, fellings: [Felled], year: Int) -> Exact {
+spec fn Baseline.left_in(self, fellings: [Felled], plantings: [Planted], year: Int) -> Exact {
   claim result.covers(nothing())
 
   at_start = if year <= 0 {
     @unsold(fellings)
   } else {
-    grown(@left_in(fellings, year - 1), [], @growth)
+    grown(@left_in(fellings, plantings, year - 1), @seedlings_in(plantings, year - 1), @growth)
   }
 
   at_start.less_sold_since(@taken(fellings, year, are_sales: true))
@@ -173,19 +194,36 @@ spec fn Baseline.left_in(self, fellings: [Felled], year: Int) -> Exact {
 }
 
 // What a year's sales come off.
-spec fn Baseline.start_of(self, fellings: [Felled], year: Int) -> Exact {
-  if year <= 0 { @unsold(fellings) } else { grown(@left_in(fellings, year - 1), [], @growth) }
+spec fn Baseline.start_of(self, fellings: [Felled], plantings: [Planted], year: Int) -> Exact {
+  if year <= 0 {
+    @unsold(fellings)
+  } else {
+    grown(@left_in(fellings, plantings, year - 1), @seedlings_in(plantings, year - 1), @growth)
+  }
 }
 
-pub spec fn Baseline.standing(self, fellings: [Felled], now: Moment) -> Exact {
-  @left_in(fellings, anniversaries(@measured_at, now))
+pub spec fn Baseline.standing(
+  self,
+  fellings: [Felled],
+  plantings: [Planted],
+  now: Moment,
+) -> Exact {
+  @left_in(fellings, plantings, anniversaries(@measured_at, now))
 }
 
-// Whether every felling is in this growth year or an earlier one.
-pub spec fn Baseline.has_reached(self, fellings: [Felled], now: Moment) -> Bool {
+// Whether every record is in this growth year or an earlier one.
+pub spec fn Baseline.has_reached(
+  self,
+  fellings: [Felled],
+  plantings: [Planted],
+  now: Moment,
+) -> Bool {
   every felled in fellings {
     anniversaries(@measured_at, felled.at) <= anniversaries(@measured_at, now)
   }
+    and every planting in plantings {
+      anniversaries(@measured_at, planting.at) <= anniversaries(@measured_at, now)
+    }
 }
 
 // Picks the sales since the survey, or else the plain fellings, and puts each in its year.
@@ -205,28 +243,59 @@ fn Baseline.removals(self, fellings: [Felled], are_sales: Bool) -> List<Removal>
   removals
 }
 
-// The fellings may be in any order. Returns none if one is in a later growth year, which takes a
-// clock that is or was wrong. Its trees are down, but there's no telling which class they're in
-// now.
-pub fn Baseline.stand_at(self, fellings: [Felled], now: Moment) -> Stand? {
-  claim (result is not none) == @has_reached(fellings, now)
-  claim if result is some(stand) { exact(stand) == @standing(fellings, now) }
+// The seedlings that were planted since the survey, in each growth year up to this one.
+fn Baseline.planted_by_year(self, plantings: [Planted], this_year: Size) -> List<Count> {
+  require plantings.all(planting => growth_year(@measured_at, planting.at) <= this_year)
+
+  claim result.size == this_year + 1
+  claim every year in 0..this_year + 1 { result[year] == @planted_in(plantings, year) }
+
+  var totals = List<Count>.filled(this_year + 1, 0)
+  for planting in plantings {
+    if planting.at < @measured_at { continue }  // The survey counted these.
+    totals[growth_year(@measured_at, planting.at)] += planting.seedlings
+  }
+
+  totals
+}
+
+// The records may be in any order. Returns none if one is in a later growth year, which takes a
+// clock that is or was wrong. Its trees are down or planted, but there's no telling what size they
+// are now.
+pub fn Baseline.stand_at(
+  self,
+  fellings: [Felled],
+  plantings: [Planted],
+  now: Moment,
+) -> (Stand, Seedlings)? {
+  claim (result is not none) == @has_reached(fellings, plantings, now)
+  claim if result is some((stand, seedlings)) {
+    exact(stand) == @standing(fellings, plantings, now) and seedlings == @seedlings(plantings, now)
+  }
 
   this_year = growth_year(@measured_at, now)
   if fellings.any(felled => growth_year(@measured_at, felled.at) > this_year) { return none }
+  if plantings.any(planting => growth_year(@measured_at, planting.at) > this_year) { return none }
 
   (sold, felled) = (@removals(fellings, are_sales: true), @removals(fellings, are_sales: false))
-  var stand = without_sold_earlier(@stand, @sold_but_counted(fellings))
+  new_seedlings = @planted_by_year(plantings, this_year)
+  var stand = without_sold_earlier(@stand, @sold_but_counted(fellings)), seedlings: Seedlings = []
   for year in 0..this_year + 1 {
     invariant exact(stand)
-      == if year == 0 { @unsold(fellings) } else { @left_in(fellings, year - 1) }
+      == if year == 0 { @unsold(fellings) } else { @left_in(fellings, plantings, year - 1) }
+    invariant if year == 0 {
+      seedlings.is_empty()
+    } else {
+      seedlings == @seedlings_in(plantings, year - 1)
+    }
 
-    if year > 0 { stand = @growth.next_year(stand, []) }
+    if year > 0 { stand = @growth.next_year(stand, seedlings) }
+    seedlings = with_planted(@growth.older(seedlings), new_seedlings[year])
     stand = without_sold_since(stand, removed_in(sold, year))
     stand = without_felled(stand, removed_in(felled, year))
   }
 
-  stand
+  (stand, seedlings)
 }
 
 // Trees that were cut before the survey change nothing, wherever they come among the records.
@@ -235,23 +304,26 @@ pub proof fn earlier_felling_is_ignored(
   first: [Felled],
   earlier: Felled,
   rest: [Felled],
+  plantings: [Planted],
   now: Moment,
 ) {
   require earlier.cut_at is some(cut_at) and earlier.at <= cut_at < baseline.measured_at
   require first.size + rest.size < 1 << 48  // No list can be longer.
 
-  claim baseline.stand_at(first + [earlier] + rest, now) == baseline.stand_at(first + rest, now)
+  claim baseline.stand_at(first + [earlier] + rest, plantings, now)
+    == baseline.stand_at(first + rest, plantings, now)
 
   years_go_forward(baseline.measured_at, earlier.at, baseline.measured_at)
-  prove baseline.has_reached(first + [earlier] + rest, now)
-    == baseline.has_reached(first + rest, now)
+  prove baseline.has_reached(first + [earlier] + rest, plantings, now)
+    == baseline.has_reached(first + rest, plantings, now)
   prove baseline.already_sold(first + [earlier] + rest) == baseline.already_sold(first + rest)
   prove every year: Int, are_sales: Bool {
     baseline.taken(first + [earlier] + rest, year, are_sales)
       == baseline.taken(first + rest, year, are_sales)
   }
 
-  prove baseline.standing(first + [earlier] + rest, now) == baseline.standing(first + rest, now)
+  prove baseline.standing(first + [earlier] + rest, plantings, now)
+    == baseline.standing(first + rest, plantings, now)
 }
 
 // A record changes nothing before its own year, and there it's only added to the others of its
@@ -261,13 +333,14 @@ proof fn record_joins_its_year(
   first: [Felled],
   felled: Felled,
   rest: [Felled],
+  plantings: [Planted],
   year: Int,
 ) {
   require baseline.is_in_year(felled.at, year)
 
   spec with_it = first + [felled] + rest
   spec others = first + rest
-  claim baseline.start_of(with_it, year) == baseline.start_of(others, year)
+  claim baseline.start_of(with_it, plantings, year) == baseline.start_of(others, plantings, year)
   claim baseline.taken(with_it, year, felled.is_sale)
     == baseline.taken(others, year, felled.is_sale).plus(whole(felled.trees))
   claim baseline.taken(with_it, year, not felled.is_sale)
@@ -280,7 +353,7 @@ proof fn record_joins_its_year(
   }
 
   prove every earlier in 0..year {
-    baseline.left_in(with_it, earlier) == baseline.left_in(others, earlier)
+    baseline.left_in(with_it, plantings, earlier) == baseline.left_in(others, plantings, earlier)
   }
 }
 
@@ -291,17 +364,19 @@ pub proof fn felling_this_year_is_taken_once(
   first: [Felled],
   felled: Felled,
   rest: [Felled],
+  plantings: [Planted],
   now: Moment,
 ) {
   require felled.at >= baseline.measured_at
   require anniversaries(baseline.measured_at, felled.at) == anniversaries(baseline.measured_at, now)
-  require not felled.is_sale or baseline.standing(first + rest, now).covers(whole(felled.trees))
+  require not felled.is_sale
+    or baseline.standing(first + rest, plantings, now).covers(whole(felled.trees))
 
-  claim baseline.standing(first + [felled] + rest, now)
-    == baseline.standing(first + rest, now).less_felled(whole(felled.trees))
+  claim baseline.standing(first + [felled] + rest, plantings, now)
+    == baseline.standing(first + rest, plantings, now).less_felled(whole(felled.trees))
 
   year = anniversaries(baseline.measured_at, now)
-  record_joins_its_year(baseline, first, felled, rest, year)
+  record_joins_its_year(baseline, first, felled, rest, plantings, year)
 }
 
 // In its growth year, a felling since the survey takes its full number off the estimate, so long as
@@ -311,11 +386,12 @@ pub proof fn felling_takes_its_full_number(
   first: [Felled],
   felled: Felled,
   rest: [Felled],
+  plantings: [Planted],
 ) {
   require felled.at >= baseline.measured_at
 
-  spec before = baseline.standing(first + rest, felled.at)
-  spec left = baseline.standing(first + [felled] + rest, felled.at)
+  spec before = baseline.standing(first + rest, plantings, felled.at)
+  spec left = baseline.standing(first + [felled] + rest, plantings, felled.at)
   claim before.covers(left) and left.total() >= before.total() - whole(felled.trees).total()
   claim if every class: SizeClass { felled.trees.at(class) == 0 or left.up_to(class) > 0 } {
     left.total() == before.total() - whole(felled.trees).total()
@@ -326,28 +402,38 @@ pub proof fn felling_takes_its_full_number(
     first,
     felled,
     rest,
+    plantings,
     anniversaries(baseline.measured_at, felled.at),
   )
 }
 
 // A year's sales take their full number of the trees that it began with, whatever their sizes. No
 // felling in that year makes them take fewer.
-pub proof fn sales_take_their_full_number(baseline: Baseline, fellings: [Felled], now: Moment) {
+pub proof fn sales_take_their_full_number(
+  baseline: Baseline,
+  fellings: [Felled],
+  plantings: [Planted],
+  now: Moment,
+) {
   spec year = anniversaries(baseline.measured_at, now)
   spec sold = baseline.taken(fellings, year, are_sales: true)
   spec felled = baseline.taken(fellings, year, are_sales: false)
-  spec unsold = max(baseline.start_of(fellings, year).total() - sold.total(), 0)
-  claim unsold - felled.total() <= baseline.standing(fellings, now).total() <= unsold
+  spec unsold = max(baseline.start_of(fellings, plantings, year).total() - sold.total(), 0)
+  claim unsold - felled.total() <= baseline.standing(fellings, plantings, now).total() <= unsold
 
   // So do the sales before the survey, from its count.
-  claim baseline.start_of(fellings, 0).total()
+  claim baseline.start_of(fellings, plantings, 0).total()
     == max(exact(baseline.stand).total() - baseline.already_sold(fellings).total(), 0)
 }
 
 // A new survey frees no trees that are sold and still standing, even if it's entered late. No class
 // has more than its count less those sold from it, and all are left out, whatever size it found
 // them.
-pub proof fn survey_frees_no_sold_trees(baseline: Baseline, fellings: [Felled]) {
+pub proof fn survey_frees_no_sold_trees(
+  baseline: Baseline,
+  fellings: [Felled],
+  plantings: [Planted],
+) {
   require every sale in fellings {
     sale.cut_at is not none
       or sale.at < baseline.measured_at
@@ -356,7 +442,7 @@ pub proof fn survey_frees_no_sold_trees(baseline: Baseline, fellings: [Felled]) 
 
   spec counted = exact(baseline.stand)
   spec sold = still_standing(fellings)
-  spec left = baseline.standing(fellings, baseline.measured_at)
+  spec left = baseline.standing(fellings, plantings, baseline.measured_at)
   claim counted.minus(sold).covers(left)
   claim left.total() <= max(counted.total() - sold.total(), 0)
 
@@ -367,11 +453,16 @@ pub proof fn survey_frees_no_sold_trees(baseline: Baseline, fellings: [Felled]) 
 // Where nothing grows or dies, what stands is the survey's unsold trees less all that were felled
 // or sold since, whatever their dates. Only a sale's excess takes more from a larger class. So no
 // record is missed, or is subtracted twice.
-pub proof fn every_felling_is_taken_once(baseline: Baseline, fellings: [Felled], now: Moment) {
-  require is_still(baseline.growth) and baseline.has_reached(fellings, now)
+pub proof fn every_felling_is_taken_once(
+  baseline: Baseline,
+  fellings: [Felled],
+  plantings: [Planted],
+  now: Moment,
+) {
+  require is_still(baseline.growth) and baseline.has_reached(fellings, plantings, now)
 
   spec since = trees_in(fellings, felled => felled.at >= baseline.measured_at)
-  spec left = baseline.standing(fellings, now)
+  spec left = baseline.standing(fellings, plantings, now)
   claim baseline.unsold(fellings).less_felled(since).covers(left)
   claim if baseline.has_no_sale_since(fellings) {
     left == baseline.unsold(fellings).less_felled(since)
@@ -381,7 +472,7 @@ pub proof fn every_felling_is_taken_once(baseline: Baseline, fellings: [Felled],
     >= exact(baseline.stand).total()
       - trees_in(fellings, felled => not baseline.was_gone(felled)).total()
 
-  taken_so_far(baseline, fellings, anniversaries(baseline.measured_at, now))
+  taken_so_far(baseline, fellings, plantings, anniversaries(baseline.measured_at, now))
   prove baseline.felled_by(fellings, anniversaries(baseline.measured_at, now)) == since
   each_record_is_earlier_or_since(baseline, fellings)
 }
@@ -408,16 +499,16 @@ spec fn Baseline.felled_by(self, fellings: [Felled], year: Int) -> Exact {
   )
 }
 
-proof fn taken_so_far(baseline: Baseline, fellings: [Felled], year: Int) {
+proof fn taken_so_far(baseline: Baseline, fellings: [Felled], plantings: [Planted], year: Int) {
   require is_still(baseline.growth) and year >= 0
 
   spec start = baseline.unsold(fellings)
   spec so_far = baseline.felled_by(fellings, year)
-  spec left = baseline.left_in(fellings, year)
+  spec left = baseline.left_in(fellings, plantings, year)
   claim start.less_felled(so_far).covers(left) and left.total() >= start.total() - so_far.total()
   claim if baseline.has_no_sale_since(fellings) { left == start.less_felled(so_far) }
 
-  if year > 0 { taken_so_far(baseline, fellings, year - 1) }
+  if year > 0 { taken_so_far(baseline, fellings, plantings, year - 1) }
 }
 
 spec fn is_still(growth: Growth) -> Bool {
@@ -426,33 +517,53 @@ spec fn is_still(growth: Growth) -> Bool {
   }
 }
 
-// If nothing more is felled, the estimate in a later year is what the projection said it would be.
+// If nothing more is recorded, the estimate in a later year is what the projection said it would
+// be.
 pub proof fn waiting_follows_the_projection(
   baseline: Baseline,
   fellings: [Felled],
+  plantings: [Planted],
   now: Moment,
   later: Moment,
 ) {
-  require now <= later and baseline.has_reached(fellings, now)
+  require now <= later and baseline.has_reached(fellings, plantings, now)
 
   spec this_year = anniversaries(baseline.measured_at, now)
   spec wait = anniversaries(baseline.measured_at, later) - this_year
-  claim baseline.has_reached(fellings, later)
-  claim baseline.standing(fellings, later)
-    == after(baseline.standing(fellings, now), [], baseline.growth, wait)
+  claim baseline.has_reached(fellings, plantings, later)
+  claim baseline.standing(fellings, plantings, later) == after(
+    baseline.standing(fellings, plantings, now),
+    baseline.seedlings(plantings, now),
+    baseline.growth,
+    wait,
+  )
+  claim baseline.seedlings(plantings, later)
+    == aged_by(baseline.seedlings(plantings, now), baseline.growth, wait)
 
-  left_after_waiting(baseline, fellings, now, wait)
+  left_after_waiting(baseline, fellings, plantings, now, wait)
 }
 
-proof fn left_after_waiting(baseline: Baseline, fellings: [Felled], now: Moment, wait: Int) {
-  require wait >= 0 and baseline.has_reached(fellings, now)
+proof fn left_after_waiting(
+  baseline: Baseline,
+  fellings: [Felled],
+  plantings: [Planted],
+  now: Moment,
+  wait: Int,
+) {
+  require wait >= 0 and baseline.has_reached(fellings, plantings, now)
 
   spec year = anniversaries(baseline.measured_at, now) + wait
-  claim baseline.left_in(fellings, year)
-    == after(baseline.standing(fellings, now), [], baseline.growth, wait)
+  claim baseline.left_in(fellings, plantings, year) == after(
+    baseline.standing(fellings, plantings, now),
+    baseline.seedlings(plantings, now),
+    baseline.growth,
+    wait,
+  )
+  claim baseline.seedlings_in(plantings, year)
+    == aged_by(baseline.seedlings(plantings, now), baseline.growth, wait)
 
   if wait > 0 {
-    left_after_waiting(baseline, fellings, now, wait - 1)
+    left_after_waiting(baseline, fellings, plantings, now, wait - 1)
     prove baseline.taken(fellings, year, true) == nothing()
     prove baseline.taken(fellings, year, false) == nothing()
   }

@@ -60,6 +60,8 @@ fn Growth.movement(self, stand: Stand, class: SizeClass, next: SizeClass) -> Mov
 // It's empty if none were planted.
 pub type Seedlings = List<Millionths>
 
+pub fn whole_seedlings(seedlings: [Millionths]) -> Count { seedlings.sum() / one_tree }
+
 pub fn with_planted(take seedlings: Seedlings, count: Count) -> Seedlings {
   claim result == planted(old seedlings, count)
 

@@ -25,7 +25,7 @@ test "new saplings are scaled by the woodlot's area" {
 fn years_of_planting(count: Count, growth: Growth, years: Int) -> List<(Int, Int, Int)> {
   var stand = stand_of([0; 5]), seedlings = with_planted([], count), found = List<(Int, Int, Int)>()
   for _ in 0..=years {
-    found.push((seedlings.sum() / one_tree, stand.sapling / one_tree, stand.small_pole / one_tree))
+    found.push((whole_seedlings(seedlings), stand.sapling / one_tree, stand.small_pole / one_tree))
     (stand, seedlings) = (growth.next_year(stand, seedlings), growth.older(seedlings))
   }
 

@@ -1,12 +1,12 @@
 // What the stored rows say about a woodlot, as claims speak of it. None of this runs.
 import server/private_rows { Private }
 import ./calendar { anniversaries }
-import ./estimate { Baseline, Felled }
+import ./estimate { Baseline, Felled, Planted }
 import ./growth { Growth }
 import ./harvest { Reserve }
 import ./model { Exact, may_sell, whole }
 import ./sizes { Trees }
-import ./state { Felling, RecordKey, State, Survey, WoodlotKey }
+import ./state { Felling, Planting, RecordKey, State, Survey, WoodlotKey }
 
 pub spec fn opened<T>(stored: Private<T>) -> T {
   stored.read(private_rows.read_as(stored.owner)) else never
@@ -41,7 +41,7 @@ pub spec fn fellings_of(state: State, lot: WoodlotKey) -> [Felled] {
   felled_in(state.fellings.entries(), lot)
 }
 
-pub spec fn felled_of(key: RecordKey, stored: Private<Felling>) -> Felled {
+spec fn felled_of(key: RecordKey, stored: Private<Felling>) -> Felled {
   felling = opened(stored)
   Felled {
     at: key.2,
@@ -54,6 +54,19 @@ pub spec fn felled_of(key: RecordKey, stored: Private<Felling>) -> Felled {
 spec fn felled_in(rows: [(RecordKey, Private<Felling>)], lot: WoodlotKey) -> [Felled] {
   own = rows.filter(((key, _)) => is_of(key, lot))
   own.map(((key, stored)) => felled_of(key, stored))
+}
+
+pub spec fn plantings_of(state: State, lot: WoodlotKey) -> [Planted] {
+  planted_in(state.plantings.entries(), lot)
+}
+
+spec fn planted_of(key: RecordKey, stored: Private<Planting>) -> Planted {
+  Planted { at: key.2, seedlings: opened(stored).seedlings }
+}
+
+spec fn planted_in(rows: [(RecordKey, Private<Planting>)], lot: WoodlotKey) -> [Planted] {
+  own = rows.filter(((key, _)) => is_of(key, lot))
+  own.map(((key, stored)) => planted_of(key, stored))
 }
 
 pub spec fn baseline_of(survey: Survey, measured_at: Moment) -> Baseline {
@@ -71,18 +84,21 @@ pub spec data Position {
   measured_at: Moment,
   growth_year: Int,
   standing: Exact,
+  seedlings: [Int],
   growth: Growth,
   reserve: Reserve,
 }
 
-// From the woodlot's newest survey, all of its fellings and its owner's present reserve. It's none
-// if there's no such woodlot, it has no survey, or the clock is too far behind its records.
+// From the woodlot's newest survey, all of its fellings and plantings, and its owner's present
+// reserve. It's none if there's no such woodlot, it has no survey, or the clock is too far behind
+// its records.
 pub spec fn position_of(state: State, lot: WoodlotKey, now: Moment) -> Position? {
   woodlot = opened(try state.woodlots.row(lot))
   key = try newest_survey_of(state, lot)
   (_, _, measured_at, survey_id) = key
   baseline = baseline_of(opened(try state.surveys.row(key)), measured_at)
-  if measured_at > now + 24h or not baseline.has_reached(fellings_of(state, lot), now) {
+  if measured_at > now + 24h
+      or not baseline.has_reached(fellings_of(state, lot), plantings_of(state, lot), now) {
     return none
   }
 
@@ -90,14 +106,15 @@ pub spec fn position_of(state: State, lot: WoodlotKey, now: Moment) -> Position?
     survey_id,
     measured_at,
     growth_year: anniversaries(measured_at, now),
-    standing: baseline.standing(fellings_of(state, lot), now),
+    standing: baseline.standing(fellings_of(state, lot), plantings_of(state, lot), now),
+    seedlings: baseline.seedlings(plantings_of(state, lot), now),
     growth: baseline.growth,
     reserve: woodlot.reserve,
   }
 }
 
 pub spec fn Position.allows(self, cut: Trees) -> Bool {
-  may_sell(@standing, [], @growth, @reserve, cut)
+  may_sell(@standing, @seedlings, @growth, @reserve, cut)
 }
 
 pub spec fn Position.less(self, cut: Trees) -> Position {
@@ -167,6 +184,7 @@ pub proof fn felling_this_year_is_counted(
   now: Moment,
 ) {
   require identical(after.woodlots, before.woodlots) and identical(after.surveys, before.surveys)
+  require identical(after.plantings, before.plantings)
   require after.fellings.differs_only_at(before.fellings, key) and before.fellings.row(key) is none
 
   claim if position_of(before, (key.0, key.1), now) is some(position)
@@ -193,12 +211,14 @@ pub proof fn felling_this_year_is_counted(
   if key.2 >= survey_key.2
       and anniversaries(survey_key.2, key.2) == anniversaries(survey_key.2, now)
       and (not felled.is_sale
-        or baseline.standing(fellings_of(before, lot), now).covers(whole(felled.trees))) {
+        or baseline.standing(fellings_of(before, lot), plantings_of(before, lot), now)
+          .covers(whole(felled.trees))) {
     estimate.felling_this_year_is_taken_once(
       baseline,
       felled_in(first, lot),
       felled,
       felled_in(rest, lot),
+      plantings_of(before, lot),
       now,
     )
   }
@@ -211,16 +231,24 @@ pub proof fn only_growth_follows(state: State, lot: WoodlotKey, now: Moment, lat
 
   claim if position_of(state, lot, now) is some(position) {
     growth_year = anniversaries(position.measured_at, later)
-    standing =
-      model.after(position.standing, [], position.growth, growth_year - position.growth_year)
-    position_of(state, lot, later) == some(Position { ..position, growth_year, standing })
+    wait = growth_year - position.growth_year
+    standing = model.after(position.standing, position.seedlings, position.growth, wait)
+    seedlings = model.aged_by(position.seedlings, position.growth, wait)
+    position_of(state, lot, later)
+      == some(Position { ..position, growth_year, standing, seedlings })
   }
 
   key = newest_survey_of(state, lot) else return
   survey = state.surveys.row(key) else return
   baseline = baseline_of(opened(survey), key.2)
-  if not baseline.has_reached(fellings_of(state, lot), now) { return }
-  estimate.waiting_follows_the_projection(baseline, fellings_of(state, lot), now, later)
+  if not baseline.has_reached(fellings_of(state, lot), plantings_of(state, lot), now) { return }
+  estimate.waiting_follows_the_projection(
+    baseline,
+    fellings_of(state, lot),
+    plantings_of(state, lot),
+    now,
+    later,
+  )
 }
 
 // If nothing is recorded after a sale, the owner has the whole reserve on every day that she
@@ -238,7 +266,7 @@ pub proof fn sale_keeps_the_reserve(
   claim position_of(before, lot, now) is some(sold)
     and position_of(after, lot, later) is some(then)
     and if then.growth_year <= sold.growth_year + sold.reserve.years {
-      then.standing.covers(whole(sold.reserve.trees))
+      then.standing.with_seedlings(then.seedlings).covers(whole(sold.reserve.trees))
     }
 
   prove position_of(before, lot, now) is some(sold)

@@ -1,5 +1,8 @@
-import server/scenarios
-import ./scenes { days_ago, new_officer, new_woodlot, plant, sign_up, with_server }
+import server/scenarios { TestClient }
+import ./scenes {
+  counted, days_ago, new_officer, new_woodlot, plant, sign_up, trees_form, trunks_form, with_server,
+  woodlot_keeping,
+}
 
 test "an owner records plantings, lists them latest first and withdraws one" with scenarios {
   with_server(() => {
@@ -74,5 +77,85 @@ test "a planting is saved once for each idempotency key" with scenarios {
     replies = [0, 1].map(_ => plant(ann.with_header("idempotency-key", "k"), lot, 5))
     expect replies[1].status() == 201 and replies[1].body == replies[0].body
     expect ann.get("{lot}/plantings").int_at("items.size") == 1
+  })
+}
+
+// Nine in ten of this class survive each year.
+fn dying(form: Str, class: Str, growth_cm: Int = 0) -> Text {
+  still = "\"{class}\":\{\"growth_cm\":0.00,\"survival\":1.000"
+  expect form.contains(still)
+  form.replace(still, "\"{class}\":\{\"growth_cm\":{growth_cm},\"survival\":0.9")
+}
+
+// 450 large sawlogs, and no young trees.
+fn one_age(measured_at: Str = "now", growth_cm: Int = 2) -> Text {
+  dying(trunks_form([(45, "35")], measured_at), "sapling", growth_cm)
+}
+
+fn seedlings_of(owner: TestClient, lot: Str) -> Int {
+  owner.get("{lot}/allowance").int_at("seedlings")
+}
+
+// One field of the projection, for this year and the next six.
+fn projected(owner: TestClient, lot: Str, field: Str) -> List<Int> {
+  reply = owner.get("{lot}/projection?years=6")
+  List.filled_by(7, year => reply.int_at("years.{year}.{field}"))
+}
+
+test "seedlings grow into saplings and then poles, at the survey's rates" with scenarios {
+  with_server(() => {
+    (ann, juma) = (sign_up("ann"), new_officer("juma"))
+    lots = [2, 3, 0].map(growth_cm => {
+      lot = woodlot_keeping(ann, [0; 5])
+      expect juma.post("{lot}/surveys", one_age(growth_cm: growth_cm)).status() == 201
+      expect plant(ann, lot, 1_000).status() == 201
+      lot
+    })
+
+    expect projected(ann, lots[0], "seedlings") == [1000, 900, 810, 729, 656, 0, 0]
+    expect projected(ann, lots[0], "standing.sapling") == [0, 0, 0, 0, 0, 590, 425]
+    expect projected(ann, lots[0], "standing.small_pole") == [0, 0, 0, 0, 0, 0, 106]
+    offer = ann.post("{lots[0]}/test-offer", trees_form([0, 100, 0, 0, 0]))
+    expect offer.text_at("reason.code") == "too_few_trees"
+    expect offer.text_at("possible_from") == "2033-03-01"
+
+    expect projected(ann, lots[1], "standing.sapling")[..6] == [0, 0, 0, 0, 656, 413]
+    expect projected(ann, lots[1], "standing.small_pole")[..6] == [0, 0, 0, 0, 0, 177]
+    expect projected(ann, lots[2], "seedlings")[6] == 531
+    expect projected(ann, lots[2], "standing.sapling")[6] == 0
+  })
+}
+
+test "a planting that a survey counted isn't added to it" with scenarios {
+  with_server(() => {
+    (ann, juma) = (sign_up("ann"), new_officer("juma"))
+    lot = woodlot_keeping(ann, [0; 5])
+    _ = juma.post("{lot}/surveys", one_age(days_ago(800)))
+    _ = plant(ann, lot, 200)
+    _ = plant(ann, lot, 300, days_ago(900))
+    _ = plant(ann, lot, 1_000, days_ago(500))
+    listed = ann.get("{lot}/plantings")
+    expect [0, 1, 2].map(i => listed.int_at("items.{i}.seedlings")) == [200, 1_000, 300]
+    expect seedlings_of(ann, lot) == 1_010
+
+    survey = juma.post("{lot}/surveys", dying(trunks_form([(45, "35"), (30, "0.1")]), "sapling", 2))
+    expect seedlings_of(ann, lot) == 0 and counted(ann, lot, "standing") == [300, 0, 0, 0, 450]
+    expect juma.delete("{lot}/surveys/{survey.text_at("id")}").status() == 204
+    expect seedlings_of(ann, lot) == 1_010
+  })
+}
+
+test "seedlings count toward the sapling reserve, and no felling takes them" with scenarios {
+  with_server(() => {
+    (ann, juma) = (sign_up("ann"), new_officer("juma"))
+    lot = woodlot_keeping(ann, [120, 0, 0, 0, 0])
+    _ = juma.post("{lot}/surveys", trunks_form([(5, "5"), (10, "35")]))
+    _ = plant(ann, lot, 100)
+    expect counted(ann, lot, "allowance") == [0, 0, 0, 0, 100]
+
+    expect ann.post("{lot}/fellings", trees_form([80, 0, 0, 0, 0], "now")).status() == 201
+    expect counted(ann, lot, "standing") == [0, 0, 0, 0, 100] and seedlings_of(ann, lot) == 100
+    reply = ann.get("{lot}/allowance")
+    expect reply.text_at("shortfall.class") == "sapling" and reply.int_at("shortfall.trees") == 100
   })
 }
