@@ -24,7 +24,8 @@ data AllowanceReply {
   poles: Int,
   sawlogs: Int,
   if_cut_alone: Trees,
-  shortfall: Reason?,  // Where the reserve is missed even if nothing is cut.
+  shortfall: Reason?,        // Where the reserve is missed even if nothing is cut.
+  seedlings_needed: Count?,  // The fewest that would end the shortfall.
 }
 
 AllowanceReply is Json { writes_null = true }
@@ -43,6 +44,7 @@ fn allowance_reply(current: Current) -> AllowanceReply {
   }
 
   claim current.explains(result.shortfall, no_trees)
+  claim current.outlook.is_fewest_needed(result.seedlings_needed, no_trees)
 
   outlook = current.outlook
   allowance = outlook.allowance()
@@ -62,6 +64,7 @@ fn allowance_reply(current: Current) -> AllowanceReply {
       outlook.most_alone(class)
     }),
     shortfall: current.reason_against(no_trees),
+    seedlings_needed: outlook.seedlings_needed(no_trees),
   }
 }
 

@@ -14,6 +14,9 @@ pub type Increment = CentimetresAYear where 0 <= it <= 5
 
 pub type SaplingsPerHectare = Int where 0 <= it <= 10_000
 
+pub const largest_planting = 1_000_000
+pub type PlantingSize = Int where 1 <= it <= largest_planting
+
 // What happens to one class in a year.
 pub data Rate { growth_cm: Increment, survival: Survival }
 pub Rate is Json

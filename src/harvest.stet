@@ -1,7 +1,8 @@
-// Decides what may be cut: whether a sale is refused, when it would be possible, and the allowance.
+// Decides what may be cut: whether a sale is refused, when it would be possible, what planting
+// would allow it, and the allowance.
 import json { Json }
-import ./growth { Growth, Seedlings }
-import ./model { after, aged_by, exact, kept_after, may_sell, part_may_be_sold, whole }
+import ./growth { Growth, Seedlings, largest_planting, with_planted }
+import ./model { after, aged_by, exact, kept_after, may_sell, part_may_be_sold, planted, whole }
 import ./sizes { Count, SizeClass, Stand, Trees, no_trees, whole_trees, with_count, without }
 
 pub type PlanYears = Int where 1 <= it <= 50
@@ -99,6 +100,43 @@ pub fn Outlook.years_until_possible(self, cut: Trees) -> Int? {
   }
 
   none
+}
+
+// Whether this is the fewest seedlings that would allow the sale, if they were planted this year.
+// It's none just when a million wouldn't.
+pub spec fn Outlook.is_fewest_needed(self, needed: Count?, cut: Trees) -> Bool {
+  (needed else 0) <= 1_000_000 and every count in 0..1_000_001 {
+    @allows_with(count, cut) == (needed is some(fewest) and count >= fewest)
+  }
+}
+
+pub spec fn Outlook.allows_with(self, count: Int, cut: Trees) -> Bool {
+  may_sell(exact(@stand), planted(@seedlings, count), @growth, @reserve, cut)
+}
+
+fn Outlook.is_allowed_with(self, count: Count, cut: Trees) -> Bool {
+  claim result == @allows_with(count, cut)
+
+  Outlook { ..self, seedlings: with_planted(@seedlings, count) }.refusal(cut) is none
+}
+
+// Returns 0 if the sale is allowed already, and none if the largest planting wouldn't do.
+pub fn Outlook.seedlings_needed(self, cut: Trees) -> Count? {
+  claim @is_fewest_needed(result, cut)
+
+  if @is_allowed_with(0, cut) { return 0 }
+  if not @is_allowed_with(largest_planting, cut) { return none }
+
+  var too_few = 0, enough = largest_planting
+  while enough - too_few > 1 {
+    invariant 0 <= too_few < enough <= largest_planting
+    invariant @allows_with(enough, cut) and not @allows_with(too_few, cut)
+
+    middle = too_few + (enough - too_few) / 2
+    if @is_allowed_with(middle, cut) { enough = middle } else { too_few = middle }
+  }
+
+  enough
 }
 
 // The most of one class that can be cut along with `others`, or 0 if even those can't be.

@@ -76,6 +76,25 @@ test "seedlings count toward the sapling reserve, with any part of a sapling" {
     == :below_reserve(Shortfall { class: :sapling, years_ahead: 1, trees: 9 })
 }
 
+test "a million seedlings are the most that are asked for" {
+  for (reserved, needed) in [
+    (0, some(0)),
+    (1, some(1)),
+    (1_000_000, some(1_000_000)),
+    (1_000_001, none),
+  ] {
+    bare = outlook([0, 0, 0, 0, 1], growing(0, 1, 0), [reserved, 0, 0, 0, 0], 50)
+    expect bare.seedlings_needed(trees([0, 0, 0, 0, 1])) == needed
+  }
+}
+
+test "planting can mend a later shortage of sawlogs, but not one that comes too soon" {
+  // Half of the small sawlogs leave each year, and the first that were planted arrive in the fifth.
+  ageing = outlook([0, 0, 0, 160, 0], growing(5, 1, 0), [0, 0, 0, 10, 0], 5)
+  expect ageing.seedlings_needed(no_trees) == 10
+  expect ageing.seedlings_needed(trees([0, 0, 0, 1, 0])) is none
+}
+
 // A textbook stand table projection in floats. Returns the least by which any class clears its
 // reserve.
 fn model_margin(woodlot: Outlook, cut: Trees) -> F64 {

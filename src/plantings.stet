@@ -3,9 +3,10 @@ import json { Json }
 import server/http { Created, Reply, Request, Response, SignedIn }
 import server/private_rows { Private }
 import server/verbs { Verbs }
+import ./growth { PlantingSize }
 import ./paging { Page, Wanted }
 import ./records { When }
-import ./state { database, Note, Planting, PlantingSize, RecordKey }
+import ./state { database, Note, Planting, RecordKey }
 import ./access
 
 pub fn add_routes(edit router: http.Router<Text>) {

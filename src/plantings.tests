@@ -1,7 +1,8 @@
-import server/scenarios { TestClient }
+import tasks
+import server/scenarios { TestClient, kill, start }
 import ./scenes {
   counted, days_ago, new_officer, new_woodlot, plant, sign_up, trees_form, trunks_form, with_server,
-  woodlot_keeping,
+  woodlot_form, woodlot_keeping,
 }
 
 test "an owner records plantings, lists them latest first and withdraws one" with scenarios {
@@ -118,6 +119,7 @@ test "seedlings grow into saplings and then poles, at the survey's rates" with s
     offer = ann.post("{lots[0]}/test-offer", trees_form([0, 100, 0, 0, 0]))
     expect offer.text_at("reason.code") == "too_few_trees"
     expect offer.text_at("possible_from") == "2033-03-01"
+    expect offer.json_at("seedlings_needed") == "null"
 
     expect projected(ann, lots[1], "standing.sapling")[..6] == [0, 0, 0, 0, 656, 413]
     expect projected(ann, lots[1], "standing.small_pole")[..6] == [0, 0, 0, 0, 0, 177]
@@ -157,5 +159,89 @@ test "seedlings count toward the sapling reserve, and no felling takes them" wit
     expect counted(ann, lot, "standing") == [0, 0, 0, 0, 100] and seedlings_of(ann, lot) == 100
     reply = ann.get("{lot}/allowance")
     expect reply.text_at("shortfall.class") == "sapling" and reply.int_at("shortfall.trees") == 100
+    expect reply.int_at("seedlings_needed") == 20
+  })
+}
+
+// Ann keeps this reserve for ten years.
+fn surveyed(reserved: [Int; 5], survey: Str) -> (TestClient, Text) {
+  ann = sign_up("ann")
+  lot = "/woodlots/{ann.post("/woodlots", woodlot_form("Hill", reserved, years: 10)).text_at("id")}"
+  expect new_officer("juma").post("{lot}/surveys", survey).status() == 201
+  (ann, lot)
+}
+
+const hundred_sawlogs = `{"trees":{"large_sawlog":100}}`
+
+test "planting the seedlings needed gets a sale accepted, and it stays if they die" with scenarios {
+  with_server(() => {
+    (ann, lot) = surveyed([50, 0, 0, 0, 0], one_age())
+    expect counted(ann, lot, "allowance") == [0; 5]
+    expect ann.get("{lot}/allowance").int_at("seedlings_needed") == 438
+    refused = ann.post("{lot}/sales", hundred_sawlogs)
+    expect refused.status() == 409 and refused.json_at("verdict.possible_from") == "null"
+    expect refused.int_at("verdict.seedlings_needed") == 438
+
+    id = plant(ann, lot, 437).text_at("id")
+    nearly = ann.post("{lot}/sales", hundred_sawlogs)
+    expect nearly.status() == 409 and nearly.int_at("verdict.seedlings_needed") == 1
+    expect nearly.json_at("verdict.reason")
+      == `{"code":"below_reserve","class":"sapling","year_from":"2037-03-01","trees":49}`
+
+    _ = plant(ann, lot, 1)
+    for _ in 0..2 {
+      reply = ann.get("{lot}/allowance")
+      expect reply.int_at("seedlings") == 438 and reply.int_at("seedlings_needed") == 0
+      expect reply.json_at("shortfall") == "null"
+      expect counted(ann, lot, "standing") == [0, 0, 0, 0, 450]
+      expect counted(ann, lot, "allowance") == [0, 0, 0, 0, 450]
+      kill()
+      start([])
+    }
+
+    expect ann.post("{lot}/test-offer", hundred_sawlogs).int_at("seedlings_needed") == 0
+    sale = ann.post("{lot}/sales", hundred_sawlogs)
+    expect sale.status() == 201
+
+    expect ann.delete("{lot}/plantings/{id}").status() == 204
+    expect ann.get("{lot}/fellings").json_at("items") == "[{sale.body}]"
+    expect counted(ann, lot, "standing") == [0, 0, 0, 0, 350]
+    expect counted(ann, lot, "allowance") == [0; 5]
+    short = ann.get("{lot}/allowance")
+    expect short.int_at("seedlings") == 1 and short.int_at("seedlings_needed") == 437
+    expect short.json_at("shortfall")
+      == `{"code":"below_reserve","class":"sapling","year_from":"2027-03-01","trees":1}`
+  })
+}
+
+test "planting mends a shortage of poles, unless it comes before any seedling is one"
+    with scenarios {
+  with_server(() => {
+    survey = dying(dying(trunks_form([(10, "12")]), "sapling", 2), "small_pole")
+    (ann, lot) = surveyed([0, 40, 0, 0, 0], survey)
+    expect ann.get("{lot}/allowance").int_at("seedlings_needed") == 22
+    expect ann.post("{lot}/test-offer", trees_form([0, 30, 0, 0, 0])).int_at("seedlings_needed")
+      == 67
+    too_soon = ann.post("{lot}/test-offer", trees_form([0, 40, 0, 0, 0]))
+    expect too_soon.json_at("seedlings_needed") == "null"
+    expect too_soon.text_at("reason.year_from") == "2031-03-01"
+  })
+}
+
+test "of two buyers and a planting at once, no more is sold than the planting spares"
+    with scenarios {
+  with_server(() => {
+    survey = dying(dying(trunks_form([(10, "12")]), "sapling", 2), "small_pole")
+    (ann, lot) = surveyed([0, 40, 0, 0, 0], survey)
+    offer = trees_form([0, 30, 0, 0, 0])
+    statuses = simulate(only: [], () => tasks.map_index(3, i => {
+      if i == 0 { plant(ann, lot, 67).status() } else { ann.post("{lot}/sales", offer).status() }
+    }))
+
+    // Both buyers may have come before the planting, and then a third gets the trees.
+    expect statuses[0] == 201
+    expect [statuses[1], statuses[2], ann.post("{lot}/sales", offer).status()].sorted()
+      == [201, 409, 409]
+    expect ann.get("{lot}/allowance").json_at("shortfall") == "null"
   })
 }

@@ -13,7 +13,7 @@ import ./fellings { Tally }
 import ./ledger { is_marked_cut, is_sound_sale, opened, position_of, sales_are_sound }
 import ./model { exact, part_may_be_sold }
 import ./records { When }
-import ./sizes { Trees, no_trees }
+import ./sizes { Count, Trees, no_trees }
 import ./state { database, Felling, Note, RecordKey, State, WoodlotKey }
 
 pub fn add_routes(edit router: http.Router<Text>) {
@@ -46,6 +46,7 @@ data Verdict {
   shortfall_without_sale: Reason? = none,
   possible_in_year: Int? = none,
   possible_from: Date? = none,
+  seedlings_needed: Count?,
 }
 
 Verdict is Json { writes_null = true }
@@ -55,6 +56,7 @@ fn verdict(current: Current, cut: Trees) -> Verdict {
   claim current.explains(result.reason, cut)
   claim current.explains(result.shortfall_without_sale, no_trees)
   claim result.possible_in_year == result.possible_from?.year
+  claim current.outlook.is_fewest_needed(result.seedlings_needed, cut)
 
   spec outlook = current.outlook
   proof part_may_be_sold(
@@ -65,7 +67,7 @@ fn verdict(current: Current, cut: Trees) -> Verdict {
     cut,
     no_trees,
   )
-  reason = current.reason_against(cut) else return Verdict { is_allowed: true }
+  reason = current.reason_against(cut) else return Verdict { is_allowed: true, seedlings_needed: 0 }
   possible_from = current.outlook.years_until_possible(cut).map(wait => current.year_start(wait))
   Verdict {
     is_allowed: false,
@@ -73,6 +75,7 @@ fn verdict(current: Current, cut: Trees) -> Verdict {
     shortfall_without_sale: current.reason_against(no_trees),
     possible_in_year: possible_from?.year,
     possible_from,
+    seedlings_needed: current.outlook.seedlings_needed(cut),
   }
 }
 

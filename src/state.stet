@@ -3,7 +3,7 @@
 import server/private_rows { Private }
 import server/saved_state { Tx }
 import server/store
-import ./growth { Rate, SaplingsPerHectare }
+import ./growth { PlantingSize, Rate, SaplingsPerHectare }
 import ./harvest { Reserve }
 import ./ledger
 import ./sample { Sample }
@@ -48,9 +48,6 @@ pub fn Felling.felled_at(self, dated: Moment) -> Moment? {
 
 // The later of its two times, if it's a sale that has been cut.
 pub fn Felling.last_time(self, dated: Moment) -> Moment { max(dated, @felled_at(dated) else dated) }
-
-pub const largest_planting = 1_000_000
-pub type PlantingSize = Int where 1 <= it <= largest_planting
 
 pub data Planting { seedlings: PlantingSize, note: Note }
 
