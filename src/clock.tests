@@ -165,7 +165,7 @@ test "a planting doesn't follow a cut into the next growth year" with scenarios 
 }
 
 type Poles = Int where 1 <= it <= 5
-type Entry = fell(Poles) | sell(Poles) | cut | survey(Poles)
+type Entry = fell(Poles) | sell(Poles) | cut | plant(Poles) | survey(Poles)
 
 table Jump       | length: Duration {
   back_seconds   | -20s
@@ -184,7 +184,8 @@ fn is_done(reply: Reply, furthest: Moment) -> Bool {
   false
 }
 
-// No tree grows or dies, and every record is dated "now".
+// No tree grows or dies, and every record is dated "now". The survey gains just the plantings
+// since.
 test "whatever the clock does, the last survey loses what's sold and what was felled since" (
   rounds: [Round; 20],
 ) with scenarios {
@@ -193,7 +194,7 @@ test "whatever the clock does, the last survey loses what's sold and what was fe
     var ann = sign_up("ann"), juma = new_officer("juma")
     lot = new_woodlot(ann)
     _ = juma.post("{lot}/surveys", survey_form(20))
-    var standing = 200, uncut = List<(Text, Poles)>(), furthest = Clock.now()
+    var standing = 200, seedlings = 0, uncut = List<(Text, Poles)>(), furthest = Clock.now()
     for round in rounds {
       match round.entry {
         :fell(poles) => {
@@ -208,13 +209,21 @@ test "whatever the clock does, the last survey loses what's sold and what was fe
           }
         }
         :cut => if uncut.pop() is some((id, _)) { expect send_cut(ann, lot, id).status() == 200 }
+        :plant(count) => {
+          expect plant(ann, lot, count).status() == 201
+          seedlings += count
+        }
         :survey(more) => if is_done(juma.post("{lot}/surveys", survey_form(20 + more)), furthest) {
           standing = 200 + 10 * more - uncut.sum(((_, poles)) => poles)
+          seedlings = 0
         }
       }
 
       reply = ann.get("{lot}/allowance")
-      if is_done(reply, furthest) { expect reply.int_at("standing.small_pole") == standing }
+      if is_done(reply, furthest) {
+        expect reply.int_at("standing.small_pole") == standing
+        expect reply.int_at("seedlings") == seedlings
+      }
 
       furthest = max(furthest, Clock.now())
       move_clock(round.jump.length)

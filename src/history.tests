@@ -38,9 +38,12 @@ type Action =
   | fell([Few; 5], When)
   | sell(Offer)
   | sell_when_promised(Offer)
+  | sell_after_planting(Offer)
   | mark_cut(Few, When)
+  | plant(Few, When)
   | withdraw_survey(Few)
   | withdraw_felling(Few)
+  | withdraw_planting(Few)
   | set_reserve([Few; 5], Years?)
   | wait(Days)
   | turn_to_other_woodlot
@@ -183,6 +186,16 @@ fn Scene.fell(edit self, drawn: [Few; 5], when: When) {
   })
 }
 
+fn Scene.plant(edit self, seedlings: Int, when: When) {
+  sent = @moment(when)
+  form = "\{\"seedlings\":{seedlings},\"planted_at\":{time_json(sent)}}"
+  reply = @ann.post("{@lot.path}/plantings", form)
+  at = saved_time(reply, "planted_at", sent) else return
+  @lot.plain.plantings.push(plain.Planting { id: reply.text_at("id"), at, seedlings })
+}
+
+fn seedlings_needed(reply: Reply) -> Int? { json.decode<Int?>(reply.json_at("seedlings_needed")) }
+
 fn Scene.trees_in(self, offer: Offer) -> Counts {
   var cut = @lot.plain.year_at(Clock.now())?.allowance() else [0; 5]
   match offer {
@@ -211,6 +224,7 @@ fn Scene.sell(edit self, cut: Counts) -> Bool {
   expect tested.json_at("is_allowed") == "{reason is none}"
   expect tested.json_at("reason") == reason_json(reason)
   expect tested.json_at("shortfall_without_sale") == reason_json(year.reason_against([0; 5]))
+  expect year.is_fewest_needed(seedlings_needed(tested), cut)
   if reason is none {
     expect sale.status() == 201
     at = present_time_in(sale, "sold_at")
@@ -242,6 +256,16 @@ fn Scene.sell_when_promised(edit self, cut: Counts) {
   expect @sell(cut)
 }
 
+fn Scene.sell_after_planting(edit self, cut: Counts) {
+  if @sell(cut) or @lot.plain.surveys.is_empty() { return }
+  tested = @ann.post("{@lot.path}/test-offer", "\{\"trees\":{trees_json(cut)}}")
+  needed = seedlings_needed(tested) else return
+  if needed > 1 { @plant(needed - 1, :now) }
+  expect not @sell(cut)
+  @plant(1, :now)
+  expect @sell(cut)
+}
+
 // The record that's picked may be a felling, or a sale that's already cut.
 fn Scene.mark_cut(edit self, which: Few, when: When) {
   if @lot.plain.fellings.is_empty() { return }
@@ -263,7 +287,9 @@ fn Scene.act(edit self, action: Action) {
     :fell(trees, when) => @fell(trees, when)
     :sell(offer) => _ = @sell(@trees_in(offer))
     :sell_when_promised(offer) => @sell_when_promised(@trees_in(offer))
+    :sell_after_planting(offer) => @sell_after_planting(@trees_in(offer))
     :mark_cut(which, when) => @mark_cut(which, when)
+    :plant(more, when) => @plant(1 + 3 * more, when)
     :withdraw_survey(which) => if not @lot.plain.surveys.is_empty() {
       survey = @lot.plain.surveys.remove(which % @lot.plain.surveys.size)
       expect @juma.delete("{@lot.path}/surveys/{survey.id}").status() == 204
@@ -271,6 +297,10 @@ fn Scene.act(edit self, action: Action) {
     :withdraw_felling(which) => if not @lot.plain.fellings.is_empty() {
       felling = @lot.plain.fellings.remove(which % @lot.plain.fellings.size)
       expect @ann.delete("{@lot.path}/fellings/{felling.id}").status() == 204
+    }
+    :withdraw_planting(which) => if not @lot.plain.plantings.is_empty() {
+      planting = @lot.plain.plantings.remove(which % @lot.plain.plantings.size)
+      expect @ann.delete("{@lot.path}/plantings/{planting.id}").status() == 204
     }
     :set_reserve(trees, years) => {
       (@lot.plain.reserve, @lot.plain.years) = (counts(i => trees[i]), years else @lot.plain.years)
@@ -299,6 +329,12 @@ fn Scene.compare(self, lot: Woodlot) {
     expect listed.json_at("items.{i}.felled_at") == json.encode(record.felled_at)
   }
 
+  plantings = @ann.get("{lot.path}/plantings")
+  expect plantings.int_at("items.size") == lot.plain.plantings.size
+  for i, planting in lot.plain.plantings.sorted_by(each => each.at).reversed() {
+    expect plantings.text_at("items.{i}.id") == planting.id
+  }
+
   reply = @ann.get("{lot.path}/allowance")
   year = lot.plain.year_at(Clock.now()) else {
     expect reply.text_at("error") == "no_survey"
@@ -311,16 +347,19 @@ fn Scene.compare(self, lot: Woodlot) {
   expect reply.text_at("year_from") == "{year.first_day()}"
   expect reply.text_at("next_year_from") == "{year.next().first_day()}"
   expect reply.json_at("standing") == trees_json(year.standing())
+  expect reply.int_at("seedlings") == year.whole_seedlings()
   expect reply.json_at("sold_standing") == trees_json(lot.plain.sold_standing())
   expect reply.json_at("allowance") == trees_json(allowance)
   expect reply.int_at("poles") == allowance[1] + allowance[2]
   expect reply.int_at("sawlogs") == allowance[3] + allowance[4]
   expect reply.json_at("if_cut_alone") == trees_json(alone)
   expect reply.json_at("shortfall") == reason_json(year.reason_against([0; 5]))
+  expect year.is_fewest_needed(seedlings_needed(reply), [0; 5])
 
   (projection, later) = (@juma.get("{lot.path}/projection?years=2"), year.next().next())
   expect projection.text_at("years.2.year_from") == "{later.first_day()}"
   expect projection.json_at("years.2.standing") == trees_json(later.standing())
+  expect projection.int_at("years.2.seedlings") == later.whole_seedlings()
   expect projection.json_at("years.2.allowance") == trees_json(later.allowance())
 }
 
@@ -364,6 +403,38 @@ test "the server agrees with a plain woodlot about sales that stand through a su
       :survey(surveys[0], times[2]),
       :mark_cut(0, times[3]),
       :withdraw_survey(1),
+    ] {
+      scene.act(action)
+      scene.compare(scene.lot)
+    }
+  })
+}
+
+// Nor does it often run short of saplings, or last until several years' seedlings have grown.
+test "the server agrees with a plain woodlot about plantings as they grow" (
+  surveys: [DrawnSurvey; 2],
+  offers: [Offer; 2],
+  waits: [Days; 2],
+  seedlings: [Few; 2],
+  felled: [Few; 5],
+  times: [When; 3],
+) with scenarios {
+  set_time_limit(5m)
+  with_server(() => {
+    var scene = Scene(DrawnReserve { trees: [8, 0, 0, 0, 0], years: 3 })
+    for action in [
+      Action.survey(DrawnSurvey { ..surveys[0], saplings: 0 }, :days_ago(waits[0])),
+      :fell([8, 8, 8, 0, 0], :now),
+      :sell_after_planting(offers[0]),
+      :plant(seedlings[0], times[0]),
+      :wait(waits[1]),
+      :plant(seedlings[1], times[1]),
+      :fell(felled, :now),
+      :survey(surveys[1], times[2]),
+      :withdraw_survey(1),
+      :sell_when_promised(offers[1]),
+      :withdraw_planting(0),
+      :sell_after_planting(:whole_allowance),
     ] {
       scene.act(action)
       scene.compare(scene.lot)

@@ -26,16 +26,27 @@ pub data Survey {
 // `at` is when the trees were sold, if they were. They stand until `felled_at`.
 pub data Felling { id: Text, at: Moment, trees: Counts, is_sale: Bool, felled_at: Moment? }
 
+pub data Planting { id: Text, at: Moment, seedlings: Int }
+
 // The records are in the order that they were entered.
 pub data Woodlot {
   reserve: Counts,
   years: Int,
   surveys: List<Survey> = [],
   fellings: List<Felling> = [],
+  plantings: List<Planting> = [],
 }
 
-// A woodlot in one growth year. The stand is in millionths of a tree.
-pub data Year { survey: Survey, number: Int, stand: Counts, reserve: Counts, planned_years: Int }
+// A woodlot in one growth year. The stand is in millionths of a tree, and so are the seedlings,
+// which are kept by the number of the year that they were planted in.
+pub data Year {
+  survey: Survey,
+  number: Int,
+  stand: Counts,
+  seedlings: Map<Int, Int> = Map(),
+  reserve: Counts,
+  planned_years: Int,
+}
 
 pub data Reason { code: Text, class: Text, year_from: Date, trees: Int }
 
@@ -66,6 +77,10 @@ pub fn Woodlot.year_at(self, now: Moment) -> Year? {
   }
 
   loop {
+    for planting in @plantings {
+      if year.includes(planting.at) { year = year.with_planting(planting.seedlings) }
+    }
+
     records = @fellings.filter(felling => year.includes(felling.at))
     for sale in records.filter(each => each.is_sale) {
       year = year.without(sale.trees, steps: [-1, 1])
@@ -102,6 +117,14 @@ pub fn Year.first_day(self) -> Date {
 
 pub fn Year.standing(self) -> Counts { counts(i => @stand[i] / million) }
 
+pub fn Year.whole_seedlings(self) -> Int { @seedlings.values().sum() / million }
+
+pub fn Year.with_planting(self, count: Int) -> Year {
+  var year = copy self
+  year.seedlings.get_or_insert(@number, 0) += count * million
+  year
+}
+
 pub fn Year.next(self) -> Year {
   var stand = [@survey.saplings_per_ha * million * @survey.square_metres / 10_000, 0, 0, 0, 0]
   for i, width_mm in [100, 50, 50, 100] {
@@ -111,7 +134,14 @@ pub fn Year.next(self) -> Year {
   }
 
   stand[4] += @stand[4] * @survey.survival_percent[4] / 100
-  Year { ..self, number: @number + 1, stand }
+  var seedlings = Map<Int, Int>()
+  for planted_in, trees in @seedlings {
+    alive = trees * @survey.survival_percent[0] / 100
+    grown_mm = (@number + 1 - planted_in) * @survey.growth_mm[0]
+    if grown_mm >= 100 { stand[0] += alive } else { seedlings[planted_in] = alive }
+  }
+
+  Year { ..self, number: @number + 1, stand, seedlings }
 }
 
 // Each tree comes from its own class, or else from the nearest one that has any. Each of `steps` is
@@ -135,7 +165,9 @@ fn Year.without(self, trees: Counts, steps: [Int]) -> Year {
 }
 
 fn Year.short_of(self, needed: Counts, code: Str) -> Reason? {
-  for i, trees in @standing() {
+  for i, standing in @stand {
+    seedlings = if i == 0 and code == "below_reserve" { @seedlings.values().sum() } else { 0 }
+    trees = (standing + seedlings) / million
     if trees < needed[i] {
       return Reason { code, class: class_names[i], year_from: @first_day(), trees }
     }
@@ -153,6 +185,14 @@ pub fn Year.reason_against(self, cut: Counts) -> Reason? {
   }
 
   none
+}
+
+// To try each number in turn would be too slow, so this only checks an answer.
+pub fn Year.is_fewest_needed(self, needed: Int?, cut: Counts) -> Bool {
+  count = needed else return @with_planting(million).reason_against(cut) is not none
+  0 <= count <= million
+    and @with_planting(count).reason_against(cut) is none
+    and (count == 0 or @with_planting(count - 1).reason_against(cut) is not none)
 }
 
 pub fn Year.first_possible_day(self, cut: Counts) -> Date? {
