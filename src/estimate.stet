@@ -310,8 +310,10 @@ pub proof fn earlier_felling_is_ignored(
   require earlier.cut_at is some(cut_at) and earlier.at <= cut_at < baseline.measured_at
   require first.size + rest.size < 1 << 48  // No list can be longer.
 
-  claim baseline.stand_at(first + [earlier] + rest, plantings, now)
-    == baseline.stand_at(first + rest, plantings, now)
+  claim if baseline.stand_at(first + [earlier] + rest, plantings, now) returns with_it
+      and baseline.stand_at(first + rest, plantings, now) returns without_it {
+    with_it == without_it
+  }
 
   years_go_forward(baseline.measured_at, earlier.at, baseline.measured_at)
   prove baseline.has_reached(first + [earlier] + rest, plantings, now)
@@ -377,6 +379,15 @@ pub proof fn felling_this_year_is_taken_once(
 
   year = anniversaries(baseline.measured_at, now)
   record_joins_its_year(baseline, first, felled, rest, plantings, year)
+  (start, trees) = (baseline.start_of(first + rest, plantings, year), whole(felled.trees))
+  (sold, cut) =
+    (baseline.taken(first + rest, year, true), baseline.taken(first + rest, year, false))
+  if felled.is_sale {
+    sales_add_up(start, sold, trees)
+    model.spare_trees_come_off_last(start.less_sold_since(sold), cut, trees)
+  } else {
+    fellings_add_up(start.less_sold_since(sold), cut, trees)
+  }
 }
 
 // In its growth year, a felling since the survey takes its full number off the estimate, so long as
@@ -397,14 +408,20 @@ pub proof fn felling_takes_its_full_number(
     left.total() == before.total() - whole(felled.trees).total()
   }
 
-  record_joins_its_year(
-    baseline,
-    first,
-    felled,
-    rest,
-    plantings,
-    anniversaries(baseline.measured_at, felled.at),
-  )
+  if not felled.is_sale {
+    felling_this_year_is_taken_once(baseline, first, felled, rest, plantings, felled.at)
+    return
+  }
+
+  year = anniversaries(baseline.measured_at, felled.at)
+  record_joins_its_year(baseline, first, felled, rest, plantings, year)
+  (start, trees) = (baseline.start_of(first + rest, plantings, year), whole(felled.trees))
+  (sold, cut) =
+    (baseline.taken(first + rest, year, true), baseline.taken(first + rest, year, false))
+  sales_add_up(start, sold, trees)
+  unsold = start.less_sold_since(sold)
+  prove before == unsold.less_felled(cut) and left == unsold.less_sold_since(trees).less_felled(cut)
+  model.sale_before_fellings(unsold, trees, cut)
 }
 
 // A year's sales take their full number of the trees that it began with, whatever their sizes. No
@@ -448,6 +465,8 @@ pub proof fn survey_frees_no_sold_trees(
 
   years_go_forward(baseline.measured_at, baseline.measured_at, baseline.measured_at)
   prove baseline.already_sold(fellings).plus(baseline.taken(fellings, 0, true)).covers(sold)
+  (earlier, since) = (baseline.already_sold(fellings), baseline.taken(fellings, 0, true))
+  model.sales_leave_none_of(counted, earlier, since, baseline.taken(fellings, 0, false), sold)
 }
 
 // Where nothing grows or dies, what stands is the survey's unsold trees less all that were felled
@@ -473,7 +492,7 @@ pub proof fn every_felling_is_taken_once(
       - trees_in(fellings, felled => not baseline.was_gone(felled)).total()
 
   taken_so_far(baseline, fellings, plantings, anniversaries(baseline.measured_at, now))
-  prove baseline.felled_by(fellings, anniversaries(baseline.measured_at, now)) == since
+  all_are_felled_by(baseline, fellings, anniversaries(baseline.measured_at, now))
   each_record_is_earlier_or_since(baseline, fellings)
 }
 
@@ -499,6 +518,29 @@ spec fn Baseline.felled_by(self, fellings: [Felled], year: Int) -> Exact {
   )
 }
 
+proof fn all_are_felled_by(baseline: Baseline, fellings: [Felled], year: Int) {
+  require every felled in fellings { anniversaries(baseline.measured_at, felled.at) <= year }
+
+  claim baseline.felled_by(fellings, year)
+    == trees_in(fellings, felled => felled.at >= baseline.measured_at)
+
+  if not fellings.is_empty() {
+    all_are_felled_by(baseline, fellings[..fellings.size - 1], year)
+  }
+}
+
+proof fn each_year_adds_its_records(baseline: Baseline, fellings: [Felled], year: Int) {
+  spec sold = baseline.taken(fellings, year, true)
+  claim baseline.felled_by(fellings, year)
+    == baseline.felled_by(fellings, year - 1).plus(sold).plus(baseline.taken(fellings, year, false))
+  claim if year <= 0 { baseline.felled_by(fellings, year - 1) == nothing() }
+  claim if baseline.has_no_sale_since(fellings) { sold == nothing() }
+
+  if not fellings.is_empty() {
+    each_year_adds_its_records(baseline, fellings[..fellings.size - 1], year)
+  }
+}
+
 proof fn taken_so_far(baseline: Baseline, fellings: [Felled], plantings: [Planted], year: Int) {
   require is_still(baseline.growth) and year >= 0
 
@@ -508,7 +550,16 @@ proof fn taken_so_far(baseline: Baseline, fellings: [Felled], plantings: [Plante
   claim start.less_felled(so_far).covers(left) and left.total() >= start.total() - so_far.total()
   claim if baseline.has_no_sale_since(fellings) { left == start.less_felled(so_far) }
 
-  if year > 0 { taken_so_far(baseline, fellings, plantings, year - 1) }
+  each_year_adds_its_records(baseline, fellings, year)
+  (earlier, at_start) =
+    (baseline.felled_by(fellings, year - 1), baseline.start_of(fellings, plantings, year))
+  if year > 0 {
+    taken_so_far(baseline, fellings, plantings, year - 1)
+    prove at_start == baseline.left_in(fellings, plantings, year - 1)
+  }
+
+  (sold, felled) = (baseline.taken(fellings, year, true), baseline.taken(fellings, year, false))
+  model.year_keeps_the_tally(start, earlier, at_start, sold, felled)
 }
 
 spec fn is_still(growth: Growth) -> Bool {

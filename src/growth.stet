@@ -1,7 +1,7 @@
 // Projects a stand year by year. Trunks are taken to be spread evenly through their class, so the
 // share of survivors that moves up is a year's growth divided by the class's width.
 import json { Json }
-import ./model { aged, coming_of_age, exact, grown, planted }
+import ./model { aged, coming_of_age, exact, grown, no_seedling_is_doubled, planted }
 import ./sample { WoodlotArea }
 import ./sizes { ByClass, Count, Millionths, SizeClass, Stand, one_tree }
 
@@ -111,6 +111,7 @@ pub fn Growth.next_year(self, stand: Stand, seedlings: [Millionths]) -> Stand {
   claim exact(result).total() + aged(seedlings, self).sum()
     <= exact(stand).total() + seedlings.sum() + @new_saplings
 
+  proof no_seedling_is_doubled(seedlings, self)
   saplings = @movement(stand, :sapling, :small_pole)
   small_poles = @movement(stand, :small_pole, :large_pole)
   large_poles = @movement(stand, :large_pole, :small_sawlog)

@@ -2,7 +2,10 @@
 // would allow it, and the allowance.
 import json { Json }
 import ./growth { Growth, Seedlings, largest_planting, with_planted }
-import ./model { after, aged_by, exact, kept_after, may_sell, part_may_be_sold, planted, whole }
+import ./model {
+  after, aged_by, exact, kept_after, may_sell, more_may_be_planted, part_may_be_sold, planted,
+  whole,
+}
 import ./sizes { Count, SizeClass, Stand, Trees, no_trees, whole_trees, with_count, without }
 
 pub type PlanYears = Int where 1 <= it <= 50
@@ -124,19 +127,38 @@ fn Outlook.is_allowed_with(self, count: Count, cut: Trees) -> Bool {
 pub fn Outlook.seedlings_needed(self, cut: Trees) -> Count? {
   claim @is_fewest_needed(result, cut)
 
-  if @is_allowed_with(0, cut) { return 0 }
-  if not @is_allowed_with(largest_planting, cut) { return none }
+  proof @larger_planting_allows_too(0, cut)
+  if @refusal(cut) is none { return 0 }
 
-  var too_few = 0, enough = largest_planting
+  // The answer is always more than `too_few`, and at most `enough`, unless there's none.
+  var too_few = 0, enough = largest_planting + 1
   while enough - too_few > 1 {
-    invariant 0 <= too_few < enough <= largest_planting
-    invariant @allows_with(enough, cut) and not @allows_with(too_few, cut)
+    invariant 0 <= too_few < enough <= largest_planting + 1
+    invariant every count in 0..too_few + 1 { not @allows_with(count, cut) }
+    invariant every count in enough..largest_planting + 1 { @allows_with(count, cut) }
 
     middle = too_few + (enough - too_few) / 2
+    proof @larger_planting_allows_too(middle, cut)
     if @is_allowed_with(middle, cut) { enough = middle } else { too_few = middle }
   }
 
-  enough
+  if enough > largest_planting { none } else { enough }
+}
+
+proof fn Outlook.larger_planting_allows_too(self, count: Int, cut: Trees) {
+  require count >= 0
+
+  claim every other: Int {
+    if other >= count and @allows_with(count, cut) { @allows_with(other, cut) }
+  } by {
+    more_may_be_planted(exact(@stand), @seedlings, @growth, @reserve, cut, count, other)
+  }
+
+  claim every other in 0..count {
+    if @allows_with(other, cut) { @allows_with(count, cut) }
+  } by {
+    more_may_be_planted(exact(@stand), @seedlings, @growth, @reserve, cut, other, count)
+  }
 }
 
 // The most of one class that can be cut along with `others`, or 0 if even those can't be.

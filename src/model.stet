@@ -215,6 +215,112 @@ pub proof fn sales_add_up(stand: Exact, first: Exact, second: Exact) {
     == stand.less_sold_since(first.plus(second))
 }
 
+// A sale of trees that are left after a year's fellings needn't come off before them.
+pub proof fn spare_trees_come_off_last(stand: Exact, felled: Exact, sold: Exact) {
+  require stand.covers(nothing()) and felled.covers(nothing()) and sold.covers(nothing())
+  require stand.less_felled(felled).covers(sold)
+
+  claim stand.less_sold_since(sold).less_felled(felled)
+    == stand.less_felled(felled).less_felled(sold)
+
+  prove stand.less_sold_since(sold) == stand.less_felled(sold)
+
+  fellings_add_up(stand, sold, felled)
+  fellings_add_up(stand, felled, sold)
+}
+
+// A sale takes all that a felling would, and then the rest of its number if there are that many.
+pub proof fn sale_takes_at_least_a_felling(stand: Exact, sold: Exact) {
+  require stand.covers(nothing()) and sold.covers(nothing())
+
+  spec left = stand.less_sold_since(sold)
+  claim stand.less_felled(sold).covers(left) and left.covers(nothing())
+  claim left.total() == max(stand.total() - sold.total(), 0)
+}
+
+pub proof fn felling_leaves_more_of_more(more: Exact, fewer: Exact, felled: Exact) {
+  require more.covers(fewer) and fewer.covers(nothing()) and felled.covers(nothing())
+
+  claim more.less_felled(felled).covers(fewer.less_felled(felled))
+  claim more.less_felled(felled).total() - fewer.less_felled(felled).total()
+    <= more.total() - fewer.total()
+}
+
+// A sale that comes off before a year's fellings takes as many as if it came after them, so long as
+// trees of its sizes or smaller are left.
+pub proof fn sale_before_fellings(stand: Exact, sold: Exact, felled: Exact) {
+  require stand.covers(nothing()) and sold.covers(nothing()) and felled.covers(nothing())
+
+  spec before = stand.less_felled(felled)
+  spec left = stand.less_sold_since(sold).less_felled(felled)
+  claim before.covers(left) and left.total() >= before.total() - sold.total()
+  claim if every class: SizeClass { sold.at(class) == 0 or left.up_to(class) > 0 } {
+    left.total() == before.total() - sold.total()
+  }
+
+  sale_takes_at_least_a_felling(stand, sold)
+  felling_leaves_more_of_more(stand, stand.less_sold_since(sold), felled)
+  felling_leaves_more_of_more(stand.less_felled(sold), stand.less_sold_since(sold), felled)
+  fellings_add_up(stand, sold, felled)
+  fellings_add_up(stand, felled, sold)
+  prove before.less_felled(sold).covers(left)
+}
+
+// If a stand has lost its earlier records, and no more than their number, then the same is so after
+// another year's sales and fellings.
+pub proof fn year_keeps_the_tally(
+  first: Exact,
+  earlier: Exact,
+  stand: Exact,
+  sold: Exact,
+  felled: Exact,
+) {
+  require first.covers(nothing()) and earlier.covers(nothing()) and stand.covers(nothing())
+  require sold.covers(nothing()) and felled.covers(nothing())
+  require first.less_felled(earlier).covers(stand)
+    and stand.total() >= first.total() - earlier.total()
+
+  spec all = earlier.plus(sold).plus(felled)
+  spec left = stand.less_sold_since(sold).less_felled(felled)
+  claim first.less_felled(all).covers(left) and left.total() >= first.total() - all.total()
+  claim if sold == nothing() and stand == first.less_felled(earlier) {
+    left == first.less_felled(all)
+  }
+
+  sale_takes_at_least_a_felling(stand, sold)
+  felling_leaves_more_of_more(first.less_felled(earlier), stand, sold)
+  fellings_add_up(first, earlier, sold)
+  felling_leaves_more_of_more(
+    first.less_felled(earlier.plus(sold)),
+    stand.less_sold_since(sold),
+    felled,
+  )
+  fellings_add_up(first, earlier.plus(sold), felled)
+}
+
+// Trees that are among the sales before or since a survey are left out of its count.
+pub proof fn sales_leave_none_of(
+  counted: Exact,
+  earlier: Exact,
+  since: Exact,
+  felled: Exact,
+  sold: Exact,
+) {
+  require counted.covers(nothing()) and earlier.covers(nothing()) and since.covers(nothing())
+  require felled.covers(nothing()) and earlier.plus(since).covers(sold)
+
+  spec unsold = counted.less_sold_earlier(earlier)
+  spec left = unsold.less_sold_since(since).less_felled(felled)
+  claim counted.minus(sold).covers(left)
+  claim left.total() <= max(counted.total() - sold.total(), 0)
+
+  prove counted.minus(earlier).covers(unsold) and unsold.covers(nothing())
+  prove unsold.total() == max(counted.total() - earlier.total(), 0)
+  sale_takes_at_least_a_felling(unsold, since)
+  prove unsold.minus(since).covers(unsold.less_sold_since(since))
+  prove unsold.less_sold_since(since).covers(left)
+}
+
 // The rule for a sale: the trees are there, and what's left keeps the reserve in every planned
 // year.
 pub spec fn may_sell(
@@ -273,4 +379,96 @@ pub proof fn part_may_be_sold(
   } by {
     more_stays_more(more, fewer, seedlings, growth, year)
   }
+}
+
+// Whether there are at least as many seedlings of every age.
+spec fn has_as_many(more: [Int], fewer: [Int]) -> Bool {
+  more.size >= fewer.size and every age in 0..more.size { more[age] >= of_age(fewer, age) }
+}
+
+proof fn more_of_each_age_is_more(more: [Int], fewer: [Int]) {
+  require has_as_many(more, fewer)
+
+  claim more.sum() >= fewer.sum()
+
+  if not more.is_empty() {
+    last = more.size - 1
+    more_of_each_age_is_more(more[..last], fewer[..min(last, fewer.size)])
+  }
+}
+
+proof fn more_seedlings_grow_into_more(more: [Int], fewer: [Int], growth: Growth) {
+  require has_as_many(more, fewer)
+
+  claim has_as_many(aged(more, growth), aged(fewer, growth))
+  claim coming_of_age(more, growth) >= coming_of_age(fewer, growth)
+}
+
+proof fn more_seedlings_stay_more(
+  now: Exact,
+  more: [Int],
+  fewer: [Int],
+  growth: Growth,
+  years: Int,
+) {
+  require has_as_many(more, fewer)
+
+  claim has_as_many(aged_by(more, growth, years), aged_by(fewer, growth, years))
+  claim after(now, more, growth, years).covers(after(now, fewer, growth, years))
+
+  if years > 0 {
+    more_seedlings_stay_more(now, more, fewer, growth, years - 1)
+    (many, few) = (aged_by(more, growth, years - 1), aged_by(fewer, growth, years - 1))
+    more_seedlings_grow_into_more(many, few, growth)
+    more_grows_into_more(
+      after(now, more, growth, years - 1),
+      after(now, fewer, growth, years - 1),
+      few,
+      growth,
+    )
+  }
+}
+
+// A larger planting never stops a sale. This is why the seedlings needed can be found by bisection.
+pub proof fn more_may_be_planted(
+  now: Exact,
+  seedlings: [Int],
+  growth: Growth,
+  reserve: Reserve,
+  cut: Trees,
+  count: Int,
+  larger: Int,
+) {
+  require 0 <= count <= larger
+
+  spec fewer = planted(seedlings, count)
+  spec more = planted(seedlings, larger)
+  claim if may_sell(now, fewer, growth, reserve, cut) { may_sell(now, more, growth, reserve, cut) }
+
+  left = now.minus(whole(cut))
+  prove has_as_many(more, fewer)
+  prove every year in 0..reserve.years + 1 {
+    kept_after(left, more, growth, year).covers(kept_after(left, fewer, growth, year))
+  } by {
+    more_seedlings_stay_more(left, more, fewer, growth, year)
+    more_of_each_age_is_more(aged_by(more, growth, year), aged_by(fewer, growth, year))
+  }
+}
+
+// An anniversary leaves each surviving seedling as either a seedling or a sapling, and not both.
+pub proof fn no_seedling_is_doubled(seedlings: [Int], growth: Growth) {
+  require every trees in seedlings { trees >= 0 }
+
+  claim aged(seedlings, growth).sum() + coming_of_age(seedlings, growth) <= seedlings.sum()
+
+  rate = growth.rates.sapling
+  young = if years_to_10_cm(growth) is some(years) {
+    min(years - 1, seedlings.size)
+  } else {
+    seedlings.size
+  }
+
+  sum_le(seedlings[..young], trees => alive(trees, rate), trees => trees)
+  prove aged(seedlings, growth).sum() <= seedlings[..young].sum()
+  prove coming_of_age(seedlings, growth) <= seedlings[young..].sum()
 }

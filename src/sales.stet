@@ -67,7 +67,8 @@ fn verdict(current: Current, cut: Trees) -> Verdict {
     cut,
     no_trees,
   )
-  reason = current.reason_against(cut) else return Verdict { is_allowed: true, seedlings_needed: 0 }
+  seedlings_needed = current.outlook.seedlings_needed(cut)
+  reason = current.reason_against(cut) else return Verdict { is_allowed: true, seedlings_needed }
   possible_from = current.outlook.years_until_possible(cut).map(wait => current.year_start(wait))
   Verdict {
     is_allowed: false,
@@ -75,7 +76,7 @@ fn verdict(current: Current, cut: Trees) -> Verdict {
     shortfall_without_sale: current.reason_against(no_trees),
     possible_in_year: possible_from?.year,
     possible_from,
-    seedlings_needed: current.outlook.seedlings_needed(cut),
+    seedlings_needed,
   }
 }
 
