@@ -4,7 +4,7 @@ import ./calendar { anniversaries }
 import ./estimate { Baseline, Felled, Planted }
 import ./growth { Growth }
 import ./harvest { Reserve }
-import ./model { Exact, may_sell, whole }
+import ./model { Exact, may_sell, planted, whole }
 import ./sizes { Trees }
 import ./state { Felling, Planting, RecordKey, State, Survey, WoodlotKey }
 
@@ -125,6 +125,10 @@ pub spec fn Position.less_felled(self, felled: Trees) -> Position {
   Position { ..self, standing: @standing.less_felled(whole(felled)) }
 }
 
+pub spec fn Position.with_planted(self, count: Int) -> Position {
+  Position { ..self, seedlings: planted(@seedlings, count) }
+}
+
 // Whether the woodlot could spare these trees before a change, and has just those fewer after it.
 pub spec fn is_sound_sale(
   before: State,
@@ -221,6 +225,66 @@ pub proof fn felling_this_year_is_counted(
       plantings_of(before, lot),
       now,
     )
+  }
+}
+
+pub proof fn planting_this_year_is_counted(
+  before: State,
+  after: State,
+  key: RecordKey,
+  now: Moment,
+) {
+  require identical(after.woodlots, before.woodlots) and identical(after.surveys, before.surveys)
+  require identical(after.fellings, before.fellings)
+  require after.plantings.differs_only_at(before.plantings, key)
+    and before.plantings.row(key) is none
+
+  claim if position_of(before, (key.0, key.1), now) is some(position)
+      and after.plantings.row(key) is some(stored)
+      and key.2 >= position.measured_at
+      and anniversaries(position.measured_at, key.2) == position.growth_year {
+    position_of(after, (key.0, key.1), now) == some(position.with_planted(opened(stored).seedlings))
+  }
+
+  lot = (key.0, key.1)
+  stored = after.plantings.row(key) else return
+  planting = planted_of(key, stored)
+  at = after.plantings.entries().find_where(row => row.0 == key) else return
+  first = after.plantings.entries()[..at]
+  rest = after.plantings.entries()[at + 1..]
+  prove identical(before.plantings.entries(), first + rest)
+  prove plantings_of(after, lot) == planted_in(first, lot) + [planting] + planted_in(rest, lot)
+  prove plantings_of(before, lot) == planted_in(first, lot) + planted_in(rest, lot)
+  survey_key = newest_survey_of(before, lot) else return
+  prove newest_survey_of(after, lot) == some(survey_key)
+  survey = before.surveys.row(survey_key) else return
+  baseline = baseline_of(opened(survey), survey_key.2)
+  if key.2 >= survey_key.2
+      and anniversaries(survey_key.2, key.2) == anniversaries(survey_key.2, now) {
+    estimate.planting_this_year_is_added_once(
+      baseline,
+      fellings_of(before, lot),
+      planted_in(first, lot),
+      planting,
+      planted_in(rest, lot),
+      now,
+    )
+  }
+}
+
+// While a woodlot has an estimate, none of its records is dated in a later growth year.
+pub proof fn no_record_is_ahead(state: State, lot: WoodlotKey, now: Moment, key: RecordKey) {
+  require is_of(key, lot)
+  require state.fellings.row(key) is not none or state.plantings.row(key) is not none
+
+  claim if position_of(state, lot, now) is some(position) {
+    anniversaries(position.measured_at, key.2) <= position.growth_year
+  }
+
+  if state.fellings.row(key) is some(stored) {
+    prove fellings_of(state, lot).has(felled_of(key, stored))
+  } else if state.plantings.row(key) is some(stored) {
+    prove plantings_of(state, lot).has(planted_of(key, stored))
   }
 }
 

@@ -18,6 +18,10 @@
 // - A clock that was set back brings trees back. `Current.load` and `records.survey_time` refuse
 //   what's out of order, and `ledger.sale_keeps_the_reserve` holds whatever the records' dates are.
 // - The projection invents trees. `Growth.next_year` claims that it doesn't.
+// - A seedling is counted twice, or becomes a pole too soon. `estimate.no_tree_is_invented` and
+//   `estimate.planting_waits_to_grow` rule those out.
+// - An owner plants what she was told to, and is still refused. `plantings.save` and
+//   `sales.planting_is_enough` rule that out.
 // - Someone reads another owner's woodlot. access.stet's claims refuse that, whichever route tries.
 // - Someone changes what isn't theirs to change. `State.rules` refuses that, and it's proved that
 //   no route tries.

@@ -472,3 +472,55 @@ pub proof fn no_seedling_is_doubled(seedlings: [Int], growth: Growth) {
   prove aged(seedlings, growth).sum() <= seedlings[..young].sum()
   prove coming_of_age(seedlings, growth) <= seedlings[young..].sum()
 }
+
+pub proof fn growth_adds_only_new_saplings(now: Exact, seedlings: [Int], growth: Growth) {
+  require now.covers(nothing()) and every trees in seedlings { trees >= 0 }
+
+  claim grown(now, seedlings, growth).covers(nothing())
+  claim grown(now, seedlings, growth).total() + aged(seedlings, growth).sum()
+    <= now.total() + seedlings.sum() + growth.new_saplings
+
+  no_seedling_is_doubled(seedlings, growth)
+}
+
+pub proof fn planting_adds_its_number(seedlings: [Int], count: Int) {
+  claim planted(seedlings, count).sum() == seedlings.sum() + count * 1_000_000
+}
+
+// It makes no difference how a year's plantings are split.
+pub proof fn plantings_add_up(seedlings: [Int], first: Int, second: Int) {
+  require first >= 0 and second >= 0
+
+  claim planted(planted(seedlings, first), second) == planted(seedlings, first + second)
+}
+
+pub spec fn differ_only_at(one: [Int], other: [Int], age: Int) -> Bool {
+  every each: Int { each == age or of_age(one, each) == of_age(other, each) }
+}
+
+pub proof fn planting_keeps_ages_apart(
+  one: [Int],
+  other: [Int],
+  count: Int,
+  other_count: Int,
+  age: Int,
+) {
+  require differ_only_at(one, other, age) and (age == 0 or count == other_count)
+
+  claim differ_only_at(planted(one, count), planted(other, other_count), age)
+}
+
+// Seedlings that reach this age without growing 10 cm have no part in that year's saplings.
+pub proof fn ageing_keeps_ages_apart(one: [Int], other: [Int], growth: Growth, age: Int) {
+  require differ_only_at(one, other, age - 1) and age * growth.rates.sapling.growth_cm.units < 1000
+
+  claim differ_only_at(aged(one, growth), aged(other, growth), age)
+  claim coming_of_age(one, growth) == coming_of_age(other, growth)
+
+  prove if years_to_10_cm(growth) is some(years) { age < years }
+  prove every each: Int {
+    each == age or of_age(aged(one, growth), each) == of_age(aged(other, growth), each)
+  } by {
+    prove each == age or of_age(one, each - 1) == of_age(other, each - 1)
+  }
+}

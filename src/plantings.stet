@@ -2,11 +2,13 @@
 import json { Json }
 import server/http { Created, Reply, Request, Response, SignedIn }
 import server/private_rows { Private }
+import server/saved_state { Tx }
 import server/verbs { Verbs }
 import ./growth { PlantingSize }
+import ./ledger { position_of }
 import ./paging { Page, Wanted }
 import ./records { When }
-import ./state { database, Note, Planting, RecordKey }
+import ./state { database, Note, Planting, RecordKey, State }
 import ./access
 
 pub fn add_routes(edit router: http.Router<Text>) {
@@ -26,13 +28,26 @@ fn reply(key: RecordKey, planting: Planting) -> PlantingReply {
 fn create(caller: SignedIn<Text>, request: Request, id: Str, form: PlantingForm) -> Response {
   planting = Planting { seedlings: form.seedlings, note: form.note }
   database.write(request, caller, (state, tx) => {
-    viewer = access.writer_for(tx)
-    found = viewer.find_own(state, id)
-    planted_at = records.planting_time(state, viewer, found.key(), form.planted_at, tx.now)
-    key: RecordKey = (found.owner, found.id, planted_at, tx.new_id())
-    state.plantings.insert(key, Private(found.owner, planting))
-    Created(reply(key, planting)).respond()
+    Created(save(edit state, edit tx, id, planting, form.planted_at)).respond()
   })
+}
+
+fn save(edit state: State, edit tx: Tx, id: Str, planting: Planting, given: When) -> PlantingReply {
+  // A planting dated "now" adds just its seedlings to the estimate. `sales.planting_is_enough` goes
+  // on from there.
+  claim if succeeds
+      and given is :now
+      and position_of(old state, (tx.user_id, id), tx.now) is some(position) {
+    position_of(state, (tx.user_id, id), tx.now) == some(position.with_planted(planting.seedlings))
+  }
+
+  viewer = access.writer_for(tx)
+  found = viewer.find_own(state, id)
+  planted_at = records.planting_time(state, viewer, found.key(), given, tx.now)
+  key: RecordKey = (found.owner, found.id, planted_at, tx.new_id())
+  state.plantings.insert(key, Private(found.owner, planting))
+  proof ledger.planting_this_year_is_counted(old state, state, key, tx.now)
+  reply(key, planting)
 }
 
 fn list(caller: SignedIn<Text>, request: Request, id: Str, wanted: Wanted) -> Page<PlantingReply> {

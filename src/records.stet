@@ -3,8 +3,8 @@ import error
 import time
 import server/store
 import ./access { Found, Viewer }
-import ./calendar { date_in_tanzania, growth_year, local_date }
-import ./ledger { is_of, opened }
+import ./calendar { anniversaries, date_in_tanzania, growth_year, local_date, years_go_forward }
+import ./ledger { is_of, opened, position_of }
 import ./state { RecordKey, State, WoodlotKey }
 
 // When a record's sender says that it happened. There's no default, since most are entered late.
@@ -181,13 +181,33 @@ pub fn planting_time(
 
   claim if succeeds and result > now { is_record_time(state, lot, result) }
 
+  // Whatever the clock says, it's added to the present estimate, in this growth year.
+  claim if given is :now and succeeds and position_of(state, lot, now) is some(position) {
+    result >= position.measured_at
+      and anniversaries(position.measured_at, result) == position.growth_year
+  }
+
   moment = felling_time(state, viewer, lot, given, now)
   measured_at = latest_survey(state, lot) else return moment
+  prove if position_of(state, lot, now) is some(position) { position.measured_at == measured_at }
+  proof years_go_forward(measured_at, now, max(now, moment))
   if growth_year(measured_at, moment) <= growth_year(measured_at, now) { return moment }
 
   // A cut may be dated in a later growth year while the woodlot has an estimate. A planting that
   // followed it there would stop the sale that it was made for.
-  max(after_surveys_and_plantings(state, lot, now), latest_in(state.fellings, lot) else now)
+  last = max(after_surveys_and_plantings(state, lot, now), latest_in(state.fellings, lot) else now)
+  proof years_go_forward(measured_at, now, last)
+  prove every key: RecordKey {
+    if is_of(key, lot)
+        and (state.fellings.row(key) is not none or state.plantings.row(key) is not none) {
+      position_of(state, lot, now) is none
+        or anniversaries(measured_at, key.2) <= anniversaries(measured_at, now)
+    }
+  } by {
+    ledger.no_record_is_ahead(state, lot, now, key)
+  }
+
+  last
 }
 
 // The time to save for a survey.

@@ -105,6 +105,20 @@ pub proof fn promise_is_kept(
   }
 }
 
+// Once the seedlings that a verdict asks for are planted, the sale is allowed, and with fewer it
+// isn't. If it gives no number, then no planting would do.
+pub proof fn planting_is_enough(current: Current, cut: Trees, count: Int) {
+  require 0 <= count <= 1_000_000
+
+  claim if verdict(current, cut) returns told {
+    current.position().with_planted(count).allows(cut)
+      == (told.seedlings_needed is some(needed) and count >= needed)
+  } by {
+    prove current.position().with_planted(count).allows(cut)
+      == current.outlook.allows_with(count, cut)
+  }
+}
+
 fn test_offer(caller: SignedIn<Text>, request: Request, id: Str, offer: Offer) -> Verdict {
   verdict(Current.read(caller, request, id), offer.cut())
 }
