@@ -19,8 +19,8 @@ pub fn add_routes(edit router: http.Router<Text>) {
   router.write("DELETE /woodlots/:id/fellings/:felling_id", delete)
 }
 
-// A survey finds at most 100 million trees, but an allowance can grow past that. The limit is more
-// than the projection's arithmetic can hold.
+// A survey finds at most 100 million trees, but an allowance can grow past that. Only nearly all
+// the seedlings that an owner can record would take one past this, and it's then sold in two parts.
 pub type Tally = Int where 0 <= it <= 10_000_000_000
 
 data FelledTrees {

@@ -68,10 +68,21 @@ fn main() {
     },
   )
 
+  // These fill her quota of plantings, with the most seedlings, over 25 years.
+  _ = tasks.map_index(
+    25,
+    year => for _ in 0..400 {
+      form =
+        json.object().put("seedlings", 1_000_000).put("planted_at", "{2000 + year}-06-01T00:00:00Z")
+      _ = api.post_json<Saved>("/woodlots/{id}/plantings", form.finish())
+    },
+  )
+
+  _ = api.get("/woodlots/{id}/plantings?limit=200")
   sale = api.post_json<Saved>("/woodlots/{id}/sales", `{"trees":{"large_sawlog":100000000}}`)
   _ = api.post_json<Saved>("/woodlots/{id}/sales/{sale.id}/cut", `{"felled_at":"now"}`)
   verdict =
-    api.post_json<Verdict>("/woodlots/{id}/test-offer", `{"trees":{"small_pole":100000000}}`)
+    api.post_json<Verdict>("/woodlots/{id}/test-offer", `{"trees":{"small_pole":10000000000}}`)
   if verdict.is_allowed { panic("poles that aren't there were allowed") }
   _ = api.get("/woodlots/{id}/allowance")
   projection = api.get("/woodlots/{id}/projection").body
@@ -80,6 +91,12 @@ fn main() {
   _ = exec.stop(server, :kill, 0s)
   server = start()
   if api.get("/woodlots/{id}/projection").body != projection { panic("something was lost") }
+
+  // Where nothing grows, every year's seedlings are kept apart to the end of the projection.
+  still = survey_form(1, 520_000).replace(`"growth_cm":5`, `"growth_cm":0`)
+  _ = api.post("/woodlots/{id}/surveys", :bytes("application/json", copy still.bytes))
+  _ = api.post_json<Verdict>("/woodlots/{id}/test-offer", `{"trees":{"small_pole":1}}`)
+  _ = api.get("/woodlots/{id}/projection")
 
   // A new survey has every record before it, and then the sale is found to have been cut later.
   new_survey = survey_form(1, 520_000).replace("2000-01-01T00:00:00Z", "now")
