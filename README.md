@@ -1,8 +1,8 @@
 # Woodlot Cutting Allowance
 
 An HTTP service that turns sample tree counts into a yearly cutting allowance by trunk size. Field
-officers enter surveys. Owners choose a reserve, test a buyer's offer, record what was felled, and
-learn in which year a refused sale would become possible.
+officers enter surveys. Owners choose a reserve, test a buyer's offer, record what was felled and
+planted, and learn in which year a refused sale would become possible, or how much to plant for it.
 
 ## Running it
 
@@ -46,6 +46,26 @@ call $asha POST $lot/sales/$sale/cut '{"felled_at": "now"}'  # Once the buyer ha
 call $asha POST $lot/fellings '{"trees": {"small_pole": 12}, "felled_at": "now", "note": "Our own roof"}'
 ```
 
+## A refusal, a planting and a sale
+
+```sh
+# Asha's other woodlot has 450 large sawlogs, all of one age. She wants to keep 50 saplings for ten years.
+lot=/woodlots/$(call $asha POST /woodlots '{"name": "Old cypress", "reserve": {"years": 10, "trees":
+  {"sapling": 50, "small_pole": 0, "large_pole": 0, "small_sawlog": 0, "large_sawlog": 0}}}' | field id)
+
+call $juma POST $lot/surveys '{"measured_at": "now", "area_ha": 1,
+  "plots": [{"area_m2": 200, "diameters_cm": [35, 35, 35, 35, 35, 35, 35, 35, 35]}],
+  "rates": {"sapling":      {"growth_cm": 2, "survival": 0.9},
+            "small_pole":   {"growth_cm": 0, "survival": 1},
+            "large_pole":   {"growth_cm": 0, "survival": 1},
+            "small_sawlog": {"growth_cm": 0, "survival": 1},
+            "large_sawlog": {"growth_cm": 0, "survival": 1}}}'
+
+call $asha POST $lot/sales '{"trees": {"large_sawlog": 100}}'  # Refused, with "seedlings_needed": 438.
+call $asha POST $lot/plantings '{"seedlings": 438, "planted_at": "now"}'
+call $asha POST $lot/sales '{"trees": {"large_sawlog": 100}}'  # Accepted.
+```
+
 ## Routes
 
 | Route | Who | What |
@@ -65,8 +85,8 @@ These are under `/woodlots/:id`. The owner and all officers may use each `GET`.
 |-|-|-|
 | `GET`, `PUT`, `DELETE` | owner | The woodlot's `name` and `reserve`. A `PUT` with no `years` keeps the present ones |
 | `GET`, `POST /surveys`; `GET`, `DELETE /surveys/:id` | officer | Surveys, newest first |
-| `GET /allowance` | | What is `standing` and unsold, what is sold and not yet cut (`sold_standing`), and what may still be cut this year |
-| `GET /projection?years=N` | | Each year's trees and allowance, if nothing is cut before it |
+| `GET /allowance` | | What is `standing` and unsold, what is sold and not yet cut (`sold_standing`), the `seedlings`, and what may still be cut this year |
+| `GET /projection?years=N` | | Each year's trees, `seedlings` and allowance, if nothing is cut or planted before it |
 | `POST /test-offer` | owner, officer | Returns a verdict, and saves nothing |
 | `POST /sales` | owner | Records the trees as sold now and still standing, or returns 409 with a `verdict` |
 | `POST /sales/:id/cut` | owner | Takes `felled_at`, which can't be before `sold_at`, and returns the sale. Send it again to correct the time |
@@ -82,6 +102,10 @@ time, it gets 400.
 and the service takes them off. **Owners: mark a sale cut when the buyer has come,** or it comes off
 every later survey too.
 
+**Officers: enter each living seedling as a trunk of 0.1 cm,** since a survey replaces the plantings
+before it. **Leave the owner's plantings out of `new_saplings_per_ha`,** or they're counted twice.
+**Owners: if seedlings die, withdraw the planting and enter a smaller one.** Sales already made stay.
+
 A 409 `clock_behind` means that the server's clock is wrong, or was wrong when one of the woodlot's
 records was entered. Put the clock right, or withdraw the record that's dated in the future. If that's
 a cut, send it again instead.
@@ -94,6 +118,10 @@ A verdict has `is_allowed`. If that's false, `reason` names the class, its trees
 the code `below_reserve` or `too_few_trees`. `possible_in_year` and `possible_from` say when the sale
 would first be accepted if nothing else is cut, and are null if that isn't within 50 years.
 `shortfall_without_sale` says where the reserve would be missed even without the sale, or is null.
+
+A verdict's `seedlings_needed` is the fewest that, planted now, would get the sale accepted now. It's 0
+for an allowed sale, and null if 1,000,000 wouldn't do. The allowance reply's is the fewest that would
+end its `shortfall`. Planting can mend a later shortage of poles or sawlogs, as well as one of saplings.
 
 Lists take `limit` and `from`, and return `items` and `next`. Errors have `error` and `message`. A
 write that repeats an `Idempotency-Key` header is saved once.
@@ -124,26 +152,42 @@ what no class has is dropped. What's left of a plain felling's is dropped at onc
 - **A cut that isn't marked may take trees of any size** from each later survey.
 - **A partly cut sale is subtracted whole,** even from a survey that found only the rest.
 
+A planting dated at or after the newest survey is added in the growth year of `planted_at`. An earlier one
+never is, since the survey counted it. Seedlings are kept apart from `standing`, and no felling or sale
+takes them. On each anniversary they keep the saplings' `survival` share. On the Nth after their planting
+they become saplings, where N is 10 cm divided by the saplings' `growth_cm`, rounded up. With no growth,
+they stay seedlings. They count toward the sapling reserve in every year, so where a reason or a shortfall
+names saplings, its `trees` includes them. Allowances, verdicts and promised years suppose no plantings
+but those recorded. This has two limits:
+- **The wait errs toward fewer poles.** Seedlings that have waited to grow 10 cm then join the saplings,
+  and only a share of those move up each year.
+- **A new survey treats seedlings as ordinary saplings,** so some of them are poles a year later.
+
 ## What's proved, and what's tested
 
-Proved, for all surveys, fellings, sales, rates and reserves:
+Proved, for all surveys, fellings, sales, plantings, rates and reserves:
 - **The survey.** Each trunk is put in the class shown above. A survey is saved with as many trees to
   the square metre as its plots have together, rounded down, and with none in a class that no plot had.
-- **The estimate.** It's made from that woodlot's newest survey and all of its fellings and sales, by
-  the rules above, and from no other woodlot's. Trees that were cut before the survey have no effect,
-  and no record is subtracted twice. In its growth year, a felling or sale since the survey takes its
-  full number, while trees of its size or smaller are left. A year's growth adds no trees but the new
-  saplings. There's no estimate while the clock is over a day behind the survey, or in an earlier
-  growth year than a felling or a sale.
+- **The estimate.** It's made from that woodlot's newest survey and all of its fellings, sales and
+  plantings, by the rules above, and from no other woodlot's. Trees that were cut or planted before the
+  survey have no effect, and no record is subtracted twice. In its growth year, a felling since the
+  survey takes its full number, while trees of its size or smaller are left. The sales before the survey
+  take their full number off its count, and each year's sales off the trees that the year began with,
+  while any class has trees left. There's no estimate while the clock is over a day behind the survey,
+  or in an earlier growth year than a felling, a sale or a planting.
+- **No tree is invented.** In every year, the trees and seedlings together are no more than the survey's
+  trees, its new saplings and the plantings since. A planting changes no class before its Nth
+  anniversary, and that anniversary's growth brings only saplings from it. A sale's excess may then take
+  those in place of larger trees, which NOTES.md asks about.
 - **Sold trees.** Every new sale is saved as standing. No route alters a stored felling or sale, except
-  to give a sale a cut that's no earlier than `sold_at`. A survey that's dated after the standing sales
-  starts each class with no more than its count less those sold from it. If it found all of the sold
-  trees, at their size or larger, they're all left out.
+  to give a sale a cut that's no earlier than `sold_at`. If the standing sales were made before a survey
+  or in its first growth year, that year has no more in each class than its count less those sold from
+  it. All of the sold trees are left out, whatever size the survey found them.
 - **A sale.** If there's an estimate, an owner's sale is accepted exactly when its trees are in that
   estimate, and the projection keeps every class at the owner's present reserve, this year and in
-  each planned year. The estimate then has just those trees fewer. A refusal changes nothing. No
-  route can save a sale in any other way. Until the records or the reserve change, the estimate keeps
-  that reserve on every day of those years.
+  each planned year, with seedlings counted as saplings. The estimate then has just those trees fewer.
+  A refusal changes nothing. No route can save a sale in any other way. Until the records or the reserve
+  change, the estimate keeps that reserve on every day of those years.
 - **The allowance.** It's whole trees. Unless it's nothing, all of it or any part may be sold. No
   allowed sale has more of a class without having fewer of a larger one. `if_cut_alone` is the most
   of each class of pole or sawlog that may be sold.
@@ -153,29 +197,33 @@ Proved, for all surveys, fellings, sales, rates and reserves:
 - **The promised day.** While the woodlot's records and reserve stay as they are, a refused sale is
   allowed on `possible_from` and on no day until then. If that's null, it isn't allowed in the next
   50 growth years.
-- **Who may do what.** No route lets anyone but its owner change a woodlot or its fellings, or anyone
-  but an officer change its surveys while it exists. A stored row is opened only for its owner or an
-  officer. For anyone else, looking up a woodlot fails just as an unused id does.
+- **How much to plant.** A planting dated `"now"` adds just its seedlings to the present estimate. That
+  estimate then allows a sale exactly when the planting was at least the verdict's `seedlings_needed`,
+  and never if that was null. The same goes for the allowance reply's number and its `shortfall`.
+- **Who may do what.** No route lets anyone but its owner change a woodlot, its fellings or its plantings,
+  or anyone but an officer change its surveys while it exists. A stored row is opened only for its owner
+  or an officer. For anyone else, looking up a woodlot fails just as an unused id does.
 
 The proofs stop at the edges of a request. They trust the library's sign-in, store and calendar, and
 the server's clock. They say nothing of a request that panics or runs out of time.
 
 Only tested:
-- That the trees, plots, rates, reserve and times in a request are the ones that are used and saved,
+- That the trees, seedlings, plots, rates, reserve and times in a request are the ones that are used and saved,
   that a sale is marked as one, and that the answers reach the JSON reply.
-- The allowance reply's `survey_id`, `standing`, `sold_standing` and dates, all of `/projection`, and the lists.
+- The allowance reply's `survey_id`, `standing`, `seedlings`, `sold_standing` and dates, all of
+  `/projection`, and the lists.
 - That a record with no time is refused, that a `PUT` with no `years` keeps them, and that a sale which
   was stored before sales could stand counts as cut when sold.
 - That withdrawing a record removes just that one, and that of two surveys made at the same instant
   the last entered is the newest.
-- That a survey, felling or cut dated `"now"` comes after those already entered, even if the clock was set
-  back. The choice of its time is proved, but not that the routes use it.
+- That a survey, felling, cut or planting dated `"now"` comes after those already entered, even if the
+  clock was set back. The choice of its time is proved, but not that the routes use it.
 - That only the admin appoints officers, and that records go when their woodlot or owner does.
 - That no reply, count or refusal on any route tells another owner about your woodlot.
 - Simultaneous sales, and surviving crashes and disk faults.
 
-src/history.tests runs drawn histories of surveys, fellings, sales, cuts, withdrawals, changes of
-reserve and passing years through the server. After each step it compares the replies with a plain
+src/history.tests runs drawn histories of surveys, fellings, sales, cuts, plantings, withdrawals, changes
+of reserve and passing years through the server. After each step it compares the replies with a plain
 model that shares none of the server's code. The allowance is also compared with a projection in floats.
 
 Checked at run time: the quotas, on every write; the limits on what's sent; and arithmetic overflow.
