@@ -84,6 +84,7 @@ fn Growth.years_as_seedlings(self) -> Int? {
 fn Growth.grown_seedlings(self, seedlings: [Millionths]) -> Millionths {
   claim result == coming_of_age(seedlings, self)
 
+  if seedlings.is_empty() { return 0 }  // This spares most woodlots a slow division.
   years = @years_as_seedlings() else return 0
   if seedlings.size < years { 0 } else { survivors(seedlings[years - 1], @rates.sapling) }
 }

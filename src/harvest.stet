@@ -81,7 +81,7 @@ pub fn Outlook.refusal(self, cut: Trees) -> Refusal? {
     kept = Stand { ..stand, sapling: stand.sapling + seedlings.sum() }
     if short_of(@reserve.trees, kept, year) is some(shortfall) { return :below_reserve(shortfall) }
     stand = @growth.next_year(stand, seedlings)
-    seedlings = @growth.older(seedlings)
+    if not seedlings.is_empty() { seedlings = @growth.older(seedlings) }
   }
 
   none
