@@ -465,7 +465,6 @@ pub proof fn survey_frees_no_sold_trees(
   claim left.total() <= max(counted.total() - sold.total(), 0)
 
   years_go_forward(baseline.measured_at, baseline.measured_at, baseline.measured_at)
-  prove baseline.already_sold(fellings).plus(baseline.taken(fellings, 0, true)).covers(sold)
   (earlier, since) = (baseline.already_sold(fellings), baseline.taken(fellings, 0, true))
   model.sales_leave_none_of(counted, earlier, since, baseline.taken(fellings, 0, false), sold)
 }
@@ -677,7 +676,6 @@ pub proof fn earlier_planting_is_ignored(
   planting_joins_its_year(baseline, first, earlier, rest)
   year = anniversaries(baseline.measured_at, now)
   same_plantings_so_far(baseline, fellings, with_it, others, year)
-  same_plantings_so_far(baseline, fellings, with_it, others, year + 1)
 }
 
 // A planting in this year is added to the seedlings once, and to no class.
@@ -703,13 +701,6 @@ pub proof fn planting_this_year_is_added_once(
   planting_joins_its_year(baseline, first, planting, rest)
   year = anniversaries(baseline.measured_at, now)
   same_plantings_so_far(baseline, fellings, with_it, others, year)
-  older = if year == 0 {
-    []
-  } else {
-    aged(baseline.seedlings_in(others, year - 1), baseline.growth)
-  }
-
-  model.plantings_add_up(older, baseline.planted_in(others, year), planting.seedlings)
 }
 
 // Until a planting has had the anniversaries to grow 10 cm, it changes no class. Even the one on
@@ -735,7 +726,6 @@ pub proof fn planting_waits_to_grow(
         == baseline.start_of(fellings, others, year + 1).at(class)
   }
 
-  planting_joins_its_year(baseline, first, planting, rest)
   only_one_age_differs(baseline, fellings, with_it, others, year, age)
 }
 
@@ -756,10 +746,7 @@ proof fn only_one_age_differs(
   claim differ_only_at(baseline.seedlings_in(one, year), baseline.seedlings_in(other, year), age)
 
   (count, other_count) = (baseline.planted_in(one, year), baseline.planted_in(other, year))
-  if year == 0 {
-    model.planting_keeps_ages_apart([], [], count, other_count, age)
-    return
-  }
+  if year == 0 { return }
 
   only_one_age_differs(baseline, fellings, one, other, year - 1, age - 1)
   (last, other_last) =

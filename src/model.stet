@@ -222,11 +222,6 @@ pub proof fn spare_trees_come_off_last(stand: Exact, felled: Exact, sold: Exact)
 
   claim stand.less_sold_since(sold).less_felled(felled)
     == stand.less_felled(felled).less_felled(sold)
-
-  prove stand.less_sold_since(sold) == stand.less_felled(sold)
-
-  fellings_add_up(stand, sold, felled)
-  fellings_add_up(stand, felled, sold)
 }
 
 // A sale takes all that a felling would, and then the rest of its number if there are that many.
@@ -258,7 +253,6 @@ pub proof fn sale_before_fellings(stand: Exact, sold: Exact, felled: Exact) {
     left.total() == before.total() - sold.total()
   }
 
-  sale_takes_at_least_a_felling(stand, sold)
   felling_leaves_more_of_more(stand, stand.less_sold_since(sold), felled)
   felling_leaves_more_of_more(stand.less_felled(sold), stand.less_sold_since(sold), felled)
   fellings_add_up(stand, sold, felled)
@@ -290,11 +284,6 @@ pub proof fn year_keeps_the_tally(
   sale_takes_at_least_a_felling(stand, sold)
   felling_leaves_more_of_more(first.less_felled(earlier), stand, sold)
   fellings_add_up(first, earlier, sold)
-  felling_leaves_more_of_more(
-    first.less_felled(earlier.plus(sold)),
-    stand.less_sold_since(sold),
-    felled,
-  )
   fellings_add_up(first, earlier.plus(sold), felled)
 }
 
@@ -314,11 +303,7 @@ pub proof fn sales_leave_none_of(
   claim counted.minus(sold).covers(left)
   claim left.total() <= max(counted.total() - sold.total(), 0)
 
-  prove counted.minus(earlier).covers(unsold) and unsold.covers(nothing())
   prove unsold.total() == max(counted.total() - earlier.total(), 0)
-  sale_takes_at_least_a_felling(unsold, since)
-  prove unsold.minus(since).covers(unsold.less_sold_since(since))
-  prove unsold.less_sold_since(since).covers(left)
 }
 
 // The rule for a sale: the trees are there, and what's left keeps the reserve in every planned
@@ -446,7 +431,6 @@ pub proof fn more_may_be_planted(
   claim if may_sell(now, fewer, growth, reserve, cut) { may_sell(now, more, growth, reserve, cut) }
 
   left = now.minus(whole(cut))
-  prove has_as_many(more, fewer)
   prove every year in 0..reserve.years + 1 {
     kept_after(left, more, growth, year).covers(kept_after(left, fewer, growth, year))
   } by {
@@ -469,8 +453,6 @@ pub proof fn no_seedling_is_doubled(seedlings: [Int], growth: Growth) {
   }
 
   sum_le(seedlings[..young], trees => alive(trees, rate), trees => trees)
-  prove aged(seedlings, growth).sum() <= seedlings[..young].sum()
-  prove coming_of_age(seedlings, growth) <= seedlings[young..].sum()
 }
 
 pub proof fn growth_adds_only_new_saplings(now: Exact, seedlings: [Int], growth: Growth) {
@@ -518,9 +500,4 @@ pub proof fn ageing_keeps_ages_apart(one: [Int], other: [Int], growth: Growth, a
   claim coming_of_age(one, growth) == coming_of_age(other, growth)
 
   prove if years_to_10_cm(growth) is some(years) { age < years }
-  prove every each: Int {
-    each == age or of_age(aged(one, growth), each) == of_age(aged(other, growth), each)
-  } by {
-    prove each == age or of_age(one, each - 1) == of_age(other, each - 1)
-  }
 }

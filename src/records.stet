@@ -190,7 +190,6 @@ pub fn planting_time(
   moment = felling_time(state, viewer, lot, given, now)
   measured_at = latest_survey(state, lot) else return moment
   prove if position_of(state, lot, now) is some(position) { position.measured_at == measured_at }
-  proof years_go_forward(measured_at, now, max(now, moment))
   if growth_year(measured_at, moment) <= growth_year(measured_at, now) { return moment }
 
   // A cut may be dated in a later growth year while the woodlot has an estimate. A planting that

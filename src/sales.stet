@@ -113,9 +113,6 @@ pub proof fn planting_is_enough(current: Current, cut: Trees, count: Int) {
   claim if verdict(current, cut) returns told {
     current.position().with_planted(count).allows(cut)
       == (told.seedlings_needed is some(needed) and count >= needed)
-  } by {
-    prove current.position().with_planted(count).allows(cut)
-      == current.outlook.allows_with(count, cut)
   }
 }
 
