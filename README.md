@@ -217,7 +217,8 @@ Only tested:
 - That withdrawing a record removes just that one, and that of two surveys made at the same instant
   the last entered is the newest.
 - That a survey, felling, cut or planting dated `"now"` comes after those already entered, even if the
-  clock was set back. The choice of its time is proved, but not that the routes use it.
+  clock was set back. The choice of its time is proved, but not that the routes use it, or that a planting
+  follows a cut, which it does only within the present growth year.
 - That only the admin appoints officers, and that records go when their woodlot or owner does.
 - That no reply, count or refusal on any route tells another owner about your woodlot.
 - Simultaneous sales, and surviving crashes and disk faults.
