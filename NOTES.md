@@ -1,11 +1,10 @@
 # Notes
 
 ## Open questions
-- **May a sale's excess take saplings that were planted?** The ticket makes seedlings ordinary saplings on
-  their Nth anniversary, so the program lets it. That can spare larger trees which the excess would
-  otherwise have taken. For a planting late in its growth year, this may be up to a year before it
-  could really be 10 cm thick. It takes a sale in that year of more than the estimate has in its class
-  and all smaller ones, as after a newer survey is withdrawn.
+- **Should a refusal name a year in which the survey will be too old?** A sale would get `survey_too_old`
+  then, which would break rule 4. So `possible_in_year` and `possible_from` are null if the trees won't be
+  ready before `survey_due`, just as if they never would be. The projection still shows the later years.
+  To give that year too, as a forecast that needs a new survey, the verdict would need a new field.
 
 ## Rules that must always hold
 1. No sale is accepted that leaves any size class below my reserve, now or in a year that I plan for.
@@ -16,13 +15,16 @@
 4. The year that I'm given for a refused sale is the first in which it would be accepted.
 5. The projection never invents trees: it adds only the new saplings that the officer entered, and the
    plantings that I recorded.
-6. Only I set my reserve and record my sales, fellings and plantings, only field officers enter surveys,
-   and no other owner sees my woodlot.
+6. Only I set my reserve and my limit on a survey's age, and record my sales, fellings and plantings. Only
+   field officers enter surveys, and no other owner sees my woodlot.
 7. A sale that was confirmed is never lost, and two buyers are never sold the same spare trees.
 8. A new survey never frees trees that I've sold and that are still standing.
 9. If I plant the `seedlings_needed` and nothing else changes, that sale is accepted. With one fewer,
    it's refused.
 10. No seedling is counted twice, and a planting adds no pole or sawlog before it could have grown to 10 cm.
+    Sparing a larger tree, when a sale's excess takes planted saplings, doesn't count as adding one.
+11. No sale is accepted on a survey that has reached my limit, `max_survey_years`. With no limit, a survey
+    never gets too old, and no answer is affected.
 
 ## Other rules
 - The owner chooses 1 to 50 years with the reserve. A new woodlot defaults to 10, and a `PUT` that
@@ -30,11 +32,13 @@
 - A class that would be short even with no cutting stops all sales, of any size.
 - The allowance is the most that can be cut this year, and not an even yield.
 - A felling is recorded even if it breaks the reserve.
-- A survey never gets too old to use. Officers may survey their own woodlots, and may withdraw each
-  other's surveys.
+- A survey's age goes by when it was measured, and by the owner's present limit. So lowering the limit, or
+  withdrawing a newer survey, can stop sales at once. A survey that's already too old can still be entered.
+- Officers may survey their own woodlots, and may withdraw each other's surveys.
 - The admin never sets passwords, so a forgotten one can't be recovered.
 - The server needs a reliable clock. It refuses what it can see is out of order (below), but a record
-  keeps the time that a wrong clock gave it, and a clock that's ahead counts growth early.
+  keeps the time that a wrong clock gave it, and a clock that's ahead counts growth early. One that's behind
+  can make a survey seem recent enough.
 - Saplings can't be sold, so an offer may only list 0 of them. Their loss can be recorded as a felling.
 - The projection decides a sale, and not the allowance, so a different mix of sizes may also pass.
 - The newest survey is the last measured, or on a tie the last entered. Withdrawing it restores the one before.
