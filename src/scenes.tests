@@ -31,6 +31,11 @@ pub fn woodlot_form(name: Str, reserved: [Int; 5], years: Int? = none) -> Text {
   json.object().put("name", name).object("reserve", reserve).finish()
 }
 
+// Adds `max_survey_years` to a woodlot's form. The limit is given as JSON.
+pub fn with_limit(form: Str, limit: Str) -> Text {
+  "\{\"max_survey_years\":{limit},{form.trim_prefix("\{")}"
+}
+
 // The reserve is 60 small poles.
 pub fn register(owner: TestClient, name: Str) -> Reply {
   owner.post("/woodlots", woodlot_form(name, [0, 60, 0, 0, 0]))

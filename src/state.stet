@@ -17,7 +17,10 @@ pub const admin_role = 2
 pub type Name = Text
   where not it.is_blank() and it.size <= 200, "must be 1 to 200 bytes, and not blank"
 
-pub data Woodlot { name: Name, reserve: Reserve }
+// The age at which a survey is too old to sell from.
+pub type SurveyYears = Int where 1 <= it <= 50
+
+pub data Woodlot { name: Name, reserve: Reserve, max_survey_years: SurveyYears? = none }
 
 pub data Survey {
   officer: Text,

@@ -117,6 +117,10 @@ test "a sale that was stored without a cut counts as cut when it was sold" {
   expect sale.felled_at(Moment.epoch()) == Moment.epoch()
 }
 
+test "a woodlot that was stored without a limit on a survey's age has none" {
+  expect Woodlot { name: "Hill", reserve: Reserve { trees: no_trees } }.max_survey_years is none
+}
+
 test "an owner has at most 10,000 fellings" {
   expect is_allowed("ann", state => for i in 1..10_000 { add_felling(edit state, "ann", i) })
   expect not is_allowed("ann", state => for i in 1..10_001 { add_felling(edit state, "ann", i) })

@@ -1,4 +1,4 @@
-// The routes for registering woodlots and choosing their reserves.
+// The routes for registering woodlots and choosing their reserves and limits on a survey's age.
 import error
 import json { Json }
 import server/http { Created, Reply, Request, Response, SignedIn }
@@ -8,7 +8,7 @@ import ./access { Officer }
 import ./harvest { PlanYears, Reserve }
 import ./paging { Page, Wanted }
 import ./sizes { Trees }
-import ./state { database, Name, Woodlot }
+import ./state { database, Name, SurveyYears, Woodlot }
 
 pub fn add_routes(edit router: http.Router<Text>) {
   router.read("GET /owners/:name/woodlots", list_for_owner)
@@ -19,10 +19,16 @@ pub fn add_routes(edit router: http.Router<Text>) {
   router.write("DELETE /woodlots/:id", delete)
 }
 
-data WoodlotReply is Json { id: Text, name: Text, reserve: Reserve }
+data WoodlotReply { id: Text, name: Text, reserve: Reserve, max_survey_years: SurveyYears? }
+WoodlotReply is Json { writes_null = true }
 
 fn reply(id: Str, woodlot: Woodlot) -> WoodlotReply {
-  WoodlotReply { id, name: woodlot.name, reserve: woodlot.reserve }
+  WoodlotReply {
+    id,
+    name: woodlot.name,
+    reserve: woodlot.reserve,
+    max_survey_years: woodlot.max_survey_years,
+  }
 }
 
 fn list_own(caller: SignedIn<Text>, request: Request, wanted: Wanted) -> Page<WoodlotReply> {
@@ -59,10 +65,15 @@ fn show(caller: SignedIn<Text>, request: Request, id: Str) -> WoodlotReply {
   database.read(request, state => reply(id, access.viewer_for(caller).find(state, id).woodlot))
 }
 
-data WoodlotForm is Json { name: Name, reserve: Reserve }
+data WoodlotForm is Json { name: Name, reserve: Reserve, max_survey_years: SurveyYears? }
 
 fn create(caller: SignedIn<Text>, request: Request, form: WoodlotForm) -> Response {
-  woodlot = Woodlot { name: form.name, reserve: form.reserve }
+  woodlot = Woodlot {
+    name: form.name,
+    reserve: form.reserve,
+    max_survey_years: form.max_survey_years,
+  }
+
   database.write(request, caller, (state, tx) => {
     id = tx.new_id()
     state.woodlots.insert((tx.user_id, id), Private(tx.user_id, woodlot))
@@ -74,13 +85,19 @@ fn create(caller: SignedIn<Text>, request: Request, form: WoodlotForm) -> Respon
 data ReserveChange { trees: Trees, years: PlanYears? }
 ReserveChange is Json { null_is_none = false }
 
-data ChangeForm is Json { name: Name, reserve: ReserveChange }
+// A limit that's left out doesn't change, and null removes it.
+data ChangeForm is Json { name: Name, reserve: ReserveChange, max_survey_years: SurveyYears?? }
 
 fn update(caller: SignedIn<Text>, request: Request, id: Str, form: ChangeForm) -> Response {
   database.write(request, caller, (state, tx) => {
     found = access.writer_for(tx).find_own(state, id)
     years = form.reserve.years else found.woodlot.reserve.years
-    woodlot = Woodlot { name: form.name, reserve: Reserve { trees: form.reserve.trees, years } }
+    woodlot = Woodlot {
+      name: form.name,
+      reserve: Reserve { trees: form.reserve.trees, years },
+      max_survey_years: form.max_survey_years else found.woodlot.max_survey_years,
+    }
+
     state.woodlots.put(found.key(), Private(found.owner, woodlot))
     http.json_of(200, reply(id, woodlot))
   })

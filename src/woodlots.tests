@@ -1,5 +1,5 @@
-import server/scenarios
-import ./scenes { new_woodlot, sign_up, with_server, woodlot_form }
+import server/scenarios { kill, start }
+import ./scenes { new_officer, new_woodlot, sign_up, with_limit, with_server, woodlot_form }
 
 test "an owner changes the reserve, and deletes the woodlot" with scenarios {
   with_server(() => {
@@ -33,5 +33,44 @@ test "a new woodlot plans for 10 years, and a change with no years keeps the pla
     expect ann.get(lot).text_at("name") == "Ridge" and ann.get(lot).int_at("reserve.years") == 30
     expect ann.put(lot, woodlot_form("Ridge", [0; 5], years: 3)).int_at("reserve.years") == 3
     expect ann.put(lot, no_years.replace("}}}", `},"years":null}}`)).status() == 400
+  })
+}
+
+test "only the owner changes the limit on a survey's age, and leaving it out keeps it"
+    with scenarios {
+  with_server(() => {
+    (ann, juma, form) =
+      (sign_up("ann"), new_officer("juma"), woodlot_form("Hill", [0; 5], years: 5))
+    registered = ann.post("/woodlots", with_limit(form, "3"))
+    lot = "/woodlots/{registered.text_at("id")}"
+    expect registered.int_at("max_survey_years") == 3
+    expect ann.put(lot, form).int_at("max_survey_years") == 3
+
+    kill()
+    start([])
+    expect ann.get(lot).int_at("max_survey_years") == 3
+    expect ann.get("/woodlots").int_at("items.0.max_survey_years") == 3
+    expect juma.get("/owners/ann/woodlots").int_at("items.0.max_survey_years") == 3
+
+    for bad in ["0", "51", "2.5", `"3"`, "-1", "true", `""`, "[3]"] {
+      expect ann.put(lot, with_limit(form, bad)).status() == 400
+      expect ann.post("/woodlots", with_limit(form, bad)).status() == 400
+    }
+
+    expect juma.put(lot, with_limit(form, "4")).status() == 403
+    expect ann.get(lot).int_at("max_survey_years") == 3
+
+    for limit in ["1", "50", "null"] {
+      expect ann.put(lot, with_limit(form, limit)).json_at("max_survey_years") == limit
+      expect ann.get(lot).json_at("max_survey_years") == limit
+    }
+  })
+}
+
+test "a new woodlot has no limit unless it's given one" with scenarios {
+  with_server(() => {
+    (ann, form) = (sign_up("ann"), woodlot_form("Hill", [0; 5]))
+    expect ann.post("/woodlots", form).json_at("max_survey_years") == "null"
+    expect ann.post("/woodlots", with_limit(form, "null")).json_at("max_survey_years") == "null"
   })
 }
