@@ -15,6 +15,7 @@ pub fn add_routes(edit router: http.Router<Text>) {
 
 data AllowanceReply {
   survey_id: Text,
+  survey_due: Date?,
   year_from: Date,
   next_year_from: Date,
   standing: Trees,
@@ -50,6 +51,7 @@ fn allowance_reply(current: Current) -> AllowanceReply {
   allowance = outlook.allowance()
   AllowanceReply {
     survey_id: current.survey_id,
+    survey_due: current.survey_due(),
     year_from: current.year_start(0),
     next_year_from: current.year_start(1),
     standing: whole_trees(outlook.stand),

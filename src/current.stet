@@ -16,12 +16,13 @@ import ./ledger {
 import ./model { exact, whole }
 import ./records
 import ./sizes { SizeClass, Trees }
-import ./state { database, RecordKey, State, Survey, WoodlotKey }
+import ./state { database, RecordKey, State, Survey, SurveyYears, WoodlotKey }
 
 pub data Current {
   survey_id: Text,
   measured_at: Moment,
   growth_year: Int,
+  max_survey_years: SurveyYears?,
   outlook: Outlook,
   sold_standing: Trees,
 }
@@ -123,7 +124,8 @@ fn all_plantings(state: State, viewer: Viewer, lot: WoodlotKey) -> List<Planted>
   })
 }
 
-// Fails with 409 if the woodlot hasn't been surveyed, or the clock is too far behind its records.
+// Fails with 409 if the woodlot hasn't been surveyed, the clock is too far behind its records, or
+// its survey is too old, in that order.
 pub fn Current.load(state: State, viewer: Viewer, found: Found, now: Moment) -> Current {
   proved require found.is_in(state)
 
@@ -152,13 +154,30 @@ pub fn Current.load(state: State, viewer: Viewer, found: Found, now: Moment) -> 
   (stand, seedlings) = baseline.stand_at(fellings, all_plantings(state, viewer, found.key()), now)
     else fail records.clock_behind()
 
+  growth_year = calendar.growth_year(measured_at, now)
+  max_survey_years = found.woodlot.max_survey_years
+  if max_survey_years is some(limit) and growth_year >= limit {
+    fail survey_too_old(calendar.year_start(measured_at, limit))
+  }
+
   Current {
     survey_id,
     measured_at,
-    growth_year: calendar.growth_year(measured_at, now),
+    growth_year,
+    max_survey_years,
     outlook: Outlook { stand, seedlings, growth, reserve: found.woodlot.reserve },
     sold_standing: estimate.sold_standing(fellings),
   }
+}
+
+fn survey_too_old(due: Date) -> error.Error {
+  // An error's sentence can hold numbers, but not a Date or padded text.
+  Date { year, month, day } = due
+  date: error.Sentence = "{year}-{month / 10}{month % 10}-{day / 10}{day % 10}"
+  error.conflict(
+    "the newest survey became too old on {date}, so ask a field officer for a new survey",
+    code: "survey_too_old",
+  )
 }
 
 pub fn Current.read(caller: SignedIn<Text>, request: Request, id: Str) -> Current {
@@ -171,6 +190,11 @@ pub fn Current.read(caller: SignedIn<Text>, request: Request, id: Str) -> Curren
 
 pub fn Current.year_start(self, years_ahead: Int) -> Date {
   calendar.year_start(@measured_at, @growth_year + years_ahead)
+}
+
+// The day on which the survey becomes too old, if the owner has set a limit.
+pub fn Current.survey_due(self) -> Date? {
+  calendar.year_start(@measured_at, try @max_survey_years)
 }
 
 // A refusal as it's sent: `class` has only `trees` in the growth year that begins on `year_from`.

@@ -1,0 +1,157 @@
+// What happens when a survey reaches the owner's limit on its age.
+import tasks
+import server/scenarios { Reply, TestClient, day, move_clock }
+import ./examples { moment }
+import ./scenes {
+  counted, days_ago, log_in, new_officer, plant, send_cut, sign_up, trees_form, trunks_form,
+  with_limit, with_server, woodlot_form, woodlot_keeping,
+}
+
+fn limit_form(limit: Str) -> Text { with_limit(woodlot_form("Hill", [0; 5], years: 5), limit) }
+
+fn woodlot_limited_to(owner: TestClient, limit: Str) -> Text {
+  "/woodlots/{owner.post("/woodlots", limit_form(limit)).text_at("id")}"
+}
+
+// It finds 450 large sawlogs. Returns the survey's id.
+fn survey(officer: TestClient, lot: Str, measured_at: Str = "now") -> Text {
+  reply = officer.post("{lot}/surveys", trunks_form([(45, "35")], measured_at))
+  expect reply.status() == 201
+  reply.text_at("id")
+}
+
+fn sell(owner: TestClient, lot: Str, sawlogs: Int) -> Reply {
+  owner.post("{lot}/sales", trees_form([0, 0, 0, 0, sawlogs]))
+}
+
+// A sale, a test offer, the allowance and the projection all get this error.
+fn expect_conflict(owner: TestClient, lot: Str, code: Str) {
+  for reply in [
+    sell(owner, lot, 100),
+    owner.post("{lot}/test-offer", trees_form([0, 0, 0, 0, 100])),
+    owner.get("{lot}/allowance"),
+    owner.get("{lot}/projection"),
+  ] {
+    expect reply.status() == 409 and reply.text_at("error") == code
+  }
+}
+
+fn set_clock(text: Str) { move_clock(moment(text) - Clock.now()) }
+
+test "with no limit, a survey never gets too old" with scenarios {
+  with_server(() => {
+    ann = sign_up("ann")
+    lot = woodlot_keeping(ann, [0; 5])
+    expect ann.get(lot).json_at("max_survey_years") == "null"
+    _ = survey(new_officer("juma"), lot, days_ago(4_000))
+    expect counted(ann, lot, "allowance") == [0, 0, 0, 0, 450]
+    expect ann.get("{lot}/allowance").json_at("survey_due") == "null"
+    expect sell(ann, lot, 100).status() == 201
+  })
+}
+
+test "a survey that's too old stops sales, until there's a newer one or a higher limit"
+    with scenarios {
+  with_server(() => {
+    (ann, juma) = (sign_up("ann"), new_officer("juma"))
+    lot = woodlot_limited_to(ann, "2")
+    expect_conflict(ann, lot, "no_survey")
+
+    _ = survey(juma, lot, days_ago(800))  // on 2024-12-21
+    expect_conflict(ann, lot, "survey_too_old")
+    expect ann.get("{lot}/fellings").int_at("items.size") == 0
+    refused = juma.get("{lot}/allowance")
+    expect refused.status() == 409 and refused.text_at("error") == "survey_too_old"
+    expect refused.text_at("message")
+      == "the newest survey became too old on 2026-12-21, so ask a field officer for a new survey"
+    expect sign_up("bo").get("{lot}/allowance").status() == 404
+
+    newer = survey(juma, lot)
+    sale = sell(ann, lot, 100)
+    expect sale.status() == 201 and counted(ann, lot, "standing") == [0, 0, 0, 0, 350]
+    expect ann.get("{lot}/allowance").text_at("survey_due") == "2029-03-01"
+
+    // Records are kept as ever while the survey is too old.
+    expect juma.delete("{lot}/surveys/{newer}").status() == 204
+    expect_conflict(ann, lot, "survey_too_old")
+    expect ann.get("{lot}/fellings").text_at("items.0.id") == sale.text_at("id")
+    expect send_cut(ann, lot, sale.text_at("id")).status() == 200
+    expect ann.post("{lot}/fellings", trees_form([0, 0, 0, 0, 10], "now")).status() == 201
+    expect plant(ann, lot, 50).status() == 201
+
+    expect ann.put(lot, limit_form("3")).status() == 200
+    expect counted(ann, lot, "standing") == [0, 0, 0, 0, 340]
+    expect ann.get("{lot}/allowance").int_at("seedlings") == 50
+    expect ann.get("{lot}/allowance").text_at("survey_due") == "2027-12-21"
+  })
+}
+
+test "a leap day's survey is too old from local midnight on its anniversary" with scenarios {
+  with_server(() => {
+    set_clock("2027-02-27T23:00:00+03:00")
+    ann = sign_up("ann")
+    lot = woodlot_limited_to(ann, "3")
+    _ = survey(new_officer("juma"), lot, "2024-02-29T10:00:00+03:00")
+
+    set_clock("2027-02-27T23:59:59+03:00")
+    expect ann.get("{lot}/allowance").text_at("survey_due") == "2027-02-28"
+    expect sell(ann, lot, 1).status() == 201
+
+    set_clock("2027-02-28T00:00:00+03:00")
+    refused = sell(ann, lot, 1)
+    expect refused.status() == 409 and refused.text_at("error") == "survey_too_old"
+    expect refused.text_at("message").contains("2027-02-28")
+
+    expect ann.put(lot, limit_form("4")).status() == 200
+    expect sell(ann, lot, 1).status() == 201
+    expect ann.get("{lot}/allowance").text_at("survey_due") == "2028-02-29"
+  })
+}
+
+test "lowering the limit stops sales at once, and removing it starts them again" with scenarios {
+  with_server(() => {
+    ann = sign_up("ann")
+    lot = woodlot_limited_to(ann, "50")
+    _ = survey(new_officer("juma"), lot, "2020-01-04T22:00:00Z")  // It's the 5th in Tanzania.
+    expect ann.get("{lot}/allowance").text_at("survey_due") == "2070-01-05"
+
+    _ = ann.put(lot, limit_form("1"))
+    expect sell(ann, lot, 1).text_at("message").contains("2021-01-05")
+    _ = ann.put(lot, limit_form("null"))
+    expect sell(ann, lot, 1).status() == 201
+  })
+}
+
+test "a clock that's behind is reported before a survey that's too old" with scenarios {
+  with_server(() => {
+    ann = sign_up("ann")
+    lot = woodlot_limited_to(ann, "1")
+    _ = survey(new_officer("juma"), lot, "2025-03-02T10:00:00+03:00")
+    move_clock(day)
+    id = plant(ann, lot, 5).text_at("id")
+    move_clock(-day)
+    expect_conflict(ann, lot, "clock_behind")
+    expect ann.delete("{lot}/plantings/{id}").status() == 204
+    expect_conflict(ann, lot, "survey_too_old")
+  })
+}
+
+test "a sale that races a lower limit and a withdrawal is saved whole or refused" with scenarios {
+  with_server(() => {
+    (ann, juma) = (sign_up("ann"), new_officer("juma"))
+    lot = woodlot_limited_to(ann, "3")
+    _ = survey(juma, lot, days_ago(800))
+    newer = survey(juma, lot)
+    replies = simulate(only: [], () => tasks.map_index(3, i => match i {
+      0 => ann.put(lot, limit_form("2"))
+      1 => juma.delete("{lot}/surveys/{newer}")
+      else => sell(ann, lot, 100)
+    }))
+
+    expect replies[0].status() == 200 and replies[1].status() == 204
+    is_sold = replies[2].status() == 201
+    expect is_sold or replies[2].text_at("error") == "survey_too_old"
+    expect_conflict(ann, lot, "survey_too_old")
+    expect ann.get("{lot}/fellings").int_at("items.size") == (if is_sold { 1 } else { 0 })
+  })
+}
