@@ -156,7 +156,7 @@ pub fn Current.load(state: State, viewer: Viewer, found: Found, now: Moment) -> 
 
   growth_year = calendar.growth_year(measured_at, now)
   max_survey_years = found.woodlot.max_survey_years
-  if max_survey_years is some(limit) and growth_year >= limit {
+  if max_survey_years is some(limit) and is_too_old(growth_year, limit) {
     fail survey_too_old(calendar.year_start(measured_at, limit))
   }
 
@@ -168,6 +168,11 @@ pub fn Current.load(state: State, viewer: Viewer, found: Found, now: Moment) -> 
     outlook: Outlook { stand, seedlings, growth, reserve: found.woodlot.reserve },
     sold_standing: estimate.sold_standing(fellings),
   }
+}
+
+// Growth year N begins on the survey's Nth anniversary.
+fn is_too_old(growth_year: Int, max_survey_years: SurveyYears?) -> Bool {
+  max_survey_years is some(limit) and growth_year >= limit
 }
 
 fn survey_too_old(due: Date) -> error.Error {
@@ -195,6 +200,14 @@ pub fn Current.year_start(self, years_ahead: Int) -> Date {
 // The day on which the survey becomes too old, if the owner has set a limit.
 pub fn Current.survey_due(self) -> Date? {
   calendar.year_start(@measured_at, try @max_survey_years)
+}
+
+// The first day on which these trees may be sold. It's none if the survey would be too old by then,
+// since the sale would be refused for that.
+pub fn Current.possible_from(self, cut: Trees) -> Date? {
+  wait = try @outlook.years_until_possible(cut)
+  if is_too_old(@growth_year + wait, @max_survey_years) { return none }
+  @year_start(wait)
 }
 
 // A refusal as it's sent: `class` has only `trees` in the growth year that begins on `year_from`.

@@ -3,8 +3,8 @@ import tasks
 import server/scenarios { Reply, TestClient, day, move_clock }
 import ./examples { moment }
 import ./scenes {
-  counted, days_ago, log_in, new_officer, plant, send_cut, sign_up, trees_form, trunks_form,
-  with_limit, with_server, woodlot_form, woodlot_keeping,
+  counted, days_ago, log_in, new_officer, plant, poles_form, send_cut, sign_up, survey_form,
+  trees_form, trunks_form, with_limit, with_server, woodlot_form, woodlot_keeping,
 }
 
 fn limit_form(limit: Str) -> Text { with_limit(woodlot_form("Hill", [0; 5], years: 5), limit) }
@@ -133,6 +133,29 @@ test "a clock that's behind is reported before a survey that's too old" with sce
     expect_conflict(ann, lot, "clock_behind")
     expect ann.delete("{lot}/plantings/{id}").status() == 204
     expect_conflict(ann, lot, "survey_too_old")
+  })
+}
+
+test "a refused sale is promised no day on which the survey would be too old" with scenarios {
+  with_server(() => {
+    // Half of the saplings become poles each year, which makes 100, 100, 110 and then 125 poles.
+    form = survey_form(10, new_saplings: 20)
+      .replace(`"sapling":{"growth_cm":0.00`, `"sapling":{"growth_cm":5`)
+    ann = sign_up("ann")
+    lot = woodlot_limited_to(ann, "3")
+    expect new_officer("juma").post("{lot}/surveys", form).status() == 201
+    expect ann.post("{lot}/test-offer", poles_form(110)).text_at("possible_from") == "2029-03-01"
+
+    refused = ann.post("{lot}/sales", poles_form(125))
+    expect refused.text_at("error") == "sale_refused"
+    expect refused.json_at("verdict.possible_from") == "null"
+    expect refused.json_at("verdict.possible_in_year") == "null"
+    expect ann.get("{lot}/projection").int_at("years.3.standing.small_pole") == 125
+
+    _ = ann.put(lot, limit_form("4"))
+    expect ann.post("{lot}/test-offer", poles_form(125)).text_at("possible_from") == "2030-03-01"
+    set_clock("2030-03-01T00:00:00+03:00")
+    expect log_in("ann").post("{lot}/sales", poles_form(125)).status() == 201
   })
 }
 

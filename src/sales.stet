@@ -69,7 +69,7 @@ fn verdict(current: Current, cut: Trees) -> Verdict {
   )
   seedlings_needed = current.outlook.seedlings_needed(cut)
   reason = current.reason_against(cut) else return Verdict { is_allowed: true, seedlings_needed }
-  possible_from = current.outlook.years_until_possible(cut).map(wait => current.year_start(wait))
+  possible_from = current.possible_from(cut)
   Verdict {
     is_allowed: false,
     reason,
