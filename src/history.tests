@@ -3,12 +3,13 @@ import json { Json }
 import time
 import server/scenarios { Reply, TestClient, day, move_clock, power_loss, start }
 import ./plain { Counts, class_names, counts }
-import ./scenes { log_in, new_officer, sign_up, with_server, woodlot_form }
+import ./scenes { log_in, new_officer, sign_up, with_limit, with_server, woodlot_form }
 
 type Few = Int where 0 <= it <= 8
 type Millimetres = Int where 0 <= it <= 50
 type Saleable = Int where 1 <= it <= 4
 type Years = Int where 1 <= it <= 3
+type Limit = Int where 1 <= it <= 6
 type Days = Int where 0 <= it <= 1_500
 
 data DrawnSurvey {
@@ -45,6 +46,7 @@ type Action =
   | withdraw_felling(Few)
   | withdraw_planting(Few)
   | set_reserve([Few; 5], Years?)
+  | set_limit(Limit?)
   | wait(Days)
   | turn_to_other_woodlot
   | lose_power
@@ -210,6 +212,11 @@ fn Scene.trees_in(self, offer: Offer) -> Counts {
   cut
 }
 
+fn expect_too_old(reply: Reply, woodlot: plain.Woodlot) {
+  expect reply.status() == 409 and reply.text_at("error") == "survey_too_old"
+  expect woodlot.survey_due() is some(due) and reply.text_at("message").contains("{due}")
+}
+
 // Tests the offer, and then tries to sell. Returns whether the trees were sold.
 fn Scene.sell(edit self, cut: Counts) -> Bool {
   form = "\{\"trees\":{trees_json(cut)}}"
@@ -217,6 +224,12 @@ fn Scene.sell(edit self, cut: Counts) -> Bool {
   sale = @ann.post("{@lot.path}/sales", form)
   year = @lot.plain.year_at(Clock.now()) else {
     expect tested.text_at("error") == "no_survey" and sale.text_at("error") == "no_survey"
+    return false
+  }
+
+  if @lot.plain.is_too_old(Clock.now()) {
+    expect_too_old(tested, @lot.plain)
+    expect_too_old(sale, @lot.plain)
     return false
   }
 
@@ -239,7 +252,7 @@ fn Scene.sell(edit self, cut: Counts) -> Bool {
     return true
   }
 
-  possible_from = year.first_possible_day(cut)
+  possible_from = @lot.plain.first_possible_day(cut, Clock.now())
   expect tested.json_at("possible_from") == json.encode(possible_from)
   expect tested.json_at("possible_in_year")
     == json.encode(possible_from.map(date => Int(date.year)))
@@ -249,7 +262,7 @@ fn Scene.sell(edit self, cut: Counts) -> Bool {
 
 fn Scene.sell_when_promised(edit self, cut: Counts) {
   if @sell(cut) { return }
-  promised = @lot.plain.year_at(Clock.now())?.first_possible_day(cut) else return
+  promised = @lot.plain.first_possible_day(cut, Clock.now()) else return
   @wait_until(plain.midnight(promised) - 1m)
   expect not @sell(cut)
   @wait_until(plain.midnight(promised))
@@ -257,7 +270,7 @@ fn Scene.sell_when_promised(edit self, cut: Counts) {
 }
 
 fn Scene.sell_after_planting(edit self, cut: Counts) {
-  if @sell(cut) or @lot.plain.surveys.is_empty() { return }
+  if @sell(cut) or @lot.plain.surveys.is_empty() or @lot.plain.is_too_old(Clock.now()) { return }
   tested = @ann.post("{@lot.path}/test-offer", "\{\"trees\":{trees_json(cut)}}")
   needed = seedlings_needed(tested) else return
   if needed > 1 { @plant(needed - 1, :now) }
@@ -306,6 +319,11 @@ fn Scene.act(edit self, action: Action) {
       (@lot.plain.reserve, @lot.plain.years) = (counts(i => trees[i]), years else @lot.plain.years)
       expect @ann.put(@lot.path, woodlot_form("Hill", @lot.plain.reserve, years)).status() == 200
     }
+    :set_limit(limit) => {
+      @lot.plain.max_survey_years = limit
+      form = with_limit(woodlot_form("Hill", @lot.plain.reserve), json.encode(limit))
+      expect @ann.put(@lot.path, form).status() == 200
+    }
     :wait(days) => @wait_until(Clock.now() + day * days)
     :turn_to_other_woodlot => swap(edit @lot, edit @other)
     :lose_power => {
@@ -319,6 +337,7 @@ fn Scene.compare(self, lot: Woodlot) {
   saved = @ann.get(lot.path)
   expect saved.json_at("reserve.trees") == trees_json(lot.plain.reserve)
   expect saved.int_at("reserve.years") == lot.plain.years
+  expect saved.json_at("max_survey_years") == json.encode(lot.plain.max_survey_years)
 
   listed = @ann.get("{lot.path}/fellings")
   expect listed.int_at("items.size") == lot.plain.fellings.size
@@ -341,9 +360,16 @@ fn Scene.compare(self, lot: Woodlot) {
     return
   }
 
+  if lot.plain.is_too_old(Clock.now()) {
+    expect_too_old(reply, lot.plain)
+    expect_too_old(@juma.get("{lot.path}/projection"), lot.plain)
+    return
+  }
+
   allowance = year.allowance()
   alone = counts(i => if i == 0 { 0 } else { year.topped_up([0; 5], i)[i] })
   expect reply.text_at("survey_id") == year.survey.id
+  expect reply.json_at("survey_due") == json.encode(lot.plain.survey_due())
   expect reply.text_at("year_from") == "{year.first_day()}"
   expect reply.text_at("next_year_from") == "{year.next().first_day()}"
   expect reply.json_at("standing") == trees_json(year.standing())
@@ -435,6 +461,37 @@ test "the server agrees with a plain woodlot about plantings as they grow" (
       :sell_when_promised(offers[1]),
       :withdraw_planting(0),
       :sell_after_planting(:whole_allowance),
+    ] {
+      scene.act(action)
+      scene.compare(scene.lot)
+    }
+  })
+}
+
+// Nor does a survey often grow too old in one, with a sale waiting.
+test "the server agrees with a plain woodlot about surveys that grow too old" (
+  surveys: [DrawnSurvey; 2],
+  limits: [Limit; 2],
+  offers: [Offer; 2],
+  waits: [Days; 2],
+  times: [When; 2],
+) with scenarios {
+  set_time_limit(5m)
+  with_server(() => {
+    var scene = Scene(DrawnReserve { trees: [0; 5], years: 1 })
+    for action in [
+      Action.survey(surveys[0], :days_ago(waits[0])),
+      :set_limit(limits[0]),
+      :sell_when_promised(offers[0]),
+      :wait(waits[1]),
+      :sell(:whole_allowance),
+      :plant(1, times[0]),
+      :survey(surveys[1], times[1]),
+      :set_limit(limits[1]),
+      :sell_when_promised(offers[1]),
+      :withdraw_survey(1),
+      :withdraw_planting(0),
+      :set_limit(none),
     ] {
       scene.act(action)
       scene.compare(scene.lot)

@@ -32,6 +32,7 @@ pub data Planting { id: Text, at: Moment, seedlings: Int }
 pub data Woodlot {
   reserve: Counts,
   years: Int,
+  max_survey_years: Int? = none,
   surveys: List<Survey> = [],
   fellings: List<Felling> = [],
   plantings: List<Planting> = [],
@@ -58,6 +59,19 @@ pub fn Woodlot.newest_survey(self) -> Survey? { @surveys.sorted_by(survey => sur
 
 pub fn Woodlot.sold_standing(self) -> Counts {
   counts(i => @fellings.filter(sale => sale.felled_at is none).sum(sale => sale.trees[i]))
+}
+
+pub fn Woodlot.survey_due(self) -> Date? {
+  (try @newest_survey()).anniversary(try @max_survey_years)
+}
+
+pub fn Woodlot.is_too_old(self, moment: Moment) -> Bool {
+  @survey_due() is some(due) and moment >= midnight(due)
+}
+
+pub fn Woodlot.first_possible_day(self, cut: Counts, now: Moment) -> Date? {
+  day = try @year_at(now)?.first_possible_day(cut)
+  if @is_too_old(midnight(day)) { none } else { day }
 }
 
 // Lives through all that has happened since the newest survey, in order.
@@ -110,10 +124,12 @@ fn Survey.found(self) -> Counts {
   counts(i => trunks[i] * million * @square_metres / sampled)
 }
 
-pub fn Year.first_day(self) -> Date {
-  Date { year, month, day } = time.date(@survey.at + 3h)
-  Date.of(year + @number, month, day) else Date.of(year + @number, 2, 28) else panic("no such year")
+fn Survey.anniversary(self, number: Int) -> Date {
+  Date { year, month, day } = time.date(@at + 3h)
+  Date.of(year + number, month, day) else Date.of(year + number, 2, 28) else panic("no such year")
 }
+
+pub fn Year.first_day(self) -> Date { @survey.anniversary(@number) }
 
 pub fn Year.standing(self) -> Counts { counts(i => @stand[i] / million) }
 
@@ -195,7 +211,7 @@ pub fn Year.is_fewest_needed(self, needed: Int?, cut: Counts) -> Bool {
     and (count == 0 or @with_planting(count - 1).reason_against(cut) is not none)
 }
 
-pub fn Year.first_possible_day(self, cut: Counts) -> Date? {
+fn Year.first_possible_day(self, cut: Counts) -> Date? {
   var year = copy self
   for _ in 0..=50 {
     if year.reason_against(cut) is none { return year.first_day() }
