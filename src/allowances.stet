@@ -3,10 +3,13 @@ import json { Json }
 import time { Date }
 import server/http { Request, SignedIn }
 import server/verbs { Verbs }
+import ./calendar { date_in_tanzania }
 import ./current { Current, Reason }
 import ./growth { whole_seedlings }
 import ./harvest { PlanYears }
+import ./ledger { position_of }
 import ./sizes { Count, SizeClass, Trees, by_class, no_trees, whole_trees }
+import ./state { State, WoodlotKey }
 
 pub fn add_routes(edit router: http.Router<Text>) {
   router.read("GET /woodlots/:id/allowance", show_allowance)
@@ -36,6 +39,7 @@ fn show_allowance(caller: SignedIn<Text>, request: Request, id: Str) -> Allowanc
 }
 
 fn allowance_reply(current: Current) -> AllowanceReply {
+  claim current.is_due_on(result.survey_due)
   claim result.allowance == current.outlook.allowance()
   claim result.poles == result.allowance.small_pole + result.allowance.large_pole
   claim result.sawlogs == result.allowance.small_sawlog + result.allowance.large_sawlog
@@ -67,6 +71,26 @@ fn allowance_reply(current: Current) -> AllowanceReply {
     }),
     shortfall: current.reason_against(no_trees),
     seedlings_needed: outlook.seedlings_needed(no_trees),
+  }
+}
+
+// While the woodlot's rows stay as they are, its survey is too old from the start of `survey_due`,
+// and at no time before. If that's null, it never is.
+pub proof fn survey_lasts_until_due(
+  state: State,
+  lot: WoodlotKey,
+  current: Current,
+  now: Moment,
+  later: Moment,
+) {
+  require position_of(state, lot, now) == some(current.position())
+  require now <= later
+
+  claim if allowance_reply(current) returns told {
+    position_of(state, lot, later) is some(then)
+      and then.is_too_old() == (told.survey_due is some(due) and date_in_tanzania(later) >= due)
+  } by {
+    ledger.only_growth_follows(state, lot, now, later)
   }
 }
 

@@ -18,6 +18,7 @@ import ./records
 import ./sizes { SizeClass, Trees }
 import ./state { database, RecordKey, State, Survey, SurveyYears, WoodlotKey }
 
+// There's none for a survey that's too old, so no route can answer from one.
 pub data Current {
   survey_id: Text,
   measured_at: Moment,
@@ -25,13 +26,14 @@ pub data Current {
   max_survey_years: SurveyYears?,
   outlook: Outlook,
   sold_standing: Trees,
-}
+} where not is_too_old(growth_year, max_survey_years)
 
 pub spec fn Current.position(self) -> Position {
   Position {
     survey_id: @survey_id,
     measured_at: @measured_at,
     growth_year: @growth_year,
+    max_survey_years: @max_survey_years,
     standing: exact(@outlook.stand),
     seedlings: @outlook.seedlings,
     growth: @outlook.growth,
@@ -140,7 +142,8 @@ pub fn Current.load(state: State, viewer: Viewer, found: Found, now: Moment) -> 
   // A survey that's dated in the future hides the fellings until then.
   claim if succeeds { result.measured_at <= now + 24h }
 
-  claim fails == (position_of(state, found.key(), now) is none)
+  claim succeeds
+    == (position_of(state, found.key(), now) is some(position) and not position.is_too_old())
 
   ((_, _, measured_at, survey_id), stored) = newest_survey(state, found.key())
     else fail error.conflict("a field officer has to survey this woodlot first", code: "no_survey")
@@ -195,6 +198,13 @@ pub fn Current.read(caller: SignedIn<Text>, request: Request, id: Str) -> Curren
 
 pub fn Current.year_start(self, years_ahead: Int) -> Date {
   calendar.year_start(@measured_at, @growth_year + years_ahead)
+}
+
+// Whether this is the anniversary that the owner's limit names. It's none just when there's no
+// limit.
+pub spec fn Current.is_due_on(self, day: Date?) -> Bool {
+  limit = @max_survey_years else return day is none
+  day is some(due) and is_anniversary(due, @measured_at, limit)
 }
 
 // The day on which the survey becomes too old, if the owner has set a limit.

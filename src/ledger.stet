@@ -1,6 +1,7 @@
 // What the stored rows say about a woodlot, as claims speak of it. None of this runs.
+import time { Date }
 import server/private_rows { Private }
-import ./calendar { anniversaries }
+import ./calendar { anniversaries, date_in_tanzania, is_anniversary }
 import ./estimate { Baseline, Felled, Planted }
 import ./growth { Growth }
 import ./harvest { Reserve }
@@ -83,6 +84,7 @@ pub spec data Position {
   survey_id: Text,
   measured_at: Moment,
   growth_year: Int,
+  max_survey_years: Int?,
   standing: Exact,
   seedlings: [Int],
   growth: Growth,
@@ -90,8 +92,8 @@ pub spec data Position {
 }
 
 // From the woodlot's newest survey, all of its fellings and plantings, and its owner's present
-// reserve. It's none if there's no such woodlot, it has no survey, or the clock is too far behind
-// its records.
+// reserve and limit. It's none if there's no such woodlot, it has no survey, or the clock is too
+// far behind its records.
 pub spec fn position_of(state: State, lot: WoodlotKey, now: Moment) -> Position? {
   woodlot = opened(try state.woodlots.row(lot))
   key = try newest_survey_of(state, lot)
@@ -106,6 +108,7 @@ pub spec fn position_of(state: State, lot: WoodlotKey, now: Moment) -> Position?
     survey_id,
     measured_at,
     growth_year: anniversaries(measured_at, now),
+    max_survey_years: woodlot.max_survey_years,
     standing: baseline.standing(fellings_of(state, lot), plantings_of(state, lot), now),
     seedlings: baseline.seedlings(plantings_of(state, lot), now),
     growth: baseline.growth,
@@ -113,8 +116,12 @@ pub spec fn position_of(state: State, lot: WoodlotKey, now: Moment) -> Position?
   }
 }
 
+pub spec fn Position.is_too_old(self) -> Bool {
+  @max_survey_years is some(limit) and @growth_year >= limit
+}
+
 pub spec fn Position.allows(self, cut: Trees) -> Bool {
-  may_sell(@standing, @seedlings, @growth, @reserve, cut)
+  not @is_too_old() and may_sell(@standing, @seedlings, @growth, @reserve, cut)
 }
 
 pub spec fn Position.less(self, cut: Trees) -> Position {
@@ -339,4 +346,32 @@ pub proof fn sale_keeps_the_reserve(
 
   only_growth_follows(after, lot, now, later)
   calendar.years_go_forward(position_of(before, lot, now)?.measured_at else now, now, later)
+}
+
+// No change adds a sale from the start of the day on which the newest survey reaches its owner's
+// limit. This goes by the stored rows and the calendar alone.
+pub proof fn no_sale_on_an_old_survey(
+  before: State,
+  after: State,
+  now: Moment,
+  sale: RecordKey,
+  survey: RecordKey,
+  due: Date,
+) {
+  require sales_are_sound(before, after, now)
+  require before.fellings.row(sale) is none
+  require after.fellings.row(sale) is some(stored) and opened(stored).is_sale
+  require is_newest_survey(before, (sale.0, sale.1), survey)
+
+  claim if before.woodlots.row((sale.0, sale.1)) is some(woodlot)
+      and opened(woodlot).max_survey_years is some(limit)
+      and is_anniversary(due, survey.2, limit) {
+    date_in_tanzania(now) < due
+  }
+
+  woodlot = before.woodlots.row((sale.0, sale.1)) else return
+  limit = opened(woodlot).max_survey_years else return
+  if is_anniversary(due, survey.2, limit) {
+    calendar.year_begins_on_anniversary(survey.2, limit, due, now)
+  }
 }

@@ -5,6 +5,8 @@
 //   rule those out, against model.stet.
 // - A sale is judged by the wrong survey, fellings or reserve, or two take the same spare trees.
 //   `State.rules` has every route prove that neither happens, against ledger.stet.
+// - A sale is accepted on a survey that has reached its owner's limit. `State.rules` has every
+//   route prove that it isn't, as `ledger.no_sale_on_an_old_survey` spells out.
 // - The day given for a refused sale is wrong. `sales.promise_is_kept` rules that out.
 // - A survey's trees aren't what its plots give. `State.rules` has every route prove that they are.
 // - A felling or a sale is subtracted twice. The estimate is never stored, and estimate.stet has

@@ -82,6 +82,7 @@ fn verdict(current: Current, cut: Trees) -> Verdict {
 
 // While the woodlot's rows stay as they are, a refused sale is allowed on the promised day, and at
 // no time before. If no day is promised, it isn't allowed in the next 50 growth years.
+// A survey that has become too old allows nothing.
 pub proof fn promise_is_kept(
   state: State,
   lot: WoodlotKey,
@@ -140,9 +141,12 @@ fn sell(edit state: State, edit tx: Tx, id: Str, sale: Felling) -> Response {
       and if result.status == 201 { is_sound_sale(old state, state, lot, tx.now, sale.trees) }
   }
 
-  // It fails only for want of a survey or a sound clock, and a refusal changes nothing.
+  // It fails only for want of a recent enough survey or a sound clock, and a refusal changes
+  // nothing.
   claim if (old state).woodlots.row((tx.user_id, id))?.owner == tx.user_id {
-    succeeds == (position_of(old state, (tx.user_id, id), tx.now) is not none)
+    succeeds
+      == (position_of(old state, (tx.user_id, id), tx.now) is some(position)
+        and not position.is_too_old())
   }
 
   claim if fails or result.status != 201 { identical(state, old state) }
