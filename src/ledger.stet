@@ -368,10 +368,4 @@ pub proof fn no_sale_on_an_old_survey(
       and is_anniversary(due, survey.2, limit) {
     date_in_tanzania(now) < due
   }
-
-  woodlot = before.woodlots.row((sale.0, sale.1)) else return
-  limit = opened(woodlot).max_survey_years else return
-  if is_anniversary(due, survey.2, limit) {
-    calendar.year_begins_on_anniversary(survey.2, limit, due, now)
-  }
 }
