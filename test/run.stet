@@ -98,6 +98,18 @@ fn main() {
   _ = api.post_json<Verdict>("/woodlots/{id}/test-offer", `{"trees":{"small_pole":1}}`)
   _ = api.get("/woodlots/{id}/projection")
 
+  // With a limit of a year, those surveys are too old.
+  limited = woodlot_form.replace(`"name"`, `"max_survey_years":1,"name"`)
+  _ = api.request("/woodlots/{id}", web.Request {
+    method: "PUT",
+    body: :bytes("application/json", copy limited.bytes),
+  })
+
+  :response(refused) = api.send("/woodlots/{id}/allowance", web.Request {}) else panic("no reply")
+  if refused.status != 409 or not refused.body.contains("too old on 2001-01-01") {
+    panic("a survey that's too old was used")
+  }
+
   // A new survey has every record before it, and then the sale is found to have been cut later.
   new_survey = survey_form(1, 520_000).replace("2000-01-01T00:00:00Z", "now")
   _ = api.post("/woodlots/{id}/surveys", :bytes("application/json", copy new_survey.bytes))
