@@ -66,6 +66,25 @@ call $asha POST $lot/plantings '{"seedlings": 438, "planted_at": "now"}'
 call $asha POST $lot/sales '{"trees": {"large_sawlog": 100}}'  # Accepted.
 ```
 
+## When a survey is too old
+
+A survey's trees go on growing on paper, though nobody has looked at them. To be made to call an officer
+first, give the woodlot a `max_survey_years`, from 1 to 50, when you register it or later:
+
+```sh
+call $asha PUT $lot '{"name": "Old cypress", "max_survey_years": 3, "reserve": {"trees":
+  {"sapling": 50, "small_pole": 0, "large_pole": 0, "small_sawlog": 0, "large_sawlog": 0}}}'
+call $asha GET $lot/allowance  # "survey_due" is the survey's third anniversary.
+```
+
+From the start of that day in East Africa Time, sales, test offers, the allowance and the projection get
+409 `survey_too_old`, with the day in the message. That ends as soon as there's a recent enough survey, or
+the owner raises or removes the limit. Meanwhile, surveys, fellings, cuts and plantings are recorded, listed
+and withdrawn as ever, and sales already made stay. If `clock_behind` also applies, it comes first.
+
+Null means no limit, and then `survey_due` is null too. A woodlot has none until it's given one. A `PUT`
+that leaves the field out keeps the limit, and null removes it.
+
 ## Routes
 
 | Route | Who | What |
@@ -83,9 +102,9 @@ These are under `/woodlots/:id`. The owner and all officers may use each `GET`.
 
 | Route | Who | What |
 |-|-|-|
-| `GET`, `PUT`, `DELETE` | owner | The woodlot's `name` and `reserve`. A `PUT` with no `years` keeps the present ones |
+| `GET`, `PUT`, `DELETE` | owner | The woodlot's `name`, `reserve` and `max_survey_years`. A `PUT` with no `years` keeps the present ones |
 | `GET`, `POST /surveys`; `GET`, `DELETE /surveys/:id` | officer | Surveys, newest first |
-| `GET /allowance` | | What is `standing` and unsold, what is sold and not yet cut (`sold_standing`), the `seedlings`, and what may still be cut this year |
+| `GET /allowance` | | What is `standing` and unsold, what is sold and not yet cut (`sold_standing`), the `seedlings`, what may still be cut this year, and `survey_due` |
 | `GET /projection?years=N` | | Each year's trees, `seedlings` and allowance, if nothing is cut or planted before it |
 | `POST /test-offer` | owner, officer | Returns a verdict, and saves nothing |
 | `POST /sales` | owner | Records the trees as sold now and still standing, or returns 409 with a `verdict` |
@@ -116,7 +135,8 @@ says where the reserve is missed even with no cutting.
 
 A verdict has `is_allowed`. If that's false, `reason` names the class, its trees and the year, with
 the code `below_reserve` or `too_few_trees`. `possible_in_year` and `possible_from` say when the sale
-would first be accepted if nothing else is cut, and are null if that isn't within 50 years.
+would first be accepted if nothing else is cut, and are null if that isn't within 50 years. They're also
+null if it isn't before `survey_due`, since the survey would be too old. The projection still shows those years.
 `shortfall_without_sale` says where the reserve would be missed even without the sale, or is null.
 
 A verdict's `seedlings_needed` is the fewest that, planted now, would get the sale accepted now. It's 0
@@ -158,10 +178,12 @@ takes them. On each anniversary they keep the saplings' `survival` share. On the
 they become saplings, where N is 10 cm divided by the saplings' `growth_cm`, rounded up. With no growth,
 they stay seedlings. They count toward the sapling reserve in every year, so where a reason or a shortfall
 names saplings, its `trees` includes them. Allowances, verdicts and promised years suppose no plantings
-but those recorded. This has two limits:
+but those recorded. This has three limits:
 - **The wait errs toward fewer poles.** Seedlings that have waited to grow 10 cm then join the saplings,
   and only a share of those move up each year.
 - **A new survey treats seedlings as ordinary saplings,** so some of them are poles a year later.
+- **A sale's excess may take planted saplings,** and so spare larger trees. For a planting late in its growth
+  year, that can be up to a year before it could really be 10 cm thick.
 
 ## What's proved, and what's tested
 
@@ -178,25 +200,28 @@ Proved, for all surveys, fellings, sales, plantings, rates and reserves:
 - **No tree is invented.** In every year, the trees and seedlings together are no more than the survey's
   trees, its new saplings and the plantings since. A planting changes no class before its Nth
   anniversary, and that anniversary's growth brings only saplings from it. A sale's excess may then take
-  those in place of larger trees, which NOTES.md asks about.
+  those in place of larger trees.
 - **Sold trees.** Every new sale is saved as standing. No route alters a stored felling or sale, except
   to give a sale a cut that's no earlier than `sold_at`. If the standing sales were made before a survey
   or in its first growth year, that year has no more in each class than its count less those sold from
   it. All of the sold trees are left out, whatever size the survey found them.
-- **A sale.** If there's an estimate, an owner's sale is accepted exactly when its trees are in that
-  estimate, and the projection keeps every class at the owner's present reserve, this year and in
-  each planned year, with seedlings counted as saplings. The estimate then has just those trees fewer.
-  A refusal changes nothing. No route can save a sale in any other way. Until the records or the reserve
-  change, the estimate keeps that reserve on every day of those years.
+- **A sale.** If there's an estimate and its survey isn't too old, an owner's sale is accepted exactly when
+  its trees are in that estimate, and the projection keeps every class at the owner's present reserve, this
+  year and in each planned year, with seedlings counted as saplings. The estimate then has just those trees
+  fewer. A refusal changes nothing. No route can save a sale in any other way. Until the records or the
+  reserve change, the estimate keeps that reserve on every day of those years.
+- **A survey's age.** With a limit of N, no route saves a sale once the server's clock has reached the day
+  of the newest survey's Nth anniversary. `survey_due` is that day, and the survey isn't too old before it.
+  With no limit, `survey_due` is null, and the survey is never too old.
 - **The allowance.** It's whole trees. Unless it's nothing, all of it or any part may be sold. No
   allowed sale has more of a class without having fewer of a larger one. `if_cut_alone` is the most
   of each class of pole or sawlog that may be sold.
 - **A refusal.** Its `reason` names a class that is short, its trees, and the first year with a
   shortage. `shortfall` and `shortfall_without_sale` do the same for no cutting, and are null just
   when the reserve then holds.
-- **The promised day.** While the woodlot's records and reserve stay as they are, a refused sale is
+- **The promised day.** While the woodlot's records, reserve and limit stay as they are, a refused sale is
   allowed on `possible_from` and on no day until then. If that's null, it isn't allowed in the next
-  50 growth years.
+  50 growth years, for want of trees or because the survey is too old by then.
 - **How much to plant.** A planting dated `"now"` adds just its seedlings to the present estimate. That
   estimate then allows a sale exactly when the planting was at least the verdict's `seedlings_needed`,
   and never if that was null. The same goes for the allowance reply's number and its `shortfall`.
@@ -210,8 +235,10 @@ the server's clock. They say nothing of a request that panics or runs out of tim
 Only tested:
 - That the trees, seedlings, plots, rates, reserve and times in a request are the ones that are used and saved,
   that a sale is marked as one, and that the answers reach the JSON reply.
-- The allowance reply's `survey_id`, `standing`, `seedlings`, `sold_standing` and dates, all of
-  `/projection`, and the lists.
+- The allowance reply's `survey_id`, `standing`, `seedlings`, `sold_standing`, `year_from` and
+  `next_year_from`, all of `/projection`, and the lists.
+- That `max_survey_years` is saved, kept and shown as it was sent. That a survey which is too old gets
+  `survey_too_old` and its day on each of the four routes, unless `clock_behind` applies.
 - That a record with no time is refused, that a `PUT` with no `years` keeps them, and that a sale which
   was stored before sales could stand counts as cut when sold.
 - That withdrawing a record removes just that one, and that of two surveys made at the same instant
@@ -224,8 +251,8 @@ Only tested:
 - Simultaneous sales, and surviving crashes and disk faults.
 
 src/history.tests runs drawn histories of surveys, fellings, sales, cuts, plantings, withdrawals, changes
-of reserve and passing years through the server. After each step it compares the replies with a plain
-model that shares none of the server's code. The allowance is also compared with a projection in floats.
+of reserve or limit, and passing years through the server. After each step it compares the replies with a
+plain model that shares none of the server's code. The allowance is also compared with a projection in floats.
 
 Checked at run time: the quotas, on every write; the limits on what's sent; and arithmetic overflow.
 Who may change each row is checked again on every write, as well as being proved.
