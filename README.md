@@ -191,23 +191,25 @@ Proved, for all surveys, fellings, sales, plantings, rates and reserves:
 - **The survey.** Each trunk is put in the class shown above. A survey is saved with as many trees to
   the square metre as its plots have together, rounded down, and with none in a class that no plot had.
 - **The estimate.** It's made from that woodlot's newest survey and all of its fellings, sales and
-  plantings, by the rules above, and from no other woodlot's. Trees that were cut or planted before the
-  survey have no effect, and no record is subtracted twice. In its growth year, a felling since the
-  survey takes its full number, while trees of its size or smaller are left. The sales before the survey
-  take their full number off its count, and each year's sales off the trees that the year began with,
-  while any class has trees left. There's no estimate while the clock is over a day behind the survey,
-  or in an earlier growth year than a felling, a sale or a planting.
+  plantings, by the rules above, and from no other woodlot's. Trees recorded as cut or planted before the
+  survey have no effect, and no record is subtracted twice. There's no estimate while the clock is over a
+  day behind the survey, or in an earlier growth year than a felling, a sale or a planting.
+- **Felled trees.** A felling since the survey takes its full number off its growth year's estimate, while
+  trees of its size or smaller are left. The rest of it isn't subtracted, even if larger trees are left.
+- **Sold trees.** Every new sale is saved as standing. Unless it was cut before the survey, a sale takes its
+  full number off the estimate, while any class has trees left. So a new survey's count loses as many trees
+  as are sold and still standing, first from the classes that they were sold in. Only their number is sure:
+  sold trees that have grown into another class may be offered again, with others held back in their place.
+- **A stored felling or sale.** Until it's deleted, no route alters it, except to give a sale a cut that's
+  no earlier than `sold_at`.
 - **No tree is invented.** In every year, the trees and seedlings together are no more than the survey's
-  trees, its new saplings and the plantings since. A planting changes no class before its Nth
-  anniversary, and that anniversary's growth brings only saplings from it. A sale's excess may then take
-  those in place of larger trees.
-- **Sold trees.** Every new sale is saved as standing. No route alters a stored felling or sale, except
-  to give a sale a cut that's no earlier than `sold_at`. If the standing sales were made before a survey
-  or in its first growth year, that year has no more in each class than its count less those sold from
-  it. All of the sold trees are left out, whatever size the survey found them.
+  trees, its new saplings and the plantings since.
+- **Seedlings wait.** A planting since the survey changes no class until the anniversary on which its
+  seedlings become saplings, and none of them grows into a pole on that day. This doesn't cover seedlings
+  that a survey counted.
 - **A sale.** If there's an estimate and its survey isn't too old, an owner's sale is accepted exactly when
-  its trees are in that estimate, and the projection keeps every class at the owner's present reserve, this
-  year and in each planned year, with seedlings counted as saplings. The estimate then has just those trees
+  its trees are in that estimate, and what's left keeps the reserve. That means every class, this year and
+  in each planned year, with seedlings counted as saplings. The estimate then has just those trees
   fewer. A refusal changes nothing. No route can save a sale in any other way. Until the records or the
   reserve change, the estimate keeps that reserve on every day of those years.
 - **A survey's age.** With a limit of N, no route saves a sale once the server's clock has reached the day
@@ -220,8 +222,9 @@ Proved, for all surveys, fellings, sales, plantings, rates and reserves:
   shortage. `shortfall` and `shortfall_without_sale` do the same for no cutting, and are null just
   when the reserve then holds.
 - **The promised day.** While the woodlot's records, reserve and limit stay as they are, a refused sale is
-  allowed on `possible_from` and on no day until then. If that's null, it isn't allowed in the next
-  50 growth years, for want of trees or because the survey is too old by then.
+  allowed on `possible_from` and on no day until then. In a later growth year it may be refused again. If
+  `possible_from` is null, the sale isn't allowed in the next 50 growth years, for want of trees or because
+  the survey is too old by then.
 - **How much to plant.** A planting dated `"now"` adds just its seedlings to the present estimate. That
   estimate then allows a sale exactly when the planting was at least the verdict's `seedlings_needed`,
   and never if that was null. The same goes for the allowance reply's number and its `shortfall`.
@@ -229,23 +232,24 @@ Proved, for all surveys, fellings, sales, plantings, rates and reserves:
   or anyone but an officer change its surveys while it exists. A stored row is opened only for its owner
   or an officer. For anyone else, looking up a woodlot fails just as an unused id does.
 
-The proofs stop at the edges of a request. They trust the library's sign-in, store and calendar, and
-the server's clock. They say nothing of a request that panics or runs out of time.
+The proofs trust the library's sign-in, store and calendar, and the server's clock. They say nothing of a
+request that panics or runs out of time. They also leave out the quotas in NOTES.md: an owner with 10,000
+fellings and sales is refused another sale, even if the allowance and a test offer allow it.
 
 Only tested:
 - That the trees, seedlings, plots, rates, reserve and times in a request are the ones that are used and saved,
   that a sale is marked as one, and that the answers reach the JSON reply.
+- That an allowance or a test offer is worked out for the woodlot that was asked about, at the present time.
 - The allowance reply's `survey_id`, `standing`, `seedlings`, `sold_standing`, `year_from` and
   `next_year_from`, all of `/projection`, and the lists.
 - That `max_survey_years` is saved, kept and shown as it was sent. That a survey which is too old gets
   `survey_too_old` and its day on each of the four routes, unless `clock_behind` applies.
 - That a record with no time is refused, that a `PUT` with no `years` keeps them, and that a sale which
   was stored before sales could stand counts as cut when sold.
-- That withdrawing a record removes just that one, and that of two surveys made at the same instant
-  the last entered is the newest.
+- That withdrawing a record removes just that one, and that other changes delete no record.
+- That of two surveys made at the same instant, the last entered is the newest.
 - That a survey, felling, cut or planting dated `"now"` comes after those already entered, even if the
-  clock was set back. The choice of its time is proved, but not that the routes use it, or that a planting
-  follows a cut, which it does only within the present growth year.
+  clock was set back. The exception is that a planting doesn't follow a cut dated in a later growth year.
 - That only the admin appoints officers, and that records go when their woodlot or owner does.
 - That no reply, count or refusal on any route tells another owner about your woodlot.
 - Simultaneous sales, and surviving crashes and disk faults.
