@@ -11,7 +11,7 @@
 - Kills during sales, which lost no confirmed sale, and data reached through a link. The server refuses to
   start on data that's in use or cut short.
 - One owner's 10,000 fellings, 10,000 plantings and 1,000 surveys of nearly 1 MiB. An allowance, a projection
-  and deleting the woodlot each took under 0.2 s, and a restart 4 s. The server held 2.8 GB.
+  and deleting the woodlot or the account each took under 0.2 s, and a restart 4 s. The server held 2.8 GB.
 
 A wrong clock was tried in a simulation.
 
