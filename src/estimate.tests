@@ -49,11 +49,14 @@ test "a year's excess comes off each smaller class in turn, to the fraction of a
   expect baseline.unplanted([felled, felled], now) == stand_of([7, 0, 0, 0, 0])
 }
 
-test "the most that an owner can fell leaves only larger trees, and the most she can sell leaves none" {
+test "the most that an owner can fell or sell leaves no trees, unless she fells only saplings" {
   baseline = Baseline { ..surveyed(), stand: stand_of([100; 5]) }
   at = baseline.measured_at
   most = Felled { at, trees: trees([0, 0, 0, 10_000_000_000, 0]), is_sale: false, cut_at: at }
-  expect baseline.unplanted(List.filled(10_000, most), at) == stand_of([0, 0, 0, 0, 100])
+  expect baseline.unplanted(List.filled(10_000, most), at) == stand_of([0; 5])
+
+  saplings = Felled { ..most, trees: trees([10_000_000_000, 0, 0, 0, 0]) }
+  expect baseline.unplanted(List.filled(10_000, saplings), at) == stand_of([0, 100, 100, 100, 100])
 
   sale = Felled { ..most, at: each(at, at - 1ms), is_sale: true }
   expect baseline.unplanted(List.filled(10_000, sale), at) == stand_of([0; 5])
@@ -104,9 +107,10 @@ test "a later sale's excess goes down and then up, and only what no class has is
 }
 
 test "in a growth year, a sale comes off before a felling that's dated earlier" {
-  baseline = Baseline { ..surveyed(), stand: stand_of([0, 10, 10, 0, 0]) }
+  baseline = Baseline { ..surveyed(), stand: stand_of([10, 0, 10, 0, 0]) }
   now = moment("2025-08-01T09:00:00Z")
-  records = [poles(10, "2025-07-01T09:00:00Z"), sold([0, 10, 0, 0, 0], now)]
+  saplings = Felled { ..poles(0, "2025-07-01T09:00:00Z"), trees: trees([10, 0, 0, 0, 0]) }
+  records = [saplings, sold([0, 10, 0, 0, 0], now)]
   expect baseline.unplanted(records, now) == stand_of([0, 0, 10, 0, 0])
 }
 
@@ -133,10 +137,12 @@ test "only plantings since the survey are added, each in its own growth year" {
   expect bare.stand_at([], plantings, moment("2026-05-31T20:59:59Z")) is none
 }
 
-test "no sale's excess takes seedlings" {
+test "no sale's or felling's excess takes seedlings" {
   now = surveyed().measured_at
-  sale = sold([0, 500, 0, 0, 0], each(now, now - 1ms))
-  expect surveyed().stand_at([sale], [Planted { at: now, seedlings: 9 }], now)
+  sale = sold([0, 500, 0, 0, 0], now)
+  felling = Felled { at: now, trees: trees([500, 500, 0, 0, 0]), is_sale: false, cut_at: now }
+  record = each(sale, Felled { ..sale, at: now - 1ms }, felling)
+  expect surveyed().stand_at([record], [Planted { at: now, seedlings: 9 }], now)
       is some((stand, seedlings))
     and stand == stand_of([0; 5])
     and seedlings.sum() == 9 * one_tree

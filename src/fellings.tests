@@ -1,7 +1,7 @@
-import server/scenarios { move_clock }
+import server/scenarios { TestClient, move_clock }
 import ./scenes {
-  counted, new_officer, new_woodlot, poles_form, send_cut, sign_up, survey_form, trees_form,
-  trunks_form, with_server, woodlot_keeping,
+  counted, days_ago, new_officer, new_woodlot, poles_form, send_cut, sign_up, survey_form,
+  trees_form, trunks_form, with_growth, with_server, woodlot_keeping,
 }
 
 test "an owner records fellings, lists them newest first and withdraws one" with scenarios {
@@ -75,5 +75,48 @@ test "trees that had outgrown their class when they were felled can't be sold" w
     felling = ann.post("{lot}/fellings", trees_form([0, 0, 0, 0, 80], "now"))
     expect felling.status() == 201 and counted(ann, lot, "standing") == [0, 0, 40, 0, 0]
     expect send_cut(ann, lot, felling.text_at("id")).status() == 404
+  })
+}
+
+test "felled poles that had grown on paper can't be sold as larger ones" with scenarios {
+  with_server(() => {
+    ann = sign_up("ann")
+    lot = woodlot_keeping(ann, [0; 5])
+    survey = with_growth(trunks_form([(10, "12")], days_ago(400)), "small_pole", "2.5")
+    expect new_officer("juma").post("{lot}/surveys", survey).status() == 201
+    expect counted(ann, lot, "standing") == [0, 50, 50, 0, 0]
+
+    felling = ann.post("{lot}/fellings", poles_form(100, "now"))
+    expect felling.status() == 201 and counted(ann, lot, "standing") == [0; 5]
+    sale = ann.post("{lot}/sales", trees_form([0, 0, 50, 0, 0]))
+    expect sale.status() == 409 and sale.text_at("verdict.reason.code") == "too_few_trees"
+
+    expect ann.delete("{lot}/fellings/{felling.text_at("id")}").status() == 204
+    expect counted(ann, lot, "standing") == [0, 50, 50, 0, 0]
+  })
+}
+
+// What's left of 20 saplings, 30 small poles, 40 large poles and 50 large sawlogs.
+fn left_after(owner: TestClient, officer: TestClient, fellings: [[Int; 5]]) -> [Int; 5] {
+  lot = woodlot_keeping(owner, [0; 5])
+  survey = trunks_form([(2, "5"), (3, "12"), (4, "16"), (5, "35")])
+  expect officer.post("{lot}/surveys", survey).status() == 201
+  expect counted(owner, lot, "standing") == [20, 30, 40, 0, 50]
+  for trees in fellings {
+    expect owner.post("{lot}/fellings", trees_form(trees, "now")).status() == 201
+  }
+
+  counted(owner, lot, "standing")
+}
+
+test "felled saplings come off first, and only their excess takes no larger tree" with scenarios {
+  with_server(() => {
+    (ann, juma) = (sign_up("ann"), new_officer("juma"))
+    (saplings, poles) = ([80, 0, 0, 0, 0], [0, 40, 0, 0, 0])
+    expect left_after(ann, juma, [[0, 100, 0, 0, 0]]) == [0, 0, 0, 0, 40]
+    expect left_after(ann, juma, [saplings]) == [0, 30, 40, 0, 50]
+    expect left_after(ann, juma, [saplings, poles]) == [0, 0, 30, 0, 50]
+    expect left_after(ann, juma, [poles, saplings]) == [0, 0, 30, 0, 50]
+    expect left_after(ann, juma, [[80, 40, 0, 0, 0]]) == [0, 0, 30, 0, 50]
   })
 }

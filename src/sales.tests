@@ -251,9 +251,9 @@ test "a sale's excess comes off the larger trees of a survey that's entered late
     expect send_cut(ann, lot, id).status() == 200
     expect counted(ann, lot, "standing") == [0, 0, 0, 0, 40]
 
-    // A plain felling's excess still goes only down.
+    // So does a plain felling's.
     expect ann.post("{lot}/fellings", trees_form([0, 0, 0, 10, 0], "now")).status() == 201
-    expect counted(ann, lot, "standing") == [0, 0, 0, 0, 40]
+    expect counted(ann, lot, "standing") == [0, 0, 0, 0, 30]
   })
 }
 

@@ -69,6 +69,11 @@ pub fn survey_form(poles: Size, measured_at: Str = "now", new_saplings: Int = 0)
   trunks_form([(poles, "12.5")], measured_at, new_saplings)
 }
 
+// Changes a survey's form so that one class grows this much a year.
+pub fn with_growth(form: Str, class: Str, cm: Str) -> Text {
+  form.replace("\"{class}\":\{\"growth_cm\":0.00", "\"{class}\":\{\"growth_cm\":{cm}")
+}
+
 // A sale, or with a time, a felling. The counts go from saplings to large sawlogs.
 pub fn trees_form(counts: [Int; 5], felled_at: Str? = none) -> Text {
   form = json.object().put("trees", trees(counts))
