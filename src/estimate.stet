@@ -392,7 +392,8 @@ pub proof fn felling_this_year_is_taken_once(
 }
 
 // In its growth year, a felling since the survey takes its full number off the estimate, so long as
-// trees of its sizes or smaller are left. It never takes more.
+// trees of its sizes or smaller are left. It never takes more. A plain felling's poles and sawlogs
+// come off in full so long as any trees are left, so none of them can be sold as another size.
 pub proof fn felling_takes_its_full_number(
   baseline: Baseline,
   first: [Felled],
@@ -408,6 +409,9 @@ pub proof fn felling_takes_its_full_number(
   claim if every class: SizeClass { felled.trees.at(class) == 0 or left.up_to(class) > 0 } {
     left.total() == before.total() - whole(felled.trees).total()
   }
+
+  spec poles_and_sawlogs = whole(felled.trees).total() - whole(felled.trees).sapling
+  claim felled.is_sale or left.total() <= max(before.total() - poles_and_sawlogs, 0)
 
   if not felled.is_sale {
     felling_this_year_is_taken_once(baseline, first, felled, rest, plantings, felled.at)

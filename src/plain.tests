@@ -100,8 +100,10 @@ pub fn Woodlot.year_at(self, now: Moment) -> Year? {
       year = year.without(sale.trees, steps: [-1, 1])
     }
 
-    for felling in records.filter(each => not each.is_sale) {
-      year = year.without(felling.trees, steps: [-1])
+    felled = records.filter(each => not each.is_sale).map(each => each.trees)
+    for trees in felled { year = year.without([trees[0], 0, 0, 0, 0], steps: [-1]) }
+    for trees in felled {
+      year = year.without([0, trees[1], trees[2], trees[3], trees[4]], steps: [-1, 1])
     }
 
     if now < midnight(year.next().first_day()) { return year }
