@@ -10,8 +10,8 @@
 1. No sale is accepted that leaves any size class below my reserve, now or in a year that I plan for.
 2. My allowance is whole trees, rounded down, and I can sell all of it, or any part, with my reserve kept.
 3. Trees cut before the newest survey are never subtracted from it, and no sale or felling is subtracted
-   twice. A felling since the survey takes its full number off the estimate, while trees of its size or
-   smaller are left. A sale that's subtracted takes its full number, while any class has trees left.
+   twice. A felling of poles or sawlogs since the survey takes its full number off the estimate, while any
+   class has trees left, and so does a sale that's subtracted. Felled saplings do while saplings are left.
 4. The year that I'm given for a refused sale is the first in which it would be accepted.
 5. The projection never invents trees: it adds only the new saplings that the officer entered, and the
    plantings that I recorded.
@@ -22,7 +22,8 @@
 9. If I plant the `seedlings_needed` and nothing else changes, that sale is accepted. With one fewer,
    it's refused.
 10. No seedling is counted twice, and a planting adds no pole or sawlog before it could have grown to 10 cm.
-    Sparing a larger tree, when a sale's excess takes planted saplings, doesn't count as adding one.
+    Sparing a larger tree, when a sale's or a felling's excess takes planted saplings, doesn't count as
+    adding one.
 11. No sale is accepted on a survey that has reached my limit, `max_survey_years`. With no limit, a survey
     never gets too old, and no answer is affected.
 

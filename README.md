@@ -163,12 +163,14 @@ may have grown, so where a class has too few, the excess comes off the next larg
 
 Trees also grow between anniversaries. So where a growth year's sales or fellings exceed a class's
 estimate, the excess comes off the next smaller class, and so on down to saplings. The year's sales come
-off first, and then its plain fellings. An offer still needs its trees in the classes that it names.
+off first, then its felled saplings, and then its felled poles and sawlogs. An offer still needs its trees
+in the classes that it names.
 
-What's then left of a sale's excess comes off the classes on the other side, nearest first, and only
-what no class has is dropped. What's left of a plain felling's is dropped at once. This has three limits:
-- **The class of a sold tree is a guess.** It's taken from the class it was sold in while that has any,
-  even if those are other trees.
+What's then left of the excess comes off the classes on the other side, nearest first, and only what no
+class has is dropped. But an excess of felled saplings is dropped at once. This has four limits:
+- **The class of a sold or felled tree is a guess.** It's taken from the class it was recorded in while that
+  has any, even if those are other trees.
+- **Felled saplings that had grown on paper stay in the estimate,** as poles or sawlogs, until a new survey.
 - **A cut that isn't marked may take trees of any size** from each later survey.
 - **A partly cut sale is subtracted whole,** even from a survey that found only the rest.
 
@@ -182,8 +184,8 @@ but those recorded. This has three limits:
 - **The wait errs toward fewer poles.** Seedlings that have waited to grow 10 cm then join the saplings,
   and only a share of those move up each year.
 - **A new survey treats seedlings as ordinary saplings,** so some of them are poles a year later.
-- **A sale's excess may take planted saplings,** and so spare larger trees. For a planting late in its growth
-  year, that can be up to a year before it could really be 10 cm thick.
+- **A sale's or a felling's excess may take planted saplings,** and so spare larger trees. For a planting late
+  in its growth year, that can be up to a year before it could really be 10 cm thick.
 
 ## What's proved, and what's tested
 
@@ -194,8 +196,9 @@ Proved, for all surveys, fellings, sales, plantings, rates and reserves:
   plantings, by the rules above, and from no other woodlot's. Trees recorded as cut or planted before the
   survey have no effect, and no record is subtracted twice. There's no estimate while the clock is over a
   day behind the survey, or in an earlier growth year than a felling, a sale or a planting.
-- **Felled trees.** A felling since the survey takes its full number off its growth year's estimate, while
-  trees of its size or smaller are left. The rest of it isn't subtracted, even if larger trees are left.
+- **Felled trees.** A felling of poles or sawlogs since the survey takes its full number off its growth
+  year's estimate, while any class has trees left. Felled saplings come off in full while saplings are left.
+  No felling takes more than its number.
 - **Sold trees.** Every new sale is saved as standing. Unless it was cut before the survey, a sale takes its
   full number off the estimate, while any class has trees left. So a new survey's count loses as many trees
   as are sold and still standing, first from the classes that they were sold in. Only their number is sure:

@@ -5,9 +5,9 @@ import ./calendar { anniversaries, growth_year, years_go_forward }
 import ./growth { Growth, Seedlings, with_planted }
 import ./model {
   Exact, after, aged, aged_by, differ_only_at, exact, fellings_add_up, grown, nothing, planted,
-  sales_add_up, whole,
+  takings_add_up, whole,
 }
-import ./sizes { Count, Millionths, SizeClass, Stand, Trees, by_class, no_trees, one_tree }
+import ./sizes { Count, Millionths, SizeClass, Stand, Trees, by_class, no_trees, one_tree, without }
 
 // What a survey found.
 pub data Baseline { measured_at: Moment, stand: Stand, growth: Growth }
@@ -75,24 +75,25 @@ fn take_going_up(edit stand: Stand, trees: Trees, edit excess: i128) {
   take_from(edit stand.large_sawlog, trees.large_sawlog, edit excess)
 }
 
-// Trees grow between anniversaries, so those that a class lacks were counted in a smaller one.
-fn without_felled(stand: Stand, felled: Trees) -> Stand {
-  claim exact(result) == exact(stand).less_felled(whole(felled))
+// For poles and sawlogs that were sold or felled since the survey. Trees grow between
+// anniversaries, so those that a class lacks were counted in a smaller one. Any that are still
+// lacking are in a larger class, where the survey or the projection put them.
+fn without_taken_since(stand: Stand, taken: Trees) -> Stand {
+  claim exact(result) == exact(stand).less_taken_since(whole(taken))
 
   var left = stand, excess = i128(0)
-  take_going_down(edit left, felled, edit excess)
+  take_going_down(edit left, taken, edit excess)
+  take_going_up(edit left, no_trees, edit excess)
   left
 }
 
-// The same goes for a sale since the survey. But it may have been judged by an older survey, so any
-// trees that are still lacking were counted in a larger class.
-fn without_sold_since(stand: Stand, sold: Trees) -> Stand {
-  claim exact(result) == exact(stand).less_sold_since(whole(sold))
+// Felled saplings take no larger tree. They go first, so that the poles' excess isn't spent on
+// saplings that are already down.
+fn without_felled(stand: Stand, felled: Trees) -> Stand {
+  claim exact(result) == exact(stand).less_felled(whole(felled))
 
-  var left = stand, excess = i128(0)
-  take_going_down(edit left, sold, edit excess)
-  take_going_up(edit left, no_trees, edit excess)
-  left
+  left = without(stand, Trees { ..no_trees, sapling: felled.sapling })
+  without_taken_since(left, Trees { ..felled, sapling: 0 })
 }
 
 // Trees grow after they're sold, so those that a class lacks were counted in a larger one. Any that
@@ -190,7 +191,7 @@ spec fn Baseline.left_in(self, fellings: [Felled], plantings: [Planted], year: I
     grown(@left_in(fellings, plantings, year - 1), @seedlings_in(plantings, year - 1), @growth)
   }
 
-  at_start.less_sold_since(@taken(fellings, year, are_sales: true))
+  at_start.less_taken_since(@taken(fellings, year, are_sales: true))
     .less_felled(@taken(fellings, year, are_sales: false))
 }
 
@@ -292,7 +293,7 @@ pub fn Baseline.stand_at(
 
     if year > 0 { stand = @growth.next_year(stand, seedlings) }
     seedlings = with_planted(@growth.older(seedlings), new_seedlings[year])
-    stand = without_sold_since(stand, removed_in(sold, year))
+    stand = without_taken_since(stand, removed_in(sold, year))
     stand = without_felled(stand, removed_in(felled, year))
   }
 
@@ -361,7 +362,8 @@ proof fn record_joins_its_year(
 }
 
 // A felling in this year is subtracted once, wherever it comes among the records. So is a sale of
-// trees that are in the estimate.
+// trees that are in the estimate. Saplings that aren't in it may have stood in for felled poles, so
+// `felling_takes_its_full_number` covers those.
 pub proof fn felling_this_year_is_taken_once(
   baseline: Baseline,
   first: [Felled],
@@ -372,8 +374,8 @@ pub proof fn felling_this_year_is_taken_once(
 ) {
   require felled.at >= baseline.measured_at
   require anniversaries(baseline.measured_at, felled.at) == anniversaries(baseline.measured_at, now)
-  require not felled.is_sale
-    or baseline.standing(first + rest, plantings, now).covers(whole(felled.trees))
+  require baseline.standing(first + rest, plantings, now)
+    .may_take_last(whole(felled.trees), felled.is_sale)
 
   claim baseline.standing(first + [felled] + rest, plantings, now)
     == baseline.standing(first + rest, plantings, now).less_felled(whole(felled.trees))
@@ -384,10 +386,11 @@ pub proof fn felling_this_year_is_taken_once(
   (sold, cut) =
     (baseline.taken(first + rest, year, true), baseline.taken(first + rest, year, false))
   if felled.is_sale {
-    sales_add_up(start, sold, trees)
-    model.spare_trees_come_off_last(start.less_sold_since(sold), cut, trees)
+    takings_add_up(start, sold, trees)
+    model.spare_trees_come_off_last(start.less_taken_since(sold), cut, trees)
   } else {
-    fellings_add_up(start.less_sold_since(sold), cut, trees)
+    fellings_add_up(start.less_taken_since(sold), cut, trees)
+    model.spare_trees_come_off_last(start.less_taken_since(sold), cut, trees.saplings())
   }
 }
 
@@ -413,20 +416,22 @@ pub proof fn felling_takes_its_full_number(
   spec poles_and_sawlogs = whole(felled.trees).total() - whole(felled.trees).sapling
   claim felled.is_sale or left.total() <= max(before.total() - poles_and_sawlogs, 0)
 
-  if not felled.is_sale {
-    felling_this_year_is_taken_once(baseline, first, felled, rest, plantings, felled.at)
-    return
-  }
-
   year = anniversaries(baseline.measured_at, felled.at)
   record_joins_its_year(baseline, first, felled, rest, plantings, year)
   (start, trees) = (baseline.start_of(first + rest, plantings, year), whole(felled.trees))
   (sold, cut) =
     (baseline.taken(first + rest, year, true), baseline.taken(first + rest, year, false))
-  sales_add_up(start, sold, trees)
-  unsold = start.less_sold_since(sold)
-  prove before == unsold.less_felled(cut) and left == unsold.less_sold_since(trees).less_felled(cut)
-  model.sale_before_fellings(unsold, trees, cut)
+  unsold = start.less_taken_since(sold)
+  model.taking_leaves_no_excess(start, sold)
+  if felled.is_sale {
+    takings_add_up(start, sold, trees)
+    prove before == unsold.less_felled(cut)
+      and left == unsold.less_taken_since(trees).less_felled(cut)
+    model.sale_before_fellings(unsold, trees, cut)
+  } else {
+    prove before == unsold.less_felled(cut) and left == unsold.less_felled(cut.plus(trees))
+    model.one_more_felling(unsold, cut, trees)
+  }
 }
 
 // A year's sales take their full number of the trees that it began with, whatever their sizes. No
@@ -446,6 +451,10 @@ pub proof fn sales_take_their_full_number(
   // So do the sales before the survey, from its count.
   claim baseline.start_of(fellings, plantings, 0).total()
     == max(exact(baseline.stand).total() - baseline.already_sold(fellings).total(), 0)
+
+  start = baseline.start_of(fellings, plantings, year)
+  model.taking_leaves_no_excess(start, sold)
+  model.felling_leaves_only_saplings_excess(start.less_taken_since(sold), felled)
 }
 
 // A new survey frees no trees that are sold and still standing, even if it's entered late. No class
@@ -474,8 +483,8 @@ pub proof fn survey_frees_no_sold_trees(
 }
 
 // Where nothing grows or dies, what stands is the survey's unsold trees less all that were felled
-// or sold since, whatever their dates. Only a sale's excess takes more from a larger class. So no
-// record is missed, or is subtracted twice.
+// or sold since, whatever their dates. Only the order of felled saplings can matter. So no record
+// is missed, or is subtracted twice.
 pub proof fn every_felling_is_taken_once(
   baseline: Baseline,
   fellings: [Felled],
@@ -486,10 +495,8 @@ pub proof fn every_felling_is_taken_once(
 
   spec since = trees_in(fellings, felled => felled.at >= baseline.measured_at)
   spec left = baseline.standing(fellings, plantings, now)
-  claim baseline.unsold(fellings).less_felled(since).covers(left)
-  claim if baseline.has_no_sale_since(fellings) {
-    left == baseline.unsold(fellings).less_felled(since)
-  }
+  claim baseline.unsold(fellings).less_going_down(since).covers(left)
+  claim if since.sapling == 0 { left == baseline.unsold(fellings).less_taken_since(since) }
 
   claim left.total()
     >= exact(baseline.stand).total()
@@ -498,10 +505,6 @@ pub proof fn every_felling_is_taken_once(
   taken_so_far(baseline, fellings, plantings, anniversaries(baseline.measured_at, now))
   all_are_felled_by(baseline, fellings, anniversaries(baseline.measured_at, now))
   each_record_is_earlier_or_since(baseline, fellings)
-}
-
-spec fn Baseline.has_no_sale_since(self, fellings: [Felled]) -> Bool {
-  every felled in fellings { not felled.is_sale or felled.at < @measured_at }
 }
 
 proof fn each_record_is_earlier_or_since(baseline: Baseline, fellings: [Felled]) {
@@ -538,7 +541,6 @@ proof fn each_year_adds_its_records(baseline: Baseline, fellings: [Felled], year
   claim baseline.felled_by(fellings, year)
     == baseline.felled_by(fellings, year - 1).plus(sold).plus(baseline.taken(fellings, year, false))
   claim if year <= 0 { baseline.felled_by(fellings, year - 1) == nothing() }
-  claim if baseline.has_no_sale_since(fellings) { sold == nothing() }
 
   if not fellings.is_empty() {
     each_year_adds_its_records(baseline, fellings[..fellings.size - 1], year)
@@ -551,8 +553,9 @@ proof fn taken_so_far(baseline: Baseline, fellings: [Felled], plantings: [Plante
   spec start = baseline.unsold(fellings)
   spec so_far = baseline.felled_by(fellings, year)
   spec left = baseline.left_in(fellings, plantings, year)
-  claim start.less_felled(so_far).covers(left) and left.total() >= start.total() - so_far.total()
-  claim if baseline.has_no_sale_since(fellings) { left == start.less_felled(so_far) }
+  claim start.less_going_down(so_far).covers(left)
+    and left.total() >= start.total() - so_far.total()
+  claim if so_far.sapling == 0 { left == start.less_taken_since(so_far) }
 
   each_year_adds_its_records(baseline, fellings, year)
   (earlier, at_start) =
@@ -798,7 +801,11 @@ pub proof fn no_tree_is_invented(
     )
   }
 
-  model.sale_takes_at_least_a_felling(start, sold)
+  model.taking_leaves_no_excess(start, sold)
+  model.felling_leaves_only_saplings_excess(
+    start.less_taken_since(sold),
+    baseline.taken(fellings, year, false),
+  )
   prove baseline.left_in(fellings, plantings, year).total() <= start.total()
 }
 

@@ -65,12 +65,12 @@ pub fn save(
   dated: Moment,
   felling: Felling,
 ) -> FellingReply {
-  // A felling in this growth year is subtracted from the woodlot once, and so is a sale of trees
-  // that it has.
+  // A felling in this growth year is subtracted once if the woodlot has its saplings, and so is a
+  // sale of trees that it has.
   claim if position_of(old state, found.key(), tx.now) is some(position)
       and dated >= position.measured_at
       and anniversaries(position.measured_at, dated) == position.growth_year
-      and (not felling.is_sale or position.standing.covers(whole(felling.trees))) {
+      and position.standing.may_take_last(whole(felling.trees), felling.is_sale) {
     position_of(state, found.key(), tx.now) == some(position.less_felled(felling.trees))
   }
 

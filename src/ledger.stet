@@ -202,7 +202,7 @@ pub proof fn felling_this_year_is_counted(
       and after.fellings.row(key) is some(stored)
       and key.2 >= position.measured_at
       and anniversaries(position.measured_at, key.2) == position.growth_year
-      and (not opened(stored).is_sale or position.standing.covers(whole(opened(stored).trees))) {
+      and position.standing.may_take_last(whole(opened(stored).trees), opened(stored).is_sale) {
     position_of(after, (key.0, key.1), now) == some(position.less_felled(opened(stored).trees))
   }
 
@@ -221,9 +221,8 @@ pub proof fn felling_this_year_is_counted(
   baseline = baseline_of(opened(survey), survey_key.2)
   if key.2 >= survey_key.2
       and anniversaries(survey_key.2, key.2) == anniversaries(survey_key.2, now)
-      and (not felled.is_sale
-        or baseline.standing(fellings_of(before, lot), plantings_of(before, lot), now)
-          .covers(whole(felled.trees))) {
+      and baseline.standing(fellings_of(before, lot), plantings_of(before, lot), now)
+        .may_take_last(whole(felled.trees), felled.is_sale) {
     estimate.felling_this_year_is_taken_once(
       baseline,
       felled_in(first, lot),

@@ -170,7 +170,7 @@ pub spec fn Exact.minus(self, other: Exact) -> Exact {
 }
 
 // Where a class has too few, the excess comes off the next smaller one.
-pub spec fn Exact.less_felled(self, felled: Exact) -> Exact {
+pub spec fn Exact.less_going_down(self, felled: Exact) -> Exact {
   large_sawlog = felled.large_sawlog
   small_sawlog = felled.small_sawlog + max(large_sawlog - @large_sawlog, 0)
   large_pole = felled.large_pole + max(small_sawlog - @small_sawlog, 0)
@@ -192,53 +192,101 @@ spec fn Exact.less_grown(self, sold: Exact) -> Exact {
 // For sales before the survey. The excess goes up, and what's left of it comes back down.
 pub spec fn Exact.less_sold_earlier(self, sold: Exact) -> Exact {
   left = @less_grown(sold)
-  left.less_felled(Exact { ..nothing(), large_sawlog: sold.total() - (@total() - left.total()) })
+  left.less_going_down(Exact {
+    ..nothing(),
+    large_sawlog: sold.total() - (@total() - left.total()),
+  })
 }
 
-// For sales since the survey. The excess goes down, and what's left of it comes back up.
-pub spec fn Exact.less_sold_since(self, sold: Exact) -> Exact {
-  left = @less_felled(sold)
-  left.less_grown(Exact { ..nothing(), sapling: sold.total() - (@total() - left.total()) })
+// For trees sold or felled since the survey. The excess goes down, and what's left of it comes back
+// up.
+pub spec fn Exact.less_taken_since(self, taken: Exact) -> Exact {
+  left = @less_going_down(taken)
+  left.less_grown(Exact { ..nothing(), sapling: taken.total() - (@total() - left.total()) })
+}
+
+pub spec fn Exact.saplings(self) -> Exact { Exact { ..nothing(), sapling: @sapling } }
+pub spec fn Exact.poles_and_sawlogs(self) -> Exact { Exact { ..self, sapling: 0 } }
+
+// For plain fellings. The saplings come off first, and their excess is dropped.
+pub spec fn Exact.less_felled(self, felled: Exact) -> Exact {
+  @minus(felled.saplings()).less_taken_since(felled.poles_and_sawlogs())
+}
+
+// Whether a new record takes the same trees as if it came after the others in its year. A sale and
+// a felling's saplings come off sooner, which makes no difference if they're still there.
+pub spec fn Exact.may_take_last(self, trees: Exact, is_sale: Bool) -> Bool {
+  @covers(if is_sale { trees } else { trees.saplings() })
 }
 
 // It makes no difference whether trees are recorded together or in turn.
+proof fn going_down_adds_up(stand: Exact, first: Exact, second: Exact) {
+  require stand.covers(nothing()) and first.covers(nothing()) and second.covers(nothing())
+
+  claim stand.less_going_down(first).less_going_down(second)
+    == stand.less_going_down(first.plus(second))
+}
+
+pub proof fn takings_add_up(stand: Exact, first: Exact, second: Exact) {
+  require stand.covers(nothing()) and first.covers(nothing()) and second.covers(nothing())
+
+  claim stand.less_taken_since(first).less_taken_since(second)
+    == stand.less_taken_since(first.plus(second))
+}
+
+// A felling's saplings come off before the poles and sawlogs of those already recorded.
 pub proof fn fellings_add_up(stand: Exact, first: Exact, second: Exact) {
   require stand.covers(nothing()) and first.covers(nothing()) and second.covers(nothing())
 
-  claim stand.less_felled(first).less_felled(second) == stand.less_felled(first.plus(second))
+  claim stand.less_felled(first.plus(second))
+    == stand.minus(second.saplings())
+      .less_felled(first)
+      .less_taken_since(second.poles_and_sawlogs())
+
+  left = stand.minus(second.saplings()).minus(first.saplings())
+  takings_add_up(left, first.poles_and_sawlogs(), second.poles_and_sawlogs())
 }
 
-pub proof fn sales_add_up(stand: Exact, first: Exact, second: Exact) {
-  require stand.covers(nothing()) and first.covers(nothing()) and second.covers(nothing())
+// Trees that are left after a year's fellings needn't come off before them.
+pub proof fn spare_trees_come_off_last(stand: Exact, felled: Exact, spare: Exact) {
+  require stand.covers(nothing()) and felled.covers(nothing()) and spare.covers(nothing())
+  require stand.less_felled(felled).covers(spare)
 
-  claim stand.less_sold_since(first).less_sold_since(second)
-    == stand.less_sold_since(first.plus(second))
+  claim stand.less_taken_since(spare) == stand.minus(spare)
+  claim stand.minus(spare).less_felled(felled) == stand.less_felled(felled).minus(spare)
 }
 
-// A sale of trees that are left after a year's fellings needn't come off before them.
-pub proof fn spare_trees_come_off_last(stand: Exact, felled: Exact, sold: Exact) {
-  require stand.covers(nothing()) and felled.covers(nothing()) and sold.covers(nothing())
-  require stand.less_felled(felled).covers(sold)
+// Going up takes the rest of the number, if there are that many.
+pub proof fn taking_leaves_no_excess(stand: Exact, taken: Exact) {
+  require stand.covers(nothing()) and taken.covers(nothing())
 
-  claim stand.less_sold_since(sold).less_felled(felled)
-    == stand.less_felled(felled).less_felled(sold)
+  spec left = stand.less_taken_since(taken)
+  claim stand.less_going_down(taken).covers(left) and left.covers(nothing())
+  claim left.total() == max(stand.total() - taken.total(), 0)
 }
 
-// A sale takes all that a felling would, and then the rest of its number if there are that many.
-pub proof fn sale_takes_at_least_a_felling(stand: Exact, sold: Exact) {
-  require stand.covers(nothing()) and sold.covers(nothing())
+pub proof fn felling_leaves_only_saplings_excess(stand: Exact, felled: Exact) {
+  require stand.covers(nothing()) and felled.covers(nothing())
 
-  spec left = stand.less_sold_since(sold)
-  claim stand.less_felled(sold).covers(left) and left.covers(nothing())
-  claim left.total() == max(stand.total() - sold.total(), 0)
+  spec left = stand.less_felled(felled)
+  spec taken = min(felled.sapling, stand.sapling) + felled.poles_and_sawlogs().total()
+  claim stand.less_going_down(felled).covers(left) and left.covers(nothing())
+  claim left.total() == max(stand.total() - taken, 0)
+
+  taking_leaves_no_excess(stand.minus(felled.saplings()), felled.poles_and_sawlogs())
+  going_down_adds_up(stand, felled.saplings(), felled.poles_and_sawlogs())
 }
 
-pub proof fn felling_leaves_more_of_more(more: Exact, fewer: Exact, felled: Exact) {
+proof fn going_down_leaves_more_of_more(more: Exact, fewer: Exact, felled: Exact) {
+  require more.covers(fewer) and fewer.covers(nothing()) and felled.covers(nothing())
+
+  claim more.less_going_down(felled).covers(fewer.less_going_down(felled))
+}
+
+proof fn felling_leaves_more_of_more(more: Exact, fewer: Exact, felled: Exact) {
   require more.covers(fewer) and fewer.covers(nothing()) and felled.covers(nothing())
 
   claim more.less_felled(felled).covers(fewer.less_felled(felled))
-  claim more.less_felled(felled).total() - fewer.less_felled(felled).total()
-    <= more.total() - fewer.total()
 }
 
 // A sale that comes off before a year's fellings takes as many as if it came after them, so long as
@@ -247,17 +295,34 @@ pub proof fn sale_before_fellings(stand: Exact, sold: Exact, felled: Exact) {
   require stand.covers(nothing()) and sold.covers(nothing()) and felled.covers(nothing())
 
   spec before = stand.less_felled(felled)
-  spec left = stand.less_sold_since(sold).less_felled(felled)
+  spec left = stand.less_taken_since(sold).less_felled(felled)
   claim before.covers(left) and left.total() >= before.total() - sold.total()
   claim if every class: SizeClass { sold.at(class) == 0 or left.up_to(class) > 0 } {
     left.total() == before.total() - sold.total()
   }
 
-  felling_leaves_more_of_more(stand, stand.less_sold_since(sold), felled)
-  felling_leaves_more_of_more(stand.less_felled(sold), stand.less_sold_since(sold), felled)
-  fellings_add_up(stand, sold, felled)
-  fellings_add_up(stand, felled, sold)
-  prove before.less_felled(sold).covers(left)
+  taking_leaves_no_excess(stand, sold)
+  felling_leaves_more_of_more(stand, stand.less_taken_since(sold), felled)
+  felling_leaves_only_saplings_excess(stand, felled)
+  felling_leaves_only_saplings_excess(stand.less_taken_since(sold), felled)
+}
+
+// The same goes for another felling, whose poles and sawlogs come off while any trees are left.
+pub proof fn one_more_felling(stand: Exact, felled: Exact, more: Exact) {
+  require stand.covers(nothing()) and felled.covers(nothing()) and more.covers(nothing())
+
+  spec before = stand.less_felled(felled)
+  spec left = stand.less_felled(felled.plus(more))
+  claim before.covers(left) and left.total() >= before.total() - more.total()
+  claim left.total() <= max(before.total() - more.poles_and_sawlogs().total(), 0)
+  claim if every class: SizeClass { more.at(class) == 0 or left.up_to(class) > 0 } {
+    left.total() == before.total() - more.total()
+  }
+
+  fellings_add_up(stand, felled, more)
+  felling_leaves_more_of_more(stand, stand.minus(more.saplings()), felled)
+  felling_leaves_only_saplings_excess(stand, felled)
+  felling_leaves_only_saplings_excess(stand, felled.plus(more))
 }
 
 // If a stand has lost its earlier records, and no more than their number, then the same is so after
@@ -271,20 +336,28 @@ pub proof fn year_keeps_the_tally(
 ) {
   require first.covers(nothing()) and earlier.covers(nothing()) and stand.covers(nothing())
   require sold.covers(nothing()) and felled.covers(nothing())
-  require first.less_felled(earlier).covers(stand)
+  require first.less_going_down(earlier).covers(stand)
     and stand.total() >= first.total() - earlier.total()
 
   spec all = earlier.plus(sold).plus(felled)
-  spec left = stand.less_sold_since(sold).less_felled(felled)
-  claim first.less_felled(all).covers(left) and left.total() >= first.total() - all.total()
-  claim if sold == nothing() and stand == first.less_felled(earlier) {
-    left == first.less_felled(all)
+  spec left = stand.less_taken_since(sold).less_felled(felled)
+  claim first.less_going_down(all).covers(left) and left.total() >= first.total() - all.total()
+  claim if felled.sapling == 0 and stand == first.less_taken_since(earlier) {
+    left == first.less_taken_since(all)
   }
 
-  sale_takes_at_least_a_felling(stand, sold)
-  felling_leaves_more_of_more(first.less_felled(earlier), stand, sold)
-  fellings_add_up(first, earlier, sold)
-  fellings_add_up(first, earlier.plus(sold), felled)
+  taking_leaves_no_excess(stand, sold)
+  felling_leaves_only_saplings_excess(stand.less_taken_since(sold), felled)
+  going_down_leaves_more_of_more(first.less_going_down(earlier), stand, sold)
+  going_down_leaves_more_of_more(
+    first.less_going_down(earlier.plus(sold)),
+    stand.less_taken_since(sold),
+    felled,
+  )
+  going_down_adds_up(first, earlier, sold)
+  going_down_adds_up(first, earlier.plus(sold), felled)
+  takings_add_up(first, earlier, sold)
+  takings_add_up(first, earlier.plus(sold), felled)
 }
 
 // Trees that are among the sales before or since a survey are left out of its count.
@@ -299,11 +372,13 @@ pub proof fn sales_leave_none_of(
   require felled.covers(nothing()) and earlier.plus(since).covers(sold)
 
   spec unsold = counted.less_sold_earlier(earlier)
-  spec left = unsold.less_sold_since(since).less_felled(felled)
+  spec left = unsold.less_taken_since(since).less_felled(felled)
   claim counted.minus(sold).covers(left)
   claim left.total() <= max(counted.total() - sold.total(), 0)
 
   prove unsold.total() == max(counted.total() - earlier.total(), 0)
+  taking_leaves_no_excess(unsold, since)
+  felling_leaves_only_saplings_excess(unsold.less_taken_since(since), felled)
 }
 
 // The rule for a sale: the trees are there, and what's left keeps the reserve in every planned
