@@ -27,6 +27,8 @@
 // - Someone reads another owner's woodlot. access.stet's claims refuse that, whichever route tries.
 // - Someone changes what isn't theirs to change. `State.rules` refuses that, and it's proved that
 //   no route tries.
+// - An account is deleted without its password. The claims below rule that out, whichever route
+//   tries.
 // - An owner's rows are kept after they leave. `State.remove_member` won't compile until it lists
 //   every table.
 
@@ -53,6 +55,11 @@ import ./state { admin_role, database }
 // A saved row is only opened by `Viewer.read`, whose claim says for whom. This trusts sign-in, and
 // doesn't hide keys or counts.
 claim never uses private_rows.read_as except [access.Viewer.read]
+
+// An account is removed only by the library call that checks its password, and no route gives that
+// call a time in which to waive it.
+claim before members.remove_account(_, _, _, _) inside members.delete_account { true }
+claim before members.delete_account(password_grace: grace) { grace == 0s }
 
 fn add_routes(edit router: http.Router<Text>) {
   accounts.add_routes(edit router)
