@@ -26,6 +26,7 @@
     adding one.
 11. No sale is accepted on a survey that has reached my limit, `max_survey_years`. With no limit, a survey
     never gets too old, and no answer is affected.
+12. No account is deleted without its password, however recently I signed in.
 
 ## Other rules
 - The owner chooses 1 to 50 years with the reserve. A new woodlot defaults to 10, and a `PUT` that

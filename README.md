@@ -90,7 +90,7 @@ that leaves the field out keeps the limit, and null removes it.
 | Route | Who | What |
 |-|-|-|
 | `POST /join`, `POST /login` | anyone | Takes `name` and `password`, and returns a bearer `token` |
-| `POST /logout`, `DELETE /me` | member | Ends the session, or deletes the account and its woodlots (send `password`) |
+| `POST /logout`, `DELETE /me` | member | Ends the session, or deletes the account and its woodlots. That always takes `password`, and a wrong or missing one gets 403 `bad_password` |
 | `PUT`, `DELETE /officers/:name` | admin | Appoints or dismisses an officer. The admin is an officer too |
 | `GET /owners/:name/woodlots` | officer | Lists an owner's woodlots |
 | `GET`, `POST /woodlots` | member | Lists your woodlots, or registers one |
@@ -234,6 +234,8 @@ Proved, for all surveys, fellings, sales, plantings, rates and reserves:
 - **Who may do what.** No route lets anyone but its owner change a woodlot, its fellings or its plantings,
   or anyone but an officer change its surveys while it exists. A stored row is opened only for its owner
   or an officer. For anyone else, looking up a woodlot fails just as an unused id does.
+- **Deleting an account.** No route removes one except through the library's check of its password, and none
+  waives that for a recent sign-in.
 
 The proofs trust the library's sign-in, store and calendar, and the server's clock. They say nothing of a
 request that panics or runs out of time. They also leave out the quotas in NOTES.md: an owner with 10,000
@@ -253,6 +255,7 @@ Only tested:
 - That of two surveys made at the same instant, the last entered is the newest.
 - That a survey, felling, cut or planting dated `"now"` comes after those already entered, even if the
   clock was set back. The exception is that a planting doesn't follow a cut dated in a later growth year.
+- That the library's check refuses a wrong or missing password, and takes the right one.
 - That only the admin appoints officers, and that records go when their woodlot or owner does.
 - That no reply, count or refusal on any route tells another owner about your woodlot.
 - Simultaneous sales, and surviving crashes and disk faults.

@@ -1,4 +1,5 @@
 // These tests run the real server on a simulated network, disk and clock.
+import json
 import server/access_test { Customer }
 import server/request_search
 import server/scenarios { Reply, TestClient, anonymous, as_user, day, kill, start, wait }
@@ -38,6 +39,11 @@ fn set_up_customer(name: Str) -> Customer {
   sales = [0, 1].map(_ => owner.post("{lot}/sales", offer))
   expect sales.all(sale => sale.status() == 201)
   expect send_cut(owner, lot, sales[0].text_at("id")).status() == 200
+
+  // This member has the owner's password, so that a copy of her request can work.
+  joined = anonymous().post("/join", "name={name}_gone&password={name}+password", :form)
+  leave = json.object().put("password", "{name} password").finish()
+  expect as_user("{name}_gone").with_login(joined).call("DELETE", "/me", leave).status() == 204
   Customer {
     people: [owner],
     staff: [log_in("admin"), officer],
