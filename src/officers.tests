@@ -1,7 +1,8 @@
 import tasks
 import server/scenarios
 import ./scenes {
-  log_in, new_officer, new_woodlot, sign_up, survey_form, with_server, woodlot_form,
+  log_in, new_officer, new_woodlot, restart_with_admin, sign_up, survey_form, with_server,
+  woodlot_form,
 }
 
 test "only the admin appoints officers" with scenarios {
@@ -53,5 +54,35 @@ test "a member whose name is an email address can be found and appointed" with s
     expect juma.get("/owners/ann@example.com/woodlots").int_at("items.size") == 1
     expect admin.delete("/officers/juma@example.com").status() == 204
     expect juma.get("/owners/ann@example.com/woodlots").status() == 403
+  })
+}
+
+test "a later admin dismisses an earlier one, whichever name the server restarts with"
+    with scenarios {
+  with_server(() => {
+    (asha, admin) = (sign_up("asha"), log_in("admin"))
+    lot = new_woodlot(asha)
+    own_lot = new_woodlot(admin)
+    expect admin.post("{lot}/surveys", survey_form(10)).status() == 201
+    restart_with_admin("baraka")
+    restart_with_admin("admin")
+
+    baraka = log_in("baraka")
+    for refused in [admin.delete("/officers/baraka"), baraka.delete("/officers/baraka")] {
+      expect refused.status() == 403 and refused.text_at("error") == "is_admin"
+    }
+
+    expect baraka.delete("/officers/admin").status() == 204
+    for _ in 0..2 {
+      expect admin.get(lot).status() == 404 and admin.get(own_lot).status() == 200
+      expect admin.put("/officers/asha", "").status() == 403
+      expect asha.get("{lot}/surveys").text_at("items.0.officer") == "admin"
+      restart_with_admin("admin")
+    }
+
+    restart_with_admin("chausiku")
+    expect log_in("chausiku").put("/officers/baraka", "").status() == 204
+    expect baraka.post("{lot}/surveys", survey_form(10)).status() == 201
+    expect baraka.put("/officers/asha", "").status() == 403
   })
 }
