@@ -1,5 +1,5 @@
 import tasks
-import server/scenarios
+import server/scenarios { TestClient }
 import ./scenes {
   log_in, new_officer, new_woodlot, restart_with_admin, sign_up, survey_form, with_server,
   woodlot_form,
@@ -84,5 +84,94 @@ test "a later admin dismisses an earlier one, whichever name the server restarts
     expect log_in("chausiku").put("/officers/baraka", "").status() == 204
     expect baraka.post("{lot}/surveys", survey_form(10)).status() == 201
     expect baraka.put("/officers/asha", "").status() == 403
+  })
+}
+
+const people: List<Text> = ["admin", "baraka", "chausiku", "daudi", "juma"]
+
+type Person = Int where 0 <= it <= 4
+type NewAdmin = Int where 0 <= it <= 3
+
+type Event =
+  | restart(NewAdmin)
+  | dismiss(by: Person, Person)
+  | appoint(by: Person, Person)
+  | leave(Person)
+
+// An admin's number is their place in the order that names were first used.
+type Standing = owner | officer | admin(Int)
+
+// The association as README.md describes it. Each member keeps their first session throughout.
+data Association {
+  used_names: List<Text> = [],
+  standings: Map<Text, Standing> = Map(),
+  sessions: Map<Text, TestClient> = Map(),
+}
+
+fn Association.restart(edit self, name: Str) {
+  restart_with_admin(name)
+  if @used_names.has(name) { return }
+  @standings[name] = :admin(@used_names.size)
+  @sessions[name] = log_in(name)
+  @used_names.push(name)
+}
+
+fn Association.change(edit self, by: Str, name: Str, wanted: Standing) {
+  session = @sessions.get(by) else return
+  reply = session.call(if wanted is :owner { "DELETE" } else { "PUT" }, "/officers/{name}", "")
+  match (@standings.get(by), @standings.get(name)) {
+    (none, _) => expect reply.status() == 401
+    (some(:owner | :officer), _) => expect reply.status() == 403
+    (_, none) => expect reply.status() == 404
+    (some(:admin(own)), some(:admin(other))) if other >= own =>
+      expect reply.status() == 403 and reply.text_at("error") == "is_admin"
+    else => {
+      expect reply.status() == 204
+      @standings[name] = wanted
+    }
+  }
+}
+
+fn Association.leave(edit self, name: Str) {
+  if @standings.swap_remove(name) is none { return }
+  session = @sessions.get(name) else panic("every member has a session")
+  expect session.call("DELETE", "/me", "\{\"password\":\"{name} password\"}").status() == 204
+}
+
+// Those who may use a route find that there's no such member, and the others are refused.
+fn Association.expect_powers(self) {
+  for name, standing in @standings {
+    session = @sessions.get(name) else panic("every member has a session")
+    (appointing, listing) =
+      (session.put("/officers/nobody", ""), session.get("/owners/nobody/woodlots"))
+    expect appointing.status() == (if standing is :admin(_) { 404 } else { 403 })
+    expect listing.status() == (if standing is :owner { 403 } else { 404 })
+  }
+}
+
+test "through any restarts and departures, an admin has power over just the earlier ones" (
+  events: [Event; 12],
+) with scenarios {
+  set_time_limit(5m)
+  with_server(() => {
+    var association = Association {}
+    association.standings["juma"] = :owner
+    association.sessions["juma"] = sign_up("juma")
+    for event in [Event.restart(0), :restart(1)] + events[..] {
+      match event {
+        :restart(name) => association.restart(people[name])
+        :dismiss(by, name) => association.change(people[by], people[name], :owner)
+        :appoint(by, name) => association.change(people[by], people[name], :officer)
+        :leave(name) => association.leave(people[name])
+      }
+
+      association.expect_powers()
+    }
+
+    // Drawn events seldom have one admin act on another, so in the end everyone tries on everyone.
+    for by in people {
+      for name in people { association.change(by, name, :owner) }
+      association.expect_powers()
+    }
   })
 }
