@@ -27,6 +27,7 @@
 11. No sale is accepted on a survey that has reached my limit, `max_survey_years`. With no limit, a survey
     never gets too old, and no answer is affected.
 12. No account is deleted without its password, however recently I signed in.
+13. No admin can take away a later admin's powers.
 
 ## Other rules
 - The owner chooses 1 to 50 years with the reserve. A new woodlot defaults to 10, and a `PUT` that
@@ -37,7 +38,10 @@
 - A survey's age goes by when it was measured, and by the owner's present limit. So lowering the limit, or
   withdrawing a newer survey, can stop sales at once. A survey that's already too old can still be entered.
 - Officers may survey their own woodlots, and may withdraw each other's surveys.
-- The admin never sets passwords, so a forgotten one can't be recovered.
+- An admin never sets passwords, so a forgotten one can't be recovered.
+- Admins who were stored before admins had ranks are equals, so neither can demote the other. The next one
+  added can demote them all. A demoted admin can only become one again under a new name.
+- A login's `role` is 0 for an owner, 1 for an officer, and 2 or more for an admin. A later admin's is higher.
 - The server needs a reliable clock. It refuses what it can see is out of order (below), but a record
   keeps the time that a wrong clock gave it, and a clock that's ahead counts growth early. One that's behind
   can make a survey seem recent enough.

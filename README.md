@@ -10,8 +10,14 @@ planted, and learn in which year a refused sale would become possible, or how mu
     ADMIN_NAME=admin ADMIN_PASSWORD='choose a long one' tmp/main
 
 It listens on `HOST`:`PORT` (127.0.0.1:8080), and keeps its data in the folder `DATA` (data). To
-serve it under a domain name, list that in `HOSTS`, and put a TLS proxy in front. If the admin's
-account is deleted or its password is lost, start the server with a new `ADMIN_NAME`.
+serve it under a domain name, list that in `HOSTS`, and put a TLS proxy in front.
+
+**To replace an admin** who has left, or whose phone or password is lost, start the server with a new
+`ADMIN_NAME` and `ADMIN_PASSWORD`. Choose a name that no member has, or nobody is added. The new admin then
+logs in and sends `DELETE /officers/:name` to make the old one an ordinary owner, or `PUT` to make them a
+plain officer. That applies from their next request, and their woodlots and surveys stay. An admin can do
+this to any admin who was added earlier, but gets 403 `is_admin` for themselves or a later one. A restart
+with a name that was used before changes nobody's powers, rank or password.
 
 ## A first sale
 
@@ -91,7 +97,7 @@ that leaves the field out keeps the limit, and null removes it.
 |-|-|-|
 | `POST /join`, `POST /login` | anyone | Takes `name` and `password`, and returns a bearer `token` |
 | `POST /logout`, `DELETE /me` | member | Ends the session, or deletes the account and its woodlots. That always takes `password`, and a wrong or missing one gets 403 `bad_password` |
-| `PUT`, `DELETE /officers/:name` | admin | Appoints or dismisses an officer. The admin is an officer too |
+| `PUT`, `DELETE /officers/:name` | admin | Appoints or dismisses an officer, or demotes an earlier admin. An admin is an officer too |
 | `GET /owners/:name/woodlots` | officer | Lists an owner's woodlots |
 | `GET`, `POST /woodlots` | member | Lists your woodlots, or registers one |
 
@@ -256,7 +262,8 @@ Only tested:
 - That a survey, felling, cut or planting dated `"now"` comes after those already entered, even if the
   clock was set back. The exception is that a planting doesn't follow a cut dated in a later growth year.
 - That the library's check refuses a wrong or missing password, and takes the right one.
-- That only the admin appoints officers, and that records go when their woodlot or owner does.
+- That only an admin appoints officers, and that an admin can demote earlier admins and no others.
+- That records go when their woodlot or owner does.
 - That no reply, count or refusal on any route tells another owner about your woodlot.
 - Simultaneous sales, and surviving crashes and disk faults.
 

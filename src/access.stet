@@ -35,6 +35,9 @@ pub fn Viewer.read<T>(self, stored: Private<T>) -> read T? {
   stored.read(private_rows.read_as(if @role >= officer_role { stored.owner } else { @id }))
 }
 
+// An admin outranks owners, officers and the admins who were added earlier.
+pub fn Viewer.outranks(self, role: Int) -> Bool { @role > role }
+
 pub data Found { owner: Text, id: Text, woodlot: Woodlot }
 
 pub fn Found.key(self) -> WoodlotKey { (@owner, @id) }

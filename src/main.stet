@@ -29,6 +29,8 @@
 //   no route tries.
 // - An account is deleted without its password. The claims below rule that out, whichever route
 //   tries.
+// - An admin takes away a later admin's powers. `officers.set_role` refuses that, and
+//   officers.tests draws histories of admins.
 // - An owner's rows are kept after they leave. `State.remove_member` won't compile until it lists
 //   every table.
 
@@ -50,7 +52,7 @@ import ./plantings
 import ./sales
 import ./surveys
 import ./woodlots
-import ./state { admin_role, database }
+import ./state { database }
 
 // A saved row is only opened by `Viewer.read`, whose claim says for whom. This trusts sign-in, and
 // doesn't hide keys or counts.
@@ -91,7 +93,7 @@ pub fn main() {
   // Check the settings first, since opening the data may upgrade it, and that can't be undone.
   http_config.validate(host)
   with saved_state.Store = database.open() {
-    members.add_admin_from_env("ADMIN_NAME", "ADMIN_PASSWORD", database, role: admin_role)
+    officers.add_admin()
 
     // Up to four cores serve requests. They share what's provided above, and each has its own
     // copy of anything that's created inside this call (`stet doc SERVICE.cores`).

@@ -175,3 +175,18 @@ test "through any restarts and departures, an admin has power over just the earl
     }
   })
 }
+
+test "of three admins who dismiss each other at once, the latest keeps her powers" with scenarios {
+  with_server(() => {
+    for name in people[1..3] { restart_with_admin(name) }
+    admins = people[..3].map(name => log_in(name))
+    statuses = simulate(only: [], () => tasks.map_index(3, i => {
+      admins[i].delete("/officers/{people[(i + 2) % 3]}").status()
+    }))
+
+    // Baraka dismisses the first admin only if Chausiku hasn't dismissed him yet.
+    expect statuses[0] == 403 and statuses[1] is 204 | 403 and statuses[2] == 204
+    expect admins.map(admin => admin.put("/officers/nobody", "").status())
+      == [if statuses[1] == 204 { 403 } else { 404 }, 403, 404]
+  })
+}

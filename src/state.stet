@@ -9,7 +9,8 @@ import ./ledger
 import ./sample { Sample }
 import ./sizes { ByClass, Stand, Trees }
 
-// A higher role includes the lower ones. Everyone who signs up is an owner.
+// A higher role includes the lower ones. Everyone who signs up is an owner. `admin_role` is the
+// first admin's, and `officers.add_admin` gives each later one a higher role.
 pub const owner_role = 0
 pub const officer_role = 1
 pub const admin_role = 2
