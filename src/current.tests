@@ -4,7 +4,7 @@ import server/scenarios { Reply, TestClient, day, move_clock }
 import ./examples { moment }
 import ./scenes {
   counted, days_ago, log_in, new_officer, plant, poles_form, send_cut, sign_up, survey_form,
-  trees_form, trunks_form, with_limit, with_server, woodlot_form, woodlot_keeping,
+  trees_form, trunks_form, with_growth, with_limit, with_server, woodlot_form, woodlot_keeping,
 }
 
 fn limit_form(limit: Str) -> Text { with_limit(woodlot_form("Hill", [0; 5], years: 5), limit) }
@@ -156,6 +156,35 @@ test "a refused sale is promised no day on which the survey would be too old" wi
     expect ann.post("{lot}/test-offer", poles_form(125)).text_at("possible_from") == "2030-03-01"
     set_clock("2030-03-01T00:00:00+03:00")
     expect log_in("ann").post("{lot}/sales", poles_form(125)).status() == 201
+  })
+}
+
+// The promised year and day, and then the forecast ones, as JSON.
+fn dates_for(owner: TestClient, lot: Str, trees: [Int; 5]) -> Text {
+  verdict = owner.post("{lot}/test-offer", trees_form(trees))
+  fields = ["possible_in_year", "possible_from", "forecast_in_year", "forecast_from"]
+  fields.map(field => verdict.json_at(field)).join(" ")
+}
+
+test "a verdict forecasts the day that the limit keeps it from promising" with scenarios {
+  with_server(() => {
+    ann = sign_up("ann")
+    lot = woodlot_limited_to(ann, "2")
+    form = with_growth(trunks_form([(10, "25")], "2027-01-07T10:00:00+03:00"), "small_sawlog", "2")
+    expect new_officer("juma").post("{lot}/surveys", form).status() == 201
+
+    thirty = [0, 0, 0, 0, 30]
+    expect dates_for(ann, lot, thirty) == `null null 2029 "2029-01-07"`
+    expect sell(ann, lot, 30).json_at("verdict")
+      == ann.post("{lot}/test-offer", trees_form(thirty)).body
+    expect dates_for(ann, lot, [0, 0, 0, 0, 20]) == `2028 "2028-01-07" 2028 "2028-01-07"`
+    expect dates_for(ann, lot, [0, 0, 0, 0, 3_000]) == "null null null null"
+    expect dates_for(ann, lot, [0, 0, 0, 10, 0]) == "null null null null"
+
+    for limit in ["3", "null"] {
+      expect ann.put(lot, limit_form(limit)).status() == 200
+      expect dates_for(ann, lot, thirty) == `2029 "2029-01-07" 2029 "2029-01-07"`
+    }
   })
 }
 
