@@ -238,6 +238,11 @@ fn Scene.sell(edit self, cut: Counts) -> Bool {
   expect tested.json_at("reason") == reason_json(reason)
   expect tested.json_at("shortfall_without_sale") == reason_json(year.reason_against([0; 5]))
   expect year.is_fewest_needed(seedlings_needed(tested), cut)
+
+  unlimited = plain.Woodlot { ..@lot.plain, max_survey_years: none }
+  forecast = if reason is none { none } else { unlimited.first_possible_day(cut, Clock.now()) }
+  expect tested.json_at("forecast_from") == json.encode(forecast)
+  expect tested.json_at("forecast_in_year") == json.encode(forecast.map(date => Int(date.year)))
   if reason is none {
     expect sale.status() == 201
     at = present_time_in(sale, "sold_at")
