@@ -1,10 +1,7 @@
 # Notes
 
 ## Open questions
-- **Should a refusal name a year in which the survey will be too old?** A sale would get `survey_too_old`
-  then, which would break rule 4. So `possible_in_year` and `possible_from` are null if the trees won't be
-  ready before `survey_due`, just as if they never would be. The projection still shows the later years.
-  To give that year too, as a forecast that needs a new survey, the verdict would need a new field.
+None.
 
 ## Rules that must always hold
 1. No sale is accepted that leaves any size class below my reserve, now or in a year that I plan for.
@@ -12,7 +9,7 @@
 3. Trees cut before the newest survey are never subtracted from it, and no sale or felling is subtracted
    twice. A felling of poles or sawlogs since the survey takes its full number off the estimate, while any
    class has trees left, and so does a sale that's subtracted. Felled saplings do while saplings are left.
-4. The year that I'm given for a refused sale is the first in which it would be accepted.
+4. The year that I'm promised for a refused sale is the first in which it would be accepted.
 5. The projection never invents trees: it adds only the new saplings that the officer entered, and the
    plantings that I recorded.
 6. Only I set my reserve and my limit on a survey's age, and record my sales, fellings and plantings. Only
@@ -28,6 +25,7 @@
     never gets too old, and no answer is affected.
 12. No account is deleted without its password, however recently I signed in.
 13. No admin can take away a later admin's powers.
+14. My limit never changes a verdict's forecast.
 
 ## Other rules
 - The owner chooses 1 to 50 years with the reserve. A new woodlot defaults to 10, and a `PUT` that

@@ -142,8 +142,12 @@ says where the reserve is missed even with no cutting.
 A verdict has `is_allowed`. If that's false, `reason` names the class, its trees and the year, with
 the code `below_reserve` or `too_few_trees`. `possible_in_year` and `possible_from` say when the sale
 would first be accepted if nothing else is cut, and are null if that isn't within 50 years. They're also
-null if it isn't before `survey_due`, since the survey would be too old. The projection still shows those years.
+null if it isn't before `survey_due`, since the survey would be too old.
 `shortfall_without_sale` says where the reserve would be missed even without the sale, or is null.
+
+`forecast_in_year` and `forecast_from` are what those two would be if the woodlot had no `max_survey_years`.
+**A forecast with no promise needs a new survey first, which may change the day.** All four are null for an
+allowed sale.
 
 A verdict's `seedlings_needed` is the fewest that, planted now, would get the sale accepted now. It's 0
 for an allowed sale, and null if 1,000,000 wouldn't do. The allowance reply's is the fewest that would
@@ -234,6 +238,8 @@ Proved, for all surveys, fellings, sales, plantings, rates and reserves:
   allowed on `possible_from` and on no day until then. In a later growth year it may be refused again. If
   `possible_from` is null, the sale isn't allowed in the next 50 growth years, for want of trees or because
   the survey is too old by then.
+- **The forecast.** Whatever the limit, `forecast_from` and `forecast_in_year` are the day and year that the
+  same estimate would be promised with no limit.
 - **How much to plant.** A planting dated `"now"` adds just its seedlings to the present estimate. That
   estimate then allows a sale exactly when the planting was at least the verdict's `seedlings_needed`,
   and never if that was null. The same goes for the allowance reply's number and its `shortfall`.

@@ -212,12 +212,8 @@ pub fn Current.survey_due(self) -> Date? {
   calendar.year_start(@measured_at, try @max_survey_years)
 }
 
-// The first day on which these trees may be sold. It's none if the survey would be too old by then,
-// since the sale would be refused for that.
-pub fn Current.possible_from(self, cut: Trees) -> Date? {
-  wait = try @outlook.years_until_possible(cut)
-  if is_too_old(@growth_year + wait, @max_survey_years) { return none }
-  @year_start(wait)
+pub fn Current.is_too_old_in(self, years_ahead: Int) -> Bool {
+  is_too_old(@growth_year + years_ahead, @max_survey_years)
 }
 
 // A refusal as it's sent: `class` has only `trees` in the growth year that begins on `year_from`.

@@ -8,6 +8,8 @@
 // - A sale is accepted on a survey that has reached its owner's limit. `State.rules` has every
 //   route prove that it isn't, as `ledger.no_sale_on_an_old_survey` spells out.
 // - The day given for a refused sale is wrong. `sales.promise_is_kept` rules that out.
+// - An owner's limit hides when her trees will be ready. `sales.limit_never_changes_the_forecast`
+//   rules that out.
 // - A survey's trees aren't what its plots give. `State.rules` has every route prove that they are.
 // - A felling or a sale is subtracted twice. The estimate is never stored, and estimate.stet has
 //   the claims.

@@ -46,6 +46,8 @@ data Verdict {
   shortfall_without_sale: Reason? = none,
   possible_in_year: Int? = none,
   possible_from: Date? = none,
+  forecast_in_year: Int? = none,
+  forecast_from: Date? = none,
   seedlings_needed: Count?,
 }
 
@@ -56,6 +58,7 @@ fn verdict(current: Current, cut: Trees) -> Verdict {
   claim current.explains(result.reason, cut)
   claim current.explains(result.shortfall_without_sale, no_trees)
   claim result.possible_in_year == result.possible_from?.year
+  claim result.forecast_in_year == result.forecast_from?.year
   claim current.outlook.is_fewest_needed(result.seedlings_needed, cut)
 
   spec outlook = current.outlook
@@ -69,13 +72,20 @@ fn verdict(current: Current, cut: Trees) -> Verdict {
   )
   seedlings_needed = current.outlook.seedlings_needed(cut)
   reason = current.reason_against(cut) else return Verdict { is_allowed: true, seedlings_needed }
-  possible_from = current.possible_from(cut)
+  wait = current.outlook.years_until_possible(cut)
+  forecast_from = wait.map(years => current.year_start(years))
+
+  // No day is promised on which the sale would be refused for a survey that's too old.
+  is_promised = wait is some(years) and not current.is_too_old_in(years)
+  possible_from = if is_promised { forecast_from } else { none }
   Verdict {
     is_allowed: false,
     reason,
     shortfall_without_sale: current.reason_against(no_trees),
     possible_in_year: possible_from?.year,
     possible_from,
+    forecast_in_year: forecast_from?.year,
+    forecast_from,
     seedlings_needed,
   }
 }
@@ -103,6 +113,15 @@ pub proof fn promise_is_kept(
   } by {
     ledger.only_growth_follows(state, lot, now, later)
     calendar.years_go_forward(current.measured_at, now, later)
+  }
+}
+
+// Whatever the owner's limit, the forecast is what she'd be promised if she had none.
+pub proof fn limit_never_changes_the_forecast(current: Current, cut: Trees) {
+  claim if verdict(current, cut) returns told
+      and verdict(Current { ..current, max_survey_years: none }, cut) returns unlimited {
+    told.forecast_from == unlimited.possible_from
+      and told.forecast_in_year == unlimited.possible_in_year
   }
 }
 
