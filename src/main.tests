@@ -5,8 +5,8 @@ import server/request_search
 import server/scenarios { Reply, TestClient, anonymous, as_user, day, kill, start, wait }
 import server/two_worlds
 import ./scenes {
-  log_in, new_officer, new_woodlot, plant, poles_form, register, send_cut, sign_up, survey_form,
-  with_server,
+  days_ago, log_in, new_officer, new_woodlot, plant, poles_form, register, send_cut, sign_up,
+  survey_form, trunks_form, with_server, woodlot_keeping,
 }
 
 test "a woodlot is saved once for each idempotency key, and survives a crash" with scenarios {
@@ -19,6 +19,31 @@ test "a woodlot is saved once for each idempotency key, and survives a crash" wi
     kill()
     start([])
     expect ann.get("/woodlots").int_at("items.size") == 1
+  })
+}
+
+test "a planting that's sent again days later is saved once" with scenarios {
+  with_server(() => {
+    ann = sign_up("ann")
+    lot = woodlot_keeping(ann, [100, 0, 0, 0, 0])
+    survey = trunks_form([(10, "12")], days_ago(60))
+    expect new_officer("juma").post("{lot}/surveys", survey).status() == 201
+    planted_at = days_ago(10)
+    id = plant(ann.with_header("idempotency-key", "p"), lot, 50, planted_at).text_at("id")
+
+    wait(25h)
+    expect plant(ann.with_header("idempotency-key", "p"), lot, 50, planted_at).text_at("id") == id
+
+    wait(day * 29 - 25h)
+    start([])
+    again = log_in("ann")
+    expect plant(again.with_header("idempotency-key", "p"), lot, 50, planted_at).text_at("id") == id
+    expect again.get("{lot}/plantings").int_at("items.size") == 1
+    expect again.get("{lot}/allowance").int_at("seedlings") == 50
+
+    sale = again.post("{lot}/sales", poles_form(100))
+    expect sale.status() == 409 and sale.text_at("verdict.reason.code") == "below_reserve"
+    expect sale.int_at("verdict.seedlings_needed") == 50
   })
 }
 
