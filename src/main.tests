@@ -2,11 +2,13 @@
 import json
 import server/access_test { Customer }
 import server/request_search
-import server/scenarios { Reply, TestClient, anonymous, as_user, day, kill, start, wait }
+import server/scenarios {
+  Call, Reply, TestClient, anonymous, as_user, day, kill, power_loss, start, wait,
+}
 import server/two_worlds
 import ./scenes {
   days_ago, log_in, new_officer, new_woodlot, plant, poles_form, register, send_cut, sign_up,
-  survey_form, trunks_form, with_server, woodlot_keeping,
+  survey_form, trunks_form, with_server, woodlot_form, woodlot_keeping,
 }
 
 test "a woodlot is saved once for each idempotency key, and survives a crash" with scenarios {
@@ -44,6 +46,77 @@ test "a planting that's sent again days later is saved once" with scenarios {
     sale = again.post("{lot}/sales", poles_form(100))
     expect sale.status() == 409 and sale.text_at("verdict.reason.code") == "below_reserve"
     expect sale.int_at("verdict.seedlings_needed") == 50
+  })
+}
+
+// Sends a request with a key of its own, and keeps it in `sent` along with its reply.
+fn send_keyed(
+  edit sent: List<(Call, Reply)>,
+  client: TestClient,
+  route: Str,
+  body: Str = "",
+) -> Reply {
+  (method, path) = route.cut(' ')
+  keyed = client.with_header("idempotency-key", "k{sent.size}")
+  call = keyed.new_request(method, path else panic("a route has a path"), body)
+  reply = call.send()
+  expect reply.status() is 200 | 201 | 204
+  sent.push((call, reply))
+  reply
+}
+
+type Hours = Int where 0 <= it < 30 * 24
+
+// If one of these ran again, it would get a new id or a 404, or undo a later change.
+test "any write that's repeated within 30 days gets its first reply, and changes nothing" (
+  to_spare: Hours,
+  loses_power: Bool,
+) with scenarios {
+  with_server(() => {
+    (ann, juma, admin) = (sign_up("ann"), new_officer("juma"), log_in("admin"))
+    var sent = List<(Call, Reply)>()
+    form = woodlot_form("Hill", [0; 5])
+    lots = [0, 1].map(_ => send_keyed(edit sent, ann, "POST /woodlots", form).text_at("id"))
+    lot = "/woodlots/{lots[0]}"
+    _ = send_keyed(edit sent, ann, "DELETE /woodlots/{lots[1]}")
+    _ = send_keyed(edit sent, ann, "PUT {lot}", woodlot_form("Valley", [0; 5]))
+    expect ann.put(lot, form).status() == 200
+
+    survey = send_keyed(edit sent, juma, "POST {lot}/surveys", survey_form(10)).text_at("id")
+    sale = send_keyed(edit sent, ann, "POST {lot}/sales", poles_form(5)).text_at("id")
+    _ = send_keyed(edit sent, ann, "POST {lot}/sales/{sale}/cut", `{"felled_at":"now"}`)
+    felling = send_keyed(edit sent, ann, "POST {lot}/fellings", poles_form(5, "now")).text_at("id")
+    planting = send_keyed(
+      edit sent,
+      ann,
+      "POST {lot}/plantings",
+      `{"seedlings":5,"planted_at":"now"}`,
+    ).text_at("id")
+    for record in ["fellings/{sale}", "fellings/{felling}", "plantings/{planting}"] {
+      _ = send_keyed(edit sent, ann, "DELETE {lot}/{record}")
+    }
+
+    _ = send_keyed(edit sent, juma, "DELETE {lot}/surveys/{survey}")
+    bo = sign_up("bo")
+    _ = send_keyed(edit sent, admin, "PUT /officers/bo")
+    _ = send_keyed(edit sent, admin, "DELETE /officers/bo")
+
+    wait(day * 30 - 1m - 1h * to_spare)
+    if loses_power {
+      power_loss()
+      start([])
+    }
+
+    for (call, first) in sent {
+      again = call.send()
+      expect again.status() == first.status() and again.body == first.body
+      expect bo.get(lot).status() == 404
+    }
+
+    expect ann.get("/woodlots").int_at("items.size") == 1 and ann.get(lot).text_at("name") == "Hill"
+    for records in ["surveys", "fellings", "plantings"] {
+      expect ann.get("{lot}/{records}").int_at("items.size") == 0
+    }
   })
 }
 
