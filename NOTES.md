@@ -26,6 +26,7 @@ None.
 12. No account is deleted without its password, however recently I signed in.
 13. No admin can take away a later admin's powers.
 14. My limit never changes a verdict's forecast.
+15. A write that I repeat with its `Idempotency-Key` within 30 days is saved once.
 
 ## Other rules
 - The owner chooses 1 to 50 years with the reserve. A new woodlot defaults to 10, and a `PUT` that
@@ -72,4 +73,7 @@ None.
 - One sale or felling has at most 10 billion trees of a class. A larger allowance, which takes nearly
   all the plantings that an owner can have, is sold in two parts.
 - An owner has at most 100 woodlots, 1,000 surveys, 10,000 fellings and sales, and 10,000 plantings.
+- A member may use 100,000 idempotency keys in 30 days, and then gets 429 for a new one. A repeat gets the
+  first reply, even if its record has since been deleted. A key that's used for another request in that time
+  gets 409 `key_reused`. Keys that were stored when they lasted a day still lapse after one.
 - A survey stays, with its officer's name, after that officer is dismissed or leaves.

@@ -154,7 +154,8 @@ for an allowed sale, and null if 1,000,000 wouldn't do. The allowance reply's is
 end its `shortfall`. Planting can mend a later shortage of poles or sawlogs, as well as one of saplings.
 
 Lists take `limit` and `from`, and return `items` and `next`. Errors have `error` and `message`. A
-write that repeats an `Idempotency-Key` header is saved once.
+write that repeats an `Idempotency-Key` header within 30 days of the first is saved once. After that, it
+counts as a new write.
 
 ## How it estimates
 
@@ -271,6 +272,7 @@ Only tested:
 - That only an admin appoints officers, and that an admin can demote earlier admins and no others.
 - That records go when their woodlot or owner does.
 - That no reply, count or refusal on any route tells another owner about your woodlot.
+- That a write which is repeated within 30 days is saved once.
 - Simultaneous sales, and surviving crashes and disk faults.
 
 src/history.tests runs drawn histories of surveys, fellings, sales, cuts, plantings, withdrawals, changes

@@ -26,6 +26,8 @@
 //   `estimate.planting_waits_to_grow` rule those out.
 // - An owner plants what she was told to, and is still refused. `plantings.save` and
 //   `sales.planting_is_enough` rule that out.
+// - A write that's repeated within 30 days is saved twice. `database.write` keeps its key that
+//   long.
 // - Someone reads another owner's woodlot. access.stet's claims refuse that, whichever route tries.
 // - Someone changes what isn't theirs to change. `State.rules` refuses that, and it's proved that
 //   no route tries.
@@ -92,9 +94,12 @@ pub fn main() {
     logged_params: ["id"],  // The log shows each write's :id, so it mustn't be a secret.
   }
 
+  // Phones lose their signal for days before they send a write again.
+  store_options = saved_state.Options { idempotency_key_ttl: 24h * 30 }
+
   // Check the settings first, since opening the data may upgrade it, and that can't be undone.
   http_config.validate(host)
-  with saved_state.Store = database.open() {
+  with saved_state.Store = database.open(store_options) {
     officers.add_admin()
 
     // Up to four cores serve requests. They share what's provided above, and each has its own
