@@ -453,7 +453,6 @@ pub proof fn sales_take_their_full_number(
     == max(exact(baseline.stand).total() - baseline.already_sold(fellings).total(), 0)
 
   start = baseline.start_of(fellings, plantings, year)
-  model.taking_leaves_no_excess(start, sold)
   model.felling_leaves_only_saplings_excess(start.less_taken_since(sold), felled)
 }
 

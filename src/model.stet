@@ -265,6 +265,7 @@ pub proof fn taking_leaves_no_excess(stand: Exact, taken: Exact) {
   claim left.total() == max(stand.total() - taken.total(), 0)
 }
 
+// A felling takes its number too, less any saplings that aren't there.
 pub proof fn felling_leaves_only_saplings_excess(stand: Exact, felled: Exact) {
   require stand.covers(nothing()) and felled.covers(nothing())
 
@@ -272,9 +273,6 @@ pub proof fn felling_leaves_only_saplings_excess(stand: Exact, felled: Exact) {
   spec taken = min(felled.sapling, stand.sapling) + felled.poles_and_sawlogs().total()
   claim stand.less_going_down(felled).covers(left) and left.covers(nothing())
   claim left.total() == max(stand.total() - taken, 0)
-
-  taking_leaves_no_excess(stand.minus(felled.saplings()), felled.poles_and_sawlogs())
-  going_down_adds_up(stand, felled.saplings(), felled.poles_and_sawlogs())
 }
 
 proof fn going_down_leaves_more_of_more(more: Exact, fewer: Exact, felled: Exact) {
@@ -301,7 +299,6 @@ pub proof fn sale_before_fellings(stand: Exact, sold: Exact, felled: Exact) {
     left.total() == before.total() - sold.total()
   }
 
-  taking_leaves_no_excess(stand, sold)
   felling_leaves_more_of_more(stand, stand.less_taken_since(sold), felled)
   felling_leaves_only_saplings_excess(stand, felled)
   felling_leaves_only_saplings_excess(stand.less_taken_since(sold), felled)
@@ -348,13 +345,11 @@ pub proof fn year_keeps_the_tally(
 
   taking_leaves_no_excess(stand, sold)
   felling_leaves_only_saplings_excess(stand.less_taken_since(sold), felled)
-  going_down_leaves_more_of_more(first.less_going_down(earlier), stand, sold)
   going_down_leaves_more_of_more(
     first.less_going_down(earlier.plus(sold)),
     stand.less_taken_since(sold),
     felled,
   )
-  going_down_adds_up(first, earlier, sold)
   going_down_adds_up(first, earlier.plus(sold), felled)
   takings_add_up(first, earlier, sold)
   takings_add_up(first, earlier.plus(sold), felled)
@@ -377,7 +372,6 @@ pub proof fn sales_leave_none_of(
   claim left.total() <= max(counted.total() - sold.total(), 0)
 
   prove unsold.total() == max(counted.total() - earlier.total(), 0)
-  taking_leaves_no_excess(unsold, since)
   felling_leaves_only_saplings_excess(unsold.less_taken_since(since), felled)
 }
 
