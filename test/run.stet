@@ -116,6 +116,12 @@ fn main() {
   _ = api.post_json<Saved>("/woodlots/{id}/sales/{sale.id}/cut", `{"felled_at":"now"}`)
   _ = api.get("/woodlots/{id}/allowance")
 
+  // Her password deletes the full account.
+  _ = api.request("/me", web.Request {
+    method: "DELETE",
+    body: :bytes("application/json", copy json.object().put("password", password).finish().bytes),
+  })
+
   // On Windows, :term is a kill.
   stopped = exec.stop(server, :term, 10s)
   if stopped is not :exited(0) and Process.system() is not :windows {
