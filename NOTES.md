@@ -15,12 +15,13 @@ None.
 6. Only I set my reserve and my limit on a survey's age, and record my sales, fellings and plantings. Only
    field officers enter surveys, and no other owner sees my woodlot.
 7. A sale that was confirmed is never lost, and two buyers are never sold the same spare trees.
-8. A new survey never frees trees that I've sold and that are still standing.
+8. A new survey never frees trees that I've sold and that are still standing. Here and in rule 7, only their
+   number is sure: sold trees that have grown may be offered again, with others held back in their place.
 9. If I plant the `seedlings_needed` and nothing else changes, that sale is accepted. With one fewer,
    it's refused.
-10. No seedling is counted twice, and a planting adds no pole or sawlog before it could have grown to 10 cm.
-    Sparing a larger tree, when a sale's or a felling's excess takes planted saplings, doesn't count as
-    adding one.
+10. No seedling is counted twice, except that a planting at a survey's very time is added to it, even if the
+    survey counted it. A planting adds no pole or sawlog before it could have grown to 10 cm. Sparing a
+    larger tree, when a sale's or a felling's excess takes planted saplings, doesn't count as adding one.
 11. No sale is accepted on a survey that has reached my limit, `max_survey_years`. With no limit, a survey
     never gets too old, and no answer is affected.
 12. No account is deleted without its password, however recently I signed in.
