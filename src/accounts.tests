@@ -1,5 +1,7 @@
 import server/scenarios { move_clock }
-import ./scenes { new_woodlot, sign_up, with_server }
+import ./scenes {
+  counted, new_officer, trunks_form, woodlot_keeping, new_woodlot, sign_up, with_server,
+}
 
 test "even just after signing in, an account is deleted only with its password" with scenarios {
   with_server(() => {
@@ -21,5 +23,20 @@ test "even just after signing in, an account is deleted only with its password" 
 
     expect ann.call("DELETE", "/me", `{"password":"ann password"}`).status() == 204
     expect ann.get(lot).status() == 401
+  })
+}
+
+test "a survey outlasts its officer's account, and another officer can withdraw it" with scenarios {
+  with_server(() => {
+    (asha, kito) = (sign_up("asha"), new_officer("kito"))
+    lot = woodlot_keeping(asha, [0; 5])
+    id = kito.post("{lot}/surveys", trunks_form([(10, "12")])).text_at("id")
+    expect kito.call("DELETE", "/me", `{"password":"kito password"}`).status() == 204
+    expect asha.get("{lot}/surveys").text_at("items.0.officer") == "kito"
+    expect counted(asha, lot, "standing") == [0, 100, 0, 0, 0]
+
+    expect new_officer("juma").delete("{lot}/surveys/{id}").status() == 204
+    refused = asha.get("{lot}/allowance")
+    expect refused.status() == 409 and refused.text_at("error") == "no_survey"
   })
 }

@@ -1,7 +1,8 @@
 import server/scenarios
 import ./examples { trees }
 import ./scenes {
-  new_officer, new_woodlot, poles_form, sign_up, survey_form, with_server, woodlot_form,
+  counted, days_ago, trees_form, trunks_form, woodlot_keeping, new_officer, new_woodlot, poles_form,
+  sign_up, survey_form, with_server, woodlot_form,
 }
 
 test "a new survey replaces the estimate, and no felling is subtracted twice" with scenarios {
@@ -97,5 +98,28 @@ test "the whole allowance can be sold, even if it has outgrown the largest surve
     all_of_it = reply.json_at("allowance")
     expect ann.post("{lot}/sales", "\{\"trees\":{all_of_it}}").status() == 201
     expect ann.get("{lot}/allowance").json_at("allowance") == json.encode(trees([0; 5]))
+  })
+}
+
+test "trees of one age spread over the classes on paper, whatever their diameters" with scenarios {
+  with_server(() => {
+    ann = sign_up("ann")
+    lot = woodlot_keeping(ann, [0; 5])
+    form = trunks_form([(100, "10")], days_ago(1_100)).replace(`"growth_cm":0.00`, `"growth_cm":2`)
+    expect new_officer("juma").post("{lot}/surveys", form).status() == 201
+    expect counted(ann, lot, "standing") == [0, 216, 432, 320, 32]
+    expect ann.post("{lot}/sales", trees_form([0, 0, 0, 320, 32])).status() == 201
+  })
+}
+
+test "a projection looks 1 to 50 years ahead" with scenarios {
+  with_server(() => {
+    ann = sign_up("ann")
+    lot = woodlot_keeping(ann, [0; 5])
+    expect new_officer("juma").post("{lot}/surveys", survey_form(10)).status() == 201
+    expect ann.get("{lot}/projection?years=50").int_at("years.size") == 51
+    for years in [0, 51] {
+      expect ann.get("{lot}/projection?years={years}").status() == 400
+    }
   })
 }

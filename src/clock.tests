@@ -1,8 +1,8 @@
 // What happens when the server's clock has been wrong. A scene begins at noon in Tanzania.
 import server/scenarios { Reply, TestClient, day, move_clock, power_loss, start }
 import ./scenes {
-  log_in, new_officer, new_woodlot, plant, poles_form, send_cut, sign_up, survey_form, with_server,
-  woodlot_form,
+  counted, trunks_form, woodlot_keeping, log_in, new_officer, new_woodlot, plant, poles_form,
+  send_cut, sign_up, survey_form, with_server, woodlot_form,
 }
 
 // Ann keeps no reserve, and all of her 100 small poles become large ones tonight.
@@ -110,6 +110,38 @@ test "a cut that a fast clock dated ahead stops new surveys, until it's correcte
     expect send_cut(ann, lot, id).text_at("felled_at").starts_with("2027-03-02")
     expect juma.post("{lot}/surveys", survey_form(8)).status() == 201
     expect ann.get("{lot}/allowance").int_at("standing.small_pole") == 80
+  })
+}
+
+test "two cuts that a fast clock dated ahead are corrected only by their real times"
+    with scenarios {
+  with_server(() => {
+    (ann, juma) = (sign_up("ann"), new_officer("juma"))
+    lot = woodlot_keeping(ann, [0; 5])
+    _ = juma.post("{lot}/surveys", trunks_form([(10, "12")]))
+    sales = [0, 1].map(_ => ann.post("{lot}/sales", poles_form(10)))
+    move_clock(day * 20)
+    for sale in sales {
+      expect send_cut(ann, lot, sale.text_at("id")).status() == 200
+    }
+
+    move_clock(day * -19)
+
+    // Sent with "now", each follows the other.
+    for sale in sales {
+      cut = send_cut(ann, lot, sale.text_at("id"))
+      expect cut.status() == 200 and cut.text_at("felled_at").starts_with("2027-03-21")
+    }
+
+    refused = juma.post("{lot}/surveys", trunks_form([(8, "12")]))
+    expect refused.status() == 409 and refused.text_at("error") == "clock_behind"
+
+    for sale in sales {
+      expect send_cut(ann, lot, sale.text_at("id"), sale.text_at("sold_at")).status() == 200
+    }
+
+    expect juma.post("{lot}/surveys", trunks_form([(8, "12")])).status() == 201
+    expect counted(ann, lot, "standing") == [0, 80, 0, 0, 0]
   })
 }
 

@@ -49,6 +49,29 @@ test "a planting that's sent again days later is saved once" with scenarios {
   })
 }
 
+test "a key keeps its first reply for 30 days, even once its record is deleted" with scenarios {
+  with_server(() => {
+    ann = sign_up("ann")
+    lot = woodlot_keeping(ann, [0; 5])
+    (keyed, planted_at) = (ann.with_header("idempotency-key", "p"), days_ago(10))
+    id = plant(keyed, lot, 50, planted_at).text_at("id")
+
+    wait(day * 29)
+    other = plant(keyed, lot, 60, planted_at)
+    expect other.status() == 409 and other.text_at("error") == "key_reused"
+    expect ann.delete("{lot}/plantings/{id}").status() == 204
+    repeated = plant(keyed, lot, 50, planted_at)
+    expect repeated.status() == 201 and repeated.text_at("id") == id
+    expect ann.get("{lot}/plantings").int_at("items.size") == 0
+
+    wait(day * 2)
+    again = log_in("ann")
+    late = plant(again.with_header("idempotency-key", "p"), lot, 50, planted_at)
+    expect late.status() == 201 and late.text_at("id") != id
+    expect again.get("{lot}/plantings").int_at("items.size") == 1
+  })
+}
+
 // Sends a request with a key of its own, and keeps it in `sent` along with its reply.
 fn send_keyed(
   edit sent: List<(Call, Reply)>,

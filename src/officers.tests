@@ -1,5 +1,5 @@
 import tasks
-import server/scenarios { TestClient }
+import server/scenarios { TestClient, anonymous }
 import ./scenes {
   log_in, new_officer, new_woodlot, restart_with_admin, sign_up, survey_form, with_server,
   woodlot_form,
@@ -84,6 +84,16 @@ test "a later admin dismisses an earlier one, whichever name the server restarts
     expect log_in("chausiku").put("/officers/baraka", "").status() == 204
     expect baraka.post("{lot}/surveys", survey_form(10)).status() == 201
     expect baraka.put("/officers/asha", "").status() == 403
+  })
+}
+
+test "an ADMIN_NAME that an owner has changes neither her password nor her role" with scenarios {
+  with_server(() => {
+    _ = (sign_up("asha"), sign_up("juma"))
+    scenarios.start(["ADMIN_NAME=asha", "ADMIN_PASSWORD=another password"])
+    expect anonymous().post("/login", "name=asha&password=another+password", :form).status() == 401
+    expect anonymous().post("/login", "name=asha&password=asha+password", :form).int_at("role") == 0
+    expect log_in("asha").put("/officers/juma", "").status() == 403
   })
 }
 

@@ -294,3 +294,44 @@ test "on README.md's woodlot, the same survey again changes nothing after a sale
     }
   })
 }
+
+test "only the number of sold trees is sure, once they have grown into another class"
+    with scenarios {
+  with_server(() => {
+    (ann, juma) = (sign_up("ann"), new_officer("juma"))
+    lot = woodlot_keeping(ann, [0; 5])
+    _ = juma.post("{lot}/surveys", trunks_form([(10, "19"), (10, "29")], days_ago(300)))
+    expect ann.post("{lot}/sales", trees_form([0, 0, 0, 100, 0])).status() == 201
+    _ = juma.post("{lot}/surveys", trunks_form([(10, "20"), (10, "30")]))
+    expect counted(ann, lot, "standing") == [0, 0, 0, 0, 100]
+    expect counted(ann, lot, "sold_standing") == [0, 0, 0, 100, 0]
+  })
+}
+
+fn expect_bad_request(reply: scenarios.Reply, message: Str) {
+  expect reply.status() == 400 and reply.text_at("message") == message
+}
+
+test "an offer and a felling list their trees alike, but only a felling may have saplings"
+    with scenarios {
+  with_server(() => {
+    ann = sign_up("ann")
+    lot = woodlot_keeping(ann, [0; 5])
+    expect new_officer("juma").post("{lot}/surveys", trunks_form([(10, "12")])).status() == 201
+    for (route, rest) in [("sales", ""), ("test-offer", ""), ("fellings", `,"felled_at":"now"`)] {
+      for (trees, message) in [
+        ("\{}", "trees: needs at least one tree"),
+        (`{"small_pole":0}`, "trees: needs at least one tree"),
+        (`{"small_pole":10000000001}`, "trees.small_pole: must be 0 to 10000000000"),
+      ] {
+        expect_bad_request(ann.post("{lot}/{route}", "\{\"trees\":{trees}{rest}}"), message)
+      }
+    }
+
+    expect ann.post("{lot}/fellings", trees_form([1, 0, 0, 0, 0], "now")).status() == 201
+    for route in ["sales", "test-offer"] {
+      refused = ann.post("{lot}/{route}", trees_form([1, 0, 0, 0, 0]))
+      expect_bad_request(refused, "trees.sapling: saplings aren't for sale")
+    }
+  })
+}

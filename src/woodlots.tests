@@ -74,3 +74,25 @@ test "a new woodlot has no limit unless it's given one" with scenarios {
     expect ann.post("/woodlots", with_limit(form, "null")).json_at("max_survey_years") == "null"
   })
 }
+
+fn names_in(page: scenarios.Reply) -> List<Text> {
+  List.filled_by(Size(page.int_at("items.size")), i => page.text_at("items.{i}.name"))
+}
+
+test "an owner's 100 woodlots are listed 50 at a time, or up to 200 if she asks" with scenarios {
+  with_server(() => {
+    (ann, names) = (sign_up("ann"), List.filled_by(100, i => "{i + 1}"))
+    for name in names {
+      expect ann.post("/woodlots", woodlot_form(name, [0; 5])).status() == 201
+    }
+
+    expect ann.post("/woodlots", woodlot_form("101", [0; 5])).status() == 409
+
+    first = ann.get("/woodlots")
+    second = ann.get("/woodlots?from={first.text_at("next")}")
+    expect names_in(first) == names[..50] and names_in(second) == names[50..]
+    expect second.json_at("next") == "null"
+    expect names_in(ann.get("/woodlots?limit=200")) == names
+    for limit in [0, 201] { expect ann.get("/woodlots?limit={limit}").status() == 400 }
+  })
+}
