@@ -7,11 +7,11 @@ import server/private_rows { Private }
 import server/store
 import ./access { Found, Viewer }
 import ./calendar { is_anniversary }
-import ./estimate { Baseline, Felled, Planted, still_standing }
+import ./estimate { Baseline, Removed, Planted, still_standing }
 import ./growth { Growth }
 import ./harvest { Outlook, Refusal, Shortfall }
 import ./ledger {
-  fellings_of, is_newest_survey, is_of, opened, plantings_of, Position, position_of,
+  removals_of, is_newest_survey, is_of, opened, plantings_of, Position, position_of,
 }
 import ./model { exact, whole }
 import ./records
@@ -106,14 +106,14 @@ fn read_all<T: Copy + Owned, By: store.Indexes<RecordKey, Private<T>>, R: Copy +
   found
 }
 
-fn all_fellings(state: State, viewer: Viewer, lot: WoodlotKey) -> List<Felled> {
-  claim result == fellings_of(state, lot)
+fn all_removals(state: State, viewer: Viewer, lot: WoodlotKey) -> List<Removed> {
+  claim result == removals_of(state, lot)
 
-  read_all(state.fellings, viewer, lot, (key, felling) => Felled {
+  read_all(state.removals, viewer, lot, (key, removal) => Removed {
     at: key.2,
-    trees: felling.trees,
-    is_sale: felling.is_sale,
-    cut_at: felling.felled_at(key.2),
+    trees: removal.trees,
+    is_sale: removal.is_sale,
+    cut_at: removal.felled_at(key.2),
   })
 }
 
@@ -136,7 +136,7 @@ pub fn Current.load(state: State, viewer: Viewer, found: Found, now: Moment) -> 
   }
 
   claim if succeeds {
-    whole(result.sold_standing) == still_standing(fellings_of(state, found.key()))
+    whole(result.sold_standing) == still_standing(removals_of(state, found.key()))
   }
 
   // A survey that's dated in the future hides the fellings until then.
@@ -151,10 +151,10 @@ pub fn Current.load(state: State, viewer: Viewer, found: Found, now: Moment) -> 
   if measured_at > now + records.longest_setback { fail records.clock_behind() }
 
   survey = viewer.read(stored) else panic("whoever sees a woodlot sees its surveys")
-  fellings = all_fellings(state, viewer, found.key())
+  removals = all_removals(state, viewer, found.key())
   growth = Growth(survey.rates, survey.new_saplings_per_ha, survey.sample.area_ha)
   baseline = Baseline { measured_at, stand: survey.stand, growth }
-  (stand, seedlings) = baseline.stand_at(fellings, all_plantings(state, viewer, found.key()), now)
+  (stand, seedlings) = baseline.stand_at(removals, all_plantings(state, viewer, found.key()), now)
     else fail records.clock_behind()
 
   growth_year = calendar.growth_year(measured_at, now)
@@ -169,7 +169,7 @@ pub fn Current.load(state: State, viewer: Viewer, found: Found, now: Moment) -> 
     growth_year,
     max_survey_years,
     outlook: Outlook { stand, seedlings, growth, reserve: found.woodlot.reserve },
-    sold_standing: estimate.sold_standing(fellings),
+    sold_standing: estimate.sold_standing(removals),
   }
 }
 

@@ -12,8 +12,9 @@ import ./sizes { Count, Millionths, SizeClass, Stand, Trees, by_class, no_trees,
 // What a survey found.
 pub data Baseline { measured_at: Moment, stand: Stand, growth: Growth }
 
-// A felling, or a sale, which is dated `at` when it was sold and has no `cut_at` while it stands.
-pub data Felled { at: Moment, trees: Trees, is_sale: Bool, cut_at: Moment? }
+// A removal is a sale or a felling. A sale is dated `at` when it was sold, and has no `cut_at`
+// while it stands.
+pub data Removed { at: Moment, trees: Trees, is_sale: Bool, cut_at: Moment? }
 
 pub data Planted { at: Moment, seedlings: Count }
 
@@ -21,25 +22,25 @@ pub data Planted { at: Moment, seedlings: Count }
 // fewer trees.
 pub fn is_subtracted(felled_at: Moment, measured_at: Moment) -> Bool { felled_at >= measured_at }
 
-fn trees_where(fellings: [Felled], counts: pure fn(Felled) -> Bool) -> Trees {
-  by_class<Count>(class => fellings.sum(each => if counts(each) {
+fn trees_where(removals: [Removed], counts: pure fn(Removed) -> Bool) -> Trees {
+  by_class<Count>(class => removals.sum(each => if counts(each) {
     each.trees.at(class)
   } else {
     0
   }))
 }
 
-pub fn sold_standing(fellings: [Felled]) -> Trees {
-  claim whole(result) == still_standing(fellings)
+pub fn sold_standing(removals: [Removed]) -> Trees {
+  claim whole(result) == still_standing(removals)
 
-  trees_where(fellings, sale => sale.cut_at is none)
+  trees_where(removals, sale => sale.cut_at is none)
 }
 
 // The trees that were sold before the survey, and were still there for it to count.
-fn Baseline.sold_but_counted(self, fellings: [Felled]) -> Trees {
-  claim whole(result) == @already_sold(fellings)
+fn Baseline.sold_but_counted(self, removals: [Removed]) -> Trees {
+  claim whole(result) == @already_sold(removals)
 
-  trees_where(fellings, sale => {
+  trees_where(removals, sale => {
     was_standing = if sale.cut_at is some(cut_at) {
       is_subtracted(cut_at, @measured_at)
     } else {
@@ -107,57 +108,57 @@ fn without_sold_earlier(stand: Stand, sold: Trees) -> Stand {
   left
 }
 
-data Removal { year: Int, trees: Trees }
+data InYear { year: Int, trees: Trees }
 
-fn removed_in(removals: [Removal], year: Int) -> Trees {
-  claim every class: SizeClass { result.at(class) == total(removals, year, class) }
+fn trees_in_year(dated: [InYear], year: Int) -> Trees {
+  claim every class: SizeClass { result.at(class) == total(dated, year, class) }
 
-  by_class<Count>(class => removals.sum(each => if each.year == year {
+  by_class<Count>(class => dated.sum(each => if each.year == year {
     each.trees.at(class)
   } else {
     0
   }))
 }
 
-spec fn total(removals: [Removal], year: Int, class: SizeClass) -> Int {
-  removals.sum(each => if each.year == year { each.trees.at(class) } else { 0 })
+spec fn total(dated: [InYear], year: Int, class: SizeClass) -> Int {
+  dated.sum(each => if each.year == year { each.trees.at(class) } else { 0 })
 }
 
 // The trees in the records that `counts` picks.
-spec fn trees_in(fellings: [Felled], counts: fn(Felled) -> Bool) -> Exact {
+spec fn trees_in(removals: [Removed], counts: fn(Removed) -> Bool) -> Exact {
   Exact {
-    sapling: fellings.sum(each => if counts(each) { each.trees.sapling } else { 0 }) * 1_000_000,
-    small_pole: fellings.sum(each => if counts(each) { each.trees.small_pole } else { 0 })
+    sapling: removals.sum(each => if counts(each) { each.trees.sapling } else { 0 }) * 1_000_000,
+    small_pole: removals.sum(each => if counts(each) { each.trees.small_pole } else { 0 })
       * 1_000_000,
-    large_pole: fellings.sum(each => if counts(each) { each.trees.large_pole } else { 0 })
+    large_pole: removals.sum(each => if counts(each) { each.trees.large_pole } else { 0 })
       * 1_000_000,
-    small_sawlog: fellings.sum(each => if counts(each) { each.trees.small_sawlog } else { 0 })
+    small_sawlog: removals.sum(each => if counts(each) { each.trees.small_sawlog } else { 0 })
       * 1_000_000,
-    large_sawlog: fellings.sum(each => if counts(each) { each.trees.large_sawlog } else { 0 })
+    large_sawlog: removals.sum(each => if counts(each) { each.trees.large_sawlog } else { 0 })
       * 1_000_000,
   }
 }
 
-pub spec fn still_standing(fellings: [Felled]) -> Exact {
-  trees_in(fellings, sale => sale.cut_at is none)
+pub spec fn still_standing(removals: [Removed]) -> Exact {
+  trees_in(removals, sale => sale.cut_at is none)
 }
 
-spec fn Baseline.was_gone(self, felled: Felled) -> Bool {
-  felled.at < @measured_at and felled.cut_at is some(cut_at) and cut_at < @measured_at
+spec fn Baseline.was_gone(self, removal: Removed) -> Bool {
+  removal.at < @measured_at and removal.cut_at is some(cut_at) and cut_at < @measured_at
 }
 
-spec fn Baseline.already_sold(self, fellings: [Felled]) -> Exact {
-  trees_in(fellings, sale => sale.at < @measured_at and not @was_gone(sale))
+spec fn Baseline.already_sold(self, removals: [Removed]) -> Exact {
+  trees_in(removals, sale => sale.at < @measured_at and not @was_gone(sale))
 }
 
 // The earlier sales come off the survey's count before anything else.
-spec fn Baseline.unsold(self, fellings: [Felled]) -> Exact {
-  exact(@stand).less_sold_earlier(@already_sold(fellings))
+spec fn Baseline.unsold(self, removals: [Removed]) -> Exact {
+  exact(@stand).less_sold_earlier(@already_sold(removals))
 }
 
-// The trees in the sales, or else the plain fellings, that are since the survey and in this year.
-spec fn Baseline.taken(self, fellings: [Felled], year: Int, are_sales: Bool) -> Exact {
-  trees_in(fellings, felled => felled.is_sale == are_sales and @is_in_year(felled.at, year))
+// The trees in the sales, or else the fellings, that are since the survey and in this year.
+spec fn Baseline.taken(self, removals: [Removed], year: Int, are_sales: Bool) -> Exact {
+  trees_in(removals, removal => removal.is_sale == are_sales and @is_in_year(removal.at, year))
 }
 
 spec fn Baseline.is_in_year(self, moment: Moment, year: Int) -> Bool {
@@ -182,67 +183,67 @@ pub spec fn Baseline.seedlings(self, plantings: [Planted], now: Moment) -> [Int]
 }
 
 // Each year's sales and then its fellings are taken once, from the trees that have grown into it.
-spec fn Baseline.left_in(self, fellings: [Felled], plantings: [Planted], year: Int) -> Exact {
+spec fn Baseline.left_in(self, removals: [Removed], plantings: [Planted], year: Int) -> Exact {
   claim result.covers(nothing())
 
   at_start = if year <= 0 {
-    @unsold(fellings)
+    @unsold(removals)
   } else {
-    grown(@left_in(fellings, plantings, year - 1), @seedlings_in(plantings, year - 1), @growth)
+    grown(@left_in(removals, plantings, year - 1), @seedlings_in(plantings, year - 1), @growth)
   }
 
-  at_start.less_taken_since(@taken(fellings, year, are_sales: true))
-    .less_felled(@taken(fellings, year, are_sales: false))
+  at_start.less_taken_since(@taken(removals, year, are_sales: true))
+    .less_felled(@taken(removals, year, are_sales: false))
 }
 
 // What a year's sales come off.
-spec fn Baseline.start_of(self, fellings: [Felled], plantings: [Planted], year: Int) -> Exact {
+spec fn Baseline.start_of(self, removals: [Removed], plantings: [Planted], year: Int) -> Exact {
   if year <= 0 {
-    @unsold(fellings)
+    @unsold(removals)
   } else {
-    grown(@left_in(fellings, plantings, year - 1), @seedlings_in(plantings, year - 1), @growth)
+    grown(@left_in(removals, plantings, year - 1), @seedlings_in(plantings, year - 1), @growth)
   }
 }
 
 pub spec fn Baseline.standing(
   self,
-  fellings: [Felled],
+  removals: [Removed],
   plantings: [Planted],
   now: Moment,
 ) -> Exact {
-  @left_in(fellings, plantings, anniversaries(@measured_at, now))
+  @left_in(removals, plantings, anniversaries(@measured_at, now))
 }
 
 // Whether every record is in this growth year or an earlier one.
 pub spec fn Baseline.has_reached(
   self,
-  fellings: [Felled],
+  removals: [Removed],
   plantings: [Planted],
   now: Moment,
 ) -> Bool {
-  every felled in fellings {
-    anniversaries(@measured_at, felled.at) <= anniversaries(@measured_at, now)
+  every removal in removals {
+    anniversaries(@measured_at, removal.at) <= anniversaries(@measured_at, now)
   }
     and every planting in plantings {
       anniversaries(@measured_at, planting.at) <= anniversaries(@measured_at, now)
     }
 }
 
-// Picks the sales since the survey, or else the plain fellings, and puts each in its year.
-fn Baseline.removals(self, fellings: [Felled], are_sales: Bool) -> List<Removal> {
+// Picks the sales since the survey, or else the fellings, and puts each in its year.
+fn Baseline.by_year(self, removals: [Removed], are_sales: Bool) -> List<InYear> {
   claim every year: Int {
     every class: SizeClass {
-      total(result, year, class) * 1_000_000 == @taken(fellings, year, are_sales).at(class)
+      total(result, year, class) * 1_000_000 == @taken(removals, year, are_sales).at(class)
     }
   }
 
-  var removals = List<Removal>()
-  for felled in fellings {
-    if felled.is_sale != are_sales or not is_subtracted(felled.at, @measured_at) { continue }
-    removals.push(Removal { year: growth_year(@measured_at, felled.at), trees: felled.trees })
+  var dated = List<InYear>()
+  for removal in removals {
+    if removal.is_sale != are_sales or not is_subtracted(removal.at, @measured_at) { continue }
+    dated.push(InYear { year: growth_year(@measured_at, removal.at), trees: removal.trees })
   }
 
-  removals
+  dated
 }
 
 // The seedlings that were planted since the survey, in each growth year up to this one.
@@ -266,25 +267,25 @@ fn Baseline.planted_by_year(self, plantings: [Planted], this_year: Size) -> List
 // are now.
 pub fn Baseline.stand_at(
   self,
-  fellings: [Felled],
+  removals: [Removed],
   plantings: [Planted],
   now: Moment,
 ) -> (Stand, Seedlings)? {
-  claim (result is not none) == @has_reached(fellings, plantings, now)
+  claim (result is not none) == @has_reached(removals, plantings, now)
   claim if result is some((stand, seedlings)) {
-    exact(stand) == @standing(fellings, plantings, now) and seedlings == @seedlings(plantings, now)
+    exact(stand) == @standing(removals, plantings, now) and seedlings == @seedlings(plantings, now)
   }
 
   this_year = growth_year(@measured_at, now)
-  if fellings.any(felled => growth_year(@measured_at, felled.at) > this_year) { return none }
+  if removals.any(removal => growth_year(@measured_at, removal.at) > this_year) { return none }
   if plantings.any(planting => growth_year(@measured_at, planting.at) > this_year) { return none }
 
-  (sold, felled) = (@removals(fellings, are_sales: true), @removals(fellings, are_sales: false))
+  (sold, felled) = (@by_year(removals, are_sales: true), @by_year(removals, are_sales: false))
   new_seedlings = @planted_by_year(plantings, this_year)
-  var stand = without_sold_earlier(@stand, @sold_but_counted(fellings)), seedlings: Seedlings = []
+  var stand = without_sold_earlier(@stand, @sold_but_counted(removals)), seedlings: Seedlings = []
   for year in 0..this_year + 1 {
     invariant exact(stand)
-      == if year == 0 { @unsold(fellings) } else { @left_in(fellings, plantings, year - 1) }
+      == if year == 0 { @unsold(removals) } else { @left_in(removals, plantings, year - 1) }
     invariant if year == 0 {
       seedlings.is_empty()
     } else {
@@ -293,19 +294,19 @@ pub fn Baseline.stand_at(
 
     if year > 0 { stand = @growth.next_year(stand, seedlings) }
     seedlings = with_planted(@growth.older(seedlings), new_seedlings[year])
-    stand = without_taken_since(stand, removed_in(sold, year))
-    stand = without_felled(stand, removed_in(felled, year))
+    stand = without_taken_since(stand, trees_in_year(sold, year))
+    stand = without_felled(stand, trees_in_year(felled, year))
   }
 
   (stand, seedlings)
 }
 
 // Trees that were cut before the survey change nothing, wherever they come among the records.
-pub proof fn earlier_felling_is_ignored(
+pub proof fn earlier_removal_is_ignored(
   baseline: Baseline,
-  first: [Felled],
-  earlier: Felled,
-  rest: [Felled],
+  first: [Removed],
+  earlier: Removed,
+  rest: [Removed],
   plantings: [Planted],
   now: Moment,
 ) {
@@ -334,21 +335,21 @@ pub proof fn earlier_felling_is_ignored(
 // kind.
 proof fn record_joins_its_year(
   baseline: Baseline,
-  first: [Felled],
-  felled: Felled,
-  rest: [Felled],
+  first: [Removed],
+  removal: Removed,
+  rest: [Removed],
   plantings: [Planted],
   year: Int,
 ) {
-  require baseline.is_in_year(felled.at, year)
+  require baseline.is_in_year(removal.at, year)
 
-  spec with_it = first + [felled] + rest
+  spec with_it = first + [removal] + rest
   spec others = first + rest
   claim baseline.start_of(with_it, plantings, year) == baseline.start_of(others, plantings, year)
-  claim baseline.taken(with_it, year, felled.is_sale)
-    == baseline.taken(others, year, felled.is_sale).plus(whole(felled.trees))
-  claim baseline.taken(with_it, year, not felled.is_sale)
-    == baseline.taken(others, year, not felled.is_sale)
+  claim baseline.taken(with_it, year, removal.is_sale)
+    == baseline.taken(others, year, removal.is_sale).plus(whole(removal.trees))
+  claim baseline.taken(with_it, year, not removal.is_sale)
+    == baseline.taken(others, year, not removal.is_sale)
 
   prove baseline.already_sold(with_it) == baseline.already_sold(others)
   prove every earlier in 0..year {
@@ -363,74 +364,75 @@ proof fn record_joins_its_year(
 
 // A felling in this year is subtracted once, wherever it comes among the records. So is a sale of
 // trees that are in the estimate. Saplings that aren't in it may have stood in for felled poles, so
-// `felling_takes_its_full_number` covers those.
-pub proof fn felling_this_year_is_taken_once(
+// `removal_takes_its_full_number` covers those.
+pub proof fn removal_this_year_is_taken_once(
   baseline: Baseline,
-  first: [Felled],
-  felled: Felled,
-  rest: [Felled],
+  first: [Removed],
+  removal: Removed,
+  rest: [Removed],
   plantings: [Planted],
   now: Moment,
 ) {
-  require felled.at >= baseline.measured_at
-  require anniversaries(baseline.measured_at, felled.at) == anniversaries(baseline.measured_at, now)
+  require removal.at >= baseline.measured_at
+  require anniversaries(baseline.measured_at, removal.at)
+    == anniversaries(baseline.measured_at, now)
   require baseline.standing(first + rest, plantings, now)
-    .may_take_last(whole(felled.trees), felled.is_sale)
+    .may_take_last(whole(removal.trees), removal.is_sale)
 
-  claim baseline.standing(first + [felled] + rest, plantings, now)
-    == baseline.standing(first + rest, plantings, now).less_felled(whole(felled.trees))
+  claim baseline.standing(first + [removal] + rest, plantings, now)
+    == baseline.standing(first + rest, plantings, now).less_felled(whole(removal.trees))
 
   year = anniversaries(baseline.measured_at, now)
-  record_joins_its_year(baseline, first, felled, rest, plantings, year)
-  (start, trees) = (baseline.start_of(first + rest, plantings, year), whole(felled.trees))
-  (sold, cut) =
+  record_joins_its_year(baseline, first, removal, rest, plantings, year)
+  (start, trees) = (baseline.start_of(first + rest, plantings, year), whole(removal.trees))
+  (sold, felled) =
     (baseline.taken(first + rest, year, true), baseline.taken(first + rest, year, false))
-  if felled.is_sale {
+  if removal.is_sale {
     takings_add_up(start, sold, trees)
-    model.spare_trees_come_off_last(start.less_taken_since(sold), cut, trees)
+    model.spare_trees_come_off_last(start.less_taken_since(sold), felled, trees)
   } else {
-    fellings_add_up(start.less_taken_since(sold), cut, trees)
-    model.spare_trees_come_off_last(start.less_taken_since(sold), cut, trees.saplings())
+    fellings_add_up(start.less_taken_since(sold), felled, trees)
+    model.spare_trees_come_off_last(start.less_taken_since(sold), felled, trees.saplings())
   }
 }
 
-// In its growth year, a felling since the survey takes its full number off the estimate, so long as
-// trees of its sizes or smaller are left. It never takes more. A plain felling's poles and sawlogs
+// In its growth year, a removal since the survey takes its full number off the estimate, so long as
+// trees of its sizes or smaller are left. It never takes more. A felling's poles and sawlogs
 // come off in full so long as any trees are left, so none of them can be sold as another size.
-pub proof fn felling_takes_its_full_number(
+pub proof fn removal_takes_its_full_number(
   baseline: Baseline,
-  first: [Felled],
-  felled: Felled,
-  rest: [Felled],
+  first: [Removed],
+  removal: Removed,
+  rest: [Removed],
   plantings: [Planted],
 ) {
-  require felled.at >= baseline.measured_at
+  require removal.at >= baseline.measured_at
 
-  spec before = baseline.standing(first + rest, plantings, felled.at)
-  spec left = baseline.standing(first + [felled] + rest, plantings, felled.at)
-  claim before.covers(left) and left.total() >= before.total() - whole(felled.trees).total()
-  claim if every class: SizeClass { felled.trees.at(class) == 0 or left.up_to(class) > 0 } {
-    left.total() == before.total() - whole(felled.trees).total()
+  spec before = baseline.standing(first + rest, plantings, removal.at)
+  spec left = baseline.standing(first + [removal] + rest, plantings, removal.at)
+  claim before.covers(left) and left.total() >= before.total() - whole(removal.trees).total()
+  claim if every class: SizeClass { removal.trees.at(class) == 0 or left.up_to(class) > 0 } {
+    left.total() == before.total() - whole(removal.trees).total()
   }
 
-  spec poles_and_sawlogs = whole(felled.trees).total() - whole(felled.trees).sapling
-  claim felled.is_sale or left.total() <= max(before.total() - poles_and_sawlogs, 0)
+  spec poles_and_sawlogs = whole(removal.trees).total() - whole(removal.trees).sapling
+  claim removal.is_sale or left.total() <= max(before.total() - poles_and_sawlogs, 0)
 
-  year = anniversaries(baseline.measured_at, felled.at)
-  record_joins_its_year(baseline, first, felled, rest, plantings, year)
-  (start, trees) = (baseline.start_of(first + rest, plantings, year), whole(felled.trees))
-  (sold, cut) =
+  year = anniversaries(baseline.measured_at, removal.at)
+  record_joins_its_year(baseline, first, removal, rest, plantings, year)
+  (start, trees) = (baseline.start_of(first + rest, plantings, year), whole(removal.trees))
+  (sold, felled) =
     (baseline.taken(first + rest, year, true), baseline.taken(first + rest, year, false))
   unsold = start.less_taken_since(sold)
   model.taking_leaves_no_excess(start, sold)
-  if felled.is_sale {
+  if removal.is_sale {
     takings_add_up(start, sold, trees)
-    prove before == unsold.less_felled(cut)
-      and left == unsold.less_taken_since(trees).less_felled(cut)
-    model.sale_before_fellings(unsold, trees, cut)
+    prove before == unsold.less_felled(felled)
+      and left == unsold.less_taken_since(trees).less_felled(felled)
+    model.sale_before_fellings(unsold, trees, felled)
   } else {
-    prove before == unsold.less_felled(cut) and left == unsold.less_felled(cut.plus(trees))
-    model.one_more_felling(unsold, cut, trees)
+    prove before == unsold.less_felled(felled) and left == unsold.less_felled(felled.plus(trees))
+    model.one_more_felling(unsold, felled, trees)
   }
 }
 
@@ -438,21 +440,21 @@ pub proof fn felling_takes_its_full_number(
 // felling in that year makes them take fewer.
 pub proof fn sales_take_their_full_number(
   baseline: Baseline,
-  fellings: [Felled],
+  removals: [Removed],
   plantings: [Planted],
   now: Moment,
 ) {
   spec year = anniversaries(baseline.measured_at, now)
-  spec sold = baseline.taken(fellings, year, are_sales: true)
-  spec felled = baseline.taken(fellings, year, are_sales: false)
-  spec unsold = max(baseline.start_of(fellings, plantings, year).total() - sold.total(), 0)
-  claim unsold - felled.total() <= baseline.standing(fellings, plantings, now).total() <= unsold
+  spec sold = baseline.taken(removals, year, are_sales: true)
+  spec felled = baseline.taken(removals, year, are_sales: false)
+  spec unsold = max(baseline.start_of(removals, plantings, year).total() - sold.total(), 0)
+  claim unsold - felled.total() <= baseline.standing(removals, plantings, now).total() <= unsold
 
   // So do the sales before the survey, from its count.
-  claim baseline.start_of(fellings, plantings, 0).total()
-    == max(exact(baseline.stand).total() - baseline.already_sold(fellings).total(), 0)
+  claim baseline.start_of(removals, plantings, 0).total()
+    == max(exact(baseline.stand).total() - baseline.already_sold(removals).total(), 0)
 
-  start = baseline.start_of(fellings, plantings, year)
+  start = baseline.start_of(removals, plantings, year)
   model.felling_leaves_only_saplings_excess(start.less_taken_since(sold), felled)
 }
 
@@ -461,110 +463,112 @@ pub proof fn sales_take_their_full_number(
 // them.
 pub proof fn survey_frees_no_sold_trees(
   baseline: Baseline,
-  fellings: [Felled],
+  removals: [Removed],
   plantings: [Planted],
 ) {
-  require every sale in fellings {
+  require every sale in removals {
     sale.cut_at is not none
       or sale.at < baseline.measured_at
       or (sale.is_sale and baseline.is_in_year(sale.at, 0))
   }
 
   spec counted = exact(baseline.stand)
-  spec sold = still_standing(fellings)
-  spec left = baseline.standing(fellings, plantings, baseline.measured_at)
+  spec sold = still_standing(removals)
+  spec left = baseline.standing(removals, plantings, baseline.measured_at)
   claim counted.minus(sold).covers(left)
   claim left.total() <= max(counted.total() - sold.total(), 0)
 
   years_go_forward(baseline.measured_at, baseline.measured_at, baseline.measured_at)
-  (earlier, since) = (baseline.already_sold(fellings), baseline.taken(fellings, 0, true))
-  model.sales_leave_none_of(counted, earlier, since, baseline.taken(fellings, 0, false), sold)
+  (earlier, since) = (baseline.already_sold(removals), baseline.taken(removals, 0, true))
+  model.sales_leave_none_of(counted, earlier, since, baseline.taken(removals, 0, false), sold)
 }
 
 // Where nothing grows or dies, what stands is the survey's unsold trees less all that were felled
 // or sold since, whatever their dates. Only the order of felled saplings can matter. So no record
 // is missed, or is subtracted twice.
-pub proof fn every_felling_is_taken_once(
+pub proof fn every_removal_is_taken_once(
   baseline: Baseline,
-  fellings: [Felled],
+  removals: [Removed],
   plantings: [Planted],
   now: Moment,
 ) {
-  require is_still(baseline.growth) and baseline.has_reached(fellings, plantings, now)
+  require is_still(baseline.growth) and baseline.has_reached(removals, plantings, now)
 
-  spec since = trees_in(fellings, felled => felled.at >= baseline.measured_at)
-  spec left = baseline.standing(fellings, plantings, now)
-  claim baseline.unsold(fellings).less_going_down(since).covers(left)
-  claim if since.sapling == 0 { left == baseline.unsold(fellings).less_taken_since(since) }
+  spec since = trees_in(removals, removal => removal.at >= baseline.measured_at)
+  spec left = baseline.standing(removals, plantings, now)
+  claim baseline.unsold(removals).less_going_down(since).covers(left)
+  claim if since.sapling == 0 { left == baseline.unsold(removals).less_taken_since(since) }
 
   claim left.total()
     >= exact(baseline.stand).total()
-      - trees_in(fellings, felled => not baseline.was_gone(felled)).total()
+      - trees_in(removals, removal => not baseline.was_gone(removal)).total()
 
-  taken_so_far(baseline, fellings, plantings, anniversaries(baseline.measured_at, now))
-  all_are_felled_by(baseline, fellings, anniversaries(baseline.measured_at, now))
-  each_record_is_earlier_or_since(baseline, fellings)
+  taken_so_far(baseline, removals, plantings, anniversaries(baseline.measured_at, now))
+  all_are_removed_by(baseline, removals, anniversaries(baseline.measured_at, now))
+  each_record_is_earlier_or_since(baseline, removals)
 }
 
-proof fn each_record_is_earlier_or_since(baseline: Baseline, fellings: [Felled]) {
-  spec since = trees_in(fellings, felled => felled.at >= baseline.measured_at)
-  claim trees_in(fellings, felled => not baseline.was_gone(felled))
-    == baseline.already_sold(fellings).plus(since)
+proof fn each_record_is_earlier_or_since(baseline: Baseline, removals: [Removed]) {
+  spec since = trees_in(removals, removal => removal.at >= baseline.measured_at)
+  claim trees_in(removals, removal => not baseline.was_gone(removal))
+    == baseline.already_sold(removals).plus(since)
 
-  if not fellings.is_empty() {
-    each_record_is_earlier_or_since(baseline, fellings[..fellings.size - 1])
+  if not removals.is_empty() {
+    each_record_is_earlier_or_since(baseline, removals[..removals.size - 1])
   }
 }
 
 // The trees that were felled or sold from the survey to the end of this year.
-spec fn Baseline.felled_by(self, fellings: [Felled], year: Int) -> Exact {
+spec fn Baseline.removed_by(self, removals: [Removed], year: Int) -> Exact {
   trees_in(
-    fellings,
-    felled => felled.at >= @measured_at and anniversaries(@measured_at, felled.at) <= year,
+    removals,
+    removal => removal.at >= @measured_at and anniversaries(@measured_at, removal.at) <= year,
   )
 }
 
-proof fn all_are_felled_by(baseline: Baseline, fellings: [Felled], year: Int) {
-  require every felled in fellings { anniversaries(baseline.measured_at, felled.at) <= year }
+proof fn all_are_removed_by(baseline: Baseline, removals: [Removed], year: Int) {
+  require every removal in removals { anniversaries(baseline.measured_at, removal.at) <= year }
 
-  claim baseline.felled_by(fellings, year)
-    == trees_in(fellings, felled => felled.at >= baseline.measured_at)
+  claim baseline.removed_by(removals, year)
+    == trees_in(removals, removal => removal.at >= baseline.measured_at)
 
-  if not fellings.is_empty() {
-    all_are_felled_by(baseline, fellings[..fellings.size - 1], year)
+  if not removals.is_empty() {
+    all_are_removed_by(baseline, removals[..removals.size - 1], year)
   }
 }
 
-proof fn each_year_adds_its_records(baseline: Baseline, fellings: [Felled], year: Int) {
-  spec sold = baseline.taken(fellings, year, true)
-  claim baseline.felled_by(fellings, year)
-    == baseline.felled_by(fellings, year - 1).plus(sold).plus(baseline.taken(fellings, year, false))
-  claim if year <= 0 { baseline.felled_by(fellings, year - 1) == nothing() }
+proof fn each_year_adds_its_records(baseline: Baseline, removals: [Removed], year: Int) {
+  spec sold = baseline.taken(removals, year, true)
+  claim baseline.removed_by(removals, year)
+    == baseline.removed_by(removals, year - 1)
+      .plus(sold)
+      .plus(baseline.taken(removals, year, false))
+  claim if year <= 0 { baseline.removed_by(removals, year - 1) == nothing() }
 
-  if not fellings.is_empty() {
-    each_year_adds_its_records(baseline, fellings[..fellings.size - 1], year)
+  if not removals.is_empty() {
+    each_year_adds_its_records(baseline, removals[..removals.size - 1], year)
   }
 }
 
-proof fn taken_so_far(baseline: Baseline, fellings: [Felled], plantings: [Planted], year: Int) {
+proof fn taken_so_far(baseline: Baseline, removals: [Removed], plantings: [Planted], year: Int) {
   require is_still(baseline.growth) and year >= 0
 
-  spec start = baseline.unsold(fellings)
-  spec so_far = baseline.felled_by(fellings, year)
-  spec left = baseline.left_in(fellings, plantings, year)
+  spec start = baseline.unsold(removals)
+  spec so_far = baseline.removed_by(removals, year)
+  spec left = baseline.left_in(removals, plantings, year)
   claim start.less_going_down(so_far).covers(left)
     and left.total() >= start.total() - so_far.total()
   claim if so_far.sapling == 0 { left == start.less_taken_since(so_far) }
 
-  each_year_adds_its_records(baseline, fellings, year)
+  each_year_adds_its_records(baseline, removals, year)
   (earlier, at_start) =
-    (baseline.felled_by(fellings, year - 1), baseline.start_of(fellings, plantings, year))
+    (baseline.removed_by(removals, year - 1), baseline.start_of(removals, plantings, year))
   if year > 0 {
-    taken_so_far(baseline, fellings, plantings, year - 1)
-    prove at_start == baseline.left_in(fellings, plantings, year - 1)
+    taken_so_far(baseline, removals, plantings, year - 1)
+    prove at_start == baseline.left_in(removals, plantings, year - 1)
   }
 
-  (sold, felled) = (baseline.taken(fellings, year, true), baseline.taken(fellings, year, false))
+  (sold, felled) = (baseline.taken(removals, year, true), baseline.taken(removals, year, false))
   model.year_keeps_the_tally(start, earlier, at_start, sold, felled)
 }
 
@@ -578,18 +582,18 @@ spec fn is_still(growth: Growth) -> Bool {
 // be.
 pub proof fn waiting_follows_the_projection(
   baseline: Baseline,
-  fellings: [Felled],
+  removals: [Removed],
   plantings: [Planted],
   now: Moment,
   later: Moment,
 ) {
-  require now <= later and baseline.has_reached(fellings, plantings, now)
+  require now <= later and baseline.has_reached(removals, plantings, now)
 
   spec this_year = anniversaries(baseline.measured_at, now)
   spec wait = anniversaries(baseline.measured_at, later) - this_year
-  claim baseline.has_reached(fellings, plantings, later)
-  claim baseline.standing(fellings, plantings, later) == after(
-    baseline.standing(fellings, plantings, now),
+  claim baseline.has_reached(removals, plantings, later)
+  claim baseline.standing(removals, plantings, later) == after(
+    baseline.standing(removals, plantings, now),
     baseline.seedlings(plantings, now),
     baseline.growth,
     wait,
@@ -597,21 +601,21 @@ pub proof fn waiting_follows_the_projection(
   claim baseline.seedlings(plantings, later)
     == aged_by(baseline.seedlings(plantings, now), baseline.growth, wait)
 
-  left_after_waiting(baseline, fellings, plantings, now, wait)
+  left_after_waiting(baseline, removals, plantings, now, wait)
 }
 
 proof fn left_after_waiting(
   baseline: Baseline,
-  fellings: [Felled],
+  removals: [Removed],
   plantings: [Planted],
   now: Moment,
   wait: Int,
 ) {
-  require wait >= 0 and baseline.has_reached(fellings, plantings, now)
+  require wait >= 0 and baseline.has_reached(removals, plantings, now)
 
   spec year = anniversaries(baseline.measured_at, now) + wait
-  claim baseline.left_in(fellings, plantings, year) == after(
-    baseline.standing(fellings, plantings, now),
+  claim baseline.left_in(removals, plantings, year) == after(
+    baseline.standing(removals, plantings, now),
     baseline.seedlings(plantings, now),
     baseline.growth,
     wait,
@@ -620,16 +624,16 @@ proof fn left_after_waiting(
     == aged_by(baseline.seedlings(plantings, now), baseline.growth, wait)
 
   if wait > 0 {
-    left_after_waiting(baseline, fellings, plantings, now, wait - 1)
-    prove baseline.taken(fellings, year, true) == nothing()
-    prove baseline.taken(fellings, year, false) == nothing()
+    left_after_waiting(baseline, removals, plantings, now, wait - 1)
+    prove baseline.taken(removals, year, true) == nothing()
+    prove baseline.taken(removals, year, false) == nothing()
   }
 }
 
 // Only the years' totals matter, and a year's seedlings change no class until after it.
 proof fn same_plantings_so_far(
   baseline: Baseline,
-  fellings: [Felled],
+  removals: [Removed],
   one: [Planted],
   other: [Planted],
   year: Int,
@@ -640,11 +644,11 @@ proof fn same_plantings_so_far(
 
   require year >= 0
 
-  claim baseline.left_in(fellings, one, year) == baseline.left_in(fellings, other, year)
+  claim baseline.left_in(removals, one, year) == baseline.left_in(removals, other, year)
   claim year == 0 or baseline.seedlings_in(one, year - 1) == baseline.seedlings_in(other, year - 1)
 
   if year > 0 {
-    same_plantings_so_far(baseline, fellings, one, other, year - 1)
+    same_plantings_so_far(baseline, removals, one, other, year - 1)
   }
 }
 
@@ -664,7 +668,7 @@ proof fn planting_joins_its_year(
 // A planting before the survey changes nothing, wherever it comes among the records.
 pub proof fn earlier_planting_is_ignored(
   baseline: Baseline,
-  fellings: [Felled],
+  removals: [Removed],
   first: [Planted],
   earlier: Planted,
   rest: [Planted],
@@ -674,20 +678,20 @@ pub proof fn earlier_planting_is_ignored(
 
   spec with_it = first + [earlier] + rest
   spec others = first + rest
-  claim baseline.has_reached(fellings, with_it, now) == baseline.has_reached(fellings, others, now)
-  claim baseline.standing(fellings, with_it, now) == baseline.standing(fellings, others, now)
+  claim baseline.has_reached(removals, with_it, now) == baseline.has_reached(removals, others, now)
+  claim baseline.standing(removals, with_it, now) == baseline.standing(removals, others, now)
   claim baseline.seedlings(with_it, now) == baseline.seedlings(others, now)
 
   years_go_forward(baseline.measured_at, earlier.at, baseline.measured_at)
   planting_joins_its_year(baseline, first, earlier, rest)
   year = anniversaries(baseline.measured_at, now)
-  same_plantings_so_far(baseline, fellings, with_it, others, year)
+  same_plantings_so_far(baseline, removals, with_it, others, year)
 }
 
 // A planting in this year is added to the seedlings once, and to no class.
 pub proof fn planting_this_year_is_added_once(
   baseline: Baseline,
-  fellings: [Felled],
+  removals: [Removed],
   first: [Planted],
   planting: Planted,
   rest: [Planted],
@@ -699,21 +703,21 @@ pub proof fn planting_this_year_is_added_once(
 
   spec with_it = first + [planting] + rest
   spec others = first + rest
-  claim baseline.has_reached(fellings, with_it, now) == baseline.has_reached(fellings, others, now)
-  claim baseline.standing(fellings, with_it, now) == baseline.standing(fellings, others, now)
+  claim baseline.has_reached(removals, with_it, now) == baseline.has_reached(removals, others, now)
+  claim baseline.standing(removals, with_it, now) == baseline.standing(removals, others, now)
   claim baseline.seedlings(with_it, now)
     == planted(baseline.seedlings(others, now), planting.seedlings)
 
   planting_joins_its_year(baseline, first, planting, rest)
   year = anniversaries(baseline.measured_at, now)
-  same_plantings_so_far(baseline, fellings, with_it, others, year)
+  same_plantings_so_far(baseline, removals, with_it, others, year)
 }
 
 // Until a planting has had the anniversaries to grow 10 cm, it changes no class. Even the one on
 // which it has brings only saplings.
 pub proof fn planting_waits_to_grow(
   baseline: Baseline,
-  fellings: [Felled],
+  removals: [Removed],
   first: [Planted],
   planting: Planted,
   rest: [Planted],
@@ -725,19 +729,19 @@ pub proof fn planting_waits_to_grow(
 
   spec with_it = first + [planting] + rest
   spec others = first + rest
-  claim baseline.left_in(fellings, with_it, year) == baseline.left_in(fellings, others, year)
+  claim baseline.left_in(removals, with_it, year) == baseline.left_in(removals, others, year)
   claim every class: SizeClass {
     class is :sapling
-      or baseline.start_of(fellings, with_it, year + 1).at(class)
-        == baseline.start_of(fellings, others, year + 1).at(class)
+      or baseline.start_of(removals, with_it, year + 1).at(class)
+        == baseline.start_of(removals, others, year + 1).at(class)
   }
 
-  only_one_age_differs(baseline, fellings, with_it, others, year, age)
+  only_one_age_differs(baseline, removals, with_it, others, year, age)
 }
 
 proof fn only_one_age_differs(
   baseline: Baseline,
-  fellings: [Felled],
+  removals: [Removed],
   one: [Planted],
   other: [Planted],
   year: Int,
@@ -748,13 +752,13 @@ proof fn only_one_age_differs(
     each == year - age or baseline.planted_in(one, each) == baseline.planted_in(other, each)
   }
 
-  claim baseline.left_in(fellings, one, year) == baseline.left_in(fellings, other, year)
+  claim baseline.left_in(removals, one, year) == baseline.left_in(removals, other, year)
   claim differ_only_at(baseline.seedlings_in(one, year), baseline.seedlings_in(other, year), age)
 
   (count, other_count) = (baseline.planted_in(one, year), baseline.planted_in(other, year))
   if year == 0 { return }
 
-  only_one_age_differs(baseline, fellings, one, other, year - 1, age - 1)
+  only_one_age_differs(baseline, removals, one, other, year - 1, age - 1)
   (last, other_last) =
     (baseline.seedlings_in(one, year - 1), baseline.seedlings_in(other, year - 1))
   model.ageing_keeps_ages_apart(last, other_last, baseline.growth, age)
@@ -771,26 +775,26 @@ proof fn only_one_age_differs(
 // that it gave, and what was planted since. So no seedling is counted twice.
 pub proof fn no_tree_is_invented(
   baseline: Baseline,
-  fellings: [Felled],
+  removals: [Removed],
   plantings: [Planted],
   year: Int,
 ) {
   require year >= 0
 
-  claim baseline.left_in(fellings, plantings, year).total()
+  claim baseline.left_in(removals, plantings, year).total()
       + baseline.seedlings_in(plantings, year).sum()
     <= exact(baseline.stand).total()
       + year * baseline.growth.new_saplings
       + baseline.planted_by(plantings, year) * 1_000_000
 
   each_year_adds_its_plantings(baseline, plantings, year)
-  sold = baseline.taken(fellings, year, true)
-  start = baseline.start_of(fellings, plantings, year)
+  sold = baseline.taken(removals, year, true)
+  start = baseline.start_of(removals, plantings, year)
   if year > 0 {
-    no_tree_is_invented(baseline, fellings, plantings, year - 1)
+    no_tree_is_invented(baseline, removals, plantings, year - 1)
     last = baseline.seedlings_in(plantings, year - 1)
     model.growth_adds_only_new_saplings(
-      baseline.left_in(fellings, plantings, year - 1),
+      baseline.left_in(removals, plantings, year - 1),
       last,
       baseline.growth,
     )
@@ -803,9 +807,9 @@ pub proof fn no_tree_is_invented(
   model.taking_leaves_no_excess(start, sold)
   model.felling_leaves_only_saplings_excess(
     start.less_taken_since(sold),
-    baseline.taken(fellings, year, false),
+    baseline.taken(removals, year, false),
   )
-  prove baseline.left_in(fellings, plantings, year).total() <= start.total()
+  prove baseline.left_in(removals, plantings, year).total() <= start.total()
 }
 
 // The seedlings that were planted from the survey to the end of this year.

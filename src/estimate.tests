@@ -9,12 +9,12 @@ fn surveyed() -> Baseline {
   }
 }
 
-fn Baseline.unplanted(self, fellings: [Felled], now: Moment) -> Stand? {
-  @stand_at(fellings, [], now).map(found => found.0)
+fn Baseline.unplanted(self, removals: [Removed], now: Moment) -> Stand? {
+  @stand_at(removals, [], now).map(found => found.0)
 }
 
-fn poles(count: Int, at: Str) -> Felled {
-  Felled { at: moment(at), trees: trees([0, count, 0, 0, 0]), is_sale: false, cut_at: moment(at) }
+fn poles(count: Int, at: Str) -> Removed {
+  Removed { at: moment(at), trees: trees([0, count, 0, 0, 0]), is_sale: false, cut_at: moment(at) }
 }
 
 test "only trees felled since the survey are subtracted" {
@@ -43,7 +43,7 @@ test "a year's excess comes off each smaller class in turn, to the fraction of a
   // A year on, there are 7.5 saplings, 7 small poles and 4.5 large ones.
   baseline = Baseline { ..surveyed(), stand: stand_of([10, 9, 0, 0, 0]) }
   now = moment("2026-07-01T09:00:00Z")
-  felled = Felled { at: now, trees: trees([0, 0, 0, 0, 6]), is_sale: false, cut_at: now }
+  felled = Removed { at: now, trees: trees([0, 0, 0, 0, 6]), is_sale: false, cut_at: now }
   expect baseline.unplanted([felled], now)
     == Stand { ..stand_of([0; 5]), sapling: 7_500_000, small_pole: 5_500_000 }
   expect baseline.unplanted([felled, felled], now) == stand_of([7, 0, 0, 0, 0])
@@ -52,28 +52,28 @@ test "a year's excess comes off each smaller class in turn, to the fraction of a
 test "the most that an owner can fell or sell leaves no trees, unless she fells only saplings" {
   baseline = Baseline { ..surveyed(), stand: stand_of([100; 5]) }
   at = baseline.measured_at
-  most = Felled { at, trees: trees([0, 0, 0, 10_000_000_000, 0]), is_sale: false, cut_at: at }
+  most = Removed { at, trees: trees([0, 0, 0, 10_000_000_000, 0]), is_sale: false, cut_at: at }
   expect baseline.unplanted(List.filled(10_000, most), at) == stand_of([0; 5])
 
-  saplings = Felled { ..most, trees: trees([10_000_000_000, 0, 0, 0, 0]) }
+  saplings = Removed { ..most, trees: trees([10_000_000_000, 0, 0, 0, 0]) }
   expect baseline.unplanted(List.filled(10_000, saplings), at) == stand_of([0, 100, 100, 100, 100])
 
-  sale = Felled { ..most, at: each(at, at - 1ms), is_sale: true }
+  sale = Removed { ..most, at: each(at, at - 1ms), is_sale: true }
   expect baseline.unplanted(List.filled(10_000, sale), at) == stand_of([0; 5])
 }
 
 test "an earlier sale comes off the count before it grows, unless it was cut before the survey" {
-  sale = Felled { ..poles(20, "2023-01-01T09:00:00Z"), is_sale: true }
+  sale = Removed { ..poles(20, "2023-01-01T09:00:00Z"), is_sale: true }
   (measured_at, now) = (surveyed().measured_at, moment("2026-07-01T09:00:00Z"))
   cut_at = each(none, some(measured_at), some(now))
-  expect surveyed().unplanted([Felled { ..sale, cut_at }], now) == stand_of([0, 40, 40, 0, 0])
-  expect surveyed().unplanted([Felled { ..sale, cut_at: measured_at - 1ms }], now)
+  expect surveyed().unplanted([Removed { ..sale, cut_at }], now) == stand_of([0, 40, 40, 0, 0])
+  expect surveyed().unplanted([Removed { ..sale, cut_at: measured_at - 1ms }], now)
     == stand_of([0, 50, 50, 0, 0])
 }
 
 test "a sale since the survey is subtracted in the year that it was sold, cut or not" {
   now = moment("2026-07-01T09:00:00Z")
-  sale = Felled {
+  sale = Removed {
     ..poles(20, "2025-06-01T09:00:00Z"),
     is_sale: true,
     cut_at: each(none, some(now)),
@@ -82,8 +82,8 @@ test "a sale since the survey is subtracted in the year that it was sold, cut or
   expect surveyed().unplanted([sale], now) == stand_of([0, 40, 40, 0, 0])
 }
 
-fn sold(counts: [Int; 5], at: Moment) -> Felled {
-  Felled { at, trees: trees(counts), is_sale: true, cut_at: none }
+fn sold(counts: [Int; 5], at: Moment) -> Removed {
+  Removed { at, trees: trees(counts), is_sale: true, cut_at: none }
 }
 
 test "an earlier sale's excess goes up and then down, before a felling's goes down" {
@@ -94,7 +94,7 @@ test "an earlier sale's excess goes up and then down, before a felling's goes do
   sale = sold([0, 0, 45, 0, 0], now - 1ms)
   expect baseline.unplanted([sale], now) == stand_of([5, 0, 0, 0, 0])
 
-  felled = Felled { at: now, trees: trees([0, 0, 0, 0, 3]), is_sale: false, cut_at: now }
+  felled = Removed { at: now, trees: trees([0, 0, 0, 0, 3]), is_sale: false, cut_at: now }
   expect baseline.unplanted([felled, sale], now) == stand_of([2, 0, 0, 0, 0])
 }
 
@@ -109,7 +109,7 @@ test "a later sale's excess goes down and then up, and only what no class has is
 test "in a growth year, a sale comes off before a felling that's dated earlier" {
   baseline = Baseline { ..surveyed(), stand: stand_of([10, 0, 10, 0, 0]) }
   now = moment("2025-08-01T09:00:00Z")
-  saplings = Felled { ..poles(0, "2025-07-01T09:00:00Z"), trees: trees([10, 0, 0, 0, 0]) }
+  saplings = Removed { ..poles(0, "2025-07-01T09:00:00Z"), trees: trees([10, 0, 0, 0, 0]) }
   records = [saplings, sold([0, 10, 0, 0, 0], now)]
   expect baseline.unplanted(records, now) == stand_of([0, 0, 10, 0, 0])
 }
@@ -140,8 +140,8 @@ test "only plantings since the survey are added, each in its own growth year" {
 test "no sale's or felling's excess takes seedlings" {
   now = surveyed().measured_at
   sale = sold([0, 500, 0, 0, 0], now)
-  felling = Felled { at: now, trees: trees([500, 500, 0, 0, 0]), is_sale: false, cut_at: now }
-  record = each(sale, Felled { ..sale, at: now - 1ms }, felling)
+  felling = Removed { at: now, trees: trees([500, 500, 0, 0, 0]), is_sale: false, cut_at: now }
+  record = each(sale, Removed { ..sale, at: now - 1ms }, felling)
   expect surveyed().stand_at([record], [Planted { at: now, seedlings: 9 }], now)
       is some((stand, seedlings))
     and stand == stand_of([0; 5])

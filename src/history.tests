@@ -43,7 +43,7 @@ type Action =
   | mark_cut(Few, When)
   | plant(Few, When)
   | withdraw_survey(Few)
-  | withdraw_felling(Few)
+  | withdraw_removal(Few)
   | withdraw_planting(Few)
   | set_reserve([Few; 5], Years?)
   | set_limit(Limit?)
@@ -179,7 +179,7 @@ fn Scene.fell(edit self, drawn: [Few; 5], when: When) {
   form = "\{\"trees\":{trees_json(trees)},\"felled_at\":{time_json(sent)}}"
   reply = @ann.post("{@lot.path}/fellings", form)
   at = saved_time(reply, "felled_at", sent) else return
-  @lot.plain.fellings.push(plain.Felling {
+  @lot.plain.removals.push(plain.Removal {
     id: reply.text_at("id"),
     at,
     trees,
@@ -246,7 +246,7 @@ fn Scene.sell(edit self, cut: Counts) -> Bool {
   if reason is none {
     expect sale.status() == 201
     at = present_time_in(sale, "sold_at")
-    @lot.plain.fellings.push(plain.Felling {
+    @lot.plain.removals.push(plain.Removal {
       id: sale.text_at("id"),
       at,
       trees: cut,
@@ -286,9 +286,9 @@ fn Scene.sell_after_planting(edit self, cut: Counts) {
 
 // The record that's picked may be a felling, or a sale that's already cut.
 fn Scene.mark_cut(edit self, which: Few, when: When) {
-  if @lot.plain.fellings.is_empty() { return }
+  if @lot.plain.removals.is_empty() { return }
   sent = @moment(when)
-  edit record = @lot.plain.fellings[which % @lot.plain.fellings.size]
+  edit record = @lot.plain.removals[which % @lot.plain.removals.size]
   reply = @ann.post("{@lot.path}/sales/{record.id}/cut", "\{\"felled_at\":{time_json(sent)}}")
   if sent is not :null and not record.is_sale {
     expect reply.status() == 404
@@ -312,9 +312,9 @@ fn Scene.act(edit self, action: Action) {
       survey = @lot.plain.surveys.remove(which % @lot.plain.surveys.size)
       expect @juma.delete("{@lot.path}/surveys/{survey.id}").status() == 204
     }
-    :withdraw_felling(which) => if not @lot.plain.fellings.is_empty() {
-      felling = @lot.plain.fellings.remove(which % @lot.plain.fellings.size)
-      expect @ann.delete("{@lot.path}/fellings/{felling.id}").status() == 204
+    :withdraw_removal(which) => if not @lot.plain.removals.is_empty() {
+      removal = @lot.plain.removals.remove(which % @lot.plain.removals.size)
+      expect @ann.delete("{@lot.path}/fellings/{removal.id}").status() == 204
     }
     :withdraw_planting(which) => if not @lot.plain.plantings.is_empty() {
       planting = @lot.plain.plantings.remove(which % @lot.plain.plantings.size)
@@ -345,8 +345,8 @@ fn Scene.compare(self, lot: Woodlot) {
   expect saved.json_at("max_survey_years") == json.encode(lot.plain.max_survey_years)
 
   listed = @ann.get("{lot.path}/fellings")
-  expect listed.int_at("items.size") == lot.plain.fellings.size
-  for i, record in lot.plain.fellings.sorted_by(each => each.at).reversed() {
+  expect listed.int_at("items.size") == lot.plain.removals.size
+  for i, record in lot.plain.removals.sorted_by(each => each.at).reversed() {
     sold_at = if record.is_sale { some(record.at) } else { none }
     expect listed.text_at("items.{i}.id") == record.id
     expect listed.json_at("items.{i}.sold_at") == json.encode(sold_at)

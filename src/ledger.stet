@@ -2,12 +2,12 @@
 import time { Date }
 import server/private_rows { Private }
 import ./calendar { anniversaries, date_in_tanzania, is_anniversary }
-import ./estimate { Baseline, Felled, Planted }
+import ./estimate { Baseline, Removed, Planted }
 import ./growth { Growth }
 import ./harvest { Reserve }
 import ./model { Exact, may_sell, planted, whole }
 import ./sizes { Trees }
-import ./state { Felling, Planting, RecordKey, State, Survey, WoodlotKey }
+import ./state { Removal, Planting, RecordKey, State, Survey, WoodlotKey }
 
 pub spec fn opened<T>(stored: Private<T>) -> T {
   stored.read(private_rows.read_as(stored.owner)) else never
@@ -38,23 +38,23 @@ pub spec fn newest_survey_of(state: State, lot: WoodlotKey) -> RecordKey? {
 }
 
 // All of the woodlot's fellings and sales, each once, and no other woodlot's.
-pub spec fn fellings_of(state: State, lot: WoodlotKey) -> [Felled] {
-  felled_in(state.fellings.entries(), lot)
+pub spec fn removals_of(state: State, lot: WoodlotKey) -> [Removed] {
+  removed_in(state.removals.entries(), lot)
 }
 
-spec fn felled_of(key: RecordKey, stored: Private<Felling>) -> Felled {
-  felling = opened(stored)
-  Felled {
+spec fn removed_of(key: RecordKey, stored: Private<Removal>) -> Removed {
+  removal = opened(stored)
+  Removed {
     at: key.2,
-    trees: felling.trees,
-    is_sale: felling.is_sale,
-    cut_at: felling.felled_at(key.2),
+    trees: removal.trees,
+    is_sale: removal.is_sale,
+    cut_at: removal.felled_at(key.2),
   }
 }
 
-spec fn felled_in(rows: [(RecordKey, Private<Felling>)], lot: WoodlotKey) -> [Felled] {
+spec fn removed_in(rows: [(RecordKey, Private<Removal>)], lot: WoodlotKey) -> [Removed] {
   own = rows.filter(((key, _)) => is_of(key, lot))
-  own.map(((key, stored)) => felled_of(key, stored))
+  own.map(((key, stored)) => removed_of(key, stored))
 }
 
 pub spec fn plantings_of(state: State, lot: WoodlotKey) -> [Planted] {
@@ -91,7 +91,7 @@ pub spec data Position {
   reserve: Reserve,
 }
 
-// From the woodlot's newest survey, all of its fellings and plantings, and its owner's present
+// From the woodlot's newest survey, all of its removals and plantings, and its owner's present
 // reserve and limit. It's none if there's no such woodlot, it has no survey, or the clock is too
 // far behind its records.
 pub spec fn position_of(state: State, lot: WoodlotKey, now: Moment) -> Position? {
@@ -100,7 +100,7 @@ pub spec fn position_of(state: State, lot: WoodlotKey, now: Moment) -> Position?
   (_, _, measured_at, survey_id) = key
   baseline = baseline_of(opened(try state.surveys.row(key)), measured_at)
   if measured_at > now + 24h
-      or not baseline.has_reached(fellings_of(state, lot), plantings_of(state, lot), now) {
+      or not baseline.has_reached(removals_of(state, lot), plantings_of(state, lot), now) {
     return none
   }
 
@@ -109,7 +109,7 @@ pub spec fn position_of(state: State, lot: WoodlotKey, now: Moment) -> Position?
     measured_at,
     growth_year: anniversaries(measured_at, now),
     max_survey_years: woodlot.max_survey_years,
-    standing: baseline.standing(fellings_of(state, lot), plantings_of(state, lot), now),
+    standing: baseline.standing(removals_of(state, lot), plantings_of(state, lot), now),
     seedlings: baseline.seedlings(plantings_of(state, lot), now),
     growth: baseline.growth,
     reserve: woodlot.reserve,
@@ -155,10 +155,10 @@ pub spec fn is_sound_sale(
 // that's already stored may only be marked cut.
 pub spec fn sales_are_sound(before: State, after: State, now: Moment) -> Bool {
   every key: RecordKey {
-    if after.fellings.row(key) is some(stored)
-        and not identical(before.fellings.row(key), some(stored)) {
+    if after.removals.row(key) is some(stored)
+        and not identical(before.removals.row(key), some(stored)) {
       record = opened(stored)
-      if before.fellings.row(key) is some(was) {
+      if before.removals.row(key) is some(was) {
         is_marked_cut(opened(was), record, key.2)
       } else if record.is_sale {
         record.cut is :not_yet and is_sound_sale(before, after, (key.0, key.1), now, record.trees)
@@ -169,7 +169,7 @@ pub spec fn sales_are_sound(before: State, after: State, now: Moment) -> Bool {
   }
 }
 
-pub spec fn is_marked_cut(was: Felling, sale: Felling, sold_at: Moment) -> Bool {
+pub spec fn is_marked_cut(was: Removal, sale: Removal, sold_at: Moment) -> Bool {
   was.is_sale
     and sale.is_sale
     and sale.trees == was.trees
@@ -188,7 +188,7 @@ pub spec fn surveys_are_scaled(before: State, after: State) -> Bool {
   }
 }
 
-pub proof fn felling_this_year_is_counted(
+pub proof fn removal_this_year_is_counted(
   before: State,
   after: State,
   key: RecordKey,
@@ -196,10 +196,10 @@ pub proof fn felling_this_year_is_counted(
 ) {
   require identical(after.woodlots, before.woodlots) and identical(after.surveys, before.surveys)
   require identical(after.plantings, before.plantings)
-  require after.fellings.differs_only_at(before.fellings, key) and before.fellings.row(key) is none
+  require after.removals.differs_only_at(before.removals, key) and before.removals.row(key) is none
 
   claim if position_of(before, (key.0, key.1), now) is some(position)
-      and after.fellings.row(key) is some(stored)
+      and after.removals.row(key) is some(stored)
       and key.2 >= position.measured_at
       and anniversaries(position.measured_at, key.2) == position.growth_year
       and position.standing.may_take_last(whole(opened(stored).trees), opened(stored).is_sale) {
@@ -207,27 +207,27 @@ pub proof fn felling_this_year_is_counted(
   }
 
   lot = (key.0, key.1)
-  stored = after.fellings.row(key) else return
-  felled = felled_of(key, stored)
-  at = after.fellings.entries().find_where(row => row.0 == key) else return
-  first = after.fellings.entries()[..at]
-  rest = after.fellings.entries()[at + 1..]
-  prove identical(before.fellings.entries(), first + rest)
-  prove fellings_of(after, lot) == felled_in(first, lot) + [felled] + felled_in(rest, lot)
-  prove fellings_of(before, lot) == felled_in(first, lot) + felled_in(rest, lot)
+  stored = after.removals.row(key) else return
+  removed = removed_of(key, stored)
+  at = after.removals.entries().find_where(row => row.0 == key) else return
+  first = after.removals.entries()[..at]
+  rest = after.removals.entries()[at + 1..]
+  prove identical(before.removals.entries(), first + rest)
+  prove removals_of(after, lot) == removed_in(first, lot) + [removed] + removed_in(rest, lot)
+  prove removals_of(before, lot) == removed_in(first, lot) + removed_in(rest, lot)
   survey_key = newest_survey_of(before, lot) else return
   prove newest_survey_of(after, lot) == some(survey_key)
   survey = before.surveys.row(survey_key) else return
   baseline = baseline_of(opened(survey), survey_key.2)
   if key.2 >= survey_key.2
       and anniversaries(survey_key.2, key.2) == anniversaries(survey_key.2, now)
-      and baseline.standing(fellings_of(before, lot), plantings_of(before, lot), now)
-        .may_take_last(whole(felled.trees), felled.is_sale) {
-    estimate.felling_this_year_is_taken_once(
+      and baseline.standing(removals_of(before, lot), plantings_of(before, lot), now)
+        .may_take_last(whole(removed.trees), removed.is_sale) {
+    estimate.removal_this_year_is_taken_once(
       baseline,
-      felled_in(first, lot),
-      felled,
-      felled_in(rest, lot),
+      removed_in(first, lot),
+      removed,
+      removed_in(rest, lot),
       plantings_of(before, lot),
       now,
     )
@@ -241,7 +241,7 @@ pub proof fn planting_this_year_is_counted(
   now: Moment,
 ) {
   require identical(after.woodlots, before.woodlots) and identical(after.surveys, before.surveys)
-  require identical(after.fellings, before.fellings)
+  require identical(after.removals, before.removals)
   require after.plantings.differs_only_at(before.plantings, key)
     and before.plantings.row(key) is none
 
@@ -269,7 +269,7 @@ pub proof fn planting_this_year_is_counted(
       and anniversaries(survey_key.2, key.2) == anniversaries(survey_key.2, now) {
     estimate.planting_this_year_is_added_once(
       baseline,
-      fellings_of(before, lot),
+      removals_of(before, lot),
       planted_in(first, lot),
       planting,
       planted_in(rest, lot),
@@ -281,21 +281,21 @@ pub proof fn planting_this_year_is_counted(
 // While a woodlot has an estimate, none of its records is dated in a later growth year.
 pub proof fn no_record_is_ahead(state: State, lot: WoodlotKey, now: Moment, key: RecordKey) {
   require is_of(key, lot)
-  require state.fellings.row(key) is not none or state.plantings.row(key) is not none
+  require state.removals.row(key) is not none or state.plantings.row(key) is not none
 
   claim if position_of(state, lot, now) is some(position) {
     anniversaries(position.measured_at, key.2) <= position.growth_year
   }
 
-  if state.fellings.row(key) is some(stored) {
-    prove fellings_of(state, lot).has(felled_of(key, stored))
+  if state.removals.row(key) is some(stored) {
+    prove removals_of(state, lot).has(removed_of(key, stored))
   } else if state.plantings.row(key) is some(stored) {
     prove plantings_of(state, lot).has(planted_of(key, stored))
   }
 }
 
 // While the rows stay as they are, a woodlot only grows as it was projected to, whatever their
-// dates. So no felling that's already recorded takes its trees later on.
+// dates. So no removal that's already recorded takes its trees later on.
 pub proof fn only_growth_follows(state: State, lot: WoodlotKey, now: Moment, later: Moment) {
   require now <= later
 
@@ -311,10 +311,10 @@ pub proof fn only_growth_follows(state: State, lot: WoodlotKey, now: Moment, lat
   key = newest_survey_of(state, lot) else return
   survey = state.surveys.row(key) else return
   baseline = baseline_of(opened(survey), key.2)
-  if not baseline.has_reached(fellings_of(state, lot), plantings_of(state, lot), now) { return }
+  if not baseline.has_reached(removals_of(state, lot), plantings_of(state, lot), now) { return }
   estimate.waiting_follows_the_projection(
     baseline,
-    fellings_of(state, lot),
+    removals_of(state, lot),
     plantings_of(state, lot),
     now,
     later,
@@ -358,8 +358,8 @@ pub proof fn no_sale_on_an_old_survey(
   due: Date,
 ) {
   require sales_are_sound(before, after, now)
-  require before.fellings.row(sale) is none
-  require after.fellings.row(sale) is some(stored) and opened(stored).is_sale
+  require before.removals.row(sale) is none
+  require after.removals.row(sale) is some(stored) and opened(stored).is_sale
   require is_newest_survey(before, (sale.0, sale.1), survey)
 
   claim if before.woodlots.row((sale.0, sale.1)) is some(woodlot)

@@ -13,7 +13,7 @@
 // - A survey's trees aren't what its plots give. `State.rules` has every route prove that they are.
 // - A felling or a sale is subtracted twice. The estimate is never stored, and estimate.stet has
 //   the claims.
-// - Felled trees can still be sold. `estimate.felling_takes_its_full_number` rules that out.
+// - Felled trees can still be sold. `estimate.removal_takes_its_full_number` rules that out.
 // - A new survey frees sold trees. `State.rules` has every route prove that a new sale stands, and
 //   `estimate.survey_frees_no_sold_trees` covers the estimate.
 // - Part of a sale is dropped while trees are left. `estimate.sales_take_their_full_number` rules
@@ -53,6 +53,7 @@ import ./allowances
 import ./fellings
 import ./officers
 import ./plantings
+import ./removals
 import ./sales
 import ./surveys
 import ./woodlots
@@ -73,6 +74,7 @@ fn add_routes(edit router: http.Router<Text>) {
   woodlots.add_routes(edit router)
   surveys.add_routes(edit router)
   fellings.add_routes(edit router)
+  removals.add_routes(edit router)
   plantings.add_routes(edit router)
   allowances.add_routes(edit router)
   sales.add_routes(edit router)

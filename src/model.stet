@@ -170,12 +170,12 @@ pub spec fn Exact.minus(self, other: Exact) -> Exact {
 }
 
 // Where a class has too few, the excess comes off the next smaller one.
-pub spec fn Exact.less_going_down(self, felled: Exact) -> Exact {
-  large_sawlog = felled.large_sawlog
-  small_sawlog = felled.small_sawlog + max(large_sawlog - @large_sawlog, 0)
-  large_pole = felled.large_pole + max(small_sawlog - @small_sawlog, 0)
-  small_pole = felled.small_pole + max(large_pole - @large_pole, 0)
-  sapling = felled.sapling + max(small_pole - @small_pole, 0)
+pub spec fn Exact.less_going_down(self, removed: Exact) -> Exact {
+  large_sawlog = removed.large_sawlog
+  small_sawlog = removed.small_sawlog + max(large_sawlog - @large_sawlog, 0)
+  large_pole = removed.large_pole + max(small_sawlog - @small_sawlog, 0)
+  small_pole = removed.small_pole + max(large_pole - @large_pole, 0)
+  sapling = removed.sapling + max(small_pole - @small_pole, 0)
   @minus(Exact { sapling, small_pole, large_pole, small_sawlog, large_sawlog })
 }
 
@@ -208,7 +208,7 @@ pub spec fn Exact.less_taken_since(self, taken: Exact) -> Exact {
 pub spec fn Exact.saplings(self) -> Exact { Exact { ..nothing(), sapling: @sapling } }
 pub spec fn Exact.poles_and_sawlogs(self) -> Exact { Exact { ..self, sapling: 0 } }
 
-// For plain fellings. The saplings come off first, and their excess is dropped.
+// For fellings. The saplings come off first, and their excess is dropped.
 pub spec fn Exact.less_felled(self, felled: Exact) -> Exact {
   @minus(felled.saplings()).less_taken_since(felled.poles_and_sawlogs())
 }
@@ -275,10 +275,10 @@ pub proof fn felling_leaves_only_saplings_excess(stand: Exact, felled: Exact) {
   claim left.total() == max(stand.total() - taken, 0)
 }
 
-proof fn going_down_leaves_more_of_more(more: Exact, fewer: Exact, felled: Exact) {
-  require more.covers(fewer) and fewer.covers(nothing()) and felled.covers(nothing())
+proof fn going_down_leaves_more_of_more(more: Exact, fewer: Exact, removed: Exact) {
+  require more.covers(fewer) and fewer.covers(nothing()) and removed.covers(nothing())
 
-  claim more.less_going_down(felled).covers(fewer.less_going_down(felled))
+  claim more.less_going_down(removed).covers(fewer.less_going_down(removed))
 }
 
 proof fn felling_leaves_more_of_more(more: Exact, fewer: Exact, felled: Exact) {

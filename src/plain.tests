@@ -23,8 +23,9 @@ pub data Survey {
   saplings_per_ha: Int,
 }
 
-// `at` is when the trees were sold, if they were. They stand until `felled_at`.
-pub data Felling { id: Text, at: Moment, trees: Counts, is_sale: Bool, felled_at: Moment? }
+// A sale or a felling. `at` is when the trees were sold, if they were. They stand until
+// `felled_at`.
+pub data Removal { id: Text, at: Moment, trees: Counts, is_sale: Bool, felled_at: Moment? }
 
 pub data Planting { id: Text, at: Moment, seedlings: Int }
 
@@ -34,7 +35,7 @@ pub data Woodlot {
   years: Int,
   max_survey_years: Int? = none,
   surveys: List<Survey> = [],
-  fellings: List<Felling> = [],
+  removals: List<Removal> = [],
   plantings: List<Planting> = [],
 }
 
@@ -58,7 +59,7 @@ pub fn midnight(day: Date) -> Moment { day.start_of_day() - 3h }
 pub fn Woodlot.newest_survey(self) -> Survey? { @surveys.sorted_by(survey => survey.at).pop() }
 
 pub fn Woodlot.sold_standing(self) -> Counts {
-  counts(i => @fellings.filter(sale => sale.felled_at is none).sum(sale => sale.trees[i]))
+  counts(i => @removals.filter(sale => sale.felled_at is none).sum(sale => sale.trees[i]))
 }
 
 pub fn Woodlot.survey_due(self) -> Date? {
@@ -85,7 +86,7 @@ pub fn Woodlot.year_at(self, now: Moment) -> Year? {
     planned_years: @years,
   }
 
-  for sale in @fellings {
+  for sale in @removals {
     was_counted = if sale.felled_at is some(cut_at) { cut_at >= survey.at } else { true }
     if sale.at < survey.at and was_counted { year = year.without(sale.trees, steps: [1, -1]) }
   }
@@ -95,7 +96,7 @@ pub fn Woodlot.year_at(self, now: Moment) -> Year? {
       if year.includes(planting.at) { year = year.with_planting(planting.seedlings) }
     }
 
-    records = @fellings.filter(felling => year.includes(felling.at))
+    records = @removals.filter(each => year.includes(each.at))
     for sale in records.filter(each => each.is_sale) {
       year = year.without(sale.trees, steps: [-1, 1])
     }

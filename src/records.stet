@@ -66,17 +66,17 @@ spec fn is_planting_time(state: State, lot: WoodlotKey, moment: Moment) -> Bool 
 }
 
 // Whether any of the woodlot's trees were sold or felled at this moment.
-spec fn is_felling_time(state: State, lot: WoodlotKey, moment: Moment) -> Bool {
+spec fn is_removal_time(state: State, lot: WoodlotKey, moment: Moment) -> Bool {
   any key: RecordKey {
     is_of(key, lot)
-      and state.fellings.row(key) is some(stored)
+      and state.removals.row(key) is some(stored)
       and (key.2 == moment or opened(stored).cut == :at(moment))
   }
 }
 
 spec fn is_record_time(state: State, lot: WoodlotKey, moment: Moment) -> Bool {
   is_survey_time(state, lot, moment)
-    or is_felling_time(state, lot, moment)
+    or is_removal_time(state, lot, moment)
     or is_planting_time(state, lot, moment)
 }
 
@@ -102,20 +102,20 @@ fn latest_survey(state: State, lot: WoodlotKey) -> Moment? {
   latest_in(state.surveys, lot)
 }
 
-fn latest_felling(state: State, viewer: Viewer, lot: WoodlotKey) -> Moment? {
-  claim if result is some(last) { is_felling_time(state, lot, last) }
+fn latest_removal(state: State, viewer: Viewer, lot: WoodlotKey) -> Moment? {
+  claim if result is some(last) { is_removal_time(state, lot, last) }
   claim every moment: Moment {
-    if is_felling_time(state, lot, moment) { result is some(last) and moment <= last }
+    if is_removal_time(state, lot, moment) { result is some(last) and moment <= last }
   }
 
-  keys = state.fellings.all_by(it => it.last_time).under(lot).reversed().limit(1).keys()
+  keys = state.removals.all_by(it => it.last_time).under(lot).reversed().limit(1).keys()
   [key] = keys else return none
-  stored = state.fellings.get(key) else panic("an index has only the table's rows")
-  felling = viewer.read(stored) else panic("whoever sees a woodlot sees its fellings")
+  stored = state.removals.get(key) else panic("an index has only the table's rows")
+  removal = viewer.read(stored) else panic("whoever sees a woodlot sees its removals")
   prove is_of(key, lot)
   prove every other: RecordKey {
-    if is_of(other, lot) and state.fellings.row(other) is some(row) {
-      state.fellings
+    if is_of(other, lot) and state.removals.row(other) is some(row) {
+      state.removals
           .rows_with(it => it.last_time, (lot.0, lot.1, opened(row).last_time(other.2)))
           .get(other)
         is not none
@@ -123,12 +123,12 @@ fn latest_felling(state: State, viewer: Viewer, lot: WoodlotKey) -> Moment? {
   }
 
   prove every other: RecordKey {
-    if is_of(other, lot) and state.fellings.row(other) is some(row) {
-      opened(row).last_time(other.2) <= felling.last_time(key.2)
+    if is_of(other, lot) and state.removals.row(other) is some(row) {
+      opened(row).last_time(other.2) <= removal.last_time(key.2)
     }
   }
 
-  felling.last_time(key.2)
+  removal.last_time(key.2)
 }
 
 // The time to save for a felling, or for the cutting of a sale.
@@ -152,8 +152,8 @@ pub fn felling_time(
   claim if succeeds and result > now { is_record_time(state, lot, result) }
 
   if given is :at(moment) { return past_time(moment, now) }
-  last_felled = latest_felling(state, viewer, lot) else now
-  max(after_surveys_and_plantings(state, lot, now), last_felled)
+  last_removed = latest_removal(state, viewer, lot) else now
+  max(after_surveys_and_plantings(state, lot, now), last_removed)
 }
 
 fn after_surveys_and_plantings(state: State, lot: WoodlotKey, now: Moment) -> Moment {
@@ -173,7 +173,7 @@ pub fn planting_time(
     succeeds and result >= now and every moment: Moment {
       if is_survey_time(state, lot, moment)
           or is_planting_time(state, lot, moment)
-          or is_date_in(state.fellings, lot, moment) {
+          or is_date_in(state.removals, lot, moment) {
         moment <= result
       }
     }
@@ -194,11 +194,11 @@ pub fn planting_time(
 
   // A cut may be dated in a later growth year while the woodlot has an estimate. A planting that
   // followed it there would stop the sale that it was made for.
-  last = max(after_surveys_and_plantings(state, lot, now), latest_in(state.fellings, lot) else now)
+  last = max(after_surveys_and_plantings(state, lot, now), latest_in(state.removals, lot) else now)
   proof years_go_forward(measured_at, now, last)
   prove every key: RecordKey {
     if is_of(key, lot)
-        and (state.fellings.row(key) is not none or state.plantings.row(key) is not none) {
+        and (state.removals.row(key) is not none or state.plantings.row(key) is not none) {
       position_of(state, lot, now) is none
         or anniversaries(measured_at, key.2) <= anniversaries(measured_at, now)
     }
@@ -224,7 +224,7 @@ pub fn survey_time(
   claim if given is :now and succeeds {
     now <= result <= now + 24h and every moment: Moment {
       (not is_survey_time(state, lot, moment) or moment <= result)
-        and (not is_felling_time(state, lot, moment) or moment < result)
+        and (not is_removal_time(state, lot, moment) or moment < result)
         and (not is_planting_time(state, lot, moment) or moment < result)
     }
   }
@@ -238,7 +238,7 @@ pub fn survey_time(
 
   if given is :at(moment) { return past_time(moment, now) }
   var moment = max(now, latest_survey(state, lot) else now)
-  if later_of(latest_felling(state, viewer, lot), latest_in(state.plantings, lot)) is some(last) {
+  if later_of(latest_removal(state, viewer, lot), latest_in(state.plantings, lot)) is some(last) {
     if last == moment { moment += 1ms }  // A tie would be subtracted, or added.
 
     // To follow a record that's dated ahead would hide the trees that are felled until then.

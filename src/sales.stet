@@ -13,8 +13,9 @@ import ./fellings { Tally }
 import ./ledger { is_marked_cut, is_sound_sale, opened, position_of, sales_are_sound }
 import ./model { exact, part_may_be_sold }
 import ./records { When }
+import ./removals
 import ./sizes { Count, Trees, no_trees }
-import ./state { database, Felling, Note, RecordKey, State, WoodlotKey }
+import ./state { database, Removal, Note, RecordKey, State, WoodlotKey }
 
 pub fn add_routes(edit router: http.Router<Text>) {
   router.read("POST /woodlots/:id/test-offer", test_offer)
@@ -141,14 +142,14 @@ fn test_offer(caller: SignedIn<Text>, request: Request, id: Str, offer: Offer) -
 }
 
 fn create(caller: SignedIn<Text>, request: Request, id: Str, offer: Offer) -> Response {
-  sale = Felling { trees: offer.cut(), is_sale: true, note: offer.note, cut: :not_yet }
+  sale = Removal { trees: offer.cut(), is_sale: true, note: offer.note, cut: :not_yet }
   database.write(request, caller, (state, tx) => sell(edit state, edit tx, id, sale))
 }
 
 data Refused is Json { error: Text, message: Text, verdict: Verdict }
 
 // The check and the record are in one change, so two sales can't both take the same spare trees.
-fn sell(edit state: State, edit tx: Tx, id: Str, sale: Felling) -> Response {
+fn sell(edit state: State, edit tx: Tx, id: Str, sale: Removal) -> Response {
   proved require sale.cut is :not_yet
 
   // An owner's sale is accepted exactly when this woodlot's stored rows allow it. It then has just
@@ -187,7 +188,7 @@ fn sell(edit state: State, edit tx: Tx, id: Str, sale: Felling) -> Response {
   // Even if the clock has been set back, the sale has to count against the survey that allowed it.
   sold_at = max(tx.now, current.measured_at)
   proof calendar.years_go_forward(current.measured_at, tx.now, sold_at)
-  saved = fellings.save(edit state, edit tx, found, sold_at, sale)
+  saved = removals.save(edit state, edit tx, found, sold_at, sale)
   prove is_sound_sale(old state, state, found.key(), tx.now, sale.trees)
   Created(saved).respond()
 }
@@ -204,9 +205,9 @@ fn mark_cut(
   database.write(request, caller, (state, tx) => {
     viewer = access.writer_for(tx)
     found = viewer.find_own(state, id)
-    key = records.key_of(state.fellings, found, sale_id)
+    key = records.key_of(state.removals, found, sale_id)
     sale = save_cut(edit state, viewer, key, form.felled_at, tx.now)
-    http.json_of(200, fellings.reply(key, sale))
+    http.json_of(200, removals.reply(key, sale))
   })
 }
 
@@ -217,27 +218,27 @@ fn save_cut(
   key: RecordKey,
   given: When,
   now: Moment,
-) -> Felling {
+) -> Removal {
   claim if succeeds {
-    (old state).fellings.row(key) is some(was)
-      and state.fellings.row(key) is some(stored)
+    (old state).removals.row(key) is some(was)
+      and state.removals.row(key) is some(stored)
       and opened(stored) == result
       and is_marked_cut(opened(was), result, key.2)
   }
 
-  stored = error.found(state.fellings.get(key))
+  stored = error.found(state.removals.get(key))
   var sale = copy viewer.read(stored) else fail error.not_found()
   if not sale.is_sale { fail error.not_found() }
 
   // "now" follows the woodlot's records, so the time that's being corrected has to go first.
   sale.cut = :not_yet
-  state.fellings.put(key, Private(key.0, sale))
+  state.removals.put(key, Private(key.0, sale))
   felled_at = records.felling_time(state, viewer, (key.0, key.1), given, now)
   if felled_at < key.2 {
     fail error.bad_request("the time can't be before the sale", code: "bad_time")
   }
 
   sale.cut = :at(felled_at)
-  state.fellings.put(key, Private(key.0, sale))
+  state.removals.put(key, Private(key.0, sale))
   sale
 }

@@ -251,7 +251,7 @@ test "a sale's excess comes off the larger trees of a survey that's entered late
     expect send_cut(ann, lot, id).status() == 200
     expect counted(ann, lot, "standing") == [0, 0, 0, 0, 40]
 
-    // So does a plain felling's.
+    // So does a felling's.
     expect ann.post("{lot}/fellings", trees_form([0, 0, 0, 10, 0], "now")).status() == 201
     expect counted(ann, lot, "standing") == [0, 0, 0, 0, 30]
   })

@@ -36,13 +36,13 @@ pub type Note = Text where it.size <= 500
 // When a record's trees came down. `as_dated` is the time in its key.
 pub type CutTime = as_dated | not_yet | at(Moment)
 
-// A sale is a felling that was checked against the reserve, and is dated when it was sold. Sales
+// A sale or a felling. A sale was checked against the reserve, and is dated when it was sold. Sales
 // that were stored without a `cut` count as cut at that time.
-pub data Felling { trees: Trees, is_sale: Bool, note: Note, cut: CutTime = :as_dated }
+pub data Removal { trees: Trees, is_sale: Bool, note: Note, cut: CutTime = :as_dated }
   where is_sale or cut is :as_dated
 
 // Returns none while the trees are still standing.
-pub fn Felling.felled_at(self, dated: Moment) -> Moment? {
+pub fn Removal.felled_at(self, dated: Moment) -> Moment? {
   match @cut {
     :as_dated => dated
     :not_yet => none
@@ -51,7 +51,7 @@ pub fn Felling.felled_at(self, dated: Moment) -> Moment? {
 }
 
 // The later of its two times, if it's a sale that has been cut.
-pub fn Felling.last_time(self, dated: Moment) -> Moment { max(dated, @felled_at(dated) else dated) }
+pub fn Removal.last_time(self, dated: Moment) -> Moment { max(dated, @felled_at(dated) else dated) }
 
 pub data Planting { seedlings: PlantingSize, note: Note }
 
@@ -68,10 +68,10 @@ pub WoodlotIndexes is store.Indexes<WoodlotKey, Private<Woodlot>> {
 }
 
 // The woodlot's key, and the record's `last_time`.
-pub data FellingIndexes { last_time: store.Index<(Text, Text, Moment)> }
+pub data RemovalIndexes { last_time: store.Index<(Text, Text, Moment)> }
 
-pub FellingIndexes is store.Indexes<RecordKey, Private<Felling>> {
-  fn add_keys(edit self, key: RecordKey, stored: Private<Felling>) {
+pub RemovalIndexes is store.Indexes<RecordKey, Private<Removal>> {
+  fn add_keys(edit self, key: RecordKey, stored: Private<Removal>) {
     @last_time.add((key.0, key.1, stored.read_for_index(@last_time).last_time(key.2)))
   }
 }
@@ -80,30 +80,30 @@ pub type State {
   pub woodlots: store.Table<WoodlotKey, Private<Woodlot>, store.InMemory, WoodlotIndexes> =
     store.Table(),
   pub surveys: store.Table<RecordKey, Private<Survey>> = store.Table(),
-  pub fellings: store.Table<RecordKey, Private<Felling>, store.InMemory, FellingIndexes> =
+  pub removals: store.Table<RecordKey, Private<Removal>, store.InMemory, RemovalIndexes> =
     store.Table(),
   pub plantings: store.Table<RecordKey, Private<Planting>> = store.Table(),
 }
 
-pub State is store.Tables
+pub State is store.Tables { removals as "fellings" }
 
 pub const database = saved_state.Database<State>.new()
 
 // Deletes a removed member's woodlots. The library calls it as that member.
 pub fn State.remove_member(edit self, edit tx: Tx, _member_id: Str) {
   // A new table won't compile until it's listed here.
-  State { woodlots: _, surveys: _, fellings: _, plantings: _ } = self
+  State { woodlots: _, surveys: _, removals: _, plantings: _ } = self
   _ = @woodlots.remove_range(:under(tx.user_id))
   _ = @surveys.remove_range(:under(tx.user_id))
-  _ = @fellings.remove_range(:under(tx.user_id))
+  _ = @removals.remove_range(:under(tx.user_id))
   _ = @plantings.remove_range(:under(tx.user_id))
 }
 
 pub fn State.remove_woodlot(edit self, key: WoodlotKey) {
-  State { woodlots: _, surveys: _, fellings: _, plantings: _ } = self
+  State { woodlots: _, surveys: _, removals: _, plantings: _ } = self
   @woodlots.remove(key)
   _ = @surveys.remove_range(:under(key))
-  _ = @fellings.remove_range(:under(key))
+  _ = @removals.remove_range(:under(key))
   _ = @plantings.remove_range(:under(key))
 }
 
@@ -113,7 +113,7 @@ pub State is saved_state.Stored {
   // This runs after every change. If a rule is broken, nothing is saved.
   fn rules(before: State, after: State, edit tx: Tx) {
     // A new table won't compile until it's listed here.
-    State { woodlots, surveys, fellings, plantings } = after
+    State { woodlots, surveys, removals, plantings } = after
 
     own_woodlots = woodlots.all_changes(before.woodlots, ((owner, _), _, row) => {
       owner == tx.user_id and belongs_to(row, owner)
@@ -133,12 +133,12 @@ pub State is saved_state.Stored {
     kept_by_officers = tx.keeps_rule("only an officer changes a woodlot's surveys", by_officers)
     proved require kept_by_officers
 
-    own_fellings = fellings.all_changes(before.fellings, ((owner, id, _, _), _, row) => {
+    own_removals = removals.all_changes(before.removals, ((owner, id, _, _), _, row) => {
       owner == tx.user_id and belongs_to(row, owner) and (row is none or woodlots.has((owner, id)))
     })
 
-    kept_own_fellings = tx.keeps_rule("only its owner changes a woodlot's fellings", own_fellings)
-    proved require kept_own_fellings
+    kept_own_removals = tx.keeps_rule("only its owner changes a woodlot's fellings", own_removals)
+    proved require kept_own_removals
 
     own_plantings = plantings.all_changes(before.plantings, ((owner, id, _, _), _, row) => {
       owner == tx.user_id and belongs_to(row, owner) and (row is none or woodlots.has((owner, id)))
@@ -162,7 +162,7 @@ pub State is saved_state.Stored {
 
     tx.guard_rule(
       "an owner has at most 10,000 fellings",
-      fellings.count_under(tx.user_id) <= 10_000,
+      removals.count_under(tx.user_id) <= 10_000,
       message: "You have too many fellings. Delete some that were cut before your newest survey.",
     )
 

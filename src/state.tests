@@ -39,8 +39,8 @@ fn add_survey(edit state: State, owner: Str, number: Int, trunks: Size = 0) {
 }
 
 fn add_felling(edit state: State, owner: Str, number: Int) {
-  felling = Felling { trees: no_trees, is_sale: false, note: "" }
-  state.fellings.put(record_key(owner, number), Private(owner, felling))
+  felling = Removal { trees: no_trees, is_sale: false, note: "" }
+  state.removals.put(record_key(owner, number), Private(owner, felling))
 }
 
 fn add_planting(edit state: State, owner: Str, number: Int) {
@@ -79,7 +79,7 @@ test "a removed member's rows are deleted, and nobody else's are" {
   state.remove_member(edit tx, "ann")
   expect state.woodlots.size() == 1 and state.woodlots.count_under("bo") == 1
   expect state.surveys.all().keys() == [record_key("bo", 0)]
-  expect state.fellings.all().keys() == [record_key("bo", 0)]
+  expect state.removals.all().keys() == [record_key("bo", 0)]
   expect state.plantings.all().keys() == [record_key("bo", 0)]
 }
 
@@ -88,7 +88,7 @@ test "a deleted woodlot's records go with it" {
   for owner in ["ann", "bo"] { add_owner(edit state, owner) }
   state.remove_woodlot(("ann", "ann0"))
   expect state.surveys.all().keys() == [record_key("bo", 0)]
-  expect state.fellings.all().keys() == [record_key("bo", 0)]
+  expect state.removals.all().keys() == [record_key("bo", 0)]
   expect state.plantings.all().keys() == [record_key("bo", 0)]
 }
 
@@ -108,12 +108,12 @@ test "an owner has at most 1,000 surveys" {
 test "only its owner changes a woodlot's fellings" {
   expect is_allowed("ann", state => add_felling(edit state, "ann", 1))
   expect not is_allowed(each("bo", "juma"), state => add_felling(edit state, "ann", 1))
-  expect not is_allowed("juma", state => state.fellings.remove(record_key("ann", 0)))
+  expect not is_allowed("juma", state => state.removals.remove(record_key("ann", 0)))
   expect not is_allowed("bo", state => add_felling(edit state, "bo", 0))  // Bo has no woodlot.
 }
 
 test "a sale that was stored without a cut counts as cut when it was sold" {
-  sale = Felling { trees: no_trees, is_sale: true, note: "" }
+  sale = Removal { trees: no_trees, is_sale: true, note: "" }
   expect sale.felled_at(Moment.epoch()) == Moment.epoch()
 }
 
