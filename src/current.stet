@@ -112,7 +112,7 @@ fn all_removals(state: State, viewer: Viewer, lot: WoodlotKey) -> List<Removed> 
   read_all(state.removals, viewer, lot, (key, removal) => Removed {
     at: key.2,
     trees: removal.trees,
-    is_sale: removal.is_sale,
+    kind: removal.kind(),
     cut_at: removal.felled_at(key.2),
   })
 }

@@ -12,9 +12,11 @@ import ./sizes { Count, Millionths, SizeClass, Stand, Trees, by_class, no_trees,
 // What a survey found.
 pub data Baseline { measured_at: Moment, stand: Stand, growth: Growth }
 
-// A removal is a sale or a felling. A sale is dated `at` when it was sold, and has no `cut_at`
-// while it stands.
-pub data Removed { at: Moment, trees: Trees, is_sale: Bool, cut_at: Moment? }
+// The two kinds of removal.
+pub type Kind = sale | felling
+
+// A removal. A sale is dated `at` when it was sold, and has no `cut_at` while it stands.
+pub data Removed { at: Moment, trees: Trees, kind: Kind, cut_at: Moment? }
 
 pub data Planted { at: Moment, seedlings: Count }
 
@@ -156,9 +158,9 @@ spec fn Baseline.unsold(self, removals: [Removed]) -> Exact {
   exact(@stand).less_sold_earlier(@already_sold(removals))
 }
 
-// The trees in the sales, or else the fellings, that are since the survey and in this year.
-spec fn Baseline.taken(self, removals: [Removed], year: Int, are_sales: Bool) -> Exact {
-  trees_in(removals, removal => removal.is_sale == are_sales and @is_in_year(removal.at, year))
+// The trees in the removals of one kind that are since the survey and in this year.
+spec fn Baseline.taken(self, removals: [Removed], year: Int, kind: Kind) -> Exact {
+  trees_in(removals, removal => removal.kind == kind and @is_in_year(removal.at, year))
 }
 
 spec fn Baseline.is_in_year(self, moment: Moment, year: Int) -> Bool {
@@ -192,8 +194,8 @@ spec fn Baseline.left_in(self, removals: [Removed], plantings: [Planted], year: 
     grown(@left_in(removals, plantings, year - 1), @seedlings_in(plantings, year - 1), @growth)
   }
 
-  at_start.less_taken_since(@taken(removals, year, are_sales: true))
-    .less_felled(@taken(removals, year, are_sales: false))
+  at_start.less_taken_since(@taken(removals, year, :sale))
+    .less_felled(@taken(removals, year, :felling))
 }
 
 // What a year's sales come off.
@@ -229,17 +231,26 @@ pub spec fn Baseline.has_reached(
     }
 }
 
-// Picks the sales since the survey, or else the fellings, and puts each in its year.
-fn Baseline.by_year(self, removals: [Removed], are_sales: Bool) -> List<InYear> {
+// Whether a new removal takes the same trees as if it came after the others in its year. A sale and
+// a felling's saplings come off sooner, which makes no difference if they're still there.
+pub spec fn may_take_last(standing: Exact, trees: Trees, kind: Kind) -> Bool {
+  match kind {
+    :sale => standing.covers(whole(trees))
+    :felling => standing.covers(whole(trees).saplings())
+  }
+}
+
+// Picks the removals of one kind since the survey, and puts each in its year.
+fn Baseline.by_year(self, removals: [Removed], kind: Kind) -> List<InYear> {
   claim every year: Int {
     every class: SizeClass {
-      total(result, year, class) * 1_000_000 == @taken(removals, year, are_sales).at(class)
+      total(result, year, class) * 1_000_000 == @taken(removals, year, kind).at(class)
     }
   }
 
   var dated = List<InYear>()
   for removal in removals {
-    if removal.is_sale != are_sales or not is_subtracted(removal.at, @measured_at) { continue }
+    if removal.kind != kind or not is_subtracted(removal.at, @measured_at) { continue }
     dated.push(InYear { year: growth_year(@measured_at, removal.at), trees: removal.trees })
   }
 
@@ -280,7 +291,7 @@ pub fn Baseline.stand_at(
   if removals.any(removal => growth_year(@measured_at, removal.at) > this_year) { return none }
   if plantings.any(planting => growth_year(@measured_at, planting.at) > this_year) { return none }
 
-  (sold, felled) = (@by_year(removals, are_sales: true), @by_year(removals, are_sales: false))
+  (sold, felled) = (@by_year(removals, :sale), @by_year(removals, :felling))
   new_seedlings = @planted_by_year(plantings, this_year)
   var stand = without_sold_earlier(@stand, @sold_but_counted(removals)), seedlings: Seedlings = []
   for year in 0..this_year + 1 {
@@ -322,9 +333,8 @@ pub proof fn earlier_removal_is_ignored(
   prove baseline.has_reached(first + [earlier] + rest, plantings, now)
     == baseline.has_reached(first + rest, plantings, now)
   prove baseline.already_sold(first + [earlier] + rest) == baseline.already_sold(first + rest)
-  prove every year: Int, are_sales: Bool {
-    baseline.taken(first + [earlier] + rest, year, are_sales)
-      == baseline.taken(first + rest, year, are_sales)
+  prove every year: Int, kind: Kind {
+    baseline.taken(first + [earlier] + rest, year, kind) == baseline.taken(first + rest, year, kind)
   }
 
   prove baseline.standing(first + [earlier] + rest, plantings, now)
@@ -346,15 +356,16 @@ proof fn record_joins_its_year(
   spec with_it = first + [removal] + rest
   spec others = first + rest
   claim baseline.start_of(with_it, plantings, year) == baseline.start_of(others, plantings, year)
-  claim baseline.taken(with_it, year, removal.is_sale)
-    == baseline.taken(others, year, removal.is_sale).plus(whole(removal.trees))
-  claim baseline.taken(with_it, year, not removal.is_sale)
-    == baseline.taken(others, year, not removal.is_sale)
+  claim every kind: Kind {
+    added = if kind == removal.kind { whole(removal.trees) } else { nothing() }
+    baseline.taken(with_it, year, kind) == baseline.taken(others, year, kind).plus(added)
+  }
 
   prove baseline.already_sold(with_it) == baseline.already_sold(others)
   prove every earlier in 0..year {
-    baseline.taken(with_it, earlier, true) == baseline.taken(others, earlier, true)
-      and baseline.taken(with_it, earlier, false) == baseline.taken(others, earlier, false)
+    every kind: Kind {
+      baseline.taken(with_it, earlier, kind) == baseline.taken(others, earlier, kind)
+    }
   }
 
   prove every earlier in 0..year {
@@ -376,8 +387,11 @@ pub proof fn removal_this_year_is_taken_once(
   require removal.at >= baseline.measured_at
   require anniversaries(baseline.measured_at, removal.at)
     == anniversaries(baseline.measured_at, now)
-  require baseline.standing(first + rest, plantings, now)
-    .may_take_last(whole(removal.trees), removal.is_sale)
+  require may_take_last(
+    baseline.standing(first + rest, plantings, now),
+    removal.trees,
+    removal.kind,
+  )
 
   claim baseline.standing(first + [removal] + rest, plantings, now)
     == baseline.standing(first + rest, plantings, now).less_felled(whole(removal.trees))
@@ -386,8 +400,8 @@ pub proof fn removal_this_year_is_taken_once(
   record_joins_its_year(baseline, first, removal, rest, plantings, year)
   (start, trees) = (baseline.start_of(first + rest, plantings, year), whole(removal.trees))
   (sold, felled) =
-    (baseline.taken(first + rest, year, true), baseline.taken(first + rest, year, false))
-  if removal.is_sale {
+    (baseline.taken(first + rest, year, :sale), baseline.taken(first + rest, year, :felling))
+  if removal.kind is :sale {
     takings_add_up(start, sold, trees)
     model.spare_trees_come_off_last(start.less_taken_since(sold), felled, trees)
   } else {
@@ -416,16 +430,16 @@ pub proof fn removal_takes_its_full_number(
   }
 
   spec poles_and_sawlogs = whole(removal.trees).total() - whole(removal.trees).sapling
-  claim removal.is_sale or left.total() <= max(before.total() - poles_and_sawlogs, 0)
+  claim removal.kind is :sale or left.total() <= max(before.total() - poles_and_sawlogs, 0)
 
   year = anniversaries(baseline.measured_at, removal.at)
   record_joins_its_year(baseline, first, removal, rest, plantings, year)
   (start, trees) = (baseline.start_of(first + rest, plantings, year), whole(removal.trees))
   (sold, felled) =
-    (baseline.taken(first + rest, year, true), baseline.taken(first + rest, year, false))
+    (baseline.taken(first + rest, year, :sale), baseline.taken(first + rest, year, :felling))
   unsold = start.less_taken_since(sold)
   model.taking_leaves_no_excess(start, sold)
-  if removal.is_sale {
+  if removal.kind is :sale {
     takings_add_up(start, sold, trees)
     prove before == unsold.less_felled(felled)
       and left == unsold.less_taken_since(trees).less_felled(felled)
@@ -445,8 +459,8 @@ pub proof fn sales_take_their_full_number(
   now: Moment,
 ) {
   spec year = anniversaries(baseline.measured_at, now)
-  spec sold = baseline.taken(removals, year, are_sales: true)
-  spec felled = baseline.taken(removals, year, are_sales: false)
+  spec sold = baseline.taken(removals, year, :sale)
+  spec felled = baseline.taken(removals, year, :felling)
   spec unsold = max(baseline.start_of(removals, plantings, year).total() - sold.total(), 0)
   claim unsold - felled.total() <= baseline.standing(removals, plantings, now).total() <= unsold
 
@@ -469,7 +483,7 @@ pub proof fn survey_frees_no_sold_trees(
   require every sale in removals {
     sale.cut_at is not none
       or sale.at < baseline.measured_at
-      or (sale.is_sale and baseline.is_in_year(sale.at, 0))
+      or (sale.kind is :sale and baseline.is_in_year(sale.at, 0))
   }
 
   spec counted = exact(baseline.stand)
@@ -479,8 +493,8 @@ pub proof fn survey_frees_no_sold_trees(
   claim left.total() <= max(counted.total() - sold.total(), 0)
 
   years_go_forward(baseline.measured_at, baseline.measured_at, baseline.measured_at)
-  (earlier, since) = (baseline.already_sold(removals), baseline.taken(removals, 0, true))
-  model.sales_leave_none_of(counted, earlier, since, baseline.taken(removals, 0, false), sold)
+  (earlier, since) = (baseline.already_sold(removals), baseline.taken(removals, 0, :sale))
+  model.sales_leave_none_of(counted, earlier, since, baseline.taken(removals, 0, :felling), sold)
 }
 
 // Where nothing grows or dies, what stands is the survey's unsold trees less all that were felled
@@ -538,11 +552,11 @@ proof fn all_are_removed_by(baseline: Baseline, removals: [Removed], year: Int) 
 }
 
 proof fn each_year_adds_its_records(baseline: Baseline, removals: [Removed], year: Int) {
-  spec sold = baseline.taken(removals, year, true)
+  spec sold = baseline.taken(removals, year, :sale)
   claim baseline.removed_by(removals, year)
     == baseline.removed_by(removals, year - 1)
       .plus(sold)
-      .plus(baseline.taken(removals, year, false))
+      .plus(baseline.taken(removals, year, :felling))
   claim if year <= 0 { baseline.removed_by(removals, year - 1) == nothing() }
 
   if not removals.is_empty() {
@@ -568,7 +582,7 @@ proof fn taken_so_far(baseline: Baseline, removals: [Removed], plantings: [Plant
     prove at_start == baseline.left_in(removals, plantings, year - 1)
   }
 
-  (sold, felled) = (baseline.taken(removals, year, true), baseline.taken(removals, year, false))
+  (sold, felled) = (baseline.taken(removals, year, :sale), baseline.taken(removals, year, :felling))
   model.year_keeps_the_tally(start, earlier, at_start, sold, felled)
 }
 
@@ -625,8 +639,8 @@ proof fn left_after_waiting(
 
   if wait > 0 {
     left_after_waiting(baseline, removals, plantings, now, wait - 1)
-    prove baseline.taken(removals, year, true) == nothing()
-    prove baseline.taken(removals, year, false) == nothing()
+    prove baseline.taken(removals, year, :sale) == nothing()
+    prove baseline.taken(removals, year, :felling) == nothing()
   }
 }
 
@@ -788,7 +802,7 @@ pub proof fn no_tree_is_invented(
       + baseline.planted_by(plantings, year) * 1_000_000
 
   each_year_adds_its_plantings(baseline, plantings, year)
-  sold = baseline.taken(removals, year, true)
+  sold = baseline.taken(removals, year, :sale)
   start = baseline.start_of(removals, plantings, year)
   if year > 0 {
     no_tree_is_invented(baseline, removals, plantings, year - 1)
@@ -807,7 +821,7 @@ pub proof fn no_tree_is_invented(
   model.taking_leaves_no_excess(start, sold)
   model.felling_leaves_only_saplings_excess(
     start.less_taken_since(sold),
-    baseline.taken(removals, year, false),
+    baseline.taken(removals, year, :felling),
   )
   prove baseline.left_in(removals, plantings, year).total() <= start.total()
 }

@@ -14,7 +14,7 @@ fn Baseline.unplanted(self, removals: [Removed], now: Moment) -> Stand? {
 }
 
 fn poles(count: Int, at: Str) -> Removed {
-  Removed { at: moment(at), trees: trees([0, count, 0, 0, 0]), is_sale: false, cut_at: moment(at) }
+  Removed { at: moment(at), trees: trees([0, count, 0, 0, 0]), kind: :felling, cut_at: moment(at) }
 }
 
 test "only trees felled since the survey are subtracted" {
@@ -43,7 +43,7 @@ test "a year's excess comes off each smaller class in turn, to the fraction of a
   // A year on, there are 7.5 saplings, 7 small poles and 4.5 large ones.
   baseline = Baseline { ..surveyed(), stand: stand_of([10, 9, 0, 0, 0]) }
   now = moment("2026-07-01T09:00:00Z")
-  felled = Removed { at: now, trees: trees([0, 0, 0, 0, 6]), is_sale: false, cut_at: now }
+  felled = Removed { at: now, trees: trees([0, 0, 0, 0, 6]), kind: :felling, cut_at: now }
   expect baseline.unplanted([felled], now)
     == Stand { ..stand_of([0; 5]), sapling: 7_500_000, small_pole: 5_500_000 }
   expect baseline.unplanted([felled, felled], now) == stand_of([7, 0, 0, 0, 0])
@@ -52,18 +52,18 @@ test "a year's excess comes off each smaller class in turn, to the fraction of a
 test "the most that an owner can fell or sell leaves no trees, unless she fells only saplings" {
   baseline = Baseline { ..surveyed(), stand: stand_of([100; 5]) }
   at = baseline.measured_at
-  most = Removed { at, trees: trees([0, 0, 0, 10_000_000_000, 0]), is_sale: false, cut_at: at }
+  most = Removed { at, trees: trees([0, 0, 0, 10_000_000_000, 0]), kind: :felling, cut_at: at }
   expect baseline.unplanted(List.filled(10_000, most), at) == stand_of([0; 5])
 
   saplings = Removed { ..most, trees: trees([10_000_000_000, 0, 0, 0, 0]) }
   expect baseline.unplanted(List.filled(10_000, saplings), at) == stand_of([0, 100, 100, 100, 100])
 
-  sale = Removed { ..most, at: each(at, at - 1ms), is_sale: true }
+  sale = Removed { ..most, at: each(at, at - 1ms), kind: :sale }
   expect baseline.unplanted(List.filled(10_000, sale), at) == stand_of([0; 5])
 }
 
 test "an earlier sale comes off the count before it grows, unless it was cut before the survey" {
-  sale = Removed { ..poles(20, "2023-01-01T09:00:00Z"), is_sale: true }
+  sale = Removed { ..poles(20, "2023-01-01T09:00:00Z"), kind: :sale }
   (measured_at, now) = (surveyed().measured_at, moment("2026-07-01T09:00:00Z"))
   cut_at = each(none, some(measured_at), some(now))
   expect surveyed().unplanted([Removed { ..sale, cut_at }], now) == stand_of([0, 40, 40, 0, 0])
@@ -73,17 +73,13 @@ test "an earlier sale comes off the count before it grows, unless it was cut bef
 
 test "a sale since the survey is subtracted in the year that it was sold, cut or not" {
   now = moment("2026-07-01T09:00:00Z")
-  sale = Removed {
-    ..poles(20, "2025-06-01T09:00:00Z"),
-    is_sale: true,
-    cut_at: each(none, some(now)),
-  }
+  sale = Removed { ..poles(20, "2025-06-01T09:00:00Z"), kind: :sale, cut_at: each(none, some(now)) }
 
   expect surveyed().unplanted([sale], now) == stand_of([0, 40, 40, 0, 0])
 }
 
 fn sold(counts: [Int; 5], at: Moment) -> Removed {
-  Removed { at, trees: trees(counts), is_sale: true, cut_at: none }
+  Removed { at, trees: trees(counts), kind: :sale, cut_at: none }
 }
 
 test "an earlier sale's excess goes up and then down, before a felling's goes down" {
@@ -94,7 +90,7 @@ test "an earlier sale's excess goes up and then down, before a felling's goes do
   sale = sold([0, 0, 45, 0, 0], now - 1ms)
   expect baseline.unplanted([sale], now) == stand_of([5, 0, 0, 0, 0])
 
-  felled = Removed { at: now, trees: trees([0, 0, 0, 0, 3]), is_sale: false, cut_at: now }
+  felled = Removed { at: now, trees: trees([0, 0, 0, 0, 3]), kind: :felling, cut_at: now }
   expect baseline.unplanted([felled, sale], now) == stand_of([2, 0, 0, 0, 0])
 }
 
@@ -140,7 +136,7 @@ test "only plantings since the survey are added, each in its own growth year" {
 test "no sale's or felling's excess takes seedlings" {
   now = surveyed().measured_at
   sale = sold([0, 500, 0, 0, 0], now)
-  felling = Removed { at: now, trees: trees([500, 500, 0, 0, 0]), is_sale: false, cut_at: now }
+  felling = Removed { at: now, trees: trees([500, 500, 0, 0, 0]), kind: :felling, cut_at: now }
   record = each(sale, Removed { ..sale, at: now - 1ms }, felling)
   expect surveyed().stand_at([record], [Planted { at: now, seedlings: 9 }], now)
       is some((stand, seedlings))

@@ -2,7 +2,7 @@
 import time { Date }
 import server/private_rows { Private }
 import ./calendar { anniversaries, date_in_tanzania, is_anniversary }
-import ./estimate { Baseline, Removed, Planted }
+import ./estimate { may_take_last, Baseline, Removed, Planted }
 import ./growth { Growth }
 import ./harvest { Reserve }
 import ./model { Exact, may_sell, planted, whole }
@@ -47,7 +47,7 @@ spec fn removed_of(key: RecordKey, stored: Private<Removal>) -> Removed {
   Removed {
     at: key.2,
     trees: removal.trees,
-    is_sale: removal.is_sale,
+    kind: removal.kind(),
     cut_at: removal.felled_at(key.2),
   }
 }
@@ -202,7 +202,7 @@ pub proof fn removal_this_year_is_counted(
       and after.removals.row(key) is some(stored)
       and key.2 >= position.measured_at
       and anniversaries(position.measured_at, key.2) == position.growth_year
-      and position.standing.may_take_last(whole(opened(stored).trees), opened(stored).is_sale) {
+      and may_take_last(position.standing, opened(stored).trees, opened(stored).kind()) {
     position_of(after, (key.0, key.1), now) == some(position.less_felled(opened(stored).trees))
   }
 
@@ -221,8 +221,11 @@ pub proof fn removal_this_year_is_counted(
   baseline = baseline_of(opened(survey), survey_key.2)
   if key.2 >= survey_key.2
       and anniversaries(survey_key.2, key.2) == anniversaries(survey_key.2, now)
-      and baseline.standing(removals_of(before, lot), plantings_of(before, lot), now)
-        .may_take_last(whole(removed.trees), removed.is_sale) {
+      and may_take_last(
+        baseline.standing(removals_of(before, lot), plantings_of(before, lot), now),
+        removed.trees,
+        removed.kind,
+      ) {
     estimate.removal_this_year_is_taken_once(
       baseline,
       removed_in(first, lot),

@@ -213,12 +213,6 @@ pub spec fn Exact.less_felled(self, felled: Exact) -> Exact {
   @minus(felled.saplings()).less_taken_since(felled.poles_and_sawlogs())
 }
 
-// Whether a new record takes the same trees as if it came after the others in its year. A sale and
-// a felling's saplings come off sooner, which makes no difference if they're still there.
-pub spec fn Exact.may_take_last(self, trees: Exact, is_sale: Bool) -> Bool {
-  @covers(if is_sale { trees } else { trees.saplings() })
-}
-
 // It makes no difference whether trees are recorded together or in turn.
 proof fn going_down_adds_up(stand: Exact, first: Exact, second: Exact) {
   require stand.covers(nothing()) and first.covers(nothing()) and second.covers(nothing())

@@ -7,8 +7,8 @@ import server/saved_state { Tx }
 import server/verbs { Verbs }
 import ./access { Found }
 import ./calendar { anniversaries }
+import ./estimate { may_take_last }
 import ./ledger { is_sound_sale, position_of, sales_are_sound }
-import ./model { whole }
 import ./paging { Page, Wanted }
 import ./records
 import ./sizes { Trees }
@@ -54,7 +54,7 @@ pub fn save(
   claim if position_of(old state, found.key(), tx.now) is some(position)
       and dated >= position.measured_at
       and anniversaries(position.measured_at, dated) == position.growth_year
-      and position.standing.may_take_last(whole(removal.trees), removal.is_sale) {
+      and may_take_last(position.standing, removal.trees, removal.kind()) {
     position_of(state, found.key(), tx.now) == some(position.less_felled(removal.trees))
   }
 

@@ -3,6 +3,7 @@
 import server/private_rows { Private }
 import server/saved_state { Tx }
 import server/store
+import ./estimate { Kind }
 import ./growth { PlantingSize, Rate, SaplingsPerHectare }
 import ./harvest { Reserve }
 import ./ledger
@@ -33,20 +34,28 @@ pub data Survey {
 
 pub type Note = Text where it.size <= 500
 
-// When a record's trees came down. `as_dated` is the time in its key.
-pub type CutTime = as_dated | not_yet | at(Moment)
+// What the owner has said about cutting a sale's trees.
+pub type Cut = unrecorded | not_yet | at(Moment)
+pub Cut is store.Row { unrecorded as "as_dated" }
 
-// A sale or a felling. A sale was checked against the reserve, and is dated when it was sold. Sales
-// that were stored without a `cut` count as cut at that time.
-pub data Removal { trees: Trees, is_sale: Bool, note: Note, cut: CutTime = :as_dated }
-  where is_sale or cut is :as_dated
+// A sale or a felling. Its key is dated when the trees were sold, or for a felling, when they came
+// down. So only a sale needs a `cut`.
+pub data Removal { trees: Trees, is_sale: Bool, note: Note, cut: Cut = :unrecorded }
+  where is_sale or cut is :unrecorded
+
+pub fn Removal.kind(self) -> Kind {
+  if @is_sale { :sale } else { :felling }
+}
 
 // Returns none while the trees are still standing.
 pub fn Removal.felled_at(self, dated: Moment) -> Moment? {
-  match @cut {
-    :as_dated => dated
-    :not_yet => none
-    :at(moment) => moment
+  match (@kind(), @cut) {
+    (:felling, _) => dated
+    (:sale, :not_yet) => none
+    (:sale, :at(moment)) => moment
+
+    // It was stored before sales could stand, and counts as cut when it was sold.
+    (:sale, :unrecorded) => dated
   }
 }
 
