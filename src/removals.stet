@@ -19,6 +19,35 @@ pub fn add_routes(edit router: http.Router<Text>) {
   router.write("DELETE /woodlots/:id/fellings/:felling_id", delete)
 }
 
+// A survey finds at most 100 million trees, but an allowance can grow past that. Only nearly all
+// the seedlings that an owner can record would take one past this, and it's then sold in two parts.
+const largest_tally = 10_000_000_000
+type Tally = Int where 0 <= it <= largest_tally
+
+type Saplings<most> = Int
+  where most > 0 or it == 0, "saplings aren't for sale", 0 <= it <= most, "must be 0 to 10000000000"
+
+// The trees in a request, which may leave out any class.
+pub data TreesForm<most_saplings> {
+  sapling: Saplings<most_saplings> = 0,
+  small_pole: Tally = 0,
+  large_pole: Tally = 0,
+  small_sawlog: Tally = 0,
+  large_sawlog: Tally = 0,
+}
+  where sapling + small_pole + large_pole + small_sawlog + large_sawlog > 0,
+    "needs at least one tree"
+
+pub type FelledTrees = TreesForm<largest_tally>
+
+// An allowance lists its saplings as 0, and may be sent back as an offer.
+pub type OfferedTrees = TreesForm<0>
+
+pub fn TreesForm.counts(self) -> Trees {
+  TreesForm { sapling, small_pole, large_pole, small_sawlog, large_sawlog } = self
+  Trees { sapling, small_pole, large_pole, small_sawlog, large_sawlog }
+}
+
 pub data RemovalReply {
   id: Text,
   sold_at: Moment?,

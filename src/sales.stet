@@ -9,11 +9,10 @@ import server/verbs { Verbs }
 import ./access { Viewer }
 import ./calendar { date_in_tanzania }
 import ./current { Current, Reason }
-import ./fellings { Tally }
 import ./ledger { is_marked_cut, is_sound_sale, opened, position_of, sales_are_sound }
 import ./model { exact, part_may_be_sold }
 import ./records { When }
-import ./removals
+import ./removals { OfferedTrees }
 import ./sizes { Count, Trees, no_trees }
 import ./state { database, Removal, Note, RecordKey, State, WoodlotKey }
 
@@ -23,23 +22,7 @@ pub fn add_routes(edit router: http.Router<Text>) {
   router.write("POST /woodlots/:id/sales/:sale_id/cut", mark_cut)
 }
 
-// An allowance lists its saplings as 0, and may be sent back as an offer.
-type NoSaplings = Int where it == 0, "saplings aren't for sale"
-
-data OfferedTrees {
-  sapling: NoSaplings = 0,
-  small_pole: Tally = 0,
-  large_pole: Tally = 0,
-  small_sawlog: Tally = 0,
-  large_sawlog: Tally = 0,
-} where small_pole + large_pole + small_sawlog + large_sawlog > 0, "needs at least one tree"
-
 data Offer is Json { trees: OfferedTrees, note: Note = "" }
-
-fn Offer.cut(self) -> Trees {
-  OfferedTrees { sapling, small_pole, large_pole, small_sawlog, large_sawlog } = @trees
-  Trees { sapling, small_pole, large_pole, small_sawlog, large_sawlog }
-}
 
 data Verdict {
   is_allowed: Bool,
@@ -138,11 +121,11 @@ pub proof fn planting_is_enough(current: Current, cut: Trees, count: Int) {
 }
 
 fn test_offer(caller: SignedIn<Text>, request: Request, id: Str, offer: Offer) -> Verdict {
-  verdict(Current.read(caller, request, id), offer.cut())
+  verdict(Current.read(caller, request, id), offer.trees.counts())
 }
 
 fn create(caller: SignedIn<Text>, request: Request, id: Str, offer: Offer) -> Response {
-  sale = Removal { trees: offer.cut(), is_sale: true, note: offer.note, cut: :not_yet }
+  sale = Removal { trees: offer.trees.counts(), is_sale: true, note: offer.note, cut: :not_yet }
   database.write(request, caller, (state, tx) => sell(edit state, edit tx, id, sale))
 }
 

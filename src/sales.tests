@@ -329,9 +329,17 @@ test "an offer and a felling list their trees alike, but only a felling may have
     }
 
     expect ann.post("{lot}/fellings", trees_form([1, 0, 0, 0, 0], "now")).status() == 201
+    for count in [-1, 10_000_000_001] {
+      refused =
+        ann.post("{lot}/fellings", "\{\"trees\":\{\"sapling\":{count}},\"felled_at\":\"now\"}")
+      expect_bad_request(refused, "trees.sapling: must be 0 to 10000000000")
+    }
+
     for route in ["sales", "test-offer"] {
-      refused = ann.post("{lot}/{route}", trees_form([1, 0, 0, 0, 0]))
-      expect_bad_request(refused, "trees.sapling: saplings aren't for sale")
+      for count in [1, -1, 10_000_000_001] {
+        refused = ann.post("{lot}/{route}", "\{\"trees\":\{\"sapling\":{count}}}")
+        expect_bad_request(refused, "trees.sapling: saplings aren't for sale")
+      }
     }
   })
 }
