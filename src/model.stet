@@ -22,6 +22,7 @@ pub spec fn may_sell(
   }
 }
 
+// The trees and seedlings together, after this many years.
 pub spec fn kept_after(now: Exact, seedlings: [Int], growth: Growth, years: Int) -> Exact {
   after(now, seedlings, growth, years).with_seedlings(aged_by(seedlings, growth, years))
 }
@@ -31,6 +32,7 @@ pub spec fn after(now: Exact, seedlings: [Int], growth: Growth, years: Int) -> E
   grown(after(now, seedlings, growth, years - 1), aged_by(seedlings, growth, years - 1), growth)
 }
 
+// A year later, if nothing is cut.
 pub spec fn grown(now: Exact, seedlings: [Int], growth: Growth) -> Exact {
   rates = growth.rates
   Exact {
@@ -99,7 +101,7 @@ pub spec fn planted(seedlings: [Int], count: Int) -> [Int] {
 
 // For sales before the survey. The excess goes up, and what's left of it comes back down.
 pub spec fn Exact.less_sold_earlier(self, sold: Exact) -> Exact {
-  left = @less_grown(sold)
+  left = @less_going_up(sold)
   left.less_going_down(Exact {
     ..nothing(),
     large_sawlog: sold.total() - (@total() - left.total()),
@@ -110,7 +112,7 @@ pub spec fn Exact.less_sold_earlier(self, sold: Exact) -> Exact {
 // up.
 pub spec fn Exact.less_taken_since(self, taken: Exact) -> Exact {
   left = @less_going_down(taken)
-  left.less_grown(Exact { ..nothing(), sapling: taken.total() - (@total() - left.total()) })
+  left.less_going_up(Exact { ..nothing(), sapling: taken.total() - (@total() - left.total()) })
 }
 
 // For fellings. The saplings come off first, and their excess is dropped.
@@ -129,7 +131,7 @@ pub spec fn Exact.less_going_down(self, removed: Exact) -> Exact {
 }
 
 // Where a class has too few, the excess comes off the next larger one.
-spec fn Exact.less_grown(self, sold: Exact) -> Exact {
+spec fn Exact.less_going_up(self, sold: Exact) -> Exact {
   sapling = sold.sapling
   small_pole = sold.small_pole + max(sapling - @sapling, 0)
   large_pole = sold.large_pole + max(small_pole - @small_pole, 0)

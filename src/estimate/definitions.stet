@@ -2,6 +2,7 @@
 // `Baseline.stand_at` is proved to follow them. None of this runs.
 part of estimate
 
+// The unsold trees, without seedlings.
 pub spec fn Baseline.standing(
   self,
   removals: [Removed],
@@ -34,13 +35,8 @@ pub spec fn Baseline.has_reached(
 spec fn Baseline.left_in(self, removals: [Removed], plantings: [Planted], year: Int) -> Exact {
   claim result.covers(nothing())
 
-  at_start = if year <= 0 {
-    @unsold(removals)
-  } else {
-    grown(@left_in(removals, plantings, year - 1), @seedlings_in(plantings, year - 1), @growth)
-  }
-
-  at_start.less_taken_since(@taken(removals, year, :sale))
+  @start_of(removals, plantings, year)
+    .less_taken_since(@taken(removals, year, :sale))
     .less_felled(@taken(removals, year, :felling))
 }
 

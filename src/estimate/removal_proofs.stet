@@ -26,8 +26,30 @@ pub proof fn earlier_removal_is_ignored(
     baseline.taken(first + [earlier] + rest, year, kind) == baseline.taken(first + rest, year, kind)
   }
 
-  prove baseline.standing(first + [earlier] + rest, plantings, now)
-    == baseline.standing(first + rest, plantings, now)
+  year = anniversaries(baseline.measured_at, now)
+  same_removals_so_far(baseline, first + [earlier] + rest, first + rest, plantings, year)
+}
+
+// Only the years' totals matter, and a year's removals don't change what it starts with.
+proof fn same_removals_so_far(
+  baseline: Baseline,
+  one: [Removed],
+  other: [Removed],
+  plantings: [Planted],
+  year: Int,
+) {
+  require baseline.already_sold(one) == baseline.already_sold(other)
+  require every earlier in 0..year {
+    every kind: Kind {
+      baseline.taken(one, earlier, kind) == baseline.taken(other, earlier, kind)
+    }
+  }
+
+  claim baseline.start_of(one, plantings, year) == baseline.start_of(other, plantings, year)
+
+  if year > 0 {
+    same_removals_so_far(baseline, one, other, plantings, year - 1)
+  }
 }
 
 // A record changes nothing before its own year, and there it's only added to the others of its
@@ -57,9 +79,7 @@ proof fn record_joins_its_year(
     }
   }
 
-  prove every earlier in 0..year {
-    baseline.left_in(with_it, plantings, earlier) == baseline.left_in(others, plantings, earlier)
-  }
+  same_removals_so_far(baseline, with_it, others, plantings, year)
 }
 
 // A felling in this year is subtracted once, wherever it comes among the records. So is a sale of
