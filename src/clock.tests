@@ -1,5 +1,7 @@
 // What happens when the server's clock has been wrong. A scene begins at noon in Tanzania.
 import server/scenarios { Reply, TestClient, day, move_clock, power_loss, start }
+import ./calendar { growth_year }
+import ./examples { moment }
 import ./scenes {
   counted, trunks_form, woodlot_keeping, log_in, new_officer, new_woodlot, plant, poles_form,
   send_cut, sign_up, survey_form, with_server, woodlot_form,
@@ -269,5 +271,74 @@ test "whatever the clock does, the last survey loses what's sold and what was fe
 
     move_clock(furthest - Clock.now())
     expect log_in("ann").get("{lot}/allowance").int_at("standing.small_pole") == standing
+  })
+}
+
+type Dated = fell | sell | cut(Poles) | plant | survey
+
+// These are too long for the store's time to stand still through.
+table Leap       | length: Duration {
+  nowhere        | 0s
+  back_hours     | -3h
+  back_months    | day * -200
+  forward_hours  | 4h
+  forward_months | day * 300
+}
+
+// The times that the server has given a woodlot's records. `cuts` is by the sale's id.
+data Times { survey: Moment, dates: List<Moment> = [], cuts: Map<Text, Moment> = Map() }
+
+// What a record dated "now" may not come before.
+fn Times.to_follow(self, entry: Dated, now: Moment) -> List<Moment> {
+  last_cut = @cuts.values().max() else @survey
+  is_ahead = growth_year(@survey, last_cut) > growth_year(@survey, now)
+  match entry {
+    :sell => [@survey]
+    :plant if is_ahead => @dates + [@survey]
+    else => @dates + [@survey, last_cut]
+  }
+}
+
+test "whatever the clock does, a record dated now follows just the records that it should" (
+  rounds: [(Dated, Leap); 16],
+) with scenarios {
+  set_time_limit(5m)
+  with_server(() => {
+    var ann = sign_up("ann"), juma = new_officer("juma")
+    lot = woodlot_keeping(ann, [0; 5])
+    first = juma.post("{lot}/surveys", survey_form(20))
+    var times = Times { survey: moment(first.text_at("measured_at")) }, sales = List<Text>()
+    for (entry, leap) in [(Dated.sell, Leap.nowhere), (Dated.sell, Leap.nowhere)] + rounds[..] {
+      move_clock(leap.length)
+      (ann, juma) = (log_in("ann"), log_in("juma"))
+      sale = sales.get(if entry is :cut(which) { which % sales.size } else { 0 }) else ""
+      if entry is :cut(_) { _ = times.cuts.swap_remove(sale) }
+
+      sent = Clock.now() - 1ms
+      (reply, field) = match entry {
+        :fell => (ann.post("{lot}/fellings", poles_form(1, "now")), "felled_at")
+        :sell => (ann.post("{lot}/sales", poles_form(1)), "sold_at")
+        :cut(_) => (send_cut(ann, lot, sale), "felled_at")
+        :plant => (plant(ann, lot, 1), "planted_at")
+        :survey => (juma.post("{lot}/surveys", survey_form(20)), "measured_at")
+      }
+
+      if entry is :sell | :survey and reply.status() == 409 {
+        expect reply.text_at("error") == "clock_behind"
+        expect times.to_follow(:fell, sent).any(other => other > sent)
+        continue
+      }
+
+      (saved, last) = (moment(reply.text_at(field)), times.to_follow(entry, sent).max() else sent)
+      tie_break = if entry is :survey { 1ms } else { 0s }
+      expect max(last, sent) <= saved <= max(last, Clock.now()) + tie_break
+      match entry {
+        :survey => times.survey = saved
+        :cut(_) => times.cuts[sale] = saved
+        else => times.dates.push(saved)
+      }
+
+      if entry is :sell { sales.push(reply.text_at("id")) }
+    }
   })
 }
