@@ -1,4 +1,11 @@
-// A woodlot's dated records, which are its surveys, fellings, sales and plantings.
+// Dates and finds a woodlot's records, which are its surveys, removals and plantings.
+//
+// "Now" is the clock's time, unless the clock has been set back. A new record then follows those
+// that were already entered:
+// - A felling or a cut follows all of them.
+// - So does a planting, except for a cut in a later growth year.
+// - A sale follows only the newest survey.
+// - A survey follows the newest survey, and is refused if another record is later still.
 import error
 import time
 import server/store
@@ -65,22 +72,30 @@ spec fn is_planting_time(state: State, lot: WoodlotKey, moment: Moment) -> Bool 
   is_date_in(state.plantings, lot, moment)
 }
 
-// Whether any of the woodlot's trees were sold or felled at this moment.
-spec fn is_removal_time(state: State, lot: WoodlotKey, moment: Moment) -> Bool {
+spec fn is_record_date(state: State, lot: WoodlotKey, moment: Moment) -> Bool {
+  is_survey_time(state, lot, moment)
+    or is_date_in(state.removals, lot, moment)
+    or is_planting_time(state, lot, moment)
+}
+
+// Whether any of the woodlot's trees were sold or felled at this moment, in a removal other than
+// `except`.
+spec fn is_removal_time(state: State, lot: WoodlotKey, moment: Moment, except: RecordKey?) -> Bool {
   any key: RecordKey {
     is_of(key, lot)
+      and key != except
       and state.removals.row(key) is some(stored)
       and (key.2 == moment or opened(stored).cut == :at(moment))
   }
 }
 
-spec fn is_record_time(state: State, lot: WoodlotKey, moment: Moment) -> Bool {
-  is_survey_time(state, lot, moment)
-    or is_removal_time(state, lot, moment)
-    or is_planting_time(state, lot, moment)
+// Whether this is any record's date, or the time of a cut other than `except`'s.
+spec fn is_record_time(state: State, lot: WoodlotKey, moment: Moment, except: RecordKey?) -> Bool {
+  is_record_date(state, lot, moment) or is_removal_time(state, lot, moment, except)
 }
 
-fn latest_in<T: Copy + Owned, By: store.Indexes<RecordKey, T>>(
+// A record's date is the time in its key, so a sale's is when it was sold.
+fn latest_date_in<T: Copy + Owned, By: store.Indexes<RecordKey, T>>(
   records: store.Table<RecordKey, T, store.InMemory, By>,
   lot: WoodlotKey,
 ) -> Moment? {
@@ -93,26 +108,37 @@ fn latest_in<T: Copy + Owned, By: store.Indexes<RecordKey, T>>(
   key.2
 }
 
-fn latest_survey(state: State, lot: WoodlotKey) -> Moment? {
-  claim if result is some(last) { is_survey_time(state, lot, last) }
+// The latest time in the woodlot's removals other than `except`, counting their cuts too.
+fn latest_with_cuts(state: State, viewer: Viewer, lot: WoodlotKey, except: RecordKey?) -> Moment? {
+  claim if result is some(last) { is_removal_time(state, lot, last, except) }
   claim every moment: Moment {
-    if is_survey_time(state, lot, moment) { result is some(last) and moment <= last }
+    if is_removal_time(state, lot, moment, except) { result is some(last) and moment <= last }
   }
 
-  latest_in(state.surveys, lot)
-}
-
-fn latest_removal(state: State, viewer: Viewer, lot: WoodlotKey) -> Moment? {
-  claim if result is some(last) { is_removal_time(state, lot, last) }
-  claim every moment: Moment {
-    if is_removal_time(state, lot, moment) { result is some(last) and moment <= last }
-  }
-
-  keys = state.removals.all_by(it => it.last_time).under(lot).reversed().limit(1).keys()
-  [key] = keys else return none
+  last_two = last_two_removals(state, lot)
+  key = try last_two.get(if last_two.first() == except { 1 } else { 0 })
+  if key == except { panic("the index has each removal once") }
   stored = state.removals.get(key) else panic("an index has only the table's rows")
   removal = viewer.read(stored) else panic("whoever sees a woodlot sees its removals")
-  prove is_of(key, lot)
+  removal.last_time(key.2)
+}
+
+// They're in the order of their `last_time`, with the latest first.
+fn last_two_removals(state: State, lot: WoodlotKey) -> List<RecordKey> {
+  claim every key in result { is_of(key, lot) }
+  claim every other: RecordKey {
+    if is_of(other, lot) and state.removals.row(other) is not none {
+      result.size > 0 and is_no_later(state, other, result[0])
+    }
+  }
+
+  claim every other: RecordKey {
+    if is_of(other, lot) and state.removals.row(other) is not none and result.first() != other {
+      result.size > 1 and is_no_later(state, other, result[1])
+    }
+  }
+
+  keys = state.removals.all_by(it => it.last_time).under(lot).reversed().limit(2).keys()
   prove every other: RecordKey {
     if is_of(other, lot) and state.removals.row(other) is some(row) {
       state.removals
@@ -122,16 +148,43 @@ fn latest_removal(state: State, viewer: Viewer, lot: WoodlotKey) -> Moment? {
     }
   }
 
-  prove every other: RecordKey {
-    if is_of(other, lot) and state.removals.row(other) is some(row) {
-      opened(row).last_time(other.2) <= removal.last_time(key.2)
-    }
-  }
-
-  removal.last_time(key.2)
+  keys
 }
 
-// The time to save for a felling, or for the cutting of a sale.
+spec fn is_no_later(state: State, one: RecordKey, other: RecordKey) -> Bool {
+  state.removals.row(one) is some(first)
+    and state.removals.row(other) is some(second)
+    and opened(first).last_time(one.2) <= opened(second).last_time(other.2)
+}
+
+// The latest date of each kind of record in a woodlot. `with_cuts` is like `removal`, but counts
+// the times that sales were cut as well.
+data Latest { survey: Moment?, planting: Moment?, removal: Moment?, with_cuts: Moment? }
+
+fn Latest.new(state: State, viewer: Viewer, lot: WoodlotKey, except: RecordKey? = none) -> Latest {
+  Latest {
+    survey: latest_date_in(state.surveys, lot),
+    planting: latest_date_in(state.plantings, lot),
+    removal: latest_date_in(state.removals, lot),
+    with_cuts: latest_with_cuts(state, viewer, lot, except),
+  }
+}
+
+fn Latest.after_dates(self, now: Moment) -> Moment {
+  max(now, later_of(@survey, later_of(@removal, @planting)) else now)
+}
+
+fn Latest.after_dates_and_cuts(self, now: Moment) -> Moment {
+  max(@after_dates(now), @with_cuts else now)
+}
+
+// Whether a removal or a cut is in a later growth year than the clock.
+fn Latest.is_a_year_ahead(self, now: Moment) -> Bool {
+  (@survey, @with_cuts) is (some(measured_at), some(last))
+    and growth_year(measured_at, last) > growth_year(measured_at, now)
+}
+
+// The time to save for a felling.
 pub fn felling_time(
   state: State,
   viewer: Viewer,
@@ -145,22 +198,44 @@ pub fn felling_time(
   // Otherwise it wouldn't be subtracted, or would be in a year when its trees were smaller.
   claim if given is :now {
     succeeds and result >= now and every moment: Moment {
-      if is_record_time(state, lot, moment) { moment <= result }
+      if is_record_time(state, lot, moment, except: none) { moment <= result }
     }
   }
 
-  claim if succeeds and result > now { is_record_time(state, lot, result) }
+  claim if succeeds and result > now { is_record_time(state, lot, result, except: none) }
 
   if given is :at(moment) { return past_time(moment, now) }
-  last_removed = latest_removal(state, viewer, lot) else now
-  max(after_surveys_and_plantings(state, lot, now), last_removed)
+  Latest(state, viewer, lot).after_dates_and_cuts(now)
 }
 
-fn after_surveys_and_plantings(state: State, lot: WoodlotKey, now: Moment) -> Moment {
-  max(now, max(latest_survey(state, lot) else now, latest_in(state.plantings, lot) else now))
+// The time to save for the cutting of a sale. It's dated as a felling is, but doesn't follow the
+// sale's own earlier cut, which it corrects.
+pub fn cut_time(state: State, viewer: Viewer, sale: RecordKey, given: When, now: Moment) -> Moment {
+  claim if given is :at(moment) and succeeds { result == moment and moment <= now }
+  claim if given is :now {
+    succeeds and result >= now and every moment: Moment {
+      if is_record_time(state, (sale.0, sale.1), moment, except: sale) { moment <= result }
+    }
+  }
+
+  claim if succeeds and result > now {
+    is_record_time(state, (sale.0, sale.1), result, except: sale)
+  }
+
+  if given is :at(moment) { return past_time(moment, now) }
+  Latest(state, viewer, (sale.0, sale.1), except: sale).after_dates_and_cuts(now)
 }
 
-// The time to save for a planting, which is nearly always the same as for a felling.
+// The time to save for a sale, which has to count against the survey that allowed it.
+pub fn sale_time(measured_at: Moment, now: Moment) -> Moment {
+  claim result >= measured_at
+  claim anniversaries(measured_at, result) == anniversaries(measured_at, now)
+
+  proof years_go_forward(measured_at, now, max(now, measured_at))
+  max(now, measured_at)
+}
+
+// The time to save for a planting.
 pub fn planting_time(
   state: State,
   viewer: Viewer,
@@ -171,15 +246,11 @@ pub fn planting_time(
   claim if given is :at(moment) and succeeds { result == moment and moment <= now }
   claim if given is :now {
     succeeds and result >= now and every moment: Moment {
-      if is_survey_time(state, lot, moment)
-          or is_planting_time(state, lot, moment)
-          or is_date_in(state.removals, lot, moment) {
-        moment <= result
-      }
+      if is_record_date(state, lot, moment) { moment <= result }
     }
   }
 
-  claim if succeeds and result > now { is_record_time(state, lot, result) }
+  claim if succeeds and result > now { is_record_time(state, lot, result, except: none) }
 
   // Whatever the clock says, it's added to the present estimate, in this growth year.
   claim if given is :now and succeeds and position_of(state, lot, now) is some(position) {
@@ -187,15 +258,20 @@ pub fn planting_time(
       and anniversaries(position.measured_at, result) == position.growth_year
   }
 
-  moment = felling_time(state, viewer, lot, given, now)
-  measured_at = latest_survey(state, lot) else return moment
-  prove if position_of(state, lot, now) is some(position) { position.measured_at == measured_at }
-  if growth_year(measured_at, moment) <= growth_year(measured_at, now) { return moment }
+  if given is :at(moment) { return past_time(moment, now) }
+  latest = Latest(state, viewer, lot)
 
   // A cut may be dated in a later growth year while the woodlot has an estimate. A planting that
   // followed it there would stop the sale that it was made for.
-  last = max(after_surveys_and_plantings(state, lot, now), latest_in(state.removals, lot) else now)
-  proof years_go_forward(measured_at, now, last)
+  planted_at = if latest.is_a_year_ahead(now) {
+    latest.after_dates(now)
+  } else {
+    latest.after_dates_and_cuts(now)
+  }
+
+  spec measured_at = latest.survey else now
+  prove if position_of(state, lot, now) is some(position) { latest.survey == position.measured_at }
+  proof years_go_forward(measured_at, now, planted_at)
   prove every key: RecordKey {
     if is_of(key, lot)
         and (state.removals.row(key) is not none or state.plantings.row(key) is not none) {
@@ -206,7 +282,7 @@ pub fn planting_time(
     ledger.no_record_is_ahead(state, lot, now, key)
   }
 
-  last
+  planted_at
 }
 
 // The time to save for a survey.
@@ -224,21 +300,22 @@ pub fn survey_time(
   claim if given is :now and succeeds {
     now <= result <= now + 24h and every moment: Moment {
       (not is_survey_time(state, lot, moment) or moment <= result)
-        and (not is_removal_time(state, lot, moment) or moment < result)
+        and (not is_removal_time(state, lot, moment, except: none) or moment < result)
         and (not is_planting_time(state, lot, moment) or moment < result)
     }
   }
 
   // With a sound clock, it's never refused.
   claim if given is :now and date_in_tanzania(now).year >= 2000 and every moment: Moment {
-    if is_record_time(state, lot, moment) { moment < now }
+    if is_record_time(state, lot, moment, except: none) { moment < now }
   } {
     succeeds and result == now
   }
 
   if given is :at(moment) { return past_time(moment, now) }
-  var moment = max(now, latest_survey(state, lot) else now)
-  if later_of(latest_removal(state, viewer, lot), latest_in(state.plantings, lot)) is some(last) {
+  latest = Latest(state, viewer, lot)
+  var moment = max(now, latest.survey else now)
+  if later_of(latest.with_cuts, latest.planting) is some(last) {
     if last == moment { moment += 1ms }  // A tie would be subtracted, or added.
 
     // To follow a record that's dated ahead would hide the trees that are felled until then.

@@ -168,9 +168,7 @@ fn sell(edit state: State, edit tx: Tx, id: Str, sale: Removal) -> Response {
     return http.json(409, json.encode(refused))
   }
 
-  // Even if the clock has been set back, the sale has to count against the survey that allowed it.
-  sold_at = max(tx.now, current.measured_at)
-  proof calendar.years_go_forward(current.measured_at, tx.now, sold_at)
+  sold_at = records.sale_time(current.measured_at, tx.now)
   saved = removals.save(edit state, edit tx, found, sold_at, sale)
   prove is_sound_sale(old state, state, found.key(), tx.now, sale.trees)
   Created(saved).respond()
@@ -213,10 +211,7 @@ fn save_cut(
   var sale = copy viewer.read(stored) else fail error.not_found()
   if not sale.is_sale { fail error.not_found() }
 
-  // "now" follows the woodlot's records, so the time that's being corrected has to go first.
-  sale.cut = :not_yet
-  state.removals.put(key, Private(key.0, sale))
-  felled_at = records.felling_time(state, viewer, (key.0, key.1), given, now)
+  felled_at = records.cut_time(state, viewer, key, given, now)
   if felled_at < key.2 {
     fail error.bad_request("the time can't be before the sale", code: "bad_time")
   }
