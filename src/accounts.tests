@@ -1,7 +1,5 @@
 import server/scenarios { move_clock }
-import ./scenes {
-  counted, new_officer, trunks_form, woodlot_keeping, new_woodlot, sign_up, with_server,
-}
+import ./scenes { counted, new_officer, new_woodlot, sign_up, trunks_form, with_server }
 
 test "even just after signing in, an account is deleted only with its password" with scenarios {
   with_server(() => {
@@ -29,7 +27,7 @@ test "even just after signing in, an account is deleted only with its password" 
 test "a survey outlasts its officer's account, and another officer can withdraw it" with scenarios {
   with_server(() => {
     (asha, kito) = (sign_up("asha"), new_officer("kito"))
-    lot = woodlot_keeping(asha, [0; 5])
+    lot = new_woodlot(asha)
     id = kito.post("{lot}/surveys", trunks_form([(10, "12")])).text_at("id")
     expect kito.call("DELETE", "/me", `{"password":"kito password"}`).status() == 204
     expect asha.get("{lot}/surveys").text_at("items.0.officer") == "kito"

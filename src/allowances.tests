@@ -1,14 +1,14 @@
 import server/scenarios
 import ./examples { trees }
 import ./scenes {
-  counted, days_ago, trees_form, trunks_form, woodlot_keeping, new_officer, new_woodlot, poles_form,
-  sign_up, survey_form, with_server, woodlot_form,
+  counted, days_ago, new_officer, new_woodlot, poles_form, sign_up, survey_form, trees_form,
+  trunks_form, with_server,
 }
 
 test "a new survey replaces the estimate, and no felling is subtracted twice" with scenarios {
   with_server(() => {
     (ann, juma) = (sign_up("ann"), new_officer("juma"))
-    (lot, other) = (new_woodlot(ann), new_woodlot(ann))
+    (lot, other) = (new_woodlot(ann, keeping: [0, 60, 0, 0, 0]), new_woodlot(ann))
     expect ann.get("{lot}/allowance").text_at("error") == "no_survey"
 
     _ = juma.post("{lot}/surveys", survey_form(10, "2026-06-01T10:00:00+03:00"))
@@ -34,7 +34,7 @@ test "a felling past the reserve is recorded, and the allowance says why it is n
     with scenarios {
   with_server(() => {
     ann = sign_up("ann")
-    lot = new_woodlot(ann)
+    lot = new_woodlot(ann, keeping: [0, 60, 0, 0, 0])
     _ = new_officer("juma").post("{lot}/surveys", survey_form(10))
     expect ann.post("{lot}/fellings", poles_form(70, "now")).status() == 201
     reply = ann.get("{lot}/allowance")
@@ -46,7 +46,6 @@ test "poles grow into sawlogs, from the day of the survey" with scenarios {
   with_server(() => {
     ann = sign_up("ann")
     lot = new_woodlot(ann)
-    _ = ann.put(lot, woodlot_form("Hill", [0; 5]))
     form = survey_form(10, "2024-06-01T10:00:00Z").replace(`"growth_cm":0.00`, `"growth_cm":2.5`)
     _ = new_officer("juma").post("{lot}/surveys", form)
 
@@ -67,10 +66,9 @@ test "poles grow into sawlogs, from the day of the survey" with scenarios {
 test "where classes compete, more of one can be cut alone than its allowance" with scenarios {
   with_server(() => {
     (ann, juma) = (sign_up("ann"), new_officer("juma"))
-    lot = new_woodlot(ann)
 
     // Next year's large poles are half of each class of poles, and there are 100 of each now.
-    _ = ann.put(lot, woodlot_form("Hill", [0, 0, 60, 0, 0], years: 1))
+    lot = new_woodlot(ann, keeping: [0, 0, 60, 0, 0], years: 1)
     form = survey_form(10).replace("[12.5", "[4,{"16,".repeat(10)}12.5")
     _ = juma.post("{lot}/surveys", form.replace(`"growth_cm":0.00`, `"growth_cm":2.5`))
 
@@ -87,7 +85,7 @@ test "where classes compete, more of one can be cut alone than its allowance" wi
 test "the whole allowance can be sold, even if it has outgrown the largest survey" with scenarios {
   with_server(() => {
     ann = sign_up("ann")
-    lot = new_woodlot(ann)
+    lot = new_woodlot(ann, keeping: [0, 60, 0, 0, 0])
     form = survey_form(10, "2000-01-01T00:00:00Z", new_saplings: 10_000)
       .replace(`"area_ha":1`, `"area_ha":1000`)
       .replace(`"growth_cm":0.00`, `"growth_cm":5`)
@@ -104,7 +102,7 @@ test "the whole allowance can be sold, even if it has outgrown the largest surve
 test "trees of one age spread over the classes on paper, whatever their diameters" with scenarios {
   with_server(() => {
     ann = sign_up("ann")
-    lot = woodlot_keeping(ann, [0; 5])
+    lot = new_woodlot(ann)
     form = trunks_form([(100, "10")], days_ago(1_100)).replace(`"growth_cm":0.00`, `"growth_cm":2`)
     expect new_officer("juma").post("{lot}/surveys", form).status() == 201
     expect counted(ann, lot, "standing") == [0, 216, 432, 320, 32]
@@ -115,7 +113,7 @@ test "trees of one age spread over the classes on paper, whatever their diameter
 test "a projection looks 1 to 50 years ahead" with scenarios {
   with_server(() => {
     ann = sign_up("ann")
-    lot = woodlot_keeping(ann, [0; 5])
+    lot = new_woodlot(ann)
     expect new_officer("juma").post("{lot}/surveys", survey_form(10)).status() == 201
     expect ann.get("{lot}/projection?years=50").int_at("years.size") == 51
     for years in [0, 51] {

@@ -3,15 +3,14 @@ import server/scenarios { Reply, TestClient, day, move_clock, power_loss, start 
 import ./calendar { growth_year }
 import ./examples { moment }
 import ./scenes {
-  counted, trunks_form, woodlot_keeping, log_in, new_officer, new_woodlot, plant, poles_form,
-  send_cut, sign_up, survey_form, with_server, woodlot_form,
+  counted, log_in, new_officer, new_woodlot, plant, poles_form, send_cut, sign_up, survey_form,
+  trunks_form, with_server,
 }
 
 // Ann keeps no reserve, and all of her 100 small poles become large ones tonight.
 fn poles_that_grow_at_midnight() -> (TestClient, Text) {
   ann = sign_up("ann")
   lot = new_woodlot(ann)
-  _ = ann.put(lot, woodlot_form("Hill", [0; 5]))
   form = survey_form(10, "2026-03-02T10:00:00+03:00").replace(`"growth_cm":0.00`, `"growth_cm":5`)
   _ = new_officer("juma").post("{lot}/surveys", form)
   (ann, lot)
@@ -119,7 +118,7 @@ test "two cuts that a fast clock dated ahead are corrected only by their real ti
     with scenarios {
   with_server(() => {
     (ann, juma) = (sign_up("ann"), new_officer("juma"))
-    lot = woodlot_keeping(ann, [0; 5])
+    lot = new_woodlot(ann)
     _ = juma.post("{lot}/surveys", trunks_form([(10, "12")]))
     sales = [0, 1].map(_ => ann.post("{lot}/sales", poles_form(10)))
     move_clock(day * 20)
@@ -305,7 +304,7 @@ test "whatever the clock does, a record dated now follows just the records that 
   set_time_limit(5m)
   with_server(() => {
     var ann = sign_up("ann"), juma = new_officer("juma")
-    lot = woodlot_keeping(ann, [0; 5])
+    lot = new_woodlot(ann)
     first = juma.post("{lot}/surveys", survey_form(20))
     var times = Times { survey: moment(first.text_at("measured_at")) }, sales = List<Text>()
     for (entry, leap) in [(Dated.sell, Leap.nowhere), (Dated.sell, Leap.nowhere)] + rounds[..] {

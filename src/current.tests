@@ -3,15 +3,11 @@ import tasks
 import server/scenarios { Reply, TestClient, day, move_clock }
 import ./examples { moment }
 import ./scenes {
-  counted, days_ago, log_in, new_officer, plant, poles_form, send_cut, sign_up, survey_form,
-  trees_form, trunks_form, with_growth, with_limit, with_server, woodlot_form, woodlot_keeping,
+  counted, days_ago, log_in, new_officer, new_woodlot, plant, poles_form, send_cut, sign_up,
+  survey_form, trees_form, trunks_form, with_growth, with_limit, with_server, woodlot_form,
 }
 
-fn limit_form(limit: Str) -> Text { with_limit(woodlot_form("Hill", [0; 5], years: 5), limit) }
-
-fn woodlot_limited_to(owner: TestClient, limit: Str) -> Text {
-  "/woodlots/{owner.post("/woodlots", limit_form(limit)).text_at("id")}"
-}
+fn limit_form(limit: Str) -> Text { with_limit(woodlot_form("Hill", [0; 5]), limit) }
 
 // It finds 450 large sawlogs. Returns the survey's id.
 fn survey(officer: TestClient, lot: Str, measured_at: Str = "now") -> Text {
@@ -41,7 +37,7 @@ fn set_clock(text: Str) { move_clock(moment(text) - Clock.now()) }
 test "with no limit, a survey never gets too old" with scenarios {
   with_server(() => {
     ann = sign_up("ann")
-    lot = woodlot_keeping(ann, [0; 5])
+    lot = new_woodlot(ann)
     expect ann.get(lot).json_at("max_survey_years") == "null"
     _ = survey(new_officer("juma"), lot, days_ago(4_000))
     expect counted(ann, lot, "allowance") == [0, 0, 0, 0, 450]
@@ -54,7 +50,7 @@ test "a survey that's too old stops sales, until there's a newer one or a higher
     with scenarios {
   with_server(() => {
     (ann, juma) = (sign_up("ann"), new_officer("juma"))
-    lot = woodlot_limited_to(ann, "2")
+    lot = new_woodlot(ann, max_survey_years: 2)
     expect_conflict(ann, lot, "no_survey")
 
     _ = survey(juma, lot, days_ago(800))  // on 2024-12-21
@@ -90,7 +86,7 @@ test "a leap day's survey is too old from local midnight on its anniversary" wit
   with_server(() => {
     set_clock("2027-02-27T23:00:00+03:00")
     ann = sign_up("ann")
-    lot = woodlot_limited_to(ann, "3")
+    lot = new_woodlot(ann, max_survey_years: 3)
     _ = survey(new_officer("juma"), lot, "2024-02-29T10:00:00+03:00")
 
     set_clock("2027-02-27T23:59:59+03:00")
@@ -111,7 +107,7 @@ test "a leap day's survey is too old from local midnight on its anniversary" wit
 test "lowering the limit stops sales at once, and removing it starts them again" with scenarios {
   with_server(() => {
     ann = sign_up("ann")
-    lot = woodlot_limited_to(ann, "50")
+    lot = new_woodlot(ann, max_survey_years: 50)
     _ = survey(new_officer("juma"), lot, "2020-01-04T22:00:00Z")  // It's the 5th in Tanzania.
     expect ann.get("{lot}/allowance").text_at("survey_due") == "2070-01-05"
 
@@ -125,7 +121,7 @@ test "lowering the limit stops sales at once, and removing it starts them again"
 test "a clock that's behind is reported before a survey that's too old" with scenarios {
   with_server(() => {
     ann = sign_up("ann")
-    lot = woodlot_limited_to(ann, "1")
+    lot = new_woodlot(ann, max_survey_years: 1)
     _ = survey(new_officer("juma"), lot, "2025-03-02T10:00:00+03:00")
     move_clock(day)
     id = plant(ann, lot, 5).text_at("id")
@@ -142,7 +138,7 @@ test "a refused sale is promised no day on which the survey would be too old" wi
     form = survey_form(10, new_saplings: 20)
       .replace(`"sapling":{"growth_cm":0.00`, `"sapling":{"growth_cm":5`)
     ann = sign_up("ann")
-    lot = woodlot_limited_to(ann, "3")
+    lot = new_woodlot(ann, max_survey_years: 3)
     expect new_officer("juma").post("{lot}/surveys", form).status() == 201
     expect ann.post("{lot}/test-offer", poles_form(110)).text_at("possible_from") == "2029-03-01"
 
@@ -169,7 +165,7 @@ fn dates_for(owner: TestClient, lot: Str, trees: [Int; 5]) -> Text {
 test "a verdict forecasts the day that the limit keeps it from promising" with scenarios {
   with_server(() => {
     ann = sign_up("ann")
-    lot = woodlot_limited_to(ann, "2")
+    lot = new_woodlot(ann, max_survey_years: 2)
     form = with_growth(trunks_form([(10, "25")], "2027-01-07T10:00:00+03:00"), "small_sawlog", "2")
     expect new_officer("juma").post("{lot}/surveys", form).status() == 201
 
@@ -191,7 +187,7 @@ test "a verdict forecasts the day that the limit keeps it from promising" with s
 test "a sale that races a lower limit and a withdrawal is saved whole or refused" with scenarios {
   with_server(() => {
     (ann, juma) = (sign_up("ann"), new_officer("juma"))
-    lot = woodlot_limited_to(ann, "3")
+    lot = new_woodlot(ann, max_survey_years: 3)
     _ = survey(juma, lot, days_ago(800))
     newer = survey(juma, lot)
     replies = simulate(only: [], () => tasks.map_index(3, i => match i {

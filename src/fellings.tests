@@ -1,7 +1,7 @@
 import server/scenarios { TestClient, move_clock }
 import ./scenes {
   counted, days_ago, new_officer, new_woodlot, poles_form, send_cut, sign_up, survey_form,
-  trees_form, trunks_form, with_growth, with_server, woodlot_keeping,
+  trees_form, trunks_form, with_growth, with_server,
 }
 
 test "an owner records fellings, lists them newest first and withdraws one" with scenarios {
@@ -41,7 +41,7 @@ test "an impossible felling is refused" with scenarios {
 test "a felling is subtracted even if the clock was set back past the survey" with scenarios {
   with_server(() => {
     (ann, juma) = (sign_up("ann"), new_officer("juma"))
-    lot = new_woodlot(ann)
+    lot = new_woodlot(ann, keeping: [0, 60, 0, 0, 0])
     expect juma.post("{lot}/surveys", survey_form(10)).status() == 201
     move_clock(-1h)
     expect ann.post("{lot}/fellings", poles_form(40, "now")).status() == 201
@@ -62,7 +62,7 @@ test "the year 2000 begins at midnight in Tanzania" with scenarios {
 test "trees that had outgrown their class when they were felled can't be sold" with scenarios {
   with_server(() => {
     ann = sign_up("ann")
-    lot = woodlot_keeping(ann, [0; 5])
+    lot = new_woodlot(ann)
     survey = trunks_form([(5, "16"), (6, "29.5"), (1, "35")], "2026-05-05T09:00:00Z")
     expect new_officer("juma").post("{lot}/surveys", survey).status() == 201
     expect counted(ann, lot, "standing") == [0, 0, 50, 60, 10]
@@ -81,7 +81,7 @@ test "trees that had outgrown their class when they were felled can't be sold" w
 test "felled poles that had grown on paper can't be sold as larger ones" with scenarios {
   with_server(() => {
     ann = sign_up("ann")
-    lot = woodlot_keeping(ann, [0; 5])
+    lot = new_woodlot(ann)
     survey = with_growth(trunks_form([(10, "12")], days_ago(400)), "small_pole", "2.5")
     expect new_officer("juma").post("{lot}/surveys", survey).status() == 201
     expect counted(ann, lot, "standing") == [0, 50, 50, 0, 0]
@@ -98,7 +98,7 @@ test "felled poles that had grown on paper can't be sold as larger ones" with sc
 
 // What's left of 20 saplings, 30 small poles, 40 large poles and 50 large sawlogs.
 fn left_after(owner: TestClient, officer: TestClient, fellings: [[Int; 5]]) -> [Int; 5] {
-  lot = woodlot_keeping(owner, [0; 5])
+  lot = new_woodlot(owner)
   survey = trunks_form([(2, "5"), (3, "12"), (4, "16"), (5, "35")])
   expect officer.post("{lot}/surveys", survey).status() == 201
   expect counted(owner, lot, "standing") == [20, 30, 40, 0, 50]

@@ -3,7 +3,9 @@ import json { Json }
 import time
 import server/scenarios { Reply, TestClient, day, move_clock, power_loss, start }
 import ./plain { Counts, class_names, counts }
-import ./scenes { log_in, new_officer, sign_up, with_limit, with_server, woodlot_form }
+import ./scenes {
+  days_ago, log_in, new_officer, new_woodlot, plant, sign_up, with_limit, with_server, woodlot_form,
+}
 
 type Few = Int where 0 <= it <= 8
 type Millimetres = Int where 0 <= it <= 50
@@ -83,7 +85,7 @@ fn time_json(sent: Sent) -> Text {
 fn Scene.new(reserve: DrawnReserve) -> Scene {
   (ann, trees) = (sign_up("ann"), counts(i => reserve.trees[i]))
   lots = [0, 1].map(_ => Woodlot {
-    path: "/woodlots/{ann.post("/woodlots", woodlot_form("Hill", trees, reserve.years)).text_at("id")}",
+    path: new_woodlot(ann, keeping: trees, years: reserve.years),
     plain: plain.Woodlot { reserve: trees, years: reserve.years },
   })
 

@@ -7,15 +7,16 @@ import server/scenarios {
 }
 import server/two_worlds
 import ./scenes {
-  days_ago, log_in, new_officer, new_woodlot, plant, poles_form, register, send_cut, sign_up,
-  survey_form, trunks_form, with_server, woodlot_form, woodlot_keeping,
+  days_ago, log_in, new_officer, new_woodlot, plant, poles_form, send_cut, sign_up, survey_form,
+  trunks_form, with_server, woodlot_form,
 }
 
 test "a woodlot is saved once for each idempotency key, and survives a crash" with scenarios {
   with_server(() => {
     ann = sign_up("ann")
     for _ in 0..2 {
-      expect register(ann.with_header("idempotency-key", "k"), "Hill").status() == 201
+      keyed = ann.with_header("idempotency-key", "k")
+      expect keyed.post("/woodlots", woodlot_form("Hill", [0; 5])).status() == 201
     }
 
     kill()
@@ -27,7 +28,7 @@ test "a woodlot is saved once for each idempotency key, and survives a crash" wi
 test "a planting that's sent again days later is saved once" with scenarios {
   with_server(() => {
     ann = sign_up("ann")
-    lot = woodlot_keeping(ann, [100, 0, 0, 0, 0])
+    lot = new_woodlot(ann, keeping: [100, 0, 0, 0, 0], years: 5)
     survey = trunks_form([(10, "12")], days_ago(60))
     expect new_officer("juma").post("{lot}/surveys", survey).status() == 201
     planted_at = days_ago(10)
@@ -52,7 +53,7 @@ test "a planting that's sent again days later is saved once" with scenarios {
 test "a key keeps its first reply for 30 days, even once its record is deleted" with scenarios {
   with_server(() => {
     ann = sign_up("ann")
-    lot = woodlot_keeping(ann, [0; 5])
+    lot = new_woodlot(ann)
     (keyed, planted_at) = (ann.with_header("idempotency-key", "p"), days_ago(10))
     id = plant(keyed, lot, 50, planted_at).text_at("id")
 
@@ -146,7 +147,7 @@ test "any write that's repeated within 30 days gets its first reply, and changes
 // The next three tests start from this, and find each route by themselves.
 fn set_up_customer(name: Str) -> Customer {
   (owner, spare, officer) = (sign_up(name), log_in(name), new_officer("{name}_officer"))
-  lot = new_woodlot(owner, name)
+  lot = new_woodlot(owner, keeping: [0, 60, 0, 0, 0], name: name)
   survey = survey_form(10, "2027-02-01T08:00:00Z", new_saplings: 5).replace("[12.5", "[16,21,31")
   expect officer.post("{lot}/surveys", survey).status() == 201
 
@@ -200,7 +201,7 @@ test "nobody else can tell that Ann has a woodlot" with scenarios {
     (ann, bo) = (set_up_customer("ann").people[0], set_up_customer("bo").people[0])
     officer = log_in("ann_officer")
     _ = worlds.secretly(owner: ann, outsiders: [bo, anonymous()], () => {
-      registered = register(ann, "Hill")
+      registered = ann.post("/woodlots", woodlot_form("Hill", [0, 60, 0, 0, 0]))
       lot = "/woodlots/{registered.text_at("id")}"
       expect officer.post("{lot}/surveys", survey_form(10)).status() == 201
       expect ann.post("{lot}/fellings", poles_form(3, "now")).status() == 201

@@ -2,7 +2,6 @@ import tasks
 import server/scenarios { TestClient, kill, start }
 import ./scenes {
   counted, days_ago, new_officer, new_woodlot, plant, sign_up, trees_form, trunks_form, with_server,
-  woodlot_form, woodlot_keeping,
 }
 
 test "an owner records plantings, lists them latest first and withdraws one" with scenarios {
@@ -107,7 +106,7 @@ test "seedlings grow into saplings and then poles, at the survey's rates" with s
   with_server(() => {
     (ann, juma) = (sign_up("ann"), new_officer("juma"))
     lots = [2, 3, 0].map(growth_cm => {
-      lot = woodlot_keeping(ann, [0; 5])
+      lot = new_woodlot(ann)
       expect juma.post("{lot}/surveys", one_age(growth_cm: growth_cm)).status() == 201
       expect plant(ann, lot, 1_000).status() == 201
       lot
@@ -131,7 +130,7 @@ test "seedlings grow into saplings and then poles, at the survey's rates" with s
 test "a planting that a survey counted isn't added to it" with scenarios {
   with_server(() => {
     (ann, juma) = (sign_up("ann"), new_officer("juma"))
-    lot = woodlot_keeping(ann, [0; 5])
+    lot = new_woodlot(ann)
     _ = juma.post("{lot}/surveys", one_age(days_ago(800)))
     _ = plant(ann, lot, 200)
     _ = plant(ann, lot, 300, days_ago(900))
@@ -150,7 +149,7 @@ test "a planting that a survey counted isn't added to it" with scenarios {
 test "seedlings count toward the sapling reserve, and no felling takes them" with scenarios {
   with_server(() => {
     (ann, juma) = (sign_up("ann"), new_officer("juma"))
-    lot = woodlot_keeping(ann, [120, 0, 0, 0, 0])
+    lot = new_woodlot(ann, keeping: [120, 0, 0, 0, 0], years: 5)
     _ = juma.post("{lot}/surveys", trunks_form([(5, "5"), (10, "35")]))
     _ = plant(ann, lot, 100)
     expect counted(ann, lot, "allowance") == [0, 0, 0, 0, 100]
@@ -163,19 +162,13 @@ test "seedlings count toward the sapling reserve, and no felling takes them" wit
   })
 }
 
-// Ann keeps this reserve for ten years.
-fn surveyed(reserved: [Int; 5], survey: Str) -> (TestClient, Text) {
-  ann = sign_up("ann")
-  lot = "/woodlots/{ann.post("/woodlots", woodlot_form("Hill", reserved, years: 10)).text_at("id")}"
-  expect new_officer("juma").post("{lot}/surveys", survey).status() == 201
-  (ann, lot)
-}
-
 const hundred_sawlogs = `{"trees":{"large_sawlog":100}}`
 
 test "planting the seedlings needed gets a sale accepted, and it stays if they die" with scenarios {
   with_server(() => {
-    (ann, lot) = surveyed([50, 0, 0, 0, 0], one_age())
+    ann = sign_up("ann")
+    lot = new_woodlot(ann, keeping: [50, 0, 0, 0, 0], years: 10)
+    expect new_officer("juma").post("{lot}/surveys", one_age()).status() == 201
     expect counted(ann, lot, "allowance") == [0; 5]
     expect ann.get("{lot}/allowance").int_at("seedlings_needed") == 438
     refused = ann.post("{lot}/sales", hundred_sawlogs)
@@ -218,7 +211,9 @@ test "planting mends a shortage of poles, unless it comes before any seedling is
     with scenarios {
   with_server(() => {
     survey = dying(dying(trunks_form([(10, "12")]), "sapling", 2), "small_pole")
-    (ann, lot) = surveyed([0, 40, 0, 0, 0], survey)
+    ann = sign_up("ann")
+    lot = new_woodlot(ann, keeping: [0, 40, 0, 0, 0], years: 10)
+    expect new_officer("juma").post("{lot}/surveys", survey).status() == 201
     expect ann.get("{lot}/allowance").int_at("seedlings_needed") == 22
     expect ann.post("{lot}/test-offer", trees_form([0, 30, 0, 0, 0])).int_at("seedlings_needed")
       == 67
@@ -232,7 +227,9 @@ test "of two buyers and a planting at once, no more is sold than the planting sp
     with scenarios {
   with_server(() => {
     survey = dying(dying(trunks_form([(10, "12")]), "sapling", 2), "small_pole")
-    (ann, lot) = surveyed([0, 40, 0, 0, 0], survey)
+    ann = sign_up("ann")
+    lot = new_woodlot(ann, keeping: [0, 40, 0, 0, 0], years: 10)
+    expect new_officer("juma").post("{lot}/surveys", survey).status() == 201
     offer = trees_form([0, 30, 0, 0, 0])
     statuses = simulate(only: [], () => tasks.map_index(3, i => {
       if i == 0 { plant(ann, lot, 67).status() } else { ann.post("{lot}/sales", offer).status() }

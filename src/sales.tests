@@ -3,20 +3,14 @@ import time
 import server/scenarios { TestClient, day, kill, move_clock, start }
 import ./scenes {
   counted, days_ago, log_in, new_officer, new_woodlot, poles_form, send_cut, sign_up, survey_form,
-  trees_form, trunks_form, with_server, woodlot_form, woodlot_keeping,
-}
-
-// Ann's woodlot has 100 small poles, and she keeps 60.
-fn surveyed(form: Str) -> (TestClient, Text) {
-  ann = sign_up("ann")
-  lot = new_woodlot(ann)
-  expect new_officer("juma").post("{lot}/surveys", form).status() == 201
-  (ann, lot)
+  trees_form, trunks_form, with_server, woodlot_form,
 }
 
 test "testing an offer saves nothing, and a sale uses up the allowance" with scenarios {
   with_server(() => {
-    (ann, lot) = surveyed(survey_form(10))
+    ann = sign_up("ann")
+    lot = new_woodlot(ann, keeping: [0, 60, 0, 0, 0])
+    expect new_officer("juma").post("{lot}/surveys", survey_form(10)).status() == 201
     expect ann.post("{lot}/test-offer", poles_form(40)).json_at("is_allowed") == "true"
     expect ann.post("{lot}/sales", poles_form(30)).status() == 201
 
@@ -41,7 +35,9 @@ test "a refusal says whether the reserve would be missed even without the sale" 
         `"large_sawlog":{"growth_cm":0.00,"survival":1.000`,
         `"large_sawlog":{"growth_cm":0.00,"survival":0.9`,
       )
-    (ann, lot) = surveyed(form)
+    ann = sign_up("ann")
+    lot = new_woodlot(ann, keeping: [0, 60, 0, 0, 0])
+    expect new_officer("juma").post("{lot}/surveys", form).status() == 201
     too_many = `{"code":"below_reserve","class":"small_pole","year_from":"2027-03-01","trees":59}`
     dying = `{"code":"below_reserve","class":"large_sawlog","year_from":"2030-03-01","trees":14}`
 
@@ -65,7 +61,15 @@ test "a refused sale is accepted on the promised day, and not the day before" wi
   with_server(() => {
     // Half of the saplings become poles each year, which makes 100, 100, 110 and then 125 poles.
     form = survey_form(10, new_saplings: 20)
-    (ann, lot) = surveyed(form.replace(`"sapling":{"growth_cm":0.00`, `"sapling":{"growth_cm":5`))
+    ann = sign_up("ann")
+    lot = new_woodlot(ann, keeping: [0, 60, 0, 0, 0])
+    expect new_officer("juma")
+        .post(
+          "{lot}/surveys",
+          form.replace(`"sapling":{"growth_cm":0.00`, `"sapling":{"growth_cm":5`),
+        )
+        .status()
+      == 201
     refused = ann.post("{lot}/test-offer", poles_form(65))
     expect refused.int_at("possible_in_year") == 2030
     expect refused.text_at("possible_from") == "2030-03-01"
@@ -79,7 +83,9 @@ test "a refused sale is accepted on the promised day, and not the day before" wi
 
 test "a sale is subtracted even if the clock was set back past the survey" with scenarios {
   with_server(() => {
-    (ann, lot) = surveyed(survey_form(10))
+    ann = sign_up("ann")
+    lot = new_woodlot(ann, keeping: [0, 60, 0, 0, 0])
+    expect new_officer("juma").post("{lot}/surveys", survey_form(10)).status() == 201
     move_clock(-1h)
     expect ann.post("{lot}/sales", poles_form(40)).status() == 201
     expect ann.post("{lot}/sales", poles_form(1)).status() == 409
@@ -88,7 +94,9 @@ test "a sale is subtracted even if the clock was set back past the survey" with 
 
 test "of three buyers at once, only one gets the spare trees" with scenarios {
   with_server(() => {
-    (ann, lot) = surveyed(survey_form(10))
+    ann = sign_up("ann")
+    lot = new_woodlot(ann, keeping: [0, 60, 0, 0, 0])
+    expect new_officer("juma").post("{lot}/surveys", survey_form(10)).status() == 201
     statuses = simulate(only: [], () => {
       tasks.map_index(3, _ => ann.post("{lot}/sales", poles_form(25)).status())
     })
@@ -104,7 +112,9 @@ fn sell_ten(owner: TestClient, lot: Str, number: Int) -> scenarios.Reply {
 test "whatever fails, a confirmed sale is kept and a retry doesn't sell twice" with scenarios {
   set_time_limit(5m)
   with_server(() => {
-    (ann, lot) = surveyed(survey_form(10))
+    ann = sign_up("ann")
+    lot = new_woodlot(ann, keeping: [0, 60, 0, 0, 0])
+    expect new_officer("juma").post("{lot}/surveys", survey_form(10)).status() == 201
     replies = simulate(() => tasks.map_index(3, i => sell_ten(ann, lot, i)))
     saved = ann.get("{lot}/fellings")
     for reply in replies {
@@ -118,7 +128,9 @@ test "whatever fails, a confirmed sale is kept and a retry doesn't sell twice" w
 
 test "an allowance can be offered and sold just as it was sent" with scenarios {
   with_server(() => {
-    (ann, lot) = surveyed(survey_form(10))
+    ann = sign_up("ann")
+    lot = new_woodlot(ann, keeping: [0, 60, 0, 0, 0])
+    expect new_officer("juma").post("{lot}/surveys", survey_form(10)).status() == 201
     offer = "\{\"trees\":{ann.get("{lot}/allowance").json_at("allowance")}}"
     expect ann.post("{lot}/test-offer", offer).status() == 200
     expect ann.post("{lot}/sales", offer).int_at("trees.small_pole") == 40
@@ -129,7 +141,7 @@ const sixty_sawlogs = `{"trees":{"large_sawlog":60}}`
 
 // Ann keeps 40 of her 100 large sawlogs, and sells the rest. Returns the woodlot and the sale.
 fn sell_sixty(ann: TestClient, juma: TestClient) -> (Text, scenarios.Reply) {
-  lot = woodlot_keeping(ann, [0, 0, 0, 0, 40])
+  lot = new_woodlot(ann, keeping: [0, 0, 0, 0, 40], years: 5)
   expect juma.post("{lot}/surveys", trunks_form([(10, "35")])).status() == 201
   sale = ann.post("{lot}/sales", sixty_sawlogs)
   expect sale.status() == 201 and sale.json_at("felled_at") == "null"
@@ -227,7 +239,7 @@ test "sold trees that have grown come off a larger class, until the sale is dele
     with scenarios {
   with_server(() => {
     (ann, juma) = (sign_up("ann"), new_officer("juma"))
-    lot = woodlot_keeping(ann, [0; 5])
+    lot = new_woodlot(ann)
     _ = juma.post("{lot}/surveys", trunks_form([(5, "16"), (10, "29.5")]))
     id = ann.post("{lot}/sales", trees_form([0, 0, 0, 60, 0])).text_at("id")
     _ = juma.post("{lot}/surveys", trunks_form([(5, "16"), (2, "29.9"), (8, "30")]))
@@ -242,7 +254,7 @@ test "sold trees that have grown come off a larger class, until the sale is dele
 test "a sale's excess comes off the larger trees of a survey that's entered late" with scenarios {
   with_server(() => {
     (ann, juma) = (sign_up("ann"), new_officer("juma"))
-    lot = woodlot_keeping(ann, [0; 5])
+    lot = new_woodlot(ann)
     _ = juma.post("{lot}/surveys", trunks_form([(10, "29.5")], days_ago(300)))
     id = ann.post("{lot}/sales", trees_form([0, 0, 0, 60, 0])).text_at("id")
     _ = juma.post("{lot}/surveys", trunks_form([(10, "30")], days_ago(7)))
@@ -261,7 +273,7 @@ test "a sale's excess comes off the nearest class, if a new survey finds its tre
     with scenarios {
   with_server(() => {
     (ann, juma) = (sign_up("ann"), new_officer("juma"))
-    lot = woodlot_keeping(ann, [0; 5])
+    lot = new_woodlot(ann)
     _ = juma.post("{lot}/surveys", trunks_form([(10, "30")], days_ago(300)))
     expect ann.post("{lot}/sales", sixty_sawlogs).status() == 201
     _ = juma.post("{lot}/surveys", trunks_form([(5, "16"), (10, "29.5")]))
@@ -272,7 +284,7 @@ test "a sale's excess comes off the nearest class, if a new survey finds its tre
 test "on README.md's woodlot, the same survey again changes nothing after a sale" with scenarios {
   with_server(() => {
     (asha, juma) = (sign_up("asha"), new_officer("juma"))
-    lot = woodlot_keeping(asha, [200, 100, 80, 60, 10])
+    lot = new_woodlot(asha, keeping: [200, 100, 80, 60, 10], years: 5)
     survey = """
       \{"measured_at": "now", "area_ha": 2, "new_saplings_per_ha": 60, "plots": [
         \{"area_m2": 200, "diameters_cm": [3, 4.5, 6, 7, 8, 9, 11, 12.5, 14, 16, 18, 22, 31]},
@@ -299,7 +311,7 @@ test "only the number of sold trees is sure, once they have grown into another c
     with scenarios {
   with_server(() => {
     (ann, juma) = (sign_up("ann"), new_officer("juma"))
-    lot = woodlot_keeping(ann, [0; 5])
+    lot = new_woodlot(ann)
     _ = juma.post("{lot}/surveys", trunks_form([(10, "19"), (10, "29")], days_ago(300)))
     expect ann.post("{lot}/sales", trees_form([0, 0, 0, 100, 0])).status() == 201
     _ = juma.post("{lot}/surveys", trunks_form([(10, "20"), (10, "30")]))
@@ -316,7 +328,7 @@ test "an offer and a felling list their trees alike, but only a felling may have
     with scenarios {
   with_server(() => {
     ann = sign_up("ann")
-    lot = woodlot_keeping(ann, [0; 5])
+    lot = new_woodlot(ann)
     expect new_officer("juma").post("{lot}/surveys", trunks_form([(10, "12")])).status() == 201
     for (route, rest) in [("sales", ""), ("test-offer", ""), ("fellings", `,"felled_at":"now"`)] {
       for (trees, message) in [

@@ -40,19 +40,17 @@ pub fn with_limit(form: Str, limit: Str) -> Text {
   "\{\"max_survey_years\":{limit},{form.trim_prefix("\{")}"
 }
 
-// The reserve is 60 small poles.
-pub fn register(owner: TestClient, name: Str) -> Reply {
-  owner.post("/woodlots", woodlot_form(name, [0, 60, 0, 0, 0]))
-}
-
-// Returns the path of a woodlot that keeps this reserve for five years.
-pub fn woodlot_keeping(owner: TestClient, reserved: [Int; 5]) -> Text {
-  "/woodlots/{owner.post("/woodlots", woodlot_form("Hill", reserved, years: 5)).text_at("id")}"
-}
-
-// Returns the woodlot's path.
-pub fn new_woodlot(owner: TestClient, name: Str = "Hill") -> Text {
-  "/woodlots/{register(owner, name).text_at("id")}"
+// Registers a woodlot, and returns its path. It has no reserve unless the test gives one.
+pub fn new_woodlot(
+  owner: TestClient,
+  keeping: [Int; 5] = [0; 5],
+  years: Int? = none,
+  max_survey_years: Int? = none,
+  name: Str = "Hill",
+) -> Text {
+  var form = woodlot_form(name, keeping, years)
+  if max_survey_years is some(limit) { form = with_limit(form, "{limit}") }
+  "/woodlots/{owner.post("/woodlots", form).text_at("id")}"
 }
 
 pub fn days_ago(days: Int) -> Text { "{Clock.now() - day * days}" }

@@ -2,7 +2,6 @@ import server/scenarios { move_clock }
 import ./examples { trees }
 import ./scenes {
   counted, new_officer, new_woodlot, sign_up, survey_form, trees_form, trunks_form, with_server,
-  woodlot_keeping,
 }
 
 test "an officer enters a survey, which the owner can read but not change" with scenarios {
@@ -71,7 +70,7 @@ test "an impossible survey is refused" with scenarios {
 test "a survey or a felling that doesn't say when it happened is refused" with scenarios {
   with_server(() => {
     (ann, juma) = (sign_up("ann"), new_officer("juma"))
-    lot = woodlot_keeping(ann, [0; 5])
+    lot = new_woodlot(ann)
     felling = trees_form([0, 0, 0, 0, 30], "2027-02-27T09:00:00Z")
     survey = trunks_form([(10, "35")], "2027-02-24T09:00:00Z")
 

@@ -28,7 +28,7 @@ test "a new woodlot plans for 10 years, and a change with no years keeps the pla
     no_years = woodlot_form("Ridge", [0; 5])
     expect ann.post("/woodlots", no_years).int_at("reserve.years") == 10
 
-    lot = "/woodlots/{ann.post("/woodlots", woodlot_form("Hill", [0; 5], years: 30)).text_at("id")}"
+    lot = new_woodlot(ann, years: 30)
     expect ann.put(lot, no_years).int_at("reserve.years") == 30
     expect ann.get(lot).text_at("name") == "Ridge" and ann.get(lot).int_at("reserve.years") == 30
     expect ann.put(lot, woodlot_form("Ridge", [0; 5], years: 3)).int_at("reserve.years") == 3
