@@ -1,8 +1,8 @@
 import server/scenarios
 import ./examples { trees }
 import ./scenes {
-  counted, days_ago, new_officer, new_woodlot, poles_form, sign_up, survey_form, trees_form,
-  trunks_form, with_server,
+  counted, days_ago, new_officer, new_woodlot, sign_up, survey_form, trees_form, trunks_form,
+  with_server,
 }
 
 test "a new survey replaces the estimate, and no felling is subtracted twice" with scenarios {
@@ -12,9 +12,9 @@ test "a new survey replaces the estimate, and no felling is subtracted twice" wi
     expect ann.get("{lot}/allowance").text_at("error") == "no_survey"
 
     _ = juma.post("{lot}/surveys", survey_form(10, "2026-06-01T10:00:00+03:00"))
-    _ = ann.post("{lot}/fellings", poles_form(10, "2027-02-01T08:00:00+03:00"))
-    _ = ann.post("{lot}/fellings", poles_form(3, "2027-02-01T16:00:00+03:00"))
-    _ = ann.post("{other}/fellings", poles_form(1, "now"))
+    _ = ann.post("{lot}/fellings", trees_form([0, 10, 0, 0, 0], "2027-02-01T08:00:00+03:00"))
+    _ = ann.post("{lot}/fellings", trees_form([0, 3, 0, 0, 0], "2027-02-01T16:00:00+03:00"))
+    _ = ann.post("{other}/fellings", trees_form([0, 1, 0, 0, 0], "now"))
     expect ann.get("{lot}/allowance").int_at("poles") == 100 - 13 - 60
 
     // This survey was made between the two fellings, and is entered a month late.
@@ -22,7 +22,7 @@ test "a new survey replaces the estimate, and no felling is subtracted twice" wi
     expect ann.get("{lot}/allowance").int_at("poles") == 80 - 3 - 60
 
     // It has already counted the loss of trees whose felling is recorded later still.
-    _ = ann.post("{lot}/fellings", poles_form(5, "2027-01-01T08:00:00+03:00"))
+    _ = ann.post("{lot}/fellings", trees_form([0, 5, 0, 0, 0], "2027-01-01T08:00:00+03:00"))
     expect ann.get("{lot}/allowance").int_at("poles") == 80 - 3 - 60
 
     _ = juma.delete("{lot}/surveys/{id}")
@@ -36,7 +36,7 @@ test "a felling past the reserve is recorded, and the allowance says why it is n
     ann = sign_up("ann")
     lot = new_woodlot(ann, keeping: [0, 60, 0, 0, 0])
     _ = new_officer("juma").post("{lot}/surveys", survey_form(10))
-    expect ann.post("{lot}/fellings", poles_form(70, "now")).status() == 201
+    expect ann.post("{lot}/fellings", trees_form([0, 70, 0, 0, 0], "now")).status() == 201
     reply = ann.get("{lot}/allowance")
     expect reply.int_at("poles") == 0 and reply.int_at("shortfall.trees") == 30
   })
@@ -77,8 +77,8 @@ test "where classes compete, more of one can be cut alone than its allowance" wi
     expect reply.json_at("allowance") == json.encode(trees([0, 40, 40, 0, 0]))
     expect reply.json_at("if_cut_alone") == json.encode(trees([0, 80, 40, 0, 0]))
     expect reply.json_at("shortfall") == "null"
-    expect ann.post("{lot}/sales", poles_form(81)).status() == 409
-    expect ann.post("{lot}/sales", poles_form(80)).status() == 201
+    expect ann.post("{lot}/sales", trees_form([0, 81, 0, 0, 0])).status() == 409
+    expect ann.post("{lot}/sales", trees_form([0, 80, 0, 0, 0])).status() == 201
   })
 }
 

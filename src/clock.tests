@@ -3,7 +3,7 @@ import server/scenarios { Reply, TestClient, day, move_clock, power_loss, start 
 import ./calendar { growth_year }
 import ./examples { moment }
 import ./scenes {
-  counted, log_in, new_officer, new_woodlot, plant, poles_form, send_cut, sign_up, survey_form,
+  counted, log_in, new_officer, new_woodlot, plant, send_cut, sign_up, survey_form, trees_form,
   trunks_form, with_server,
 }
 
@@ -23,7 +23,7 @@ test "trees aren't sold again if the clock is set back into the last growth year
     expect ann.post("{lot}/sales", `{"trees":{"large_pole":100}}`).status() == 201
 
     move_clock(-1h)
-    expect ann.post("{lot}/sales", poles_form(100)).status() == 409
+    expect ann.post("{lot}/sales", trees_form([0, 100, 0, 0, 0])).status() == 409
     expect ann.get("{lot}/allowance").text_at("error") == "clock_behind"
 
     move_clock(1h)
@@ -40,9 +40,11 @@ test "no sale rests on a survey that a fast clock dated far in the future" with 
     move_clock(day * -19)
 
     // This is the day after the survey was really made.
-    expect ann.post("{lot}/fellings", poles_form(40, "2027-03-02T08:00:00Z")).status() == 201
-    expect ann.post("{lot}/sales", poles_form(40)).status() == 409
-    expect ann.post("{lot}/test-offer", poles_form(40)).text_at("error") == "clock_behind"
+    expect ann.post("{lot}/fellings", trees_form([0, 40, 0, 0, 0], "2027-03-02T08:00:00Z")).status()
+      == 201
+    expect ann.post("{lot}/sales", trees_form([0, 40, 0, 0, 0])).status() == 409
+    expect ann.post("{lot}/test-offer", trees_form([0, 40, 0, 0, 0])).text_at("error")
+      == "clock_behind"
 
     _ = juma.delete("{lot}/surveys/{id}")
     _ = juma.post("{lot}/surveys", survey_form(10, "2027-03-01T09:00:00Z"))
@@ -54,7 +56,7 @@ test "a new survey doesn't lose trees to a felling that was entered before it" w
   with_server(() => {
     (ann, juma) = (sign_up("ann"), new_officer("juma"))
     lot = new_woodlot(ann)
-    _ = ann.post("{lot}/fellings", poles_form(20, "now"))
+    _ = ann.post("{lot}/fellings", trees_form([0, 20, 0, 0, 0], "now"))
 
     // The store's time stands still through a step this small.
     move_clock(-30s)
@@ -62,7 +64,7 @@ test "a new survey doesn't lose trees to a felling that was entered before it" w
     expect ann.get("{lot}/allowance").int_at("standing.small_pole") == 80
 
     move_clock(10m)
-    _ = ann.post("{lot}/fellings", poles_form(10, "now"))
+    _ = ann.post("{lot}/fellings", trees_form([0, 10, 0, 0, 0], "now"))
     move_clock(-1h)
     expect juma.post("{lot}/surveys", survey_form(7)).status() == 409
 
@@ -102,7 +104,7 @@ test "a cut that a fast clock dated ahead stops new surveys, until it's correcte
     (ann, juma) = (sign_up("ann"), new_officer("juma"))
     lot = new_woodlot(ann)
     _ = juma.post("{lot}/surveys", survey_form(10))
-    id = ann.post("{lot}/sales", poles_form(20)).text_at("id")
+    id = ann.post("{lot}/sales", trees_form([0, 20, 0, 0, 0])).text_at("id")
     move_clock(day * 20)
     expect send_cut(ann, lot, id).status() == 200
     move_clock(day * -19)
@@ -120,7 +122,7 @@ test "two cuts that a fast clock dated ahead are corrected only by their real ti
     (ann, juma) = (sign_up("ann"), new_officer("juma"))
     lot = new_woodlot(ann)
     _ = juma.post("{lot}/surveys", trunks_form([(10, "12")]))
-    sales = [0, 1].map(_ => ann.post("{lot}/sales", poles_form(10)))
+    sales = [0, 1].map(_ => ann.post("{lot}/sales", trees_form([0, 10, 0, 0, 0])))
     move_clock(day * 20)
     for sale in sales {
       expect send_cut(ann, lot, sale.text_at("id")).status() == 200
@@ -157,7 +159,7 @@ test "a planting and the other records follow each other, when the clock is set 
     expect juma.post("{lot}/surveys", survey_form(10)).text_at("measured_at") > measured_at
 
     move_clock(2h)
-    id = ann.post("{lot}/sales", poles_form(1)).text_at("id")
+    id = ann.post("{lot}/sales", trees_form([0, 1, 0, 0, 0])).text_at("id")
     move_clock(1h)
     cut_at = send_cut(ann, lot, id).text_at("felled_at")
     move_clock(-1h)
@@ -168,7 +170,8 @@ test "a planting and the other records follow each other, when the clock is set 
     move_clock(-30m)
     expect juma.post("{lot}/surveys", survey_form(10)).text_at("error") == "clock_behind"
     expect plant(ann, lot, 5).text_at("planted_at") == planted_at
-    expect ann.post("{lot}/fellings", poles_form(1, "now")).text_at("felled_at") == planted_at
+    expect ann.post("{lot}/fellings", trees_form([0, 1, 0, 0, 0], "now")).text_at("felled_at")
+      == planted_at
   })
 }
 
@@ -179,7 +182,7 @@ test "there's no estimate while a planting is dated in a later growth year" with
     id = plant(ann, lot, 5).text_at("id")
     move_clock(-1h)
     expect ann.get("{lot}/allowance").text_at("error") == "clock_behind"
-    expect ann.post("{lot}/sales", poles_form(1)).text_at("error") == "clock_behind"
+    expect ann.post("{lot}/sales", trees_form([0, 1, 0, 0, 0])).text_at("error") == "clock_behind"
     expect ann.delete("{lot}/plantings/{id}").status() == 204
     expect ann.get("{lot}/allowance").int_at("seedlings") == 0
   })
@@ -188,12 +191,12 @@ test "there's no estimate while a planting is dated in a later growth year" with
 test "a planting doesn't follow a cut into the next growth year" with scenarios {
   with_server(() => {
     (ann, lot) = poles_that_grow_at_midnight()
-    id = ann.post("{lot}/sales", poles_form(20)).text_at("id")
+    id = ann.post("{lot}/sales", trees_form([0, 20, 0, 0, 0])).text_at("id")
     move_clock(day * 20)
     expect send_cut(ann, lot, id).status() == 200
     move_clock(day * -20)
     expect plant(ann, lot, 5).text_at("planted_at").starts_with("2027-03-01")
-    expect ann.post("{lot}/sales", poles_form(1)).status() == 201
+    expect ann.post("{lot}/sales", trees_form([0, 1, 0, 0, 0])).status() == 201
   })
 }
 
@@ -231,11 +234,11 @@ test "whatever the clock does, the last survey loses what's sold and what was fe
     for round in rounds {
       match round.entry {
         :fell(poles) => {
-          expect ann.post("{lot}/fellings", poles_form(poles, "now")).status() == 201
+          expect ann.post("{lot}/fellings", trees_form([0, poles, 0, 0, 0], "now")).status() == 201
           standing -= poles
         }
         :sell(poles) => {
-          sale = ann.post("{lot}/sales", poles_form(poles))
+          sale = ann.post("{lot}/sales", trees_form([0, poles, 0, 0, 0]))
           if is_done(sale, furthest) {
             standing -= poles
             uncut.push((sale.text_at("id"), poles))
@@ -315,8 +318,8 @@ test "whatever the clock does, a record dated now follows just the records that 
 
       sent = Clock.now() - 1ms
       (reply, field) = match entry {
-        :fell => (ann.post("{lot}/fellings", poles_form(1, "now")), "felled_at")
-        :sell => (ann.post("{lot}/sales", poles_form(1)), "sold_at")
+        :fell => (ann.post("{lot}/fellings", trees_form([0, 1, 0, 0, 0], "now")), "felled_at")
+        :sell => (ann.post("{lot}/sales", trees_form([0, 1, 0, 0, 0])), "sold_at")
         :cut(_) => (send_cut(ann, lot, sale), "felled_at")
         :plant => (plant(ann, lot, 1), "planted_at")
         :survey => (juma.post("{lot}/surveys", survey_form(20)), "measured_at")

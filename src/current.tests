@@ -3,8 +3,8 @@ import tasks
 import server/scenarios { Reply, TestClient, day, move_clock }
 import ./examples { moment }
 import ./scenes {
-  counted, days_ago, log_in, new_officer, new_woodlot, plant, poles_form, send_cut, sign_up,
-  survey_form, trees_form, trunks_form, with_growth, with_limit, with_server, woodlot_form,
+  counted, days_ago, log_in, new_officer, new_woodlot, plant, send_cut, sign_up, survey_form,
+  trees_form, trunks_form, with_growth, with_limit, with_server, woodlot_form,
 }
 
 fn limit_form(limit: Str) -> Text { with_limit(woodlot_form("Hill", [0; 5]), limit) }
@@ -140,18 +140,20 @@ test "a refused sale is promised no day on which the survey would be too old" wi
     ann = sign_up("ann")
     lot = new_woodlot(ann, max_survey_years: 3)
     expect new_officer("juma").post("{lot}/surveys", form).status() == 201
-    expect ann.post("{lot}/test-offer", poles_form(110)).text_at("possible_from") == "2029-03-01"
+    expect ann.post("{lot}/test-offer", trees_form([0, 110, 0, 0, 0])).text_at("possible_from")
+      == "2029-03-01"
 
-    refused = ann.post("{lot}/sales", poles_form(125))
+    refused = ann.post("{lot}/sales", trees_form([0, 125, 0, 0, 0]))
     expect refused.text_at("error") == "sale_refused"
     expect refused.json_at("verdict.possible_from") == "null"
     expect refused.json_at("verdict.possible_in_year") == "null"
     expect ann.get("{lot}/projection").int_at("years.3.standing.small_pole") == 125
 
     _ = ann.put(lot, limit_form("4"))
-    expect ann.post("{lot}/test-offer", poles_form(125)).text_at("possible_from") == "2030-03-01"
+    expect ann.post("{lot}/test-offer", trees_form([0, 125, 0, 0, 0])).text_at("possible_from")
+      == "2030-03-01"
     set_clock("2030-03-01T00:00:00+03:00")
-    expect log_in("ann").post("{lot}/sales", poles_form(125)).status() == 201
+    expect log_in("ann").post("{lot}/sales", trees_form([0, 125, 0, 0, 0])).status() == 201
   })
 }
 

@@ -1,21 +1,21 @@
 import server/scenarios { TestClient, move_clock }
 import ./scenes {
-  counted, days_ago, new_officer, new_woodlot, poles_form, send_cut, sign_up, survey_form,
-  trees_form, trunks_form, with_growth, with_server,
+  counted, days_ago, new_officer, new_woodlot, send_cut, sign_up, survey_form, trees_form,
+  trunks_form, with_growth, with_server,
 }
 
 test "an owner records fellings, lists them newest first and withdraws one" with scenarios {
   with_server(() => {
     (ann, juma) = (sign_up("ann"), new_officer("juma"))
     path = "{new_woodlot(ann)}/fellings"
-    id = ann.post(path, poles_form(5, "now")).text_at("id")
-    expect ann.post(path, poles_form(7, "2026-01-01T08:00:00+03:00")).status() == 201
+    id = ann.post(path, trees_form([0, 5, 0, 0, 0], "now")).text_at("id")
+    expect ann.post(path, trees_form([0, 7, 0, 0, 0], "2026-01-01T08:00:00+03:00")).status() == 201
 
     first = juma.get("{path}?limit=1")
     expect first.text_at("items.0.id") == id and first.json_at("items.0.sold_at") == "null"
     expect juma.get("{path}?from={first.text_at("next")}").int_at("items.0.trees.small_pole") == 7
 
-    expect juma.post(path, poles_form(5, "now")).status() == 403
+    expect juma.post(path, trees_form([0, 5, 0, 0, 0], "now")).status() == 403
     expect juma.delete("{path}/{id}").status() == 403
     expect ann.delete("{path}/{id}").status() == 204
     expect ann.delete("{path}/{id}").status() == 404
@@ -27,13 +27,15 @@ test "an impossible felling is refused" with scenarios {
     ann = sign_up("ann")
     path = "{new_woodlot(ann)}/fellings"
     for count in [0, -1, Int.max_value()] {
-      expect ann.post(path, poles_form(count, "now")).status() == 400
+      expect ann.post(path, trees_form([0, count, 0, 0, 0], "now")).status() == 400
     }
 
     expect ann.post(path, `{"trees":{"small_pole":1.5},"felled_at":"now"}`).status() == 400
-    expect ann.post(path, poles_form(1, "2027-03-02T08:00:00Z")).status() == 400
+    expect ann.post(path, trees_form([0, 1, 0, 0, 0], "2027-03-02T08:00:00Z")).status() == 400
     for word in ["", "Now", "today"] {
-      expect ann.post(path, poles_form(1, word)).text_at("message").contains("felled_at")
+      expect ann.post(path, trees_form([0, 1, 0, 0, 0], word))
+        .text_at("message")
+        .contains("felled_at")
     }
   })
 }
@@ -44,8 +46,8 @@ test "a felling is subtracted even if the clock was set back past the survey" wi
     lot = new_woodlot(ann, keeping: [0, 60, 0, 0, 0])
     expect juma.post("{lot}/surveys", survey_form(10)).status() == 201
     move_clock(-1h)
-    expect ann.post("{lot}/fellings", poles_form(40, "now")).status() == 201
-    expect ann.post("{lot}/sales", poles_form(1)).status() == 409
+    expect ann.post("{lot}/fellings", trees_form([0, 40, 0, 0, 0], "now")).status() == 201
+    expect ann.post("{lot}/sales", trees_form([0, 1, 0, 0, 0])).status() == 409
   })
 }
 
@@ -53,9 +55,9 @@ test "the year 2000 begins at midnight in Tanzania" with scenarios {
   with_server(() => {
     ann = sign_up("ann")
     path = "{new_woodlot(ann)}/fellings"
-    expect ann.post(path, poles_form(1, "2000-01-01T00:00:00+03:00")).status() == 201
-    expect ann.post(path, poles_form(1, "1999-12-31T23:59:59+03:00")).status() == 400
-    expect ann.post(path, poles_form(1, "0000-01-01T00:00:00+23:00")).status() == 400
+    expect ann.post(path, trees_form([0, 1, 0, 0, 0], "2000-01-01T00:00:00+03:00")).status() == 201
+    expect ann.post(path, trees_form([0, 1, 0, 0, 0], "1999-12-31T23:59:59+03:00")).status() == 400
+    expect ann.post(path, trees_form([0, 1, 0, 0, 0], "0000-01-01T00:00:00+23:00")).status() == 400
   })
 }
 
@@ -86,7 +88,7 @@ test "felled poles that had grown on paper can't be sold as larger ones" with sc
     expect new_officer("juma").post("{lot}/surveys", survey).status() == 201
     expect counted(ann, lot, "standing") == [0, 50, 50, 0, 0]
 
-    felling = ann.post("{lot}/fellings", poles_form(100, "now"))
+    felling = ann.post("{lot}/fellings", trees_form([0, 100, 0, 0, 0], "now"))
     expect felling.status() == 201 and counted(ann, lot, "standing") == [0; 5]
     sale = ann.post("{lot}/sales", trees_form([0, 0, 50, 0, 0]))
     expect sale.status() == 409 and sale.text_at("verdict.reason.code") == "too_few_trees"

@@ -7,7 +7,7 @@ import server/scenarios {
 }
 import server/two_worlds
 import ./scenes {
-  days_ago, log_in, new_officer, new_woodlot, plant, poles_form, send_cut, sign_up, survey_form,
+  days_ago, log_in, new_officer, new_woodlot, plant, send_cut, sign_up, survey_form, trees_form,
   trunks_form, with_server, woodlot_form,
 }
 
@@ -44,7 +44,7 @@ test "a planting that's sent again days later is saved once" with scenarios {
     expect again.get("{lot}/plantings").int_at("items.size") == 1
     expect again.get("{lot}/allowance").int_at("seedlings") == 50
 
-    sale = again.post("{lot}/sales", poles_form(100))
+    sale = again.post("{lot}/sales", trees_form([0, 100, 0, 0, 0]))
     expect sale.status() == 409 and sale.text_at("verdict.reason.code") == "below_reserve"
     expect sale.int_at("verdict.seedlings_needed") == 50
   })
@@ -107,9 +107,10 @@ test "any write that's repeated within 30 days gets its first reply, and changes
     expect ann.put(lot, form).status() == 200
 
     survey = send_keyed(edit sent, juma, "POST {lot}/surveys", survey_form(10)).text_at("id")
-    sale = send_keyed(edit sent, ann, "POST {lot}/sales", poles_form(5)).text_at("id")
+    sale = send_keyed(edit sent, ann, "POST {lot}/sales", trees_form([0, 5, 0, 0, 0])).text_at("id")
     _ = send_keyed(edit sent, ann, "POST {lot}/sales/{sale}/cut", `{"felled_at":"now"}`)
-    felling = send_keyed(edit sent, ann, "POST {lot}/fellings", poles_form(5, "now")).text_at("id")
+    felling = send_keyed(edit sent, ann, "POST {lot}/fellings", trees_form([0, 5, 0, 0, 0], "now"))
+      .text_at("id")
     planting = send_keyed(
       edit sent,
       ann,
@@ -204,9 +205,9 @@ test "nobody else can tell that Ann has a woodlot" with scenarios {
       registered = ann.post("/woodlots", woodlot_form("Hill", [0, 60, 0, 0, 0]))
       lot = "/woodlots/{registered.text_at("id")}"
       expect officer.post("{lot}/surveys", survey_form(10)).status() == 201
-      expect ann.post("{lot}/fellings", poles_form(3, "now")).status() == 201
+      expect ann.post("{lot}/fellings", trees_form([0, 3, 0, 0, 0], "now")).status() == 201
       expect plant(ann, lot, 5).status() == 201
-      sale = ann.post("{lot}/sales", poles_form(4))
+      sale = ann.post("{lot}/sales", trees_form([0, 4, 0, 0, 0]))
       expect sale.status() == 201 and send_cut(ann, lot, sale.text_at("id")).status() == 200
       registered
     })

@@ -2,8 +2,8 @@ import tasks
 import time
 import server/scenarios { TestClient, day, kill, move_clock, start }
 import ./scenes {
-  counted, days_ago, log_in, new_officer, new_woodlot, poles_form, send_cut, sign_up, survey_form,
-  trees_form, trunks_form, with_server, woodlot_form,
+  counted, days_ago, log_in, new_officer, new_woodlot, send_cut, sign_up, survey_form, trees_form,
+  trunks_form, with_server, woodlot_form,
 }
 
 test "testing an offer saves nothing, and a sale uses up the allowance" with scenarios {
@@ -11,17 +11,19 @@ test "testing an offer saves nothing, and a sale uses up the allowance" with sce
     ann = sign_up("ann")
     lot = new_woodlot(ann, keeping: [0, 60, 0, 0, 0])
     expect new_officer("juma").post("{lot}/surveys", survey_form(10)).status() == 201
-    expect ann.post("{lot}/test-offer", poles_form(40)).json_at("is_allowed") == "true"
-    expect ann.post("{lot}/sales", poles_form(30)).status() == 201
+    expect ann.post("{lot}/test-offer", trees_form([0, 40, 0, 0, 0])).json_at("is_allowed")
+      == "true"
+    expect ann.post("{lot}/sales", trees_form([0, 30, 0, 0, 0])).status() == 201
 
-    refused = ann.post("{lot}/sales", poles_form(11))
+    refused = ann.post("{lot}/sales", trees_form([0, 11, 0, 0, 0]))
     expect refused.status() == 409
-    expect refused.json_at("verdict") == ann.post("{lot}/test-offer", poles_form(11)).body
+    expect refused.json_at("verdict")
+      == ann.post("{lot}/test-offer", trees_form([0, 11, 0, 0, 0])).body
     expect refused.json_at("verdict.reason")
       == `{"code":"below_reserve","class":"small_pole","year_from":"2027-03-01","trees":59}`
     expect refused.json_at("verdict.possible_in_year") == "null"
     expect ann.post("{lot}/sales", `{"trees":{"sapling":1,"small_pole":1}}`).status() == 400
-    expect log_in("juma").post("{lot}/sales", poles_form(1)).status() == 403
+    expect log_in("juma").post("{lot}/sales", trees_form([0, 1, 0, 0, 0])).status() == 403
     expect ann.get("{lot}/allowance").int_at("poles") == 10
   })
 }
@@ -41,16 +43,16 @@ test "a refusal says whether the reserve would be missed even without the sale" 
     too_many = `{"code":"below_reserve","class":"small_pole","year_from":"2027-03-01","trees":59}`
     dying = `{"code":"below_reserve","class":"large_sawlog","year_from":"2030-03-01","trees":14}`
 
-    only_the_sale = ann.post("{lot}/test-offer", poles_form(41))
+    only_the_sale = ann.post("{lot}/test-offer", trees_form([0, 41, 0, 0, 0]))
     expect only_the_sale.json_at("reason") == too_many
     expect only_the_sale.json_at("shortfall_without_sale") == "null"
 
     _ = ann.put(lot, woodlot_form("Hill", [0, 60, 0, 0, 15]))
-    both = ann.post("{lot}/sales", poles_form(41))
+    both = ann.post("{lot}/sales", trees_form([0, 41, 0, 0, 0]))
     expect both.json_at("verdict.reason") == too_many
     expect both.json_at("verdict.shortfall_without_sale") == dying
 
-    short_anyway = ann.post("{lot}/test-offer", poles_form(1))
+    short_anyway = ann.post("{lot}/test-offer", trees_form([0, 1, 0, 0, 0]))
     expect short_anyway.json_at("reason") == dying
     expect short_anyway.json_at("shortfall_without_sale") == dying
     expect ann.get("{lot}/allowance").json_at("shortfall") == dying
@@ -70,14 +72,14 @@ test "a refused sale is accepted on the promised day, and not the day before" wi
         )
         .status()
       == 201
-    refused = ann.post("{lot}/test-offer", poles_form(65))
+    refused = ann.post("{lot}/test-offer", trees_form([0, 65, 0, 0, 0]))
     expect refused.int_at("possible_in_year") == 2030
     expect refused.text_at("possible_from") == "2030-03-01"
 
     move_clock(day * (366 + 365 + 364))
-    expect log_in("ann").post("{lot}/sales", poles_form(65)).status() == 409
+    expect log_in("ann").post("{lot}/sales", trees_form([0, 65, 0, 0, 0])).status() == 409
     move_clock(day)
-    expect log_in("ann").post("{lot}/sales", poles_form(65)).status() == 201
+    expect log_in("ann").post("{lot}/sales", trees_form([0, 65, 0, 0, 0])).status() == 201
   })
 }
 
@@ -87,8 +89,8 @@ test "a sale is subtracted even if the clock was set back past the survey" with 
     lot = new_woodlot(ann, keeping: [0, 60, 0, 0, 0])
     expect new_officer("juma").post("{lot}/surveys", survey_form(10)).status() == 201
     move_clock(-1h)
-    expect ann.post("{lot}/sales", poles_form(40)).status() == 201
-    expect ann.post("{lot}/sales", poles_form(1)).status() == 409
+    expect ann.post("{lot}/sales", trees_form([0, 40, 0, 0, 0])).status() == 201
+    expect ann.post("{lot}/sales", trees_form([0, 1, 0, 0, 0])).status() == 409
   })
 }
 
@@ -98,7 +100,7 @@ test "of three buyers at once, only one gets the spare trees" with scenarios {
     lot = new_woodlot(ann, keeping: [0, 60, 0, 0, 0])
     expect new_officer("juma").post("{lot}/surveys", survey_form(10)).status() == 201
     statuses = simulate(only: [], () => {
-      tasks.map_index(3, _ => ann.post("{lot}/sales", poles_form(25)).status())
+      tasks.map_index(3, _ => ann.post("{lot}/sales", trees_form([0, 25, 0, 0, 0])).status())
     })
 
     expect statuses.sorted() == [201, 409, 409]
@@ -106,7 +108,8 @@ test "of three buyers at once, only one gets the spare trees" with scenarios {
 }
 
 fn sell_ten(owner: TestClient, lot: Str, number: Int) -> scenarios.Reply {
-  owner.with_header("idempotency-key", "sale-{number}").post("{lot}/sales", poles_form(10))
+  owner.with_header("idempotency-key", "sale-{number}")
+    .post("{lot}/sales", trees_form([0, 10, 0, 0, 0]))
 }
 
 test "whatever fails, a confirmed sale is kept and a retry doesn't sell twice" with scenarios {
@@ -342,14 +345,13 @@ test "an offer and a felling list their trees alike, but only a felling may have
 
     expect ann.post("{lot}/fellings", trees_form([1, 0, 0, 0, 0], "now")).status() == 201
     for count in [-1, 10_000_000_001] {
-      refused =
-        ann.post("{lot}/fellings", "\{\"trees\":\{\"sapling\":{count}},\"felled_at\":\"now\"}")
+      refused = ann.post("{lot}/fellings", trees_form([count, 0, 0, 0, 0], "now"))
       expect_bad_request(refused, "trees.sapling: must be 0 to 10000000000")
     }
 
     for route in ["sales", "test-offer"] {
       for count in [1, -1, 10_000_000_001] {
-        refused = ann.post("{lot}/{route}", "\{\"trees\":\{\"sapling\":{count}}}")
+        refused = ann.post("{lot}/{route}", trees_form([count, 0, 0, 0, 0]))
         expect_bad_request(refused, "trees.sapling: saplings aren't for sale")
       }
     }

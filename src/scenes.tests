@@ -76,9 +76,15 @@ pub fn with_growth(form: Str, class: Str, cm: Str) -> Text {
   form.replace("\"{class}\":\{\"growth_cm\":0.00", "\"{class}\":\{\"growth_cm\":{cm}")
 }
 
-// A sale, or with a time, a felling. The counts go from saplings to large sawlogs.
+// A sale, or with a time, a felling. The counts go from saplings to large sawlogs, and a class with
+// none is left out.
 pub fn trees_form(counts: [Int; 5], felled_at: Str? = none) -> Text {
-  form = json.object().put("trees", trees(counts))
+  var listed = json.object()
+  for i, count in counts {
+    if count != 0 { listed = listed.put(class_names[i], count) }
+  }
+
+  form = json.object().object("trees", listed)
   if felled_at is some(text) { form.put("felled_at", text).finish() } else { form.finish() }
 }
 
@@ -95,10 +101,4 @@ pub fn plant(client: TestClient, lot: Str, seedlings: Int, planted_at: Str = "no
 pub fn counted(client: TestClient, lot: Str, field: Str) -> [Int; 5] {
   reply = client.get("{lot}/allowance")
   counts(i => reply.int_at("{field}.{class_names[i]}"))
-}
-
-// A sale of small poles, or with a time, a felling.
-pub fn poles_form(count: Int, felled_at: Str? = none) -> Text {
-  form = json.object().object("trees", json.object().put("small_pole", count))
-  if felled_at is some(text) { form.put("felled_at", text).finish() } else { form.finish() }
 }
