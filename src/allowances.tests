@@ -1,8 +1,8 @@
 import server/scenarios
 import ./examples { trees }
 import ./scenes {
-  counted, days_ago, new_officer, new_woodlot, sign_up, survey_form, trees_form, trunks_form,
-  with_server,
+  all_growing, counted, days_ago, new_officer, new_woodlot, sign_up, survey_form, trees_form,
+  trunks_form, with_server,
 }
 
 test "a new survey replaces the estimate, and no felling is subtracted twice" with scenarios {
@@ -46,7 +46,7 @@ test "poles grow into sawlogs, from the day of the survey" with scenarios {
   with_server(() => {
     ann = sign_up("ann")
     lot = new_woodlot(ann)
-    form = survey_form(10, "2024-06-01T10:00:00Z").replace(`"growth_cm":0.00`, `"growth_cm":2.5`)
+    form = survey_form(10, "2024-06-01T10:00:00Z", all_growing(2.5))
     _ = new_officer("juma").post("{lot}/surveys", form)
 
     now = ann.get("{lot}/allowance")
@@ -69,8 +69,8 @@ test "where classes compete, more of one can be cut alone than its allowance" wi
 
     // Next year's large poles are half of each class of poles, and there are 100 of each now.
     lot = new_woodlot(ann, keeping: [0, 0, 60, 0, 0], years: 1)
-    form = survey_form(10).replace("[12.5", "[4,{"16,".repeat(10)}12.5")
-    _ = juma.post("{lot}/surveys", form.replace(`"growth_cm":0.00`, `"growth_cm":2.5`))
+    form = trunks_form([(1, "4"), (10, "16"), (10, "12.5")], rates: all_growing(2.5))
+    _ = juma.post("{lot}/surveys", form)
 
     reply = ann.get("{lot}/allowance")
     expect reply.json_at("standing") == json.encode(trees([10, 100, 100, 0, 0]))
@@ -86,9 +86,13 @@ test "the whole allowance can be sold, even if it has outgrown the largest surve
   with_server(() => {
     ann = sign_up("ann")
     lot = new_woodlot(ann, keeping: [0, 60, 0, 0, 0])
-    form = survey_form(10, "2000-01-01T00:00:00Z", new_saplings: 10_000)
-      .replace(`"area_ha":1`, `"area_ha":1000`)
-      .replace(`"growth_cm":0.00`, `"growth_cm":5`)
+    form = trunks_form(
+      [(10, "12.5")],
+      "2000-01-01T00:00:00Z",
+      all_growing(5.0),
+      new_saplings: 10_000,
+      area_ha: 1_000,
+    )
     expect new_officer("juma").post("{lot}/surveys", form).status() == 201
 
     reply = ann.get("{lot}/allowance")
@@ -103,7 +107,7 @@ test "trees of one age spread over the classes on paper, whatever their diameter
   with_server(() => {
     ann = sign_up("ann")
     lot = new_woodlot(ann)
-    form = trunks_form([(100, "10")], days_ago(1_100)).replace(`"growth_cm":0.00`, `"growth_cm":2`)
+    form = trunks_form([(100, "10")], days_ago(1_100), all_growing(2.0))
     expect new_officer("juma").post("{lot}/surveys", form).status() == 201
     expect counted(ann, lot, "standing") == [0, 216, 432, 320, 32]
     expect ann.post("{lot}/sales", trees_form([0, 0, 0, 320, 32])).status() == 201

@@ -3,15 +3,15 @@ import server/scenarios { Reply, TestClient, day, move_clock, power_loss, start 
 import ./calendar { growth_year }
 import ./examples { moment }
 import ./scenes {
-  counted, log_in, new_officer, new_woodlot, plant, send_cut, sign_up, survey_form, trees_form,
-  trunks_form, with_server,
+  all_growing, counted, log_in, new_officer, new_woodlot, plant, send_cut, sign_up, survey_form,
+  trees_form, trunks_form, with_server,
 }
 
 // Ann keeps no reserve, and all of her 100 small poles become large ones tonight.
 fn poles_that_grow_at_midnight() -> (TestClient, Text) {
   ann = sign_up("ann")
   lot = new_woodlot(ann)
-  form = survey_form(10, "2026-03-02T10:00:00+03:00").replace(`"growth_cm":0.00`, `"growth_cm":5`)
+  form = survey_form(10, "2026-03-02T10:00:00+03:00", all_growing(5.0))
   _ = new_officer("juma").post("{lot}/surveys", form)
   (ann, lot)
 }

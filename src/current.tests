@@ -3,8 +3,8 @@ import tasks
 import server/scenarios { Reply, TestClient, day, move_clock }
 import ./examples { moment }
 import ./scenes {
-  counted, days_ago, log_in, new_officer, new_woodlot, plant, send_cut, sign_up, survey_form,
-  trees_form, trunks_form, with_growth, with_limit, with_server, woodlot_form,
+  ClassRate, counted, days_ago, log_in, new_officer, new_woodlot, plant, Rates, send_cut, sign_up,
+  survey_form, trees_form, trunks_form, with_limit, with_server, woodlot_form,
 }
 
 fn limit_form(limit: Str) -> Text { with_limit(woodlot_form("Hill", [0; 5]), limit) }
@@ -135,8 +135,7 @@ test "a clock that's behind is reported before a survey that's too old" with sce
 test "a refused sale is promised no day on which the survey would be too old" with scenarios {
   with_server(() => {
     // Half of the saplings become poles each year, which makes 100, 100, 110 and then 125 poles.
-    form = survey_form(10, new_saplings: 20)
-      .replace(`"sapling":{"growth_cm":0.00`, `"sapling":{"growth_cm":5`)
+    form = survey_form(10, rates: Rates { sapling: ClassRate { growth_cm: 5.0 } }, new_saplings: 20)
     ann = sign_up("ann")
     lot = new_woodlot(ann, max_survey_years: 3)
     expect new_officer("juma").post("{lot}/surveys", form).status() == 201
@@ -168,7 +167,8 @@ test "a verdict forecasts the day that the limit keeps it from promising" with s
   with_server(() => {
     ann = sign_up("ann")
     lot = new_woodlot(ann, max_survey_years: 2)
-    form = with_growth(trunks_form([(10, "25")], "2027-01-07T10:00:00+03:00"), "small_sawlog", "2")
+    rates = Rates { small_sawlog: ClassRate { growth_cm: 2.0 } }
+    form = trunks_form([(10, "25")], "2027-01-07T10:00:00+03:00", rates)
     expect new_officer("juma").post("{lot}/surveys", form).status() == 201
 
     thirty = [0, 0, 0, 0, 30]

@@ -1,7 +1,7 @@
 import server/scenarios { TestClient, move_clock }
 import ./scenes {
-  counted, days_ago, new_officer, new_woodlot, send_cut, sign_up, survey_form, trees_form,
-  trunks_form, with_growth, with_server,
+  ClassRate, counted, days_ago, new_officer, new_woodlot, Rates, send_cut, sign_up, survey_form,
+  trees_form, trunks_form, with_server,
 }
 
 test "an owner records fellings, lists them newest first and withdraws one" with scenarios {
@@ -84,7 +84,8 @@ test "felled poles that had grown on paper can't be sold as larger ones" with sc
   with_server(() => {
     ann = sign_up("ann")
     lot = new_woodlot(ann)
-    survey = with_growth(trunks_form([(10, "12")], days_ago(400)), "small_pole", "2.5")
+    survey =
+      trunks_form([(10, "12")], days_ago(400), Rates { small_pole: ClassRate { growth_cm: 2.5 } })
     expect new_officer("juma").post("{lot}/surveys", survey).status() == 201
     expect counted(ann, lot, "standing") == [0, 50, 50, 0, 0]
 

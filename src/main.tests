@@ -149,7 +149,8 @@ test "any write that's repeated within 30 days gets its first reply, and changes
 fn set_up_customer(name: Str) -> Customer {
   (owner, spare, officer) = (sign_up(name), log_in(name), new_officer("{name}_officer"))
   lot = new_woodlot(owner, keeping: [0, 60, 0, 0, 0], name: name)
-  survey = survey_form(10, "2027-02-01T08:00:00Z", new_saplings: 5).replace("[12.5", "[16,21,31")
+  trunks: List<(Size, Str)> = [(1, "16"), (1, "21"), (1, "31"), (9, "12.5")]
+  survey = trunks_form(trunks, "2027-02-01T08:00:00Z", new_saplings: 5)
   expect officer.post("{lot}/surveys", survey).status() == 201
 
   trees = `"trees":{"sapling":0,"small_pole":1,"large_pole":1,"small_sawlog":1,"large_sawlog":1}`

@@ -1,7 +1,8 @@
 import tasks
 import server/scenarios { TestClient, kill, start }
 import ./scenes {
-  counted, days_ago, new_officer, new_woodlot, plant, sign_up, trees_form, trunks_form, with_server,
+  ClassRate, counted, days_ago, new_officer, new_woodlot, plant, Rates, sign_up, trees_form,
+  trunks_form, with_server,
 }
 
 test "an owner records plantings, lists them latest first and withdraws one" with scenarios {
@@ -80,16 +81,14 @@ test "a planting is saved once for each idempotency key" with scenarios {
   })
 }
 
-// Nine in ten of this class survive each year.
-fn dying(form: Str, class: Str, growth_cm: Int = 0) -> Text {
-  still = "\"{class}\":\{\"growth_cm\":0.00,\"survival\":1.000"
-  expect form.contains(still)
-  form.replace(still, "\"{class}\":\{\"growth_cm\":{growth_cm},\"survival\":0.9")
+// Nine in ten saplings survive each year.
+fn young_rates(growth_cm: F64 = 2.0) -> Rates {
+  Rates { sapling: ClassRate { growth_cm, survival: 0.9 } }
 }
 
 // 450 large sawlogs, and no young trees.
-fn one_age(measured_at: Str = "now", growth_cm: Int = 2) -> Text {
-  dying(trunks_form([(45, "35")], measured_at), "sapling", growth_cm)
+fn one_age(measured_at: Str = "now", growth_cm: F64 = 2.0) -> Text {
+  trunks_form([(45, "35")], measured_at, young_rates(growth_cm))
 }
 
 fn seedlings_of(owner: TestClient, lot: Str) -> Int {
@@ -105,7 +104,7 @@ fn projected(owner: TestClient, lot: Str, field: Str) -> List<Int> {
 test "seedlings grow into saplings and then poles, at the survey's rates" with scenarios {
   with_server(() => {
     (ann, juma) = (sign_up("ann"), new_officer("juma"))
-    lots = [2, 3, 0].map(growth_cm => {
+    lots = [2.0, 3.0, 0.0].map(growth_cm => {
       lot = new_woodlot(ann)
       expect juma.post("{lot}/surveys", one_age(growth_cm: growth_cm)).status() == 201
       expect plant(ann, lot, 1_000).status() == 201
@@ -139,7 +138,8 @@ test "a planting that a survey counted isn't added to it" with scenarios {
     expect [0, 1, 2].map(i => listed.int_at("items.{i}.seedlings")) == [200, 1_000, 300]
     expect seedlings_of(ann, lot) == 1_010
 
-    survey = juma.post("{lot}/surveys", dying(trunks_form([(45, "35"), (30, "0.1")]), "sapling", 2))
+    survey =
+      juma.post("{lot}/surveys", trunks_form([(45, "35"), (30, "0.1")], rates: young_rates()))
     expect seedlings_of(ann, lot) == 0 and counted(ann, lot, "standing") == [300, 0, 0, 0, 450]
     expect juma.delete("{lot}/surveys/{survey.text_at("id")}").status() == 204
     expect seedlings_of(ann, lot) == 1_010
@@ -210,7 +210,8 @@ test "planting the seedlings needed gets a sale accepted, and it stays if they d
 test "planting mends a shortage of poles, unless it comes before any seedling is one"
     with scenarios {
   with_server(() => {
-    survey = dying(dying(trunks_form([(10, "12")]), "sapling", 2), "small_pole")
+    rates = Rates { ..young_rates(), small_pole: ClassRate { survival: 0.9 } }
+    survey = trunks_form([(10, "12")], rates: rates)
     ann = sign_up("ann")
     lot = new_woodlot(ann, keeping: [0, 40, 0, 0, 0], years: 10)
     expect new_officer("juma").post("{lot}/surveys", survey).status() == 201
@@ -226,7 +227,8 @@ test "planting mends a shortage of poles, unless it comes before any seedling is
 test "of two buyers and a planting at once, no more is sold than the planting spares"
     with scenarios {
   with_server(() => {
-    survey = dying(dying(trunks_form([(10, "12")]), "sapling", 2), "small_pole")
+    rates = Rates { ..young_rates(), small_pole: ClassRate { survival: 0.9 } }
+    survey = trunks_form([(10, "12")], rates: rates)
     ann = sign_up("ann")
     lot = new_woodlot(ann, keeping: [0, 40, 0, 0, 0], years: 10)
     expect new_officer("juma").post("{lot}/surveys", survey).status() == 201

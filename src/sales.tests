@@ -2,8 +2,8 @@ import tasks
 import time
 import server/scenarios { TestClient, day, kill, move_clock, start }
 import ./scenes {
-  counted, days_ago, log_in, new_officer, new_woodlot, send_cut, sign_up, survey_form, trees_form,
-  trunks_form, with_server, woodlot_form,
+  ClassRate, counted, days_ago, log_in, new_officer, new_woodlot, Rates, send_cut, sign_up,
+  survey_form, trees_form, trunks_form, with_server, woodlot_form,
 }
 
 test "testing an offer saves nothing, and a sale uses up the allowance" with scenarios {
@@ -31,12 +31,8 @@ test "testing an offer saves nothing, and a sale uses up the allowance" with sce
 test "a refusal says whether the reserve would be missed even without the sale" with scenarios {
   with_server(() => {
     // A tenth of the large sawlogs die each year, so 20 become 18, 16.2 and then 14.58.
-    form = survey_form(10)
-      .replace("[12.5", "[31,31,12.5")
-      .replace(
-        `"large_sawlog":{"growth_cm":0.00,"survival":1.000`,
-        `"large_sawlog":{"growth_cm":0.00,"survival":0.9`,
-      )
+    rates = Rates { large_sawlog: ClassRate { survival: 0.9 } }
+    form = trunks_form([(2, "31"), (10, "12.5")], rates: rates)
     ann = sign_up("ann")
     lot = new_woodlot(ann, keeping: [0, 60, 0, 0, 0])
     expect new_officer("juma").post("{lot}/surveys", form).status() == 201
@@ -62,16 +58,10 @@ test "a refusal says whether the reserve would be missed even without the sale" 
 test "a refused sale is accepted on the promised day, and not the day before" with scenarios {
   with_server(() => {
     // Half of the saplings become poles each year, which makes 100, 100, 110 and then 125 poles.
-    form = survey_form(10, new_saplings: 20)
+    form = survey_form(10, rates: Rates { sapling: ClassRate { growth_cm: 5.0 } }, new_saplings: 20)
     ann = sign_up("ann")
     lot = new_woodlot(ann, keeping: [0, 60, 0, 0, 0])
-    expect new_officer("juma")
-        .post(
-          "{lot}/surveys",
-          form.replace(`"sapling":{"growth_cm":0.00`, `"sapling":{"growth_cm":5`),
-        )
-        .status()
-      == 201
+    expect new_officer("juma").post("{lot}/surveys", form).status() == 201
     refused = ann.post("{lot}/test-offer", trees_form([0, 65, 0, 0, 0]))
     expect refused.int_at("possible_in_year") == 2030
     expect refused.text_at("possible_from") == "2030-03-01"

@@ -1,8 +1,8 @@
 // Steps shared by the tests that run the real server on a simulated network, disk and clock. A
 // scene begins on 2027-03-01, just after 09:00 UTC.
-import json
+import json { Json }
 import server/scenarios { Reply, TestClient, anonymous, as_user, day }
-import ./examples { growing, trees }
+import ./examples { trees }
 import ./main
 import ./plain { class_names, counts }
 
@@ -55,25 +55,53 @@ pub fn new_woodlot(
 
 pub fn days_ago(days: Int) -> Text { "{Clock.now() - day * days}" }
 
-// A survey of a tenth of the woodlot, with so many trunks of each diameter. No tree grows or dies.
-pub fn trunks_form(trunks: [(Size, Str)], measured_at: Str = "now", new_saplings: Int = 0) -> Text {
+// A survey's rates. By default no tree grows or dies. These have no bounds, so that a test can send
+// a rate that's refused.
+pub data ClassRate { growth_cm: F64 = 0.0, survival: F64 = 1.0 }
+
+pub data Rates is Json {
+  sapling: ClassRate = ClassRate {},
+  small_pole: ClassRate = ClassRate {},
+  large_pole: ClassRate = ClassRate {},
+  small_sawlog: ClassRate = ClassRate {},
+  large_sawlog: ClassRate = ClassRate {},
+}
+
+pub fn all_growing(growth_cm: F64) -> Rates {
+  rate = ClassRate { growth_cm }
+  Rates {
+    sapling: rate,
+    small_pole: rate,
+    large_pole: rate,
+    small_sawlog: rate,
+    large_sawlog: rate,
+  }
+}
+
+// A survey with so many trunks of each diameter in its one plot. On 1 ha, each stands for 10 trees.
+pub fn trunks_form(
+  trunks: [(Size, Str)],
+  measured_at: Str = "now",
+  rates: Rates = Rates {},
+  new_saplings: Int = 0,
+  area_ha: Int = 1,
+) -> Text {
   diameters = trunks.flat_map(((count, cm)) => List<Text>.filled(count, cm)).join(",")
-  rates = json.encode(growing(0, 1, 0).rates)
   """
-    \{"measured_at":{json.quote(measured_at)},"area_ha":1,
-    "plots":[\{"area_m2":1000,"diameters_cm":[{diameters}]}],"rates":{rates},
+    \{"measured_at":{json.quote(measured_at)},"area_ha":{area_ha},
+    "plots":[\{"area_m2":1000,"diameters_cm":[{diameters}]}],"rates":{json.encode(rates)},
     "new_saplings_per_ha":{new_saplings}}
     """
 }
 
 // The same, with only small poles.
-pub fn survey_form(poles: Size, measured_at: Str = "now", new_saplings: Int = 0) -> Text {
-  trunks_form([(poles, "12.5")], measured_at, new_saplings)
-}
-
-// Changes a survey's form so that one class grows this much a year.
-pub fn with_growth(form: Str, class: Str, cm: Str) -> Text {
-  form.replace("\"{class}\":\{\"growth_cm\":0.00", "\"{class}\":\{\"growth_cm\":{cm}")
+pub fn survey_form(
+  poles: Size,
+  measured_at: Str = "now",
+  rates: Rates = Rates {},
+  new_saplings: Int = 0,
+) -> Text {
+  trunks_form([(poles, "12.5")], measured_at, rates, new_saplings)
 }
 
 // A sale, or with a time, a felling. The counts go from saplings to large sawlogs, and a class with

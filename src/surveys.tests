@@ -1,7 +1,8 @@
 import server/scenarios { move_clock }
 import ./examples { trees }
 import ./scenes {
-  counted, new_officer, new_woodlot, sign_up, survey_form, trees_form, trunks_form, with_server,
+  ClassRate, counted, new_officer, new_woodlot, Rates, sign_up, survey_form, trees_form,
+  trunks_form, with_server,
 }
 
 test "an officer enters a survey, which the owner can read but not change" with scenarios {
@@ -57,10 +58,12 @@ test "an impossible survey is refused" with scenarios {
       (`"area_m2":1000`, `"area_m2":1`),
       (`"area_ha":1`, `"area_ha":0`),
       ("12.5", "0"),
-      (`"survival":1.000`, `"survival":1.001`),
-      (`"growth_cm":0.00`, `"growth_cm":5.01`),
     ] {
       expect juma.post(path, form.replace(right, wrong)).status() == 400
+    }
+
+    for rate in [ClassRate { survival: 1.001 }, ClassRate { growth_cm: 5.01 }] {
+      expect juma.post(path, survey_form(11, rates: Rates { small_pole: rate })).status() == 400
     }
 
     expect juma.post(path, form).status() == 201

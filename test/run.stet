@@ -16,14 +16,28 @@ const woodlot_form = `{"name":"Hill","reserve":{"years":50,"trees":`
 
 const password = "a long password"
 
-// The oldest and largest survey, with the fastest growth. Its body is nearly 1 MiB.
-fn survey_form(plots: Size, trunks_in_each: Size) -> Text {
+// The largest survey, whose body is nearly 1 MiB. By default it's the oldest, and grows the
+// fastest.
+fn survey_form(
+  plots: Size,
+  trunks_in_each: Size,
+  growth_cm: Int = 5,
+  measured_at: Str = "2000-01-01T00:00:00Z",
+) -> Text {
   diameters = List.filled(trunks_in_each, "9").join(",")
   plot = "\{\"area_m2\":{trunks_in_each / 10},\"diameters_cm\":[{diameters}]}"
-  rates = `{"sapling":R,"small_pole":R,"large_pole":R,"small_sawlog":R,"large_sawlog":R}`
-  `{"measured_at":"2000-01-01T00:00:00Z","area_ha":1000,"new_saplings_per_ha":10000,"rates":`
-    + rates.replace("R", `{"growth_cm":5,"survival":1}`)
-    + ",\"plots\":[{List.filled(plots, plot).join(",")}]}"
+  var rates = json.object()
+  for class in ["sapling", "small_pole", "large_pole", "small_sawlog", "large_sawlog"] {
+    rates = rates.object(class, json.object().put("growth_cm", growth_cm).put("survival", 1))
+  }
+
+  json.object()
+    .put("measured_at", measured_at)
+    .put("area_ha", 1_000)
+    .put("new_saplings_per_ha", 10_000)
+    .object("rates", rates)
+    .raw_list("plots", List.filled(plots, plot))
+    .finish()
 }
 
 // Starts the server, and waits until it says that it's ready.
@@ -93,7 +107,7 @@ fn main() {
   if api.get("/woodlots/{id}/projection").body != projection { panic("something was lost") }
 
   // Where nothing grows, every year's seedlings are kept apart to the end of the projection.
-  still = survey_form(1, 520_000).replace(`"growth_cm":5`, `"growth_cm":0`)
+  still = survey_form(1, 520_000, growth_cm: 0)
   _ = api.post("/woodlots/{id}/surveys", :bytes("application/json", copy still.bytes))
   _ = api.post_json<Verdict>("/woodlots/{id}/test-offer", `{"trees":{"small_pole":1}}`)
   _ = api.get("/woodlots/{id}/projection")
@@ -111,7 +125,7 @@ fn main() {
   }
 
   // A new survey has every record before it, and then the sale is found to have been cut later.
-  new_survey = survey_form(1, 520_000).replace("2000-01-01T00:00:00Z", "now")
+  new_survey = survey_form(1, 520_000, measured_at: "now")
   _ = api.post("/woodlots/{id}/surveys", :bytes("application/json", copy new_survey.bytes))
   _ = api.post_json<Saved>("/woodlots/{id}/sales/{sale.id}/cut", `{"felled_at":"now"}`)
   _ = api.get("/woodlots/{id}/allowance")
