@@ -1,4 +1,4 @@
-import server/scenarios { move_clock }
+import server/scenarios { day, move_clock, wait }
 import ./scenes { counted, new_officer, new_woodlot, sign_up, trunks_form, with_server }
 
 test "even just after signing in, an account is deleted only with its password" with scenarios {
@@ -21,6 +21,15 @@ test "even just after signing in, an account is deleted only with its password" 
 
     expect ann.call("DELETE", "/me", `{"password":"ann password"}`).status() == 204
     expect ann.get(lot).status() == 401
+  })
+}
+
+test "an old session needs the password to delete the account" with scenarios {
+  with_server(() => {
+    ann = sign_up("ann")
+    wait(day)
+    expect ann.delete("/me").status() == 403
+    expect ann.call("DELETE", "/me", `{"password":"ann password"}`).status() == 204
   })
 }
 

@@ -16,6 +16,40 @@ fn poles_that_grow_at_midnight() -> (TestClient, Text) {
   (ann, lot)
 }
 
+test "a sale is subtracted even if the clock was set back past the survey" with scenarios {
+  with_server(() => {
+    ann = sign_up("ann")
+    lot = new_woodlot(ann, keeping: [0, 60, 0, 0, 0])
+    expect new_officer("juma").post("{lot}/surveys", survey_form(10)).status() == 201
+    move_clock(-1h)
+    expect ann.post("{lot}/sales", trees_form([0, 40, 0, 0, 0])).status() == 201
+    expect ann.post("{lot}/sales", trees_form([0, 1, 0, 0, 0])).status() == 409
+  })
+}
+
+test "a felling is subtracted even if the clock was set back past the survey" with scenarios {
+  with_server(() => {
+    (ann, juma) = (sign_up("ann"), new_officer("juma"))
+    lot = new_woodlot(ann, keeping: [0, 60, 0, 0, 0])
+    expect juma.post("{lot}/surveys", survey_form(10)).status() == 201
+    move_clock(-1h)
+    expect ann.post("{lot}/fellings", trees_form([0, 40, 0, 0, 0], "now")).status() == 201
+    expect ann.post("{lot}/sales", trees_form([0, 1, 0, 0, 0])).status() == 409
+  })
+}
+
+test "a new survey replaces the estimate even if the clock was set back past the last"
+    with scenarios {
+  with_server(() => {
+    (ann, juma) = (sign_up("ann"), new_officer("juma"))
+    lot = new_woodlot(ann)
+    _ = juma.post("{lot}/surveys", survey_form(10))
+    move_clock(-1h)
+    _ = juma.post("{lot}/surveys", survey_form(7))
+    expect ann.get("{lot}/allowance").int_at("standing.small_pole") == 70
+  })
+}
+
 test "trees aren't sold again if the clock is set back into the last growth year" with scenarios {
   with_server(() => {
     (ann, lot) = poles_that_grow_at_midnight()

@@ -1,7 +1,7 @@
-import server/scenarios { TestClient, move_clock }
+import server/scenarios { TestClient }
 import ./scenes {
-  ClassRate, counted, days_ago, new_officer, new_woodlot, Rates, send_cut, sign_up, survey_form,
-  trees_form, trunks_form, with_server,
+  ClassRate, counted, days_ago, new_officer, new_woodlot, Rates, send_cut, sign_up, trees_form,
+  trunks_form, with_server,
 }
 
 test "an owner records fellings, lists them newest first and withdraws one" with scenarios {
@@ -37,17 +37,6 @@ test "an impossible felling is refused" with scenarios {
         .text_at("message")
         .contains("felled_at")
     }
-  })
-}
-
-test "a felling is subtracted even if the clock was set back past the survey" with scenarios {
-  with_server(() => {
-    (ann, juma) = (sign_up("ann"), new_officer("juma"))
-    lot = new_woodlot(ann, keeping: [0, 60, 0, 0, 0])
-    expect juma.post("{lot}/surveys", survey_form(10)).status() == 201
-    move_clock(-1h)
-    expect ann.post("{lot}/fellings", trees_form([0, 40, 0, 0, 0], "now")).status() == 201
-    expect ann.post("{lot}/sales", trees_form([0, 1, 0, 0, 0])).status() == 409
   })
 }
 

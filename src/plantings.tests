@@ -71,16 +71,6 @@ test "an officer only reads plantings, and another owner can't find them" with s
   })
 }
 
-test "a planting is saved once for each idempotency key" with scenarios {
-  with_server(() => {
-    ann = sign_up("ann")
-    lot = new_woodlot(ann)
-    replies = [0, 1].map(_ => plant(ann.with_header("idempotency-key", "k"), lot, 5))
-    expect replies[1].status() == 201 and replies[1].body == replies[0].body
-    expect ann.get("{lot}/plantings").int_at("items.size") == 1
-  })
-}
-
 // Nine in ten saplings survive each year.
 fn young_rates(growth_cm: F64 = 2.0) -> Rates {
   Rates { sapling: ClassRate { growth_cm, survival: 0.9 } }

@@ -73,17 +73,6 @@ test "a refused sale is accepted on the promised day, and not the day before" wi
   })
 }
 
-test "a sale is subtracted even if the clock was set back past the survey" with scenarios {
-  with_server(() => {
-    ann = sign_up("ann")
-    lot = new_woodlot(ann, keeping: [0, 60, 0, 0, 0])
-    expect new_officer("juma").post("{lot}/surveys", survey_form(10)).status() == 201
-    move_clock(-1h)
-    expect ann.post("{lot}/sales", trees_form([0, 40, 0, 0, 0])).status() == 201
-    expect ann.post("{lot}/sales", trees_form([0, 1, 0, 0, 0])).status() == 409
-  })
-}
-
 test "of three buyers at once, only one gets the spare trees" with scenarios {
   with_server(() => {
     ann = sign_up("ann")

@@ -1,4 +1,4 @@
-import server/scenarios { move_clock }
+import server/scenarios
 import ./examples { trees }
 import ./scenes {
   ClassRate, counted, new_officer, new_woodlot, Rates, sign_up, survey_form, trees_form,
@@ -31,18 +31,6 @@ test "the newest survey is the last measured, and of those the last entered" wit
 
     _ = juma.post(path, survey_form(9, "2026-02-01T10:00:00+03:00"))
     expect ann.get(path).int_at("items.0.estimated.small_pole") == 80
-  })
-}
-
-test "a new survey replaces the estimate even if the clock was set back past the last"
-    with scenarios {
-  with_server(() => {
-    (ann, juma) = (sign_up("ann"), new_officer("juma"))
-    lot = new_woodlot(ann)
-    _ = juma.post("{lot}/surveys", survey_form(10))
-    move_clock(-1h)
-    _ = juma.post("{lot}/surveys", survey_form(7))
-    expect ann.get("{lot}/allowance").int_at("standing.small_pole") == 70
   })
 }
 
