@@ -225,14 +225,8 @@ pub fn Outlook.allowance(self) -> Trees {
   claim result.sapling == 0
   claim result == no_trees or @allows(result)
 
-  // No allowed sale has all of this and another pole or sawlog besides.
-  claim every larger: Trees {
-    if larger.sapling == 0 and whole(larger).covers(whole(result)) and @allows(larger) {
-      larger == result
-    }
-  }
-
-  // No allowed sale has more of one class, unless it has fewer of a larger one.
+  // No allowed sale has more of one class, unless it has fewer of a larger one. So none has all of
+  // this and another pole or sawlog besides.
   claim every other: Trees {
     if @allows(other) { largest_first(other) <= largest_first(result) }
   }

@@ -78,7 +78,8 @@ pub fn with_count(trees: Trees, class: SizeClass, count: Count) -> Trees {
   by_class<Count>(other => if other == class { count } else { trees.at(other) })
 }
 
-// What an offer would leave. Its trees come only from the classes that it names.
+// Takes each class's trees from that class alone, and drops any excess. That's how an offer is
+// tried, and how felled saplings come off.
 pub fn without(stand: Stand, cut: Trees) -> Stand {
   claim every class: SizeClass {
     result.at(class) == max(stand.at(class) - cut.at(class) * one_tree, 0)
