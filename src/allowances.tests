@@ -114,6 +114,17 @@ test "trees of one age spread over the classes on paper, whatever their diameter
   })
 }
 
+test "trees on the edge of the next class still move up a share at a time" with scenarios {
+  with_server(() => {
+    ann = sign_up("ann")
+    lot = new_woodlot(ann)
+    form = trunks_form([(10, "29.9")], rates: all_growing(2.0))
+    expect new_officer("juma").post("{lot}/surveys", form).status() == 201
+    verdict = ann.post("{lot}/test-offer", trees_form([0, 0, 0, 0, 90]))
+    expect verdict.int_at("possible_in_year") == 2027 + 11
+  })
+}
+
 test "a projection looks 1 to 50 years ahead" with scenarios {
   with_server(() => {
     ann = sign_up("ann")

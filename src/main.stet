@@ -1,42 +1,17 @@
 // A service that turns sample tree counts into a yearly cutting allowance.
 //
-// What must never happen, and what stops it. NOTES.md has these rules in an owner's words.
-// - A sale leaves a class below its reserve, or an allowance is too large. harvest.stet's claims
-//   rule those out, against model.stet.
-// - A sale is judged by the wrong survey, fellings or reserve, or two take the same spare trees.
-//   `State.rules` has every route prove that neither happens, against ledger.stet.
-// - A sale is accepted on a survey that has reached its owner's limit. `State.rules` has every
-//   route prove that it isn't, as `ledger.no_sale_on_an_old_survey` spells out.
-// - The day given for a refused sale is wrong. `sales.promise_is_kept` rules that out.
-// - An owner's limit hides when her trees will be ready. `sales.limit_never_changes_the_forecast`
-//   rules that out.
-// - A survey's trees aren't what its plots give. `State.rules` has every route prove that they are.
-// - A felling or a sale is subtracted twice. The estimate is never stored, and estimate.stet has
-//   the claims.
-// - Felled trees can still be sold. `estimate.removal_takes_its_full_number` rules that out.
-// - A new survey frees sold trees. `State.rules` has every route prove that a new sale stands, and
-//   `estimate.survey_frees_no_sold_trees` covers the estimate.
-// - Part of a sale is dropped while trees are left. `estimate.sales_take_their_full_number` rules
-//   that out.
-// - A record that's entered late is dated now by default. Every form needs a `records.When`.
-// - A clock that was set back brings trees back. `Current.load` and `records.survey_time` refuse
-//   what's out of order, and `ledger.sale_keeps_the_reserve` holds whatever the records' dates are.
-// - The projection invents trees. `Growth.next_year` claims that it doesn't.
-// - A seedling is counted twice, or becomes a pole too soon. `estimate.no_tree_is_invented` and
-//   `estimate.planting_waits_to_grow` rule those out.
-// - An owner plants what she was told to, and is still refused. `plantings.save` and
-//   `sales.planting_is_enough` rule that out.
-// - A write that's repeated within 30 days is saved twice. `database.write` keeps its key that
-//   long.
-// - Someone reads another owner's woodlot. access.stet's claims refuse that, whichever route tries.
-// - Someone changes what isn't theirs to change. `State.rules` refuses that, and it's proved that
-//   no route tries.
-// - An account is deleted without its password. The claims below rule that out, whichever route
-//   tries.
-// - An admin takes away a later admin's powers. `officers.set_role` refuses that, and
-//   officers.tests draws histories of admins.
-// - An owner's rows are kept after they leave. `State.remove_member` won't compile until it lists
-//   every table.
+// What enforces each of the rules in NOTES.md, by its number there:
+//  1. The reserve: `Outlook.refusal`'s claims, and `State.rules`, which every route has to prove.
+//  2. The allowance: `Outlook.allowance`'s claims.
+//  3. Subtracting once and in full: estimate/removal_proofs.stet, and the dates in records.stet.
+//  4. Sold trees stay sold: `State.rules` and `estimate.survey_frees_no_sold_trees`.
+//  5. A refusal is true: `sales.promise_is_kept` and `sales.planting_is_enough`.
+//  6. No tree is invented: estimate/planting_proofs.stet, and `ledger.surveys_are_scaled`.
+//  7. Old surveys: `ledger.no_sale_on_an_old_survey` and `sales.limit_never_changes_the_forecast`.
+//  8. Who may do what: access.stet's claims and `State.rules`.
+//  9. Deleting an account: the claims below.
+// 10. Admins' ranks: `officers.set_role`.
+// 11. Repeated writes: `database.write`, with the time that `main` gives its keys.
 
 import cores
 import settings

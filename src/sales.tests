@@ -263,7 +263,8 @@ test "a sale's excess comes off the nearest class, if a new survey finds its tre
   })
 }
 
-test "on README.md's woodlot, the same survey again changes nothing after a sale" with scenarios {
+test "README.md's example gets its answers, and the same survey again changes nothing"
+    with scenarios {
   with_server(() => {
     (asha, juma) = (sign_up("asha"), new_officer("juma"))
     lot = new_woodlot(asha, keeping: [200, 100, 80, 60, 10], years: 5)
@@ -280,6 +281,13 @@ test "on README.md's woodlot, the same survey again changes nothing after a sale
       """
 
     _ = juma.post("{lot}/surveys", survey)
+    expect counted(asha, lot, "standing") == [600, 300, 200, 150, 50]
+    expect counted(asha, lot, "allowance") == [0, 200, 120, 90, 40]
+    verdict = asha.post("{lot}/test-offer", trees_form([0, 0, 0, 0, 100]))
+    expect verdict.text_at("reason.code") == "too_few_trees"
+      and verdict.int_at("reason.trees") == 50
+    expect verdict.text_at("possible_from") == "2030-03-01"
+
     expect asha.post("{lot}/sales", trees_form([0, 0, 0, 0, 30])).status() == 201
     for _ in 0..2 {
       expect counted(asha, lot, "standing") == [600, 300, 200, 150, 20]
