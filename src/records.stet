@@ -231,7 +231,6 @@ pub fn sale_time(measured_at: Moment, now: Moment) -> Moment {
   claim result >= measured_at
   claim anniversaries(measured_at, result) == anniversaries(measured_at, now)
 
-  proof years_go_forward(measured_at, now, max(now, measured_at))
   max(now, measured_at)
 }
 
