@@ -9,8 +9,8 @@ None.
 3. Trees cut before the newest survey are never subtracted from it, and no sale or felling is subtracted
    twice. One that's subtracted takes its full number off the estimate while any class has trees left, or
    for felled saplings, while saplings are left.
-4. A sale that was confirmed is never lost, and neither another buyer nor a new survey frees its trees while
-   they stand. Only their number is sure, and not their class.
+4. A sale that was confirmed is never lost, and its trees are never sold to a second buyer, even if a new survey
+   finds them standing. Only their number is sure: if they've grown, others may be held back in their place.
 5. A refusal tells me the truth. The year that I'm promised is the first in which the sale would be accepted.
    If I plant the `seedlings_needed` and nothing else changes, it's accepted, and with one fewer it's refused.
 6. The projection never invents trees: it adds only the officer's new saplings and my plantings. No seedling is
